@@ -1,0 +1,37 @@
+// What phenolphthalein shows. Nothing here knows more than what the liquid holds.
+import ./liquid { Liquid }
+
+pub table Shade | label: Str {
+  colorless     | "colorless"
+  faint         | "faint pink"
+  pink          | "pink"
+  magenta       | "deep magenta"
+}
+
+// How deep the pink is, from 0 for none to 100.
+pub fn pinkness(liquid: Liquid) -> Int {
+  claim 0 <= result <= 100
+  claim (result > 0) == (liquid.indicator > 0 and liquid.alkali > liquid.acid)
+
+  if liquid.indicator == 0 or liquid.spare_alkali() <= 0 { return 0 }
+
+  // The first trace of spare alkali has to be plain to see, since it's the signal to stop.
+  20 + min(80, liquid.spare_alkali() / max(liquid.drops, 1))
+}
+
+pub fn shade(liquid: Liquid) -> Shade {
+  claim (result != :colorless) == (liquid.indicator > 0 and liquid.alkali > liquid.acid)
+
+  match pinkness(liquid) {
+    0 => :colorless
+    1..=29 => :faint
+    30..=69 => :pink
+    else => :magenta
+  }
+}
+
+// Washing down the walls with pure water can neither fake an end point nor hide one.
+pub proof fn water_never_moves_the_end_point(liquid: Liquid, diluted: Liquid) {
+  require diluted == Liquid { ..liquid, drops: diluted.drops }
+  claim (shade(liquid) == :colorless) == (shade(diluted) == :colorless)
+}

@@ -1,0 +1,17 @@
+fn flask_with(spare_alkali: Int, indicator: Int = 1600) -> Liquid {
+  Liquid { drops: 1000, acid: 2_500_000, alkali: 2_500_000 + spare_alkali, indicator }
+}
+
+test "the pink begins just past neutral, and deepens with each drop of 5,000 nanomoles" {
+  expect shade(flask_with(-5000)) == :colorless
+  expect shade(flask_with(0)) == :colorless
+  expect shade(flask_with(1)) == :faint
+  expect shade(flask_with(5000)) == :faint
+  expect shade(flask_with(10_000)) == :pink
+  expect shade(flask_with(50_000)) == :magenta
+}
+
+test "there is no color without indicator, or in an empty flask" {
+  expect shade(flask_with(500_000, indicator: 0)) == :colorless
+  expect shade(Liquid {}) == :colorless
+}

@@ -1,0 +1,52 @@
+// Liquid is counted in whole drops, and what's dissolved in it in whole nanomoles.
+
+pub type Amount = Int where it >= 0
+
+// Acid and alkali are both still counted after they have neutralized each other, so that each can
+// be traced back to its bottle. `acid` counts hydrogen ions, and `alkali` hydroxide ions.
+pub data Liquid { drops: Amount = 0, acid: Amount = 0, alkali: Amount = 0, indicator: Amount = 0 }
+
+// The alkali that no acid has neutralized. It's negative while there is acid to spare.
+pub fn Liquid.spare_alkali(self) -> Int { @alkali - @acid }
+
+pub fn Liquid.add(edit self, other: Liquid) {
+  @drops += other.drops
+  @acid += other.acid
+  @alkali += other.alkali
+  @indicator += other.indicator
+}
+
+// Moves some drops, with their share of all that's dissolved.
+pub fn pour(edit from: Liquid, edit to: Liquid, drops: Amount) {
+  require drops <= from.drops
+  claim from.drops == old from.drops - drops and to.drops == old to.drops + drops
+  claim from.acid + to.acid == old from.acid + old to.acid
+  claim from.alkali + to.alkali == old from.alkali + old to.alkali
+  claim from.indicator + to.indicator == old from.indicator + old to.indicator
+
+  // Nothing that was dissolved stays behind in a vessel that has been emptied.
+  claim if from.drops == 0 { from == Liquid {} }
+
+  poured = Liquid {
+    drops,
+    acid: share(from.acid, drops, from.drops),
+    alkali: share(from.alkali, drops, from.drops),
+    indicator: share(from.indicator, drops, from.drops),
+  }
+
+  from.drops -= poured.drops
+  from.acid -= poured.acid
+  from.alkali -= poured.alkali
+  from.indicator -= poured.indicator
+  to.add(poured)
+}
+
+pub fn pour_all(edit from: Liquid, edit to: Liquid) { to.add(replace(edit from, Liquid {})) }
+
+// This rounds down, so an odd nanomole stays in the vessel for a later drop.
+fn share(amount: Amount, part: Amount, whole: Amount) -> Amount {
+  require part <= whole
+  claim result <= amount
+
+  if part == whole { amount } else { amount * part / whole }
+}
