@@ -1,0 +1,173 @@
+// What each move does to the apparatus. No slip is scripted here: each one follows from where the
+// drops go.
+import ./color { Shade }
+import ./glassware { Glassware, Place }
+import ./liquid { Amount }
+import ./move { Glass, Move, Refusal, Rinse }
+import ./sample { Sample, indicator_per_drop }
+
+// These are all in drops. The burette has 2 mL of bare tube between its last mark and its tap.
+pub const scale_length = 1000
+const drops_at_zero_mark = 1040
+const drops_at_10_ml_mark = 840
+pub const tip_capacity = 8
+pub const aliquot = 500
+const funnel_film = 5
+const indicator_dose = 2
+const most_indicator = 8
+const rinse_dose = 100
+const wash_dose = 40
+const fullest_flask = 2400
+
+// These count the drops through the tap from one event to the next.
+const funnel_drips_every = 60
+const stream_splashes_every = 80
+const bubble_shrinks_every = 25
+
+pub type Bench {
+  pub readonly glass: Glassware,
+  pub readonly has_funnel: Bool = false,
+  pub readonly has_aliquot: Bool = false,
+  // This is where the meniscus really was when the titration began, and none until then.
+  pub readonly first_level: Int? = none,
+  // This counts the drops through the tap, and starts again when the titration begins.
+  pub readonly released: Amount = 0,
+  // This is how much of the flask's alkali has landed since the last swirl, in nanomoles.
+  pub readonly unswirled: Int = 0,
+}
+
+// The glassware comes straight from the wash, so it's wet with water.
+pub fn Bench.new(sample: Sample) -> Bench {
+  var glass = Glassware(sample)
+  for piece in Glass.all { glass.draw(:water, piece.place, piece.film) }
+  Bench { glass }
+}
+
+pub fn Bench.has_begun(self) -> Bool { @first_level is not none }
+
+// How far the meniscus is below the zero mark, in drops.
+pub fn Bench.level(self) -> Int { drops_at_zero_mark - @glass.drops(:burette) }
+
+// How far the meniscus has fallen since the titration began, in drops.
+pub fn Bench.titer(self) -> Int { @level() - (@first_level else @level()) }
+
+// The air in the tip, in drops.
+pub fn Bench.bubble(self) -> Int { tip_capacity - @glass.drops(:tip) }
+
+pub fn Bench.has_indicator(self) -> Bool { @glass.at(:flask).indicator > 0 }
+
+pub fn Bench.shade(self) -> Shade { color.shade(@glass.at(:flask)) }
+
+// The tip's drops are counted, so that clearing a bubble can't make a burette too low to begin.
+pub fn Bench.is_filled(self) -> Bool {
+  @glass.drops(:burette) + @glass.drops(:tip) >= drops_at_10_ml_mark
+}
+
+pub fn Bench.refusal(self, move: Move) -> Refusal? {
+  flask = @glass.at(:flask)
+  match move {
+    :rinse(_, _) | :fill | :pipette_acid | :begin if @has_begun() => :under_way
+    :fill if @level() <= @fill_level() => :burette_full
+    :remove_funnel if not @has_funnel => :no_funnel
+    :pipette_acid if @has_aliquot => :has_acid
+    :add_indicator if flask.indicator >= most_indicator * indicator_per_drop => :enough_indicator
+    :begin if not @is_filled() => :burette_low
+    :begin if not @has_aliquot => :no_acid
+    :drip | :stream if @level() >= scale_length => :burette_empty
+    :wash_down if flask.drops >= fullest_flask and @glass.drops(:wall) == 0 => :flask_full
+    else => none
+  }
+}
+
+pub fn Bench.apply(edit self, move: Move) {
+  claim fails == (old @refusal(move) is not none)
+  claim if fails { identical(self, old self) }
+
+  // Working the tap, swirling or lifting things never brings in liquid from a bottle.
+  claim if move is :drip | :stream | :swirl | :begin | :remove_funnel {
+    @glass.drawn == old @glass.drawn
+  }
+
+  // Once the titration has begun, nothing leaves the flask.
+  claim if old @has_begun() { @glass.drops(:flask) >= old @glass.drops(:flask) }
+
+  if @refusal(move) is some(refusal) { fail refusal }
+  match move {
+    :rinse(glass, rinse) => @rinse(glass, rinse)
+    :fill => @fill()
+    :remove_funnel => @remove_funnel()
+    :pipette_acid => @pipette_acid()
+    :add_indicator => @glass.draw(:indicator, :flask, indicator_dose)
+    :begin => (@first_level, @released) = (some(@level()), 0)
+    :drip => @release_drop(is_fast: false)
+    :stream => @release_drop(is_fast: true)
+    :swirl => @unswirled = 0
+    :wash_down => @wash_down()
+  }
+}
+
+// A rinse is thorough, so only the last one leaves a film.
+fn Bench.rinse(edit self, piece: Glass, rinse: Rinse) {
+  if piece == :burette {
+    @remove_funnel()
+    @glass.drain(:tip)
+  }
+
+  if piece == :flask { (@has_aliquot, @unswirled) = (false, 0) }
+
+  @glass.drain(piece.place)
+  @glass.draw(if rinse == :water { :water } else { piece.solution }, piece.place, rinse_dose)
+  @glass.drain(piece.place, film: piece.film)
+}
+
+// Nobody pours exactly to the zero mark, so there's always a first reading to take.
+fn Bench.fill_level(self) -> Int { 6 + @glass.sample.number * 7 % 40 }
+
+fn Bench.fill(edit self) {
+  wanted = @level() - @fill_level()
+  @has_funnel = true
+  @glass.draw(:alkali, :funnel, wanted + funnel_film - @glass.drops(:funnel))
+  @glass.transfer(:funnel, :burette, wanted)
+}
+
+fn Bench.remove_funnel(edit self) {
+  @has_funnel = false
+  @glass.drain(:funnel)
+}
+
+// A pipette is made to deliver 25.00 mL and keep its film, which mixes with what's drawn up.
+fn Bench.pipette_acid(edit self) {
+  @glass.draw(:acid, :pipette, aliquot)
+  @glass.transfer(:pipette, :flask, aliquot)
+  @has_aliquot = true
+}
+
+fn Bench.release_drop(edit self, is_fast: Bool = false) {
+  @released += 1
+  match @landing_place(is_fast) {
+    :flask => @add_to_flask(:burette, 1)
+    place => @glass.transfer(:burette, place, 1)
+  }
+
+  if @released % funnel_drips_every == 0 and @glass.drops(:funnel) > 0 {
+    @glass.transfer(:funnel, :burette, 1)
+  }
+}
+
+// A stream sweeps the air out of the tip at once, while slow drops only wear it away.
+fn Bench.landing_place(self, is_fast: Bool) -> Place {
+  if @bubble() > 0 and (is_fast or @released % bubble_shrinks_every == 0) { return :tip }
+  if not @has_begun() { return :waste }
+  if is_fast and @released % stream_splashes_every == 0 { :wall } else { :flask }
+}
+
+fn Bench.wash_down(edit self) {
+  @glass.draw(:water, :wall, wash_dose)
+  @add_to_flask(:wall, @glass.drops(:wall))
+}
+
+fn Bench.add_to_flask(edit self, from: Place, drops: Amount) {
+  before = @glass.at(:flask).alkali
+  @glass.transfer(from, :flask, drops)
+  @unswirled += @glass.at(:flask).alkali - before
+}

@@ -1,0 +1,62 @@
+// Sample 102 is 0.0919 mol/L hydrochloric acid, and its burette is filled to 2.00 mL.
+fn after(moves: [Move]) -> Bench {
+  var bench = Bench(Sample { number: 102 })
+  for move in moves { bench.apply(move) }
+  bench
+}
+
+fn streams(drops: Size) -> List<Move> { List.filled(drops, Move.stream) }
+
+const hasty: List<Move> = [:fill, :pipette_acid, :begin]
+
+test "rinse water dilutes the alkali, unless the last rinse was with alkali" {
+  wet = after([:rinse(:burette, :solution), :rinse(:burette, :water), :fill])
+  expect wet.level() == 40 and wet.glass.at(:burette).alkali == 984 * 5000
+  expect after([:rinse(:burette, :solution), :fill]).glass.at(:burette).alkali == 1000 * 5000
+}
+
+test "a wet pipette delivers too little acid, and a flask rinsed with acid holds too much" {
+  expect after([:pipette_acid]).glass.at(:flask).acid == 500 * 4595 * 500 / 505
+  expect after([:rinse(:pipette, :solution), :pipette_acid]).glass.at(:flask).acid == 500 * 4595
+  rinsed = after([:rinse(:pipette, :solution), :rinse(:flask, :solution), :pipette_acid])
+  expect rinsed.glass.at(:flask).acid == 510 * 4595
+}
+
+test "of 100 streamed drops, 8 fill the bubble, 1 splashes, and the funnel puts 1 back" {
+  bench = after(hasty + streams(100))
+  expect bench.bubble() == 0 and bench.glass.drops(:wall) == 1
+  expect bench.glass.drops(:flask) == 510 + 91
+  expect bench.titer() == 99
+}
+
+test "slow drops never splash, and only wear the bubble away" {
+  bench = after(hasty + List.filled(100, Move.drip))
+  expect bench.bubble() == 4 and bench.glass.drops(:wall) == 0
+}
+
+test "washing down brings the splashes into the flask" {
+  bench = after(hasty + streams(100) + [:wash_down])
+  expect bench.glass.drops(:wall) == 0 and bench.glass.drops(:flask) == 510 + 92 + 40
+}
+
+test "the tap runs into the waste until the titration begins" {
+  bench = after([Move.fill] + streams(20))
+  expect bench.glass.drops(:waste) == 12 and bench.glass.drops(:flask) == 10
+}
+
+test "moves that make no sense are refused" {
+  expect after([:drip]) fails Refusal.burette_empty
+  expect after([:begin]) fails Refusal.burette_low
+  expect after([:fill, :fill]) fails Refusal.burette_full
+  expect after([:fill, :pipette_acid, :rinse(:flask, :water), :begin]) fails Refusal.no_acid
+  expect after([:pipette_acid, :pipette_acid]) fails Refusal.has_acid
+  expect after([:remove_funnel]) fails Refusal.no_funnel
+  expect after(hasty + [:fill]) fails Refusal.under_way
+  expect after(List.filled(5, Move.add_indicator)) fails Refusal.enough_indicator
+  expect after(List.filled(61, Move.wash_down)) fails Refusal.flask_full
+}
+
+test "the tap stops at the 50 mL mark, so there's always a reading to take" {
+  expect after(hasty + streams(965)).level() == 1000
+  expect after(hasty + streams(966)) fails Refusal.burette_empty
+}
