@@ -1,0 +1,75 @@
+import ./runs { careful_preparation, careful_run, drips, sample_102, sloppy_run, streams, wild_run }
+import ./sample { Sample }
+
+// The titer in drops as each slip is taken out, from the end point back to the burette's rinse.
+fn titers(run: Run) -> List<Int> {
+  Slip.all
+    .filter(slip => slip.is_handling())
+    .reversed()
+    .map(slip => without(run, slip).bench.titer())
+}
+
+fn forgetting(forgotten: Move) -> Run {
+  Run(sample_102, careful_preparation().filter(move => move != forgotten) + drips(460))
+}
+
+test "a careful run is the same in every replay" {
+  expect titers(careful_run()) == [460, 460, 460, 460, 460, 460, 460]
+}
+
+test "a lone slip changes the titer just when it's taken out" {
+  // 459.5 / 0.984 is 466.97, and 459.5 * 500 / 505 is 454.95.
+  expect titers(forgetting(:rinse(:burette, :solution))) == [467, 467, 467, 467, 467, 467, 460]
+  expect titers(forgetting(:rinse(:pipette, :solution))) == [455, 455, 455, 455, 455, 460, 460]
+  expect titers(forgetting(:stream)) == [468, 468, 468, 460, 460, 460, 460]
+  expect titers(forgetting(:remove_funnel)) == [455, 455, 460, 460, 460, 460, 460]
+  expect titers(forgetting(:add_indicator)) == [460, 460, 460, 460, 460, 460, 460]
+}
+
+test "every slip at once" {
+  // The flask needs (454.95 + 9.19) / 0.984 = 471.7 drops. Add 8 for the bubble and 6 splashes, and
+  // take off the funnel's 5.
+  expect sloppy_run().bench.titer() == 495
+  expect titers(sloppy_run()) == [481, 475, 480, 472, 463, 467, 460]
+}
+
+test "splashes cost nothing if they're washed down before the end point" {
+  early = Run(sample_102, careful_preparation() + streams(440) + [:wash_down] + drips(20))
+  expect titers(early)[..2] == [460, 460]
+  late = Run(sample_102, careful_preparation() + streams(440) + drips(25) + [:wash_down])
+  expect titers(late)[..2] == [465, 460]
+}
+
+test "a run that stopped short is carried on to the end point" {
+  expect titers(Run(sample_102, careful_preparation()))[0] == 460
+}
+
+test "the bubble can be cleared from a burette that only just had enough to begin" {
+  run = Run(sample_102, [Move.fill, :remove_funnel] + drips(166) + [:pipette_acid, :begin])
+  expect run.bench.bubble() == 2 and run.bench.level() == 206
+  expect without(run, :burette_rinse).bench.titer() == 460
+}
+
+test "without its slips, any run stops on the first drop past neutral" (
+  sample: Sample,
+  before: List<(Move, u8)>,
+  after: List<(Move, u8)>,
+) {
+  set_time_limit(120s)
+  perfect = without(wild_run(sample, before, after), :burette_rinse)
+
+  // A drop of the alkali neutralizes 0.0002 mol/L of hydrogen ions in 25 mL.
+  expect perfect.bench.titer() == sample.concentration().units * sample.acid().protons / 20 + 1
+}
+
+test "a run's moves lead to the same bench again" (
+  sample: Sample,
+  before: List<(Move, u8)>,
+  after: List<(Move, u8)>,
+) {
+  set_time_limit(120s)
+  run = wild_run(sample, before, after)
+  expect Run(sample, run.moves) == run
+  expect run.preparation() + [Move.begin] + run.titration() == run.moves
+  expect 0 <= run.bench.level() <= 1000
+}
