@@ -1,0 +1,68 @@
+// What a student hands in, and the marking of its arithmetic. Nothing here can see the bench, so
+// the arithmetic can only be marked against the student's own readings.
+import ./sample { Acid }
+import ./units { Milliliters, Molarity }
+
+pub type Reading = Milliliters where 0.00 <= it <= 50.00
+
+pub data Report { first: Reading, final: Reading, answer: Molarity } where first < final
+
+pub fn Report.titer(self) -> Milliliters { @final - @first }
+
+pub fn concentration_from(titer: Milliliters, acid: Acid) -> Molarity {
+  // 25.00 mL of the acid has as many hydrogen ions as the titer of 0.10000 mol/L alkali can take.
+  claim result.units * acid.protons * 2500 == titer.units * 10_000
+
+  Molarity.units(titer.units * 4 / acid.protons)
+}
+
+// What the student's own readings work out to.
+pub fn Report.own_result(self, acid: Acid) -> Molarity { concentration_from(@titer(), acid) }
+
+pub fn Report.is_arithmetic_right(self, acid: Acid) -> Bool {
+  claim if @answer == @own_result(acid) { result }
+
+  // An answer that's out by more than half a percent never passes.
+  claim if result {
+    (@answer.units - @own_result(acid).units).abs() * 200 <= @own_result(acid).units
+  }
+
+  agrees(@answer, @own_result(acid).units)
+}
+
+// Whether the answer is as near as rounding to three significant figures would leave it.
+fn agrees(answer: Molarity, exact_units: Int) -> Bool {
+  (answer.units - exact_units).abs() <= half_of_third_figure(exact_units)
+}
+
+table half_of_third_figure(units: Int) -> Int {
+  1000..=9999       => 5
+  10_000..=99_999   => 50
+  100_000..=999_999 => 500
+  else              => 0
+}
+
+pub table Blunder | hint: Str {
+  no_subtraction  | "It looks as if you used the final reading without taking away the first."
+  wrong_ratio     | "It looks as if you used the wrong mole ratio. Check the equation."
+  swapped_volumes | "It looks as if you swapped the two volumes."
+  power_of_ten    | "The digits are right, but the decimal point isn't. Check your mL and L."
+}
+
+// The common mistake that would give this wrong answer, if there is one.
+pub fn Report.likely_blunder(self, acid: Acid) -> Blunder? {
+  if @is_arithmetic_right(acid) { return none }
+  Blunder.all.first_where(
+    blunder => @answers_after(blunder, acid).any(units => agrees(@answer, units))
+  )
+}
+
+fn Report.answers_after(self, blunder: Blunder, acid: Acid) -> List<Int> {
+  right = @own_result(acid).units
+  match blunder {
+    :no_subtraction => [concentration_from(@final, acid).units]
+    :wrong_ratio => [right * 2, if acid.protons == 2 { right * 4 } else { right / 2 }]
+    :swapped_volumes => [10_000 * 2500 / (@titer().units * acid.protons)]
+    :power_of_ten => [right / 1000, right / 100, right / 10, right * 10, right * 100, right * 1000]
+  }
+}
