@@ -5,7 +5,10 @@ import ./units { Milliliters, Molarity }
 
 pub type Reading = Milliliters where 0.00 <= it <= 50.00
 
-pub data Report { first: Reading, final: Reading, answer: Molarity } where first < final
+// This leaves room for an answer that has confused milliliters with liters.
+pub type Answer = Molarity where 0.0 <= it <= 1000.0
+
+pub data Report { first: Reading, final: Reading, answer: Answer } where first < final
 
 pub fn Report.titer(self) -> Milliliters { @final - @first }
 

@@ -1,0 +1,116 @@
+// Splits a student's error among their slips, and gives the marks.
+import ./bench { scale_length }
+import ./replay
+import ./report { Report, concentration_from }
+import ./run { Run }
+import ./sample { Sample }
+import ./slip { Slip }
+import ./units { Milliliters, Molarity, volume_of }
+
+pub type OnScale = Int where 0 <= it <= scale_length
+
+// What really happened at the bench, whatever was written down. It's all in drops.
+pub data Findings {
+  sample: Sample,
+  first_level: OnScale,
+  final_level: OnScale,
+  // This has the titer of the replay without each slip in handling.
+  replayed_titers: [OnScale; 7],
+}
+
+pub fn Findings.new(run: Run) -> Findings {
+  var replayed_titers: [OnScale; 7] = [0; 7]
+  for slip in Slip.all {
+    if slip.is_handling() {
+      replayed_titers[Int(slip)] = replay.without(run, slip).bench.titer()
+    }
+  }
+
+  first_level = run.bench.first_level else panic("only a titration has findings")
+  Findings { sample: run.sample(), first_level, final_level: run.bench.level(), replayed_titers }
+}
+
+pub data Debrief { findings: Findings, report: Report }
+
+pub fn Debrief.truth(self) -> Molarity { @findings.sample.concentration() }
+
+pub fn Debrief.error(self) -> Molarity { @report.answer - @truth() }
+
+// The titer once this slip and all the later ones have been taken out.
+pub fn Debrief.titer_without(self, slip: Slip) -> Milliliters {
+  match slip {
+    :arithmetic => @report.titer()
+    :final_reading => volume_of(@findings.final_level) - @report.first
+    :first_reading => volume_of(@findings.final_level - @findings.first_level)
+    else => volume_of(@findings.replayed_titers[Int(slip)])
+  }
+}
+
+// The titer once only the later slips have been taken out.
+pub fn Debrief.titer_with(self, slip: Slip) -> Milliliters { @titer_without(slip.next() else slip) }
+
+pub fn Debrief.titer_shift(self, slip: Slip) -> Milliliters {
+  @titer_with(slip) - @titer_without(slip)
+}
+
+pub fn Debrief.result_without(self, slip: Slip) -> Molarity {
+  concentration_from(@titer_without(slip), @findings.sample.acid())
+}
+
+pub fn Debrief.result_with(self, slip: Slip) -> Molarity {
+  if slip.next() is some(next) { @result_without(next) } else { @report.answer }
+}
+
+pub fn Debrief.cost(self, slip: Slip) -> Molarity { @result_with(slip) - @result_without(slip) }
+
+// Even a perfect run passes neutral by some part of its last drop. That's nobody's slip.
+pub fn Debrief.last_drop(self) -> Molarity { @result_without(:burette_rinse) - @truth() }
+
+// Each slip has one mark, which is kept if it moved the titer by no more than a drop.
+pub fn Debrief.earns_mark(self, slip: Slip) -> Bool {
+  if slip == :arithmetic { return @report.is_arithmetic_right(@findings.sample.acid()) }
+  @titer_shift(slip).abs() <= volume_of(1)
+}
+
+pub fn Debrief.marks(self) -> Int { Slip.all.count(slip => @earns_mark(slip)) }
+
+// None of the error is left unexplained, and none of it is counted twice.
+pub proof fn costs_add_up(debrief: Debrief) {
+  claim Slip.all.sum(slip => debrief.cost(slip).units) + debrief.last_drop().units
+    == debrief.report.answer.units - debrief.findings.sample.concentration().units
+
+  costs_telescope(debrief, Slip.all.size)
+}
+
+// Each cost starts from the result at which the one before it ended.
+proof fn costs_telescope(debrief: Debrief, count: Int) {
+  require 1 <= count <= Slip.all.size
+  claim Slip.all[..count].sum(slip => debrief.cost(slip).units)
+    == debrief.result_with(Slip.all[count - 1]).units - debrief.result_without(:burette_rinse).units
+
+  if count > 1 { costs_telescope(debrief, count - 1) }
+}
+
+// A reading's mark depends only on how near it is to where the meniscus was.
+pub proof fn readings_are_marked_by_the_meniscus(debrief: Debrief) {
+  claim debrief.earns_mark(:first_reading)
+    == ((debrief.report.first.units - debrief.findings.first_level * 5).abs() <= 5)
+  claim debrief.earns_mark(:final_reading)
+    == ((debrief.report.final.units - debrief.findings.final_level * 5).abs() <= 5)
+}
+
+// Two students do the same at the bench, and each works correctly from their own readings. If just
+// one reading differs, then so does just that reading's mark and cost.
+pub proof fn a_misreading_is_penalized_once(one: Debrief, other: Debrief, misread: Slip) {
+  require one.findings == other.findings
+  require (misread == :first_reading and one.report.final == other.report.final)
+    or (misread == :final_reading and one.report.first == other.report.first)
+  require one.report.answer == one.report.own_result(one.findings.sample.acid())
+  require other.report.answer == other.report.own_result(other.findings.sample.acid())
+  claim every slip: Slip {
+    slip == misread or one.earns_mark(slip) == other.earns_mark(slip)
+  }
+
+  claim every slip: Slip { slip == misread or one.cost(slip) == other.cost(slip) }
+  claim other.earns_mark(:arithmetic) and other.marks() >= one.marks() - 1
+}
