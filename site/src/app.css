@@ -1,0 +1,32 @@
+.app { --masthead-height: 3.5rem }
+
+.masthead {
+  display: flex;
+  align-items: center;
+  gap: 0.25rem;
+  height: var(--masthead-height);
+  padding: 0 1.25rem;
+  border-bottom: 1px solid var(--border);
+}
+
+h1 { display: flex; align-items: center; gap: 0.5rem; font-size: 1.4rem; white-space: nowrap }
+h1 :global(svg) { color: var(--primary-text) }
+.sample { margin-inline: 1rem auto }
+
+.laboratory {
+  display: grid;
+  grid-template: minmax(0, 1fr) / minmax(0, 1fr) clamp(25rem, 38vw, 34rem);
+  height: calc(100dvh - var(--masthead-height));
+}
+
+.notebook { display: flex; flex-direction: column; gap: 1.1rem; padding: 1.25rem 1.5rem; overflow-y: auto }
+
+/* On a phone the bench stays in sight, while the notebook scrolls beneath it. */
+@media (max-width: 46rem) {
+  .masthead { padding: 0 0.75rem }
+  h1 { font-size: 1.2rem; margin-inline-end: auto }
+  .sample { display: none }
+  .laboratory { display: block; height: auto }
+  .scene { position: sticky; top: 0; z-index: 1; height: 46dvh }
+  .notebook { padding: 1rem }
+}

@@ -1,0 +1,58 @@
+// The first step. It offers good and bad moves alike, and says what was done but not if it was
+// wise.
+import ../rules/bench { Bench }
+import ../rules/move { Glass }
+import ../rules/sample { indicator_per_drop }
+import ../session { perform }
+
+pub view Prepare() {
+  <p>
+    "The glassware has just been washed, and is still wet. Get it ready as you would in the lab. Nothing here will stop you from making a slip."
+  </p>
+  <Station glass={:burette}>
+    <button on.click={perform(:fill)}>"Fill with alkali"</button>
+    <button disabled={not session.run.bench.has_funnel} on.click={perform(:remove_funnel)}>
+      "Take out the funnel"
+    </button>
+  </Station>
+  <Station glass={:pipette}></Station>
+  <Station glass={:flask}>
+    <button on.click={perform(:pipette_acid)}>"Pipette in the acid"</button>
+    <button on.click={perform(:add_indicator)}>"Add indicator"</button>
+  </Station>
+}
+
+view Station(glass: Glass, children: view() = view() {}) {
+  <section class="station">
+    <header>
+      <h3>{glass.place.title}</h3>
+      <p class="muted state" role="status">{state_of(glass, session.run.bench)}</p>
+    </header>
+    <div class="moves">
+      <button aria-label="Rinse with water: {glass.name}" on.click={perform(:rinse(glass, :water))}>
+        "Rinse with water"
+      </button>
+      <button
+        aria-label="Rinse with {glass.solution.name}: {glass.name}"
+        on.click={perform(:rinse(glass, :solution))}
+      >
+        "Rinse with {glass.solution.name}"
+      </button>
+      children()
+    </div>
+  </section>
+}
+
+fn state_of(glass: Glass, bench: Bench) -> Text {
+  held = bench.glass.at(glass.place)
+  contents: Text = match glass {
+    :burette if bench.is_filled() => "Filled with alkali"
+    :burette if held.drops > glass.film => "Running low"
+    :flask if bench.has_aliquot => "25.00 mL of acid"
+    _ if held.acid + held.alkali > 0 => "Wet with {glass.solution.name}"
+    else => "Wet with water"
+  }
+
+  if held.indicator == 0 { return contents }
+  "{contents}, {held.indicator / indicator_per_drop} drops of indicator"
+}
