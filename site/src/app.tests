@@ -1,4 +1,5 @@
 import test_tabs { css, open_tab }
+import ./student { open_sample }
 
 with test_tabs
 
@@ -30,4 +31,21 @@ test "a move that's made twice is refused with a reason" {
   tab.click("Pipette in the acid")
   tab.click("Pipette in the acid")
   expect tab.is_visible("The flask already has its acid. Rinse it if you want to start again.")
+}
+
+test "a new sample warns of unfinished work, and Cancel keeps it" {
+  tab = open_sample(101)
+  warning = "This pours away the run that you're in the middle of."
+  expect tab.texts(css(".sample")) == ["Sample 101: how strong is this sulfuric acid?"]
+  tab.click("Fill with alkali")
+  tab.click("New sample")
+  expect tab.is_visible(warning)
+  tab.click("Cancel")
+  expect tab.texts(css(".state"))[0] == "Filled with alkali"
+
+  tab.click("New sample")
+  tab.click("Start")
+  expect tab.texts(css(".state"))[0] == "Wet with water"
+  tab.click("New sample")
+  expect not tab.is_visible(warning)
 }

@@ -4,6 +4,7 @@ import ../rules/bench { Bench }
 import ../rules/move { Glass }
 import ../rules/sample { indicator_per_drop }
 import ../session { perform }
+import ./tap { TapControls }
 
 pub view Prepare() {
   <p>
@@ -14,6 +15,7 @@ pub view Prepare() {
     <button disabled={not session.run.bench.has_funnel} on.click={perform(:remove_funnel)}>
       "Take out the funnel"
     </button>
+    <TapControls/>
   </Station>
   <Station glass={:pipette}></Station>
   <Station glass={:flask}>

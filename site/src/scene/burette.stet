@@ -1,4 +1,5 @@
 // The origin of these drawings is the end of the burette's tip.
+import ../flow { Flow }
 import ../rules/bench { Bench, scale_length }
 
 const last_mark_y = -100.0
@@ -9,7 +10,7 @@ pub fn level_y(level: Int, height: F64) -> F64 {
   last_mark_y - height * F64(scale_length - level) / F64(scale_length)
 }
 
-pub view Burette(bench: Bench, height: F64) {
+pub view Burette(bench: Bench, height: F64, flow: Flow) {
   top = level_y(0, height) - 24.0
   surface = level_y(bench.level(), height)
   holds_liquid = bench.level() <= scale_length
@@ -42,7 +43,7 @@ pub view Burette(bench: Bench, height: F64) {
   if bench.has_funnel {
     <g transform="translate(0 {top})"><Funnel drops={bench.glass.drops(:funnel)}/></g>
   }
-  <Tap/>
+  <Tap flow={flow}/>
 }
 
 view Scale(height: F64) {
@@ -71,10 +72,30 @@ view Funnel(drops: Int) {
   </g>
 }
 
-view Tap() {
+view Tap(flow: Flow) {
   <g transform="translate(0 -64)">
     <circle class="barrel" r="12"/>
-    <rect class="handle" x="-27" y="-5.5" width="54" height="11" rx="5.5"/>
+    <rect
+      class="handle"
+      x="-27"
+      y="-5.5"
+      width="54"
+      height="11"
+      rx="5.5"
+      style.rotate="{flow.handle_angle}deg"
+    />
     <circle r="3" fill="#fff"/>
   </g>
+}
+
+// What falls from the tip. Each drop has its own key, so that each one falls just once.
+pub view Outflow(released: Int, flow: Flow) {
+  if flow == :stream {
+    <path class="jet" d="M0 0 V165"/>
+  } else {
+    drops_in_air = if flow == :trickle { 4 } else { 1 }
+    for number in max(released - drops_in_air, 0)..released key number {
+      <path class="drop" d="M0 -2 q7 11 0 12 q-7 -1 0 -12"/>
+    }
+  }
 }

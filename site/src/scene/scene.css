@@ -1,4 +1,5 @@
 svg { display: block; width: 100%; height: 100%; background: var(--lab-wall); user-select: none }
+.tap-target { fill: transparent; cursor: pointer }
 .sliding { transition: translate 0.6s ease-in-out }
 .rinsing { animation: shake 0.18s ease-in-out 3 }
 

@@ -1,12 +1,17 @@
 // The whole laboratory, drawn from the run in progress.
 import ../session
-import ./burette { Burette }
+import ./burette { Burette, Outflow }
 import ./flask { Flask, WasteBeaker }
 import ./shelf { Pipette, Shelf }
 
 const burette_x = 210
 const tip_y = 520.0
 const scale_height = 330.0
+
+// Clicking the tap itself opens it to a trickle, or closes it from any flow.
+fn turn_tap() {
+  if session.flow == :closed { session.toggle_tap(:trickle) } else { session.close_tap() }
+}
 
 pub view Scene() {
   live bench = session.run.bench
@@ -35,7 +40,9 @@ pub view Scene() {
       transform="translate({burette_x} {tip_y})"
       class.rinsing={@last_move is some(:rinse(:burette, _))}
     >
-      <Burette bench={@bench} height={scale_height}/>
+      <Burette bench={@bench} height={scale_height} flow={session.flow}/>
+      <Outflow released={@bench.released} flow={session.flow}/>
+      <circle class="tap-target" role="presentation" cy="-64" r="34" on.click={turn_tap()}/>
     </g>
   </svg>
 }

@@ -1,0 +1,38 @@
+import test_tabs { css, wait }
+import ../student { open_sample }
+
+with test_tabs
+
+test "a stream clears the bubble, and the same button closes the tap" {
+  tab = open_sample(102)
+  tab.click("Fill with alkali")
+  tab.click("One drop")
+  expect tab.count(css(".bubble")) == 1 and tab.count(css(".drop")) == 1
+  tab.click("Stream")
+  wait(1s)
+  expect tab.count(css(".bubble")) == 0 and tab.count(css(".jet")) == 1
+
+  tab.click("Close tap")
+  surface = tab.attribute(css(".column"), "y")
+  wait(5s)
+  expect tab.attribute(css(".column"), "y") == surface and tab.count(css(".jet")) == 0
+}
+
+test "the tap closes by itself when there's nothing to run" {
+  tab = open_sample(102)
+  tab.click("Stream")
+  wait(1s)
+  expect tab.count(css(".toast")) == 1
+    and tab.is_visible("There's nothing left above the 50 mL mark.")
+  expect not tab.is_visible("Close tap")
+}
+
+test "the tap isn't left running behind a dialog" {
+  tab = open_sample(102)
+  tab.click("Fill with alkali")
+  tab.click(css(".tap-target"))
+  expect tab.is_visible("Close tap")
+  tab.click("New sample")
+  tab.click("Cancel")
+  expect not tab.is_visible("Close tap")
+}
