@@ -33,3 +33,7 @@ h1, h2, h3, p { margin: 0 }
 .station > header { display: flex; flex-wrap: wrap; gap: 0 1rem; align-items: baseline; justify-content: space-between }
 .station h3 { font-size: 1.15rem }
 .moves { display: grid; grid-template-columns: 1fr 1fr; gap: 0.5rem }
+
+/* A step is one page of the notebook, with the way onward at its foot. */
+.step { display: flex; flex-direction: column; gap: 1rem; max-width: none }
+.step > footer { display: flex; flex-wrap: wrap; gap: 0.5rem; justify-content: flex-end }

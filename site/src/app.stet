@@ -1,7 +1,7 @@
 import icons { Icon }
 import widgets/toasts
 import ./new_sample { NewSample }
-import ./notebook/prepare { Prepare }
+import ./notebook/notebook { Notebook }
 import ./scene/scene { Scene }
 import ./scene/shapes { SharedShapes }
 import ./session
@@ -25,7 +25,7 @@ view Page() {
     </header>
     <main class="laboratory">
       <div class="scene"><Scene/></div>
-      <div class="notebook"><Prepare/></div>
+      <div class="notebook"><Notebook/></div>
     </main>
     if @is_choosing_sample { <NewSample on.close={@is_choosing_sample = false}/> }
     <SharedShapes/>

@@ -1,19 +1,58 @@
 // The run in progress.
 import widgets/toasts
 import ./flow { Flow }
+import ./rules/entries { Entries, Problem }
 import ./rules/move { Move }
 import ./rules/run { Run }
 import ./rules/sample { Sample }
+import ./rules/sight { EyeHeight }
+import ./step { Step }
+
+// The top of a burette is above most people's heads.
+const first_eye_height: EyeHeight = -3
 
 pub var run = Run(random_sample())
 pub var flow = Flow.closed
+pub var step = Step.prepare
+pub var eye: EyeHeight = first_eye_height
+pub var entries = Entries {}
+pub var problem: Problem? = none
 
 pub live has_unfinished_work = not @run.moves.is_empty()
 
 pub fn start(sample: Sample) {
-  close_tap()
-  @run = Run(sample)
+  (@run, @entries, @eye) = (Run(sample), Entries {}, first_eye_height)
+  go_to(:prepare)
 }
+
+fn go_to(next: Step) {
+  close_tap()
+  (@step, @problem) = (next, none)
+  Window.focus("step-heading")
+  Window.scroll("html", 0, 0)
+}
+
+pub fn finish_preparing() {
+  refusal = @run.bench.refusal(:begin) else return go_to(:first_reading)
+  toasts.show(refusal.message)
+}
+
+// The level may change once they're back at the tap, so the reading has to be taken again.
+pub fn return_to_preparing() {
+  @entries.first = ""
+  go_to(:prepare)
+}
+
+pub fn begin_titration() {
+  _ = @entries.first_reading() catch found { return point_out(found) }
+  if perform(:begin) { go_to(:titrate) }
+}
+
+fn point_out(found: Problem) { @problem = found }
+
+pub fn write_first(text: Str) { (@entries.first, @problem) = (text, none) }
+
+pub fn move_eye(height: EyeHeight) { @eye = height }
 
 pub fn random_sample() -> Sample { Sample { number: 100 + Random.below(900) } }
 

@@ -8,3 +8,20 @@ pub fn open_sample(number: Int) -> BrowserTab {
   tab.click("Start")
   tab
 }
+
+pub fn click_each(tab: BrowserTab, buttons: [Str]) {
+  for button in buttons { tab.click(button) }
+}
+
+// Reads the lens as a person would, from where its numbered lines are drawn around the meniscus.
+pub fn read_lens(tab: BrowserTab, within: Str = ".scene") -> Text {
+  numbers = tab.texts(css("{within} .lens text")).filter_map(text => text.to_float())
+  heights =
+    List.filled_by(2, i => number_at(tab, "{within} .lens :nth-child({i + 1} of .whole)", "y1"))
+  ml_per_unit = (numbers[1] - numbers[0]) / (heights[1] - heights[0])
+  (numbers[0] - heights[0] * ml_per_unit).to_fixed(2)
+}
+
+pub fn number_at(tab: BrowserTab, selector: Str, attribute: Str) -> F64 {
+  tab.attribute(css(selector), attribute)?.to_float() else panic("that attribute isn't a number")
+}

@@ -7,21 +7,26 @@ import ../session { perform }
 import ./tap { TapControls }
 
 pub view Prepare() {
-  <p>
-    "The glassware has just been washed, and is still wet. Get it ready as you would in the lab. Nothing here will stop you from making a slip."
-  </p>
-  <Station glass={:burette}>
-    <button on.click={perform(:fill)}>"Fill with alkali"</button>
-    <button disabled={not session.run.bench.has_funnel} on.click={perform(:remove_funnel)}>
-      "Take out the funnel"
-    </button>
-    <TapControls/>
-  </Station>
-  <Station glass={:pipette}></Station>
-  <Station glass={:flask}>
-    <button on.click={perform(:pipette_acid)}>"Pipette in the acid"</button>
-    <button on.click={perform(:add_indicator)}>"Add indicator"</button>
-  </Station>
+  <div class="step">
+    <p>
+      "The glassware has just been washed, and is still wet. Get it ready as you would in the lab. Nothing here will stop you from making a slip."
+    </p>
+    <Station glass={:burette}>
+      <button on.click={perform(:fill)}>"Fill with alkali"</button>
+      <button disabled={not session.run.bench.has_funnel} on.click={perform(:remove_funnel)}>
+        "Take out the funnel"
+      </button>
+      <TapControls/>
+    </Station>
+    <Station glass={:pipette}></Station>
+    <Station glass={:flask}>
+      <button on.click={perform(:pipette_acid)}>"Pipette in the acid"</button>
+      <button on.click={perform(:add_indicator)}>"Add indicator"</button>
+    </Station>
+    <footer>
+      <button class="primary" on.click={session.finish_preparing()}>"Read the burette"</button>
+    </footer>
+  </div>
 }
 
 view Station(glass: Glass, children: view() = view() {}) {

@@ -1,7 +1,9 @@
 // The whole laboratory, drawn from the run in progress.
+import ../rules/bench { scale_length }
 import ../session
-import ./burette { Burette, Outflow }
+import ./burette { Burette, Outflow, level_y }
 import ./flask { Flask, WasteBeaker }
+import ./lens { Eye, Lens }
 import ./shelf { Pipette, Shelf }
 
 const burette_x = 210
@@ -44,7 +46,23 @@ pub view Scene() {
       <Outflow released={@bench.released} flow={session.flow}/>
       <circle class="tap-target" role="presentation" cy="-64" r="34" on.click={turn_tap()}/>
     </g>
+    <Magnifier/>
   </svg>
+}
+
+// The lens hangs beside the burette, and comes forward while a reading is being taken.
+view Magnifier() {
+  bench = session.run.bench
+  is_reading = session.step is :first_reading | :final_reading
+  meniscus_y =
+    tip_y + level_y(if bench.level() <= scale_length { bench.level() } else { 14 }, scale_height)
+
+  <path class="leader" d="M{burette_x + 18} {meniscus_y} L470 200"/>
+  <circle class="leader" cx={burette_x} cy={meniscus_y} r="18"/>
+  <g class="magnifier" class.near={is_reading}>
+    <Lens bench={bench} eye={session.eye}/>
+    <Eye height={session.eye}/>
+  </g>
 }
 
 // The room runs on past the drawing's edges, so that it fills a frame of any shape.

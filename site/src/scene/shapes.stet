@@ -9,6 +9,7 @@ pub view SharedShapes() {
   <svg class="sr-only" aria-hidden="true">
     <defs>
       <clipPath id="inside-flask"><path d={flask_outline}/></clipPath>
+      <clipPath id="inside-lens"><circle r="132"/></clipPath>
       <pattern id="wall-tiles" width="116" height="58" patternUnits="userSpaceOnUse">
         <path d="M0 0 H116 M0 0 V58" stroke="#fff" stroke-width="3" opacity="0.6"/>
       </pattern>

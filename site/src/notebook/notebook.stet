@@ -1,0 +1,23 @@
+import ../session
+import ../step { Step }
+import ./prepare { Prepare }
+import ./reading { FirstReading }
+
+pub view Notebook() {
+  <ol class="steps" aria-label="Steps">
+    for step in Step.all {
+      <li
+        class.done={Int(step) < Int(session.step)}
+        aria-current={if step == session.step { "step" } else { "false" }}
+      >
+        {step.title}
+      </li>
+    }
+  </ol>
+  <h2 id="step-heading" tabindex="-1">{session.step.heading}</h2>
+  match session.step {
+    :prepare => <Prepare/>
+    :first_reading => <FirstReading/>
+    else => {}
+  }
+}
