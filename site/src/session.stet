@@ -10,6 +10,7 @@ import ./step { Step }
 
 // The top of a burette is above most people's heads.
 const first_eye_height: EyeHeight = -3
+const drops_per_eye_step = 100
 
 pub var run = Run(random_sample())
 pub var flow = Flow.closed
@@ -58,9 +59,26 @@ pub fn random_sample() -> Sample { Sample { number: 100 + Random.below(900) } }
 
 // Makes a move, or tells the student why it can't be made and returns false.
 pub fn perform(move: Move) -> ignorable Bool {
-  refusal = @run.attempt(move) else return true
-  toasts.show(refusal.message)
-  false
+  titer_before = @run.bench.titer()
+  if @run.attempt(move) is some(refusal) {
+    toasts.show(refusal.message)
+    return false
+  }
+
+  // The falling meniscus leaves the eye above it.
+  if @run.bench.titer() / drops_per_eye_step > titer_before / drops_per_eye_step {
+    @eye = min(@eye + 1, 3)
+  }
+
+  true
+}
+
+// The mixing is instant, and the wait is just for the flask to be seen moving.
+pub action swirl() {
+  restart if running
+
+  perform(:swirl)
+  await sleep(800ms)
 }
 
 pub fn close_tap() { @flow = :closed }

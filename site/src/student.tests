@@ -1,8 +1,9 @@
 // What a student does on the page, for the page tests to share.
-import test_tabs { BrowserTab, css, open_tab }
+import test_tabs { BrowserTab, css, open_tab, wait }
 
 pub fn open_sample(number: Int) -> BrowserTab {
   tab = open_tab("/")
+  tab.set_frame_rate(10)
   tab.click("New sample")
   tab.type(css("dialog input"), "{number}")
   tab.click("Start")
@@ -24,4 +25,33 @@ pub fn read_lens(tab: BrowserTab, within: Str = ".scene") -> Text {
 
 pub fn number_at(tab: BrowserTab, selector: Str, attribute: Str) -> F64 {
   tab.attribute(css(selector), attribute)?.to_float() else panic("that attribute isn't a number")
+}
+
+pub fn run_tap(tab: BrowserTab, flow: Str, time: Duration) {
+  tab.click(flow)
+  wait(time)
+  tab.click("Close tap")
+}
+
+pub fn prepare_carefully(tab: BrowserTab) {
+  click_each(tab, ["Rinse with alkali: burette", "Fill with alkali", "Take out the funnel"])
+  run_tap(tab, "Stream", 500ms)
+  click_each(tab, ["Rinse with acid: pipette", "Pipette in the acid", "Add indicator"])
+}
+
+// Writes down what the lens shows to a level eye, goes on to the next step, and returns the
+// reading.
+pub fn take_reading(tab: BrowserTab, field: Str) -> ignorable Text {
+  tab.click("Read the burette")
+  tab.type("Height of your eye", "0")
+  reading = read_lens(tab)
+  tab.type(field, reading)
+  tab.press("enter")
+  reading
+}
+
+pub fn observation(tab: BrowserTab) -> Text { tab.texts(css(".observation p"))[0] }
+
+pub fn drip_until_pink(tab: BrowserTab) {
+  while not observation(tab).starts_with("The whole flask") { tab.click("One drop") }
 }

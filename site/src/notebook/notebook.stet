@@ -2,6 +2,7 @@ import ../session
 import ../step { Step }
 import ./prepare { Prepare }
 import ./reading { FirstReading }
+import ./titrate { Titrate }
 
 pub view Notebook() {
   <ol class="steps" aria-label="Steps">
@@ -18,6 +19,7 @@ pub view Notebook() {
   match session.step {
     :prepare => <Prepare/>
     :first_reading => <FirstReading/>
+    :titrate => <Titrate/>
     else => {}
   }
 }

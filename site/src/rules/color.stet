@@ -30,6 +30,16 @@ pub fn shade(liquid: Liquid) -> Shade {
   }
 }
 
+// Until it's swirled in, fresh alkali makes a pink cloud in an acid flask. This is the cloud's size
+// in percent, which is the fresh alkali's share of the acid that it found there.
+pub fn cloud_size(liquid: Liquid, unswirled: Int) -> Int {
+  claim 0 <= result <= 100
+  claim if result > 0 { liquid.indicator > 0 and unswirled > 0 }
+
+  if liquid.indicator == 0 or unswirled <= 0 or liquid.spare_alkali() > 0 { return 0 }
+  unswirled * 100 / (unswirled - liquid.spare_alkali())
+}
+
 // Washing down the walls with pure water can neither fake an end point nor hide one.
 pub proof fn water_never_moves_the_end_point(liquid: Liquid, diluted: Liquid) {
   require diluted == Liquid { ..liquid, drops: diluted.drops }

@@ -15,3 +15,9 @@ test "there is no color without indicator, or in an empty flask" {
   expect shade(flask_with(500_000, indicator: 0)) == :colorless
   expect shade(Liquid {}) == :colorless
 }
+
+test "one drop's cloud grows as the end point nears" {
+  expect cloud_size(flask_with(-495_000), 5000) == 1
+  expect cloud_size(flask_with(-15_000), 5000) == 25
+  expect cloud_size(flask_with(0), 5000) == 100
+}

@@ -1,7 +1,19 @@
 // The origin of these drawings is the middle of the vessel's base.
 import ../rules/bench { Bench }
 import ../rules/color { pinkness }
+import ../rules/sample { alkali_per_drop }
 import ./shapes { flask_outline }
+
+pub fn describe_flask(bench: Bench) -> Text {
+  if bench.shade() != :colorless { return "The whole flask is {bench.shade().label}." }
+  match bench.cloud_size() {
+    0 => "The flask is colorless."
+    1..=24 => "A small pink cloud hangs in the flask."
+    else => "A large pink cloud hangs in the flask."
+  }
+}
+
+fn tint(bench: Bench) -> F64 { F64(pinkness(bench.glass.at(:flask))) / 100.0 }
 
 pub view Flask(bench: Bench) {
   liquid = bench.glass.at(:flask)
@@ -12,13 +24,50 @@ pub view Flask(bench: Bench) {
   <path class="glass-back" d={flask_outline}/>
   <g clip-path="url(#inside-flask)">
     <g class="contents" style.translate="0 {-depth}px">
-      <rect x="-100" width="200" height="200" fill="#dceff8"/>
-      <rect class="tint" x="-100" width="200" height="200" opacity={F64(pinkness(liquid)) / 100.0}/>
+      <rect x="-100" width="200" height="200" fill="#e6f3fa"/>
+      <rect class="tint" x="-100" width="200" height="200" opacity={tint(bench)}/>
+      <g transform="translate(0 14) scale(1 0.8)"><Cloud bench={bench}/></g>
       <path class="surface" d="M-100 0 h200"/>
     </g>
   </g>
+  for i in 0..bench.glass.drops(:wall) {
+    <ellipse
+      class="bead splash"
+      cx={if i % 2 == 0 { -15 } else { 15 }}
+      cy={-114 - i * 4}
+      rx="3"
+      ry="4"
+    />
+  }
   <path class="glint" d="M-20 -98 L-62 -24"/>
   <path class="glass-edge" d={flask_outline}/>
+}
+
+// The flask from above, on its white tile.
+pub view Swatch(bench: Bench) {
+  <svg viewBox="-80 -80 160 160" aria-hidden="true">
+    <rect x="-79" y="-79" width="158" height="158" rx="14" fill="#fff" stroke="#d5dfe3"/>
+    <circle r="68" fill="#eef7fc"/>
+    <circle class="tint" r="68" opacity={tint(bench)}/>
+    <Cloud bench={bench}/>
+    <circle class="glass-edge" r="68"/>
+    <circle class="glass-edge" r="20" opacity="0.4"/>
+  </svg>
+}
+
+// The less acid there is left, the longer the cloud takes to clear.
+view Cloud(bench: Bench) {
+  acid_drops_left = -bench.glass.at(:flask).spare_alkali() / alkali_per_drop
+  clearing_ms = 500 + 10_000 / (5 + max(acid_drops_left, 0))
+  size = bench.cloud_size()
+
+  <circle
+    class="cloud"
+    r="68"
+    fill="url(#pink-cloud)"
+    style.scale="{(F64(size) / 100.0).sqrt()}"
+    style.transition-duration="{if size == 0 { clearing_ms } else { 250 }}ms"
+  />
 }
 
 pub view WasteBeaker(drops: Int) {

@@ -5,5 +5,7 @@ svg { display: block; width: 100%; height: 100%; background: var(--lab-wall); us
 .magnifier.near { translate: 452px 225px; scale: 1.45 }
 .sliding { transition: translate 0.6s ease-in-out }
 .rinsing { animation: shake 0.18s ease-in-out 3 }
+.swirling { transform-origin: 0 -160px; animation: swirl 0.4s ease-in-out infinite }
 
+@keyframes swirl { 25% { rotate: 4deg } 75% { rotate: -4deg } }
 @keyframes shake { 25% { translate: -3px 0 } 75% { translate: 3px 0 } }

@@ -35,7 +35,12 @@ pub view Scene() {
       class="sliding"
       style.translate={if @bench.has_begun() { "210px 692px" } else { "425px 706px" }}
     >
-      <g class.rinsing={@last_move is some(:rinse(:flask, _))}><Flask bench={@bench}/></g>
+      <g
+        class.rinsing={@last_move is some(:rinse(:flask, _))}
+        class.swirling={session.swirl.running}
+      >
+        <Flask bench={@bench}/>
+      </g>
     </g>
     <g transform="translate(355 506)"><Pipette bench={@bench} last_move={@last_move}/></g>
     <g

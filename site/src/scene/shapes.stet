@@ -10,6 +10,10 @@ pub view SharedShapes() {
     <defs>
       <clipPath id="inside-flask"><path d={flask_outline}/></clipPath>
       <clipPath id="inside-lens"><circle r="132"/></clipPath>
+      <radialGradient id="pink-cloud">
+        <stop offset="0.25" stop-color="#e6178a" stop-opacity="0.75"/>
+        <stop offset="1" stop-color="#e6178a" stop-opacity="0"/>
+      </radialGradient>
       <pattern id="wall-tiles" width="116" height="58" patternUnits="userSpaceOnUse">
         <path d="M0 0 H116 M0 0 V58" stroke="#fff" stroke-width="3" opacity="0.6"/>
       </pattern>

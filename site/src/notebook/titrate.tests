@@ -1,0 +1,68 @@
+import test_tabs { BrowserTab, css, wait }
+import ../student {
+  click_each, drip_until_pink, number_at, observation, open_sample, prepare_carefully, read_lens,
+  run_tap, take_reading,
+}
+
+with test_tabs
+
+fn ready_to_titrate() -> BrowserTab {
+  tab = open_sample(102)
+  prepare_carefully(tab)
+  take_reading(tab, "First reading")
+  tab
+}
+
+fn tint(tab: BrowserTab) -> F64 { number_at(tab, ".scene .tint", "opacity") }
+
+test "a cloud swirls away before the end point, and the pink stays after it" {
+  tab = ready_to_titrate()
+  run_tap(tab, "Stream", 1s)
+  expect observation(tab) == "A small pink cloud hangs in the flask."
+  run_tap(tab, "Stream", 10s)
+  expect observation(tab) == "A large pink cloud hangs in the flask."
+  tab.click("Swirl")
+  expect observation(tab) == "The flask is colorless." and tint(tab) == 0.0
+
+  drip_until_pink(tab)
+  tab.click("Swirl")
+  expect observation(tab) == "The whole flask is faint pink." and tint(tab) == 0.22
+  run_tap(tab, "Stream", 1s)
+  expect observation(tab) == "The whole flask is deep magenta." and tint(tab) == 1.0
+}
+
+test "only a stream splashes the walls, and washing down clears them" {
+  tab = ready_to_titrate()
+  run_tap(tab, "Trickle", 10s)
+  expect tab.is_visible("Clean walls")
+  run_tap(tab, "Stream", 4s)
+  expect tab.is_visible("2 splashes on the walls") and tab.count(css(".splash")) == 2
+  tab.click("Wash down")
+  expect tab.is_visible("Clean walls") and tab.count(css(".splash")) == 0
+}
+
+test "without indicator the end point passes unseen, until some is added" {
+  tab = open_sample(102)
+  click_each(tab, ["Fill with alkali", "Pipette in the acid"])
+  take_reading(tab, "First reading")
+  run_tap(tab, "Stream", 15s)
+  expect observation(tab) == "The flask is colorless."
+  tab.click("Add indicator")
+  expect observation(tab) == "The whole flask is deep magenta."
+}
+
+test "an open tap waits while the page is hidden" {
+  tab = ready_to_titrate()
+  tab.click("Drip")
+  wait(200ms)
+  tab.hide()
+  expect read_lens(tab) == "3.00"
+  wait(10m)
+  tab.show()
+  wait(100ms)
+
+  // The page has been in sight for just long enough to let one drop fall.
+  expect read_lens(tab) == "3.05"
+  wait(2s)
+  expect read_lens(tab) == "3.30"
+}
