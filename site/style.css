@@ -12,10 +12,11 @@
   --lab-ink: #1f3a44;
   --glass-edge: #5c7a86;
   --clear-liquid: #b7dcee;
-  --pink: #e6178a;
+  --pink: #f5148c;
 }
 
 h1, h2, h3, p { margin: 0 }
+h2 { font-family: var(--font-heading) }
 
 /* These are shared by all the drawings of glassware. */
 .glass-back { fill: #fff; fill-opacity: 0.8 }

@@ -16,6 +16,7 @@ pub view Prepare() {
       <button disabled={not session.run.bench.has_funnel} on.click={perform(:remove_funnel)}>
         "Take out the funnel"
       </button>
+      <small class="muted">"Run the tap into the waste:"</small>
       <TapControls/>
     </Station>
     <Station glass={:pipette}></Station>

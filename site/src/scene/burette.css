@@ -11,4 +11,4 @@ text { font-size: 12px; fill: var(--lab-ink) }
 @keyframes fill-up { from { scale: 1 0 } }
 @keyframes lower { from { translate: 0 -30px; opacity: 0 } }
 @keyframes gush { to { stroke-dashoffset: -37 } }
-@keyframes fall { from, 90% { opacity: 1 } to { translate: 0 150px } }
+@keyframes fall { from { translate: 0 0 } from, 90% { opacity: 1 } }

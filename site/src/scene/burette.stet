@@ -1,6 +1,7 @@
 // The origin of these drawings is the end of the burette's tip.
 import ../flow { Flow }
 import ../rules/bench { Bench, scale_length }
+import ./flask { fall_height }
 
 const last_mark_y = -100.0
 const tube_bottom_y = -86.0
@@ -89,13 +90,17 @@ view Tap(flow: Flow) {
 }
 
 // What falls from the tip. Each drop has its own key, so that each one falls just once.
-pub view Outflow(released: Int, flow: Flow) {
+pub view Outflow(bench: Bench, flow: Flow) {
   if flow == :stream {
-    <path class="jet" d="M0 0 V165"/>
+    <path class="jet" d="M0 0 V{fall_height(bench)}"/>
   } else {
     drops_in_air = if flow == :trickle { 4 } else { 1 }
-    for number in max(released - drops_in_air, 0)..released key number {
-      <path class="drop" d="M0 -2 q7 11 0 12 q-7 -1 0 -12"/>
+    for number in max(bench.released - drops_in_air, 0)..bench.released key number {
+      <path
+        class="drop"
+        d="M0 -2 q7 11 0 12 q-7 -1 0 -12"
+        style.translate="0 {fall_height(bench) - 8.0}px"
+      />
     }
   }
 }

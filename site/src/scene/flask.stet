@@ -13,20 +13,27 @@ pub fn describe_flask(bench: Bench) -> Text {
   }
 }
 
+// Small volumes are drawn deeper than they would be, so that their color is easy to judge.
+fn depth_of(drops: Int) -> F64 { min(2.1 * F64(drops).sqrt(), 104.0) }
+
+// How far a drop falls from the tip to the surface of whatever stands under it.
+pub fn fall_height(bench: Bench) -> F64 {
+  172.0 - depth_of(bench.glass.drops(if bench.has_begun() { :flask } else { :waste }))
+}
+
 fn tint(bench: Bench) -> F64 { F64(pinkness(bench.glass.at(:flask))) / 100.0 }
 
 pub view Flask(bench: Bench) {
-  liquid = bench.glass.at(:flask)
-
-  // Small volumes are drawn deeper than they would be, so that their color is easy to judge.
-  depth = 2.1 * F64(liquid.drops).sqrt()
+  depth = depth_of(bench.glass.drops(:flask))
 
   <path class="glass-back" d={flask_outline}/>
   <g clip-path="url(#inside-flask)">
     <g class="contents" style.translate="0 {-depth}px">
-      <rect x="-100" width="200" height="200" fill="#e6f3fa"/>
+      <rect x="-100" width="200" height="200" fill="#e9f5fb"/>
       <rect class="tint" x="-100" width="200" height="200" opacity={tint(bench)}/>
-      <g transform="translate(0 14) scale(1 0.8)"><Cloud bench={bench}/></g>
+      <g clip-path="url(#under-surface)">
+        <g transform="translate(0 14) scale(1 0.8)"><Cloud bench={bench}/></g>
+      </g>
       <path class="surface" d="M-100 0 h200"/>
     </g>
   </g>
@@ -72,7 +79,7 @@ view Cloud(bench: Bench) {
 
 pub view WasteBeaker(drops: Int) {
   outline = "M-50 -112 q8 4 8 12 V-8 q0 8 8 8 h68 q8 0 8 -8 V-112"
-  depth = min(2.0 * F64(drops).sqrt(), 100.0)
+  depth = depth_of(drops)
 
   <path class="glass-back" d={outline}/>
   <rect class="liquid" x="-41" y={-depth} width="82" height={depth} rx="5"/>

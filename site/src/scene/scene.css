@@ -3,6 +3,8 @@ svg { display: block; width: 100%; height: 100%; background: var(--lab-wall); us
 .leader { fill: none; stroke: #2b3f48; stroke-width: 1.5; opacity: 0.45 }
 .magnifier { translate: 495px 168px; transition: translate 0.5s, scale 0.5s }
 .magnifier.near { translate: 452px 225px; scale: 1.45 }
+.shelf { transition: opacity 0.5s }
+svg:has(.near) .shelf { opacity: 0.2 }
 .sliding { transition: translate 0.6s ease-in-out }
 .rinsing { animation: shake 0.18s ease-in-out 3 }
 .swirling { transform-origin: 0 -160px; animation: swirl 0.4s ease-in-out infinite }

@@ -21,7 +21,7 @@ pub view Scene() {
 
   <svg viewBox="0 0 700 750" role="group" aria-label="The bench">
     <Room/>
-    <g transform="translate(330 452)">
+    <g class="shelf" transform="translate(330 452)">
       <Shelf sample={@bench.glass.sample} last_move={@last_move}/>
     </g>
     <Stand/>
@@ -48,7 +48,7 @@ pub view Scene() {
       class.rinsing={@last_move is some(:rinse(:burette, _))}
     >
       <Burette bench={@bench} height={scale_height} flow={session.flow}/>
-      <Outflow released={@bench.released} flow={session.flow}/>
+      <Outflow bench={@bench} flow={session.flow}/>
       <circle class="tap-target" role="presentation" cy="-64" r="34" on.click={turn_tap()}/>
     </g>
     <Magnifier/>
