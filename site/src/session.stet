@@ -1,6 +1,8 @@
 // The run in progress.
 import widgets/toasts
 import ./flow { Flow }
+import ./logbook
+import ./rules/attempt { Attempt }
 import ./rules/entries { Entries, Problem }
 import ./rules/move { Move }
 import ./rules/run { Run }
@@ -49,9 +51,31 @@ pub fn begin_titration() {
   if perform(:begin) { go_to(:titrate) }
 }
 
+pub fn look_at_final_level() { go_to(:final_reading) }
+
+pub fn return_to_titrating() {
+  @entries = Entries { first: @entries.first }
+  go_to(:titrate)
+}
+
+pub fn begin_calculation() {
+  _ = @entries.final_reading() catch found { return point_out(found) }
+  go_to(:calculate)
+}
+
+pub fn hand_in() {
+  report = @entries.report() catch found { return point_out(found) }
+  logbook.record(Attempt { sample: @run.sample(), moves: @run.moves, report })
+  start(@run.sample())
+}
+
 fn point_out(found: Problem) { @problem = found }
 
 pub fn write_first(text: Str) { (@entries.first, @problem) = (text, none) }
+
+pub fn write_final(text: Str) { (@entries.final, @problem) = (text, none) }
+
+pub fn write_answer(text: Str) { (@entries.answer, @problem) = (text, none) }
 
 pub fn move_eye(height: EyeHeight) { @eye = height }
 

@@ -1,7 +1,8 @@
 import ../session
 import ../step { Step }
+import ./calculate { Calculate }
 import ./prepare { Prepare }
-import ./reading { FirstReading }
+import ./reading { FinalReading, FirstReading }
 import ./titrate { Titrate }
 
 pub view Notebook() {
@@ -20,6 +21,7 @@ pub view Notebook() {
     :prepare => <Prepare/>
     :first_reading => <FirstReading/>
     :titrate => <Titrate/>
-    else => {}
+    :final_reading => <FinalReading/>
+    :calculate => <Calculate/>
   }
 }

@@ -24,6 +24,25 @@ pub view FirstReading() {
   </form>
 }
 
+pub view FinalReading() {
+  <form class="step" on.submit={session.begin_calculation()}>
+    <HowToRead/>
+    <Entry
+      label="Final reading"
+      unit="mL"
+      text={session.entries.final}
+      on.write={session.write_final(value)}
+    />
+    <ProblemNotice/>
+    <footer>
+      <button type="button" class="ghost" on.click={session.return_to_titrating()}>
+        "Back to the tap"
+      </button>
+      <button class="primary">"Work it out"</button>
+    </footer>
+  </form>
+}
+
 view HowToRead() {
   <p>
     "Read the " <strong>"bottom"</strong>

@@ -37,5 +37,13 @@ pub view Titrate() {
       <Swatch bench={session.run.bench}/>
       <p role="status">{describe_flask(session.run.bench)}</p>
     </div>
+    <footer>
+      if session.run.bench.has_funnel {
+        <button class="ghost" on.click={session.perform(:remove_funnel)}>
+          "Take out the funnel"
+        </button>
+      }
+      <button class="primary" on.click={session.look_at_final_level()}>"Read the burette"</button>
+    </footer>
   </div>
 }

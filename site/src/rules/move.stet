@@ -1,4 +1,5 @@
 // Everything that a student's hands can do.
+import json { Json }
 import ./glassware { Place }
 import ./liquid { Amount }
 import ./sample { Bottle }
@@ -25,6 +26,10 @@ pub type Move =
   | stream
   | swirl
   | wash_down
+
+Glass is Json
+Rinse is Json
+Move is Json
 
 pub table Refusal  | message: Str {
   under_way        | "The titration is under way, so it's too late for that."

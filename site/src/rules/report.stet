@@ -1,5 +1,6 @@
 // What a student hands in, and the marking of its arithmetic. Nothing here can see the bench, so
 // the arithmetic can only be marked against the student's own readings.
+import json { Json }
 import ./sample { Acid }
 import ./units { Milliliters, Molarity }
 
@@ -9,6 +10,7 @@ pub type Reading = Milliliters where 0.00 <= it <= 50.00
 pub type Answer = Molarity where 0.0 <= it <= 1000.0
 
 pub data Report { first: Reading, final: Reading, answer: Answer } where first < final
+Report is Json
 
 pub fn Report.titer(self) -> Milliliters { @final - @first }
 

@@ -1,17 +1,19 @@
 // The unknown acids, and the other bottles on the shelf.
+import json { Json }
 import ./liquid { Amount, Liquid }
 import ./units { Molarity }
 
-pub table Acid | title: Str          | formula: Str | protons: Int {
-  hydrochloric | "hydrochloric acid" | "HCl"        | 1
-  nitric       | "nitric acid"       | "HNO₃"       | 1
-  sulfuric     | "sulfuric acid"     | "H₂SO₄"      | 2
+pub table Acid | title: Str          | formula: Str | protons: Int | equation: Str {
+  hydrochloric | "hydrochloric acid" | "HCl"        | 1            | "HCl + NaOH → NaCl + H₂O"
+  nitric       | "nitric acid"       | "HNO₃"       | 1            | "HNO₃ + NaOH → NaNO₃ + H₂O"
+  sulfuric     | "sulfuric acid"     | "H₂SO₄"      | 2            | "H₂SO₄ + 2NaOH → Na₂SO₄ + 2H₂O"
 }
 
 pub type SampleNumber = Int where 100 <= it <= 999, "Samples are numbered from 100 to 999."
 
 // Everything about a sample follows from its number, so a whole class can titrate the same one.
 pub data Sample { number: SampleNumber }
+Sample is Json
 
 pub fn Sample.acid(self) -> Acid { Acid.all[@number % 3] }
 

@@ -1,0 +1,47 @@
+import test_tabs { BrowserTab, css }
+import ../student { click_each, open_sample, prepare_carefully, read_lens, run_tap, take_reading }
+
+with test_tabs
+
+// A stream runs at 2 mL a second, so the readings are 3.00 mL and 7.00 mL.
+fn at_calculation() -> BrowserTab {
+  tab = open_sample(102)
+  prepare_carefully(tab)
+  take_reading(tab, "First reading")
+  run_tap(tab, "Stream", 2s)
+  take_reading(tab, "Final reading")
+  tab
+}
+
+test "the calculation starts from the readings that were written down" {
+  tab = at_calculation()
+  expect tab.value("First reading") == "3.00" and tab.value("Final reading") == "7.00"
+  expect tab.is_visible("HCl + NaOH → NaCl + H₂O")
+}
+
+test "a report that's unfinished or upside down isn't handed in" {
+  tab = at_calculation()
+  tab.click("Hand it in")
+  expect tab.has_text(css(".step .alert"), "Write the concentration")
+  tab.type("Concentration of the acid", "0.0152")
+  tab.type("Final reading", "2")
+  tab.click("Hand it in")
+  expect tab.has_text(css(".step .alert"), "has to be larger")
+  expect tab.stored(:local, "logbook") is none
+
+  tab.type("Final reading", "7")
+  tab.click("Hand it in")
+  expect tab.stored(:local, "logbook") is not none
+}
+
+test "going back to the tap rubs out the final reading and the answer" {
+  tab = at_calculation()
+  tab.type("Concentration of the acid", "0.0152")
+  tab.click("Back")
+  expect tab.value("Final reading") == "7.00"
+  click_each(tab, ["Back to the tap", "One drop", "Read the burette"])
+  expect tab.value("Final reading") == "" and read_lens(tab) == "7.05"
+  tab.type("Final reading", "7.05")
+  tab.press("enter")
+  expect tab.value("Concentration of the acid") == ""
+}
