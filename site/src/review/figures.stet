@@ -1,0 +1,26 @@
+// How the debrief writes its numbers.
+import ../rules/units { Molarity }
+
+// Chemists would give four places, so the fifth only shows when it isn't zero.
+pub fn molarity(value: Molarity) -> Text {
+  text = value.text().replace("-", "−")
+  text.strip_suffix("0") else text
+}
+
+pub fn signed_molarity(value: Molarity) -> Text { "{sign(value)}{molarity(value.abs())}" }
+
+pub fn percent(part: Molarity, whole: Molarity) -> Text {
+  "{(100.0 * F64(part.units.abs()) / F64(whole.units)).to_fixed(2)}%"
+}
+
+pub fn signed_percent(part: Molarity, whole: Molarity) -> Text {
+  "{sign(part)}{percent(part, whole)}"
+}
+
+fn sign(value: Molarity) -> Text {
+  if value > 0.0 { "+" } else if value < 0.0 { "−" } else { "" }
+}
+
+expect molarity(0.1) == "0.1000" and molarity(0.09384) == "0.09384"
+expect signed_molarity(-0.0008) == "−0.0008" and signed_molarity(0.0) == "0.0000"
+expect signed_percent(0.002, 0.08) == "+2.50%"

@@ -1,0 +1,64 @@
+// What the debrief says about each slip.
+import ../rules/bench { Bench }
+import ../rules/debrief { Debrief }
+import ../rules/slip { Slip }
+import ../rules/units { volume_of }
+import ./figures { molarity }
+
+// Says what happened, in a line. `bench` is as the student left it.
+pub fn finding(slip: Slip, debrief: Debrief, bench: Bench) -> Text {
+  (report, findings) = (debrief.report, debrief.findings)
+  match slip {
+    :end_point => end_point_finding(debrief, bench)
+    :first_reading =>
+      "You wrote {report.first} mL, and it was {volume_of(findings.first_level)} mL."
+    :final_reading =>
+      "You wrote {report.final} mL, and it was {volume_of(findings.final_level)} mL."
+    :arithmetic => arithmetic_finding(debrief)
+    else => handling_finding(slip, debrief.cost(slip) != 0.0)
+  }
+}
+
+table handling_finding(slip: Slip, had_a_cost: Bool) -> Str {
+  :burette_rinse | true  => "Rinse water diluted the alkali."
+  :burette_rinse | false => "The alkali was at full strength."
+  :pipette_rinse | true  => "Rinse water diluted the acid."
+  :pipette_rinse | false => "The acid was at full strength."
+  :flask_rinse   | true  => "The rinse left extra acid behind."
+  :flask_rinse   | false => "It held just the acid that you measured."
+  :bubble        | true  => "A bubble was left under the tap."
+  :bubble        | false => "The tip was full before you began."
+  :funnel        | true  => "It was left in the burette to drip."
+  :funnel        | false => "Nothing dripped in from above."
+  _              | true  => "Alkali was stranded on the walls."
+  _              | false => "The walls were clean at the end point."
+}
+
+fn end_point_finding(debrief: Debrief, bench: Bench) -> Text {
+  if not bench.has_indicator() { return "With no indicator, it could never turn pink." }
+  drops = debrief.titer_shift(:end_point).units / volume_of(1).units
+  if drops == 0 { return "You stopped on the first lasting pink." }
+  "You stopped {drops.abs().with_noun("drop", "drops")} {if drops > 0 { "past" } else { "short of" }} the first lasting pink."
+}
+
+fn arithmetic_finding(debrief: Debrief) -> Text {
+  own_result = molarity(debrief.result_without(:arithmetic))
+  if not debrief.earns_mark(:arithmetic) { return "Your own readings give {own_result} mol/L." }
+  if debrief.cost(:arithmetic) == 0.0 {
+    "It's right for your own readings."
+  } else {
+    "It's right for your own readings, to three figures."
+  }
+}
+
+pub table lesson(slip: Slip) -> Str {
+  :burette_rinse                   => "Water left in the burette weakens the alkali, so more is needed and the acid seems stronger. Give the burette its last rinse with the alkali."
+  :pipette_rinse                   => "Water left in the pipette weakens the acid that it delivers, so less alkali is needed. Give the pipette its last rinse with the acid."
+  :flask_rinse                     => "Acid left from a rinse is acid that you never measured, and it takes alkali too. Water in the flask does no harm, so rinse it with that."
+  :bubble                          => "Alkali that fills a bubble's place leaves the scale but never reaches the flask. Run a stream into the waste before the first reading."
+  :funnel                          => "A wet funnel drips into the burette and lifts the level, so you seem to have used less. Take it out before the first reading."
+  :splashes                        => "Alkali on the walls has left the burette but hasn't met the acid. Wash the walls down with water just before the end point."
+  :end_point                       => "The titer is only right at the drop that turns the whole flask pink. Add indicator, swirl often, and finish one drop at a time."
+  :first_reading or :final_reading => "Read the bottom of the meniscus with your eye level. From below, the number seems too large, and from above, too small."
+  :arithmetic                      => "This is marked against the readings that you wrote, right or wrong, so a misreading never costs you a second mark here."
+}
