@@ -17,6 +17,7 @@
 
 h1, h2, h3, p { margin: 0 }
 h2 { font-family: var(--font-heading) }
+h3 { font-size: 1.15rem }
 
 /* These are shared by all the drawings of glassware. */
 .glass-back { fill: #fff; fill-opacity: 0.8 }
@@ -32,7 +33,6 @@ h2 { font-family: var(--font-heading) }
 /* A station is a group of moves in the notebook, under a heading and its state. */
 .station { display: grid; gap: 0.5rem }
 .station > header { display: flex; flex-wrap: wrap; gap: 0 1rem; align-items: baseline; justify-content: space-between }
-.station h3 { font-size: 1.15rem }
 .moves { display: grid; grid-template-columns: 1fr 1fr; gap: 0.5rem }
 
 /* A step is one page of the notebook, with the way onward at its foot. */

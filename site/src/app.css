@@ -12,6 +12,9 @@
 h1 { display: flex; align-items: center; gap: 0.5rem; font-size: 1.4rem; white-space: nowrap }
 h1 :global(svg) { color: var(--primary-text) }
 .sample { margin-inline: 1rem auto }
+.masthead :global([role="tablist"]) { margin: 0 0.75rem; border: 0; box-shadow: none }
+main > :global([role="tabpanel"]) { margin: 0; padding: 0 }
+.desk { display: grid; grid-template-columns: minmax(0, 1fr); gap: 1.4rem; max-width: 84rem; margin: auto; padding: 1.25rem clamp(0.75rem, 2.5vw, 2rem) 3rem }
 
 .laboratory {
   display: grid;
@@ -23,7 +26,8 @@ h1 :global(svg) { color: var(--primary-text) }
 
 /* On a phone the bench stays in sight, while the notebook scrolls beneath it. */
 @media (max-width: 46rem) {
-  .masthead { padding: 0 0.75rem }
+  .masthead { flex-wrap: wrap; gap: 0; height: auto; padding: 0.25rem 0.75rem 0 }
+  .masthead :global([role="tablist"]) { order: 1; width: 100%; margin: 0 }
   h1 { font-size: 1.2rem; margin-inline-end: auto }
   .sample { display: none }
   .laboratory { display: block; height: auto }

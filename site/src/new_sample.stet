@@ -1,4 +1,5 @@
 import widgets/dialog
+import ./navigation
 import ./rules/sample { Sample, SampleNumber }
 import ./session
 
@@ -7,6 +8,7 @@ pub view NewSample(on.close) {
 
   fn start() {
     session.start(Sample { number: @number else return })
+    navigation.show(:bench)
     on.close()
   }
 

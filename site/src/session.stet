@@ -2,6 +2,7 @@
 import widgets/toasts
 import ./flow { Flow }
 import ./logbook
+import ./navigation
 import ./rules/attempt { Attempt }
 import ./rules/entries { Entries, Problem }
 import ./rules/move { Move }
@@ -67,6 +68,7 @@ pub fn hand_in() {
   report = @entries.report() catch found { return point_out(found) }
   logbook.record(Attempt { sample: @run.sample(), moves: @run.moves, report })
   start(@run.sample())
+  navigation.show_debrief()
 }
 
 fn point_out(found: Problem) { @problem = found }

@@ -1,5 +1,11 @@
 // What a student does on the page, for the page tests to share.
+import json
 import test_tabs { BrowserTab, css, open_tab, wait }
+import ./logbook { Logged }
+import ./rules/attempt { Attempt }
+import ./rules/report { Report }
+import ./rules/run { Run }
+import ./rules/runs { sloppy_run }
 
 pub fn open_sample(number: Int) -> BrowserTab {
   tab = open_tab("/")
@@ -54,4 +60,19 @@ pub fn observation(tab: BrowserTab) -> Text { tab.texts(css(".observation p"))[0
 
 pub fn drip_until_pink(tab: BrowserTab) {
   while not observation(tab).starts_with("The whole flask") { tab.click("One drop") }
+}
+
+pub fn open_debrief(run: Run, report: Report) -> BrowserTab {
+  attempt = Attempt { sample: run.sample(), moves: run.moves, report }
+  logged: List<Logged> = [Logged { number: 1, attempt }]
+  tab = open_tab("/")
+  tab.set_frame_rate(10)
+  tab.store(:local, "logbook", json.encode(logged))
+  tab.click("Debrief")
+  tab
+}
+
+// This has all ten slips. rules/replay.tests works out its titers by hand.
+pub fn open_sloppy_debrief() -> BrowserTab {
+  open_debrief(sloppy_run(), Report { first: 1.85, final: 26.85, answer: 0.1074 })
 }

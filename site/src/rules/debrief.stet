@@ -63,6 +63,8 @@ pub fn Debrief.result_with(self, slip: Slip) -> Molarity {
 
 pub fn Debrief.cost(self, slip: Slip) -> Molarity { @result_with(slip) - @result_without(slip) }
 
+pub fn Debrief.costliest(self) -> Slip { Slip.all.sorted_by(slip => -@cost(slip).units.abs())[0] }
+
 // Even a perfect run passes neutral by some part of its last drop. That's nobody's slip.
 pub fn Debrief.last_drop(self) -> Molarity { @result_without(:burette_rinse) - @truth() }
 

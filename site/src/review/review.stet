@@ -1,0 +1,57 @@
+// The debrief's screen.
+import ../logbook
+import ../navigation
+import ../rules/attempt { Attempt }
+import ../rules/debrief { Debrief }
+import ../rules/example { example_attempt }
+import ../rules/slip { Slip }
+import ./figures { molarity, percent }
+import ./waterfall { Waterfall }
+import ./words { lesson }
+
+pub view Review() {
+  if logbook.runs.first() is some(logged) {
+    <AttemptReview key={logged.number} title="Run {logged.number}" attempt={logged.attempt}/>
+  } else {
+    <p class="alert">
+      "This is an example. Hand in a run at the bench, and your own debrief will be here."
+    </p>
+    <AttemptReview title="Example" attempt={example_attempt()}/>
+  }
+}
+
+fn verdict(debrief: Debrief) -> Text {
+  if debrief.error() == 0.0 { return "Your answer was exactly right" }
+  "Your answer was {percent(debrief.error(), debrief.truth())} too {if debrief.error() > 0.0 { "high" } else { "low" }}"
+}
+
+view AttemptReview(title: Str, attempt: Attempt) {
+  live run = attempt.run()
+  live summary = attempt.debrief()
+  var chosen: Slip? = none
+  live shown = @chosen else @summary.costliest()
+
+  <header>
+    <div>
+      <p class="muted subject">
+        "{title} · Sample {attempt.sample.number}, {attempt.sample.acid().title}"
+      </p>
+      <h2 id="verdict" tabindex="-1">{verdict(@summary)}</h2>
+    </div>
+    <dl class="figures">
+      <div>
+        <dt>"Your answer"</dt><dd>"{molarity(attempt.report.answer)} " <small>"mol/L"</small></dd>
+      </div>
+      <div><dt>"The truth"</dt><dd>"{molarity(@summary.truth())} " <small>"mol/L"</small></dd></div>
+      <div><dt>"Marks"</dt><dd>"{@summary.marks()} " <small>"of {Slip.all.size}"</small></dd></div>
+    </dl>
+    <button class="primary" on.click={navigation.show(:bench)}>"Back to the bench"</button>
+  </header>
+  <div class="halves">
+    <Waterfall debrief={@summary} bench={@run.bench} chosen={@shown} on.choose={@chosen = value}/>
+    <section id="slip" class="slip">
+      <h3>{@shown.title}</h3>
+      <p>{lesson(@shown)}</p>
+    </section>
+  </div>
+}

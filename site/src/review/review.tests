@@ -1,0 +1,72 @@
+import test_tabs { css }
+import ../student {
+  click_each, drip_until_pink, number_at, open_sample, open_sloppy_debrief, prepare_carefully,
+  run_tap, take_reading,
+}
+
+with test_tabs
+
+test "a careful titration of sulfuric acid gets full marks" {
+  // Sample 101 is 0.0446 mol/L, which is neutral at 446 drops and pink at 447, or 22.35 mL.
+  tab = open_sample(101)
+  prepare_carefully(tab)
+  expect take_reading(tab, "First reading") == "2.65"
+  run_tap(tab, "Stream", 11s)
+  tab.click("Wash down")
+  drip_until_pink(tab)
+  expect take_reading(tab, "Final reading") == "25.00"
+  tab.type("Concentration of the acid", "0.0447")
+  tab.click("Hand it in")
+
+  expect tab.texts(css(".subject")) == ["Run 1 · Sample 101, sulfuric acid"]
+  expect tab.texts(css("h2")) == ["Your answer was 0.22% too high"] and tab.is_focused(css("h2"))
+  expect tab.texts(css(".figures dd")) == ["0.0447 mol/L", "0.0446 mol/L", "10 of 10"]
+
+  tab.click("Back to the bench")
+  expect tab.texts(css(".state")) == ["Wet with water", "Wet with water", "Wet with water"]
+}
+
+test "each slip's cost is shown, between the last drop's and the total" {
+  tab = open_sloppy_debrief()
+  expect tab.texts(css(".figures dd")) == ["0.1074 mol/L", "0.0919 mol/L", "0 of 10"]
+  expect tab.count(css(".mark.lost")) == 10
+  expect tab.texts(css(".cost small")).join(" ").replace(" mol/L", "")
+    == "+0.0001 +0.0014 −0.0008 +0.0018 +0.0016 −0.0010 +0.0012 +0.0028 +0.0006 +0.0004 +0.0074 +0.0155"
+  expect tab.texts(css(".cost b")).join(" ")
+    == "+0.11% +1.52% −0.87% +1.96% +1.74% −1.09% +1.31% +3.05% +0.65% +0.44% +8.05% +16.87%"
+  expect tab.texts(css(".finding")) == [
+    "Rinse water diluted the alkali.",
+    "Rinse water diluted the acid.",
+    "The rinse left extra acid behind.",
+    "A bubble was left under the tap.",
+    "It was left in the burette to drip.",
+    "Alkali was stranded on the walls.",
+    "You stopped 14 drops past the first lasting pink.",
+    "You wrote 1.85 mL, and it was 2.00 mL.",
+    "You wrote 26.85 mL, and it was 26.75 mL.",
+    "Your own readings give 0.1000 mol/L.",
+  ]
+}
+
+test "each bar starts where the one before it ended" {
+  // The chart spans the whole error, which is 155 ten-thousandths of a mole per liter.
+  tab = open_sloppy_debrief()
+  for (slip, left, width) in [
+    ("burette_rinse", 1.0, 14.0), ("pipette_rinse", 7.0, 8.0), ("flask_rinse", 7.0, 18.0),
+    ("arithmetic", 81.0, 74.0),
+  ] {
+    expect number_at(tab, "[data-slip={slip}] rect", "x").is_near(left / 1.55, 0.01)
+    expect number_at(tab, "[data-slip={slip}] rect", "width").is_near(width / 1.55, 0.01)
+  }
+}
+
+test "an example stands in until there's a run, and looking at it leaves the bench alone" {
+  tab = open_sample(102)
+  click_each(tab, ["Fill with alkali", "Drip", "Debrief"])
+  expect tab.texts(css(".subject")) == ["Example · Sample 417, hydrochloric acid"]
+  expect tab.texts(css(".figures dd")) == ["0.1016 mol/L", "0.0986 mol/L", "5 of 10"]
+  expect tab.texts(css(".lost + span strong"))
+    == ["Burette rinse", "Air in the tip", "Funnel", "End point", "First reading"]
+  tab.click("Bench")
+  expect tab.is_visible("Filled with alkali") and not tab.is_visible("Close tap")
+}

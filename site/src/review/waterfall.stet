@@ -1,0 +1,89 @@
+// A chart that walks from the true concentration to the student's answer, a slip at a time.
+import icons { Icon }
+import ../rules/bench { Bench }
+import ../rules/debrief { Debrief }
+import ../rules/slip { Slip }
+import ../rules/units { Molarity }
+import ./figures { signed_molarity, signed_percent }
+import ./words { finding }
+
+pub view Waterfall(debrief: Debrief, bench: Bench, chosen: Slip, on.choose: Slip) {
+  <section class="waterfall">
+    <h3>"Where the error came from"</h3>
+    <p class="muted">
+      "The bars lead from the truth, on the line, to your answer. Choose a row to look closer."
+    </p>
+    <div class="entry">
+      <span></span>
+      <span>
+        <strong>"Whole drops"</strong><small>"The last drop passes neutral. That's no slip."</small>
+      </span>
+      <Cost debrief={debrief} from={debrief.truth()} cost={debrief.last_drop()} is_forgiven={true}/>
+    </div>
+    for slip in Slip.all {
+      has_mark = debrief.earns_mark(slip)
+      <button
+        class="plain entry"
+        data-slip={slip.name}
+        aria-pressed={slip == chosen}
+        on.click={on.choose(slip)}
+      >
+        <span
+          class="mark"
+          class.lost={not has_mark}
+          role="img"
+          aria-label={if has_mark { "Mark earned" } else { "Mark lost" }}
+        >
+          <Icon name={if has_mark { icons.check } else { icons.x }}/>
+        </span>
+        <span>
+          <strong>{slip.title}</strong>
+          <small class="finding">{finding(slip, debrief, bench)}</small>
+        </span>
+        <Cost
+          debrief={debrief}
+          from={debrief.result_without(slip)}
+          cost={debrief.cost(slip)}
+          is_forgiven={has_mark}
+        />
+      </button>
+    }
+    <div class="entry total">
+      <span></span>
+      <strong>"Your whole error"</strong>
+      <Cost debrief={debrief} from={debrief.truth()} cost={debrief.error()} is_forgiven={false}/>
+    </div>
+  </section>
+}
+
+view Cost(debrief: Debrief, from: Molarity, cost: Molarity, is_forgiven: Bool) {
+  (start, end) = (position(debrief, from), position(debrief, from + cost))
+
+  <svg viewBox="-1 0 102 10" preserveAspectRatio="none" aria-hidden="true">
+    <path d="M{position(debrief, debrief.truth())} 0 v10"/>
+    <rect
+      class.low={cost < 0.0}
+      class.forgiven={is_forgiven}
+      x={min(start, end)}
+      width={(end - start).abs()}
+      y="2.5"
+      height="5"
+    />
+  </svg>
+  <span class="cost" class.muted={cost == 0.0}>
+    <b>{signed_percent(cost, debrief.truth())}</b>
+    <small>"{signed_molarity(cost)} mol/L"</small>
+  </span>
+}
+
+// How far across the chart a result comes, in percent. The chart spans at least a fiftieth of the
+// truth, so that a good run's one stray drop doesn't fill it.
+fn position(debrief: Debrief, value: Molarity) -> F64 {
+  var low = min(debrief.truth(), debrief.report.answer)
+  var high = max(debrief.truth(), debrief.report.answer)
+  for slip in Slip.all {
+    (low, high) = (min(low, debrief.result_without(slip)), max(high, debrief.result_without(slip)))
+  }
+
+  100.0 * F64((value - low).units) / F64(max((high - low).units, debrief.truth().units / 50))
+}

@@ -1,0 +1,15 @@
+import ./attempt { Attempt }
+import ./move { Move }
+import ./report { Report }
+import ./sample { Sample }
+
+// A typical first try, for the debrief to show until there's a real one.
+pub fn example_attempt() -> Attempt {
+  preparation: List<Move> = [:fill, :rinse(:pipette, :solution), :pipette_acid, :add_indicator]
+  titration = List.filled(480, Move.stream) + [:wash_down, :swirl] + List.filled(36, Move.drip)
+  Attempt {
+    sample: Sample { number: 417 },
+    moves: preparation + [:begin] + titration,
+    report: Report { first: 2.40, final: 27.80, answer: 0.1016 },
+  }
+}
