@@ -6,6 +6,7 @@
   --radius: 10px;
   --font-size: 15px;
   --font-heading: "Iowan Old Style", Charter, Georgia, "Liberation Serif", serif;
+  --done-right: light-dark(#14745f, #5fd0b3);
 
   /* The laboratory is lit the same in dark mode, since a faint pink only shows against white. */
   --lab-wall: #e3eeee;

@@ -25,8 +25,9 @@ pub var problem: Problem? = none
 pub live has_unfinished_work = not @run.moves.is_empty()
 
 pub fn start(sample: Sample) {
-  (@run, @entries, @eye) = (Run(sample), Entries {}, first_eye_height)
-  go_to(:prepare)
+  close_tap()
+  (@run, @step, @eye) = (Run(sample), :prepare, first_eye_height)
+  (@entries, @problem) = (Entries {}, none)
 }
 
 fn go_to(next: Step) {

@@ -6,6 +6,7 @@ import ../rules/debrief { Debrief }
 import ../rules/example { example_attempt }
 import ../rules/slip { Slip }
 import ./figures { molarity, percent }
+import ./player { Player }
 import ./waterfall { Waterfall }
 import ./words { lesson }
 
@@ -31,6 +32,11 @@ view AttemptReview(title: Str, attempt: Attempt) {
   var chosen: Slip? = none
   live shown = @chosen else @summary.costliest()
 
+  fn choose(slip: Slip) {
+    @chosen = slip
+    Window.scroll_into_view("slip")
+  }
+
   <header>
     <div>
       <p class="muted subject">
@@ -48,10 +54,11 @@ view AttemptReview(title: Str, attempt: Attempt) {
     <button class="primary" on.click={navigation.show(:bench)}>"Back to the bench"</button>
   </header>
   <div class="halves">
-    <Waterfall debrief={@summary} bench={@run.bench} chosen={@shown} on.choose={@chosen = value}/>
+    <Waterfall debrief={@summary} bench={@run.bench} chosen={@shown} on.choose={choose(value)}/>
     <section id="slip" class="slip">
       <h3>{@shown.title}</h3>
       <p>{lesson(@shown)}</p>
+      if @shown.is_handling() { <Player key={@shown.name} run={@run} slip={@shown}/> }
     </section>
   </div>
 }

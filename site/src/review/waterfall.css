@@ -20,7 +20,7 @@ button.entry[aria-pressed="true"] { background: color-mix(in srgb, var(--primary
 small { display: block; color: var(--muted-foreground); font-size: 0.8rem }
 .cost { text-align: end; font-variant-numeric: tabular-nums }
 .cost.muted b { font-weight: 400 }
-.mark { color: light-dark(#14745f, #5fd0b3) }
+.mark { color: var(--done-right) }
 .mark.lost { color: var(--primary-text) }
 
 /* The chart stretches to its row's height, without adding to it. */

@@ -15,6 +15,11 @@ pub fn without(run: Run, slip: Slip) -> Run {
   replay
 }
 
+// The run with `slip` left in, and just the later ones taken out.
+pub fn keeping(run: Run, slip: Slip) -> Run {
+  if slip.next() is some(next) and next.is_handling() { without(run, next) } else { run }
+}
+
 fn prepare(edit replay: Run, moves: [Move], removed: [Slip]) {
   if removed.has(:burette_rinse) { replay.attempt(:rinse(:burette, :solution)) }
   if removed.has(:pipette_rinse) { replay.attempt(:rinse(:pipette, :solution)) }

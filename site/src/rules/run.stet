@@ -24,3 +24,16 @@ pub fn Run.sample(self) -> Sample { @bench.glass.sample }
 pub fn Run.preparation(self) -> [Move] { @moves[..(@moves.find(:begin) else @moves.size)] }
 
 pub fn Run.titration(self) -> [Move] { @moves[min(@preparation().size + 1, @moves.size)..] }
+
+// The bench as the titration began, and then after each drop through the tap.
+pub fn Run.drop_by_drop(self) -> List<Bench> {
+  var played = Run(@sample(), @preparation() + [Move.begin])
+  var benches = List<Bench>()
+  for move in @titration() {
+    if move is :drip | :stream { benches.push(played.bench) }
+    played.attempt(move)
+  }
+
+  benches.push(played.bench)
+  benches
+}
