@@ -10,6 +10,7 @@ import ../rules/units { volume_of }
 import ../scene/burette { Burette }
 import ../scene/flask { Flask }
 import ../scene/lens { Lens }
+import ./curves { Curves }
 import ./figures { molarity }
 
 pub view Player(run: Run, slip: Slip) {
@@ -52,6 +53,7 @@ pub view Player(run: Run, slip: Slip) {
     />
     <Side name="removed" title="With this done right" benches={@removed} drop={@drop}/>
   </div>
+  <Curves kept={@kept} removed={@removed} drop={@drop}/>
   <div class="transport">
     <button on.click={if play.running { play.stop() } else { play() }}>
       <Icon name={if play.running { icons.pause } else { icons.play }}/>

@@ -58,6 +58,8 @@ pub fn Bench.has_indicator(self) -> Bool { @glass.at(:flask).indicator > 0 }
 
 pub fn Bench.shade(self) -> Shade { color.shade(@glass.at(:flask)) }
 
+pub fn Bench.ph(self) -> F64 { @glass.at(:flask).ph() }
+
 pub fn Bench.cloud_size(self) -> Int { color.cloud_size(@glass.at(:flask), @unswirled) }
 
 // The tip's drops are counted, so that clearing a bubble can't make a burette too low to begin.

@@ -9,6 +9,14 @@ pub data Liquid { drops: Amount = 0, acid: Amount = 0, alkali: Amount = 0, indic
 // The alkali that no acid has neutralized. It's negative while there is acid to spare.
 pub fn Liquid.spare_alkali(self) -> Int { @alkali - @acid }
 
+// This takes every acid to be strong, and allows for the ions of the water itself.
+pub fn Liquid.ph(self) -> F64 {
+  require @drops > 0
+
+  moles_per_liter = F64(@spare_alkali()) * 1e-9 / (F64(@drops) * 0.05e-3)
+  7.0 + (moles_per_liter / 2e-7).asinh() / F64(10).ln()
+}
+
 pub fn Liquid.add(edit self, other: Liquid) {
   @drops += other.drops
   @acid += other.acid

@@ -11,3 +11,9 @@ test "pouring drop by drop moves everything in the end" (drops: u8, acid: u16, a
   for _ in 0..liquid.drops { pour(edit from, edit to, 1) }
   expect from == Liquid {} and to == liquid
 }
+
+test "pH runs from 1 for 0.1 mol/L acid to 13 for 0.1 mol/L alkali" {
+  expect Liquid { drops: 2, acid: 10_000 }.ph().is_near(1.0, 0.001)
+  expect Liquid { drops: 2, acid: 5000, alkali: 5000 }.ph() == 7.0
+  expect Liquid { drops: 2, alkali: 10_000 }.ph().is_near(13.0, 0.001)
+}
