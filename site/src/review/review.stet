@@ -9,6 +9,7 @@ import ./figures { molarity, percent }
 import ./player { Player }
 import ./waterfall { Waterfall }
 import ./words { lesson }
+import ./written { ReadingReview, Working }
 
 pub view Review() {
   if logbook.runs.first() is some(logged) {
@@ -58,7 +59,15 @@ view AttemptReview(title: Str, attempt: Attempt) {
     <section id="slip" class="slip">
       <h3>{@shown.title}</h3>
       <p>{lesson(@shown)}</p>
-      if @shown.is_handling() { <Player key={@shown.name} run={@run} slip={@shown}/> }
+      match @shown {
+        :first_reading => <ReadingReview
+          bench={@run.drop_by_drop()[0]}
+          written={attempt.report.first}
+        />
+        :final_reading => <ReadingReview bench={@run.bench} written={attempt.report.final}/>
+        :arithmetic => <Working debrief={@summary}/>
+        else => <Player key={@shown.name} run={@run} slip={@shown}/>
+      }
     </section>
   </div>
 }

@@ -3,7 +3,7 @@ import ../rules/bench { Bench, scale_length }
 import ../rules/sight { EyeHeight, apparent_level, describe_level }
 import ../rules/units { drops_per_ml }
 
-const drop_height = 5.4
+pub const drop_height = 5.4
 
 pub view Lens(bench: Bench, eye: EyeHeight = 0) {
   is_on_scale = bench.level() <= scale_length

@@ -1,0 +1,57 @@
+// A closer look at what was written down: the readings, and the arithmetic.
+import ../rules/bench { Bench }
+import ../rules/debrief { Debrief }
+import ../rules/units { Milliliters, volume_of }
+import ../scene/lens { Lens, drop_height }
+import ./figures { molarity }
+
+const lens_reach = 118.0
+
+pub view ReadingReview(bench: Bench, written: Milliliters) {
+  actual = volume_of(bench.level())
+  written_y = drop_height * F64((written - actual).units) / F64(volume_of(1).units)
+  label_y = written_y.clamp(-lens_reach, lens_reach)
+
+  <svg
+    class="reading"
+    viewBox="-270 -150 540 300"
+    role="img"
+    aria-label="It was {actual} mL, and you wrote {written} mL"
+  >
+    <Lens bench={bench}/>
+    <g class="actual">
+      <path d="M0 0 H146"/>
+      <text x="152" y="5">"It was {actual}"</text>
+    </g>
+    <g class="written">
+      if label_y == written_y {
+        <line x1="-140" x2="0" y1={written_y} y2={written_y}/>
+      } else {
+        <text x="-134" y={label_y + 5.0}>
+          if written_y < 0.0 { "↑" } else { "↓" }
+        </text>
+      }
+      <text x="-144" y={label_y + 5.0} text-anchor="end">"You wrote {written}"</text>
+    </g>
+  </svg>
+}
+
+pub view Working(debrief: Debrief) {
+  (report, acid) = (debrief.report, debrief.findings.sample.acid())
+  alkali = F64(report.titer().units) / 1000.0
+  acid_found = (alkali / F64(acid.protons)).to_fixed(2 + acid.protons)
+
+  <dl class="working">
+    <dt>"Titer"</dt>
+    <dd>"{report.final} − {report.first} = {report.titer()} mL"</dd>
+    <dt>"NaOH"</dt>
+    <dd>"{report.titer()} mL × 0.1000 mol/L = {alkali.to_fixed(3)} mmol"</dd>
+    <dt>{acid.formula}</dt>
+    <dd>"{alkali.to_fixed(3)} mmol ÷ {acid.protons} = {acid_found} mmol"</dd>
+    <dt>"Concentration"</dt>
+    <dd>"{acid_found} mmol ÷ 25.00 mL = {molarity(report.own_result(acid))} mol/L"</dd>
+    <dt>"You wrote"</dt>
+    <dd>"{molarity(report.answer)} mol/L"</dd>
+  </dl>
+  if report.likely_blunder(acid) is some(blunder) { <p class="alert warning">{blunder.hint}</p> }
+}

@@ -1,0 +1,39 @@
+import test_tabs { css }
+import ../rules/report { Report }
+import ../rules/run { Run }
+import ../rules/runs { careful_preparation, careful_run, drips }
+import ../rules/sample { Sample }
+import ../student { number_at, open_debrief, open_sloppy_debrief, read_lens }
+
+with test_tabs
+
+test "each reading is drawn against the meniscus as it was then" {
+  tab = open_sloppy_debrief()
+  tab.click(css("[data-slip=first_reading]"))
+  expect read_lens(tab, within: ".reading") == "2.00" and tab.is_visible("It was 2.00")
+  expect number_at(tab, ".written line", "y1").is_near(-3.0 * drop_height, 0.01)
+
+  tab.click(css("[data-slip=final_reading]"))
+  expect read_lens(tab, within: ".reading") == "26.75" and tab.is_visible("You wrote 26.85")
+  expect number_at(tab, ".written line", "y1").is_near(2.0 * drop_height, 0.01)
+}
+
+test "a wild misreading is pointed to, and costs one mark" {
+  tab = open_debrief(careful_run(), Report { first: 12.40, final: 25.40, answer: 0.0520 })
+  expect tab.texts(css(".written text")) == ["↓", "You wrote 12.40"]
+  expect tab.texts(css(".figures dd"))[2] == "9 of 10"
+  expect tab.texts(css("h2")) == ["Your answer was 43.42% too low"]
+}
+
+test "the working starts from the student's readings, and names their blunder" {
+  run = Run(Sample { number: 101 }, careful_preparation() + drips(447))
+  tab = open_debrief(run, Report { first: 2.00, final: 24.45, answer: 0.0898 })
+  expect tab.texts(css(".working dd")) == [
+    "24.45 − 2.00 = 22.45 mL",
+    "22.45 mL × 0.1000 mol/L = 2.245 mmol",
+    "2.245 mmol ÷ 2 = 1.1225 mmol",
+    "1.1225 mmol ÷ 25.00 mL = 0.0449 mol/L",
+    "0.0898 mol/L",
+  ]
+  expect tab.is_visible("It looks as if you used the wrong mole ratio. Check the equation.")
+}
