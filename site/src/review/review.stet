@@ -6,6 +6,7 @@ import ../rules/debrief { Debrief }
 import ../rules/example { example_attempt }
 import ../rules/slip { Slip }
 import ./figures { molarity, percent }
+import ./ledger { Ledger }
 import ./player { Player }
 import ./waterfall { Waterfall }
 import ./words { lesson }
@@ -70,4 +71,5 @@ view AttemptReview(title: Str, attempt: Attempt) {
       }
     </section>
   </div>
+  <Ledger glass={@run.bench.glass}/>
 }

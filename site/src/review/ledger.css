@@ -1,0 +1,2 @@
+summary { font-size: 1.15rem; font-weight: 700 }
+.columns :global(tbody tr:last-child) { font-weight: 700 }
