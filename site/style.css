@@ -17,7 +17,7 @@
 }
 
 h1, h2, h3, p { margin: 0 }
-h2 { font-family: var(--font-heading) }
+h2 { font-family: var(--font-heading); font-size: 1.7rem }
 h3 { font-size: 1.15rem }
 
 /* These are shared by all the drawings of glassware. */

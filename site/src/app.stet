@@ -4,6 +4,7 @@ import widgets/toasts
 import ./navigation { Screen }
 import ./new_sample { NewSample }
 import ./notebook/notebook { Notebook }
+import ./past_runs { PastRuns }
 import ./review/review { Review }
 import ./scene/scene { Scene }
 import ./scene/shapes { SharedShapes }
@@ -47,6 +48,7 @@ view Page() {
         match navigation.screen {
           :bench => <Laboratory/>
           :debrief => <div class="desk"><Review/></div>
+          :logbook => <div class="desk"><PastRuns/></div>
         }
       </tabs.Panel>
     </main>

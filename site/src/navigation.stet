@@ -1,6 +1,7 @@
 pub table Screen | title: Str {
   bench          | "Bench"
   debrief        | "Debrief"
+  logbook        | "Logbook"
 }
 
 pub var screen = Screen.bench

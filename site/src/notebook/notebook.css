@@ -1,4 +1,4 @@
-h2 { font-size: 1.7rem; outline: none }
+h2 { outline: none }
 .steps { display: grid; grid-template-columns: repeat(5, 1fr); gap: 0.3rem; margin: 0; padding: 0; list-style: none }
 
 .steps li {

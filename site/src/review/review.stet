@@ -13,7 +13,7 @@ import ./words { lesson }
 import ./written { ReadingReview, Working }
 
 pub view Review() {
-  if logbook.runs.first() is some(logged) {
+  if logbook.under_review is some(logged) {
     <AttemptReview key={logged.number} title="Run {logged.number}" attempt={logged.attempt}/>
   } else {
     <p class="alert">

@@ -76,6 +76,8 @@ pub fn Debrief.earns_mark(self, slip: Slip) -> Bool {
 
 pub fn Debrief.marks(self) -> Int { Slip.all.count(slip => @earns_mark(slip)) }
 
+pub fn Debrief.lost_marks(self) -> List<Slip> { Slip.all.filter(slip => not @earns_mark(slip)) }
+
 // None of the error is left unexplained, and none of it is counted twice.
 pub proof fn costs_add_up(debrief: Debrief) {
   claim Slip.all.sum(slip => debrief.cost(slip).units) + debrief.last_drop().units

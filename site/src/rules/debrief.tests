@@ -2,10 +2,6 @@ import ./runs { careful_preparation, careful_run, drips, sample_102, sloppy_run 
 
 fn debrief_of(run: Run, report: Report) -> Debrief { Debrief { findings: Findings(run), report } }
 
-fn lost_marks(debrief: Debrief) -> List<Slip> {
-  Slip.all.filter(slip => not debrief.earns_mark(slip))
-}
-
 test "a careful run gets full marks, and is out by half a drop" {
   debrief = debrief_of(careful_run(), Report { first: 2.40, final: 25.40, answer: 0.0920 })
   expect debrief.marks() == 10 and Slip.all.all(slip => debrief.cost(slip) == 0.0)
@@ -21,12 +17,12 @@ test "each of ten slips has its own cost" {
 
 test "a misreading that's carried through correctly loses one mark" {
   debrief = debrief_of(careful_run(), Report { first: 3.60, final: 25.40, answer: 0.0872 })
-  expect lost_marks(debrief) == [:first_reading]
+  expect debrief.lost_marks() == [:first_reading]
 }
 
 test "the true concentration is marked wrong if it doesn't follow from the readings" {
   debrief = debrief_of(careful_run(), Report { first: 3.60, final: 25.40, answer: 0.0919 })
-  expect lost_marks(debrief) == [:first_reading, :arithmetic]
+  expect debrief.lost_marks() == [:first_reading, :arithmetic]
 }
 
 test "one drop either side of the end point is forgiven, and two aren't" {

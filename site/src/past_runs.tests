@@ -1,0 +1,54 @@
+import test_tabs { BrowserTab, css }
+import ./student { open_sample, prepare_carefully, run_tap, take_reading }
+
+with test_tabs
+
+// This stops after 4.00 mL, which works out to 0.0160 mol/L.
+fn hand_in_short_run(tab: BrowserTab, answer: Str) {
+  prepare_carefully(tab)
+  take_reading(tab, "First reading")
+  run_tap(tab, "Trickle", 8s)
+  take_reading(tab, "Final reading")
+  tab.type("Concentration of the acid", answer)
+  tab.click("Hand it in")
+}
+
+test "runs are listed newest first, outlast a reload, and open their own debriefs" {
+  tab = open_sample(102)
+  hand_in_short_run(tab, "0.0160")
+  tab.click("Back to the bench")
+  hand_in_short_run(tab, "0.0919")
+  expect tab.texts(css("h2")) == ["Your answer was exactly right"]
+
+  tab.reload()
+  tab.click("Logbook")
+  expect tab.texts(css("tbody td")).chunks(6).map(row => row.join(" | ")) == [
+    "Run 2 | 102 | 4.00 | 0.00% | 8 | End point, Arithmetic",
+    "Run 1 | 102 | 4.00 | −82.59% | 9 | End point",
+  ]
+  tab.click("Run 1")
+  expect tab.texts(css("h2")) == ["Your answer was 82.59% too low"]
+}
+
+test "an empty logbook says how to fill it" {
+  tab = open_sample(102)
+  tab.click("Logbook")
+  expect tab.is_visible("Hand in a run at the bench, and it will be here.")
+}
+
+test "two tabs share the logbook, and each keeps its own debrief open" {
+  (one, other) = (open_sample(102), open_sample(103))
+  hand_in_short_run(one, "0.0160")
+  hand_in_short_run(other, "0.0160")
+  expect one.texts(css(".subject")) == ["Run 1 · Sample 102, hydrochloric acid"]
+  expect other.texts(css(".subject")) == ["Run 2 · Sample 103, nitric acid"]
+  one.click("Logbook")
+  expect one.texts(css("tbody button")) == ["Run 2", "Run 1"]
+}
+
+test "a run that can't be saved still gets its debrief" {
+  tab = open_sample(102)
+  tab.set_storage_full(true)
+  hand_in_short_run(tab, "0.0160")
+  expect tab.texts(css("h2")) == ["Your answer was 82.59% too low"]
+}
