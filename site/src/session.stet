@@ -3,6 +3,7 @@ import widgets/toasts
 import ./flow { Flow }
 import ./logbook
 import ./navigation
+import ./progress { Progress }
 import ./rules/attempt { Attempt }
 import ./rules/entries { Entries, Problem }
 import ./rules/move { Move }
@@ -11,23 +12,36 @@ import ./rules/sample { Sample }
 import ./rules/sight { EyeHeight }
 import ./step { Step }
 
-// The top of a burette is above most people's heads.
-const first_eye_height: EyeHeight = -3
 const drops_per_eye_step = 100
 
-pub var run = Run(random_sample())
-pub var flow = Flow.closed
-pub var step = Step.prepare
-pub var eye: EyeHeight = first_eye_height
-pub var entries = Entries {}
+var on_arrival = progress.load() else Progress { sample: random_sample() }
+
+pub var run = Run(@on_arrival.sample, @on_arrival.moves)
+pub var step = @on_arrival.step
+pub var eye: EyeHeight = @on_arrival.eye
+pub var entries = @on_arrival.entries
 pub var problem: Problem? = none
+pub var flow = Flow.closed
 
 pub live has_unfinished_work = not @run.moves.is_empty()
 
+task keep_progress {
+  restart on @run, @step, @eye, @entries
+
+  progress.save(Progress {
+    sample: @run.sample(),
+    moves: @run.moves,
+    step: @step,
+    eye: @eye,
+    entries: @entries,
+  })
+}
+
 pub fn start(sample: Sample) {
   close_tap()
-  (@run, @step, @eye) = (Run(sample), :prepare, first_eye_height)
-  (@entries, @problem) = (Entries {}, none)
+  fresh = Progress { sample }
+  (@run, @step, @eye, @entries) = (Run(sample), fresh.step, fresh.eye, fresh.entries)
+  @problem = none
 }
 
 fn go_to(next: Step) {

@@ -1,3 +1,5 @@
+import json { Json }
+
 pub table Step  | title: Str   | heading: Str {
   prepare       | "Prepare"    | "Prepare the glassware"
   first_reading | "Read"       | "Take the first reading"
@@ -5,3 +7,5 @@ pub table Step  | title: Str   | heading: Str {
   final_reading | "Read again" | "Take the final reading"
   calculate     | "Calculate"  | "Work out the concentration"
 }
+
+Step is Json

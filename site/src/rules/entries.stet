@@ -1,8 +1,10 @@
 // What the student has written in the notebook so far, just as it was typed.
+import json { Json }
 import ./report { Answer, Reading, Report }
 import ./units { Milliliters, Molarity }
 
 pub data Entries { first: Text = "", final: Text = "", answer: Text = "" }
+Entries is Json
 
 pub table Problem | message: Str {
   first_reading   | "Write the first reading as a number from 0 to 50, with up to two decimals."

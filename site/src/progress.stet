@@ -1,0 +1,31 @@
+// Keeps an unfinished run through a reload. Each tab has its own.
+import json { Json }
+import storage
+import ./rules/entries { Entries }
+import ./rules/move { Move }
+import ./rules/run { Run }
+import ./rules/sample { Sample }
+import ./rules/sight { EyeHeight }
+import ./step { Step }
+
+pub data Progress {
+  sample: Sample,
+  moves: List<Move> = [],
+  step: Step = :prepare,
+  // The top of a burette is above most people's heads.
+  eye: EyeHeight = -3,
+  entries: Entries = Entries {},
+}
+
+Progress is Json
+
+live saved = storage.slot<Progress?>("progress", none, area: :session, shows_notice: false)
+
+pub fn save(progress: Progress) { @saved.set(progress) }
+
+// Saved text can be changed by hand, so a step that doesn't suit its bench isn't trusted.
+pub fn load() -> Progress? {
+  found = try @saved.value
+  has_begun = Run(found.sample, found.moves).bench.has_begun()
+  if has_begun == (found.step is :prepare | :first_reading) { none } else { found }
+}
