@@ -1,6 +1,7 @@
 import ../session
 import ../step { Step }
 import ./calculate { Calculate }
+import ./demonstrator { Demonstrator }
 import ./prepare { Prepare }
 import ./reading { FinalReading, FirstReading }
 import ./titrate { Titrate }
@@ -24,4 +25,5 @@ pub view Notebook() {
     :final_reading => <FinalReading/>
     :calculate => <Calculate/>
   }
+  <Demonstrator/>
 }

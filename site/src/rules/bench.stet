@@ -4,7 +4,7 @@ import ./color { Shade }
 import ./glassware { Glassware, Place }
 import ./liquid { Amount }
 import ./move { Glass, Move, Refusal, Rinse }
-import ./sample { Sample, indicator_per_drop }
+import ./sample { Sample, alkali_per_drop, indicator_per_drop }
 
 // These are all in drops. The burette has 2 mL of bare tube between its last mark and its tap.
 pub const scale_length = 1000
@@ -57,6 +57,11 @@ pub fn Bench.bubble(self) -> Int { tip_capacity - @glass.drops(:tip) }
 pub fn Bench.has_indicator(self) -> Bool { @glass.at(:flask).indicator > 0 }
 
 pub fn Bench.shade(self) -> Shade { color.shade(@glass.at(:flask)) }
+
+// How many drops of undiluted alkali the flask could take and stay colorless.
+pub fn Bench.drops_to_neutral(self) -> Int {
+  max(-@glass.at(:flask).spare_alkali(), 0) / alkali_per_drop
+}
 
 pub fn Bench.ph(self) -> F64 { @glass.at(:flask).ph() }
 

@@ -1,7 +1,6 @@
 // The origin of these drawings is the middle of the vessel's base.
 import ../rules/bench { Bench }
 import ../rules/color { pinkness }
-import ../rules/sample { alkali_per_drop }
 import ./shapes { flask_outline }
 
 pub fn describe_flask(bench: Bench) -> Text {
@@ -64,8 +63,7 @@ pub view Swatch(bench: Bench) {
 
 // The less acid there is left, the longer the cloud takes to clear.
 view Cloud(bench: Bench) {
-  acid_drops_left = -bench.glass.at(:flask).spare_alkali() / alkali_per_drop
-  clearing_ms = 500 + 10_000 / (5 + max(acid_drops_left, 0))
+  clearing_ms = 500 + 10_000 / (5 + bench.drops_to_neutral())
   size = bench.cloud_size()
 
   <circle
