@@ -1,6 +1,7 @@
 import icons { Icon }
 import widgets/tabs
 import widgets/toasts
+import ./keys
 import ./navigation { Screen }
 import ./new_sample { NewSample }
 import ./notebook/notebook { Notebook }
@@ -24,7 +25,7 @@ view Page() {
     @is_choosing_sample = true
   }
 
-  <div class="app">
+  <div class="app" on.keydown={keys.press(event)}>
     <header class="masthead">
       <h1><Icon name={icons.flask_conical}/>"Titration Bench"</h1>
       <p class="muted sample">

@@ -1,4 +1,6 @@
 import icons { Icon }
+import widgets/shortcuts
+import ../keys
 import ../scene/flask { Swatch, describe_flask }
 import ../session
 import ./tap { TapControls }
@@ -45,5 +47,9 @@ pub view Titrate() {
       }
       <button class="primary" on.click={session.look_at_final_level()}>"Read the burette"</button>
     </footer>
+    <details class="wide-only">
+      <summary>"Keyboard shortcuts"</summary>
+      <shortcuts.Sheet commands={keys.commands}/>
+    </details>
   </div>
 }
