@@ -10,7 +10,8 @@ pub fn molarity(value: Molarity) -> Text {
 pub fn signed_molarity(value: Molarity) -> Text { "{sign(value)}{molarity(value.abs())}" }
 
 pub fn percent(part: Molarity, whole: Molarity) -> Text {
-  "{(100.0 * F64(part.units.abs()) / F64(whole.units)).to_fixed(2)}%"
+  share = 100.0 * F64(part.units.abs()) / F64(whole.units)
+  "{share.to_fixed(if share < 100.0 { 2 } else { 0 }).with_commas()}%"
 }
 
 pub fn signed_percent(part: Molarity, whole: Molarity) -> Text {

@@ -1,7 +1,9 @@
 import test_tabs { css }
+import ../rules/report { Report }
+import ../rules/runs { sloppy_run }
 import ../student {
-  click_each, drip_until_pink, number_at, open_sample, open_sloppy_debrief, prepare_carefully,
-  run_tap, take_reading,
+  click_each, drip_until_pink, number_at, open_debrief, open_sample, open_sloppy_debrief,
+  prepare_carefully, run_tap, take_reading,
 }
 
 with test_tabs
@@ -69,4 +71,12 @@ test "an example stands in until there's a run, and looking at it leaves the ben
     == ["Burette rinse", "Air in the tip", "Funnel", "End point", "First reading"]
   tab.click("Bench")
   expect tab.is_visible("Filled with alkali") and not tab.is_visible("Close tap")
+}
+
+test "a wild answer runs off the chart, and leaves room for the other bars" {
+  // The slips span 81 ten-thousandths, and the answer gets as much again.
+  tab = open_debrief(sloppy_run(), Report { first: 1.85, final: 26.85, answer: 100.0 })
+  expect tab.texts(css("h2")) == ["Your answer was 108,714% too high"]
+  expect number_at(tab, "[data-slip=burette_rinse] rect", "width").is_near(14.0 / 1.62, 0.01)
+  expect number_at(tab, "[data-slip=arithmetic] .off-right", "width") == 50.0
 }

@@ -1,4 +1,5 @@
 p { margin-block: 0.2rem 0.6rem }
+.waterfall > small { margin-top: 0.6rem }
 
 .entry {
   display: grid;
@@ -29,8 +30,10 @@ path { stroke: var(--muted-foreground); vector-effect: non-scaling-stroke }
 rect { fill: #e2458f }
 rect.low { fill: #3a8fc4 }
 rect.forgiven { fill: #94a5ad }
+rect.off-left { mask-image: linear-gradient(to left, #000 50%, transparent) }
+rect.off-right { mask-image: linear-gradient(to right, #000 50%, transparent) }
 .total rect { fill: var(--foreground) }
 
 @media (max-width: 46rem) {
-  .entry { grid-template-columns: 1.1rem minmax(0, 1fr) 18% 4.2rem; min-height: 3.7rem; padding-inline: 0.25rem }
+  .entry { grid-template-columns: 1.1rem minmax(0, 1fr) 18% 4.6rem; min-height: 3.7rem; padding-inline: 0.25rem }
 }

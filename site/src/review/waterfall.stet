@@ -53,17 +53,23 @@ pub view Waterfall(debrief: Debrief, bench: Bench, chosen: Slip, on.choose: Slip
       <strong>"Your whole error"</strong>
       <Cost debrief={debrief} from={debrief.truth()} cost={debrief.error()} is_forgiven={false}/>
     </div>
+    <small>
+      "A step keeps its mark if it moved the titer by no more than one drop, which is 0.05 mL. Arithmetic has to be right to three significant figures."
+    </small>
   </section>
 }
 
 view Cost(debrief: Debrief, from: Molarity, cost: Molarity, is_forgiven: Bool) {
-  (start, end) = (position(debrief, from), position(debrief, from + cost))
+  axis = Axis.fitting(debrief)
+  (start, end) = (axis.position(from), axis.position(from + cost))
 
   <svg viewBox="-1 0 102 10" preserveAspectRatio="none" aria-hidden="true">
-    <path d="M{position(debrief, debrief.truth())} 0 v10"/>
+    <path d="M{axis.position(debrief.truth())} 0 v10"/>
     <rect
       class.low={cost < 0.0}
       class.forgiven={is_forgiven}
+      class.off-left={from + cost < axis.low}
+      class.off-right={from + cost > axis.high}
       x={min(start, end)}
       width={(end - start).abs()}
       y="2.5"
@@ -72,18 +78,24 @@ view Cost(debrief: Debrief, from: Molarity, cost: Molarity, is_forgiven: Bool) {
   </svg>
   <span class="cost" class.muted={cost == 0.0}>
     <b>{signed_percent(cost, debrief.truth())}</b>
-    <small>"{signed_molarity(cost)} mol/L"</small>
+    <small>{signed_molarity(cost)} <span class="wide-only">" mol/L"</span></small>
   </span>
 }
 
-// How far across the chart a result comes, in percent. The chart spans at least a fiftieth of the
-// truth, so that a good run's one stray drop doesn't fill it.
-fn position(debrief: Debrief, value: Molarity) -> F64 {
-  var low = min(debrief.truth(), debrief.report.answer)
-  var high = max(debrief.truth(), debrief.report.answer)
-  for slip in Slip.all {
-    (low, high) = (min(low, debrief.result_without(slip)), max(high, debrief.result_without(slip)))
-  }
+data Axis { low: Molarity, high: Molarity }
 
-  100.0 * F64((value - low).units) / F64(max((high - low).units, debrief.truth().units / 50))
+// The axis spans at least a fiftieth of the truth, so that a good run's one stray drop doesn't fill
+// it. A wild answer runs off its end, so that the other bars aren't squeezed to nothing.
+fn Axis.fitting(debrief: Debrief) -> Axis {
+  results = (Slip.all.map(slip => debrief.result_without(slip)) + [debrief.truth()]).sorted()
+  (least, most) = (results[0], results[results.size - 1])
+  span = max(most - least, debrief.truth().div(50, :down))
+  answer = min(max(debrief.report.answer, least - span), most + span)
+  low = min(least, answer)
+  Axis { low, high: max(max(most, answer), low + span) }
+}
+
+// How far across the chart a result comes, in percent.
+fn Axis.position(self, value: Molarity) -> F64 {
+  100.0 * F64((value.clamp(@low, @high) - @low).units) / F64((@high - @low).units)
 }
