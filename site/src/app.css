@@ -32,5 +32,9 @@ main > :global([role="tabpanel"]) { margin: 0; padding: 0 }
   .sample { display: none }
   .laboratory { display: block; height: auto }
   .scene { position: sticky; top: 0; z-index: 1; height: 46dvh }
-  .notebook { padding: 1rem }
+  .notebook { padding: 1rem; overflow: visible }
+  .notebook :global(:is(button, input)) { scroll-margin-block: 48dvh 7rem }
+
+  /* The phone's keyboard takes the room that the notebook had. */
+  .laboratory:has(:global(input[inputmode]:focus)) .scene { position: static }
 }

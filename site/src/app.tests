@@ -1,5 +1,5 @@
 import test_tabs { css, open_tab }
-import ./student { open_sample }
+import ./student { open_sample, open_sloppy_debrief }
 
 with test_tabs
 
@@ -48,4 +48,13 @@ test "a new sample warns of unfinished work, and Cancel keeps it" {
   expect tab.texts(css(".state"))[0] == "Wet with water"
   tab.click("New sample")
   expect not tab.is_visible(warning)
+}
+
+test "every screen fits a phone" {
+  tab = open_sloppy_debrief()
+  tab.resize(360, 740)
+  for screen in ["Debrief", "Logbook", "Bench"] {
+    tab.click(screen)
+    expect not tab.overflows_horizontally(css("html"))
+  }
 }

@@ -9,7 +9,7 @@ import ./tap { TapControls }
 pub view Prepare() {
   <div class="step">
     <p>
-      "The glassware has just been washed, and is still wet. Get it ready as you would in the lab. Nothing here will stop you from making a slip."
+      "Find the concentration of this {session.run.sample().acid().title}, then see what each slip cost you. The glassware is still wet from the wash."
     </p>
     <Station glass={:burette}>
       <button on.click={perform(:fill)}>"Fill with alkali"</button>

@@ -23,7 +23,7 @@ test "the tap closes by itself when there's nothing to run" {
   tab.click("Stream")
   wait(1s)
   expect tab.count(css(".toast")) == 1
-    and tab.is_visible("There's nothing left above the 50 mL mark.")
+    and tab.is_visible("The burette has no alkali above its 50 mL mark.")
   expect not tab.is_visible("Close tap")
 }
 

@@ -6,3 +6,4 @@ h4 { margin: 0; font-size: 0.9rem }
 .removed h4 { color: var(--done-right) }
 figcaption { margin: 0; color: var(--foreground); font-size: 0.9rem; font-variant-numeric: tabular-nums }
 .transport { display: grid; grid-template-columns: 6rem 1fr; gap: 0.75rem; align-items: center }
+.readings { font-size: 32px; font-variant-numeric: tabular-nums; fill: var(--lab-ink); text-anchor: middle }

@@ -94,6 +94,9 @@ view Side(name: Literal, title: Str, benches: [Bench], drop: Int) {
         />
       </g>
       <g transform="translate(335 172) scale(1.1)"><Lens bench={bench}/></g>
+      <text class="readings" x="340" y="376">
+        "{volume_of(benches[0].level())} → {volume_of(bench.level())}"
+      </text>
     </svg>
     <figcaption>
       <b>"{titer} mL"</b>

@@ -42,6 +42,7 @@ test "a replay plays by itself, and can be paused, wound and played again" {
   tab.type("Drops through the tap", "40")
   wait(1s)
   expect tab.texts(css("figcaption")) == ["2.00 mL so far", "2.00 mL so far"]
+  expect tab.texts(css(".readings")) == ["2.00 → 4.00", "2.00 → 4.00"]
 
   tab.click("Play")
   wait(10s)

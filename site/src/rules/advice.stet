@@ -50,7 +50,7 @@ fn while_titrating(bench: Bench) -> Advice {
   if not bench.has_indicator() { return :add_indicator }
   if bench.shade() == :faint { return :stop }
   if bench.shade() != :colorless { return :overshot }
-  if bench.has_funnel { return :remove_funnel }
+  if bench.glass.drops(:funnel) > 0 { return :remove_funnel }
 
   splashes = bench.glass.drops(:wall)
   match bench.drops_to_neutral() {

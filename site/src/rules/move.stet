@@ -37,7 +37,7 @@ pub table Refusal  | message: Str {
   has_acid         | "The flask already has its acid. Rinse it if you want to start again."
   no_acid          | "Pipette the acid into the flask first."
   burette_low      | "Fill the burette first, to above its 10 mL mark."
-  burette_empty    | "There's nothing left above the 50 mL mark."
+  burette_empty    | "The burette has no alkali above its 50 mL mark."
   burette_full     | "The burette is already full."
   enough_indicator | "That's plenty of indicator."
   flask_full       | "The walls are clean, and the flask is full enough."
