@@ -21,7 +21,7 @@ Progress is Json
 
 live saved = storage.slot<Progress?>("progress", none, area: :session, shows_notice: false)
 
-pub fn save(progress: Progress) { @saved.set(progress) }
+pub fn save(take progress: Progress) { @saved.set(progress) }
 
 // Saved text can be changed by hand, so a step that doesn't suit its bench isn't trusted.
 pub fn load() -> Progress? {

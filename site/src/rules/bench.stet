@@ -56,7 +56,12 @@ pub fn Bench.bubble(self) -> Int { tip_capacity - @glass.drops(:tip) }
 
 pub fn Bench.has_indicator(self) -> Bool { @glass.at(:flask).indicator > 0 }
 
-pub fn Bench.shade(self) -> Shade { color.shade(@glass.at(:flask)) }
+pub fn Bench.shade(self) -> Shade {
+  spec flask = @glass.at(:flask)
+  claim (result != :colorless) == (flask.indicator > 0 and flask.alkali > flask.acid)
+
+  color.shade(@glass.at(:flask))
+}
 
 // How many drops of undiluted alkali the flask could take and stay colorless.
 pub fn Bench.drops_to_neutral(self) -> Int {
@@ -88,6 +93,12 @@ pub fn Bench.refusal(self, move: Move) -> Refusal? {
   }
 }
 
+spec fn above_tap(glass: Glassware) -> Int { glass.drops(:funnel) + glass.drops(:burette) }
+
+spec fn below_tap(glass: Glassware) -> Int {
+  glass.drops(:tip) + glass.drops(:wall) + glass.drops(:flask)
+}
+
 pub fn Bench.apply(edit self, move: Move) {
   claim fails == (old @refusal(move) is not none)
   claim if fails { identical(self, old self) }
@@ -99,6 +110,16 @@ pub fn Bench.apply(edit self, move: Move) {
 
   // Once the titration has begun, nothing leaves the flask.
   claim if old @has_begun() { @glass.drops(:flask) >= old @glass.drops(:flask) }
+
+  // Nothing goes back in a bottle, so the accounts can't be balanced by forgetting what was drawn.
+  claim @glass.drawn.total() >= (old @glass.drawn).total()
+
+  // The tap lets out exactly one drop, which during the titration is in the tip or the flask, or on
+  // the flask's wall.
+  claim if succeeds and move is :drip | :stream {
+    above_tap(@glass) == above_tap(old @glass) - 1
+      and (not @has_begun() or below_tap(@glass) == below_tap(old @glass) + 1)
+  }
 
   if @refusal(move) is some(refusal) { fail refusal }
   match move {

@@ -15,9 +15,11 @@ pub table Place | title: Str {
 // The drops that have been taken from each bottle.
 pub data Drawn { water: Amount = 0, alkali: Amount = 0, acid: Amount = 0, indicator: Amount = 0 }
 
+pub spec fn Drawn.total(self) -> Int { @water + @alkali + @acid + @indicator }
+
 pub type Glassware { pub readonly sample: Sample, pub readonly drawn: Drawn, held: [Liquid; 7] }
   // Every drop that has left a bottle is in one of the places, and no other drop is.
-  claim @held.sum(it => it.drops) == @drawn.water + @drawn.alkali + @drawn.acid + @drawn.indicator
+  claim @held.sum(it => it.drops) == @drawn.total()
   // The same goes for everything that was dissolved in those drops.
   claim @held.sum(it => it.acid) == @drawn.acid * @sample.acid_per_drop()
   claim @held.sum(it => it.alkali) == @drawn.alkali * alkali_per_drop

@@ -55,6 +55,7 @@ pub fn pour_all(edit from: Liquid, edit to: Liquid) { to.add(replace(edit from, 
 fn share(amount: Amount, part: Amount, whole: Amount) -> Amount {
   require part <= whole
   claim result <= amount
+  claim if whole > 0 { result * whole <= amount * part < (result + 1) * whole }
 
   if part == whole { amount } else { amount * part / whole }
 }
