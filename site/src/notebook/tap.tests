@@ -36,3 +36,9 @@ test "the tap isn't left running behind a dialog" {
   tab.click("Cancel")
   expect not tab.is_visible("Close tap")
 }
+
+test "coming back to the bench doesn't show a drop that never fell" {
+  tab = open_sample(102)
+  for button in ["Fill with alkali", "One drop", "Logbook", "Bench"] { tab.click(button) }
+  expect tab.count(css(".drop")) == 0
+}

@@ -5,6 +5,7 @@ import ./flask { fall_height }
 
 const last_mark_y = -100.0
 const tube_bottom_y = -86.0
+const drops_in_air = 4
 
 // Where a level comes on a burette whose scale is drawn this tall.
 pub fn level_y(level: Int, height: F64) -> F64 {
@@ -91,10 +92,12 @@ view Tap(flow: Flow) {
 
 // What falls from the tip. Each drop has its own key, so that each one falls just once.
 pub view Outflow(bench: Bench, flow: Flow) {
+  // Otherwise the last drop would seem to fall again whenever the bench came back into view.
+  var already_fallen = bench.released
+
   if flow == :stream {
     <path class="jet" d="M0 0 V{fall_height(bench)}"/>
-  } else {
-    drops_in_air = if flow == :trickle { 4 } else { 1 }
+  } else if bench.released != @already_fallen {
     for number in max(bench.released - drops_in_air, 0)..bench.released key number {
       <path
         class="drop"
