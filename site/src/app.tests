@@ -1,5 +1,5 @@
 import test_tabs { css, open_tab }
-import ./student { open_sample, open_sloppy_debrief }
+import ./student { open_sample, open_sloppy_debrief, prepare_carefully, take_reading }
 
 with test_tabs
 
@@ -57,4 +57,16 @@ test "every screen fits a phone" {
     tab.click(screen)
     expect not tab.overflows_horizontally(css("html"))
   }
+}
+
+test "random clicks never break the page, from the bench or from a debrief" {
+  set_time_limit(120s)
+  tab = open_sloppy_debrief()
+  if each(true, false) {
+    tab.click("Bench")
+    prepare_carefully(tab)
+    take_reading(tab, "First reading")
+  }
+
+  tab.run_random_steps(150)
 }

@@ -3,7 +3,7 @@ import json { Json }
 import storage
 import ./rules/attempt { Attempt }
 
-pub const runs_kept = 30
+pub const runs_kept = 25
 
 pub data Logged { number: Int, attempt: Attempt }
 Logged is Json

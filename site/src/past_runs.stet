@@ -57,5 +57,4 @@ pub view PastRuns() {
       }
     }
   </data_table.Table>
-  if @table.page_count > 1 { <data_table.Footer table={@table}/> }
 }

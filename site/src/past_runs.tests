@@ -1,4 +1,6 @@
+import json
 import test_tabs { BrowserTab, css }
+import ./rules/example { example_attempt }
 import ./student { open_sample, prepare_carefully, run_tap, take_reading }
 
 with test_tabs
@@ -51,4 +53,14 @@ test "a run that can't be saved still gets its debrief" {
   tab.set_storage_full(true)
   hand_in_short_run(tab, "0.0160")
   expect tab.texts(css("h2")) == ["Your answer was 82.59% too low"]
+}
+
+test "a full logbook lets go of its oldest run" {
+  set_time_limit(120s)
+  tab = open_sample(102)
+  full = List.filled_by(25, i => Logged { number: 25 - i, attempt: example_attempt() })
+  tab.store(:local, "logbook", json.encode(full))
+  hand_in_short_run(tab, "0.0160")
+  tab.click("Logbook")
+  expect tab.texts(css("tbody button")) == List.filled_by(25, i => "Run {26 - i}")
 }

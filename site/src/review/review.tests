@@ -1,6 +1,8 @@
 import test_tabs { css }
+import ../rules/move { Move }
 import ../rules/report { Report }
-import ../rules/runs { sloppy_run }
+import ../rules/runs { sloppy_run, wild_run }
+import ../rules/sample { Sample }
 import ../student {
   click_each, drip_until_pink, number_at, open_debrief, open_sample, open_sloppy_debrief,
   prepare_carefully, run_tap, take_reading,
@@ -79,4 +81,19 @@ test "a wild answer runs off the chart, and leaves room for the other bars" {
   expect tab.texts(css("h2")) == ["Your answer was 108,714% too high"]
   expect number_at(tab, "[data-slip=burette_rinse] rect", "width").is_near(14.0 / 1.62, 0.01)
   expect number_at(tab, "[data-slip=arithmetic] .off-right", "width") == 50.0
+}
+
+test "a run with no drops, or with the whole burette, has a debrief for any report" {
+  set_time_limit(120s)
+  bursts = List.filled(each(0, 4), (Move.stream, u8(255)))
+  report = each(
+    Report { first: 0.00, final: 50.00, answer: 0.0 },
+    Report { first: 49.99, final: 50.00, answer: 1000.0 },
+  )
+  tab = open_debrief(wild_run(Sample { number: 104 }, [], bursts), report)
+  for slip in Slip.all {
+    tab.click(css("[data-slip={slip.name}]"))
+    expect tab.texts(css(".slip h3")) == [Text(slip.title)]
+    expect tab.count(css(".curves, .reading, .working")) == 1
+  }
 }
