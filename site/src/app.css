@@ -11,8 +11,9 @@
 
 h1 { display: flex; align-items: center; gap: 0.5rem; font-size: 1.4rem; white-space: nowrap }
 h1 :global(svg) { color: var(--primary-text) }
-.sample { margin-inline: 1rem auto }
-.masthead :global([role="tablist"]) { margin: 0 0.75rem; border: 0; box-shadow: none }
+.masthead > button { flex: none }
+.sample { margin-inline: 1rem auto; line-height: 1.15 }
+.masthead :global([role="tablist"]) { flex: none; margin: 0 0.75rem; border: 0; box-shadow: none }
 main > :global([role="tabpanel"]) { margin: 0; padding: 0 }
 .desk { display: grid; grid-template-columns: minmax(0, 1fr); gap: 1.4rem; max-width: 84rem; margin: auto; padding: 1.25rem clamp(0.75rem, 2.5vw, 2rem) 3rem }
 
