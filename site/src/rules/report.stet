@@ -22,7 +22,11 @@ pub fn concentration_from(titer: Milliliters, acid: Acid) -> Molarity {
 }
 
 // What the student's own readings work out to.
-pub fn Report.own_result(self, acid: Acid) -> Molarity { concentration_from(@titer(), acid) }
+pub fn Report.own_result(self, acid: Acid) -> Molarity {
+  claim result.units * acid.protons * 2500 == (@final.units - @first.units) * 10_000
+
+  concentration_from(@titer(), acid)
+}
 
 pub fn Report.is_arithmetic_right(self, acid: Acid) -> Bool {
   claim if @answer == @own_result(acid) { result }
