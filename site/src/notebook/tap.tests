@@ -1,5 +1,5 @@
 import test_tabs { css, wait }
-import ../student { open_sample }
+import ../student { number_at, open_sample, run_tap }
 
 with test_tabs
 
@@ -41,4 +41,14 @@ test "coming back to the bench doesn't show a drop that never fell" {
   tab = open_sample(102)
   for button in ["Fill with alkali", "One drop", "Logbook", "Bench"] { tab.click(button) }
   expect tab.count(css(".drop")) == 0
+}
+
+test "four seconds of stream take the column from 2 mL down to the 10 mL mark" {
+  tab = open_sample(102)
+  tab.click("Fill with alkali")
+  tab.click("Take out the funnel")
+  run_tap(tab, "Stream", 4s)
+
+  // The scale is drawn from -430 to -100.
+  expect number_at(tab, ".column", "y") == -364.0 and tab.count(css(".mark[d^='M-13 -364']")) == 1
 }

@@ -66,3 +66,20 @@ test "an open tap waits while the page is hidden" {
   wait(2s)
   expect read_lens(tab) == "3.30"
 }
+
+test "the cloud's area is the share of the acid that has been used since the last swirl" {
+  tab = ready_to_titrate()
+
+  // That's 116 drops of 459.5, or a quarter.
+  run_tap(tab, "Stream", 2900ms)
+  expect tab.count(css(".cloud[style*='scale: 0.5;']")) == 2
+}
+
+test "the falling meniscus leaves a level eye too high for the final reading" {
+  tab = ready_to_titrate()
+  run_tap(tab, "Stream", 10s)
+  tab.click("Read the burette")
+  expect tab.is_visible("Above the meniscus") and read_lens(tab) == "22.85"
+  tab.type("Height of your eye", "0")
+  expect read_lens(tab) == "23.00"
+}

@@ -25,6 +25,14 @@ test "a careful titration of sulfuric acid gets full marks" {
   expect tab.texts(css(".subject")) == ["Run 1 · Sample 101, sulfuric acid"]
   expect tab.texts(css("h2")) == ["Your answer was 0.22% too high"] and tab.is_focused(css("h2"))
   expect tab.texts(css(".figures dd")) == ["0.0447 mol/L", "0.0446 mol/L", "10 of 10"]
+  expect tab.texts(css(".finding"))[..6] == [
+    "The alkali was at full strength.",
+    "The acid was at full strength.",
+    "It held just the acid that you measured.",
+    "The tip was full before you began.",
+    "Nothing dripped in from above.",
+    "The walls were clean at the end point.",
+  ]
 
   tab.click("Back to the bench")
   expect tab.texts(css(".state")) == ["Wet with water", "Wet with water", "Wet with water"]
@@ -96,4 +104,12 @@ test "a run with no drops, or with the whole burette, has a debrief for any repo
     expect tab.texts(css(".slip h3")) == [Text(slip.title)]
     expect tab.count(css(".curves, .reading, .working")) == 1
   }
+}
+
+test "the costliest slip is explained first, and then whichever is chosen" {
+  tab = open_sloppy_debrief()
+  expect tab.has_text(css(".slip"), "marked against the readings that you wrote")
+  tab.click(css("[data-slip=funnel]"))
+  expect tab.has_text(css(".slip"), "A wet funnel drips")
+  expect tab.texts(css(".entry[aria-pressed=true] strong")) == ["Funnel"]
 }
