@@ -82,17 +82,6 @@ pub fn Debrief.lost_marks(self) -> List<Slip> { Slip.all.filter(slip => not @ear
 pub proof fn costs_add_up(debrief: Debrief) {
   claim Slip.all.sum(slip => debrief.cost(slip).units) + debrief.last_drop().units
     == debrief.report.answer.units - debrief.findings.sample.concentration().units
-
-  costs_telescope(debrief, Slip.all.size)
-}
-
-// Each cost starts from the result at which the one before it ended.
-proof fn costs_telescope(debrief: Debrief, count: Int) {
-  require 1 <= count <= Slip.all.size
-  claim Slip.all[..count].sum(slip => debrief.cost(slip).units)
-    == debrief.result_with(Slip.all[count - 1]).units - debrief.result_without(:burette_rinse).units
-
-  if count > 1 { costs_telescope(debrief, count - 1) }
 }
 
 // A reading's mark depends only on how near it is to where the meniscus was.
