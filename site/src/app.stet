@@ -26,6 +26,7 @@ view Page() {
   }
 
   <div class="app" on.keydown={keys.press(event)}>
+    <SharedShapes/>
     <header class="masthead">
       <h1><Icon name={icons.flask_conical}/>"Titration Bench"</h1>
       <p class="muted sample">
@@ -54,7 +55,6 @@ view Page() {
       </tabs.Panel>
     </main>
     if @is_choosing_sample { <NewSample on.close={@is_choosing_sample = false}/> }
-    <SharedShapes/>
     <toasts.ToastList/>
   </div>
 }
