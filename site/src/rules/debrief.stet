@@ -92,18 +92,26 @@ pub proof fn readings_are_marked_by_the_meniscus(debrief: Debrief) {
     == ((debrief.report.final.units - debrief.findings.final_level * 5).abs() <= 5)
 }
 
-// Two students do the same at the bench, and each works correctly from their own readings. If just
-// one reading differs, then so does just that reading's mark and cost.
+// Arithmetic costs just what the answer adds to the result of the readings, so nothing if it's exact.
+pub proof fn arithmetic_is_marked_by_the_readings(debrief: Debrief) {
+  spec acid = debrief.findings.sample.acid()
+  claim debrief.cost(:arithmetic).units == debrief.report.answer.units - debrief.report.own_result(acid).units
+  claim debrief.earns_mark(:arithmetic) == debrief.report.is_arithmetic_right(acid)
+}
+
+// Two students do the same at the bench, and each works correctly from their own readings, rounding
+// or not. If just one reading differs, then so does just that reading's mark, and no cost but that
+// reading's and the rounding's.
 pub proof fn a_misreading_is_penalized_once(one: Debrief, other: Debrief, misread: Slip) {
   require one.findings == other.findings
   require (misread == :first_reading and one.report.final == other.report.final)
     or (misread == :final_reading and one.report.first == other.report.first)
-  require one.report.answer == one.report.own_result(one.findings.sample.acid())
-  require other.report.answer == other.report.own_result(other.findings.sample.acid())
+  require one.report.is_rightly_worked(one.findings.sample.acid())
+  require other.report.is_rightly_worked(other.findings.sample.acid())
   claim every slip: Slip {
     slip == misread or one.earns_mark(slip) == other.earns_mark(slip)
   }
 
-  claim every slip: Slip { slip == misread or one.cost(slip) == other.cost(slip) }
+  claim every slip: Slip { slip == misread or slip == :arithmetic or one.cost(slip) == other.cost(slip) }
   claim other.earns_mark(:arithmetic) and other.marks() >= one.marks() - 1
 }

@@ -28,13 +28,31 @@ pub fn Report.own_result(self, acid: Acid) -> Molarity {
   concentration_from(@titer(), acid)
 }
 
-pub fn Report.is_arithmetic_right(self, acid: Acid) -> Bool {
-  claim if @answer == @own_result(acid) { result }
-
-  // An answer that's out by more than half a percent never passes.
-  claim if result {
-    (@answer.units - @own_result(acid).units).abs() * 200 <= @own_result(acid).units
+// Whether the answer is what the page asks for: the result of the readings, either exact or rounded
+// to three or more significant figures. A tie may be rounded either way.
+pub spec fn Report.is_rightly_worked(self, acid: Acid) -> Bool {
+  exact = @own_result(acid).units
+  @answer.units == exact or any place in [10, 100, 1000] {
+    @answer.units % place == 0 and is_good_to(place, @answer.units, exact)
   }
+}
+
+// Whether `place` is that of the third figure or a later one, and the answer is within half of it.
+spec fn is_good_to(place: Int, answer: Int, exact: Int) -> Bool {
+  exact >= 100 * place and (answer - exact).abs() * 2 <= place
+}
+
+pub fn Report.is_arithmetic_right(self, acid: Acid) -> Bool {
+  spec exact = @own_result(acid).units
+  claim if @is_rightly_worked(acid) { result }
+
+  // An answer that's further out than such a rounding could leave it never passes.
+  claim if result {
+    @answer.units == exact or any place in [10, 100, 1000] { is_good_to(place, @answer.units, exact) }
+  }
+
+  // Nor does one that's out by more than half a percent.
+  claim if result { (@answer.units - exact).abs() * 200 <= exact }
 
   agrees(@answer, @own_result(acid).units)
 }
