@@ -2,7 +2,7 @@
 // drops go.
 import ./color { Shade }
 import ./glassware { Glassware, Place }
-import ./liquid { Amount }
+import ./liquid { Amount, Liquid }
 import ./move { Glass, Move, Refusal, Rinse }
 import ./sample { Sample, alkali_per_drop, indicator_per_drop }
 
@@ -99,6 +99,18 @@ spec fn below_tap(glass: Glassware) -> Int {
   glass.drops(:tip) + glass.drops(:wall) + glass.drops(:flask)
 }
 
+spec fn is_washed_down(earlier: Glassware, now: Glassware) -> Bool {
+  (flask, wall, washed) = (earlier.at(:flask), earlier.at(:wall), now.at(:flask))
+  now.at(:wall) == Liquid {}
+    and washed.drops == flask.drops + wall.drops + wash_dose
+    and washed.acid == flask.acid + wall.acid
+    and washed.alkali == flask.alkali + wall.alkali
+    and washed.indicator == flask.indicator + wall.indicator
+    and every place: Place {
+      place is :flask | :wall or now.at(place) == earlier.at(place)
+    }
+}
+
 pub fn Bench.apply(edit self, move: Move) {
   claim fails == (old @refusal(move) is not none)
   claim if fails { identical(self, old self) }
@@ -109,7 +121,23 @@ pub fn Bench.apply(edit self, move: Move) {
   }
 
   // Once the titration has begun, nothing leaves the flask.
-  claim if old @has_begun() { @glass.drops(:flask) >= old @glass.drops(:flask) }
+  spec flask = old @glass.at(:flask)
+  claim if old @has_begun() {
+    now = @glass.at(:flask)
+    now.drops >= flask.drops
+      and now.alkali >= flask.alkali
+      and now.indicator >= flask.indicator
+      and now.acid >= flask.acid
+  }
+
+  // Washing down puts all that was on the wall in the flask, adds only water, and touches nothing
+  // else.
+  claim if succeeds and move == :wash_down { is_washed_down(old @glass, @glass) }
+
+  // During the titration, nothing goes to waste but what's on a funnel that's taken out.
+  claim if old @has_begun() and move != :remove_funnel {
+    @glass.at(:waste) == old @glass.at(:waste)
+  }
 
   // Nothing goes back in a bottle, so the accounts can't be balanced by forgetting what was drawn.
   claim @glass.drawn.total() >= (old @glass.drawn).total()

@@ -37,6 +37,10 @@ test "slow drops never splash, and only wear the bubble away" {
 test "washing down brings the splashes into the flask" {
   bench = after(hasty + streams(100) + [:wash_down])
   expect bench.glass.drops(:wall) == 0 and bench.glass.drops(:flask) == 510 + 92 + 40
+
+  // The burette's 1,000 drops held 984 of alkali, and the funnel's drip adds under a nanomole to
+  // each.
+  expect bench.glass.at(:flask).alkali == 92 * 4920 and bench.glass.drops(:waste) == 0
 }
 
 test "the tap runs into the waste until the titration begins" {

@@ -92,10 +92,12 @@ pub proof fn readings_are_marked_by_the_meniscus(debrief: Debrief) {
     == ((debrief.report.final.units - debrief.findings.final_level * 5).abs() <= 5)
 }
 
-// Arithmetic costs just what the answer adds to the result of the readings, so nothing if it's exact.
+// Arithmetic costs just what the answer adds to the result of the readings, so nothing if it's
+// exact.
 pub proof fn arithmetic_is_marked_by_the_readings(debrief: Debrief) {
   spec acid = debrief.findings.sample.acid()
-  claim debrief.cost(:arithmetic).units == debrief.report.answer.units - debrief.report.own_result(acid).units
+  claim debrief.cost(:arithmetic).units
+    == debrief.report.answer.units - debrief.report.own_result(acid).units
   claim debrief.earns_mark(:arithmetic) == debrief.report.is_arithmetic_right(acid)
 }
 
@@ -112,6 +114,9 @@ pub proof fn a_misreading_is_penalized_once(one: Debrief, other: Debrief, misrea
     slip == misread or one.earns_mark(slip) == other.earns_mark(slip)
   }
 
-  claim every slip: Slip { slip == misread or slip == :arithmetic or one.cost(slip) == other.cost(slip) }
+  claim every slip: Slip {
+    slip == misread or slip == :arithmetic or one.cost(slip) == other.cost(slip)
+  }
+
   claim other.earns_mark(:arithmetic) and other.marks() >= one.marks() - 1
 }

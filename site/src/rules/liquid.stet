@@ -32,6 +32,13 @@ pub fn pour(edit from: Liquid, edit to: Liquid, drops: Amount) {
   claim from.alkali + to.alkali == old from.alkali + old to.alkali
   claim from.indicator + to.indicator == old from.indicator + old to.indicator
 
+  // The drops take their share of each thing that's dissolved, rounded down.
+  claim if drops > 0 {
+    to.acid - old to.acid == old from.acid * drops / old from.drops
+      and to.alkali - old to.alkali == old from.alkali * drops / old from.drops
+      and to.indicator - old to.indicator == old from.indicator * drops / old from.drops
+  }
+
   // Nothing that was dissolved stays behind in a vessel that has been emptied.
   claim if from.drops == 0 { from == Liquid {} }
 
@@ -48,8 +55,6 @@ pub fn pour(edit from: Liquid, edit to: Liquid, drops: Amount) {
   from.indicator -= poured.indicator
   to.add(poured)
 }
-
-pub fn pour_all(edit from: Liquid, edit to: Liquid) { to.add(replace(edit from, Liquid {})) }
 
 // This rounds down, so an odd nanomole stays in the vessel for a later drop.
 fn share(amount: Amount, part: Amount, whole: Amount) -> Amount {

@@ -48,7 +48,8 @@ pub fn Report.is_arithmetic_right(self, acid: Acid) -> Bool {
 
   // An answer that's further out than such a rounding could leave it never passes.
   claim if result {
-    @answer.units == exact or any place in [10, 100, 1000] { is_good_to(place, @answer.units, exact) }
+    @answer.units == exact
+      or any place in [10, 100, 1000] { is_good_to(place, @answer.units, exact) }
   }
 
   // Nor does one that's out by more than half a percent.
