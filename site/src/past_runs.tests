@@ -64,3 +64,21 @@ test "a full logbook lets go of its oldest run" {
   tab.click("Logbook")
   expect tab.texts(css("tbody button")) == List.filled_by(25, i => "Run {26 - i}")
 }
+
+test "a logbook that the first version saved is still read, and marked as it was" {
+  tab = open_sample(102)
+  moves = `{"rinse":["burette","solution"]},"fill","remove_funnel","pipette_acid","add_indicator","begin","stream","drip","swirl","wash_down"`
+  report = `{"first":2.00,"final":2.10,"answer":0.00040}`
+  tab.store(
+    :local,
+    "logbook",
+    `[{"number":1,"attempt":{"sample":{"number":102},"moves":[`
+      + moves
+      + `],"report":`
+      + report
+      + `}}]`,
+  )
+  tab.click("Logbook")
+  expect tab.texts(css("tbody td")).join(" | ")
+    == "Run 1 | 102 | 0.10 | −99.56% | 7 | Pipette rinse, Air in the tip, End point"
+}

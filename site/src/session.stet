@@ -81,7 +81,7 @@ pub fn begin_calculation() {
 
 pub fn hand_in() {
   report = @entries.report() catch found { return point_out(found) }
-  logbook.record(Attempt { sample: @run.sample(), moves: @run.moves, report })
+  logbook.record(Attempt(@run, report))
   start(@run.sample())
   navigation.show_debrief()
 }

@@ -63,8 +63,7 @@ pub fn drip_until_pink(tab: BrowserTab) {
 }
 
 pub fn open_debrief(run: Run, report: Report) -> BrowserTab {
-  attempt = Attempt { sample: run.sample(), moves: run.moves, report }
-  logged: List<Logged> = [Logged { number: 1, attempt }]
+  logged: List<Logged> = [Logged { number: 1, attempt: Attempt(run, report) }]
   tab = open_tab("/")
   tab.set_frame_rate(10)
   tab.store(:local, "logbook", json.encode(logged))

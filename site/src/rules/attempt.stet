@@ -11,6 +11,17 @@ pub data Attempt { sample: Sample, moves: List<Move>, report: Report }
 
 Attempt is Json
 
+pub fn Attempt.new(run: Run, report: Report) -> Attempt {
+  require run.bench.has_begun()
+  claim result.run() == run and result.report == report
+
+  Attempt { sample: run.sample(), moves: run.moves, report }
+}
+
 pub fn Attempt.run(self) -> Run { Run(@sample, @moves) }
 
-pub fn Attempt.debrief(self) -> Debrief { Debrief { findings: Findings(@run()), report: @report } }
+pub fn Attempt.debrief(self) -> Debrief {
+  claim result.findings == Findings(@run()) and result.report == @report
+
+  Debrief { findings: Findings(@run()), report: @report }
+}

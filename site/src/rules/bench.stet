@@ -114,6 +114,14 @@ spec fn is_washed_down(earlier: Glassware, now: Glassware) -> Bool {
 pub fn Bench.apply(edit self, move: Move) {
   claim fails == (old @refusal(move) is not none)
   claim if fails { identical(self, old self) }
+  claim @glass.sample == old @glass.sample
+
+  // The first level is noted as the titration begins, and never changes after that.
+  claim if succeeds and move == :begin {
+    not old @has_begun() and @first_level == old @level()
+  } else {
+    @first_level == old @first_level
+  }
 
   // Working the tap, swirling or lifting things never brings in liquid from a bottle.
   claim if move is :drip | :stream | :swirl | :begin | :remove_funnel {

@@ -2,7 +2,7 @@
 import ./bench { scale_length }
 import ./replay
 import ./report { Report, concentration_from }
-import ./run { Run }
+import ./run { Run, bench_after }
 import ./sample { Sample }
 import ./slip { Slip }
 import ./units { Milliliters, Molarity, volume_of }
@@ -19,6 +19,12 @@ pub data Findings {
 }
 
 pub fn Findings.new(run: Run) -> Findings {
+  claim result.sample == run.sample()
+
+  // The levels are where the student's own moves left the meniscus, before the titration and after.
+  claim bench_after(run.sample(), run.preparation())?.level() == result.first_level
+  claim bench_after(run.sample(), run.moves)?.level() == result.final_level
+
   var replayed_titers: [OnScale; 7] = [0; 7]
   for slip in Slip.all {
     if slip.is_handling() {

@@ -4,16 +4,57 @@ import ./move { Move, Refusal }
 import ./sample { Sample }
 
 pub type Run { pub readonly moves: List<Move>, pub readonly bench: Bench }
+  // The bench is the one that the moves lead to, and none of them was refused on the way.
+  claim bench_after(@bench.glass.sample, @moves) == some(@bench)
+  // Its first level is that of the bench that the moves before `begin` lead to.
+  claim @bench.has_begun() == @moves.has(:begin)
+  claim every at, move in @moves {
+    if move == :begin {
+      bench_after(@bench.glass.sample, @moves[..at]) is some(prepared)
+        and @bench.first_level == prepared.level()
+    }
+  }
+
+// What these moves make of a fresh bench, or none if it refuses one of them.
+pub spec fn bench_after(sample: Sample, moves: [Move]) -> Bench? {
+  move = moves.last() else return fresh_bench(sample)
+  moved(try bench_after(sample, moves[..moves.size - 1]), move)
+}
+
+fn fresh_bench(sample: Sample) -> Bench? { Bench(sample) }
+
+fn moved(bench: Bench, move: Move) -> Bench? {
+  var next = copy bench
+  next.apply(move) catch _ { return none }
+  next
+}
 
 // Any move that the bench refuses is left out, as it would have been at the time.
 pub fn Run.new(sample: Sample, moves: [Move] = []) -> Run {
+  claim result.sample() == sample
+
+  // So a run that's saved as its sample and its moves comes back just as it was.
+  claim if bench_after(sample, moves) is some(bench) {
+    result.moves == moves and result.bench == bench
+  }
+
   var run = Run { moves: [], bench: Bench(sample) }
-  for move in moves { run.attempt(move) }
+  for done, move in moves {
+    invariant run.sample() == sample
+    invariant if bench_after(sample, moves[..done]) is not none { run.moves == moves[..done] }
+
+    run.attempt(move)
+  }
+
   run
 }
 
 // Makes the move, or else returns why it can't be made.
 pub fn Run.attempt(edit self, move: Move) -> ignorable Refusal? {
+  claim result == old @bench.refusal(move)
+  claim if result is none { @moves == old @moves + [move] } else { identical(self, old self) }
+  claim @sample() == old @sample()
+
   @bench.apply(move) catch refusal { return refusal }
   @moves.push(move)
   none
@@ -21,9 +62,17 @@ pub fn Run.attempt(edit self, move: Move) -> ignorable Refusal? {
 
 pub fn Run.sample(self) -> Sample { @bench.glass.sample }
 
-pub fn Run.preparation(self) -> [Move] { @moves[..(@moves.find(:begin) else @moves.size)] }
+pub fn Run.preparation(self) -> [Move] {
+  claim not result.has(:begin)
 
-pub fn Run.titration(self) -> [Move] { @moves[min(@preparation().size + 1, @moves.size)..] }
+  @moves[..(@moves.find(:begin) else @moves.size)]
+}
+
+pub fn Run.titration(self) -> [Move] {
+  claim if @bench.has_begun() { @moves == @preparation() + [Move.begin] + result }
+
+  @moves[min(@preparation().size + 1, @moves.size)..]
+}
 
 // The bench as the titration began, and then after each drop through the tap.
 pub fn Run.drop_by_drop(self) -> List<Bench> {
