@@ -5,6 +5,7 @@ import ./glassware { Glassware, Place }
 import ./liquid { Amount, Liquid }
 import ./move { Glass, Move, Refusal, Rinse }
 import ./sample { Sample, alkali_per_drop, indicator_per_drop }
+import ./tally { Tally, fresh_tally, stays_sound }
 
 // These are all in drops. The burette has 2 mL of bare tube between its last mark and its tap.
 pub const scale_length = 1000
@@ -35,9 +36,47 @@ pub type Bench {
   // This is how much of the flask's alkali has landed since the last swirl, in nanomoles.
   pub readonly unswirled: Int = 0,
 }
+  claim @tally().is_sound()
+  claim has_nothing_astray(@glass)
+  claim @has_funnel or @glass.drops(:funnel) == 0
+  claim 0 <= @unswirled <= @glass.at(:flask).alkali
+
+pub spec fn Bench.tally(self) -> Tally {
+  Tally {
+    ..fresh_tally(@glass.sample),
+    burette: @glass.drops(:burette),
+    burette_alkali: @glass.at(:burette).alkali,
+    funnel: @glass.drops(:funnel),
+    bubble: tip_capacity - @glass.drops(:tip),
+    pipette_acid: @glass.at(:pipette).acid,
+    has_aliquot: @has_aliquot,
+    flask_acid: @glass.at(:flask).acid,
+    flask_alkali: @glass.at(:flask).alkali,
+    splashes: @glass.drops(:wall),
+    splashed_alkali: @glass.at(:wall).alkali,
+    has_begun: @first_level is not none,
+    first_level: @first_level else 0,
+    released: @released,
+  }
+}
+
+// Acid, alkali and indicator only ever meet in the flask or the waste.
+spec fn has_nothing_astray(glass: Glassware) -> Bool {
+  (burette, funnel, wall) = (glass.at(:burette), glass.at(:funnel), glass.at(:wall))
+  burette.acid == 0
+    and burette.indicator == 0
+    and wall.acid == 0
+    and wall.indicator == 0
+    and funnel.acid == 0
+    and funnel.indicator == 0
+    and funnel.alkali == funnel.drops * alkali_per_drop
+    and glass.at(:pipette) == Liquid { drops: 5, acid: glass.at(:pipette).acid }
+}
 
 // The glassware comes straight from the wash, so it's wet with water.
 pub fn Bench.new(sample: Sample) -> Bench {
+  claim result.tally() == fresh_tally(sample)
+
   var glass = Glassware(sample)
   for piece in Glass.all { glass.draw(:water, piece.place, piece.film) }
   Bench { glass }
@@ -116,6 +155,9 @@ pub fn Bench.apply(edit self, move: Move) {
   claim if fails { identical(self, old self) }
   claim @glass.sample == old @glass.sample
 
+  // Each move pours just what the model says.
+  claim @tally() == (old @tally()).moved(move)
+
   // The first level is noted as the titration begins, and never changes after that.
   claim if succeeds and move == :begin {
     not old @has_begun() and @first_level == old @level()
@@ -137,6 +179,10 @@ pub fn Bench.apply(edit self, move: Move) {
       and now.indicator >= flask.indicator
       and now.acid >= flask.acid
   }
+
+  // No acid gets in either, so no move can take back an end point.
+  claim if old @has_begun() { @glass.at(:flask).acid == flask.acid }
+  claim if old @has_begun() and old @shade() != :colorless { @shade() != :colorless }
 
   // Washing down puts all that was on the wall in the flask, adds only water, and touches nothing
   // else.
@@ -174,6 +220,10 @@ pub fn Bench.apply(edit self, move: Move) {
 
 // A rinse is thorough, so only the last one leaves a film.
 fn Bench.rinse(edit self, piece: Glass, rinse: Rinse) {
+  proved require not @has_begun()
+  claim @tally() == (old @tally()).moved(:rinse(piece, rinse))
+
+  proof stays_sound(@tally(), :rinse(piece, rinse))
   if piece == :burette {
     @remove_funnel()
     @glass.drain(:tip)
@@ -190,6 +240,10 @@ fn Bench.rinse(edit self, piece: Glass, rinse: Rinse) {
 fn Bench.fill_level(self) -> Int { 6 + @glass.sample.number * 7 % 40 }
 
 fn Bench.fill(edit self) {
+  proved require not @has_begun() and @level() > @fill_level()
+  claim @tally() == (old @tally()).moved(:fill)
+
+  proof stays_sound(@tally(), :fill)
   wanted = @level() - @fill_level()
   @has_funnel = true
   @glass.draw(:alkali, :funnel, wanted + funnel_film - @glass.drops(:funnel))
@@ -197,43 +251,59 @@ fn Bench.fill(edit self) {
 }
 
 fn Bench.remove_funnel(edit self) {
+  claim @tally() == (old @tally()).moved(:remove_funnel)
+
+  proof stays_sound(@tally(), :remove_funnel)
   @has_funnel = false
   @glass.drain(:funnel)
 }
 
 // A pipette is made to deliver 25.00 mL and keep its film, which mixes with what's drawn up.
 fn Bench.pipette_acid(edit self) {
+  proved require not @has_aliquot
+  claim @tally() == (old @tally()).moved(:pipette_acid)
+
+  proof stays_sound(@tally(), :pipette_acid)
   @glass.draw(:acid, :pipette, aliquot)
   @glass.transfer(:pipette, :flask, aliquot)
   @has_aliquot = true
 }
 
 fn Bench.release_drop(edit self, is_fast: Bool = false) {
-  @released += 1
-  match @landing_place(is_fast) {
-    :flask => @add_to_flask(:burette, 1)
+  spec move = if is_fast { Move.stream } else { Move.drip }
+  proved require @level() < scale_length
+  claim @tally() == (old @tally()).moved(move)
+
+  proof stays_sound(@tally(), move)
+  match @landing_place(@released + 1, is_fast) {
+    :flask => @unswirled += add_to_flask(edit @glass, :burette, 1)
     place => @glass.transfer(:burette, place, 1)
   }
 
+  @released += 1
   if @released % funnel_drips_every == 0 and @glass.drops(:funnel) > 0 {
     @glass.transfer(:funnel, :burette, 1)
   }
 }
 
 // A stream sweeps the air out of the tip at once, while slow drops only wear it away.
-fn Bench.landing_place(self, is_fast: Bool) -> Place {
-  if @bubble() > 0 and (is_fast or @released % bubble_shrinks_every == 0) { return :tip }
+fn Bench.landing_place(self, drop_number: Int, is_fast: Bool) -> Place {
+  if @bubble() > 0 and (is_fast or drop_number % bubble_shrinks_every == 0) { return :tip }
   if not @has_begun() { return :waste }
-  if is_fast and @released % stream_splashes_every == 0 { :wall } else { :flask }
+  if is_fast and drop_number % stream_splashes_every == 0 { :wall } else { :flask }
 }
 
 fn Bench.wash_down(edit self) {
+  claim @tally() == (old @tally()).moved(:wash_down)
+
+  proof stays_sound(@tally(), :wash_down)
   @glass.draw(:water, :wall, wash_dose)
-  @add_to_flask(:wall, @glass.drops(:wall))
+  @unswirled += add_to_flask(edit @glass, :wall, @glass.drops(:wall))
 }
 
-fn Bench.add_to_flask(edit self, from: Place, drops: Amount) {
-  before = @glass.at(:flask).alkali
-  @glass.transfer(from, :flask, drops)
-  @unswirled += @glass.at(:flask).alkali - before
+// Returns the alkali that was in those drops.
+fn add_to_flask(edit glass: Glassware, from: Place, drops: Amount) -> Int {
+  before = glass.at(:flask).alkali
+  glass.transfer(from, :flask, drops)
+  glass.at(:flask).alkali - before
 }

@@ -55,6 +55,12 @@ pub fn Glassware.transfer(edit self, from: Place, to: Place, drops: Amount) {
 
   claim @drawn == old @drawn
 
+  // Undiluted alkali is poured at its full strength.
+  claim if old @at(from).alkali == old @drops(from) * alkali_per_drop {
+    @at(from).alkali == @drops(from) * alkali_per_drop
+      and @at(to).alkali == old @at(to).alkali + drops * alkali_per_drop
+  }
+
   var source = @at(from), target = @at(to)
   pour(edit source, edit target, drops)
   @held[Int(from)] = source
