@@ -6,6 +6,7 @@ import ./run { Run, bench_after }
 import ./sample { Sample }
 import ./slip { Slip }
 import ./units { Milliliters, Molarity, volume_of }
+import ./what_if { ending_without }
 
 pub type OnScale = Int where 0 <= it <= scale_length
 
@@ -24,6 +25,12 @@ pub fn Findings.new(run: Run) -> Findings {
   // The levels are where the student's own moves left the meniscus, before the titration and after.
   claim bench_after(run.sample(), run.preparation())?.level() == result.first_level
   claim bench_after(run.sample(), run.moves)?.level() == result.final_level
+  claim every slip: Slip {
+    if slip.is_handling() {
+      result.replayed_titers[Int(slip)]
+        == ending_without(run.prepared(), run.titration(), slip).titer()
+    }
+  }
 
   var replayed_titers: [OnScale; 7] = [0; 7]
   for slip in Slip.all {

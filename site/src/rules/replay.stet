@@ -2,11 +2,15 @@
 import ./move { Move }
 import ./run { Run }
 import ./slip { Slip }
+import ./tally { Tally, fresh_tally, stays_sound, alkali_lasts }
+import ./what_if { ending_without, put_right, rinsed_right, streamed, titrated }
 
 // The run as it would have gone without `slip`, or any slip that comes after it. Taking them out
 // from the last to the first makes each replay differ from the one before by a single slip.
 pub fn without(run: Run, slip: Slip) -> Run {
   require run.bench.has_begun() and slip.is_handling()
+  claim result.bench.has_begun() and result.bench.shade() != :colorless
+  claim result.bench.tally() == ending_without(run.prepared(), run.titration(), slip)
 
   removed = Slip.all[Int(slip)..]
   var replay = Run(run.sample())
@@ -21,13 +25,35 @@ pub fn keeping(run: Run, slip: Slip) -> Run {
 }
 
 fn prepare(edit replay: Run, moves: [Move], removed: [Slip]) {
+  spec fresh = fresh_tally(old replay.sample())
+  proved require replay.bench.tally() == fresh
+  proved require not moves.has(:begin) and fresh.played(moves).can_begin()
+  claim replay.bench.has_begun() and replay.bench.has_indicator()
+  claim replay.bench.glass.drops(:wall) == 0
+  claim replay.bench.tally() == put_right(fresh.played(moves), removed).moved(:begin)
+
   if removed.has(:burette_rinse) { replay.attempt(:rinse(:burette, :solution)) }
   if removed.has(:pipette_rinse) { replay.attempt(:rinse(:pipette, :solution)) }
-  for move in moves { replay.attempt(corrected(move, removed)) }
+  for done, move in moves {
+    spec actual = fresh.played(moves[..done])
+
+    invariant actual.is_sound() and not actual.has_begun
+    invariant replay.bench.tally() == rinsed_right(actual, removed)
+
+    proof stays_sound(actual, move)
+    proof correcting_a_move_corrects_the_bench(actual, move, removed)
+    replay.attempt(corrected(move, removed))
+  }
 
   if removed.has(:funnel) { replay.attempt(:remove_funnel) }
   if removed.has(:bubble) {
-    for _ in 0..replay.bench.bubble() { replay.attempt(:stream) }
+    spec dry = replay.bench.tally()
+    for drops in 0..replay.bench.bubble() {
+      invariant replay.bench.tally() == streamed(dry, drops) and replay.bench.tally().can_begin()
+      invariant replay.bench.bubble() == dry.bubble - drops
+
+      replay.attempt(:stream)
+    }
   }
 
   if not replay.bench.has_indicator() { replay.attempt(:add_indicator) }
@@ -43,16 +69,38 @@ fn corrected(move: Move, removed: [Slip]) -> Move {
   }
 }
 
+proof fn correcting_a_move_corrects_the_bench(actual: Tally, move: Move, removed: [Slip]) {
+  require actual.is_sound() and not actual.has_begun
+  claim rinsed_right(actual, removed).moved(corrected(move, removed))
+    == rinsed_right(actual.moved(move), removed)
+}
+
 // A student stops by the color and not by a count, so the replay does too. It follows their moves
 // until the first pink, and goes on a drop at a time if they stopped before that.
 fn titrate(edit replay: Run, moves: [Move], removed: [Slip]) {
-  for move in moves {
+  spec is_washing = removed.has(:splashes)
+  spec ending = titrated(old replay.bench.tally(), moves, is_washing)
+  proved require replay.bench.has_begun() and replay.bench.has_indicator()
+  proved require replay.bench.glass.drops(:wall) == 0
+  claim replay.bench.has_begun() and replay.bench.shade() != :colorless
+  claim replay.bench.tally() == ending
+
+  for done, move in moves {
+    invariant replay.bench.has_begun() and replay.bench.has_indicator()
+    invariant not is_washing or replay.bench.glass.drops(:wall) == 0
+    invariant titrated(replay.bench.tally(), moves[done..], is_washing) == ending
+
+    proof if replay.bench.shade() == :colorless { alkali_lasts(replay.bench.tally()) }
     if replay.bench.shade() != :colorless { return }
     replay.attempt(move)
     if removed.has(:splashes) and replay.bench.glass.drops(:wall) > 0 { replay.attempt(:wash_down) }
   }
 
   while replay.bench.shade() == :colorless {
+    invariant replay.bench.has_begun() and replay.bench.has_indicator()
+    invariant titrated(replay.bench.tally(), [], is_washing) == ending
+
+    proof alkali_lasts(replay.bench.tally())
     if replay.attempt(:drip) is not none { panic("a filled burette holds enough for any sample") }
   }
 }

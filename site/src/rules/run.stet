@@ -2,10 +2,18 @@
 import ./bench { Bench }
 import ./move { Move, Refusal }
 import ./sample { Sample }
+import ./tally { Tally, fresh_tally }
 
 pub type Run { pub readonly moves: List<Move>, pub readonly bench: Bench }
   // The bench is the one that the moves lead to, and none of them was refused on the way.
   claim bench_after(@bench.glass.sample, @moves) == some(@bench)
+  claim @bench.tally() == fresh_tally(@bench.glass.sample).played(@moves)
+  claim every at, move in @moves {
+    if move == :begin {
+      prepared = fresh_tally(@bench.glass.sample).played(@moves[..at])
+      prepared.is_sound() and prepared.can_begin()
+    }
+  }
   // Its first level is that of the bench that the moves before `begin` lead to.
   claim @bench.has_begun() == @moves.has(:begin)
   claim every at, move in @moves {
@@ -54,6 +62,11 @@ pub fn Run.attempt(edit self, move: Move) -> ignorable Refusal? {
   claim result == old @bench.refusal(move)
   claim if result is none { @moves == old @moves + [move] } else { identical(self, old self) }
   claim @sample() == old @sample()
+  claim @bench.tally() == (old @bench.tally()).moved(move)
+  claim if move == :add_indicator
+      or (old @bench.has_indicator() and (move == :begin or old @bench.has_begun())) {
+    @bench.has_indicator()
+  }
 
   @bench.apply(move) catch refusal { return refusal }
   @moves.push(move)
@@ -73,6 +86,9 @@ pub fn Run.titration(self) -> [Move] {
 
   @moves[min(@preparation().size + 1, @moves.size)..]
 }
+
+// The model of the bench as the student had it just before they began.
+pub spec fn Run.prepared(self) -> Tally { fresh_tally(@sample()).played(@preparation()) }
 
 // The bench as the titration began, and then after each drop through the tap.
 pub fn Run.drop_by_drop(self) -> List<Bench> {

@@ -53,6 +53,11 @@ pub spec fn Tally.moved(self, move: Move) -> Tally {
   }
 }
 
+pub spec fn Tally.played(self, moves: [Move]) -> Tally {
+  move = moves.last() else return self
+  @played(moves[..moves.size - 1]).moved(move)
+}
+
 spec fn Tally.rinsed(self, glass: Glass, rinse: Rinse) -> Tally {
   acid = if rinse == :water { 0 } else { @acid_per_drop }
   alkali = if rinse == :water { 0 } else { 5000 }
