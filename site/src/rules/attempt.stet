@@ -1,5 +1,6 @@
 import json { Json }
 import ./debrief { Debrief, Findings }
+import ./liquid { count_up }
 import ./move { Move }
 import ./report { Report }
 import ./run { Run }
@@ -22,6 +23,10 @@ pub fn Attempt.run(self) -> Run { Run(@sample, @moves) }
 
 pub fn Attempt.debrief(self) -> Debrief {
   claim result.findings == Findings(@run()) and result.report == @report
+
+  // Every run that can be handed in has a debrief.
+  claim never panics except [count_up]
+  claim terminates
 
   Debrief { findings: Findings(@run()), report: @report }
 }

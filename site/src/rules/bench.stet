@@ -2,7 +2,7 @@
 // drops go.
 import ./color { Shade }
 import ./glassware { Glassware, Place }
-import ./liquid { Amount, Liquid }
+import ./liquid { Amount, Liquid, count_up }
 import ./move { Glass, Move, Refusal, Rinse }
 import ./sample { Sample, alkali_per_drop, indicator_per_drop }
 import ./tally { Tally, fresh_tally, stays_sound }
@@ -60,7 +60,7 @@ pub spec fn Bench.tally(self) -> Tally {
   }
 }
 
-// Acid, alkali and indicator only ever meet in the flask or the waste.
+// Each place that feeds the flask holds only its own solution, and water.
 spec fn has_nothing_astray(glass: Glassware) -> Bool {
   (burette, funnel, wall) = (glass.at(:burette), glass.at(:funnel), glass.at(:wall))
   burette.acid == 0
@@ -138,6 +138,14 @@ spec fn below_tap(glass: Glassware) -> Int {
   glass.drops(:tip) + glass.drops(:wall) + glass.drops(:flask)
 }
 
+spec fn keeps_flask(earlier: Glassware, now: Glassware) -> Bool {
+  (held, holds) = (earlier.at(:flask), now.at(:flask))
+  holds.drops >= held.drops
+    and holds.alkali >= held.alkali
+    and holds.indicator >= held.indicator
+    and holds.acid == held.acid
+}
+
 spec fn is_washed_down(earlier: Glassware, now: Glassware) -> Bool {
   (flask, wall, washed) = (earlier.at(:flask), earlier.at(:wall), now.at(:flask))
   now.at(:wall) == Liquid {}
@@ -151,6 +159,7 @@ spec fn is_washed_down(earlier: Glassware, now: Glassware) -> Bool {
 }
 
 pub fn Bench.apply(edit self, move: Move) {
+  claim never panics except [count_up]
   claim fails == (old @refusal(move) is not none)
   claim if fails { identical(self, old self) }
   claim @glass.sample == old @glass.sample
@@ -170,18 +179,10 @@ pub fn Bench.apply(edit self, move: Move) {
     @glass.drawn == old @glass.drawn
   }
 
-  // Once the titration has begun, nothing leaves the flask.
-  spec flask = old @glass.at(:flask)
-  claim if old @has_begun() {
-    now = @glass.at(:flask)
-    now.drops >= flask.drops
-      and now.alkali >= flask.alkali
-      and now.indicator >= flask.indicator
-      and now.acid >= flask.acid
-  }
+  // Once the titration has begun, nothing leaves the flask, and no more acid gets in.
+  claim if old @has_begun() { keeps_flask(old @glass, @glass) }
 
-  // No acid gets in either, so no move can take back an end point.
-  claim if old @has_begun() { @glass.at(:flask).acid == flask.acid }
+  // So no move can take back an end point.
   claim if old @has_begun() and old @shade() != :colorless { @shade() != :colorless }
 
   // Washing down puts all that was on the wall in the flask, adds only water, and touches nothing
@@ -221,6 +222,7 @@ pub fn Bench.apply(edit self, move: Move) {
 // A rinse is thorough, so only the last one leaves a film.
 fn Bench.rinse(edit self, piece: Glass, rinse: Rinse) {
   proved require not @has_begun()
+  claim never panics except [count_up]
   claim @tally() == (old @tally()).moved(:rinse(piece, rinse))
 
   proof stays_sound(@tally(), :rinse(piece, rinse))
@@ -241,6 +243,7 @@ fn Bench.fill_level(self) -> Int { 6 + @glass.sample.number * 7 % 40 }
 
 fn Bench.fill(edit self) {
   proved require not @has_begun() and @level() > @fill_level()
+  claim never panics except [count_up]
   claim @tally() == (old @tally()).moved(:fill)
 
   proof stays_sound(@tally(), :fill)
@@ -251,6 +254,7 @@ fn Bench.fill(edit self) {
 }
 
 fn Bench.remove_funnel(edit self) {
+  claim never panics except [count_up]
   claim @tally() == (old @tally()).moved(:remove_funnel)
 
   proof stays_sound(@tally(), :remove_funnel)
@@ -261,6 +265,7 @@ fn Bench.remove_funnel(edit self) {
 // A pipette is made to deliver 25.00 mL and keep its film, which mixes with what's drawn up.
 fn Bench.pipette_acid(edit self) {
   proved require not @has_aliquot
+  claim never panics except [count_up]
   claim @tally() == (old @tally()).moved(:pipette_acid)
 
   proof stays_sound(@tally(), :pipette_acid)
@@ -272,15 +277,19 @@ fn Bench.pipette_acid(edit self) {
 fn Bench.release_drop(edit self, is_fast: Bool = false) {
   spec move = if is_fast { Move.stream } else { Move.drip }
   proved require @level() < scale_length
+  claim never panics except [count_up]
   claim @tally() == (old @tally()).moved(move)
+  claim keeps_flask(old @glass, @glass)
 
   proof stays_sound(@tally(), move)
-  match @landing_place(@released + 1, is_fast) {
+  var drop_number: Amount = @released
+  count_up(edit drop_number, 1)
+  match @landing_place(drop_number, is_fast) {
     :flask => @unswirled += add_to_flask(edit @glass, :burette, 1)
     place => @glass.transfer(:burette, place, 1)
   }
 
-  @released += 1
+  @released = drop_number
   if @released % funnel_drips_every == 0 and @glass.drops(:funnel) > 0 {
     @glass.transfer(:funnel, :burette, 1)
   }
@@ -294,7 +303,9 @@ fn Bench.landing_place(self, drop_number: Int, is_fast: Bool) -> Place {
 }
 
 fn Bench.wash_down(edit self) {
+  claim never panics except [count_up]
   claim @tally() == (old @tally()).moved(:wash_down)
+  claim keeps_flask(old @glass, @glass)
 
   proof stays_sound(@tally(), :wash_down)
   @glass.draw(:water, :wall, wash_dose)
@@ -303,6 +314,9 @@ fn Bench.wash_down(edit self) {
 
 // Returns the alkali that was in those drops.
 fn add_to_flask(edit glass: Glassware, from: Place, drops: Amount) -> Int {
+  require from != :flask and drops <= glass.drops(from)
+  proved require drops == glass.drops(from) or glass.at(from).is_small()
+
   before = glass.at(:flask).alkali
   glass.transfer(from, :flask, drops)
   glass.at(:flask).alkali - before

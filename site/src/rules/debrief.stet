@@ -1,5 +1,6 @@
 // Splits a student's error among their slips, and gives the marks.
 import ./bench { scale_length }
+import ./liquid { count_up }
 import ./replay
 import ./report { Report, concentration_from }
 import ./run { Run, bench_after }
@@ -20,6 +21,9 @@ pub data Findings {
 }
 
 pub fn Findings.new(run: Run) -> Findings {
+  require run.bench.has_begun()
+  claim never panics except [count_up]
+  claim terminates
   claim result.sample == run.sample()
 
   // The levels are where the student's own moves left the meniscus, before the titration and after.
@@ -39,7 +43,7 @@ pub fn Findings.new(run: Run) -> Findings {
     }
   }
 
-  first_level = run.bench.first_level else panic("only a titration has findings")
+  first_level = run.bench.first_level else never
   Findings { sample: run.sample(), first_level, final_level: run.bench.level(), replayed_titers }
 }
 
@@ -74,7 +78,11 @@ pub fn Debrief.result_with(self, slip: Slip) -> Molarity {
   if slip.next() is some(next) { @result_without(next) } else { @report.answer }
 }
 
-pub fn Debrief.cost(self, slip: Slip) -> Molarity { @result_with(slip) - @result_without(slip) }
+pub fn Debrief.cost(self, slip: Slip) -> Molarity {
+  claim never panics
+
+  @result_with(slip) - @result_without(slip)
+}
 
 pub fn Debrief.costliest(self) -> Slip { Slip.all.sorted_by(slip => -@cost(slip).units.abs())[0] }
 
@@ -83,6 +91,8 @@ pub fn Debrief.last_drop(self) -> Molarity { @result_without(:burette_rinse) - @
 
 // Each slip has one mark, which is kept if it moved the titer by no more than a drop.
 pub fn Debrief.earns_mark(self, slip: Slip) -> Bool {
+  claim never panics
+
   if slip == :arithmetic { return @report.is_arithmetic_right(@findings.sample.acid()) }
   @titer_shift(slip).abs() <= volume_of(1)
 }

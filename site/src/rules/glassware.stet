@@ -1,5 +1,5 @@
 // Every place where liquid can be, and the only ways in which it can move between them.
-import ./liquid { Amount, Liquid, pour }
+import ./liquid { Amount, Liquid, count_up, pour }
 import ./sample { Bottle, Sample, alkali_per_drop, indicator_per_drop }
 
 pub table Place | title: Str {
@@ -34,20 +34,24 @@ pub fn Glassware.at(self, place: Place) -> Liquid { @held[Int(place)] }
 pub fn Glassware.drops(self, place: Place) -> Amount { @at(place).drops }
 
 pub fn Glassware.draw(edit self, bottle: Bottle, to: Place, drops: Amount) {
+  proved require drops <= 10_000
+  claim never panics except [count_up]
   claim @drops(to) == old @drops(to) + drops
   claim every other: Place { other == to or @at(other) == (old self).at(other) }
 
   @held[Int(to)].add(bottle.measure(drops, @sample))
   match bottle {
-    :water => @drawn.water += drops
-    :alkali => @drawn.alkali += drops
-    :acid => @drawn.acid += drops
-    :indicator => @drawn.indicator += drops
+    :water => count_up(edit @drawn.water, drops)
+    :alkali => count_up(edit @drawn.alkali, drops)
+    :acid => count_up(edit @drawn.acid, drops)
+    :indicator => count_up(edit @drawn.indicator, drops)
   }
 }
 
 pub fn Glassware.transfer(edit self, from: Place, to: Place, drops: Amount) {
   require from != to and drops <= @drops(from)
+  proved require drops == @drops(from) or @at(from).is_small()
+  claim never panics except [count_up]
   claim @drops(from) == old @drops(from) - drops and @drops(to) == old @drops(to) + drops
   claim every other: Place {
     other == from or other == to or @at(other) == (old self).at(other)
@@ -69,5 +73,7 @@ pub fn Glassware.transfer(edit self, from: Place, to: Place, drops: Amount) {
 
 // Tips a place out into the waste, apart from the film that clings to the glass.
 pub fn Glassware.drain(edit self, place: Place, film: Amount = 0) {
+  proved require place != :waste and (film == 0 or @at(place).is_small())
+
   @transfer(place, :waste, max(@drops(place) - film, 0))
 }

@@ -2,6 +2,10 @@
 
 pub type Amount = Int where it >= 0
 
+// Nothing limits how often a student rinses, so a running total could overflow, after a billion
+// moves or more. Every total grows here, so that a proof can make this its one exception.
+pub fn count_up(edit total: Amount, more: Amount) { total += more }
+
 // Acid and alkali are both still counted after they have neutralized each other, so that each can
 // be traced back to its bottle. `acid` counts hydrogen ions, and `alkali` hydroxide ions.
 pub data Liquid { drops: Amount = 0, acid: Amount = 0, alkali: Amount = 0, indicator: Amount = 0 }
@@ -18,15 +22,22 @@ pub fn Liquid.ph(self) -> F64 {
 }
 
 pub fn Liquid.add(edit self, other: Liquid) {
-  @drops += other.drops
-  @acid += other.acid
-  @alkali += other.alkali
-  @indicator += other.indicator
+  count_up(edit @drops, other.drops)
+  count_up(edit @acid, other.acid)
+  count_up(edit @alkali, other.alkali)
+  count_up(edit @indicator, other.indicator)
+}
+
+// A share of this much can be worked out without overflow, and no glass comes near holding it.
+pub spec fn Liquid.is_small(self) -> Bool {
+  @drops <= 10_000 and @acid + @alkali + @indicator <= 100_000_000
 }
 
 // Moves some drops, with their share of all that's dissolved.
 pub fn pour(edit from: Liquid, edit to: Liquid, drops: Amount) {
   require drops <= from.drops
+  proved require drops == from.drops or from.is_small()
+  claim never panics except [count_up]
   claim from.drops == old from.drops - drops and to.drops == old to.drops + drops
   claim from.acid + to.acid == old from.acid + old to.acid
   claim from.alkali + to.alkali == old from.alkali + old to.alkali
@@ -59,6 +70,8 @@ pub fn pour(edit from: Liquid, edit to: Liquid, drops: Amount) {
 // This rounds down, so an odd nanomole stays in the vessel for a later drop.
 fn share(amount: Amount, part: Amount, whole: Amount) -> Amount {
   require part <= whole
+  proved require part == whole or (part <= 10_000 and amount <= 100_000_000)
+  claim never panics
   claim result <= amount
   claim if whole > 0 { result * whole <= amount * part < (result + 1) * whole }
 

@@ -1,4 +1,5 @@
 // Plays a student's own moves again on a fresh bench, with slips taken out.
+import ./liquid { count_up }
 import ./move { Move }
 import ./run { Run }
 import ./slip { Slip }
@@ -9,6 +10,8 @@ import ./what_if { ending_without, put_right, rinsed_right, streamed, titrated }
 // from the last to the first makes each replay differ from the one before by a single slip.
 pub fn without(run: Run, slip: Slip) -> Run {
   require run.bench.has_begun() and slip.is_handling()
+  claim never panics except [count_up]
+  claim terminates
   claim result.bench.has_begun() and result.bench.shade() != :colorless
   claim result.bench.tally() == ending_without(run.prepared(), run.titration(), slip)
 
@@ -28,6 +31,7 @@ fn prepare(edit replay: Run, moves: [Move], removed: [Slip]) {
   spec fresh = fresh_tally(old replay.sample())
   proved require replay.bench.tally() == fresh
   proved require not moves.has(:begin) and fresh.played(moves).can_begin()
+  claim never panics except [count_up]
   claim replay.bench.has_begun() and replay.bench.has_indicator()
   claim replay.bench.glass.drops(:wall) == 0
   claim replay.bench.tally() == put_right(fresh.played(moves), removed).moved(:begin)
@@ -82,6 +86,8 @@ fn titrate(edit replay: Run, moves: [Move], removed: [Slip]) {
   spec ending = titrated(old replay.bench.tally(), moves, is_washing)
   proved require replay.bench.has_begun() and replay.bench.has_indicator()
   proved require replay.bench.glass.drops(:wall) == 0
+  claim never panics except [count_up]
+  claim terminates
   claim replay.bench.has_begun() and replay.bench.shade() != :colorless
   claim replay.bench.tally() == ending
 
@@ -99,6 +105,7 @@ fn titrate(edit replay: Run, moves: [Move], removed: [Slip]) {
   while replay.bench.shade() == :colorless {
     invariant replay.bench.has_begun() and replay.bench.has_indicator()
     invariant titrated(replay.bench.tally(), [], is_washing) == ending
+    decreases replay.bench.tally().above_tap()
 
     proof alkali_lasts(replay.bench.tally())
     if replay.attempt(:drip) is not none { panic("a filled burette holds enough for any sample") }

@@ -79,6 +79,8 @@ pub table Blunder | hint: Str {
 
 // The common mistake that would give this wrong answer, if there is one.
 pub fn Report.likely_blunder(self, acid: Acid) -> Blunder? {
+  claim never panics
+
   if @is_arithmetic_right(acid) { return none }
   Blunder.all.first_where(
     blunder => @answers_after(blunder, acid).any(units => agrees(@answer, units))

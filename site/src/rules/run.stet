@@ -1,5 +1,6 @@
 // A run is a bench together with the moves that led to it, so that it can be played again.
 import ./bench { Bench }
+import ./liquid { count_up }
 import ./move { Move, Refusal }
 import ./sample { Sample }
 import ./tally { Tally, fresh_tally }
@@ -40,6 +41,7 @@ fn moved(bench: Bench, move: Move) -> Bench? {
 // Any move that the bench refuses is left out, as it would have been at the time.
 pub fn Run.new(sample: Sample, moves: [Move] = []) -> Run {
   claim result.sample() == sample
+  claim result.bench.tally() == fresh_tally(sample).played(moves)
 
   // So a run that's saved as its sample and its moves comes back just as it was.
   claim if bench_after(sample, moves) is some(bench) {
@@ -49,6 +51,7 @@ pub fn Run.new(sample: Sample, moves: [Move] = []) -> Run {
   var run = Run { moves: [], bench: Bench(sample) }
   for done, move in moves {
     invariant run.sample() == sample
+    invariant run.bench.tally() == fresh_tally(sample).played(moves[..done])
     invariant if bench_after(sample, moves[..done]) is not none { run.moves == moves[..done] }
 
     run.attempt(move)
@@ -59,6 +62,7 @@ pub fn Run.new(sample: Sample, moves: [Move] = []) -> Run {
 
 // Makes the move, or else returns why it can't be made.
 pub fn Run.attempt(edit self, move: Move) -> ignorable Refusal? {
+  claim never panics except [count_up]
   claim result == old @bench.refusal(move)
   claim if result is none { @moves == old @moves + [move] } else { identical(self, old self) }
   claim @sample() == old @sample()
@@ -92,6 +96,9 @@ pub spec fn Run.prepared(self) -> Tally { fresh_tally(@sample()).played(@prepara
 
 // The bench as the titration began, and then after each drop through the tap.
 pub fn Run.drop_by_drop(self) -> List<Bench> {
+  claim never panics except [count_up]
+  claim not result.is_empty()
+
   var played = Run(@sample(), @preparation() + [Move.begin])
   var benches = List<Bench>()
   for move in @titration() {
