@@ -1,0 +1,66 @@
+// Proves that each cost is put down to the right slip. What the student did is described here from
+// their own run, without looking at any replay.
+import ./attempt { Attempt }
+import ./move { Move }
+import ./run { Run }
+import ./slip { Slip }
+import ./tally { Tally, alkali_lasts, drops_keep_their_strength, fresh_tally, stays_sound }
+import ./what_if { ending_without, put_right, rinsed_right, streamed, titrated }
+
+part blame/titrating
+
+// How many drops the debrief says that a slip added to the titer.
+spec fn drops_added(attempt: Attempt, slip: Slip) -> Int {
+  attempt.debrief().titer_shift(slip).units / 5
+}
+
+spec fn beginning(run: Run) -> Tally { run.prepared().moved(:begin) }
+
+spec fn is_tap(move: Move) -> Bool { move is :drip | :stream }
+
+// The drops that were let out after the flask was past neutral.
+spec fn drops_overshot(tally: Tally, moves: [Move]) -> Int {
+  claim result >= 0
+
+  move = moves.first() else return 0
+  is_over = tally.is_past_neutral() and is_tap(move) and tally.level() < 1000
+  drops_overshot(tally.moved(move), moves[1..]) + if is_over { 1 } else { 0 }
+}
+
+// The drops that were let out when washing down would have been enough to pass neutral. A run that
+// stopped short is taken to drip on.
+spec fn drops_for_splashes(tally: Tally, moves: [Move]) -> Int {
+  decreases (moves.size, max(tally.burette, 0) + max(tally.funnel, 0))
+  claim result >= 0
+
+  if tally.is_past_neutral() or tally.level() >= 1000 { return 0 }
+  move = moves.first() else :drip
+  is_needless = tally.washed().is_past_neutral() and is_tap(move)
+  drops_for_splashes(tally.moved(move), rest(moves)) + if is_needless { 1 } else { 0 }
+}
+
+spec fn rest(moves: [Move]) -> [Move] { moves[min(1, moves.size)..] }
+
+pub proof fn the_end_point_costs_the_drops_past_it(attempt: Attempt) {
+  spec run = attempt.run()
+  claim if run.bench.tally().is_past_neutral() {
+    drops_added(attempt, :end_point) == drops_overshot(beginning(run), run.titration())
+  } else {
+    drops_added(attempt, :end_point) < 0
+  }
+
+  splits_at_its_beginning(run)
+  ends_before_the_overshoot(beginning(run), run.titration())
+}
+
+pub proof fn splashes_cost_the_drops_that_replaced_them(attempt: Attempt) {
+  spec run = attempt.run()
+  claim drops_added(attempt, :splashes) == drops_for_splashes(beginning(run), run.titration())
+
+  // Someone who never used a stream is never blamed for a splash.
+  claim if not run.titration().has(:stream) { drops_added(attempt, :splashes) == 0 }
+
+  splits_at_its_beginning(run)
+  washing_saves_the_needless_drops(beginning(run), run.titration())
+  if not run.titration().has(:stream) { drips_never_splash(beginning(run), run.titration()) }
+}
