@@ -7,6 +7,7 @@ import ./slip { Slip }
 import ./tally { Tally, alkali_lasts, drops_keep_their_strength, fresh_tally, stays_sound }
 import ./what_if { ending_without, put_right, rinsed_right, streamed, titrated }
 
+part blame/preparing
 part blame/titrating
 
 // How many drops the debrief says that a slip added to the titer.
@@ -63,4 +64,50 @@ pub proof fn splashes_cost_the_drops_that_replaced_them(attempt: Attempt) {
   splits_at_its_beginning(run)
   washing_saves_the_needless_drops(beginning(run), run.titration())
   if not run.titration().has(:stream) { drips_never_splash(beginning(run), run.titration()) }
+}
+
+// Water in the burette never shortens the titer. Every 1% of it adds at least three drops.
+pub proof fn weak_alkali_lengthens_the_titer(attempt: Attempt) {
+  spec prepared = attempt.run().prepared()
+  spec missing = 5000 * prepared.burette - prepared.burette_alkali
+  claim drops_added(attempt, :burette_rinse) >= missing / max(prepared.burette, 1) / 15
+  claim if missing == 0 { drops_added(attempt, :burette_rinse) == 0 }
+
+  splits_at_its_beginning(attempt.run())
+  shift_of_burette_rinse(prepared, attempt.run().titration())
+}
+
+// Water in the pipette shortens the titer by at least the whole drops that the lost acid would
+// take.
+pub proof fn weak_acid_shortens_the_titer(attempt: Attempt) {
+  spec prepared = attempt.run().prepared()
+  spec missing = prepared.full_measure() - prepared.measured_acid()
+  claim missing >= 0 and drops_added(attempt, :pipette_rinse) <= -(missing / 5000)
+  claim if missing == 0 { drops_added(attempt, :pipette_rinse) == 0 }
+
+  splits_at_its_beginning(attempt.run())
+  shifts_of_acid_rinses(prepared, attempt.run().titration())
+}
+
+pub proof fn extra_acid_lengthens_the_titer(attempt: Attempt) {
+  spec prepared = attempt.run().prepared()
+  spec added = drops_added(attempt, :flask_rinse)
+  claim if prepared.unmeasured_acid() > 0 { 7 <= added <= 13 } else { added == 0 }
+
+  splits_at_its_beginning(attempt.run())
+  shifts_of_acid_rinses(prepared, attempt.run().titration())
+}
+
+// The one drop more is because diluted drops can differ from each other by a nanomole.
+pub proof fn a_bubble_adds_its_own_size(attempt: Attempt) {
+  spec prepared = attempt.run().prepared()
+  spec added = drops_added(attempt, :bubble)
+  claim if prepared.bubble > 0 {
+    prepared.bubble <= added <= prepared.bubble + 1
+  } else {
+    added == 0
+  }
+
+  splits_at_its_beginning(attempt.run())
+  shift_of_bubble(prepared, attempt.run().titration())
 }

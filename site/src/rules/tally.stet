@@ -168,6 +168,7 @@ spec fn Tally.has_sound_titration(self) -> Bool {
     and 0 <= @first_level <= @level()
     and @burette + @released >= 832
     and @above_tap() + @released < 1040
+    and (@bubble == 0 or @bubble + @released / 25 <= 8)
     and (@funnel == 0 or @funnel + @released / 60 <= 5)
     and 0 <= @splashes <= @released
     and 0 <= @splashed_alkali <= 5000 * @splashes
