@@ -1,14 +1,49 @@
 // Proves that each cost is put down to the right slip. What the student did is described here from
 // their own run, without looking at any replay.
 import ./attempt { Attempt }
+import ./debrief { cost_and_mark_follow_the_shift }
 import ./move { Move }
 import ./run { Run }
 import ./slip { Slip }
 import ./tally { Tally, alkali_lasts, drops_keep_their_strength, fresh_tally, stays_sound }
 import ./what_if { ending_without, put_right, rinsed_right, streamed, titrated }
 
+part blame/funnel
 part blame/preparing
 part blame/titrating
+
+// Nobody is blamed for something that they didn't do, whatever else they did.
+pub proof fn a_slip_not_made_costs_nothing(attempt: Attempt, slip: Slip) {
+  require not was_made(attempt, slip)
+  claim attempt.debrief().cost(slip) == 0.0 and attempt.debrief().earns_mark(slip)
+
+  weak_alkali_lengthens_the_titer(attempt)
+  weak_acid_shortens_the_titer(attempt)
+  extra_acid_lengthens_the_titer(attempt)
+  a_bubble_adds_its_own_size(attempt)
+  a_dripping_funnel_shortens_the_titer(attempt)
+  splashes_cost_the_drops_that_replaced_them(attempt)
+  the_end_point_costs_the_drops_past_it(attempt)
+  splits_at_its_beginning(attempt.run())
+  if slip != :arithmetic { cost_and_mark_follow_the_shift(attempt.debrief(), slip) }
+}
+
+spec fn was_made(attempt: Attempt, slip: Slip) -> Bool {
+  (run, report) = (attempt.run(), attempt.report)
+  (prepared, ended, titration) = (run.prepared(), run.bench.tally(), run.titration())
+  match slip {
+    :burette_rinse => prepared.burette_alkali < 5000 * prepared.burette
+    :pipette_rinse => prepared.measured_acid() < prepared.full_measure()
+    :flask_rinse => prepared.unmeasured_acid() > 0
+    :bubble => prepared.bubble > 0
+    :funnel => drops_from_funnel(beginning(run), titration) > 0
+    :splashes => drops_for_splashes(beginning(run), titration) > 0
+    :end_point => not ended.is_past_neutral() or drops_overshot(beginning(run), titration) > 0
+    :first_reading => report.first.units != 5 * prepared.level()
+    :final_reading => report.final.units != 5 * ended.level()
+    :arithmetic => report.answer != report.own_result(attempt.sample.acid())
+  }
+}
 
 // How many drops the debrief says that a slip added to the titer.
 spec fn drops_added(attempt: Attempt, slip: Slip) -> Int {
@@ -38,6 +73,12 @@ spec fn drops_for_splashes(tally: Tally, moves: [Move]) -> Int {
   move = moves.first() else :drip
   is_needless = tally.washed().is_past_neutral() and is_tap(move)
   drops_for_splashes(tally.moved(move), rest(moves)) + if is_needless { 1 } else { 0 }
+}
+
+// The drops that fall from the funnel before it's taken out, at one for every 60 through the tap.
+spec fn drops_from_funnel(tally: Tally, moves: [Move]) -> Int {
+  at = moves.find(:remove_funnel) else return tally.funnel
+  min(tally.funnel, (tally.released % 60 + moves[..at].count(move => is_tap(move))) / 60)
 }
 
 spec fn rest(moves: [Move]) -> [Move] { moves[min(1, moves.size)..] }
@@ -110,4 +151,15 @@ pub proof fn a_bubble_adds_its_own_size(attempt: Attempt) {
 
   splits_at_its_beginning(attempt.run())
   shift_of_bubble(prepared, attempt.run().titration())
+}
+
+// Its drops lift the level. They're also at full strength, which can save more if the rest is weak.
+pub proof fn a_dripping_funnel_shortens_the_titer(attempt: Attempt) {
+  spec run = attempt.run()
+  spec (dripped, added) =
+    (drops_from_funnel(beginning(run), run.titration()), drops_added(attempt, :funnel))
+  claim if dripped > 0 { added <= -dripped } else { added == 0 }
+
+  splits_at_its_beginning(run)
+  shift_of_funnel(run.prepared(), run.titration())
 }

@@ -107,6 +107,17 @@ pub proof fn costs_add_up(debrief: Debrief) {
     == debrief.report.answer.units - debrief.findings.sample.concentration().units
 }
 
+// A slip costs what its share of the titer works out to, and loses its mark if that's over a drop.
+pub proof fn cost_and_mark_follow_the_shift(debrief: Debrief, slip: Slip) {
+  spec shift = debrief.titer_shift(slip).units
+
+  require slip != :arithmetic
+
+  claim debrief.cost(slip).units * debrief.findings.sample.acid().protons * 2500 == shift * 10_000
+  claim debrief.earns_mark(slip) == (-5 <= shift <= 5)
+  claim if slip.is_handling() { shift % 5 == 0 }
+}
+
 // A reading's mark depends only on how near it is to where the meniscus was.
 pub proof fn readings_are_marked_by_the_meniscus(debrief: Debrief) {
   claim debrief.earns_mark(:first_reading)

@@ -8,14 +8,15 @@ import ./tally { Tally, fresh_tally }
 pub type Run { pub readonly moves: List<Move>, pub readonly bench: Bench }
   // The bench is the one that the moves lead to, and none of them was refused on the way.
   claim bench_after(@bench.glass.sample, @moves) == some(@bench)
+  // The model agrees, both now and as the titration began.
   claim @bench.tally() == fresh_tally(@bench.glass.sample).played(@moves)
   claim every at, move in @moves {
     if move == :begin {
       prepared = fresh_tally(@bench.glass.sample).played(@moves[..at])
-      prepared.is_sound() and prepared.can_begin()
+      prepared.is_sound() and prepared.can_begin() and @bench.first_level == prepared.level()
     }
   }
-  // Its first level is that of the bench that the moves before `begin` lead to.
+  // The first level is that of the bench that the moves before `begin` lead to.
   claim @bench.has_begun() == @moves.has(:begin)
   claim every at, move in @moves {
     if move == :begin {

@@ -13,6 +13,7 @@ proof fn splits_at_its_beginning(run: Run) {
   require run.bench.has_begun()
   claim run.prepared().is_sound() and run.prepared().can_begin() and is_under_way(beginning(run))
   claim run.bench.tally() == beginning(run).played(run.titration())
+  claim run.bench.first_level == run.prepared().level()
 
   stays_sound(run.prepared(), :begin)
   plays_in_parts(fresh_tally(run.sample()), run.preparation() + [Move.begin], run.titration())
