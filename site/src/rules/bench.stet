@@ -38,6 +38,7 @@ pub type Bench {
 }
   claim @tally().is_sound()
   claim has_nothing_astray(@glass)
+  claim @glass.drops(:flask) > 0
   claim @has_funnel or @glass.drops(:funnel) == 0
   claim 0 <= @unswirled <= @glass.at(:flask).alkali
 
@@ -107,7 +108,11 @@ pub fn Bench.drops_to_neutral(self) -> Int {
   max(-@glass.at(:flask).spare_alkali(), 0) / alkali_per_drop
 }
 
-pub fn Bench.ph(self) -> F64 { @glass.at(:flask).ph() }
+pub fn Bench.ph(self) -> F64 {
+  claim never panics
+
+  @glass.at(:flask).ph()
+}
 
 pub fn Bench.cloud_size(self) -> Int { color.cloud_size(@glass.at(:flask), @unswirled) }
 

@@ -3,6 +3,7 @@
 import ./attempt { Attempt }
 import ./debrief { cost_and_mark_follow_the_shift }
 import ./move { Move }
+import ./replay
 import ./run { Run }
 import ./slip { Slip }
 import ./tally { Tally, alkali_lasts, drops_keep_their_strength, fresh_tally, stays_sound }
@@ -162,4 +163,14 @@ pub proof fn a_dripping_funnel_shortens_the_titer(attempt: Attempt) {
 
   splits_at_its_beginning(run)
   shift_of_funnel(run.prepared(), run.titration())
+}
+
+// The two runs that the debrief plays side by side are the ones that the slip's cost comes from.
+pub proof fn the_replays_show_the_cost(attempt: Attempt, slip: Slip) {
+  spec (run, debrief) = (attempt.run(), attempt.debrief())
+
+  require slip.is_handling()
+
+  claim debrief.titer_with(slip).units == 5 * replay.keeping(run, slip).bench.titer()
+  claim debrief.titer_without(slip).units == 5 * replay.without(run, slip).bench.titer()
 }

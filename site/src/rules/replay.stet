@@ -24,6 +24,9 @@ pub fn without(run: Run, slip: Slip) -> Run {
 
 // The run with `slip` left in, and just the later ones taken out.
 pub fn keeping(run: Run, slip: Slip) -> Run {
+  require run.bench.has_begun()
+  claim never panics except [count_up]
+
   if slip.next() is some(next) and next.is_handling() { without(run, next) } else { run }
 }
 

@@ -99,10 +99,20 @@ pub spec fn Run.prepared(self) -> Tally { fresh_tally(@sample()).played(@prepara
 pub fn Run.drop_by_drop(self) -> List<Bench> {
   claim never panics except [count_up]
   claim not result.is_empty()
+  claim if @bench.has_begun() {
+    result[0].level() == @bench.first_level and result[result.size - 1].tally() == @bench.tally()
+  }
 
   var played = Run(@sample(), @preparation() + [Move.begin])
   var benches = List<Bench>()
-  for move in @titration() {
+  spec moves_to_begin = @preparation().size + 1
+  for done, move in @titration() {
+    invariant if @bench.has_begun() {
+      played.bench.has_begun()
+        and played.bench.tally() == fresh_tally(@sample()).played(@moves[..moves_to_begin + done])
+        and (benches.first() else played.bench).level() == @bench.first_level
+    }
+
     if move is :drip | :stream { benches.push(played.bench) }
     played.attempt(move)
   }
