@@ -23,7 +23,14 @@ pub var entries = @on_arrival.entries
 pub var problem: Problem? = none
 pub var flow = Flow.closed
 
+// Only a titration that has begun can be handed in, and the level can't move while it's being read.
+tested claim @run.bench.has_begun() == (@step is :titrate | :final_reading | :calculate)
+tested claim @flow == :closed or @step is :prepare | :titrate
+
 pub live has_unfinished_work = not @run.moves.is_empty()
+
+// At any other step, a drop would make a reading wrong after it had been rightly taken.
+pub live can_use_tap = @step is :prepare | :titrate
 
 task keep_progress {
   restart on @run, @step, @eye, @entries
@@ -125,6 +132,7 @@ pub action swirl() {
 pub fn close_tap() { @flow = :closed }
 
 pub fn toggle_tap(wanted: Flow) {
+  if not @can_use_tap { return }
   @flow = if @flow == wanted { :closed } else { wanted }
 }
 

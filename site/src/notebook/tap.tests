@@ -1,5 +1,5 @@
-import test_tabs { css, wait }
-import ../student { number_at, open_sample, run_tap }
+import test_tabs { BrowserTab, css, wait }
+import ../student { number_at, open_sample, prepare_carefully, read_lens, run_tap }
 
 with test_tabs
 
@@ -51,4 +51,28 @@ test "four seconds of stream take the column from 2 mL down to the 10 mL mark" {
 
   // The scale is drawn from -430 to -100.
   expect number_at(tab, ".column", "y") == -364.0 and tab.count(css(".mark[d^='M-13 -364']")) == 1
+}
+
+fn level_after_clicking_tap(tab: BrowserTab) -> Text {
+  tab.click(css(".tap-target"))
+  wait(1s)
+  read_lens(tab)
+}
+
+test "the drawn tap stays shut while readings are being taken or worked from" {
+  tab = open_sample(102)
+  prepare_carefully(tab)
+  tab.click("Read the burette")
+  tab.type("Height of your eye", "0")
+  expect level_after_clicking_tap(tab) == "3.00"
+
+  tab.type("First reading", "3.00")
+  tab.click("Put the flask under the tap")
+  expect level_after_clicking_tap(tab) == "3.50"
+
+  tab.click("Read the burette")
+  expect level_after_clicking_tap(tab) == "3.50"
+  tab.type("Final reading", "3.50")
+  tab.click("Work it out")
+  expect level_after_clicking_tap(tab) == "3.50"
 }

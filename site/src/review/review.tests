@@ -38,6 +38,29 @@ test "a careful titration of sulfuric acid gets full marks" {
   expect tab.texts(css(".state")) == ["Wet with water", "Wet with water", "Wet with water"]
 }
 
+test "a misreading that's worked through and rounded loses just its own mark" {
+  // The meniscus goes from 2.65 to 25.00 mL, but the student's titer is 21.63 mL. That gives
+  // 0.04326 mol/L.
+  tab = open_sample(101)
+  prepare_carefully(tab)
+  take_reading(tab, "First reading")
+  run_tap(tab, "Stream", 11s)
+  tab.click("Wash down")
+  drip_until_pink(tab)
+  take_reading(tab, "Final reading")
+  tab.type("First reading", "3.37")
+  tab.type("Concentration of the acid", "0.0433")
+  tab.click("Hand it in")
+
+  expect tab.texts(css(".figures dd"))[2] == "9 of 10"
+  expect tab.texts(css(".lost + span strong")) == ["First reading"]
+  expect tab.texts(css(".finding"))[7..] == [
+    "You wrote 3.37 mL, and it was 2.65 mL.",
+    "You wrote 25.00 mL, and it was 25.00 mL.",
+    "It's right for your own readings, to three figures.",
+  ]
+}
+
 test "each slip's cost is shown, between the last drop's and the total" {
   tab = open_sloppy_debrief()
   expect tab.texts(css(".figures dd")) == ["0.1074 mol/L", "0.0919 mol/L", "0 of 10"]
@@ -104,6 +127,22 @@ test "a run with no drops, or with the whole burette, has a debrief for any repo
     expect tab.texts(css(".slip h3")) == [Text(slip.title)]
     expect tab.count(css(".curves, .reading, .working")) == 1
   }
+}
+
+type Bursts = List<(Move, u8)> where it.size <= 12
+
+test "the page draws any part of any run's debrief" (
+  sample: Sample,
+  before: Bursts,
+  after: Bursts,
+  report: Report,
+  slip: Slip,
+) {
+  set_time_limit(120s)
+  tab = open_debrief(wild_run(sample, before, after), report)
+  tab.click(css("[data-slip={slip.name}]"))
+  expect tab.count(css(".cost")) == 12 and tab.count(css(".curves, .reading, .working")) == 1
+  expect tab.count(css(".slip figure")) == if slip.is_handling() { 2 } else { 0 }
 }
 
 test "the costliest slip is explained first, and then whichever is chosen" {

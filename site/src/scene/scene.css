@@ -1,5 +1,6 @@
 svg { display: block; width: 100%; height: 100%; background: var(--lab-wall); user-select: none }
-.tap-target { fill: transparent; cursor: pointer }
+.tap-target { fill: transparent }
+.tap-target.usable { cursor: pointer }
 .leader { fill: none; stroke: #2b3f48; stroke-width: 1.5; opacity: 0.45 }
 .magnifier { translate: 495px 168px; transition: translate 0.5s, scale 0.5s }
 .magnifier.near { translate: 452px 225px; scale: 1.45 }

@@ -49,7 +49,14 @@ pub view Scene() {
     >
       <Burette bench={@bench} height={scale_height} flow={session.flow}/>
       <Outflow bench={@bench} flow={session.flow}/>
-      <circle class="tap-target" role="presentation" cy="-64" r="34" on.click={turn_tap()}/>
+      <circle
+        class="tap-target"
+        class.usable={session.can_use_tap}
+        role="presentation"
+        cy="-64"
+        r="34"
+        on.click={turn_tap()}
+      />
     </g>
     <Magnifier/>
   </svg>
