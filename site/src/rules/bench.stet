@@ -262,7 +262,6 @@ fn Bench.remove_funnel(edit self) {
   claim never panics except [count_up]
   claim @tally() == (old @tally()).moved(:remove_funnel)
 
-  proof stays_sound(@tally(), :remove_funnel)
   @has_funnel = false
   @glass.drain(:funnel)
 }

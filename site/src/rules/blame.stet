@@ -6,7 +6,7 @@ import ./move { Move }
 import ./replay
 import ./run { Run }
 import ./slip { Slip }
-import ./tally { Tally, alkali_lasts, drops_keep_their_strength, fresh_tally, stays_sound }
+import ./tally { Tally, fresh_tally, stays_sound }
 import ./what_if { ending_without, put_right, rinsed_right, streamed, titrated }
 
 part blame/funnel

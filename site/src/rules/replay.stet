@@ -96,7 +96,6 @@ fn titrate(edit replay: Run, moves: [Move], removed: [Slip]) {
 
   for done, move in moves {
     invariant replay.bench.has_begun() and replay.bench.has_indicator()
-    invariant not is_washing or replay.bench.glass.drops(:wall) == 0
     invariant titrated(replay.bench.tally(), moves[done..], is_washing) == ending
 
     proof if replay.bench.shade() == :colorless { alkali_lasts(replay.bench.tally()) }

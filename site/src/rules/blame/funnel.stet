@@ -91,7 +91,6 @@ proof fn shift_of_funnel(prepared: Tally, moves: [Move]) {
   dry = Tally { ..wet, funnel: 0 }
   prove ending_without(prepared, moves, :funnel) == titrated(dry, moves, true)
   prove ending_without(prepared, moves, :splashes) == titrated(wet, moves, true)
-  stays_sound(prepared, :begin)
   has_its_strength(wet)
   each_drip_saves_a_drop(wet, dry, moves, strength_of(wet))
   if dripped <= 0 { no_drip_makes_no_difference(wet, moves) }

@@ -106,7 +106,6 @@ proof fn titer_with_a_full_tip(prepared: Tally, moves: [Move], slip: Slip, stren
   removed = Slip.all[Int(slip)..]
   prove removed.has(:bubble) and removed.has(:funnel) and removed.has(:splashes)
   fills_the_tip(Tally { ..rinsed, funnel: 0 }, prepared.bubble, strength)
-  stays_sound(put_right(prepared, removed), :begin)
   counts_to_the_end_point(put_right(prepared, removed).moved(:begin), moves, strength)
 }
 

@@ -39,8 +39,6 @@ proof fn takes_a_step(tally: Tally, move: Move) {
 
   stays_sound(tally, move)
   stays_sound(next, :wash_down)
-  drops_keep_their_strength(tally, 4900, 5000)
-  if not tally.is_past_neutral() { alkali_lasts(tally) }
 }
 
 proof fn needs_another_drop(tally: Tally) {
