@@ -19,29 +19,52 @@ A sample's number always gives the same acid, so a class can share one. After yo
 
 ## The rules that it keeps
 
-The rules are in site/src/rules, which has no state or views. A proof covers every call that returns, and says nothing of one that panics.
+The rules are in site/src/rules, which has no state or views. A proof covers every call that returns, and says nothing of a panic except where that's stated below.
 
 **Liquid is counted in whole drops, and none appears or vanishes.** A drop is 0.05 mL.
 
 - Proved: the drops in the glassware and the waste always add up to those taken from the bottles, and so do the acid, alkali and indicator in them. The tap lets out exactly one drop at a time, and during the titration each is in the tip, in the flask or on its wall. A refused move changes nothing.
-- Only tested: how much each other move pours, which moves are refused, and how far each slip shifts the titer.
+- Proved: during the titration, the flask loses no drops, acid, alkali or indicator, and nothing goes to waste unless the funnel is taken out. Washing down puts all that was on the wall in the flask.
+- Proved: each move changes the burette's level, and the acid and alkali on their way to the flask, just as the plain model in tally.stet says.
+- Only tested: how much water, indicator and rinse are drawn, and the reason that's given for a refusal.
 
 **The flask's color follows from what is really in it.**
 
-- Proved: the whole flask is pink exactly when it holds indicator and more alkali than acid. So adding water never changes whether it's pink.
+- Proved: the whole flask is pink exactly when it holds indicator and more alkali than acid. So adding water never changes whether it's pink, and once a titration is pink, it stays so.
 - Only tested: the depth of the pink, the size of the cloud before a swirl, and the pH.
 
 **Arithmetic is marked against the student's own readings.**
 
-- Proved: the exact result of the readings that were written always passes, and an answer more than 0.5% from it never does. A reading earns its mark exactly when it's within a drop of the level that the debrief was given. If one reading changes and the answer follows it exactly, no other mark or cost changes.
-- Only tested: that rounding to three significant figures passes, reading the typed numbers, and taking the true levels from the run.
+- Proved: the result of the readings that were written always passes, whether it's exact or rounded to three or more significant figures. An answer that's out by more than half of its third figure never does.
+- Proved: if one reading changes and the answer follows it, rounded or not, no other mark changes. Nor does any other cost, apart from the rounding's.
+- Proved: a reading earns its mark exactly when it's within a drop of where the student's own moves left the meniscus. A run's bench is always the one that its moves lead to, and what's handed in plays back as the same run.
+- Only tested: reading the typed numbers, which is tried at three figures for every titer, and saving a run in the browser.
 
-**The debrief accounts for the whole error.**
+**The debrief accounts for the whole error, and blames the right slips.**
 
-- Proved: the ten costs and the last drop's add up to exactly the answer minus the truth.
-- Only tested: the replays that those costs come from, and so that each cost is put down to the right slip. Generated runs check that with every slip removed, a replay stops on the first drop past neutral.
+- Proved: the ten costs and the last drop's add up to exactly the answer minus the truth, and the last drop's is never more than a drop is worth.
+- Proved: in every run, a slip that the student didn't make costs nothing and keeps its mark. One in handling that they did make moves the titer as this table says, and the two runs that are replayed for it end on the titers that it was costed from.
 
-Everything that the page draws, and all its controls, are only tested.
+| Slip | It was made if | The titer is |
+|-|-|-|
+| Burette rinse | the burette held any water as the titration began | never shorter, and at least 3 drops longer for each whole 1% of water |
+| Pipette rinse | the measure in the flask was short of acid | shorter by at least the whole drops that the missing acid would take |
+| Flask rinse | the flask held acid besides the measure | 7 to 13 drops longer |
+| Air in the tip | there was any as the titration began | longer by the bubble's size, or one drop more |
+| Funnel | it dripped in during the titration | shorter by at least those drips |
+| Splashes | drops were let out when washing down would have passed neutral | longer by exactly those drops |
+| End point | drops were let out past neutral, or it was never passed | longer by exactly those drops, or else shorter |
+
+- For the funnel and the splashes, a run that stopped short counts as if it had dripped on to the end point.
+- Only tested: which moves lead to each slip, which is tried for all 128 mixes of them, and the exact shift where the table gives a bound.
+
+**Every run that can be handed in has a debrief.**
+
+- Proved: working out the replays, costs and marks never panics, and the replays always end. However badly it was prepared, a replay turns pink before its alkali runs out, and both levels are on the scale. The one exception is the overflow of a running total, which would take over a billion moves.
+- Checked at run time: that a run which is handed in, or read from the logbook, has begun its titration.
+- Only tested: that the page never offers to hand in one that hasn't, and that it can draw each debrief.
+
+Everything that the page draws, and all its controls, are only tested. That includes keeping the tap shut while a reading is taken or worked from.
 
 ## Where the brief was silent
 
@@ -53,6 +76,8 @@ Everything that the page draws, and all its controls, are only tested.
 ## The code
 
 In site/src, session.stet has the run in progress, scene/ draws the bench, notebook/ has its controls, and review/ is the debrief.
+
+Three modules in rules/ are only for proofs, and never run. tally.stet is a model of the bench, what_if.stet says what a replay is meant to be, and blame.stet has the claims about each slip, with their lemmas in blame/. The model has its own copy of the bench's figures, so a change to one has to be made in both.
 
 The page uses Stet's look, icons, tabs, dialog, toasts, shortcuts and data_table. These parts were left out:
 

@@ -165,6 +165,16 @@ pub proof fn a_dripping_funnel_shortens_the_titer(attempt: Attempt) {
   shift_of_funnel(run.prepared(), run.titration())
 }
 
+// No error can hide in the part that's nobody's slip. A drop is worth 0.0002 mol/L of hydrogen
+// ions.
+pub proof fn the_last_drop_costs_at_most_a_drop(attempt: Attempt) {
+  spec run = attempt.run()
+  claim 0 < attempt.debrief().last_drop().units * attempt.sample.acid().protons <= 20
+
+  splits_at_its_beginning(run)
+  titer_with_a_full_tip(run.prepared(), run.titration(), :burette_rinse, 5000)
+}
+
 // The two runs that the debrief plays side by side are the ones that the slip's cost comes from.
 pub proof fn the_replays_show_the_cost(attempt: Attempt, slip: Slip) {
   spec (run, debrief) = (attempt.run(), attempt.debrief())

@@ -31,7 +31,12 @@ pub type Bottle = water | alkali | acid | indicator
 pub const alkali_per_drop = 5000
 pub const indicator_per_drop = 800
 
-pub fn Sample.acid_per_drop(self) -> Amount { @concentration().units * @acid().protons / 2 }
+pub fn Sample.acid_per_drop(self) -> Amount {
+  // Nothing is lost to rounding, so the bottle holds just what the debrief calls the truth.
+  claim result * 2 == @concentration().units * @acid().protons
+
+  @concentration().units * @acid().protons / 2
+}
 
 pub fn Bottle.measure(self, drops: Amount, sample: Sample) -> Liquid {
   match self {

@@ -54,6 +54,8 @@ pub spec fn Tally.moved(self, move: Move) -> Tally {
 }
 
 pub spec fn Tally.played(self, moves: [Move]) -> Tally {
+  claim result.acid_per_drop == @acid_per_drop
+
   move = moves.last() else return self
   @played(moves[..moves.size - 1]).moved(move)
 }
