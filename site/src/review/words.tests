@@ -2,10 +2,14 @@ import ../rules/debrief { Findings }
 import ../rules/move { Move }
 import ../rules/report { Answer, Report }
 import ../rules/run { Run }
-import ../rules/runs { careful_preparation, drips, sample_102, streams }
+import ../rules/runs { careful_preparation, drips, sample_102, streams, wild_run }
+import ../rules/sample { Sample }
 
 fn said_of(slip: Slip, moves: [Move], answer: Answer = 0.0920) -> Text {
-  run = Run(sample_102, moves)
+  said_of_run(slip, Run(sample_102, moves), answer)
+}
+
+fn said_of_run(slip: Slip, run: Run, answer: Answer = 0.0920) -> Text {
   report = Report { first: 2.40, final: 25.40, answer }
   finding(slip, Debrief { findings: Findings(run), report }, run.bench)
 }
@@ -49,4 +53,60 @@ test "someone who added the indicator too late isn't told that they ran past a p
 test "a wet funnel doesn't change how many drops were still to go" {
   expect said_of(:end_point, prepared_without(:remove_funnel) + drips(40))
     == "You stopped 420 drops short of the first lasting pink."
+}
+
+// What someone who stood by and counted the drops would say. They know nothing of replays or costs.
+fn end_point_as_watched(run: Run) -> Text {
+  var watched = Run(run.sample()), over = 0, short = 0, was_blind = false
+  for move in run.moves {
+    if move is :drip | :stream and watched.bench.glass.at(:flask).spare_alkali() > 0 {
+      over += 1
+      if watched.bench.shade() == :colorless { was_blind = true }
+    }
+
+    watched.attempt(move)
+  }
+
+  if not watched.bench.has_indicator() { return "With no indicator, it could never turn pink." }
+  if was_blind {
+    return "The indicator came too late. You were {over.with_noun("drop", "drops")} over."
+  }
+
+  if over > 0 {
+    return "You stopped {over.with_noun("drop", "drops")} past the first lasting pink."
+  }
+
+  while watched.bench.shade() == :colorless {
+    watched.attempt(:drip)
+    short += 1
+  }
+
+  if short == 0 { return "You stopped on the first lasting pink." }
+  "You stopped {short.with_noun("drop", "drops")} short of the first lasting pink."
+}
+
+test "what's said of any run is what happened at its bench" (
+  sample: Sample,
+  before: List<(Move, u8)>,
+  after: List<(Move, u8)>,
+  indicator_comes_last: Bool,
+) {
+  set_time_limit(120s)
+  var run = wild_run(sample, before, after)
+  if indicator_comes_last {
+    run = Run(sample, run.moves.sorted_by(move => move == :add_indicator))
+  }
+
+  prepared = Run(sample, run.preparation()).bench
+  (burette, flask) = (prepared.glass.at(:burette), prepared.glass.at(:flask))
+  last_rinse = run.moves.last_where(move => move is :rinse(:flask, _))
+  extra_acid = if last_rinse == :rinse(:flask, :solution) { 10 } else { 0 }
+
+  expect said_of_run(:burette_rinse, run).contains("full strength")
+    == (burette.alkali == 5000 * burette.drops)
+  expect said_of_run(:pipette_rinse, run).contains("full strength")
+    == (flask.acid == (500 + extra_acid) * sample.acid_per_drop())
+  expect said_of_run(:flask_rinse, run).contains("just the acid") == (extra_acid == 0)
+  expect said_of_run(:bubble, run).contains("tip was full") == (prepared.bubble() == 0)
+  expect said_of_run(:end_point, run) == end_point_as_watched(run)
 }
