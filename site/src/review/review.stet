@@ -30,6 +30,7 @@ fn verdict(debrief: Debrief) -> Text {
 
 view AttemptReview(title: Str, attempt: Attempt) {
   live run = attempt.run()
+  live benches = @run.drop_by_drop()
   live summary = attempt.debrief()
   var chosen: Slip? = none
   live shown = @chosen else @summary.costliest()
@@ -56,15 +57,12 @@ view AttemptReview(title: Str, attempt: Attempt) {
     <button class="primary" on.click={navigation.show(:bench)}>"Back to the bench"</button>
   </header>
   <div class="halves">
-    <Waterfall debrief={@summary} bench={@run.bench} chosen={@shown} on.choose={choose(value)}/>
+    <Waterfall debrief={@summary} benches={@benches} chosen={@shown} on.choose={choose(value)}/>
     <section id="slip" class="slip">
       <h3>{@shown.title}</h3>
       <p>{lesson(@shown)}</p>
       match @shown {
-        :first_reading => <ReadingReview
-          bench={@run.drop_by_drop()[0]}
-          written={attempt.report.first}
-        />
+        :first_reading => <ReadingReview bench={@benches[0]} written={attempt.report.first}/>
         :final_reading => <ReadingReview bench={@run.bench} written={attempt.report.final}/>
         :arithmetic => <Working debrief={@summary}/>
         else => <Player key={@shown.name} run={@run} slip={@shown}/>

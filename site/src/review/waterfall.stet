@@ -7,7 +7,7 @@ import ../rules/units { Molarity }
 import ./figures { signed_molarity, signed_percent }
 import ./words { finding }
 
-pub view Waterfall(debrief: Debrief, bench: Bench, chosen: Slip, on.choose: Slip) {
+pub view Waterfall(debrief: Debrief, benches: [Bench], chosen: Slip, on.choose: Slip) {
   <section class="waterfall">
     <h3>"Where the error came from"</h3>
     <p class="muted">
@@ -38,7 +38,7 @@ pub view Waterfall(debrief: Debrief, bench: Bench, chosen: Slip, on.choose: Slip
         </span>
         <span>
           <strong>{slip.title}</strong>
-          <small class="finding">{finding(slip, debrief, bench)}</small>
+          <small class="finding">{finding(slip, debrief, benches)}</small>
         </span>
         <Cost
           debrief={debrief}

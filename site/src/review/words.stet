@@ -5,17 +5,22 @@ import ../rules/slip { Slip }
 import ../rules/units { volume_of }
 import ./figures { molarity }
 
-// Says what happened, in a line. `bench` is as the student left it.
-pub fn finding(slip: Slip, debrief: Debrief, bench: Bench) -> Text {
+const harmless_trace = "A trace of water got in, but cost nothing."
+
+// Says what happened, in a line. `benches` is the student's own titration, drop by drop.
+pub fn finding(slip: Slip, debrief: Debrief, benches: [Bench]) -> Text {
   (report, findings) = (debrief.report, debrief.findings)
+  had_a_cost = debrief.cost(slip) != 0.0
   match slip {
-    :end_point => end_point_finding(debrief, bench)
+    :burette_rinse if not had_a_cost and benches[0].is_diluted(:burette) => harmless_trace
+    :pipette_rinse if not had_a_cost and not benches[0].has_full_measure() => harmless_trace
+    :end_point => end_point_finding(debrief, benches)
     :first_reading =>
       "You wrote {report.first} mL, and it was {volume_of(findings.first_level)} mL."
     :final_reading =>
       "You wrote {report.final} mL, and it was {volume_of(findings.final_level)} mL."
     :arithmetic => arithmetic_finding(debrief)
-    else => handling_finding(slip, debrief.cost(slip) != 0.0)
+    else => handling_finding(slip, had_a_cost)
   }
 }
 
@@ -34,11 +39,23 @@ table handling_finding(slip: Slip, had_a_cost: Bool) -> Str {
   _              | false => "The walls were clean at the end point."
 }
 
-fn end_point_finding(debrief: Debrief, bench: Bench) -> Text {
-  if not bench.has_indicator() { return "With no indicator, it could never turn pink." }
-  drops = debrief.titer_shift(:end_point).units / volume_of(1).units
-  if drops == 0 { return "You stopped on the first lasting pink." }
-  "You stopped {drops.abs().with_noun("drop", "drops")} {if drops > 0 { "past" } else { "short of" }} the first lasting pink."
+fn end_point_finding(debrief: Debrief, benches: [Bench]) -> Text {
+  last = benches[benches.size - 1]
+  if not last.has_indicator() { return "With no indicator, it could never turn pink." }
+  shift = debrief.titer_shift(:end_point).units / volume_of(1).units
+  if shift == 0 { return "You stopped on the first lasting pink." }
+  if shift < 0 {
+    // What's still on the funnel would have gone through the tap without showing on the scale.
+    to_go = last.glass.drops(:funnel) - shift
+    return "You stopped {to_go.with_noun("drop", "drops")} short of the first lasting pink."
+  }
+
+  over = shift.with_noun("drop", "drops")
+  if benches.any(bench => bench.glass.at(:flask).spare_alkali() > 0 and not bench.has_indicator()) {
+    "The indicator came too late. You were {over} over."
+  } else {
+    "You stopped {over} past the first lasting pink."
+  }
 }
 
 fn arithmetic_finding(debrief: Debrief) -> Text {

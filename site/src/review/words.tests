@@ -11,7 +11,7 @@ fn said_of(slip: Slip, moves: [Move], answer: Answer = 0.0920) -> Text {
 
 fn said_of_run(slip: Slip, run: Run, answer: Answer = 0.0920) -> Text {
   report = Report { first: 2.40, final: 25.40, answer }
-  finding(slip, Debrief { findings: Findings(run), report }, run.bench)
+  finding(slip, Debrief { findings: Findings(run), report }, run.drop_by_drop())
 }
 
 test "the end point is described by how far off it was, and which way" {

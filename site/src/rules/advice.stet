@@ -1,6 +1,5 @@
 // What a demonstrator would say next. Unlike the student, they know what's really in the glass.
 import ./bench { Bench, aliquot }
-import ./move { Glass }
 
 pub table Advice | words: Str {
   rinse_burette  | "Rinse the burette with alkali, or the water in it will dilute what you fill it with."
@@ -28,21 +27,16 @@ pub fn advise(bench: Bench) -> Advice {
 fn while_preparing(bench: Bench) -> Advice {
   measured_acid = if bench.has_aliquot { aliquot * bench.glass.sample.acid_per_drop() } else { 0 }
 
-  if is_diluted(bench, :burette) { return :rinse_burette }
+  if bench.is_diluted(:burette) { return :rinse_burette }
   if not bench.is_filled() { return :fill }
   if bench.has_funnel { return :remove_funnel }
   if bench.bubble() > 0 { return :clear_bubble }
   if bench.glass.at(:flask).acid != measured_acid { return :rinse_flask }
   if not bench.has_aliquot {
-    return if is_diluted(bench, :pipette) { :rinse_pipette } else { :pipette_acid }
+    return if bench.is_diluted(:pipette) { :rinse_pipette } else { :pipette_acid }
   }
 
   if bench.has_indicator() { :read } else { :add_indicator }
-}
-
-fn is_diluted(bench: Bench, piece: Glass) -> Bool {
-  held = bench.glass.at(piece.place)
-  held != piece.solution.measure(held.drops, bench.glass.sample)
 }
 
 // Each flow is given up about two and a half seconds before it would reach the end point.

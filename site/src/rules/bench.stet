@@ -96,6 +96,19 @@ pub fn Bench.bubble(self) -> Int { tip_capacity - @glass.drops(:tip) }
 
 pub fn Bench.has_indicator(self) -> Bool { @glass.at(:flask).indicator > 0 }
 
+pub fn Bench.is_diluted(self, piece: Glass) -> Bool {
+  held = @glass.at(piece.place)
+  held != piece.solution.measure(held.drops, @glass.sample)
+}
+
+// Whether the pipette delivered all the acid that it should, whatever a rinse left in the flask.
+pub fn Bench.has_full_measure(self) -> Bool {
+  claim result == (@has_aliquot and @tally().measured_acid() == @tally().full_measure())
+
+  (acid, per_drop) = (@glass.at(:flask).acid, @glass.sample.acid_per_drop())
+  acid == aliquot * per_drop or acid == (aliquot + Glass.flask.film) * per_drop
+}
+
 pub fn Bench.shade(self) -> Shade {
   spec flask = @glass.at(:flask)
   claim (result != :colorless) == (flask.indicator > 0 and flask.alkali > flask.acid)
