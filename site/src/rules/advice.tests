@@ -1,6 +1,7 @@
 import ./debrief { Findings }
 import ./move { Move }
 import ./run { Run }
+import ./runs { careful_preparation, drips, sample_102 }
 import ./sample { Sample }
 
 table obey(advice: Advice) -> Move {
@@ -29,4 +30,10 @@ test "from any muddle in preparing, the advice leads to a run with no slips" (
   }
 
   expect Findings(run).replayed_titers.all(titer => titer == run.bench.titer())
+}
+
+test "three drops over is past the end point, though a well washed flask is still faint" {
+  run = Run(sample_102, careful_preparation() + List.filled(25, Move.wash_down) + drips(463))
+  expect run.bench.shade() == :faint
+  expect advise(run.bench) == :overshot
 }
