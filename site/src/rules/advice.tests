@@ -1,7 +1,9 @@
+import ./attempt { Attempt }
 import ./debrief { Findings }
 import ./move { Move }
+import ./report { Report }
 import ./run { Run }
-import ./runs { careful_preparation, drips, sample_102 }
+import ./runs { careful_preparation, drips, sample_102, wild_run }
 import ./sample { Sample }
 
 table obey(advice: Advice) -> Move {
@@ -35,5 +37,29 @@ test "from any muddle in preparing, the advice leads to a run with no slips" (
 test "three drops over is past the end point, though a well washed flask is still faint" {
   run = Run(sample_102, careful_preparation() + List.filled(25, Move.wash_down) + drips(463))
   expect run.bench.shade() == :faint
+  expect advise(run.bench) == :overshot
+}
+
+test "in any run, the first pink is called the end point, and no drop that would lose its mark is" (
+  sample: Sample,
+  before: List<(Move, u8)>,
+  after: List<(Move, u8)>,
+  washes: u8,
+) {
+  set_time_limit(120s)
+  var run = wild_run(sample, before, after)
+  run.attempt(:add_indicator)
+  for _ in 0..washes { run.attempt(:wash_down) }
+  while run.bench.shade() == :colorless {
+    run.attempt(:drip)
+    expect (advise(run.bench) == :stop) == (run.bench.shade() != :colorless)
+  }
+
+  while advise(run.bench) == :stop {
+    report = Report { first: 0.00, final: 25.00, answer: 0.1 }
+    expect Attempt(run, report).debrief().earns_mark(:end_point)
+    run.attempt(:drip)
+  }
+
   expect advise(run.bench) == :overshot
 }
