@@ -42,8 +42,10 @@ fn while_preparing(bench: Bench) -> Advice {
 // Each flow is given up about two and a half seconds before it would reach the end point.
 fn while_titrating(bench: Bench) -> Advice {
   if not bench.has_indicator() { return :add_indicator }
-  if bench.shade() == :faint { return :stop }
-  if bench.shade() != :colorless { return :overshot }
+  if bench.shade() != :colorless {
+    return if has_drop_to_spare(bench) { :overshot } else { :stop }
+  }
+
   if bench.glass.drops(:funnel) > 0 { return :remove_funnel }
 
   splashes = bench.glass.drops(:wall)
@@ -54,4 +56,11 @@ fn while_titrating(bench: Bench) -> Advice {
     7..=25 => :drip
     else => :one_drop
   }
+}
+
+// Whether the flask would be past neutral with a drop less. The shade can't tell, since water makes
+// it fainter.
+fn has_drop_to_spare(bench: Bench) -> Bool {
+  burette = bench.glass.at(:burette)
+  bench.glass.at(:flask).spare_alkali() > burette.alkali / burette.drops
 }
