@@ -23,3 +23,13 @@ test "common blunders are recognized" {
   expect answering(0.5).likely_blunder(:nitric) is none
   expect answering(0.0938).likely_blunder(:nitric) is none
 }
+
+test "a slipped decimal point is recognized after rounding, but not in an answer of nothing" {
+  // These readings give 0.1026 mol/L.
+  expect Report { first: 0.00, final: 25.65, answer: 103.0 }.likely_blunder(:nitric)
+    == :power_of_ten
+
+  // This is how 0.000938 is read.
+  expect answering(0.00094).likely_blunder(:nitric) == :power_of_ten
+  expect Report { first: 0.00, final: 2.00, answer: 0.0 }.likely_blunder(:nitric) is none
+}
