@@ -1,3 +1,4 @@
+import ./report { Blunder }
 import ./sample { Acid }
 
 const filled = Entries { first: " 1,2 ", final: "24.65", answer: "0.0938123" }
@@ -35,6 +36,38 @@ test "every titer's result passes when it's typed to three figures, and the next
       }
 
       expect entries.report().is_arithmetic_right(acid) == ((typed - exact).abs() * 2 <= place)
+    }
+  }
+}
+
+// What a calculator shows a student who makes this blunder.
+fn worked_with(blunder: Blunder, first: F64, final: F64, ratio: F64) -> List<F64> {
+  titer = final - first
+  match blunder {
+    :no_subtraction => [final * 0.1 / ratio / 25.0]
+    :wrong_ratio =>
+      [0.5, 1.0, 2.0].filter(used => used != ratio).map(used => titer * 0.1 / used / 25.0)
+    :swapped_volumes => [25.0 * 0.1 / ratio / titer]
+    :power_of_ten =>
+      [0.001, 0.01, 0.1, 10.0, 100.0, 1000.0].map(by => titer * 0.1 / ratio / 25.0 * by)
+  }
+}
+
+test "each blunder is named at any likely titer, however it's rounded" {
+  set_time_limit(120s)
+  (acid, blunder, figures) = (each(Acid.nitric, Acid.sulfuric), each(Blunder.all), each(3, 4, 9))
+  for hundredths in 1700..3500 {
+    (final, ratio) = (F64(hundredths) / 100.0, if acid == :sulfuric { 2.0 } else { 1.0 })
+    for shown in worked_with(blunder, 2.0, final, ratio) {
+      answer = shown.to_fixed(figures - 1 - shown.log10().floor().to_int_clamped())
+      report = Entries { first: "2", final: final.to_fixed(2), answer }.report()
+
+      // Swapping the volumes does no harm when they're the same.
+      if report.is_arithmetic_right(acid) and blunder == :swapped_volumes { continue }
+
+      // Two blunders can give the same answer, and then either will do.
+      expect report.likely_blunder(acid) is some(named)
+        and worked_with(named, 2.0, final, ratio).any(other => other.is_near(shown, shown / 90.0))
     }
   }
 }
