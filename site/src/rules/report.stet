@@ -81,18 +81,25 @@ pub table Blunder | hint: Str {
 pub fn Report.likely_blunder(self, acid: Acid) -> Blunder? {
   claim never panics
 
-  if @is_arithmetic_right(acid) { return none }
+  if @is_arithmetic_right(acid) or @answer == 0.0 { return none }
   Blunder.all.first_where(
-    blunder => @answers_after(blunder, acid).any(units => agrees(@answer, units))
+    blunder => @answers_after(blunder, acid).any(units => could_be_rounded_from(@answer, units))
   )
 }
 
-fn Report.answers_after(self, blunder: Blunder, acid: Acid) -> List<Int> {
-  right = @own_result(acid).units
+// A blunder's result can be of any size, and needn't be a whole number of units. The student may
+// round it to three figures, and reading what they typed rounds it again, to a unit.
+fn could_be_rounded_from(answer: Molarity, units: F64) -> Bool {
+  third_figure = F64(10).pow(units.log10().floor() - 2.0)
+  F64(answer.units).is_near(units, third_figure / 2.0 + 0.5)
+}
+
+fn Report.answers_after(self, blunder: Blunder, acid: Acid) -> List<F64> {
+  right = F64(@own_result(acid).units)
   match blunder {
-    :no_subtraction => [concentration_from(@final, acid).units]
-    :wrong_ratio => [right * 2, if acid.protons == 2 { right * 4 } else { right / 2 }]
-    :swapped_volumes => [10_000 * 2500 / (@titer().units * acid.protons)]
-    :power_of_ten => [right / 1000, right / 100, right / 10, right * 10, right * 100, right * 1000]
+    :no_subtraction => [F64(concentration_from(@final, acid).units)]
+    :wrong_ratio => [right * 2.0, if acid.protons == 2 { right * 4.0 } else { right / 2.0 }]
+    :swapped_volumes => [10_000.0 * 2500.0 / F64(@titer().units * acid.protons)]
+    :power_of_ten => [0.001, 0.01, 0.1, 10.0, 100.0, 1000.0].map(power => right * power)
   }
 }
