@@ -25,3 +25,12 @@ test "damaged progress gives a fresh bench" {
   tab.reload()
   expect tab.texts(css("h2")) == ["Prepare the glassware"]
 }
+
+const warning = "This browser can't save your run, so a reload would lose it."
+
+test "a run that can't be saved says so" {
+  tab = open_sample(102)
+  tab.set_storage_full(true)
+  tab.click("Fill with alkali")
+  expect tab.is_visible(warning)
+}
