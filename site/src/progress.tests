@@ -1,4 +1,4 @@
-import test_tabs { css, wait }
+import test_tabs { BrowserTab, css, wait }
 import ./student { open_sample, prepare_carefully, read_lens, take_reading }
 
 with test_tabs
@@ -33,4 +33,36 @@ test "a run that can't be saved says so" {
   tab.set_storage_full(true)
   tab.click("Fill with alkali")
   expect tab.is_visible(warning)
+}
+
+// These change each thing that's saved, and go through every step.
+fn make_change(tab: BrowserTab, number: Int) {
+  match number {
+    0 => tab.click("Fill with alkali")
+    1 => tab.click("Pipette in the acid")
+    2 | 7 => tab.click("Read the burette")
+    3 => tab.type("Height of your eye", "0")
+    4 => tab.type("First reading", "2.00")
+    5 => tab.click("Put the flask under the tap")
+    6 => tab.click("One drop")
+    8 => tab.type("Final reading", "2.05")
+    9 => tab.click("Work it out")
+    else => tab.type("Concentration of the acid", "0.0002")
+  }
+}
+
+test "whenever the storage fills, the page warns just if a reload would lose something" {
+  (changes, is_full) = (each(0..=10), each(false, true))
+  tab = open_sample(102)
+
+  // An earlier failure mustn't leave the warning up.
+  tab.set_storage_full(not is_full)
+  for number in 0..changes { make_change(tab, number) }
+  tab.set_storage_full(is_full)
+  make_change(tab, changes)
+  expect tab.is_visible(warning) == is_full
+
+  shown = tab.screen().replace("{warning}\n", "")
+  tab.reload()
+  expect (tab.screen() != shown) == is_full
 }
