@@ -21,6 +21,9 @@ Progress is Json
 
 live saved = storage.slot<Progress?>("progress", none, area: :session, shows_notice: false)
 
+// The notebook says this for as long as it's true, in place of a notice at every drop.
+pub live has_failed = @saved.has_failed
+
 pub fn save(take progress: Progress) { @saved.set(progress) }
 
 // Saved text can be changed by hand, so a step that doesn't suit its bench isn't trusted.

@@ -1,3 +1,4 @@
+import ../progress
 import ../session
 import ../step { Step }
 import ./calculate { Calculate }
@@ -18,6 +19,11 @@ pub view Notebook() {
     }
   </ol>
   <h2 id="step-heading" tabindex="-1">{session.step.heading}</h2>
+  if progress.has_failed and session.has_unfinished_work {
+    <p class="alert warning" role="alert">
+      "This browser can't save your run, so a reload would lose it."
+    </p>
+  }
   match session.step {
     :prepare => <Prepare/>
     :first_reading => <FirstReading/>
