@@ -45,3 +45,12 @@ test "going back to the tap rubs out the final reading and the answer" {
   tab.press("enter")
   expect tab.value("Concentration of the acid") == ""
 }
+
+test "a look back at the tap, with no drop let out, keeps the final reading and the answer" {
+  tab = at_calculation()
+  tab.type("Concentration of the acid", "0.0160")
+  click_each(tab, ["Back", "Back to the tap", "Swirl", "Read the burette"])
+  expect tab.value("Final reading") == "7.00"
+  tab.click("Work it out")
+  expect tab.value("Concentration of the acid") == "0.0160"
+}
