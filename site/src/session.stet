@@ -63,11 +63,7 @@ pub fn finish_preparing() {
   toasts.show(refusal.message)
 }
 
-// The level may change once they're back at the tap, so the reading has to be taken again.
-pub fn return_to_preparing() {
-  @entries.first = ""
-  go_to(:prepare)
-}
+pub fn return_to_preparing() { go_to(:prepare) }
 
 pub fn begin_titration() {
   _ = @entries.first_reading() catch found { return point_out(found) }
@@ -76,10 +72,7 @@ pub fn begin_titration() {
 
 pub fn look_at_final_level() { go_to(:final_reading) }
 
-pub fn return_to_titrating() {
-  @entries = Entries { first: @entries.first }
-  go_to(:titrate)
-}
+pub fn return_to_titrating() { go_to(:titrate) }
 
 pub fn begin_calculation() {
   _ = @entries.final_reading() catch found { return point_out(found) }
@@ -107,10 +100,15 @@ pub fn random_sample() -> Sample { Sample { number: 100 + Random.below(900) } }
 
 // Makes a move, or tells the student why it can't be made and returns false.
 pub fn perform(move: Move) -> ignorable Bool {
-  titer_before = @run.bench.titer()
+  (level_before, titer_before) = (@run.bench.level(), @run.bench.titer())
   if @run.attempt(move) is some(refusal) {
     toasts.show(refusal.message)
     return false
+  }
+
+  // Someone who went back and moved the meniscus has to take that reading again.
+  if @run.bench.level() != level_before {
+    @entries = if @run.bench.has_begun() { Entries { first: @entries.first } } else { Entries {} }
   }
 
   // The falling meniscus leaves the eye above it.

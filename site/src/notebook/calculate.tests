@@ -34,7 +34,7 @@ test "a report that's unfinished or upside down isn't handed in" {
   expect tab.stored(:local, "logbook") is not none
 }
 
-test "going back to the tap rubs out the final reading and the answer" {
+test "going back for another drop rubs out the final reading and the answer" {
   tab = at_calculation()
   tab.type("Concentration of the acid", "0.0152")
   tab.click("Back")
