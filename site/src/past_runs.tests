@@ -48,6 +48,15 @@ test "two tabs share the logbook, and each keeps its own debrief open" {
   expect one.texts(css("tbody button")) == ["Run 2", "Run 1"]
 }
 
+test "a debrief that's opened after a reload stays open when another tab hands in" {
+  (one, other) = (open_sample(102), open_sample(103))
+  hand_in_short_run(one, "0.0160")
+  one.reload()
+  one.click("Debrief")
+  hand_in_short_run(other, "0.0160")
+  expect one.texts(css(".subject")) == ["Run 1 · Sample 102, hydrochloric acid"]
+}
+
 test "a run that can't be saved still gets its debrief" {
   tab = open_sample(102)
   tab.set_storage_full(true)
