@@ -1,7 +1,7 @@
 import json
 import test_tabs { BrowserTab, css }
 import ./rules/example { example_attempt }
-import ./student { open_sample, prepare_carefully, run_tap, take_reading }
+import ./student { click_each, open_sample, prepare_carefully, run_tap, take_reading }
 
 with test_tabs
 
@@ -55,6 +55,28 @@ test "a debrief that's opened after a reload stays open when another tab hands i
   one.click("Debrief")
   hand_in_short_run(other, "0.0160")
   expect one.texts(css(".subject")) == ["Run 1 · Sample 102, hydrochloric acid"]
+}
+
+fn store_runs(tab: BrowserTab, numbers: [Int]) {
+  runs = numbers.map(number => Logged { number, attempt: example_attempt() })
+  tab.store(:local, "logbook", json.encode(runs))
+}
+
+type Way = by_handing_in | from_the_list | by_its_tab | as_the_example
+
+test "however a debrief was opened, nothing that's done to the logbook elsewhere changes it" {
+  set_time_limit(120s)
+  (tab, way) = (open_sample(102), each(Way.all))
+  if way != :as_the_example { store_runs(tab, [2, 1]) }
+  match way {
+    :by_handing_in => hand_in_short_run(tab, "0.0160")
+    :from_the_list => click_each(tab, ["Logbook", "Run 1"])
+    :by_its_tab | :as_the_example => tab.click("Debrief")
+  }
+
+  shown = tab.texts(css(".subject, .figures dd"))
+  store_runs(tab, [4, 3, 2, 1][..each(0, 1, 4)])
+  expect tab.texts(css(".subject, .figures dd")) == shown and shown.size == 4
 }
 
 test "a run that can't be saved still gets its debrief" {
