@@ -13,8 +13,11 @@ import ./words { lesson }
 import ./written { ReadingReview, Working }
 
 pub view Review() {
-  if logbook.under_review is some(logged) {
-    <AttemptReview key={logged.number} title="Run {logged.number}" attempt={logged.attempt}/>
+  // This is read just once, so that another tab can't change the debrief while it's open.
+  var opened = logbook.under_review
+
+  if @opened is some(logged) {
+    <AttemptReview title="Run {logged.number}" attempt={logged.attempt}/>
   } else {
     <p class="alert">
       "This is an example. Hand in a run at the bench, and your own debrief will be here."
