@@ -83,3 +83,12 @@ test "the falling meniscus leaves a level eye too high for the final reading" {
   tab.type("Height of your eye", "0")
   expect read_lens(tab) == "23.00"
 }
+
+test "the cloud is cut off at the liquid's surface" {
+  tab = ready_to_titrate()
+  run_tap(tab, "Stream", 10s)
+
+  // The surface is at the origin of the flask's contents.
+  expect tab.count(css(".contents > [clip-path='url(#under-surface)'] .cloud")) == 1
+  expect tab.count(css("svg:has(clipPath#under-surface > rect[y='0'])")) == 1
+}
