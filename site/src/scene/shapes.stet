@@ -9,6 +9,7 @@ pub view SharedShapes() {
   <svg class="sr-only" aria-hidden="true">
     <defs>
       <clipPath id="inside-flask"><path d={flask_outline}/></clipPath>
+      <clipPath id="under-surface"><rect x="-100" y="0" width="200" height="200"/></clipPath>
       <clipPath id="inside-lens"><circle r="132"/></clipPath>
       <radialGradient id="pink-cloud">
         <stop offset="0.25" stop-color="#e6178a" stop-opacity="0.75"/>
