@@ -1,5 +1,5 @@
 import test_tabs { css, wait }
-import ../student { click_each, open_sample, take_reading }
+import ../student { click_each, open_sample, prepare_carefully, take_reading }
 
 test "the demonstrator is silent until asked, and then follows the bench" with test_tabs {
   tab = open_sample(102)
@@ -20,4 +20,14 @@ test "the demonstrator is silent until asked, and then follows the bench" with t
   take_reading(tab, "First reading")
   tab.click("Read the burette")
   expect tab.has_text(advice_line, "isn't pink yet")
+}
+
+test "on a laptop, Tab brings the way onward out from under the advice" with test_tabs {
+  tab = open_sample(102)
+  tab.resize(1280, 720)
+  tab.click("Talk me through it")
+  prepare_carefully(tab)
+  tab.press("tab")
+  expect tab.is_focused("Read the burette")
+  expect not tab.bounding_box("Read the burette").overlaps(tab.bounding_box(css("aside")))
 }
