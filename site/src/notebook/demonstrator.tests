@@ -31,3 +31,29 @@ test "on a laptop, Tab brings the way onward out from under the advice" with tes
   expect tab.is_focused("Read the burette")
   expect not tab.bounding_box("Read the burette").overlaps(tab.bounding_box(css("aside")))
 }
+
+test "nothing covers a control that Tab reaches, at any step or size of screen" with test_tabs {
+  set_time_limit(120s)
+  (width, height) = each((1280, 720), (1024, 600), (780, 400), (360, 640))
+  tab = open_sample(102)
+  tab.resize(width, height)
+  click_each(tab, ["Talk me through it", "Fill with alkali", "Pipette in the acid"])
+  for (field, onward) in [
+    ("", "Read the burette"),
+    ("First reading", "Put the flask under the tap"),
+    ("", "Read the burette"),
+    ("Final reading", "Work it out"),
+    ("", "Back"),
+  ] {
+    tab.focus(css("#step-heading"))
+    tab.press("tab")
+    while not tab.is_focused("Talk me through it") {
+      control = tab.bounding_box(css(":focus"))
+      expect not tab.bounding_boxes(css("aside, .scene")).any(cover => cover.overlaps(control))
+      tab.press("tab")
+    }
+
+    if field != "" { tab.type(field, "2") }
+    tab.press_in(onward, "enter")
+  }
+}
