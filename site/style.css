@@ -39,3 +39,9 @@ h3 { font-size: 1.15rem }
 /* A step is one page of the notebook, with the way onward at its foot. */
 .step { display: flex; flex-direction: column; gap: 1rem; max-width: none }
 .step > footer { display: flex; flex-wrap: wrap; gap: 0.5rem; justify-content: flex-end }
+
+/* On a phone it's the page that scrolls the notebook, between the bench and the advice. */
+@media (max-width: 46rem) {
+  html:has(.laboratory) { scroll-padding-top: 48dvh }
+  html:has(.listening) { scroll-padding-bottom: 11rem }
+}

@@ -25,6 +25,9 @@ main > :global([role="tabpanel"]) { margin: 0; padding: 0 }
 
 .notebook { display: flex; flex-direction: column; gap: 1.1rem; padding: 1.25rem 1.5rem; overflow-y: auto }
 
+/* The demonstrator's advice sticks to the foot, so a control that's there isn't yet in view. */
+.notebook:has(:global(.listening)) { scroll-padding-bottom: 11rem }
+
 /* On a phone the bench stays in sight, while the notebook scrolls beneath it. */
 @media (max-width: 46rem) {
   .masthead { flex-wrap: wrap; gap: 0; height: auto; padding: 0.25rem 0.75rem 0 }
@@ -34,7 +37,6 @@ main > :global([role="tabpanel"]) { margin: 0; padding: 0 }
   .laboratory { display: block; height: auto }
   .scene { position: sticky; top: 0; z-index: 1; height: 46dvh }
   .notebook { padding: 1rem; overflow: visible }
-  .notebook :global(:is(button, input)) { scroll-margin-block: 48dvh 7rem }
 
   /* The phone's keyboard takes the room that the notebook had. */
   .laboratory:has(:global(input[inputmode]:focus)) .scene { position: static }

@@ -46,11 +46,14 @@ test "nothing covers a control that Tab reaches, at any step or size of screen" 
     ("", "Back"),
   ] {
     tab.focus(css("#step-heading"))
-    tab.press("tab")
-    while not tab.is_focused("Talk me through it") {
-      control = tab.bounding_box(css(":focus"))
-      expect not tab.bounding_boxes(css("aside, .scene")).any(cover => cover.overlaps(control))
-      tab.press("tab")
+    for key in ["tab", "shift+tab"] {
+      tab.press(key)
+      expect tab.count(css(".step :focus")) == 1
+      while tab.count(css(".step :focus")) == 1 {
+        control = tab.bounding_box(css(":focus"))
+        expect not tab.bounding_boxes(css("aside, .scene")).any(cover => cover.overlaps(control))
+        tab.press(key)
+      }
     }
 
     if field != "" { tab.type(field, "2") }
