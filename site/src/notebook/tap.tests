@@ -1,5 +1,7 @@
 import test_tabs { BrowserTab, css, wait }
-import ../student { number_at, open_sample, prepare_carefully, read_lens, run_tap }
+import ../student {
+  click_each, number_at, open_sample, prepare_carefully, read_lens, run_tap, take_reading,
+}
 
 with test_tabs
 
@@ -41,6 +43,14 @@ test "coming back to the bench doesn't show a drop that never fell" {
   tab = open_sample(102)
   for button in ["Fill with alkali", "One drop", "Logbook", "Bench"] { tab.click(button) }
   expect tab.count(css(".drop")) == 0
+}
+
+test "the titration's first drop is seen to fall after a look at the logbook" {
+  tab = open_sample(102)
+  click_each(tab, ["Fill with alkali", "Pipette in the acid", "One drop", "Logbook", "Bench"])
+  take_reading(tab, "First reading")
+  tab.click("One drop")
+  expect tab.count(css(".drop")) == 1
 }
 
 test "four seconds of stream take the column from 2 mL down to the 10 mL mark" {
