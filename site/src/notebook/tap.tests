@@ -53,6 +53,24 @@ test "the titration's first drop is seen to fall after a look at the logbook" {
   expect tab.count(css(".drop")) == 1
 }
 
+test "after coming back, just the new drops are drawn, however their count starts again" {
+  set_time_limit(120s)
+  tab = open_sample(102)
+  click_each(tab, ["Fill with alkali", "Pipette in the acid"])
+  for _ in 0..each(0, 2) { tab.click("One drop") }
+  if each(false, true) { tab.reload() } else { click_each(tab, ["Logbook", "Bench"]) }
+  match each("carry on", "begin", "start again") {
+    "begin" => _ = take_reading(tab, "First reading")
+    "start again" => click_each(tab, ["New sample", "Start", "Fill with alkali"])
+    else => {}
+  }
+
+  for drops in 1..=3 {
+    tab.click("One drop")
+    expect tab.count(css(".drop")) == drops
+  }
+}
+
 test "four seconds of stream take the column from 2 mL down to the 10 mL mark" {
   tab = open_sample(102)
   tab.click("Fill with alkali")
