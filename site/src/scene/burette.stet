@@ -92,13 +92,20 @@ view Tap(flow: Flow) {
 
 // What falls from the tip. Each drop has its own key, so that each one falls just once.
 pub view Outflow(bench: Bench, flow: Flow) {
-  // Otherwise the last drop would seem to fall again whenever the bench came back into view.
+  // Otherwise the last drops would seem to fall again whenever the bench came back into view.
   var already_fallen = bench.released
+
+  // The count starts again with each titration, and each sample.
+  task follow_count {
+    restart on bench.released
+
+    @already_fallen = min(@already_fallen, bench.released)
+  }
 
   if flow == :stream {
     <path class="jet" d="M0 0 V{fall_height(bench)}"/>
-  } else if bench.released != @already_fallen {
-    for number in max(bench.released - drops_in_air, 0)..bench.released key number {
+  } else {
+    for number in max(bench.released - drops_in_air, @already_fallen)..bench.released key number {
       <path
         class="drop"
         d="M0 -2 q7 11 0 12 q-7 -1 0 -12"
