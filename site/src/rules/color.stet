@@ -36,6 +36,10 @@ pub fn cloud_size(liquid: Liquid, unswirled: Int) -> Int {
   claim 0 <= result <= 100
   claim if result > 0 { liquid.indicator > 0 and unswirled > 0 }
 
+  // A cloud fills the flask only when there's no acid left, so it can't pass for an end point
+  // sooner.
+  claim (result == 100) == (liquid.indicator > 0 and unswirled > 0 and liquid.alkali == liquid.acid)
+
   if liquid.indicator == 0 or unswirled <= 0 or liquid.spare_alkali() > 0 { return 0 }
   unswirled * 100 / (unswirled - liquid.spare_alkali())
 }

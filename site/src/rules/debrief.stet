@@ -51,7 +51,11 @@ pub data Debrief { findings: Findings, report: Report }
 
 pub fn Debrief.truth(self) -> Molarity { @findings.sample.concentration() }
 
-pub fn Debrief.error(self) -> Molarity { @report.answer - @truth() }
+pub fn Debrief.error(self) -> Molarity {
+  claim never panics
+
+  @report.answer - @truth()
+}
 
 // The titer once this slip and all the later ones have been taken out.
 pub fn Debrief.titer_without(self, slip: Slip) -> Milliliters {
@@ -87,7 +91,11 @@ pub fn Debrief.cost(self, slip: Slip) -> Molarity {
 pub fn Debrief.costliest(self) -> Slip { Slip.all.sorted_by(slip => -@cost(slip).units.abs())[0] }
 
 // Even a perfect run passes neutral by some part of its last drop. That's nobody's slip.
-pub fn Debrief.last_drop(self) -> Molarity { @result_without(:burette_rinse) - @truth() }
+pub fn Debrief.last_drop(self) -> Molarity {
+  claim never panics
+
+  @result_without(:burette_rinse) - @truth()
+}
 
 // Each slip has one mark, which is kept if it moved the titer by no more than a drop.
 pub fn Debrief.earns_mark(self, slip: Slip) -> Bool {
@@ -105,6 +113,16 @@ pub fn Debrief.lost_marks(self) -> List<Slip> { Slip.all.filter(slip => not @ear
 pub proof fn costs_add_up(debrief: Debrief) {
   claim Slip.all.sum(slip => debrief.cost(slip).units) + debrief.last_drop().units
     == debrief.report.answer.units - debrief.findings.sample.concentration().units
+
+  // That's the error which the student is told, and it's measured from the truth that they're told.
+  claim debrief.truth() == debrief.findings.sample.concentration()
+  claim debrief.truth().units + debrief.error().units == debrief.report.answer.units
+}
+
+// The total is ten, less one for each slip that lost its mark, and those are the ones listed.
+pub proof fn marks_add_up(debrief: Debrief, slip: Slip) {
+  claim debrief.marks() == 10 - Slip.all.count(other => not debrief.earns_mark(other))
+  claim debrief.lost_marks().has(slip) == not debrief.earns_mark(slip)
 }
 
 // A slip costs what its share of the titer works out to, and loses its mark if that's over a drop.
