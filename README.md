@@ -7,6 +7,16 @@ A web page where chemistry students rehearse a titration. Find an unknown acid's
     stet prove          # proves the claims
     stet release        # writes the site to site/dist
 
+## Questions for the owner
+
+The brief doesn't settle these. Each says what the page does today.
+
+1. **Should leaving out the indicator always lose a mark?** Marks go by the titer alone. A student who counts out the right number of drops, perhaps from their last debrief, gets 10 of 10 with a flask that never turned pink.
+2. **Should a run that stops short be charged for what it would have gone on to do?** One that stops at 2 mL with the funnel in loses the funnel's mark, for five drips that never fell. The alternative is to put all of its error down to the end point.
+3. **Will the marks ever count for anything?** They're easy to get unfairly. The debrief shows the truth and then offers the same sample again, and the example debrief gives away sample 417's.
+4. **Should more be kept?** Closing the tab loses an unfinished run, without a warning. A logbook with one entry that can't be read shows as empty, and the next run starts a new one. Two tabs that hand in within milliseconds can lose one run.
+5. **Should an answer keep more than five decimals?** 0.0000938 is shown as "You wrote 0.00009". No right answer needs more, and it would change the saved type.
+
 ## How to use it
 
 1. **Prepare.** Rinse and fill the glassware. Bad moves are offered beside good ones, so switch on "Talk me through it" if you're new to this.
@@ -15,7 +25,7 @@ A web page where chemistry students rehearse a titration. Find an unknown acid's
 4. **Read again,** work out the concentration, and hand it in.
 5. **The debrief** shows what each of ten slips cost. Choose one to watch your run with it and without it. Until you have a run of your own, it shows an example.
 
-A sample's number always gives the same acid, so a class can share one. After you hand in, the bench is reset with the same sample for another try. An unfinished run outlasts a reload, and the logbook keeps the last 25 finished ones in the browser.
+A sample's number always gives the same acid, so a class can share one. After you hand in, the bench is reset with the same sample for another try. An unfinished run outlasts a reload, and the logbook keeps the last 25 finished ones in the browser. The page says so if either can't be saved. Going back a step keeps what you've written, until you move the meniscus.
 
 ## The rules that it keeps
 
@@ -31,18 +41,19 @@ The rules are in site/src/rules, which has no state or views. A proof covers eve
 **The flask's color follows from what is really in it.**
 
 - Proved: the whole flask is pink exactly when it holds indicator and more alkali than acid. So adding water never changes whether it's pink, and once a titration is pink, it stays so.
-- Only tested: the depth of the pink, the size of the cloud before a swirl, and the pH.
+- Proved: a cloud of unswirled alkali reaches its full size only when the flask is exactly neutral.
+- Only tested: the depth of the pink, the cloud's size before then, that a swirl clears it, and the pH.
 
 **Arithmetic is marked against the student's own readings.**
 
-- Proved: the result of the readings that were written always passes, whether it's exact or rounded to three or more significant figures. An answer that's out by more than half of its third figure never does.
+- Proved: the result of the readings that were written always passes, whether it's exact or rounded to three or more significant figures. An answer that's out by more than half of its third figure never does. That's the answer as it was read, which is rounded to five decimals.
 - Proved: if one reading changes and the answer follows it, rounded or not, no other mark changes. Nor does any other cost, apart from the rounding's.
 - Proved: a reading earns its mark exactly when it's within a drop of where the student's own moves left the meniscus. A run's bench is always the one that its moves lead to, and what's handed in plays back as the same run.
-- Only tested: reading the typed numbers, which is tried at three figures for every titer, and saving a run in the browser.
+- Only tested: each acid's mole ratio, reading the typed numbers, which is tried at three figures for every titer, the hints about common blunders, and saving a run in the browser.
 
 **The debrief accounts for the whole error, and blames the right slips.**
 
-- Proved: the ten costs and the last drop's add up to exactly the answer minus the truth, and the last drop's is never more than a drop is worth.
+- Proved: the ten costs and the last drop's add up to exactly the answer minus the truth, and the last drop's is never more than a drop is worth. The whole error is that same figure, and the total of marks is ten less those that were lost.
 - Proved: in every run, a slip that the student didn't make costs nothing and keeps its mark. One in handling that they did make moves the titer as this table says, and the two runs that are replayed for it end on the titers that it was costed from.
 
 | Slip | It was made if | The titer is |
@@ -55,8 +66,8 @@ The rules are in site/src/rules, which has no state or views. A proof covers eve
 | Splashes | drops were let out when washing down would have passed neutral | longer by exactly those drops |
 | End point | drops were let out past neutral, or it was never passed | longer by exactly those drops, or else shorter |
 
-- For the funnel and the splashes, a run that stopped short counts as if it had dripped on to the end point.
-- Only tested: which moves lead to each slip, which is tried for all 128 mixes of them, and the exact shift where the table gives a bound.
+- For the funnel and the splashes, a run that stopped short counts as if it had dripped on to the end point. Leaving out the indicator isn't a slip by itself.
+- Only tested: which moves lead to each slip, which is tried for all 128 mixes of them, the exact shift where the table gives a bound, and the sentence that describes each slip.
 
 **Every run that can be handed in has a debrief.**
 
@@ -64,12 +75,12 @@ The rules are in site/src/rules, which has no state or views. A proof covers eve
 - Checked at run time: that a run which is handed in, or read from the logbook, has begun its titration.
 - Only tested: that the page never offers to hand in one that hasn't, and that it can draw each debrief.
 
-Everything that the page draws, and all its controls, are only tested. That includes keeping the tap shut while a reading is taken or worked from.
+Everything that the page draws, and all its controls, are only tested. That includes the demonstrator's advice, and keeping the tap shut while a reading is taken or worked from.
 
 ## Where the brief was silent
 
 - **Slips are removed one after another, from the last to the first.** Slips affect each other a little, so removing each alone would give costs that don't add up. This way, neighboring replays differ by one slip.
-- **A replay stops by the color.** It follows the student's moves to the first lasting pink, and goes on drop by drop if they stopped short. Leaving out the indicator counts against the end point.
+- **A replay stops by the color.** It follows the student's moves to the first lasting pink, and goes on drop by drop if they stopped short. Whatever comes of leaving out the indicator is put down to the end point.
 - **Each slip has one mark,** which is kept if it moved the titer by no more than a drop. Slips that happen to cancel still lose their marks.
 - **The chemistry is simplified.** Every acid is fully strong, a rinse is thorough, and the pink never fades. The funnel drips and a stream splashes by the count of drops, and not by chance, so that a run can be replayed exactly.
 
