@@ -1,7 +1,7 @@
 import test_tabs { css }
 import ../rules/move { Move }
 import ../rules/report { Report }
-import ../rules/runs { sloppy_run, wild_run }
+import ../rules/runs { drips, run_of_345, sloppy_run, wild_run }
 import ../rules/sample { Sample }
 import ../student {
   click_each, drip_until_pink, number_at, open_debrief, open_sample, open_sloppy_debrief,
@@ -151,4 +151,28 @@ test "the costliest slip is explained first, and then whichever is chosen" {
   tab.click(css("[data-slip=funnel]"))
   expect tab.has_text(css(".slip"), "A wet funnel drips")
   expect tab.texts(css(".entry[aria-pressed=true] strong")) == ["Funnel"]
+}
+
+test "counting out the right drops with no indicator costs nothing, but loses the end point" {
+  tab = open_debrief(run_of_345(drips(476)), Report { first: 2.00, final: 25.80, answer: 0.0952 })
+  expect tab.texts(css("[data-slip] .cost small")) == List.filled(10, "0.0000 mol/L")
+  expect tab.texts(css(".figures dd"))[2] == "9 of 10"
+  expect tab.texts(css(".slip h3")) == ["End point"]
+  expect tab.has_text(css(".waterfall > small"), "no indicator")
+  tab.click("Logbook")
+  expect tab.texts(css("tbody td")).join(" | ") == "Run 1 | 345 | 23.80 | +0.21% | 9 | End point"
+}
+
+test "an overshoot with no indicator loses the end point's mark just once" {
+  tab = open_debrief(run_of_345(drips(478)), Report { first: 2.00, final: 25.90, answer: 0.0956 })
+  expect tab.texts(css("[data-slip=end_point] .cost small")) == ["+0.0004 mol/L"]
+  expect tab.texts(css(".figures dd"))[2] == "9 of 10"
+}
+
+test "a run whose indicator went in late is marked by its titer" {
+  blind_drops = each(400, 476)
+  run = run_of_345(drips(blind_drops) + [:add_indicator] + drips(476 - blind_drops))
+  tab = open_debrief(run, Report { first: 2.00, final: 25.80, answer: 0.0952 })
+  expect tab.texts(css(".figures dd"))[2] == "10 of 10"
+  expect tab.texts(css(".slip h3")) == ["Burette rinse"]
 }

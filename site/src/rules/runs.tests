@@ -19,6 +19,14 @@ pub fn careful_preparation() -> List<Move> {
 
 pub fn careful_run() -> Run { Run(sample_102, careful_preparation() + drips(460)) }
 
+// Sample 345 is 0.0950 mol/L hydrochloric acid, which the 476th drop takes past neutral. This
+// prepares it with care but no indicator, and begins from 2.00 mL.
+pub fn run_of_345(titration: [Move]) -> Run {
+  burette: List<Move> = [:rinse(:burette, :solution), :fill, :remove_funnel]
+  flask: List<Move> = [:rinse(:pipette, :solution), :pipette_acid, :begin]
+  Run(Sample { number: 345 }, burette + streams(19) + flask + titration)
+}
+
 // This makes every slip in handling, and runs from 2.00 mL to 26.75 mL.
 pub fn sloppy_run() -> Run {
   preparation: List<Move> = [:rinse(:flask, :solution), :fill, :pipette_acid, :add_indicator]
