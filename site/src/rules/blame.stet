@@ -1,7 +1,7 @@
 // Proves that each cost is put down to the right slip. What the student did is described here from
 // their own run, without looking at any replay.
 import ./attempt { Attempt }
-import ./debrief { cost_and_mark_follow_the_shift }
+import ./debrief { Findings, cost_and_mark_follow_the_shift }
 import ./move { Move }
 import ./replay
 import ./run { Run }
@@ -10,6 +10,7 @@ import ./tally { Tally, fresh_tally, stays_sound }
 import ./what_if { ending_without, put_right, rinsed_right, streamed, titrated }
 
 part blame/funnel
+part blame/indicator
 part blame/preparing
 part blame/titrating
 
@@ -95,6 +96,34 @@ pub proof fn the_end_point_costs_the_drops_past_it(attempt: Attempt) {
   splits_at_its_beginning(run)
   ends_before_the_overshoot(beginning(run), run.titration())
 }
+
+// Nobody gets the end point's mark for a flask that couldn't turn pink. With indicator in it,
+// however late, the mark goes by the titer.
+pub proof fn the_end_point_needs_indicator(attempt: Attempt) {
+  spec flask = attempt.run().bench.glass.at(:flask)
+  claim attempt.debrief().earns_mark(:end_point)
+    == (flask.indicator > 0 and -1 <= drops_added(attempt, :end_point) <= 1)
+
+  cost_and_mark_follow_the_shift(attempt.debrief(), :end_point)
+}
+
+// Two students differ only in when they add indicator, if at all. Every cost is the same for both,
+// and so is every mark but the end point's.
+pub proof fn indicator_changes_nothing_else(one: Attempt, other: Attempt, slip: Slip) {
+  spec (run, other_run) = (one.run(), other.run())
+
+  require one.sample == other.sample and one.report == other.report
+  require without_indicator(run.preparation()) == without_indicator(other_run.preparation())
+  require without_indicator(run.titration()) == without_indicator(other_run.titration())
+
+  claim one.debrief().cost(slip) == other.debrief().cost(slip)
+  claim slip == :end_point or one.debrief().earns_mark(slip) == other.debrief().earns_mark(slip)
+
+  findings_ignore_indicator(run)
+  findings_ignore_indicator(other_run)
+}
+
+spec fn without_indicator(moves: [Move]) -> [Move] { moves.filter(move => move != :add_indicator) }
 
 pub proof fn splashes_cost_the_drops_that_replaced_them(attempt: Attempt) {
   spec run = attempt.run()
