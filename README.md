@@ -11,7 +11,6 @@ A web page where chemistry students rehearse a titration. Find an unknown acid's
 
 The brief doesn't settle these. Each says what the page does today.
 
-1. **Should leaving out the indicator always lose a mark?** Marks go by the titer alone. A student who counts out the right number of drops, perhaps from their last debrief, gets 10 of 10 with a flask that never turned pink.
 2. **Should a run that stops short be charged for what it would have gone on to do?** One that stops at 2 mL with the funnel in loses the funnel's mark, for five drips that never fell. The alternative is to put all of its error down to the end point.
 3. **Will the marks ever count for anything?** They're easy to get unfairly. The debrief shows the truth and then offers the same sample again, and the example debrief gives away sample 417's.
 4. **Should more be kept?** Closing the tab loses an unfinished run, without a warning. A logbook with one entry that can't be read shows as empty, and the next run starts a new one. Two tabs that hand in within milliseconds can lose one run.
@@ -54,7 +53,7 @@ The rules are in site/src/rules, which has no state or views. A proof covers eve
 **The debrief accounts for the whole error, and blames the right slips.**
 
 - Proved: the ten costs and the last drop's add up to exactly the answer minus the truth, and the last drop's is never more than a drop is worth. The whole error is that same figure, and the total of marks is ten less those that were lost.
-- Proved: in every run, a slip that the student didn't make costs nothing and keeps its mark. One in handling that they did make moves the titer as this table says, and the two runs that are replayed for it end on the titers that it was costed from.
+- Proved: in every run, a slip that the student didn't make costs nothing and keeps its mark, though the end point's also needs indicator. One in handling that they did make moves the titer as this table says, and the two runs that are replayed for it end on the titers that it was costed from.
 
 | Slip | It was made if | The titer is |
 |-|-|-|
@@ -66,7 +65,8 @@ The rules are in site/src/rules, which has no state or views. A proof covers eve
 | Splashes | drops were let out when washing down would have passed neutral | longer by exactly those drops |
 | End point | drops were let out past neutral, or it was never passed | longer by exactly those drops, or else shorter |
 
-- For the funnel and the splashes, a run that stopped short counts as if it had dripped on to the end point. Leaving out the indicator isn't a slip by itself.
+- For the funnel and the splashes, a run that stopped short counts as if it had dripped on to the end point.
+- Proved: a run that's handed in with no indicator in the flask loses the end point's mark, wherever it stopped. With indicator, however late it went in, that mark goes by the titer. Leaving it out or adding it late changes no cost, and no other mark.
 - Only tested: which moves lead to each slip, which is tried for all 128 mixes of them, the exact shift where the table gives a bound, and the sentence that describes each slip.
 
 **Every run that can be handed in has a debrief.**
@@ -81,7 +81,8 @@ Everything that the page draws, and all its controls, are only tested. That incl
 
 - **Slips are removed one after another, from the last to the first.** Slips affect each other a little, so removing each alone would give costs that don't add up. This way, neighboring replays differ by one slip.
 - **A replay stops by the color.** It follows the student's moves to the first lasting pink, and goes on drop by drop if they stopped short. Whatever comes of leaving out the indicator is put down to the end point.
-- **Each slip has one mark,** which is kept if it moved the titer by no more than a drop. Slips that happen to cancel still lose their marks.
+- **Each slip has one mark,** which is kept if it moved the titer by no more than a drop. Slips that happen to cancel still lose their marks. The end point's also needs indicator.
+- **The debrief opens on the costliest slip.** If no slip cost anything and there was no indicator, it opens on the end point.
 - **The chemistry is simplified.** Every acid is fully strong, a rinse is thorough, and the pink never fades. The funnel drips and a stream splashes by the count of drops, and not by chance, so that a run can be replayed exactly.
 
 ## The code

@@ -36,7 +36,7 @@ view AttemptReview(title: Str, attempt: Attempt) {
   live benches = @run.drop_by_drop()
   live summary = attempt.debrief()
   var chosen: Slip? = none
-  live shown = @chosen else @summary.costliest()
+  live shown = @chosen else @summary.opening_slip()
 
   fn choose(slip: Slip) {
     @chosen = slip

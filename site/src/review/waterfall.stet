@@ -54,7 +54,7 @@ pub view Waterfall(debrief: Debrief, benches: [Bench], chosen: Slip, on.choose: 
       <Cost debrief={debrief} from={debrief.truth()} cost={debrief.error()} is_forgiven={false}/>
     </div>
     <small>
-      "A step keeps its mark if it moved the titer by no more than one drop, which is 0.05 mL. Arithmetic has to be right to three significant figures."
+      "A step keeps its mark if it moved the titer by no more than one drop, which is 0.05 mL. A run with no indicator in the flask always loses the end point's mark. Arithmetic has to be right to three significant figures."
     </small>
   </section>
 }

@@ -14,10 +14,13 @@ part blame/indicator
 part blame/preparing
 part blame/titrating
 
-// Nobody is blamed for something that they didn't do, whatever else they did.
+// Nobody is blamed for something that they didn't do, whatever else they did. Leaving out the
+// indicator costs nothing either, but loses the end point's mark.
 pub proof fn a_slip_not_made_costs_nothing(attempt: Attempt, slip: Slip) {
   require not was_made(attempt, slip)
-  claim attempt.debrief().cost(slip) == 0.0 and attempt.debrief().earns_mark(slip)
+  claim attempt.debrief().cost(slip) == 0.0
+  claim attempt.debrief().earns_mark(slip)
+    == (slip != :end_point or attempt.run().bench.has_indicator())
 
   weak_alkali_lengthens_the_titer(attempt)
   weak_acid_shortens_the_titer(attempt)

@@ -11,20 +11,22 @@ import ./what_if { ending_without }
 
 pub type OnScale = Int where 0 <= it <= scale_length
 
-// What really happened at the bench, whatever was written down. It's all in drops.
+// What really happened at the bench, whatever was written down. The numbers are in drops.
 pub data Findings {
   sample: Sample,
   first_level: OnScale,
   final_level: OnScale,
   // This has the titer of the replay without each slip in handling.
   replayed_titers: [OnScale; 7],
+  // This is about the flask as it was handed in.
+  has_indicator: Bool,
 }
 
 pub fn Findings.new(run: Run) -> Findings {
   require run.bench.has_begun()
   claim never panics except [count_up]
   claim terminates
-  claim result.sample == run.sample()
+  claim result.sample == run.sample() and result.has_indicator == run.bench.has_indicator()
 
   // The levels are where the student's own moves left the meniscus, before the titration and after.
   claim bench_after(run.sample(), run.preparation())?.level() == result.first_level
@@ -44,7 +46,13 @@ pub fn Findings.new(run: Run) -> Findings {
   }
 
   first_level = run.bench.first_level else never
-  Findings { sample: run.sample(), first_level, final_level: run.bench.level(), replayed_titers }
+  Findings {
+    sample: run.sample(),
+    first_level,
+    final_level: run.bench.level(),
+    replayed_titers,
+    has_indicator: run.bench.has_indicator(),
+  }
 }
 
 pub data Debrief { findings: Findings, report: Report }
@@ -88,7 +96,11 @@ pub fn Debrief.cost(self, slip: Slip) -> Molarity {
   @result_with(slip) - @result_without(slip)
 }
 
-pub fn Debrief.costliest(self) -> Slip { Slip.all.sorted_by(slip => -@cost(slip).units.abs())[0] }
+// The debrief opens on the costliest slip, or on a missing indicator if no slip cost anything.
+pub fn Debrief.opening_slip(self) -> Slip {
+  costliest = Slip.all.sorted_by(slip => -@cost(slip).units.abs())[0]
+  if @cost(costliest) == 0.0 and not @findings.has_indicator { :end_point } else { costliest }
+}
 
 // Even a perfect run passes neutral by some part of its last drop. That's nobody's slip.
 pub fn Debrief.last_drop(self) -> Molarity {
@@ -97,11 +109,14 @@ pub fn Debrief.last_drop(self) -> Molarity {
   @result_without(:burette_rinse) - @truth()
 }
 
-// Each slip has one mark, which is kept if it moved the titer by no more than a drop.
+// Each slip has one mark, which is kept if it moved the titer by no more than a drop. The end
+// point's also needs indicator, since without it the right titer can only have been counted or
+// guessed.
 pub fn Debrief.earns_mark(self, slip: Slip) -> Bool {
   claim never panics
 
   if slip == :arithmetic { return @report.is_arithmetic_right(@findings.sample.acid()) }
+  if slip == :end_point and not @findings.has_indicator { return false }
   @titer_shift(slip).abs() <= volume_of(1)
 }
 
@@ -126,13 +141,15 @@ pub proof fn marks_add_up(debrief: Debrief, slip: Slip) {
 }
 
 // A slip costs what its share of the titer works out to, and loses its mark if that's over a drop.
+// The only other way to lose one is an end point with no indicator.
 pub proof fn cost_and_mark_follow_the_shift(debrief: Debrief, slip: Slip) {
   spec shift = debrief.titer_shift(slip).units
 
   require slip != :arithmetic
 
   claim debrief.cost(slip).units * debrief.findings.sample.acid().protons * 2500 == shift * 10_000
-  claim debrief.earns_mark(slip) == (-5 <= shift <= 5)
+  claim debrief.earns_mark(slip)
+    == (-5 <= shift <= 5 and (slip != :end_point or debrief.findings.has_indicator))
   claim if slip.is_handling() { shift % 5 == 0 }
 }
 

@@ -1,4 +1,5 @@
-import ./runs { careful_preparation, careful_run, drips, sample_102, sloppy_run }
+import ./move { Move }
+import ./runs { careful_preparation, careful_run, drips, run_of_345, sample_102, sloppy_run }
 
 fn debrief_of(run: Run, report: Report) -> Debrief { Debrief { findings: Findings(run), report } }
 
@@ -30,4 +31,18 @@ test "one drop either side of the end point is forgiven, and two aren't" {
   run = Run(sample_102, careful_preparation() + drips(drops))
   debrief = debrief_of(run, Report { first: 2.40, final: 25.40, answer: 0.0920 })
   expect debrief.earns_mark(:end_point) == (459 <= drops <= 461)
+}
+
+test "indicator that was rinsed away doesn't count" {
+  rinsed_away: List<Move> = [:add_indicator, :rinse(:flask, :water)]
+  blind = run_of_345(drips(476))
+  run = Run(blind.sample(), rinsed_away + blind.moves)
+  expect debrief_of(run, Report { first: 2.00, final: 25.80, answer: 0.0952 }).lost_marks()
+    == [:end_point]
+}
+
+test "with no indicator, a slip that cost anything at all is still explained first" {
+  debrief =
+    debrief_of(run_of_345(drips(476)), Report { first: 2.00, final: 25.80, answer: 0.09521 })
+  expect debrief.lost_marks() == [:end_point] and debrief.opening_slip() == :arithmetic
 }
