@@ -112,4 +112,10 @@ test "a logbook that the first version saved is still read, and marked as it was
   tab.click("Logbook")
   expect tab.texts(css("tbody td")).join(" | ")
     == "Run 1 | 102 | 0.10 | −99.56% | 7 | Pipette rinse, Air in the tip, End point"
+
+  // It has only the answer as it was read, so that's what is quoted.
+  tab.click("Run 1")
+  expect tab.texts(css(".figures dd")) == ["0.0004 mol/L", "0.0919 mol/L", "7 of 10"]
+  expect tab.texts(css(".cost small")).join(" ").replace(" mol/L", "")
+    == "+0.0001 0.0000 −0.0010 0.0000 +0.0016 0.0000 0.0000 −0.0922 0.0000 0.0000 0.0000 −0.0915"
 }

@@ -1,9 +1,12 @@
-import test_tabs { css }
+import json
+import test_tabs { BrowserTab, css, open_tab }
+import ../progress { Progress }
+import ../rules/entries { Entries }
 import ../rules/report { Report }
 import ../rules/run { Run }
-import ../rules/runs { careful_preparation, careful_run, drips }
+import ../rules/runs { careful_preparation, careful_run, drips, run_of_345 }
 import ../rules/sample { Sample }
-import ../student { number_at, open_debrief, open_sloppy_debrief, read_lens }
+import ../student { click_each, number_at, open_debrief, open_sloppy_debrief, read_lens }
 
 with test_tabs
 
@@ -36,4 +39,40 @@ test "the working starts from the student's readings, and names their blunder" {
     "0.0898 mol/L",
   ]
   expect tab.is_visible("It looks as if you used the wrong mole ratio. Check the equation.")
+}
+
+// The readings are 1.20 and 25.65 mL, which give 0.0978 mol/L.
+fn hand_in(answer: Str) -> BrowserTab {
+  (run, entries) = (run_of_345([]), Entries { first: "1.20", final: "25.65" })
+  unfinished = Progress { sample: run.sample(), moves: run.moves, step: :calculate, entries }
+  tab = open_tab("/")
+  tab.store(:session, "progress", json.encode(unfinished))
+  tab.reload()
+  tab.type("Concentration of the acid", answer)
+  tab.click("Hand it in")
+  tab
+}
+
+// What the debrief has after "Your answer", and after "You wrote".
+fn quotes(tab: BrowserTab) -> List<Text> {
+  tab.click(css("[data-slip=arithmetic]"))
+  tab.texts(css(".figures > :first-child dd, .working dd:last-child"))
+}
+
+test "a small answer is quoted with the digits that its hint is about" {
+  tab = hand_in("0.0000978")
+  expect quotes(tab) == ["0.0000978 mol/L", "0.0000978 mol/L"]
+  expect tab.count(css("[data-slip=arithmetic] .lost")) == 1
+  expect tab.is_visible("The digits are right, but the decimal point isn't. Check your mL and L.")
+
+  tab.reload()
+  if each(true, false) { tab.click("Debrief") } else { click_each(tab, ["Logbook", "Run 1"]) }
+  expect quotes(tab) == ["0.0000978 mol/L", "0.0000978 mol/L"]
+}
+
+test "a long answer is quoted to six figures, and costed to five decimals" {
+  tab = hand_in("0.097812345")
+  expect quotes(tab) == ["0.0978123 mol/L", "0.0978123 mol/L"]
+  expect tab.attribute(css("[data-slip=arithmetic] .mark"), "aria-label") == "Mark earned"
+  expect tab.texts(css("[data-slip=arithmetic] .cost small")) == ["+0.00001 mol/L"]
 }
