@@ -76,3 +76,35 @@ test "a long answer is quoted to six figures, and costed to five decimals" {
   expect tab.attribute(css("[data-slip=arithmetic] .mark"), "aria-label") == "Mark earned"
   expect tab.texts(css("[data-slip=arithmetic] .cost small")) == ["+0.00001 mol/L"]
 }
+
+// What a person takes a quote to mean.
+fn value_of(quote: Str) -> F64? {
+  var text = quote.replace(" mol/L", "").replace(" × 10⁻", "e-")
+  for digit, raised in "⁰ ¹ ² ³ ⁴ ⁵ ⁶ ⁷ ⁸ ⁹".words().list() {
+    text = text.replace(raised, "{digit}")
+  }
+
+  text.to_float()
+}
+
+type Digits = Int where 0 <= it <= 999_999_999_999
+type Zeros = Int where 0 <= it <= 15
+
+test "an answer of any size is quoted to six figures, before a reload and after" (
+  digits: Digits,
+  zeros: Zeros,
+  has_exponent: Bool,
+) {
+  set_time_limit(120s)
+  places = "{digits}".size + zeros - if has_exponent { 3 } else { 0 }
+  tab = hand_in(if has_exponent { "{digits}e{-places}" } else { "0.{digits.zero_pad(places)}" })
+
+  sixth_figure = 10.pow(max("{digits}".size - 6, 0))
+  rounded = F64.from_decimal((digits + sixth_figure / 2) / sixth_figure * sixth_figure, -places)
+  shown = quotes(tab)
+  expect shown.filter_map(quote => value_of(quote)) == [rounded, rounded]
+
+  tab.reload()
+  click_each(tab, ["Logbook", "Run 1"])
+  expect quotes(tab) == shown
+}
