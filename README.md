@@ -14,7 +14,6 @@ The brief doesn't settle these. Each says what the page does today.
 2. **Should a run that stops short be charged for what it would have gone on to do?** One that stops at 2 mL with the funnel in loses the funnel's mark, for five drips that never fell. The alternative is to put all of its error down to the end point.
 3. **Will the marks ever count for anything?** They're easy to get unfairly. The debrief shows the truth and then offers the same sample again, and the example debrief gives away sample 417's.
 4. **Should more be kept?** Closing the tab loses an unfinished run, without a warning. A logbook with one entry that can't be read shows as empty, and the next run starts a new one. Two tabs that hand in within milliseconds can lose one run.
-5. **Should an answer keep more than five decimals?** 0.0000938 is shown as "You wrote 0.00009". No right answer needs more, and it would change the saved type.
 
 ## How to use it
 
@@ -48,7 +47,8 @@ The rules are in site/src/rules, which has no state or views. A proof covers eve
 - Proved: the result of the readings that were written always passes, whether it's exact or rounded to three or more significant figures. An answer that's out by more than half of its third figure never does. That's the answer as it was read, which is rounded to five decimals.
 - Proved: if one reading changes and the answer follows it, rounded or not, no other mark changes. Nor does any other cost, apart from the rounding's.
 - Proved: a reading earns its mark exactly when it's within a drop of where the student's own moves left the meniscus. A run's bench is always the one that its moves lead to, and what's handed in plays back as the same run.
-- Only tested: each acid's mole ratio, reading the typed numbers, which is tried at three figures for every titer, the hints about common blunders, and saving a run in the browser.
+- Proved: how the answer is quoted changes no cost and no mark.
+- Only tested: the quote itself, each acid's mole ratio, reading the typed numbers, which is tried at three figures for every titer, the hints about common blunders, and saving a run in the browser.
 
 **The debrief accounts for the whole error, and blames the right slips.**
 
@@ -83,6 +83,7 @@ Everything that the page draws, and all its controls, are only tested. That incl
 - **A replay stops by the color.** It follows the student's moves to the first lasting pink, and goes on drop by drop if they stopped short. Whatever comes of leaving out the indicator is put down to the end point.
 - **Each slip has one mark,** which is kept if it moved the titer by no more than a drop. Slips that happen to cancel still lose their marks. The end point's also needs indicator.
 - **The debrief opens on the costliest slip.** If no slip cost anything and there was no indicator, it opens on the end point.
+- **The answer is quoted as it was typed,** and rounded to six significant figures only if it had more. Below 0.000000001, it's written with a power of ten. The error, costs, marks and hints go by the answer rounded to five decimals, which is also what an older run shows if it was saved with no quote.
 - **The chemistry is simplified.** Every acid is fully strong, a rinse is thorough, and the pink never fades. The funnel drips and a stream splashes by the count of drops, and not by chance, so that a run can be replayed exactly.
 
 ## The code

@@ -1,4 +1,5 @@
 // How the debrief writes its numbers.
+import ../rules/report { Report }
 import ../rules/units { Molarity }
 
 // Chemists would give four places, so the fifth only shows when it isn't zero.
@@ -6,6 +7,8 @@ pub fn molarity(value: Molarity) -> Text {
   text = value.text().replace("-", "−")
   text.strip_suffix("0") else text
 }
+
+pub fn quoted_answer(report: Report) -> Text { report.quote else molarity(report.answer) }
 
 pub fn signed_molarity(value: Molarity) -> Text { "{sign(value)}{molarity(value.abs())}" }
 

@@ -5,7 +5,7 @@ import ../rules/attempt { Attempt }
 import ../rules/debrief { Debrief }
 import ../rules/example { example_attempt }
 import ../rules/slip { Slip }
-import ./figures { molarity, percent }
+import ./figures { molarity, percent, quoted_answer }
 import ./ledger { Ledger }
 import ./player { Player }
 import ./waterfall { Waterfall }
@@ -52,7 +52,7 @@ view AttemptReview(title: Str, attempt: Attempt) {
     </div>
     <dl class="figures">
       <div>
-        <dt>"Your answer"</dt><dd>"{molarity(attempt.report.answer)} " <small>"mol/L"</small></dd>
+        <dt>"Your answer"</dt><dd>"{quoted_answer(attempt.report)} " <small>"mol/L"</small></dd>
       </div>
       <div><dt>"The truth"</dt><dd>"{molarity(@summary.truth())} " <small>"mol/L"</small></dd></div>
       <div><dt>"Marks"</dt><dd>"{@summary.marks()} " <small>"of {Slip.all.size}"</small></dd></div>

@@ -7,4 +7,4 @@ path, line { stroke: currentColor; stroke-width: 2; stroke-dasharray: 5 3 }
 .working { display: grid; grid-template-columns: auto 1fr; gap: 0; margin: 0 }
 .working > * { margin: 0; padding: 0.6rem 1rem 0.6rem 0; border-top: 1px solid var(--border) }
 dt { color: var(--muted-foreground) }
-dd { font-variant-numeric: tabular-nums }
+dd { font-variant-numeric: tabular-nums; overflow-wrap: anywhere }

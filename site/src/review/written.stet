@@ -3,7 +3,7 @@ import ../rules/bench { Bench }
 import ../rules/debrief { Debrief }
 import ../rules/units { Milliliters, volume_of }
 import ../scene/lens { Lens, drop_height }
-import ./figures { molarity }
+import ./figures { molarity, quoted_answer }
 
 const lens_reach = 118.0
 
@@ -51,7 +51,7 @@ pub view Working(debrief: Debrief) {
     <dt>"Concentration"</dt>
     <dd>"{acid_found} mmol ÷ 25.00 mL = {molarity(report.own_result(acid))} mol/L"</dd>
     <dt>"You wrote"</dt>
-    <dd>"{molarity(report.answer)} mol/L"</dd>
+    <dd>"{quoted_answer(report)} mol/L"</dd>
   </dl>
   if report.likely_blunder(acid) is some(blunder) { <p class="alert warning">{blunder.hint}</p> }
 }

@@ -77,6 +77,12 @@ test "a long answer is quoted to six figures, and costed to five decimals" {
   expect tab.texts(css("[data-slip=arithmetic] .cost small")) == ["+0.00001 mol/L"]
 }
 
+test "the longest quotes fit a phone" {
+  tab = hand_in(each("0.00000000123456789", "1e-{"9".repeat(60)}"))
+  tab.resize(360, 740)
+  expect quotes(tab).size == 2 and not tab.overflows_horizontally(css("html"))
+}
+
 // What a person takes a quote to mean.
 fn value_of(quote: Str) -> F64? {
   var text = quote.replace(" mol/L", "").replace(" × 10⁻", "e-")

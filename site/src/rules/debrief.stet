@@ -170,6 +170,13 @@ pub proof fn arithmetic_is_marked_by_the_readings(debrief: Debrief) {
   claim debrief.earns_mark(:arithmetic) == debrief.report.is_arithmetic_right(acid)
 }
 
+// The quote is only for show, so a run that was saved without one has the same costs and marks.
+pub proof fn the_quote_is_never_marked(debrief: Debrief, slip: Slip) {
+  spec unquoted = Debrief { ..debrief, report: Report { ..debrief.report, quote: none } }
+  claim unquoted.cost(slip) == debrief.cost(slip)
+  claim unquoted.earns_mark(slip) == debrief.earns_mark(slip)
+}
+
 // Two students do the same at the bench, and each works correctly from their own readings, rounding
 // or not. If just one reading differs, then so does just that reading's mark, and no cost but that
 // reading's and the rounding's.

@@ -1,5 +1,6 @@
 // What the student has written in the notebook so far, just as it was typed.
 import json { Json }
+import ./quote { quote_number }
 import ./report { Answer, Reading, Report }
 import ./units { Milliliters, Molarity }
 
@@ -24,7 +25,8 @@ pub fn Entries.final_reading(self) -> Reading {
 pub fn Entries.report(self) -> Report {
   (first, final) = (@first_reading(), @final_reading())
   if final <= first { fail Problem.out_of_order }
-  Report { first, final, answer: parse_answer(@answer) else fail Problem.answer }
+  answer = parse_answer(@answer) else fail Problem.answer
+  Report { first, final, answer, quote: quote_number(tidied(@answer)) }
 }
 
 fn parse_reading(text: Str) -> Reading? { Reading.of(try Milliliters.read(tidied(text))) }

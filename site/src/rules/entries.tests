@@ -4,7 +4,8 @@ import ./sample { Acid }
 const filled = Entries { first: " 1,2 ", final: "24.65", answer: "0.0938123" }
 
 test "numbers are read as people write them" {
-  expect filled.report() == Report { first: 1.20, final: 24.65, answer: 0.09381 }
+  expect filled.report()
+    == Report { first: 1.20, final: 24.65, answer: 0.09381, quote: "0.0938123" }
   expect Entries { ..filled, answer: "9.38e-2" }.report().answer == 0.0938
 }
 

@@ -9,7 +9,15 @@ pub type Reading = Milliliters where 0.00 <= it <= 50.00
 // This leaves room for an answer that has confused milliliters with liters.
 pub type Answer = Molarity where 0.0 <= it <= 1000.0
 
-pub data Report { first: Reading, final: Reading, answer: Answer } where first < final
+pub data Report {
+  first: Reading,
+  final: Reading,
+  // Costs and marks go by this, which is the answer rounded to five decimals.
+  answer: Answer,
+  // This is the answer with the student's own figures. Older runs were saved without it.
+  quote: Text? = none,
+} where first < final
+
 Report is Json
 
 pub fn Report.titer(self) -> Milliliters { @final - @first }
