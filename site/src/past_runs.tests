@@ -119,3 +119,43 @@ test "a logbook that the first version saved is still read, and marked as it was
   expect tab.texts(css(".cost small")).join(" ").replace(" mol/L", "")
     == "+0.0001 0.0000 −0.0010 0.0000 +0.0016 0.0000 0.0000 −0.0922 0.0000 0.0000 0.0000 −0.0915"
 }
+
+fn listed(tab: BrowserTab) -> List<Text> { tab.texts(css("tbody button")) }
+
+fn warnings(tab: BrowserTab) -> List<Text> { tab.texts(css(".desk .warning")) }
+
+test "an entry that has lost its number doesn't take the others with it" {
+  tab = open_sample(345)
+  store_runs(tab, [3, 2, 1])
+  saved = tab.stored(:local, "logbook") else panic("three runs were just stored")
+  tab.store(:local, "logbook", saved.replace(`"number":2,`, ""))
+  tab.reload()
+  for run in ["Run 3", "Run 1"] {
+    click_each(tab, ["Logbook", run])
+    expect tab.has_text(css(".subject"), run)
+  }
+
+  tab.click("Logbook")
+  expect listed(tab) == ["Run 3", "Run 1"] and warnings(tab) == ["1 saved run couldn't be read."]
+
+  tab.click("Bench")
+  hand_in_short_run(tab, "0.0160")
+  tab.click("Logbook")
+  expect listed(tab) == ["Run 4", "Run 3", "Run 1"] and warnings(tab).is_empty()
+}
+
+test "a logbook that isn't a list says that it's damaged, and the next run starts a new one" {
+  tab = open_sample(345)
+  tab.store(:local, "logbook", each("oops", "", "null", `{}`, `[{"number":1`))
+  tab.reload()
+  tab.click("Logbook")
+  expect warnings(tab) == [
+    "Your logbook is damaged, and can't be read. The next run that you hand in will start a new one.",
+  ]
+
+  tab.click("Bench")
+  hand_in_short_run(tab, "0.0160")
+  tab.reload()
+  tab.click("Logbook")
+  expect listed(tab) == ["Run 1"] and warnings(tab).is_empty()
+}
