@@ -1,6 +1,9 @@
 import json
-import test_tabs { BrowserTab, css }
+import test_tabs { BrowserTab, css, open_tab }
+import ./progress { Progress }
+import ./rules/entries { Entries }
 import ./rules/example { example_attempt }
+import ./rules/sample { Sample }
 import ./student { click_each, open_sample, prepare_carefully, run_tap, take_reading }
 
 with test_tabs
@@ -158,4 +161,107 @@ test "a logbook that isn't a list says that it's damaged, and the next run start
   tab.reload()
   tab.click("Logbook")
   expect listed(tab) == ["Run 1"] and warnings(tab).is_empty()
+}
+
+// Each of these spoils an entry, by replacing some of its text.
+table Damage      | from: Str             | to: Str {
+  no_number       | `{"number":?,`        | `{`
+  number_in_words | `?`                   | `"two"`
+  two_numbers     | `?`                   | `?,"number":9`
+  no_attempt      | `"attempt"`           | `"tempt"`
+  no_such_sample  | `"sample":{"number":` | `"sample":{"number":9`
+  no_such_move    | `"fill"`              | `"spill"`
+  never_begun     | `"begin"`             | `"swirl"`
+  upside_down     | `2.00`                | `9.00`
+  null_answer     | `0.004`               | `null`
+}
+
+type RunNumber = Int where 1 <= it <= 9
+type Stored = readable(RunNumber) | damaged(RunNumber, Damage) | null | bare_number
+type Shelf = List<Stored> where it.size <= 6
+
+fn entry_text(stored: Stored, sample: Int) -> Text {
+  whole = `{"number":?,"attempt":{"sample":{"number":`
+    + "{sample}"
+    + `},"moves":["fill","pipette_acid","begin"],`
+    + `"report":{"first":2.00,"final":3.00,"answer":0.004}}}`
+  match stored {
+    :readable(number) => whole.replace("?", "{number}")
+    :damaged(number, damage) => whole.replace(damage.from, damage.to).replace("?", "{number}")
+    :null => "null"
+    :bare_number => "7"
+  }
+}
+
+// Each entry's sample is 100 plus its position. A run of sample 999 is ready to be handed in.
+fn open_logbook_of(entries: [Stored]) -> BrowserTab {
+  texts = List.filled_by(entries.size, at => entry_text(entries[at], 100 + at))
+  ready = Progress {
+    sample: Sample { number: 999 },
+    moves: [:fill, :pipette_acid, :begin],
+    step: :calculate,
+    entries: Entries { first: "2", final: "3", answer: "4" },
+  }
+
+  tab = open_tab("/")
+  tab.store(:local, "logbook", "[{texts.join(",")}]")
+  tab.store(:session, "progress", json.encode(ready))
+  tab.reload()
+  tab.click("Logbook")
+  tab
+}
+
+fn runs_and_samples(tab: BrowserTab) -> List<Text> {
+  if listed(tab).is_empty() { return [] }
+  tab.texts(css("tbody td")).chunks(6).map(row => "{row[0]} · Sample {row[1]}")
+}
+
+test "whatever is damaged or misnumbered, each readable run is listed, opens and is kept" (
+  entries: Shelf,
+  pick: u8,
+) {
+  set_time_limit(120s)
+  var readable = List<Text>(), highest = 0
+  for at, stored in entries {
+    :readable(number) = stored else continue
+    readable.push("Run {number} · Sample {100 + at}")
+    highest = max(highest, number)
+  }
+
+  tab = open_logbook_of(entries)
+  expect runs_and_samples(tab) == readable
+  damaged = entries.size - readable.size
+  expect warnings(tab).join("")
+    == if damaged == 0 {
+      ""
+    } else {
+      "{damaged.with_noun("saved run", "saved runs")} couldn't be read."
+    }
+
+  if not readable.is_empty() {
+    row = pick % readable.size
+    tab.click(css("tbody tr:nth-child({row + 1}) button"))
+    expect tab.has_text(css(".subject"), readable[row])
+  }
+
+  click_each(tab, ["Bench", "Hand it in"])
+  tab.reload()
+  tab.click("Logbook")
+  expect runs_and_samples(tab) == ["Run {highest + 1} · Sample 999"] + readable
+}
+
+test "a damaged entry doesn't use up one of a full logbook's places" {
+  set_time_limit(120s)
+  tab = open_logbook_of([Stored.null] + List.filled(23, Stored.readable(2)) + [:readable(1)])
+  click_each(tab, ["Bench", "Hand it in", "Logbook"])
+  expect listed(tab).size == 25 and listed(tab).last() == "Run 1"
+}
+
+test "a number that nothing can follow doesn't stop the next run being saved" {
+  tab = open_logbook_of([])
+  store_runs(tab, [Int.max_value(), 1])
+  click_each(tab, ["Bench", "Hand it in"])
+  tab.reload()
+  tab.click("Logbook")
+  expect tab.texts(css("tbody td:nth-child(2)")) == ["999", "417", "417"]
 }
