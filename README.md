@@ -13,7 +13,7 @@ The brief doesn't settle these. Each says what the page does today.
 
 2. **Should a run that stops short be charged for what it would have gone on to do?** One that stops at 2 mL with the funnel in loses the funnel's mark, for five drips that never fell. The alternative is to put all of its error down to the end point.
 3. **Will the marks ever count for anything?** They're easy to get unfairly. The debrief shows the truth and then offers the same sample again, and the example debrief gives away sample 417's.
-4. **Should more be kept?** Closing the tab loses an unfinished run, without a warning. A logbook with one entry that can't be read shows as empty, and the next run starts a new one. Two tabs that hand in within milliseconds can lose one run.
+4. **Should more be kept?** Closing the tab loses an unfinished run, without a warning. Two tabs that hand in within milliseconds can lose one run.
 
 ## How to use it
 
@@ -74,6 +74,11 @@ The rules are in site/src/rules, which has no state or views. A proof covers eve
 - Proved: working out the replays, costs and marks never panics, and the replays always end. However badly it was prepared, a replay turns pink before its alkali runs out, and both levels are on the scale. The one exception is the overflow of a running total, which would take over a billion moves.
 - Checked at run time: that a run which is handed in, or read from the logbook, has begun its titration.
 - Only tested: that the page never offers to hand in one that hasn't, and that it can draw each debrief.
+
+**A damaged entry in the logbook never takes a readable one with it.** The logbook lists the readable runs, and says how many others there are, until the next hand-in drops those. If its text isn't a JSON list at all, it says that it's damaged, and the next hand-in starts a new one.
+
+- Proved: a hand-in keeps the runs that were read, in their order, apart from the oldest when there would be more than 25. It takes the number after the highest of them. If damage has left that at the largest integer, the two share it, which is only tested.
+- Only tested: finding the readable entries, counting the others, and opening a run that an earlier version saved.
 
 Everything that the page draws, and all its controls, are only tested. That includes the demonstrator's advice, and keeping the tap shut while a reading is taken or worked from.
 

@@ -1,32 +1,25 @@
 // The runs that have been handed in, which are kept in the browser.
-import json { Json }
 import storage
 import ./rules/attempt { Attempt }
+import ./rules/logged { Logged, add_run, count_damaged, readable_runs }
 
-pub const runs_kept = 25
+live saved = storage.slot("logbook", List<Logged>(), from_text: readable_runs)
 
-pub data Logged { number: Int, attempt: Attempt }
-Logged is Json
-
-live saved = storage.slot("logbook", List<Logged>())
+// This is another reading of the same text, and must never be saved to.
+live damage = storage.slot("logbook", 0, from_text: count_damaged)
 
 // The newest comes first.
 pub live runs = @saved.value
+
+pub live damaged_entries = @damage.value
+pub live is_unreadable = @saved.is_unreadable
 
 // This is a copy, so the debrief stays put if a save fails or another tab hands in a run.
 var opened: Logged? = none
 
 pub live under_review: Logged? = if @opened is none { @runs.first() } else { @opened }
 
-pub fn record(attempt: Attempt) {
-  @opened = @saved.change(runs => {
-    logged = Logged { number: (runs.first()?.number else 0) + 1, attempt }
-    runs.insert(0, logged)
-    runs.truncate(runs_kept)
-    logged
-  })
-}
+pub fn record(attempt: Attempt) { @opened = @saved.change(runs => add_run(edit runs, attempt)) }
 
-pub fn open(number: Int) {
-  @opened = @runs.first_where(logged => logged.number == number)
-}
+// This goes by the position in `runs`, since damage can leave two of them with the same number.
+pub fn open(position: Int) { @opened = @runs.get(position) }

@@ -1,18 +1,29 @@
 // The logbook's screen.
 import fields
 import extra/data_table
-import ./logbook { Logged }
+import ./logbook
 import ./navigation
 import ./review/figures { signed_percent }
+import ./rules/logged { Logged, runs_kept }
 import ./rules/units { Milliliters }
 
-pub data Summary { run: Int, sample: Int, titer: Milliliters, error: Text, marks: Int, lost: Text }
+pub data Summary {
+  position: Int,
+  run: Int,
+  sample: Int,
+  titer: Milliliters,
+  error: Text,
+  marks: Int,
+  lost: Text,
+}
+
 pub Summary is fields.Fields
 
-fn summarize(logged: Logged) -> Summary {
+fn summarize(logged: Logged, position: Int) -> Summary {
   debrief = logged.attempt.debrief()
   lost = debrief.lost_marks().map(slip => Text(slip.title))
   Summary {
+    position,
     run: logged.number,
     sample: logged.attempt.sample.number,
     titer: debrief.report.titer(),
@@ -22,8 +33,8 @@ fn summarize(logged: Logged) -> Summary {
   }
 }
 
-fn open_run(number: Int) {
-  logbook.open(number)
+fn open_run(position: Int) {
+  logbook.open(position)
   navigation.show_debrief()
 }
 
@@ -36,15 +47,24 @@ pub view PastRuns() {
     data_table.column("marks", "Marks", numeric: true),
     data_table.column("lost", "Marks lost on", sortable: false),
   ]
-  live summaries = logbook.runs.map(summarize)
-  live table = data_table.table(@summaries, summary => "{summary.run}", @columns)
+  live summaries = List.filled_by(logbook.runs.size, at => summarize(logbook.runs[at], at))
+  live table = data_table.table(@summaries, summary => "{summary.position}", @columns)
 
   <hgroup>
     <h2>"Your logbook"</h2>
     <p>
-      "This browser keeps your last {logbook.runs_kept} runs. In the lab, you'd repeat a sample until two titers agree to within 0.10 mL."
+      "This browser keeps your last {runs_kept} runs. In the lab, you'd repeat a sample until two titers agree to within 0.10 mL."
     </p>
   </hgroup>
+  if logbook.is_unreadable {
+    <p class="alert warning" role="alert">
+      "Your logbook is damaged, and can't be read. The next run that you hand in will start a new one."
+    </p>
+  } else if logbook.damaged_entries > 0 {
+    <p class="alert warning" role="alert">
+      "{logbook.damaged_entries.with_noun("saved run", "saved runs")} couldn't be read."
+    </p>
+  }
   <data_table.Table
     table={@table}
     label="Your runs"
@@ -52,7 +72,9 @@ pub view PastRuns() {
   >
     view cell(summary, field) {
       match field {
-        "run" => <button class="link" on.click={open_run(summary.run)}>"Run {summary.run}"</button>
+        "run" => <button class="link" on.click={open_run(summary.position)}>
+          "Run {summary.run}"
+        </button>
         else => "{@table.cell_text(summary, field)}"
       }
     }

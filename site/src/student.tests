@@ -1,8 +1,8 @@
 // What a student does on the page, for the page tests to share.
 import json
 import test_tabs { BrowserTab, css, open_tab, wait }
-import ./logbook { Logged }
 import ./rules/attempt { Attempt }
+import ./rules/logged { Logged }
 import ./rules/report { Report }
 import ./rules/run { Run }
 import ./rules/runs { sloppy_run }
