@@ -92,3 +92,11 @@ test "the cloud is cut off at the liquid's surface" {
   expect tab.count(css(".contents > [clip-path='url(#under-surface)'] .cloud")) == 1
   expect tab.count(css("svg:has(clipPath#under-surface > rect[y='0'])")) == 1
 }
+
+test "on a phone, the step opens with Swirl and the flask's color in sight" {
+  tab = ready_to_titrate()
+  tab.resize(390, 800)
+  for box in [tab.bounding_box("Swirl"), tab.bounding_box(css(".observation p"))] {
+    expect box.y + box.height <= 800.0
+  }
+}
