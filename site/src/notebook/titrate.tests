@@ -100,3 +100,36 @@ test "on a phone, the step opens with Swirl and the flask's color in sight" {
     expect box.y + box.height <= 800.0
   }
 }
+
+// Whether the whole bench is on the screen, with all that's needed to titrate beneath it.
+fn is_all_in_sight(tab: BrowserTab) -> Bool {
+  scene = tab.bounding_box(css(".scene"))
+  needed = tab.bounding_boxes(css(".station button, .observation p"))
+  scene.y >= 0.0
+    and needed.size == 8
+    and not tab.overflows_horizontally(css("html"))
+    and needed.all(box => box.y >= scene.y + scene.height and box.y + box.height <= 800.0)
+}
+
+test "on a phone, nothing that happens in a titration pushes its controls or words out of sight" {
+  set_time_limit(120s)
+  tab = open_sample(102)
+  tab.resize(390, 800)
+
+  // Full storage adds a warning above the controls.
+  tab.set_storage_full(each(false, true))
+  click_each(tab, ["Fill with alkali", "Pipette in the acid", "Add indicator"])
+  take_reading(tab, "First reading")
+  expect is_all_in_sight(tab)
+
+  for (time, seen) in [(1s, "small pink cloud"), (9s, "large pink cloud"), (4s, "deep magenta")] {
+    tab.click("Stream")
+    wait(time)
+    expect observation(tab).contains(seen) and is_all_in_sight(tab)
+    click_each(tab, ["Close tap", "Swirl"])
+    expect is_all_in_sight(tab)
+  }
+
+  click_each(tab, ["Read the burette", "Back to the tap"])
+  expect is_all_in_sight(tab)
+}
