@@ -80,7 +80,7 @@ The rules are in site/src/rules, which has no state or views. A proof covers eve
 - Proved: a hand-in keeps the runs that were read, in their order, apart from the oldest when there would be more than 25. It takes the number after the highest of them. If damage has left that at the largest integer, the two share it, which is only tested.
 - Only tested: finding the readable entries, counting the others, and opening a run that an earlier version saved.
 
-Everything that the page draws, and all its controls, are only tested. That includes the demonstrator's advice, and keeping the tap shut while a reading is taken or worked from.
+Everything that the page draws, and all its controls, are only tested. That includes the demonstrator's advice, and keeping the tap shut while a reading is taken or worked from. It also includes titrating on a phone: at 390 by 800, with the demonstrator off, the flask, the tap's controls, Swirl and the words on the flask's color are all in sight without scrolling.
 
 ## Where the brief was silent
 

@@ -38,6 +38,11 @@ main > :global([role="tabpanel"]) { margin: 0; padding: 0 }
   .scene { position: sticky; top: 0; z-index: 1; height: 46dvh }
   .notebook { padding: 1rem; overflow: visible }
 
+  /* While titrating, the bench gives up some room, so that nobody has to scroll with the tap open. */
+  .titrating .scene { height: 39dvh }
+  .titrating .notebook { gap: 0.6rem }
+  .titrating :global(h2) { font-size: 1.4rem }
+
   /* The phone's keyboard takes the room that the notebook had. */
   .laboratory:has(:global(input[inputmode]:focus)) .scene { position: static }
 }

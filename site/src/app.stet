@@ -60,7 +60,7 @@ view Page() {
 }
 
 view Laboratory() {
-  <div class="laboratory">
+  <div class="laboratory" class.titrating={session.step == :titrate}>
     <div class="scene"><Scene/></div>
     <div class="notebook"><Notebook/></div>
   </div>
