@@ -7,14 +7,6 @@ A web page where chemistry students rehearse a titration. Find an unknown acid's
     stet prove          # proves the claims
     stet release        # writes the site to site/dist
 
-## Questions for the owner
-
-The brief doesn't settle these. Each says what the page does today.
-
-2. **Should a run that stops short be charged for what it would have gone on to do?** One that stops at 2 mL with the funnel in loses the funnel's mark, for five drips that never fell. The alternative is to put all of its error down to the end point.
-3. **Will the marks ever count for anything?** They're easy to get unfairly. The debrief shows the truth and then offers the same sample again, and the example debrief gives away sample 417's.
-4. **Should more be kept?** Closing the tab loses an unfinished run, without a warning. Two tabs that hand in within milliseconds can lose one run.
-
 ## How to use it
 
 1. **Prepare.** Rinse and fill the glassware. Bad moves are offered beside good ones, so switch on "Talk me through it" if you're new to this.
@@ -65,7 +57,7 @@ The rules are in site/src/rules, which has no state or views. A proof covers eve
 | Splashes | drops were let out when washing down would have passed neutral | longer by exactly those drops |
 | End point | drops were let out past neutral, or it was never passed | longer by exactly those drops, or else shorter |
 
-- For the funnel and the splashes, a run that stopped short counts as if it had dripped on to the end point.
+- For the funnel and the splashes, a run that stopped short counts as if it had dripped on to the end point. So it's still charged for a funnel that was left in, since leaving it in was the slip.
 - Proved: a run that's handed in with no indicator in the flask loses the end point's mark, wherever it stopped. With indicator, however late it went in, that mark goes by the titer. Leaving it out or adding it late changes no cost, and no other mark.
 - Only tested: which moves lead to each slip, which is tried for all 128 mixes of them, the exact shift where the table gives a bound, and the sentence that describes each slip.
 
@@ -82,11 +74,17 @@ The rules are in site/src/rules, which has no state or views. A proof covers eve
 
 Everything that the page draws, and all its controls, are only tested. That includes the demonstrator's advice, and keeping the tap shut while a reading is taken or worked from. It also includes titrating on a phone: at 390 by 800, with the demonstrator off, the flask, the tap's controls, Swirl and the words on the flask's color are all in sight without scrolling.
 
+## Limits
+
+- **The marks are for practice, and never count.** A retry and the example may give away a sample's truth.
+- **Closing the tab loses an unfinished run.**
+- **Two tabs that hand in within milliseconds may lose one run.**
+
 ## Where the brief was silent
 
 - **Slips are removed one after another, from the last to the first.** Slips affect each other a little, so removing each alone would give costs that don't add up. This way, neighboring replays differ by one slip.
 - **A replay stops by the color.** It follows the student's moves to the first lasting pink, and goes on drop by drop if they stopped short. Whatever comes of leaving out the indicator is put down to the end point.
-- **Each slip has one mark,** which is kept if it moved the titer by no more than a drop. Slips that happen to cancel still lose their marks. The end point's also needs indicator.
+- **Each slip has one mark,** which is kept if it moved the titer by no more than a drop. Slips that happen to cancel still lose their marks. The end point's also needs indicator. Marks aren't saved, so every run in the logbook is marked by today's rules.
 - **The debrief opens on the costliest slip.** If no slip cost anything and there was no indicator, it opens on the end point.
 - **The answer is quoted as it was typed,** and rounded to six significant figures only if it had more. Below 0.000000001, it's written with a power of ten. The error, costs, marks and hints go by the answer rounded to five decimals, which is also what an older run shows if it was saved with no quote.
 - **The chemistry is simplified.** Every acid is fully strong, a rinse is thorough, and the pink never fades. The funnel drips and a stream splashes by the count of drops, and not by chance, so that a run can be replayed exactly.

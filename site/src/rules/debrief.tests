@@ -46,3 +46,11 @@ test "with no indicator, a slip that cost anything at all is still explained fir
     debrief_of(run_of_345(drips(476)), Report { first: 2.00, final: 25.80, answer: 0.09521 })
   expect debrief.lost_marks() == [:end_point] and debrief.opening_slip() == :arithmetic
 }
+
+test "a run that stops short is still charged for a funnel that was left in" {
+  careful = run_of_345([Move.add_indicator] + drips(40))
+  run = Run(careful.sample(), careful.moves.filter(move => move != :remove_funnel))
+  debrief = debrief_of(run, Report { first: 2.00, final: 4.00, answer: 0.008 })
+  expect debrief.cost(:funnel) == -0.0010 and debrief.cost(:end_point) == -0.0862
+  expect debrief.marks() == 8
+}
