@@ -106,8 +106,6 @@ pub proof fn the_end_point_needs_indicator(attempt: Attempt) {
   spec flask = attempt.run().bench.glass.at(:flask)
   claim attempt.debrief().earns_mark(:end_point)
     == (flask.indicator > 0 and -1 <= drops_added(attempt, :end_point) <= 1)
-
-  cost_and_mark_follow_the_shift(attempt.debrief(), :end_point)
 }
 
 // Two students differ only in when they add indicator, if at all. Every cost is the same for both,

@@ -17,6 +17,8 @@ proof fn findings_ignore_indicator(run: Run) {
 
   splits_at_its_beginning(run)
   playing_ignores_indicator(fresh_tally(run.sample()), run.preparation())
+
+  // That settles the first level, and this settles the final one.
   playing_ignores_indicator(beginning(run), run.titration())
   prove every slip: Slip {
     ending_without(prepared, run.titration(), slip) == ending_without(prepared, titration, slip)
