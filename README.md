@@ -17,6 +17,19 @@ A web page where chemistry students rehearse a titration. Find an unknown acid's
 
 A sample's number always gives the same acid, so a class can share one. After you hand in, the bench is reset with the same sample for another try. An unfinished run outlasts a reload, and the logbook keeps the last 25 finished ones in the browser. The page says so if either can't be saved. Going back a step keeps what you've written, until you move the meniscus.
 
+## Repeating a titration
+
+A run has up to six titrations of one sample. "Titrate again" is offered once both readings are valid.
+
+- **Titrating again** makes those readings final. The flask and its wall empty into the waste, apart from a 10-drop film of the flask's own mixture. The burette, tip, funnel and pipette stay as they are.
+- **The results table** is at every step from then on. It has only what was written, and the differences.
+- **The demonstrator** teaches a quick rough titration, and then careful repeats that slow down near its titer.
+- **Handing in** several titrations takes a tick on at least one titer. None starts ticked, and poor choices are allowed.
+- **Each titration is replayed from the bench that it began on.** Water still in the burette counts as the burette rinse, and a leftover film as the flask rinse. Any titration can be looked at, even one that was left out.
+- **A slip costs its mean** over the chosen titrations, and keeps its mark only if it would in each of them.
+- **Arithmetic goes by the mean** of the chosen titers as written, either exact or rounded to 0.01 mL. The first hint that's tried spots a mean of every titer, when some weren't chosen.
+- **Titers agree** if there are at least two, and they span no more than 0.10 mL as written. The debrief and the logbook say so, and it carries no mark.
+
 ## The rules that it keeps
 
 The rules are in site/src/rules, which has no state or views. A proof covers every call that returns, and says nothing of a panic except where that's stated below.
@@ -86,7 +99,7 @@ Everything that the page draws, and all its controls, are only tested. That incl
 - **A replay stops by the color.** It follows the student's moves to the first lasting pink, and goes on drop by drop if they stopped short. Whatever comes of leaving out the indicator is put down to the end point.
 - **Each slip has one mark,** which is kept if it moved the titer by no more than a drop. Slips that happen to cancel still lose their marks. The end point's also needs indicator. Marks aren't saved, so every run in the logbook is marked by today's rules.
 - **The debrief opens on the costliest slip.** If no slip cost anything and there was no indicator, it opens on the end point.
-- **The answer is quoted as it was typed,** and rounded to six significant figures only if it had more. Below 0.000000001, it's written with a power of ten. The error, costs, marks and hints go by the answer rounded to five decimals, which is also what an older run shows if it was saved with no quote.
+- **The answer is quoted as it was typed,** and rounded to six significant figures only if it had more. Below 0.000000001, it's written with a power of ten. The error, costs, marks and hints go by the answer rounded to five decimals, which is also what an older run shows if it was saved with no quote. The one exception is "The digits are right", which goes by the quote where there is one.
 - **The chemistry is simplified.** Every acid is fully strong, a rinse is thorough, and the pink never fades. The funnel drips and a stream splashes by the count of drops, and not by chance, so that a run can be replayed exactly.
 
 ## The code
