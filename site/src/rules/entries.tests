@@ -72,3 +72,17 @@ test "each blunder is named at any likely titer, however it's rounded" {
     }
   }
 }
+
+fn blunder_in(answer: Str, final: Str = "25.80") -> Blunder? {
+  Entries { first: "2.00", final, answer }.report().likely_blunder(:hydrochloric)
+}
+
+test "the digits are called right only if they're right as quoted" {
+  // A titer of 23.80 mL gives 0.0952 mol/L. To five decimals, the first three are all 0.00010.
+  expect blunder_in("0.0000952") == :power_of_ten
+  expect blunder_in("0.000104") is none and blunder_in("0.0000953") is none
+  expect blunder_in(each("0", "0.00095", "-0.000000952", "9.52e-12")) is none
+
+  // This rounds to nothing, but its digits are those of 0.0040 mol/L.
+  expect blunder_in("0.000004", final: "3.00") == :power_of_ten
+}

@@ -89,17 +89,26 @@ pub table Blunder | hint: Str {
 pub fn Report.likely_blunder(self, acid: Acid) -> Blunder? {
   claim never panics
 
-  if @is_arithmetic_right(acid) or @answer == 0.0 { return none }
+  if @is_arithmetic_right(acid) { return none }
   Blunder.all.first_where(
-    blunder => @answers_after(blunder, acid).any(units => could_be_rounded_from(@answer, units))
+    blunder => @answers_after(blunder, acid).any(units => @could_be_rounded_from(units, blunder))
   )
 }
 
 // A blunder's result can be of any size, and needn't be a whole number of units. The student may
-// round it to three figures, and reading what they typed rounds it again, to a unit.
-fn could_be_rounded_from(answer: Molarity, units: F64) -> Bool {
+// round it to three figures.
+fn Report.could_be_rounded_from(self, units: F64, blunder: Blunder) -> Bool {
   third_figure = F64(10).pow(units.log10().floor() - 2.0)
-  F64(answer.units).is_near(units, third_figure / 2.0 + 0.5)
+  if blunder == :power_of_ten and @quote is some(quote) {
+    // Only a quote that's negative, or far smaller than any blunder's result, isn't a plain number.
+    quoted = quote.to_float() else return false
+
+    // The hair over a half keeps a float's own error from deciding a tie.
+    return (quoted * 100_000.0).is_near(units, third_figure * 0.500_000_001)
+  }
+
+  // Reading what they typed has rounded it again, to a unit.
+  @answer != 0.0 and F64(@answer.units).is_near(units, third_figure / 2.0 + 0.5)
 }
 
 fn Report.answers_after(self, blunder: Blunder, acid: Acid) -> List<F64> {
