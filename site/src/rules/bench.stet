@@ -29,6 +29,10 @@ pub type Bench {
   pub readonly glass: Glassware,
   pub readonly has_funnel: Bool = false,
   pub readonly has_aliquot: Bool = false,
+  // This is true from when a titration is poured away until the flask is rinsed.
+  pub readonly has_leftover_film: Bool = false,
+  // This is how much of the flask's acid came from its film and not the pipette, in nanomoles.
+  unmeasured_acid: Amount = 0,
   // This is where the meniscus really was when the titration began, and none until then.
   pub readonly first_level: Int? = none,
   // This counts the drops through the tap, and starts again when the titration begins.
@@ -38,7 +42,7 @@ pub type Bench {
 }
   claim @tally().is_sound()
   claim has_nothing_astray(@glass)
-  claim @glass.drops(:flask) > 0
+  claim @has_sound_flask()
   claim @has_funnel or @glass.drops(:funnel) == 0
   claim 0 <= @unswirled <= @glass.at(:flask).alkali
 
@@ -52,6 +56,7 @@ pub spec fn Bench.tally(self) -> Tally {
     pipette_acid: @glass.at(:pipette).acid,
     has_aliquot: @has_aliquot,
     flask_acid: @glass.at(:flask).acid,
+    unmeasured_acid: @unmeasured_acid,
     flask_alkali: @glass.at(:flask).alkali,
     splashes: @glass.drops(:wall),
     splashed_alkali: @glass.at(:wall).alkali,
@@ -74,6 +79,23 @@ spec fn has_nothing_astray(glass: Glassware) -> Bool {
     and glass.at(:pipette) == Liquid { drops: 5, acid: glass.at(:pipette).acid }
 }
 
+// The flask is never dry, never stronger than the bottles, and never too full to pour a share of.
+spec fn Bench.has_sound_flask(self) -> Bool {
+  (flask, measured) = (@glass.at(:flask), if @has_aliquot { aliquot } else { 0 })
+
+  // A splash lets a full flask be washed down once more.
+  from_tap = if @first_level is none {
+    0
+  } else {
+    (@released - @glass.drops(:wall)) * (1 + wash_dose)
+  }
+
+  most = fullest_flask + wash_dose + measured + flask.indicator / indicator_per_drop + from_tap
+  Glass.flask.film + measured <= flask.drops <= most
+    and flask.alkali <= flask.drops * alkali_per_drop
+    and flask.indicator <= (most_indicator + indicator_dose) * indicator_per_drop
+}
+
 // The glassware comes straight from the wash, so it's wet with water.
 pub fn Bench.new(sample: Sample) -> Bench {
   claim result.tally() == fresh_tally(sample)
@@ -81,6 +103,52 @@ pub fn Bench.new(sample: Sample) -> Bench {
   var glass = Glassware(sample)
   for piece in Glass.all { glass.draw(:water, piece.place, piece.film) }
   Bench { glass }
+}
+
+// The bench that a titration leaves for the next one. Nothing carries over but the glassware.
+pub fn Bench.poured_away(self) -> Bench {
+  spec flask = @glass.at(:flask)
+  spec film = result.glass.at(:flask)
+  claim never panics except [count_up]
+  claim result.tally() == @tally().poured_away(film.acid, film.alkali)
+  claim result.glass.sample == @glass.sample and result.glass.drawn == @glass.drawn
+
+  // The wall is left bare, and the flask keeps ten drops of its own mixture.
+  claim result.glass.at(:wall) == Liquid {} and film.drops == 10
+  claim is_share_of_ten(film.acid, flask.acid, flask.drops)
+    and is_share_of_ten(film.alkali, flask.alkali, flask.drops)
+    and is_share_of_ten(film.indicator, flask.indicator, flask.drops)
+  claim result.has_funnel == @has_funnel and every place: Place {
+    place is :flask | :wall | :waste or result.glass.at(place) == @glass.at(place)
+  }
+
+  var glass = @glass
+  glass.drain(:wall)
+  glass.drain(:flask, film: Glass.flask.film)
+  Bench {
+    glass,
+    has_funnel: @has_funnel,
+    has_leftover_film: true,
+    unmeasured_acid: glass.at(:flask).acid,
+  }
+}
+
+// Whether this is what ten of so many drops hold, rounded up.
+spec fn is_share_of_ten(share: Int, amount: Int, drops: Int) -> Bool {
+  (share - 1) * drops < amount * 10 <= share * drops
+}
+
+// No hand can do this. It's for a replay, which needs the burette at the same level with no water.
+pub fn Bench.with_pure_alkali(self) -> Bench {
+  proved require not @has_begun()
+  claim never panics except [count_up]
+  claim result.glass.sample == @glass.sample
+  claim result.tally() == Tally { ..@tally(), burette_alkali: 5000 * @tally().burette }
+
+  var glass = @glass
+  glass.drain(:burette)
+  glass.draw(:alkali, :burette, @glass.drops(:burette))
+  Bench { ..self, glass }
 }
 
 pub fn Bench.has_begun(self) -> Bool { @first_level is not none }
@@ -101,12 +169,11 @@ pub fn Bench.is_diluted(self, piece: Glass) -> Bool {
   held != piece.solution.measure(held.drops, @glass.sample)
 }
 
-// Whether the pipette delivered all the acid that it should, whatever a rinse left in the flask.
+// Whether the pipette delivered all the acid that it should, whatever the flask's film held.
 pub fn Bench.has_full_measure(self) -> Bool {
   claim result == (@has_aliquot and @tally().measured_acid() == @tally().full_measure())
 
-  (acid, per_drop) = (@glass.at(:flask).acid, @glass.sample.acid_per_drop())
-  acid == aliquot * per_drop or acid == (aliquot + Glass.flask.film) * per_drop
+  @glass.at(:flask).acid - @unmeasured_acid == aliquot * @glass.sample.acid_per_drop()
 }
 
 pub fn Bench.shade(self) -> Shade {
@@ -249,11 +316,13 @@ fn Bench.rinse(edit self, piece: Glass, rinse: Rinse) {
     @glass.drain(:tip)
   }
 
-  if piece == :flask { (@has_aliquot, @unswirled) = (false, 0) }
-
   @glass.drain(piece.place)
   @glass.draw(if rinse == :water { :water } else { piece.solution }, piece.place, rinse_dose)
   @glass.drain(piece.place, film: piece.film)
+  if piece == :flask {
+    (@has_aliquot, @has_leftover_film, @unswirled) = (false, false, 0)
+    @unmeasured_acid = @glass.at(:flask).acid
+  }
 }
 
 // Nobody pours exactly to the zero mark, so there's always a first reading to take.

@@ -64,3 +64,21 @@ test "the tap stops at the 50 mL mark, so there's always a reading to take" {
   expect after(hasty + streams(965)).level() == 1000
   expect after(hasty + streams(966)) fails Refusal.burette_empty
 }
+
+test "pouring away sends the wall's splashes to the waste, and leaves the burette alone" {
+  ended = after(hasty + streams(100))
+  left = ended.poured_away()
+  expect left.glass.drops(:waste) == 591 + 1 and left.glass.drops(:wall) == 0
+  expect left.level() == 139 and left.has_funnel and left.glass.drops(:funnel) == 4
+  expect left.refusal(:begin) == :no_acid and left.refusal(:fill) is none
+}
+
+test "the fullest flask can be poured away" {
+  var bench = Bench(Sample { number: 102 })
+  washed_drops = List.filled(1000, [Move.stream, :wash_down]).flat_map(pair => pair)
+  for move in List.filled(60, Move.wash_down) + hasty + washed_drops {
+    if bench.refusal(move) is none { bench.apply(move) }
+  }
+
+  expect bench.glass.drops(:flask) > 4000 and bench.poured_away().glass.drops(:flask) == 10
+}

@@ -6,7 +6,7 @@ import ./move { Move }
 import ./replay
 import ./run { Run }
 import ./slip { Slip }
-import ./tally { Tally, fresh_tally, stays_sound }
+import ./tally { Tally, stays_sound }
 import ./what_if { ending_without, put_right, rinsed_right, streamed, titrated }
 
 part blame/funnel
@@ -39,7 +39,7 @@ spec fn was_made(attempt: Attempt, slip: Slip) -> Bool {
   match slip {
     :burette_rinse => prepared.burette_alkali < 5000 * prepared.burette
     :pipette_rinse => prepared.measured_acid() < prepared.full_measure()
-    :flask_rinse => prepared.unmeasured_acid() > 0
+    :flask_rinse => prepared.unmeasured_acid > 0
     :bubble => prepared.bubble > 0
     :funnel => drops_from_funnel(beginning(run), titration) > 0
     :splashes => drops_for_splashes(beginning(run), titration) > 0
@@ -164,7 +164,7 @@ pub proof fn weak_acid_shortens_the_titer(attempt: Attempt) {
 pub proof fn extra_acid_lengthens_the_titer(attempt: Attempt) {
   spec prepared = attempt.run().prepared()
   spec added = drops_added(attempt, :flask_rinse)
-  claim if prepared.unmeasured_acid() > 0 { 7 <= added <= 13 } else { added == 0 }
+  claim if prepared.unmeasured_acid > 0 { 7 <= added <= 13 } else { added == 0 }
 
   splits_at_its_beginning(attempt.run())
   shifts_of_acid_rinses(prepared, attempt.run().titration())

@@ -29,8 +29,8 @@ pub fn Findings.new(run: Run) -> Findings {
   claim result.sample == run.sample() and result.has_indicator == run.bench.has_indicator()
 
   // The levels are where the student's own moves left the meniscus, before the titration and after.
-  claim bench_after(run.sample(), run.preparation())?.level() == result.first_level
-  claim bench_after(run.sample(), run.moves)?.level() == result.final_level
+  claim bench_after(run.start, run.preparation())?.level() == result.first_level
+  claim bench_after(run.start, run.moves)?.level() == result.final_level
   claim every slip: Slip {
     if slip.is_handling() {
       result.replayed_titers[Int(slip)]

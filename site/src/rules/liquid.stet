@@ -30,7 +30,7 @@ pub fn Liquid.add(edit self, other: Liquid) {
 
 // A share of this much can be worked out without overflow, and no glass comes near holding it.
 pub spec fn Liquid.is_small(self) -> Bool {
-  @drops <= 10_000 and @acid + @alkali + @indicator <= 100_000_000
+  @drops <= 100_000 and @acid + @alkali + @indicator <= 100_000_000
 }
 
 // Moves some drops, with their share of all that's dissolved.
@@ -70,7 +70,7 @@ pub fn pour(edit from: Liquid, edit to: Liquid, drops: Amount) {
 // This rounds down, so an odd nanomole stays in the vessel for a later drop.
 fn share(amount: Amount, part: Amount, whole: Amount) -> Amount {
   require part <= whole
-  proved require part == whole or (part <= 10_000 and amount <= 100_000_000)
+  proved require part == whole or (part <= 100_000 and amount <= 100_000_000)
   claim never panics
   claim result <= amount
   claim if whole > 0 { result * whole <= amount * part < (result + 1) * whole }

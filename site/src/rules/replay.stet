@@ -1,9 +1,10 @@
-// Plays a student's own moves again on a fresh bench, with slips taken out.
+// Plays a student's own moves again on the bench that they started from, with slips taken out.
+import ./bench { Bench }
 import ./liquid { count_up }
 import ./move { Move }
 import ./run { Run }
 import ./slip { Slip }
-import ./tally { Tally, fresh_tally, stays_sound, alkali_lasts }
+import ./tally { Tally, stays_sound, alkali_lasts }
 import ./what_if { ending_without, put_right, rinsed_right, streamed, titrated }
 
 // The run as it would have gone without `slip`, or any slip that comes after it. Taking them out
@@ -16,8 +17,7 @@ pub fn without(run: Run, slip: Slip) -> Run {
   claim result.bench.tally() == ending_without(run.prepared(), run.titration(), slip)
 
   removed = Slip.all[Int(slip)..]
-  var replay = Run(run.sample())
-  prepare(edit replay, run.preparation(), removed)
+  var replay = prepare(run.start, run.preparation(), removed)
   titrate(edit replay, run.titration(), removed)
   replay
 }
@@ -30,19 +30,30 @@ pub fn keeping(run: Run, slip: Slip) -> Run {
   if slip.next() is some(next) and next.is_handling() { without(run, next) } else { run }
 }
 
-fn prepare(edit replay: Run, moves: [Move], removed: [Slip]) {
-  spec fresh = fresh_tally(old replay.sample())
-  proved require replay.bench.tally() == fresh
-  proved require not moves.has(:begin) and fresh.played(moves).can_begin()
+// Gets rid of what the wash or the last titration left in the glassware.
+fn clean_start(start: Bench, removed: [Slip]) -> Run {
+  proved require not start.has_aliquot
   claim never panics except [count_up]
-  claim replay.bench.has_begun() and replay.bench.has_indicator()
-  claim replay.bench.glass.drops(:wall) == 0
-  claim replay.bench.tally() == put_right(fresh.played(moves), removed).moved(:begin)
+  claim result.bench.tally() == rinsed_right(start.tally(), removed)
 
-  if removed.has(:burette_rinse) { replay.attempt(:rinse(:burette, :solution)) }
+  var replay =
+    Run.starting_on(if removed.has(:burette_rinse) { start.with_pure_alkali() } else { start })
   if removed.has(:pipette_rinse) { replay.attempt(:rinse(:pipette, :solution)) }
+  if removed.has(:flask_rinse) { replay.attempt(:rinse(:flask, :water)) }
+  replay
+}
+
+fn prepare(start: Bench, moves: [Move], removed: [Slip]) -> Run {
+  proved require not start.has_aliquot
+  proved require not moves.has(:begin) and start.tally().played(moves).can_begin()
+  claim never panics except [count_up]
+  claim result.bench.has_begun() and result.bench.has_indicator()
+  claim result.bench.glass.drops(:wall) == 0
+  claim result.bench.tally() == put_right(start.tally().played(moves), removed).moved(:begin)
+
+  var replay = clean_start(start, removed)
   for done, move in moves {
-    spec actual = fresh.played(moves[..done])
+    spec actual = start.tally().played(moves[..done])
 
     invariant actual.is_sound() and not actual.has_begun
     invariant replay.bench.tally() == rinsed_right(actual, removed)
@@ -65,6 +76,7 @@ fn prepare(edit replay: Run, moves: [Move], removed: [Slip]) {
 
   if not replay.bench.has_indicator() { replay.attempt(:add_indicator) }
   replay.attempt(:begin)
+  replay
 }
 
 fn corrected(move: Move, removed: [Slip]) -> Move {

@@ -1,4 +1,6 @@
-import ./runs { careful_preparation, careful_run, drips, sample_102, sloppy_run, streams, wild_run }
+import ./runs {
+  careful_preparation, careful_run, drips, run_of_345, sample_102, sloppy_run, streams, wild_run,
+}
 import ./sample { Sample }
 
 // The titer in drops as each slip is taken out, from the end point back to the burette's rinse.
@@ -72,4 +74,28 @@ test "a run's moves lead to the same bench again" (
   expect Run(sample, run.moves) == run
   expect run.preparation() + [Move.begin] + run.titration() == run.moves
   expect 0 <= run.bench.level() <= 1000
+}
+
+test "a leftover film counts like any other liquid, and is put down to the flask's rinse" {
+  overshot = run_of_345([Move.add_indicator] + drips(900)).bench
+  left = overshot.poured_away()
+  expect left.glass.drops(:waste) - overshot.glass.drops(:waste) == 1402
+  expect left.glass.drops(:flask) == 10 and left.shade() != :colorless
+  expect left.level() == 940 and left.refusal(:begin) == :burette_low
+
+  var run = Run.starting_on(left, [Move.fill, :remove_funnel, :pipette_acid, :begin] + drips(471))
+  expect run.bench.shade() == :colorless
+  run.attempt(:drip)
+  expect run.bench.shade() != :colorless
+  expect titers(run) == [472, 472, 472, 472, 476, 476, 476]
+}
+
+test "a repeat is replayed from the level, the water, the air and the funnel that it was left" {
+  left = Run(sample_102, [Move.fill, :pipette_acid, :begin] + drips(120)).bench.poured_away()
+  rinses: List<Move> = [:rinse(:flask, :water), :rinse(:pipette, :solution)]
+  run = Run.starting_on(left, rinses + [:pipette_acid, :begin])
+
+  // Four drops of the bubble are left, and three on the funnel.
+  expect titers(run) == [468, 468, 471, 467, 467, 467, 460]
+  expect without(run, :burette_rinse).bench.first_level == 40 + 118 + 4
 }

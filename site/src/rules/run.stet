@@ -1,18 +1,24 @@
-// A run is a bench together with the moves that led to it, so that it can be played again.
+// One titration, from its preparation on. It has the bench that it started from, the moves since
+// then and the bench that they led to, so that it can be played again.
 import ./bench { Bench }
 import ./liquid { count_up }
 import ./move { Move, Refusal }
 import ./sample { Sample }
-import ./tally { Tally, fresh_tally }
+import ./tally { Tally }
 
-pub type Run { pub readonly moves: List<Move>, pub readonly bench: Bench }
+pub type Run {
+  pub readonly start: Bench,
+  pub readonly moves: List<Move>,
+  pub readonly bench: Bench,
+}
+  claim not @start.has_aliquot and @start.glass.sample == @bench.glass.sample
   // The bench is the one that the moves lead to, and none of them was refused on the way.
-  claim bench_after(@bench.glass.sample, @moves) == some(@bench)
+  claim bench_after(@start, @moves) == some(@bench)
   // The model agrees, both now and as the titration began.
-  claim @bench.tally() == fresh_tally(@bench.glass.sample).played(@moves)
+  claim @bench.tally() == @start.tally().played(@moves)
   claim every at, move in @moves {
     if move == :begin {
-      prepared = fresh_tally(@bench.glass.sample).played(@moves[..at])
+      prepared = @start.tally().played(@moves[..at])
       prepared.is_sound() and prepared.can_begin() and @bench.first_level == prepared.level()
     }
   }
@@ -20,18 +26,15 @@ pub type Run { pub readonly moves: List<Move>, pub readonly bench: Bench }
   claim @bench.has_begun() == @moves.has(:begin)
   claim every at, move in @moves {
     if move == :begin {
-      bench_after(@bench.glass.sample, @moves[..at]) is some(prepared)
-        and @bench.first_level == prepared.level()
+      bench_after(@start, @moves[..at]) is some(prepared) and @bench.first_level == prepared.level()
     }
   }
 
-// What these moves make of a fresh bench, or none if it refuses one of them.
-pub spec fn bench_after(sample: Sample, moves: [Move]) -> Bench? {
-  move = moves.last() else return fresh_bench(sample)
-  moved(try bench_after(sample, moves[..moves.size - 1]), move)
+// What these moves make of a bench, or none if it refuses one of them.
+pub spec fn bench_after(start: Bench, moves: [Move]) -> Bench? {
+  move = moves.last() else return start
+  moved(try bench_after(start, moves[..moves.size - 1]), move)
 }
-
-fn fresh_bench(sample: Sample) -> Bench? { Bench(sample) }
 
 fn moved(bench: Bench, move: Move) -> Bench? {
   var next = copy bench
@@ -39,21 +42,25 @@ fn moved(bench: Bench, move: Move) -> Bench? {
   next
 }
 
+pub fn Run.new(sample: Sample, moves: [Move] = []) -> Run { Run.starting_on(Bench(sample), moves) }
+
 // Any move that the bench refuses is left out, as it would have been at the time.
-pub fn Run.new(sample: Sample, moves: [Move] = []) -> Run {
-  claim result.sample() == sample
-  claim result.bench.tally() == fresh_tally(sample).played(moves)
+pub fn Run.starting_on(start: Bench, moves: [Move] = []) -> Run {
+  proved require not start.has_aliquot
+  claim never panics except [count_up]
+  claim result.start == start
+  claim result.bench.tally() == start.tally().played(moves)
 
   // So a run that's saved as its sample and its moves comes back just as it was.
-  claim if bench_after(sample, moves) is some(bench) {
+  claim if bench_after(start, moves) is some(bench) {
     result.moves == moves and result.bench == bench
   }
 
-  var run = Run { moves: [], bench: Bench(sample) }
+  var run = Run { start, moves: [], bench: start }
   for done, move in moves {
-    invariant run.sample() == sample
-    invariant run.bench.tally() == fresh_tally(sample).played(moves[..done])
-    invariant if bench_after(sample, moves[..done]) is not none { run.moves == moves[..done] }
+    invariant run.start == start
+    invariant run.bench.tally() == start.tally().played(moves[..done])
+    invariant if bench_after(start, moves[..done]) is not none { run.moves == moves[..done] }
 
     run.attempt(move)
   }
@@ -66,7 +73,7 @@ pub fn Run.attempt(edit self, move: Move) -> ignorable Refusal? {
   claim never panics except [count_up]
   claim result == old @bench.refusal(move)
   claim if result is none { @moves == old @moves + [move] } else { identical(self, old self) }
-  claim @sample() == old @sample()
+  claim @start == old @start and @sample() == old @sample()
   claim @bench.tally() == (old @bench.tally()).moved(move)
   claim if move == :add_indicator
       or (old @bench.has_indicator() and (move == :begin or old @bench.has_begun())) {
@@ -93,7 +100,7 @@ pub fn Run.titration(self) -> [Move] {
 }
 
 // The model of the bench as the student had it just before they began.
-pub spec fn Run.prepared(self) -> Tally { fresh_tally(@sample()).played(@preparation()) }
+pub spec fn Run.prepared(self) -> Tally { @start.tally().played(@preparation()) }
 
 // The bench as the titration began, and then after each drop through the tap.
 pub fn Run.drop_by_drop(self) -> List<Bench> {
@@ -103,13 +110,13 @@ pub fn Run.drop_by_drop(self) -> List<Bench> {
     result[0].level() == @bench.first_level and result[result.size - 1].tally() == @bench.tally()
   }
 
-  var played = Run(@sample(), @preparation() + [Move.begin])
+  var played = Run.starting_on(@start, @preparation() + [Move.begin])
   var benches = List<Bench>()
   spec moves_to_begin = @preparation().size + 1
   for done, move in @titration() {
     invariant if @bench.has_begun() {
       played.bench.has_begun()
-        and played.bench.tally() == fresh_tally(@sample()).played(@moves[..moves_to_begin + done])
+        and played.bench.tally() == @start.tally().played(@moves[..moves_to_begin + done])
         and (benches.first() else played.bench).level() == @bench.first_level
     }
 

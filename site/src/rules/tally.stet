@@ -15,6 +15,8 @@ pub spec data Tally {
   pipette_acid: Int = 0,
   has_aliquot: Bool = false,
   flask_acid: Int = 0,
+  // This is the part of the flask's acid that a rinse or an earlier titration left there.
+  unmeasured_acid: Int = 0,
   flask_alkali: Int = 0,
   splashes: Int = 0,
   splashed_alkali: Int = 0,
@@ -66,7 +68,29 @@ spec fn Tally.rinsed(self, glass: Glass, rinse: Rinse) -> Tally {
   match glass {
     :burette => Tally { ..self, burette: 16, burette_alkali: 16 * alkali, funnel: 0, bubble: 8 }
     :pipette => Tally { ..self, pipette_acid: 5 * acid }
-    :flask => Tally { ..self, flask_acid: 10 * acid, has_aliquot: false }
+    :flask => Tally {
+      ..self,
+      flask_acid: 10 * acid,
+      unmeasured_acid: 10 * acid,
+      flask_alkali: 0,
+      has_aliquot: false,
+    }
+  }
+}
+
+// The model doesn't count the flask's drops, so it's told what the film holds.
+pub spec fn Tally.poured_away(self, film_acid: Int, film_alkali: Int) -> Tally {
+  Tally {
+    acid_per_drop: @acid_per_drop,
+    fill_level: @fill_level,
+    burette: @burette,
+    burette_alkali: @burette_alkali,
+    funnel: @funnel,
+    bubble: @bubble,
+    pipette_acid: @pipette_acid,
+    flask_acid: film_acid,
+    unmeasured_acid: film_acid,
+    flask_alkali: film_alkali,
   }
 }
 
@@ -134,7 +158,10 @@ pub spec fn Tally.is_sound(self) -> Bool {
     and if @has_begun {
       @has_sound_titration()
     } else {
-      @flask_alkali == 0 and @splashes == 0 and @splashed_alkali == 0 and @first_level == 0
+      0 <= @flask_alkali <= 50_000
+        and @splashes == 0
+        and @splashed_alkali == 0
+        and @first_level == 0
     }
 }
 
@@ -147,13 +174,8 @@ spec fn Tally.has_sound_burette(self) -> Bool {
     and (@burette == 16 or (@burette >= 40 and @burette_alkali >= 4900 * @burette))
 }
 
-// The acid that a rinse left in the flask, which shows as more than a pipette could have put there.
-pub spec fn Tally.unmeasured_acid(self) -> Int {
-  if @flask_acid > @full_measure() { 10 * @acid_per_drop } else { 0 }
-}
-
 // The acid that came from the pipette.
-pub spec fn Tally.measured_acid(self) -> Int { @flask_acid - @unmeasured_acid() }
+pub spec fn Tally.measured_acid(self) -> Int { @flask_acid - @unmeasured_acid }
 
 pub spec fn Tally.full_measure(self) -> Int {
   if @has_aliquot { 500 * @acid_per_drop } else { 0 }
@@ -161,6 +183,7 @@ pub spec fn Tally.full_measure(self) -> Int {
 
 spec fn Tally.has_sound_acid(self) -> Bool {
   0 <= @pipette_acid <= 5 * @acid_per_drop
+    and 0 <= @unmeasured_acid <= 10 * @acid_per_drop
     and @full_measure() * 99 <= @measured_acid() * 100 <= @full_measure() * 100
 }
 
@@ -174,7 +197,7 @@ spec fn Tally.has_sound_titration(self) -> Bool {
     and (@funnel == 0 or @funnel + @released / 60 <= 5)
     and 0 <= @splashes <= @released
     and 0 <= @splashed_alkali <= 5000 * @splashes
-    and 0 <= @flask_alkali <= 5000 * @released - @splashed_alkali
+    and 0 <= @flask_alkali <= 5000 * (10 + @released) - @splashed_alkali
     // Every drop has reached the flask, but for a bubble's worth and one splash in 80.
     and @flask_alkali >= 4900 * (@released - (8 - @bubble) - @released / 80)
 }

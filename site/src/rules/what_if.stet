@@ -20,6 +20,7 @@ pub spec fn put_right(prepared: Tally, removed: [Slip]) -> Tally {
 pub spec fn rinsed_right(tally: Tally, removed: [Slip]) -> Tally {
   is_pipette_right = removed.has(:pipette_rinse)
   measured = if is_pipette_right { tally.full_measure() } else { tally.measured_acid() }
+  unmeasured_acid = if removed.has(:flask_rinse) { 0 } else { tally.unmeasured_acid }
   Tally {
     ..tally,
     burette_alkali: if removed.has(:burette_rinse) {
@@ -28,7 +29,9 @@ pub spec fn rinsed_right(tally: Tally, removed: [Slip]) -> Tally {
       tally.burette_alkali
     },
     pipette_acid: if is_pipette_right { 5 * tally.acid_per_drop } else { tally.pipette_acid },
-    flask_acid: measured + if removed.has(:flask_rinse) { 0 } else { tally.unmeasured_acid() },
+    flask_acid: measured + unmeasured_acid,
+    unmeasured_acid,
+    flask_alkali: if removed.has(:flask_rinse) { 0 } else { tally.flask_alkali },
   }
 }
 

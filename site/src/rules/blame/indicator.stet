@@ -2,7 +2,7 @@
 part of blame
 
 proof fn findings_ignore_indicator(run: Run) {
-  spec prepared = fresh_tally(run.sample()).played(without_indicator(run.preparation()))
+  spec prepared = run.start.tally().played(without_indicator(run.preparation()))
   spec titration = without_indicator(run.titration())
 
   require run.bench.has_begun()
@@ -16,7 +16,7 @@ proof fn findings_ignore_indicator(run: Run) {
   }
 
   splits_at_its_beginning(run)
-  playing_ignores_indicator(fresh_tally(run.sample()), run.preparation())
+  playing_ignores_indicator(run.start.tally(), run.preparation())
 
   // That settles the first level, and this settles the final one.
   playing_ignores_indicator(beginning(run), run.titration())

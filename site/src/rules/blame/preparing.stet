@@ -129,7 +129,7 @@ proof fn more_acid_takes_more(
 
 proof fn shifts_of_acid_rinses(prepared: Tally, moves: [Move]) {
   spec (missing, extra) =
-    (prepared.full_measure() - prepared.measured_acid(), prepared.unmeasured_acid())
+    (prepared.full_measure() - prepared.measured_acid(), prepared.unmeasured_acid)
   spec shorter = -shift(prepared, moves, :pipette_rinse, :flask_rinse)
   spec longer = shift(prepared, moves, :flask_rinse, :bubble)
 

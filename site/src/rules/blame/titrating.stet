@@ -16,7 +16,7 @@ proof fn splits_at_its_beginning(run: Run) {
   claim run.bench.first_level == run.prepared().level()
 
   stays_sound(run.prepared(), :begin)
-  plays_in_parts(fresh_tally(run.sample()), run.preparation() + [Move.begin], run.titration())
+  plays_in_parts(run.start.tally(), run.preparation() + [Move.begin], run.titration())
 }
 
 // What any one move does during a titration.
