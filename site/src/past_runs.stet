@@ -26,7 +26,7 @@ fn summarize(logged: Logged, position: Int) -> Summary {
     position,
     run: logged.number,
     sample: logged.attempt.sample.number,
-    titer: debrief.report.titer(),
+    titer: debrief.report.row(0).titer(),
     error: signed_percent(debrief.error(), debrief.truth()),
     marks: debrief.marks(),
     lost: if lost.is_empty() { "Nothing" } else { lost.join(", ") },

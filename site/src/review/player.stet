@@ -2,8 +2,8 @@
 import icons { Icon }
 import ../flow { Flow }
 import ../rules/bench { Bench }
+import ../rules/mean { concentration_from }
 import ../rules/replay
-import ../rules/report { concentration_from }
 import ../rules/run { Run }
 import ../rules/slip { Slip }
 import ../rules/units { volume_of }

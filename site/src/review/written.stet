@@ -38,14 +38,14 @@ pub view ReadingReview(bench: Bench, written: Milliliters) {
 
 pub view Working(debrief: Debrief) {
   (report, acid) = (debrief.report, debrief.findings.sample.acid())
-  alkali = F64(report.titer().units) / 1000.0
+  alkali = F64(report.row(0).titer().units) / 1000.0
   acid_found = (alkali / F64(acid.protons)).to_fixed(2 + acid.protons)
 
   <dl class="working">
     <dt>"Titer"</dt>
-    <dd>"{report.final} − {report.first} = {report.titer()} mL"</dd>
+    <dd>"{report.final} − {report.first} = {report.row(0).titer()} mL"</dd>
     <dt>"NaOH"</dt>
-    <dd>"{report.titer()} mL × 0.1000 mol/L = {alkali.to_fixed(3)} mmol"</dd>
+    <dd>"{report.row(0).titer()} mL × 0.1000 mol/L = {alkali.to_fixed(3)} mmol"</dd>
     <dt>{acid.formula}</dt>
     <dd>"{alkali.to_fixed(3)} mmol ÷ {acid.protons} = {acid_found} mmol"</dd>
     <dt>"Concentration"</dt>

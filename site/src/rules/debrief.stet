@@ -1,8 +1,9 @@
 // Splits a student's error among their slips, and gives the marks.
 import ./bench { scale_length }
 import ./liquid { count_up }
+import ./mean { concentration_from }
 import ./replay
-import ./report { Report, concentration_from }
+import ./report { Report }
 import ./run { Run, bench_after }
 import ./sample { Sample }
 import ./slip { Slip }
@@ -68,7 +69,7 @@ pub fn Debrief.error(self) -> Molarity {
 // The titer once this slip and all the later ones have been taken out.
 pub fn Debrief.titer_without(self, slip: Slip) -> Milliliters {
   match slip {
-    :arithmetic => @report.titer()
+    :arithmetic => @report.row(0).titer()
     :final_reading => volume_of(@findings.final_level) - @report.first
     :first_reading => volume_of(@findings.final_level - @findings.first_level)
     else => volume_of(@findings.replayed_titers[Int(slip)])

@@ -17,7 +17,7 @@ test "what isn't a reading or a concentration is refused" {
 }
 
 test "readings have to be on the scale, and in order" {
-  expect Entries { ..filled, first: "0", final: "50" }.report().titer() == 50.00
+  expect Entries { ..filled, first: "0", final: "50" }.report().row(0).titer() == 50.00
   expect Entries { ..filled, final: "50.05" }.report() fails Problem.final_reading
   expect Entries { ..filled, final: "1.20" }.report() fails Problem.out_of_order
 }
@@ -45,6 +45,8 @@ test "every titer's result passes when it's typed to three figures, and the next
 fn worked_with(blunder: Blunder, first: F64, final: F64, ratio: F64) -> List<F64> {
   titer = final - first
   match blunder {
+    // This takes several titers, so it's tried in report.tests.
+    :every_titer => []
     :no_subtraction => [final * 0.1 / ratio / 25.0]
     :wrong_ratio =>
       [0.5, 1.0, 2.0].filter(used => used != ratio).map(used => titer * 0.1 / used / 25.0)

@@ -1,6 +1,7 @@
 // What a student hands in, and the marking of its arithmetic. Nothing here can see the bench, so
 // the arithmetic can only be marked against the student's own readings.
 import json { Json }
+import ./mean { Count, Mean, concentration_from, most_titrations }
 import ./sample { Acid }
 import ./units { Milliliters, Molarity }
 
@@ -9,76 +10,160 @@ pub type Reading = Milliliters where 0.00 <= it <= 50.00
 // This leaves room for an answer that has confused milliliters with liters.
 pub type Answer = Molarity where 0.0 <= it <= 1000.0
 
+// One titration's row in the results table.
+pub data Row { first: Reading, final: Reading, is_chosen: Bool } where first < final
+Row is Json
+
+pub fn Row.titer(self) -> Milliliters { @final - @first }
+
+pub type EarlierRows = List<Row> where it.size < most_titrations
+
 pub data Report {
+  // The last titration's row is spelled out, as it was saved when a run had just the one.
+  earlier: EarlierRows = [],
   first: Reading,
   final: Reading,
+  is_chosen: Bool = true,
   // Costs and marks go by this, which is the answer rounded to five decimals.
   answer: Answer,
   // This is the answer with the student's own figures. Older runs were saved without it.
   quote: Text? = none,
-} where first < final
+} where first < final and (is_chosen or earlier.any(row => row.is_chosen))
 
 Report is Json
 
-pub fn Report.titer(self) -> Milliliters { @final - @first }
+pub fn Report.row_count(self) -> Count { @earlier.size + 1 }
 
-pub fn concentration_from(titer: Milliliters, acid: Acid) -> Molarity {
-  // 25.00 mL of the acid has as many hydrogen ions as the titer of 0.10000 mol/L alkali can take.
-  claim result.units * acid.protons * 2500 == titer.units * 10_000
+pub fn Report.row(self, at: Int) -> Row {
+  if at == @earlier.size {
+    Row { first: @first, final: @final, is_chosen: @is_chosen }
+  } else {
+    @earlier[at]
+  }
+}
 
-  Molarity.units(titer.units * 4 / acid.protons)
+pub fn Report.positions(self) -> List<Int> { List.filled_by(@row_count(), at => at) }
+
+// The positions of the titrations whose titers are used.
+pub fn Report.chosen(self) -> List<Int> {
+  claim 1 <= result.size <= @row_count()
+  claim every at: Int {
+    result.has(at) == (0 <= at < @row_count() and @row(at).is_chosen)
+  }
+
+  @positions().filter(at => @row(at).is_chosen)
+}
+
+fn Report.mean_titer_of(self, positions: [Int]) -> Mean {
+  Mean {
+    total: Milliliters.units(positions.sum(at => @row(at).titer().units)),
+    count: positions.size,
+  }
+}
+
+pub fn Report.mean_titer(self) -> Mean { @mean_titer_of(@chosen()) }
+
+// How far apart the chosen titers are as written, or none if there's just one.
+pub fn Report.spread(self) -> Milliliters? {
+  titers = @chosen().map(at => @row(at).titer().units)
+  if titers.size < 2 { return none }
+  Milliliters.units((try titers.max()) - (try titers.min()))
+}
+
+pub const widest_agreement: Milliliters = 0.10
+
+pub fn Report.titers_agree(self) -> Bool {
+  claim result
+    == (@chosen().size >= 2 and every one in @chosen() {
+      every other in @chosen() { @row(one).titer().units - @row(other).titer().units <= 10 }
+    })
+
+  @spread() is some(spread) and spread <= widest_agreement
 }
 
 // What the student's own readings work out to.
 pub fn Report.own_result(self, acid: Acid) -> Molarity {
-  claim result.units * acid.protons * 2500 == (@final.units - @first.units) * 10_000
+  spec count = @chosen().size
+  claim (result.units * count - @total_result(acid)).abs() * 2 <= count
 
-  concentration_from(@titer(), acid)
+  @mean_titer().concentration(acid)
 }
 
-// Whether the answer is what the page asks for: the result of the readings, either exact or rounded
-// to three or more significant figures. A tie may be rounded either way.
+// The chosen titers as written, added up, in hundredths of a milliliter.
+spec fn Report.total_titer(self) -> Int {
+  @chosen().sum(at => @row(at).final.units - @row(at).first.units)
+}
+
+spec fn Report.total_result(self, acid: Acid) -> Int { result_of(@total_titer(), acid) }
+
+spec fn result_of(titer: Int, acid: Acid) -> Int {
+  titer * if acid.protons == 2 { 2 } else { 4 }
+}
+
+// Whether this is the mean titer to the nearest 0.01 mL, with a tie going either way.
+spec fn Report.rounds_to(self, titer: Int) -> Bool {
+  (titer * @chosen().size - @total_titer()).abs() * 2 <= @chosen().size
+}
+
+// Whether the answer is what the page asks for: the result of the mean titer, exact or rounded.
 pub spec fn Report.is_rightly_worked(self, acid: Acid) -> Bool {
-  exact = @own_result(acid).units
-  @answer.units == exact or any place in [10, 100, 1000] {
-    @answer.units % place == 0 and is_good_to(place, @answer.units, exact)
+  is_rounding_of(@answer.units, @total_result(acid), @chosen().size) or any titer: Int {
+    @rounds_to(titer) and is_rounding_of(@answer.units, result_of(titer, acid), 1)
   }
 }
 
-// Whether `place` is that of the third figure or a later one, and the answer is within half of it.
-spec fn is_good_to(place: Int, answer: Int, exact: Int) -> Bool {
-  exact >= 100 * place and (answer - exact).abs() * 2 <= place
+// Whether the answer is `total / count` to five decimals, or to three or more significant figures.
+// A tie may be rounded either way.
+spec fn is_rounding_of(answer: Int, total: Int, count: Int) -> Bool {
+  any place in [1, 10, 100, 1000] {
+    answer % place == 0 and is_good_to(place, answer, total, count)
+  }
+}
+
+spec fn is_as_near_as_a_rounding(answer: Int, total: Int, count: Int) -> Bool {
+  any place in [1, 10, 100, 1000] { is_good_to(place, answer, total, count) }
+}
+
+// Whether `place` is one that may be rounded to, and the answer is within half of it.
+spec fn is_good_to(place: Int, answer: Int, total: Int, count: Int) -> Bool {
+  (place == 1 or total >= 100 * place * count)
+    and (answer * count - total).abs() * 2 <= place * count
 }
 
 pub fn Report.is_arithmetic_right(self, acid: Acid) -> Bool {
-  spec exact = @own_result(acid).units
   claim if @is_rightly_worked(acid) { result }
 
   // An answer that's further out than such a rounding could leave it never passes.
   claim if result {
-    @answer.units == exact
-      or any place in [10, 100, 1000] { is_good_to(place, @answer.units, exact) }
+    is_as_near_as_a_rounding(@answer.units, @total_result(acid), @chosen().size) or any titer: Int {
+      @rounds_to(titer) and is_as_near_as_a_rounding(@answer.units, result_of(titer, acid), 1)
+    }
   }
 
-  // Nor does one that's out by more than half a percent.
-  claim if result { (@answer.units - exact).abs() * 200 <= exact }
+  // With one titer, nor does one that's out by more than half a percent.
+  claim if result and @chosen().size == 1 {
+    (@answer.units - @total_result(acid)).abs() * 200 <= @total_result(acid)
+  }
 
-  agrees(@answer, @own_result(acid).units)
+  @mean_titer().usable_forms().any(mean => follows_from(@answer, mean, acid))
 }
 
 // Whether the answer is as near as rounding to three significant figures would leave it.
-fn agrees(answer: Molarity, exact_units: Int) -> Bool {
-  (answer.units - exact_units).abs() <= half_of_third_figure(exact_units)
+fn follows_from(answer: Answer, mean: Mean, acid: Acid) -> Bool {
+  total = concentration_from(mean.total, acid).units
+  (answer.units * mean.count - total).abs() * 2 <= third_figure_of(total / mean.count) * mean.count
 }
 
-table half_of_third_figure(units: Int) -> Int {
-  1000..=9999       => 5
-  10_000..=99_999   => 50
-  100_000..=999_999 => 500
-  else              => 0
+// An answer is read to a whole unit, so no finer place than that can be asked for.
+table third_figure_of(units: Int) -> Int {
+  1000..=9999       => 10
+  10_000..=99_999   => 100
+  100_000..=999_999 => 1000
+  else              => 1
 }
 
 pub table Blunder | hint: Str {
+  every_titer     | "It looks as if you averaged every titer. Use just the ones that you ticked."
   no_subtraction  | "It looks as if you used the final reading without taking away the first."
   wrong_ratio     | "It looks as if you used the wrong mole ratio. Check the equation."
   swapped_volumes | "It looks as if you swapped the two volumes."
@@ -112,11 +197,26 @@ fn Report.could_be_rounded_from(self, units: F64, blunder: Blunder) -> Bool {
 }
 
 fn Report.answers_after(self, blunder: Blunder, acid: Acid) -> List<F64> {
-  right = F64(@own_result(acid).units)
+  used = match blunder {
+    // If every titer was chosen, this is the right mean, and no blunder.
+    :every_titer if @chosen().size == @row_count() => return []
+    :every_titer => @mean_titer_of(@positions())
+    :no_subtraction => Mean {
+      total: Milliliters.units(@chosen().sum(at => @row(at).final.units)),
+      count: @chosen().size,
+    }
+    else => @mean_titer()
+  }
+
+  used.usable_forms().flat_map(mean => answers_from(mean, blunder, acid))
+}
+
+fn answers_from(mean: Mean, blunder: Blunder, acid: Acid) -> List<F64> {
+  right = F64(concentration_from(mean.total, acid).units) / F64(mean.count)
   match blunder {
-    :no_subtraction => [F64(concentration_from(@final, acid).units)]
+    :every_titer | :no_subtraction => [right]
     :wrong_ratio => [right * 2.0, if acid.protons == 2 { right * 4.0 } else { right / 2.0 }]
-    :swapped_volumes => [10_000.0 * 2500.0 / F64(@titer().units * acid.protons)]
+    :swapped_volumes => [10_000.0 * 2500.0 * F64(mean.count) / F64(mean.total.units * acid.protons)]
     :power_of_ten => [0.001, 0.01, 0.1, 10.0, 100.0, 1000.0].map(power => right * power)
   }
 }

@@ -33,3 +33,58 @@ test "a slipped decimal point is recognized after rounding, but not in an answer
   expect answering(0.00094).likely_blunder(:nitric) == :power_of_ten
   expect Report { first: 0.00, final: 2.00, answer: 0.0 }.likely_blunder(:nitric) is none
 }
+
+// Each titer runs from 1.00 mL. Those that are left out come first.
+fn report_of(chosen: [Milliliters], answer: Molarity, left_out: [Milliliters] = []) -> Report {
+  var earlier = left_out.map(titer => Row { first: 1.00, final: titer + 1.00, is_chosen: false })
+    + chosen.map(titer => Row { first: 1.00, final: titer + 1.00, is_chosen: true })
+  last = earlier.pop() else panic("a report has a titer")
+  Report { earlier, first: last.first, final: last.final, answer }
+}
+
+fn passes(chosen: [Milliliters], answer: Molarity) -> Bool {
+  report_of(chosen, answer, left_out: [24.50]).is_arithmetic_right(:nitric)
+}
+
+test "the answer may follow the exact mean, or the mean rounded with a tie going either way" {
+  // The mean is 23.835 mL, and only 23.84 gives 0.0954.
+  expect passes([23.80, 23.87], 0.0953) and passes([23.80, 23.87], 0.0954)
+  expect not passes([23.80, 23.87], 0.0952) and not passes([23.80, 23.87], 0.0955)
+
+  // Here it's 23.865 mL, and only 23.86 does. 23.867 can't be rounded to that.
+  expect passes([23.86, 23.87], 0.0954) and not passes([23.86, 23.87, 23.87], 0.0954)
+}
+
+test "a tiny mean's result passes, though five decimals can't hold it" {
+  // This gives 0.0040133 mol/L.
+  expect passes([1.00, 1.00, 1.01], 0.00401) and not passes([1.00, 1.00, 1.01], 0.00402)
+}
+
+test "a mean of every titer is spotted first, but only if some were left out" {
+  expect report_of([23.80, 23.85], 0.0962, left_out: [24.50]).likely_blunder(:nitric)
+    == :every_titer
+  expect report_of([24.50, 23.80, 23.85], 0.0962).likely_blunder(:nitric) is none
+
+  // The mean of both titers is the same as the chosen one's final reading.
+  expect report_of([23.00], 0.0960, left_out: [25.00]).likely_blunder(:nitric) == :every_titer
+}
+
+test "the other hints go by the mean of the chosen titers" {
+  // The mean is 21.00 mL, which gives 0.0840 mol/L.
+  (answer, blunder) = each(
+    (Molarity.units(8800), Blunder.no_subtraction),
+    (Molarity.units(4200), Blunder.wrong_ratio),
+    (Molarity.units(11_900), Blunder.swapped_volumes),
+    (Molarity.units(840), Blunder.power_of_ten),
+  )
+  expect report_of([19.00, 23.00], answer, left_out: [30.00]).likely_blunder(:nitric) == blunder
+}
+
+test "titers agree if at least two are chosen, and they span no more than 0.10 mL" {
+  close = report_of([23.80, 23.90, 23.80], 0.1, left_out: [24.50])
+  expect close.titers_agree() and close.spread() == 0.10
+  chain = report_of([23.80, 23.90, 24.00], 0.1)
+  expect not chain.titers_agree() and chain.spread() == 0.20
+  lone = report_of([23.80], 0.1, left_out: [23.80])
+  expect not lone.titers_agree() and lone.spread() is none
+}
