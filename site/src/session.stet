@@ -7,8 +7,8 @@ import ./progress { Progress }
 import ./rules/attempt { Attempt }
 import ./rules/entries { Entries, Problem }
 import ./rules/move { Move }
-import ./rules/run { Run }
 import ./rules/sample { Sample }
+import ./rules/series { Series }
 import ./rules/sight { EyeHeight }
 import ./step { Step }
 
@@ -16,7 +16,10 @@ const drops_per_eye_step = 100
 
 var on_arrival = progress.load() else Progress { sample: random_sample() }
 
-pub var run = Run(@on_arrival.sample, @on_arrival.moves)
+pub var series =
+  Series.played(@on_arrival.sample, [], @on_arrival.moves) else panic("loading checks the moves")
+
+pub live run = @series.last
 pub var step = @on_arrival.step
 pub var eye: EyeHeight = @on_arrival.eye
 pub var entries = @on_arrival.entries
@@ -24,7 +27,7 @@ pub var problem: Problem? = none
 pub var flow = Flow.closed
 
 // Only a titration that has begun can be handed in, and the level can't move while it's being read.
-tested claim @run.bench.has_begun() == (@step is :titrate | :final_reading | :calculate)
+tested claim @series.last.bench.has_begun() == (@step is :titrate | :final_reading | :calculate)
 tested claim @flow == :closed or @step is :prepare | :titrate
 
 pub live has_unfinished_work = not @run.moves.is_empty()
@@ -47,7 +50,7 @@ task keep_progress {
 pub fn start(sample: Sample) {
   close_tap()
   fresh = Progress { sample }
-  (@run, @step, @eye, @entries) = (Run(sample), fresh.step, fresh.eye, fresh.entries)
+  (@series, @step, @eye, @entries) = (Series(sample), fresh.step, fresh.eye, fresh.entries)
   @problem = none
 }
 
@@ -81,7 +84,7 @@ pub fn begin_calculation() {
 
 pub fn hand_in() {
   report = @entries.report() catch found { return point_out(found) }
-  logbook.record(Attempt(@run, report))
+  logbook.record(Attempt(@series, report))
   start(@run.sample())
   navigation.show_debrief()
 }
@@ -101,7 +104,7 @@ pub fn random_sample() -> Sample { Sample { number: 100 + Random.below(900) } }
 // Makes a move, or tells the student why it can't be made and returns false.
 pub fn perform(move: Move) -> ignorable Bool {
   (level_before, titer_before) = (@run.bench.level(), @run.bench.titer())
-  if @run.attempt(move) is some(refusal) {
+  if @series.attempt(move) is some(refusal) {
     toasts.show(refusal.message)
     return false
   }

@@ -1,11 +1,10 @@
 // What a student does on the page, for the page tests to share.
 import json
 import test_tabs { BrowserTab, css, open_tab, wait }
-import ./rules/attempt { Attempt }
 import ./rules/logged { Logged }
 import ./rules/report { Report }
 import ./rules/run { Run }
-import ./rules/runs { sloppy_run }
+import ./rules/runs { attempt_of, sloppy_run }
 
 pub fn open_sample(number: Int) -> BrowserTab {
   tab = open_tab("/")
@@ -63,7 +62,7 @@ pub fn drip_until_pink(tab: BrowserTab) {
 }
 
 pub fn open_debrief(run: Run, report: Report) -> BrowserTab {
-  logged: List<Logged> = [Logged { number: 1, attempt: Attempt(run, report) }]
+  logged: List<Logged> = [Logged { number: 1, attempt: attempt_of(run, report) }]
   tab = open_tab("/")
   tab.set_frame_rate(10)
   tab.store(:local, "logbook", json.encode(logged))

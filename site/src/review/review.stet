@@ -32,7 +32,7 @@ fn verdict(debrief: Debrief) -> Text {
 }
 
 view AttemptReview(title: Str, attempt: Attempt) {
-  live run = attempt.run()
+  live run = attempt.series().last
   live benches = @run.drop_by_drop()
   live summary = attempt.debrief()
   var chosen: Slip? = none

@@ -139,7 +139,12 @@ test "the page draws any part of any run's debrief" (
   slip: Slip,
 ) {
   set_time_limit(120s)
-  tab = open_debrief(wild_run(sample, before, after), report)
+  tab = open_debrief(wild_run(sample, before, after), Report {
+    ..report,
+    earlier: [],
+    is_chosen: true,
+  })
+
   tab.click(css("[data-slip={slip.name}]"))
   expect tab.count(css(".cost")) == 12 and tab.count(css(".curves, .reading, .working")) == 1
   expect tab.count(css(".slip figure")) == if slip.is_handling() { 2 } else { 0 }

@@ -38,7 +38,7 @@ pub view Waterfall(debrief: Debrief, benches: [Bench], chosen: Slip, on.choose: 
         </span>
         <span>
           <strong>{slip.title}</strong>
-          <small class="finding">{finding(slip, debrief, benches)}</small>
+          <small class="finding">{finding(slip, debrief, 0, benches)}</small>
         </span>
         <Cost
           debrief={debrief}

@@ -2,23 +2,23 @@
 import ../rules/bench { Bench }
 import ../rules/debrief { Debrief }
 import ../rules/slip { Slip }
+import ../rules/titration { Titration }
 import ../rules/units { volume_of }
 import ./figures { molarity }
 
 const harmless_trace = "A trace of water got in, but cost nothing."
 
-// Says what happened, in a line. `benches` is the student's own titration, drop by drop.
-pub fn finding(slip: Slip, debrief: Debrief, benches: [Bench]) -> Text {
-  (report, findings) = (debrief.report, debrief.findings)
-  had_a_cost = debrief.cost(slip) != 0.0
+// Says in a line what happened in the titration at this position. `benches` has it drop by drop.
+pub fn finding(slip: Slip, debrief: Debrief, at: Int, benches: [Bench]) -> Text {
+  titration = debrief.titration(at)
+  (row, findings) = (titration.row, titration.findings)
+  had_a_cost = titration.titer_shift(slip) != 0.0
   match slip {
     :burette_rinse if not had_a_cost and benches[0].is_diluted(:burette) => harmless_trace
     :pipette_rinse if not had_a_cost and not benches[0].has_full_measure() => harmless_trace
-    :end_point => end_point_finding(debrief, benches)
-    :first_reading =>
-      "You wrote {report.first} mL, and it was {volume_of(findings.first_level)} mL."
-    :final_reading =>
-      "You wrote {report.final} mL, and it was {volume_of(findings.final_level)} mL."
+    :end_point => end_point_finding(titration, benches)
+    :first_reading => "You wrote {row.first} mL, and it was {volume_of(findings.first_level)} mL."
+    :final_reading => "You wrote {row.final} mL, and it was {volume_of(findings.final_level)} mL."
     :arithmetic => arithmetic_finding(debrief)
     else => handling_finding(slip, had_a_cost)
   }
@@ -39,10 +39,10 @@ table handling_finding(slip: Slip, had_a_cost: Bool) -> Str {
   _              | false => "The walls were clean at the end point."
 }
 
-fn end_point_finding(debrief: Debrief, benches: [Bench]) -> Text {
+fn end_point_finding(titration: Titration, benches: [Bench]) -> Text {
   last = benches[benches.size - 1]
   if not last.has_indicator() { return "With no indicator, it could never turn pink." }
-  shift = debrief.titer_shift(:end_point).units / volume_of(1).units
+  shift = titration.titer_shift(:end_point).units / volume_of(1).units
   if shift == 0 { return "You stopped on the first lasting pink." }
   if shift < 0 {
     // What's still on the funnel would have gone through the tap without showing on the scale.

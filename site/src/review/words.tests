@@ -1,8 +1,7 @@
-import ../rules/debrief { Findings }
 import ../rules/move { Move }
 import ../rules/report { Answer, Report }
 import ../rules/run { Run }
-import ../rules/runs { careful_preparation, drips, sample_102, streams, wild_run }
+import ../rules/runs { attempt_of, careful_preparation, drips, sample_102, streams, wild_run }
 import ../rules/sample { Sample }
 
 fn said_of(slip: Slip, moves: [Move], answer: Answer = 0.0920) -> Text {
@@ -11,7 +10,7 @@ fn said_of(slip: Slip, moves: [Move], answer: Answer = 0.0920) -> Text {
 
 fn said_of_run(slip: Slip, run: Run, answer: Answer = 0.0920) -> Text {
   report = Report { first: 2.40, final: 25.40, answer }
-  finding(slip, Debrief { findings: Findings(run), report }, run.drop_by_drop())
+  finding(slip, attempt_of(run, report).debrief(), 0, run.drop_by_drop())
 }
 
 test "the end point is described by how far off it was, and which way" {

@@ -37,7 +37,7 @@ pub view ReadingReview(bench: Bench, written: Milliliters) {
 }
 
 pub view Working(debrief: Debrief) {
-  (report, acid) = (debrief.report, debrief.findings.sample.acid())
+  (report, acid) = (debrief.report, debrief.sample.acid())
   alkali = F64(report.row(0).titer().units) / 1000.0
   acid_found = (alkali / F64(acid.protons)).to_fixed(2 + acid.protons)
 

@@ -1,10 +1,9 @@
-import ./attempt { Attempt }
-import ./debrief { Findings }
 import ./move { Move }
 import ./report { Report }
 import ./run { Run }
-import ./runs { careful_preparation, drips, sample_102, wild_run }
+import ./runs { attempt_of, careful_preparation, drips, sample_102, wild_run }
 import ./sample { Sample }
+import ./titration { Findings }
 
 table obey(advice: Advice) -> Move {
   :rinse_burette           => :rinse(:burette, :solution)
@@ -57,7 +56,7 @@ test "in any run, the first pink is called the end point, and no drop that would
 
   while advise(run.bench) == :stop {
     report = Report { first: 0.00, final: 25.00, answer: 0.1 }
-    expect Attempt(run, report).debrief().earns_mark(:end_point)
+    expect attempt_of(run, report).debrief().earns_mark(:end_point)
     run.attempt(:drip)
   }
 

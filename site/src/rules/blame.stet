@@ -1,12 +1,16 @@
 // Proves that each cost is put down to the right slip. What the student did is described here from
 // their own run, without looking at any replay.
 import ./attempt { Attempt }
-import ./debrief { Findings, cost_and_mark_follow_the_shift }
+import ./bench { Bench }
+import ./debrief { cost_and_mark_follow_the_shifts }
 import ./move { Move }
 import ./replay
+import ./report { Row }
 import ./run { Run }
+import ./sample { Sample }
 import ./slip { Slip }
-import ./tally { Tally, stays_sound }
+import ./tally { Tally, fresh_tally, stays_sound }
+import ./titration { Findings, Titration, handling_moves_whole_drops }
 import ./what_if { ending_without, put_right, rinsed_right, streamed, titrated }
 
 part blame/funnel
@@ -17,42 +21,58 @@ part blame/titrating
 // Nobody is blamed for something that they didn't do, whatever else they did. Leaving out the
 // indicator costs nothing either, but loses the end point's mark.
 pub proof fn a_slip_not_made_costs_nothing(attempt: Attempt, slip: Slip) {
-  require not was_made(attempt, slip)
+  spec (runs, report) = (attempt.series().runs(), attempt.report)
+
+  require every at in report.chosen() { not was_made(runs[at], report.row(at), slip) }
+  require slip != :arithmetic or report.answer == report.own_result(attempt.sample.acid())
+
   claim attempt.debrief().cost(slip) == 0.0
   claim attempt.debrief().earns_mark(slip)
-    == (slip != :end_point or attempt.run().bench.has_indicator())
+    == (slip != :end_point or every at in report.chosen() { runs[at].bench.has_indicator() })
 
-  weak_alkali_lengthens_the_titer(attempt)
-  weak_acid_shortens_the_titer(attempt)
-  extra_acid_lengthens_the_titer(attempt)
-  a_bubble_adds_its_own_size(attempt)
-  a_dripping_funnel_shortens_the_titer(attempt)
-  splashes_cost_the_drops_that_replaced_them(attempt)
-  the_end_point_costs_the_drops_past_it(attempt)
-  splits_at_its_beginning(attempt.run())
-  if slip != :arithmetic { cost_and_mark_follow_the_shift(attempt.debrief(), slip) }
+  debrief = attempt.debrief()
+  prove every at in report.chosen() { debrief.titration(at).titer_shift(slip) == 0.0 } by {
+    a_slip_not_made_moves_no_titer(runs[at], report.row(at), slip)
+  }
+
+  if slip != :arithmetic { cost_and_mark_follow_the_shifts(debrief, slip) }
 }
 
-spec fn was_made(attempt: Attempt, slip: Slip) -> Bool {
-  (run, report) = (attempt.run(), attempt.report)
+pub proof fn a_slip_not_made_moves_no_titer(run: Run, row: Row, slip: Slip) {
+  require run.bench.has_begun() and not was_made(run, row, slip)
+  claim Titration(run, row).titer_shift(slip) == 0.0
+
+  weak_alkali_lengthens_the_titer(run, row)
+  weak_acid_shortens_the_titer(run, row)
+  a_film_moves_the_titer_by_what_it_holds(run, row)
+  a_bubble_adds_its_own_size(run, row)
+  a_dripping_funnel_shortens_the_titer(run, row)
+  splashes_cost_the_drops_that_replaced_them(run, row)
+  the_end_point_costs_the_drops_past_it(run, row)
+  splits_at_its_beginning(run)
+  handling_moves_whole_drops(Titration(run, row), slip)
+}
+
+spec fn was_made(run: Run, row: Row, slip: Slip) -> Bool {
   (prepared, ended, titration) = (run.prepared(), run.bench.tally(), run.titration())
   match slip {
     :burette_rinse => prepared.burette_alkali < 5000 * prepared.burette
     :pipette_rinse => prepared.measured_acid() < prepared.full_measure()
-    :flask_rinse => prepared.unmeasured_acid > 0
+    :flask_rinse => prepared.unmeasured_acid != prepared.flask_alkali
     :bubble => prepared.bubble > 0
     :funnel => drops_from_funnel(beginning(run), titration) > 0
     :splashes => drops_for_splashes(beginning(run), titration) > 0
     :end_point => not ended.is_past_neutral() or drops_overshot(beginning(run), titration) > 0
-    :first_reading => report.first.units != 5 * prepared.level()
-    :final_reading => report.final.units != 5 * ended.level()
-    :arithmetic => report.answer != report.own_result(attempt.sample.acid())
+    :first_reading => row.first.units != 5 * prepared.level()
+    :final_reading => row.final.units != 5 * ended.level()
+    // This belongs to the whole run, and not to any one titration.
+    :arithmetic => false
   }
 }
 
 // How many drops the debrief says that a slip added to the titer.
-spec fn drops_added(attempt: Attempt, slip: Slip) -> Int {
-  attempt.debrief().titer_shift(slip).units / 5
+spec fn drops_added(run: Run, row: Row, slip: Slip) -> Int {
+  Titration(run, row).titer_shift(slip).units / 5
 }
 
 spec fn beginning(run: Run) -> Tally { run.prepared().moved(:begin) }
@@ -88,12 +108,12 @@ spec fn drops_from_funnel(tally: Tally, moves: [Move]) -> Int {
 
 spec fn rest(moves: [Move]) -> [Move] { moves[min(1, moves.size)..] }
 
-pub proof fn the_end_point_costs_the_drops_past_it(attempt: Attempt) {
-  spec run = attempt.run()
+pub proof fn the_end_point_costs_the_drops_past_it(run: Run, row: Row) {
+  require run.bench.has_begun()
   claim if run.bench.tally().is_past_neutral() {
-    drops_added(attempt, :end_point) == drops_overshot(beginning(run), run.titration())
+    drops_added(run, row, :end_point) == drops_overshot(beginning(run), run.titration())
   } else {
-    drops_added(attempt, :end_point) < 0
+    drops_added(run, row, :end_point) < 0
   }
 
   splits_at_its_beginning(run)
@@ -102,36 +122,38 @@ pub proof fn the_end_point_costs_the_drops_past_it(attempt: Attempt) {
 
 // Nobody gets the end point's mark for a flask that couldn't turn pink. With indicator in it,
 // however late, the mark goes by the titer.
-pub proof fn the_end_point_needs_indicator(attempt: Attempt) {
-  spec flask = attempt.run().bench.glass.at(:flask)
-  claim attempt.debrief().earns_mark(:end_point)
-    == (flask.indicator > 0 and -1 <= drops_added(attempt, :end_point) <= 1)
+pub proof fn the_end_point_needs_indicator(run: Run, row: Row) {
+  require run.bench.has_begun()
+
+  spec flask = run.bench.glass.at(:flask)
+  claim Titration(run, row).earns_mark(:end_point)
+    == (flask.indicator > 0 and -1 <= drops_added(run, row, :end_point) <= 1)
 }
 
-// Two students differ only in when they add indicator, if at all. Every cost is the same for both,
-// and so is every mark but the end point's.
-pub proof fn indicator_changes_nothing_else(one: Attempt, other: Attempt, slip: Slip) {
-  spec (run, other_run) = (one.run(), other.run())
+// Two students differ only in when they add indicator, if at all. Each slip moves the titer as far
+// for both, and every mark is the same but the end point's.
+pub proof fn indicator_changes_nothing_else(one: Run, other: Run, row: Row, slip: Slip) {
+  require one.bench.has_begun() and other.bench.has_begun() and one.start == other.start
+  require without_indicator(one.preparation()) == without_indicator(other.preparation())
+  require without_indicator(one.titration()) == without_indicator(other.titration())
 
-  require one.sample == other.sample and one.report == other.report
-  require without_indicator(run.preparation()) == without_indicator(other_run.preparation())
-  require without_indicator(run.titration()) == without_indicator(other_run.titration())
+  claim Titration(one, row).titer_without(slip) == Titration(other, row).titer_without(slip)
+  claim Titration(one, row).titer_shift(slip) == Titration(other, row).titer_shift(slip)
+  claim slip == :end_point
+    or Titration(one, row).earns_mark(slip) == Titration(other, row).earns_mark(slip)
 
-  claim one.debrief().cost(slip) == other.debrief().cost(slip)
-  claim slip == :end_point or one.debrief().earns_mark(slip) == other.debrief().earns_mark(slip)
-
-  findings_ignore_indicator(run)
-  findings_ignore_indicator(other_run)
+  findings_ignore_indicator(one)
+  findings_ignore_indicator(other)
 }
 
 spec fn without_indicator(moves: [Move]) -> [Move] { moves.filter(move => move != :add_indicator) }
 
-pub proof fn splashes_cost_the_drops_that_replaced_them(attempt: Attempt) {
-  spec run = attempt.run()
-  claim drops_added(attempt, :splashes) == drops_for_splashes(beginning(run), run.titration())
+pub proof fn splashes_cost_the_drops_that_replaced_them(run: Run, row: Row) {
+  require run.bench.has_begun()
+  claim drops_added(run, row, :splashes) == drops_for_splashes(beginning(run), run.titration())
 
   // Someone who never used a stream is never blamed for a splash.
-  claim if not run.titration().has(:stream) { drops_added(attempt, :splashes) == 0 }
+  claim if not run.titration().has(:stream) { drops_added(run, row, :splashes) == 0 }
 
   splits_at_its_beginning(run)
   washing_saves_the_needless_drops(beginning(run), run.titration())
@@ -139,56 +161,79 @@ pub proof fn splashes_cost_the_drops_that_replaced_them(attempt: Attempt) {
 }
 
 // Water in the burette never shortens the titer. Every 1% of it adds at least three drops.
-pub proof fn weak_alkali_lengthens_the_titer(attempt: Attempt) {
-  spec prepared = attempt.run().prepared()
-  spec missing = 5000 * prepared.burette - prepared.burette_alkali
-  claim drops_added(attempt, :burette_rinse) >= missing / max(prepared.burette, 1) / 15
-  claim if missing == 0 { drops_added(attempt, :burette_rinse) == 0 }
+pub proof fn weak_alkali_lengthens_the_titer(run: Run, row: Row) {
+  require run.bench.has_begun()
 
-  splits_at_its_beginning(attempt.run())
-  shift_of_burette_rinse(prepared, attempt.run().titration())
+  spec prepared = run.prepared()
+  spec missing = 5000 * prepared.burette - prepared.burette_alkali
+  claim drops_added(run, row, :burette_rinse) >= missing / max(prepared.burette, 1) / 15
+  claim if missing == 0 { drops_added(run, row, :burette_rinse) == 0 }
+
+  splits_at_its_beginning(run)
+  shift_of_burette_rinse(prepared, run.titration())
 }
 
 // Water in the pipette shortens the titer by at least the whole drops that the lost acid would
 // take.
-pub proof fn weak_acid_shortens_the_titer(attempt: Attempt) {
-  spec prepared = attempt.run().prepared()
-  spec missing = prepared.full_measure() - prepared.measured_acid()
-  claim missing >= 0 and drops_added(attempt, :pipette_rinse) <= -(missing / 5000)
-  claim if missing == 0 { drops_added(attempt, :pipette_rinse) == 0 }
+pub proof fn weak_acid_shortens_the_titer(run: Run, row: Row) {
+  require run.bench.has_begun()
 
-  splits_at_its_beginning(attempt.run())
-  shifts_of_acid_rinses(prepared, attempt.run().titration())
+  spec prepared = run.prepared()
+  spec missing = prepared.full_measure() - prepared.measured_acid()
+  claim missing >= 0 and drops_added(run, row, :pipette_rinse) <= -(missing / 5000)
+  claim if missing == 0 { drops_added(run, row, :pipette_rinse) == 0 }
+
+  splits_at_its_beginning(run)
+  shifts_of_acid_rinses(prepared, run.titration())
 }
 
-pub proof fn extra_acid_lengthens_the_titer(attempt: Attempt) {
-  spec prepared = attempt.run().prepared()
-  spec added = drops_added(attempt, :flask_rinse)
-  claim if prepared.unmeasured_acid > 0 { 7 <= added <= 13 } else { added == 0 }
+// Acid to spare in the flask's film lengthens the titer by the drops that it takes, and alkali to
+// spare shortens it.
+pub proof fn a_film_moves_the_titer_by_what_it_holds(run: Run, row: Row) {
+  require run.bench.has_begun()
 
-  splits_at_its_beginning(attempt.run())
-  shifts_of_acid_rinses(prepared, attempt.run().titration())
+  spec prepared = run.prepared()
+  spec spare_acid = prepared.unmeasured_acid - prepared.flask_alkali
+  spec added = drops_added(run, row, :flask_rinse)
+  claim if spare_acid >= 0 {
+    spare_acid / 5000 <= added <= spare_acid.ceil_div(4899)
+  } else {
+    -spare_acid / 5000 <= -added <= (-spare_acid).ceil_div(4899)
+  }
+
+  // A first titration's film is either water, or ten drops of acid from a rinse.
+  claim if run.start == Bench(run.sample()) and spare_acid != 0 { 7 <= added <= 13 }
+
+  if run.start == Bench(run.sample()) {
+    a_fresh_film_is_water_or_acid(run.sample(), run.preparation())
+  }
+
+  splits_at_its_beginning(run)
+  shifts_of_acid_rinses(prepared, run.titration())
 }
 
 // The one drop more is because diluted drops can differ from each other by a nanomole.
-pub proof fn a_bubble_adds_its_own_size(attempt: Attempt) {
-  spec prepared = attempt.run().prepared()
-  spec added = drops_added(attempt, :bubble)
+pub proof fn a_bubble_adds_its_own_size(run: Run, row: Row) {
+  require run.bench.has_begun()
+
+  spec prepared = run.prepared()
+  spec added = drops_added(run, row, :bubble)
   claim if prepared.bubble > 0 {
     prepared.bubble <= added <= prepared.bubble + 1
   } else {
     added == 0
   }
 
-  splits_at_its_beginning(attempt.run())
-  shift_of_bubble(prepared, attempt.run().titration())
+  splits_at_its_beginning(run)
+  shift_of_bubble(prepared, run.titration())
 }
 
 // Its drops lift the level. They're also at full strength, which can save more if the rest is weak.
-pub proof fn a_dripping_funnel_shortens_the_titer(attempt: Attempt) {
-  spec run = attempt.run()
+pub proof fn a_dripping_funnel_shortens_the_titer(run: Run, row: Row) {
+  require run.bench.has_begun()
+
   spec (dripped, added) =
-    (drops_from_funnel(beginning(run), run.titration()), drops_added(attempt, :funnel))
+    (drops_from_funnel(beginning(run), run.titration()), drops_added(run, row, :funnel))
   claim if dripped > 0 { added <= -dripped } else { added == 0 }
 
   splits_at_its_beginning(run)
@@ -198,19 +243,21 @@ pub proof fn a_dripping_funnel_shortens_the_titer(attempt: Attempt) {
 // No error can hide in the part that's nobody's slip. A drop is worth 0.0002 mol/L of hydrogen
 // ions.
 pub proof fn the_last_drop_costs_at_most_a_drop(attempt: Attempt) {
-  spec run = attempt.run()
   claim 0 < attempt.debrief().last_drop().units * attempt.sample.acid().protons <= 20
 
-  splits_at_its_beginning(run)
-  titer_with_a_full_tip(run.prepared(), run.titration(), :burette_rinse, 5000)
+  (runs, debrief) = (attempt.series().runs(), attempt.debrief())
+  perfect = 5 * (attempt.sample.acid_per_drop() / 10 + 1)
+  prove every at in attempt.report.chosen() {
+    debrief.titration(at).titer_without(:burette_rinse).units == perfect
+  } by {
+    splits_at_its_beginning(runs[at])
+    titer_with_a_full_tip(runs[at].prepared(), runs[at].titration(), :burette_rinse, 5000)
+  }
 }
 
 // The two runs that the debrief plays side by side are the ones that the slip's cost comes from.
-pub proof fn the_replays_show_the_cost(attempt: Attempt, slip: Slip) {
-  spec (run, debrief) = (attempt.run(), attempt.debrief())
-
-  require slip.is_handling()
-
-  claim debrief.titer_with(slip).units == 5 * replay.keeping(run, slip).bench.titer()
-  claim debrief.titer_without(slip).units == 5 * replay.without(run, slip).bench.titer()
+pub proof fn the_replays_show_the_cost(run: Run, row: Row, slip: Slip) {
+  require run.bench.has_begun() and slip.is_handling()
+  claim Titration(run, row).titer_with(slip).units == 5 * replay.keeping(run, slip).bench.titer()
+  claim Titration(run, row).titer_without(slip).units == 5 * replay.without(run, slip).bench.titer()
 }

@@ -1,17 +1,16 @@
 // The proofs tell a slip by the state of the bench. These tell it by the moves that make it.
 import ./debrief { Debrief }
 import ./report { Report }
-import ./runs { careful_preparation, drips, sample_102, streams }
-import ./sample { Sample }
+import ./runs { attempt_of, careful_preparation, drips, sample_102, streams }
 
 fn debrief_of(run: Run) -> Debrief {
-  Attempt(run, Report { first: 0.00, final: 25.00, answer: 0.1 }).debrief()
+  attempt_of(run, Report { first: 0.00, final: 25.00, answer: 0.1 }).debrief()
 }
 
 // The drops that each slip in handling added, from the burette's rinse to the end point.
 fn shifts(run: Run) -> List<Int> {
   debrief = debrief_of(run)
-  Slip.all[..7].map(slip => debrief.titer_shift(slip).units / 5)
+  Slip.all[..7].map(slip => debrief.titration(0).titer_shift(slip).units / 5)
 }
 
 fn until_pink(take run: Run, tap: Move) -> Run {

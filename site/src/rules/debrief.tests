@@ -1,7 +1,14 @@
+import ./attempt { Attempt }
 import ./move { Move }
-import ./runs { careful_preparation, careful_run, drips, run_of_345, sample_102, sloppy_run }
+import ./report { Answer }
+import ./run { Run }
+import ./runs {
+  attempt_of, careful_preparation, careful_repeat, careful_run, careful_series, drips, run_of_345,
+  sample_102, series_of_345, sloppy_run, true_report, unrinsed_series,
+}
+import ./series { Series }
 
-fn debrief_of(run: Run, report: Report) -> Debrief { Debrief { findings: Findings(run), report } }
+fn debrief_of(run: Run, report: Report) -> Debrief { attempt_of(run, report).debrief() }
 
 test "a careful run gets full marks, and is out by half a drop" {
   debrief = debrief_of(careful_run(), Report { first: 2.40, final: 25.40, answer: 0.0920 })
@@ -53,4 +60,75 @@ test "a run that stops short is still charged for a funnel that was left in" {
   debrief = debrief_of(run, Report { first: 2.00, final: 4.00, answer: 0.008 })
   expect debrief.cost(:funnel) == -0.0010 and debrief.cost(:end_point) == -0.0862
   expect debrief.marks() == 8
+}
+
+fn choosing(series: Series, chosen: [Int], answer: Answer) -> Debrief {
+  Attempt(series, true_report(series, chosen, answer)).debrief()
+}
+
+// The costs that aren't zero, beginning with the last drop's.
+fn costs(debrief: Debrief) -> Text {
+  costly = Slip.all.filter(slip => debrief.cost(slip) != 0.0)
+  "{debrief.last_drop()}" + costly.map(slip => ", {slip.name} {debrief.cost(slip)}").join("")
+}
+
+test "a rough titration that's left out costs nothing, however it was read" {
+  debrief = choosing(careful_series([490, 476, 477]), [2, 3], 0.0953)
+  expect costs(debrief) == "0.00020, end_point 0.00010" and debrief.marks() == 10
+  expect debrief.titration(0).titer_shift(:end_point) == 0.70
+
+  var misread = copy debrief
+  misread.report.earlier[0].final = 30.00
+  expect costs(misread) == costs(debrief) and misread.marks() == 10
+}
+
+test "a rough titer in the mean is the end point's fault if it's chosen, and else the arithmetic's" {
+  series = careful_series([490, 476, 477])
+  (all, two) = (choosing(series, [1, 2, 3], 0.0962), choosing(series, [2, 3], 0.0962))
+  expect costs(all) == "0.00020, end_point 0.00100" and all.lost_marks() == [:end_point]
+  expect costs(two) == "0.00020, end_point 0.00010, arithmetic 0.00090"
+  expect two.lost_marks() == [:arithmetic]
+}
+
+test "a misreading that's carried through a mean loses one mark" {
+  read_right = choosing(careful_series([490, 476, 477]), [2, 3], 0.0973)
+  debrief = Debrief { ..read_right, report: Report { ..read_right.report, final: 25.90 } }
+  expect costs(debrief) == "0.00020, end_point 0.00010, final_reading 0.00200"
+  expect debrief.lost_marks() == [:final_reading] and not debrief.report.titers_agree()
+
+  for (units, marks) in [(9520, 9), (9530, 10), (9540, 10), (9550, 9)] {
+    report = Report { ..debrief.report, final: 24.92, answer: Molarity.units(units) }
+    expect Debrief { ..debrief, report }.marks() == marks
+  }
+}
+
+test "the burette's water lingers through the repeats, while the pipette's and the air are gone" {
+  unrinsed: List<Move> = [:fill, :remove_funnel, :pipette_acid, :add_indicator, :begin]
+  series =
+    series_of_345([unrinsed + drips(486), careful_repeat + drips(479), careful_repeat + drips(478)])
+  debrief = choosing(series, [2, 3], 0.0957)
+  expect [0, 1, 2].map(
+    at => Slip.all.map(slip => "{debrief.titration(at).titer_shift(slip).units}").join(" ")
+  ) == ["35 -25 0 40 0 0 0 0 0 0", "15 0 0 0 0 0 0 0 0 0", "10 0 0 0 0 0 0 0 0 0"]
+  expect costs(debrief) == "0.00020, burette_rinse 0.00050" and debrief.marks() == 9
+  expect debrief.report.titers_agree()
+}
+
+test "a leftover film loses the flask rinse's mark, and its indicator is enough" {
+  debrief = choosing(unrinsed_series(), [2], 0.0944)
+  expect costs(debrief) == "0.00020, flask_rinse -0.00080"
+    and debrief.lost_marks() == [:flask_rinse]
+}
+
+test "end points that cancel still lose their mark, and are explained first" {
+  debrief = choosing(careful_series([480, 472]), [1, 2], 0.0952)
+  expect costs(debrief) == "0.00020" and debrief.lost_marks() == [:end_point]
+  expect debrief.opening_slip() == :end_point and not debrief.report.titers_agree()
+}
+
+test "costs that are thirds still add up" {
+  debrief = choosing(careful_series([476, 476, 478]), [1, 2, 3], 0.0953)
+  expect costs(debrief) == "0.00020, end_point 0.00013, arithmetic -0.00003"
+  expect debrief.error() == 0.0003 and debrief.lost_marks() == [:end_point]
+  expect debrief.report.titers_agree()
 }

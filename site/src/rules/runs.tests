@@ -1,7 +1,11 @@
 // Runs for the tests to share.
+import ./attempt { Attempt }
 import ./move { Move }
+import ./report { Answer, Report, Row }
 import ./run { Run }
 import ./sample { Sample }
+import ./series { Series }
+import ./units { volume_of }
 
 // This is 0.0919 mol/L hydrochloric acid. Its 500 drops neutralize 459.5 drops of alkali, so the
 // 460th turns it pink. Its burette is filled to 2.00 mL.
@@ -31,6 +35,61 @@ pub fn run_of_345(titration: [Move]) -> Run {
 pub fn sloppy_run() -> Run {
   preparation: List<Move> = [:rinse(:flask, :solution), :fill, :pipette_acid, :add_indicator]
   Run(sample_102, preparation + [:begin] + streams(500))
+}
+
+// Hands in a run of one titration.
+pub fn attempt_of(run: Run, report: Report) -> Attempt {
+  Attempt { sample: run.sample(), moves: run.moves, report }
+}
+
+pub fn series_of_345(titrations: [List<Move>]) -> Series {
+  var series = Series(Sample { number: 345 })
+  for at, moves in titrations {
+    if at > 0 { series.repeat() }
+    for move in moves { series.attempt(move) }
+  }
+
+  series
+}
+
+// With sample 345, this begins from 1.05 mL.
+pub const careful_repeat: List<Move> = [
+  :rinse(:flask, :water), :fill, :remove_funnel, :pipette_acid, :add_indicator, :begin,
+]
+
+// Titrates sample 345 with each number of drops, and prepares with care each time.
+pub fn careful_series(drops: [Size]) -> Series {
+  first = run_of_345([Move.add_indicator]).moves
+  series_of_345(
+    List.filled_by(
+      drops.size,
+      at => (if at == 0 { first } else { careful_repeat }) + drips(drops[at]),
+    )
+  )
+}
+
+// The second titration has no rinse and no indicator, after a first that went far past the end.
+pub fn unrinsed_series() -> Series {
+  series_of_345([
+    careful_series([900]).last.moves,
+    [Move.fill, :remove_funnel, :pipette_acid, :begin] + drips(472),
+  ])
+}
+
+// Every reading is right. The titrations are numbered from 1, as on the page.
+pub fn true_report(series: Series, chosen: [Int], answer: Answer) -> Report {
+  var earlier = List<Row>()
+  for at, run in series.runs() {
+    final = volume_of(run.bench.level())
+    earlier.push(Row {
+      first: final - volume_of(run.bench.titer()),
+      final,
+      is_chosen: chosen.has(at + 1),
+    })
+  }
+
+  last = earlier.pop() else panic("a series has a titration")
+  Report { earlier, first: last.first, final: last.final, is_chosen: last.is_chosen, answer }
 }
 
 // Any moves at all, each repeated, with just enough added to get the titration under way.

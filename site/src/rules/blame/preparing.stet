@@ -101,7 +101,12 @@ proof fn titer_with_a_full_tip(prepared: Tally, moves: [Move], slip: Slip, stren
   require slip is :burette_rinse | :pipette_rinse | :flask_rinse | :bubble
   require has_strength(rinsed, strength)
 
-  claim takes(ending_without(prepared, moves, slip).titer(), rinsed.flask_acid, strength, lean)
+  claim takes(
+    ending_without(prepared, moves, slip).titer(),
+    rinsed.flask_acid - rinsed.flask_alkali,
+    strength,
+    lean,
+  )
 
   removed = Slip.all[Int(slip)..]
   prove removed.has(:bubble) and removed.has(:funnel) and removed.has(:splashes)
@@ -128,15 +133,21 @@ proof fn more_acid_takes_more(
 }
 
 proof fn shifts_of_acid_rinses(prepared: Tally, moves: [Move]) {
-  spec (missing, extra) =
-    (prepared.full_measure() - prepared.measured_acid(), prepared.unmeasured_acid)
+  spec (missing, extra) = (
+    prepared.full_measure() - prepared.measured_acid(),
+    prepared.unmeasured_acid - prepared.flask_alkali,
+  )
   spec shorter = -shift(prepared, moves, :pipette_rinse, :flask_rinse)
   spec longer = shift(prepared, moves, :flask_rinse, :bubble)
 
   require prepared.is_sound() and prepared.can_begin()
 
   claim missing / 5000 <= shorter <= missing.ceil_div(4899)
-  claim extra / 5000 <= longer <= extra.ceil_div(4899)
+  claim if extra >= 0 {
+    extra / 5000 <= longer <= extra.ceil_div(4899)
+  } else {
+    -extra / 5000 <= -longer <= (-extra).ceil_div(4899)
+  }
 
   strength = strength_of(prepared)
   lean = max(lean_drops(prepared, strength) - prepared.bubble, 0)
@@ -146,7 +157,28 @@ proof fn shifts_of_acid_rinses(prepared: Tally, moves: [Move]) {
   titer_with_a_full_tip(prepared, moves, :flask_rinse, strength)
   titer_with_a_full_tip(prepared, moves, :bubble, strength)
   more_acid_takes_more(drops, shorter, prepared.measured_acid(), missing, strength, lean)
-  more_acid_takes_more(drops, longer, prepared.measured_acid(), extra, strength, lean)
+  if extra >= 0 {
+    more_acid_takes_more(drops, longer, prepared.measured_acid(), extra, strength, lean)
+  } else {
+    more_acid_takes_more(
+      drops + longer,
+      -longer,
+      prepared.measured_acid() + extra,
+      -extra,
+      strength,
+      lean,
+    )
+  }
+}
+
+proof fn a_fresh_film_is_water_or_acid(sample: Sample, moves: [Move]) {
+  spec tally = fresh_tally(sample).played(moves)
+  claim tally.has_begun or (tally.flask_alkali == 0 and tally.splashed_alkali == 0)
+  claim tally.unmeasured_acid == 0 or tally.unmeasured_acid == 10 * tally.acid_per_drop
+
+  if moves.size > 0 {
+    a_fresh_film_is_water_or_acid(sample, moves[..moves.size - 1])
+  }
 }
 
 proof fn weaker_alkali_takes_more(

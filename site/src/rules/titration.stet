@@ -1,0 +1,103 @@
+// How far each slip moved one titration's titer.
+import ./bench { scale_length }
+import ./liquid { count_up }
+import ./replay
+import ./report { Row }
+import ./run { Run, bench_after }
+import ./slip { Slip }
+import ./units { Milliliters, volume_of }
+import ./what_if { ending_without }
+
+pub type OnScale = Int where 0 <= it <= scale_length
+
+// What really happened at the bench, whatever was written down. The numbers are in drops.
+pub data Findings {
+  first_level: OnScale,
+  final_level: OnScale,
+  // This has the titer of the replay without each slip in handling.
+  replayed_titers: [OnScale; 7],
+  // This is about the flask as it was handed in.
+  has_indicator: Bool,
+}
+
+pub fn Findings.new(run: Run) -> Findings {
+  require run.bench.has_begun()
+  claim never panics except [count_up]
+  claim terminates
+  claim result.has_indicator == run.bench.has_indicator()
+
+  // The levels are where the student's own moves left the meniscus, before the titration and after.
+  claim bench_after(run.start, run.preparation())?.level() == result.first_level
+  claim bench_after(run.start, run.moves)?.level() == result.final_level
+  claim every slip: Slip {
+    if slip.is_handling() {
+      result.replayed_titers[Int(slip)]
+        == ending_without(run.prepared(), run.titration(), slip).titer()
+    }
+  }
+
+  var replayed_titers: [OnScale; 7] = [0; 7]
+  for slip in Slip.all {
+    if slip.is_handling() {
+      replayed_titers[Int(slip)] = replay.without(run, slip).bench.titer()
+    }
+  }
+
+  first_level = run.bench.first_level else never
+  Findings {
+    first_level,
+    final_level: run.bench.level(),
+    replayed_titers,
+    has_indicator: run.bench.has_indicator(),
+  }
+}
+
+pub data Titration { findings: Findings, row: Row }
+
+pub fn Titration.new(run: Run, row: Row) -> Titration {
+  require run.bench.has_begun()
+
+  Titration { findings: Findings(run), row }
+}
+
+// The titer once this slip and all the later ones have been taken out.
+pub fn Titration.titer_without(self, slip: Slip) -> Milliliters {
+  match slip {
+    :arithmetic => @row.titer()
+    :final_reading => volume_of(@findings.final_level) - @row.first
+    :first_reading => volume_of(@findings.final_level - @findings.first_level)
+    else => volume_of(@findings.replayed_titers[Int(slip)])
+  }
+}
+
+// The titer once only the later slips have been taken out.
+pub fn Titration.titer_with(self, slip: Slip) -> Milliliters {
+  @titer_without(slip.next() else slip)
+}
+
+pub fn Titration.titer_shift(self, slip: Slip) -> Milliliters {
+  @titer_with(slip) - @titer_without(slip)
+}
+
+// A slip keeps its mark if it moved the titer by no more than a drop. The end point's also needs
+// indicator, since without it the right titer can only have been counted or guessed.
+pub fn Titration.earns_mark(self, slip: Slip) -> Bool {
+  claim never panics
+  claim result
+    == (-5 <= @titer_shift(slip).units <= 5 and (slip != :end_point or @findings.has_indicator))
+
+  if slip == :end_point and not @findings.has_indicator { return false }
+  @titer_shift(slip).abs() <= volume_of(1)
+}
+
+pub proof fn handling_moves_whole_drops(titration: Titration, slip: Slip) {
+  claim if slip.is_handling() { titration.titer_shift(slip).units % 5 == 0 }
+}
+
+// A reading's mark depends only on how near it is to where the meniscus was.
+pub proof fn readings_are_marked_by_the_meniscus(titration: Titration) {
+  claim titration.earns_mark(:first_reading)
+    == ((titration.row.first.units - titration.findings.first_level * 5).abs() <= 5)
+  claim titration.earns_mark(:final_reading)
+    == ((titration.row.final.units - titration.findings.final_level * 5).abs() <= 5)
+}
