@@ -1,10 +1,12 @@
 // What a student does on the page, for the page tests to share.
 import json
 import test_tabs { BrowserTab, css, open_tab, wait }
+import ./rules/attempt { Attempt }
 import ./rules/logged { Logged }
-import ./rules/report { Report }
+import ./rules/report { Answer, Report }
 import ./rules/run { Run }
-import ./rules/runs { attempt_of, sloppy_run }
+import ./rules/runs { attempt_of, sloppy_run, true_report }
+import ./rules/series { Series }
 
 pub fn open_sample(number: Int) -> BrowserTab {
   tab = open_tab("/")
@@ -61,8 +63,21 @@ pub fn drip_until_pink(tab: BrowserTab) {
   while not observation(tab).starts_with("The whole flask") { tab.click("One drop") }
 }
 
+// The rows of the results table, at the bench or in the debrief.
+pub fn results(tab: BrowserTab) -> List<Text> {
+  tab.texts(css(".results tbody td:not(:first-child)")).chunks(3).map(row => row.join(" "))
+}
+
 pub fn open_debrief(run: Run, report: Report) -> BrowserTab {
-  logged: List<Logged> = [Logged { number: 1, attempt: attempt_of(run, report) }]
+  open_attempt(attempt_of(run, report))
+}
+
+pub fn open_series(series: Series, chosen: [Int], answer: Answer) -> BrowserTab {
+  open_attempt(Attempt(series, true_report(series, chosen, answer)))
+}
+
+pub fn open_attempt(attempt: Attempt) -> BrowserTab {
+  logged: List<Logged> = [Logged { number: 1, attempt }]
   tab = open_tab("/")
   tab.set_frame_rate(10)
   tab.store(:local, "logbook", json.encode(logged))

@@ -1,6 +1,7 @@
 // How the debrief writes its numbers.
+import ../rules/mean { MeanMilliliters }
 import ../rules/report { Report }
-import ../rules/units { Molarity }
+import ../rules/units { Milliliters, Molarity }
 
 // Chemists would give four places, so the fifth only shows when it isn't zero.
 pub fn molarity(value: Molarity) -> Text {
@@ -8,9 +9,17 @@ pub fn molarity(value: Molarity) -> Text {
   text.strip_suffix("0") else text
 }
 
+// Likewise, a mean titer's third place only shows when it isn't zero.
+pub fn mean_volume(mean: MeanMilliliters) -> Text {
+  text = mean.text()
+  text.strip_suffix("0") else text
+}
+
+pub fn signed_volume(value: Milliliters) -> Text { "{sign(value.units)}{value.abs()}" }
+
 pub fn quoted_answer(report: Report) -> Text { report.quote else molarity(report.answer) }
 
-pub fn signed_molarity(value: Molarity) -> Text { "{sign(value)}{molarity(value.abs())}" }
+pub fn signed_molarity(value: Molarity) -> Text { "{sign(value.units)}{molarity(value.abs())}" }
 
 pub fn percent(part: Molarity, whole: Molarity) -> Text {
   share = 100.0 * F64(part.units.abs()) / F64(whole.units)
@@ -18,11 +27,11 @@ pub fn percent(part: Molarity, whole: Molarity) -> Text {
 }
 
 pub fn signed_percent(part: Molarity, whole: Molarity) -> Text {
-  "{sign(part)}{percent(part, whole)}"
+  "{sign(part.units)}{percent(part, whole)}"
 }
 
-fn sign(value: Molarity) -> Text {
-  if value > 0.0 { "+" } else if value < 0.0 { "−" } else { "" }
+fn sign(units: Int) -> Text {
+  if units > 0 { "+" } else if units < 0 { "−" } else { "" }
 }
 
 expect molarity(0.1) == "0.1000" and molarity(0.09384) == "0.09384"

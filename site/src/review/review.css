@@ -6,7 +6,9 @@ h2 { font-size: clamp(1.6rem, 3vw, 2.2rem); outline: none }
 dt { color: var(--muted-foreground); font-size: 0.85rem }
 dd { margin: 0; font-size: 1.35rem; font-weight: 700; font-variant-numeric: tabular-nums; overflow-wrap: anywhere }
 dd small { font-size: 0.8rem; font-weight: 400 }
-.halves { display: grid; grid-template-columns: repeat(2, minmax(0, 1fr)); gap: 2rem; align-items: start }
+.halves, .several { display: grid; grid-template-columns: repeat(2, minmax(0, 1fr)); gap: 2rem; align-items: start }
+.several { row-gap: 0.75rem; align-items: center }
+.several .agreement { display: block; font-size: 1.15rem }
 
 .slip {
   display: grid;
@@ -18,5 +20,5 @@ dd small { font-size: 0.8rem; font-weight: 400 }
 }
 
 @media (max-width: 62rem) {
-  .halves { grid-template-columns: minmax(0, 1fr) }
+  .halves, .several { grid-template-columns: minmax(0, 1fr) }
 }

@@ -4,12 +4,14 @@ import ../navigation
 import ../rules/attempt { Attempt }
 import ../rules/debrief { Debrief }
 import ../rules/example { example_attempt }
+import ../rules/report { widest_agreement }
 import ../rules/slip { Slip }
 import ./figures { molarity, percent, quoted_answer }
 import ./ledger { Ledger }
 import ./player { Player }
+import ./titrations { Shifts, TitrationList }
 import ./waterfall { Waterfall }
-import ./words { lesson }
+import ./words { agreement, lesson }
 import ./written { ReadingReview, Working }
 
 pub view Review() {
@@ -32,11 +34,24 @@ fn verdict(debrief: Debrief) -> Text {
 }
 
 view AttemptReview(title: Str, attempt: Attempt) {
-  live run = attempt.series().last
-  live benches = @run.drop_by_drop()
+  live runs = attempt.series().runs()
+  live benches = @runs.map(run => run.drop_by_drop())
   live summary = attempt.debrief()
   var chosen: Slip? = none
   live shown = @chosen else @summary.opening_slip()
+
+  // This is the position of a titration that's being looked at by itself.
+  var opened: Int? = none
+  live at = @opened else @summary.worst_titration(@shown)
+
+  fn open(position: Int?) {
+    @opened = position
+
+    // The arithmetic belongs to no one titration.
+    if position is not none and @shown == :arithmetic { @chosen = :end_point }
+    Window.focus("breakdown-heading")
+    Window.scroll_into_view("breakdown")
+  }
 
   fn choose(slip: Slip) {
     @chosen = slip
@@ -59,18 +74,52 @@ view AttemptReview(title: Str, attempt: Attempt) {
     </dl>
     <button class="primary" on.click={navigation.show(:bench)}>"Back to the bench"</button>
   </header>
+  <section class="titrations" class.several={@runs.size > 1}>
+    if @runs.size > 1 {
+      <TitrationList report={attempt.report} opened={@opened} on.open={open(value)}/>
+    }
+    <p>
+      <strong class="agreement">{agreement(attempt.report)}</strong>
+      <span class="muted">
+        " Titers agree if they span no more than {widest_agreement} mL, and that carries no mark."
+        if @runs.size > 1 { " Open any titration to see what moved its titer." }
+      </span>
+    </p>
+  </section>
   <div class="halves">
-    <Waterfall debrief={@summary} benches={@benches} chosen={@shown} on.choose={choose(value)}/>
+    <div id="breakdown">
+      if @opened is none {
+        <Waterfall debrief={@summary} benches={@benches} chosen={@shown} on.choose={choose(value)}/>
+      } else {
+        <Shifts
+          debrief={@summary}
+          at={@at}
+          benches={@benches[@at]}
+          chosen={@shown}
+          on.choose={choose(value)}
+          on.close={open(none)}
+        />
+      }
+    </div>
     <section id="slip" class="slip">
-      <h3>{@shown.title}</h3>
+      <h3>
+        {@shown.title}
+        if @runs.size > 1 and @shown != :arithmetic { ", titration {@at + 1}" }
+      </h3>
       <p>{lesson(@shown)}</p>
       match @shown {
-        :first_reading => <ReadingReview bench={@benches[0]} written={attempt.report.first}/>
-        :final_reading => <ReadingReview bench={@run.bench} written={attempt.report.final}/>
+        :first_reading => <ReadingReview
+          bench={@benches[@at][0]}
+          written={attempt.report.row(@at).first}
+        />
+        :final_reading => <ReadingReview
+          bench={@runs[@at].bench}
+          written={attempt.report.row(@at).final}
+        />
         :arithmetic => <Working debrief={@summary}/>
-        else => <Player key={@shown.name} run={@run} slip={@shown}/>
+        else => <Player key="{@shown.name} {@at}" run={@runs[@at]} slip={@shown}/>
       }
     </section>
   </div>
-  <Ledger glass={@run.bench.glass}/>
+  <Ledger glass={@runs[@runs.size - 1].bench.glass}/>
 }

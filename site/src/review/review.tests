@@ -1,11 +1,12 @@
 import test_tabs { css }
+import ../rules/attempt { Attempt }
 import ../rules/move { Move }
 import ../rules/report { Report }
-import ../rules/runs { drips, run_of_345, sloppy_run, wild_run }
+import ../rules/runs { Bursts, drips, run_of_345, sloppy_run, wild_run, wild_series }
 import ../rules/sample { Sample }
 import ../student {
-  click_each, drip_until_pink, number_at, open_debrief, open_sample, open_sloppy_debrief,
-  prepare_carefully, run_tap, take_reading,
+  click_each, drip_until_pink, number_at, open_attempt, open_debrief, open_sample,
+  open_sloppy_debrief, prepare_carefully, run_tap, take_reading,
 }
 
 with test_tabs
@@ -129,25 +130,23 @@ test "a run with no drops, or with the whole burette, has a debrief for any repo
   }
 }
 
-type Bursts = List<(Move, u8)> where it.size <= 12
-
 test "the page draws any part of any run's debrief" (
   sample: Sample,
-  before: Bursts,
-  after: Bursts,
+  plans: [(Bursts, Bursts); 3],
   report: Report,
   slip: Slip,
+  pick: u8,
 ) {
   set_time_limit(120s)
-  tab = open_debrief(wild_run(sample, before, after), Report {
-    ..report,
-    earlier: [],
-    is_chosen: true,
-  })
-
+  tab = open_attempt(Attempt(wild_series(sample, plans, report.row_count()), report))
   tab.click(css("[data-slip={slip.name}]"))
   expect tab.count(css(".cost")) == 12 and tab.count(css(".curves, .reading, .working")) == 1
   expect tab.count(css(".slip figure")) == if slip.is_handling() { 2 } else { 0 }
+
+  if report.row_count() > 1 {
+    tab.click("Titration {Int(pick) % report.row_count() + 1}")
+    expect tab.count(css(".shifts .finding")) == 9 and tab.count(css(".curves, .reading")) == 1
+  }
 }
 
 test "the costliest slip is explained first, and then whichever is chosen" {

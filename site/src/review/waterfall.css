@@ -1,3 +1,4 @@
+h3 { outline: none }
 p { margin-block: 0.2rem 0.6rem }
 .waterfall > small { margin-top: 0.6rem }
 
@@ -15,6 +16,7 @@ p { margin-block: 0.2rem 0.6rem }
   white-space: normal;
 }
 
+.entry > :has(.finding + .finding) { padding-block: 0.3rem }
 button.entry:hover { background: var(--muted) }
 button.entry[aria-pressed="true"] { background: color-mix(in srgb, var(--primary) 12%, transparent) }
 .total { border-top: 1px solid var(--border); border-radius: 0 }

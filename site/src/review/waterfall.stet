@@ -5,11 +5,11 @@ import ../rules/debrief { Debrief }
 import ../rules/slip { Slip }
 import ../rules/units { Molarity }
 import ./figures { signed_molarity, signed_percent }
-import ./words { finding }
+import ./words { findings_of_run }
 
-pub view Waterfall(debrief: Debrief, benches: [Bench], chosen: Slip, on.choose: Slip) {
+pub view Waterfall(debrief: Debrief, benches: [List<Bench>], chosen: Slip, on.choose: Slip) {
   <section class="waterfall">
-    <h3>"Where the error came from"</h3>
+    <h3 id="breakdown-heading" tabindex="-1">"Where the error came from"</h3>
     <p class="muted">
       "The bars lead from the truth, on the line, to your answer. Choose a row to look closer."
     </p>
@@ -38,7 +38,9 @@ pub view Waterfall(debrief: Debrief, benches: [Bench], chosen: Slip, on.choose: 
         </span>
         <span>
           <strong>{slip.title}</strong>
-          <small class="finding">{finding(slip, debrief, 0, benches)}</small>
+          for line in findings_of_run(slip, debrief, benches) {
+            <small class="finding">{line}</small>
+          }
         </span>
         <Cost
           debrief={debrief}
@@ -55,6 +57,9 @@ pub view Waterfall(debrief: Debrief, benches: [Bench], chosen: Slip, on.choose: 
     </div>
     <small>
       "A step keeps its mark if it moved the titer by no more than one drop, which is 0.05 mL. A run with no indicator in the flask always loses the end point's mark. Arithmetic has to be right to three significant figures."
+      if debrief.report.row_count() > 1 {
+        " Each cost is the mean over the titrations that you chose, and a mark has to be kept in all of them."
+      }
     </small>
   </section>
 }

@@ -1,6 +1,7 @@
 // What the debrief says about each slip.
 import ../rules/bench { Bench }
 import ../rules/debrief { Debrief }
+import ../rules/report { Report }
 import ../rules/slip { Slip }
 import ../rules/titration { Titration }
 import ../rules/units { volume_of }
@@ -16,11 +17,37 @@ pub fn finding(slip: Slip, debrief: Debrief, at: Int, benches: [Bench]) -> Text 
   match slip {
     :burette_rinse if not had_a_cost and benches[0].is_diluted(:burette) => harmless_trace
     :pipette_rinse if not had_a_cost and not benches[0].has_full_measure() => harmless_trace
+    :flask_rinse if benches[0].has_leftover_film => "The last titration's film wasn't rinsed out."
     :end_point => end_point_finding(titration, benches)
     :first_reading => "You wrote {row.first} mL, and it was {volume_of(findings.first_level)} mL."
     :final_reading => "You wrote {row.final} mL, and it was {volume_of(findings.final_level)} mL."
     :arithmetic => arithmetic_finding(debrief)
     else => handling_finding(slip, had_a_cost)
+  }
+}
+
+// Says what happened in the chosen titrations, with a line for each different thing.
+pub fn findings_of_run(slip: Slip, debrief: Debrief, benches: [List<Bench>]) -> List<Text> {
+  var numbers_by_line = Map<Text, List<Text>>()
+  for at in debrief.report.chosen() {
+    numbers_by_line.get_or_insert(finding(slip, debrief, at, benches[at]), []).push("{at + 1}")
+  }
+
+  if numbers_by_line.size == 1 { return numbers_by_line.keys() }
+  numbers_by_line.map(
+    (
+      line,
+      numbers,
+    ) => "{if numbers.size == 1 { "Titration" } else { "Titrations" }} {numbers.join(", ")}: {line}"
+  )
+}
+
+pub fn agreement(report: Report) -> Text {
+  spread = report.spread() else return "One titer can't be checked, since it takes two to agree."
+  if report.titers_agree() {
+    "Your chosen titers agree, with a spread of {spread} mL."
+  } else {
+    "Your chosen titers don't agree, with a spread of {spread} mL."
   }
 }
 
@@ -71,7 +98,7 @@ fn arithmetic_finding(debrief: Debrief) -> Text {
 pub table lesson(slip: Slip) -> Str {
   :burette_rinse                   => "Water left in the burette weakens the alkali, so more is needed and the acid seems stronger. Give the burette its last rinse with the alkali."
   :pipette_rinse                   => "Water left in the pipette weakens the acid that it delivers, so less alkali is needed. Give the pipette its last rinse with the acid."
-  :flask_rinse                     => "Acid left from a rinse is acid that you never measured, and it takes alkali too. Water in the flask does no harm, so rinse it with that."
+  :flask_rinse                     => "Acid left from a rinse is acid that you never measured, and it takes alkali too. A film of the last titration brings its own acid or alkali. Water in the flask does no harm, so rinse it with that."
   :bubble                          => "Alkali that fills a bubble's place leaves the scale but never reaches the flask. Run a stream into the waste before the first reading."
   :funnel                          => "A wet funnel drips into the burette and lifts the level, so you seem to have used less. Take it out before the first reading."
   :splashes                        => "Alkali on the walls has left the burette but hasn't met the acid. Wash the walls down with water just before the end point."

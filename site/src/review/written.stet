@@ -3,7 +3,7 @@ import ../rules/bench { Bench }
 import ../rules/debrief { Debrief }
 import ../rules/units { Milliliters, volume_of }
 import ../scene/lens { Lens, drop_height }
-import ./figures { molarity, quoted_answer }
+import ./figures { mean_volume, molarity, quoted_answer }
 
 const lens_reach = 118.0
 
@@ -38,16 +38,28 @@ pub view ReadingReview(bench: Bench, written: Milliliters) {
 
 pub view Working(debrief: Debrief) {
   (report, acid) = (debrief.report, debrief.sample.acid())
-  alkali = F64(report.row(0).titer().units) / 1000.0
-  acid_found = (alkali / F64(acid.protons)).to_fixed(2 + acid.protons)
+  (chosen, mean) = (report.chosen(), report.mean_titer().volume())
+  places = if mean.units % 10 == 0 { 3 } else { 4 }
+  alkali = F64(mean.units) / 10_000.0
+  acid_found = (alkali / F64(acid.protons)).to_fixed(places + acid.protons - 1)
 
   <dl class="working">
-    <dt>"Titer"</dt>
-    <dd>"{report.final} − {report.first} = {report.row(0).titer()} mL"</dd>
+    for at in chosen {
+      row = report.row(at)
+      <dt>
+        if report.row_count() == 1 { "Titer" } else { "Titer {at + 1}" }
+      </dt>
+      <dd>"{row.final} − {row.first} = {row.titer()} mL"</dd>
+    }
+    if chosen.size > 1 {
+      titers = chosen.map(at => report.row(at).titer().text()).join(" + ")
+      <dt>"Mean titer"</dt>
+      <dd>"({titers}) ÷ {chosen.size} = {mean_volume(mean)} mL"</dd>
+    }
     <dt>"NaOH"</dt>
-    <dd>"{report.row(0).titer()} mL × 0.1000 mol/L = {alkali.to_fixed(3)} mmol"</dd>
+    <dd>"{mean_volume(mean)} mL × 0.1000 mol/L = {alkali.to_fixed(places)} mmol"</dd>
     <dt>{acid.formula}</dt>
-    <dd>"{alkali.to_fixed(3)} mmol ÷ {acid.protons} = {acid_found} mmol"</dd>
+    <dd>"{alkali.to_fixed(places)} mmol ÷ {acid.protons} = {acid_found} mmol"</dd>
     <dt>"Concentration"</dt>
     <dd>"{acid_found} mmol ÷ 25.00 mL = {molarity(report.own_result(acid))} mol/L"</dd>
     <dt>"You wrote"</dt>

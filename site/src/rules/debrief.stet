@@ -45,6 +45,14 @@ pub fn Debrief.opening_slip(self) -> Slip {
   if @cost(costliest) == 0.0 { @lost_marks().first() else costliest } else { costliest }
 }
 
+// The position of the chosen titration that best shows this slip.
+pub fn Debrief.worst_titration(self, slip: Slip) -> Int {
+  @report.chosen()
+    .sorted_by(
+      at => (@titration(at).earns_mark(slip), -@titration(at).titer_shift(slip).units.abs())
+    )[0]
+}
+
 // Even a perfect run passes neutral by some part of its last drop. That's nobody's slip.
 pub fn Debrief.last_drop(self) -> Molarity {
   claim never panics

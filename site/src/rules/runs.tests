@@ -1,5 +1,6 @@
 // Runs for the tests to share.
 import ./attempt { Attempt }
+import ./bench { Bench }
 import ./move { Move }
 import ./report { Answer, Report, Row }
 import ./run { Run }
@@ -94,7 +95,26 @@ pub fn true_report(series: Series, chosen: [Int], answer: Answer) -> Report {
 
 // Any moves at all, each repeated, with just enough added to get the titration under way.
 pub fn wild_run(sample: Sample, before: [(Move, u8)], after: [(Move, u8)]) -> Run {
-  var run = Run(sample, repeated(before))
+  wild_run_on(Bench(sample), before, after)
+}
+
+pub type Bursts = List<(Move, u8)> where it.size <= 12
+
+// The plans are used in turn, until there are this many titrations.
+pub fn wild_series(sample: Sample, plans: [(Bursts, Bursts); 3], count: Int) -> Series {
+  var series = Series(sample)
+  for at in 0..count {
+    if at > 0 { series.repeat() }
+    (before, after) = plans[at % 3]
+    wild = wild_run_on(series.last.start, before, after)
+    for move in wild.moves { series.attempt(move) }
+  }
+
+  series
+}
+
+fn wild_run_on(start: Bench, before: [(Move, u8)], after: [(Move, u8)]) -> Run {
+  var run = Run.starting_on(start, repeated(before))
   if not run.bench.is_filled() { run.attempt(:fill) }
   for move in [Move.pipette_acid, :begin] + repeated(after) { run.attempt(move) }
   run
