@@ -3,15 +3,17 @@ import fields
 import extra/data_table
 import ./logbook
 import ./navigation
-import ./review/figures { signed_percent }
+import ./review/figures { mean_volume, signed_percent }
 import ./rules/logged { Logged, runs_kept }
-import ./rules/units { Milliliters }
+import ./rules/mean { MeanMilliliters }
 
 pub data Summary {
   position: Int,
   run: Int,
   sample: Int,
-  titer: Milliliters,
+  titer: MeanMilliliters,
+  chosen: Text,
+  agreement: Text,
   error: Text,
   marks: Int,
   lost: Text,
@@ -21,12 +23,21 @@ pub Summary is fields.Fields
 
 fn summarize(logged: Logged, position: Int) -> Summary {
   debrief = logged.attempt.debrief()
+  report = debrief.report
   lost = debrief.lost_marks().map(slip => Text(slip.title))
   Summary {
     position,
     run: logged.number,
     sample: logged.attempt.sample.number,
-    titer: debrief.report.row(0).titer(),
+    titer: report.mean_titer().volume(),
+    chosen: "{report.chosen().size} of {report.row_count()}",
+    agreement: if report.spread() is none {
+      "Can't be checked"
+    } else if report.titers_agree() {
+      "Yes"
+    } else {
+      "No"
+    },
     error: signed_percent(debrief.error(), debrief.truth()),
     marks: debrief.marks(),
     lost: if lost.is_empty() { "Nothing" } else { lost.join(", ") },
@@ -42,7 +53,9 @@ pub view PastRuns() {
   live columns = [
     data_table.column("run", "Run"),
     data_table.column("sample", "Sample"),
-    data_table.column("titer", "Titer (mL)", numeric: true),
+    data_table.column("titer", "Mean titer (mL)", numeric: true),
+    data_table.column("chosen", "Titers chosen", sortable: false),
+    data_table.column("agreement", "Titers agree", sortable: false),
     data_table.column("error", "Error", sortable: false, numeric: true),
     data_table.column("marks", "Marks", numeric: true),
     data_table.column("lost", "Marks lost on", sortable: false),
@@ -53,7 +66,7 @@ pub view PastRuns() {
   <hgroup>
     <h2>"Your logbook"</h2>
     <p>
-      "This browser keeps your last {runs_kept} runs. In the lab, you'd repeat a sample until two titers agree to within 0.10 mL."
+      "This browser keeps your last {runs_kept} runs. Repeat a titration until two titers agree to within 0.10 mL."
     </p>
   </hgroup>
   if logbook.is_unreadable {
@@ -75,6 +88,7 @@ pub view PastRuns() {
         "run" => <button class="link" on.click={open_run(summary.position)}>
           "Run {summary.run}"
         </button>
+        "titer" => "{mean_volume(summary.titer)}"
         else => "{@table.cell_text(summary, field)}"
       }
     }

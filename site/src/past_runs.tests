@@ -3,8 +3,9 @@ import test_tabs { BrowserTab, css, open_tab }
 import ./progress { Progress }
 import ./rules/entries { Entries }
 import ./rules/example { example_attempt }
+import ./rules/runs { careful_series }
 import ./rules/sample { Sample }
-import ./student { click_each, open_sample, prepare_carefully, run_tap, take_reading }
+import ./student { click_each, open_sample, open_series, prepare_carefully, run_tap, take_reading }
 
 with test_tabs
 
@@ -27,12 +28,24 @@ test "runs are listed newest first, outlast a reload, and open their own debrief
 
   tab.reload()
   tab.click("Logbook")
-  expect tab.texts(css("tbody td")).chunks(6).map(row => row.join(" | ")) == [
-    "Run 2 | 102 | 4.00 | 0.00% | 8 | End point, Arithmetic",
-    "Run 1 | 102 | 4.00 | −82.59% | 9 | End point",
+  expect tab.texts(css("tbody td")).chunks(8).map(row => row.join(" | ")) == [
+    "Run 2 | 102 | 4.00 | 1 of 1 | Can't be checked | 0.00% | 8 | End point, Arithmetic",
+    "Run 1 | 102 | 4.00 | 1 of 1 | Can't be checked | −82.59% | 9 | End point",
   ]
   tab.click("Run 1")
   expect tab.texts(css("h2")) == ["Your answer was 82.59% too low"]
+}
+
+test "a run of several titrations is one entry, with its mean, its choice and its agreement" {
+  tab = open_series(careful_series([490, 476, 477]), [2, 3], 0.0953)
+  tab.click("Logbook")
+  expect tab.texts(css("tbody td")).join(" | ")
+    == "Run 1 | 345 | 23.825 | 2 of 3 | Yes | +0.32% | 10 | Nothing"
+
+  other = open_series(careful_series([490, 476, 477]), [1, 2, 3], 0.0962)
+  other.click("Logbook")
+  expect other.texts(css("tbody td")).join(" | ")
+    == "Run 1 | 345 | 24.05 | 3 of 3 | No | +1.26% | 9 | End point"
 }
 
 test "an empty logbook says how to fill it" {
@@ -114,7 +127,7 @@ test "a logbook that the first version saved is still read, and marked as it was
   )
   tab.click("Logbook")
   expect tab.texts(css("tbody td")).join(" | ")
-    == "Run 1 | 102 | 0.10 | −99.56% | 7 | Pipette rinse, Air in the tip, End point"
+    == "Run 1 | 102 | 0.10 | 1 of 1 | Can't be checked | −99.56% | 7 | Pipette rinse, Air in the tip, End point"
 
   // It has only the answer as it was read, so that's what is quoted.
   tab.click("Run 1")
@@ -172,6 +185,8 @@ table Damage      | from: Str             | to: Str {
   no_such_sample  | `"sample":{"number":` | `"sample":{"number":9`
   no_such_move    | `"fill"`              | `"spill"`
   never_begun     | `"begin"`             | `"swirl"`
+  lost_readings   | `"moves"`             | `"earlier":[["fill","pipette_acid","begin"]],"moves"`
+  none_chosen     | `"answer"`            | `"is_chosen":false,"answer"`
   upside_down     | `2.00`                | `9.00`
   null_answer     | `0.004`               | `null`
 }
@@ -213,7 +228,7 @@ fn open_logbook_of(entries: [Stored]) -> BrowserTab {
 
 fn runs_and_samples(tab: BrowserTab) -> List<Text> {
   if listed(tab).is_empty() { return [] }
-  tab.texts(css("tbody td")).chunks(6).map(row => "{row[0]} · Sample {row[1]}")
+  tab.texts(css("tbody td")).chunks(8).map(row => "{row[0]} · Sample {row[1]}")
 }
 
 test "whatever is damaged or misnumbered, each readable run is listed, opens and is kept" (
