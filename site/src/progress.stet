@@ -3,13 +3,14 @@ import json { Json }
 import storage
 import ./rules/entries { Entries }
 import ./rules/move { Move }
-import ./rules/run { Run }
 import ./rules/sample { Sample }
+import ./rules/series { EarlierMoves, Series }
 import ./rules/sight { EyeHeight }
 import ./step { Step }
 
 pub data Progress {
   sample: Sample,
+  earlier: EarlierMoves = [],
   moves: List<Move> = [],
   step: Step = :prepare,
   // The top of a burette is above most people's heads.
@@ -26,9 +27,12 @@ pub live has_failed = @saved.has_failed
 
 pub fn save(take progress: Progress) { @saved.set(progress) }
 
-// Saved text can be changed by hand, so a step that doesn't suit its bench isn't trusted.
+// Saved text can be changed by hand, so a step or a table that doesn't suit its moves isn't
+// trusted.
 pub fn load() -> Progress? {
   found = try @saved.value
-  has_begun = Run(found.sample, found.moves).bench.has_begun()
+  if found.earlier.size != found.entries.earlier.size { return none }
+  series = try Series.played(found.sample, found.earlier, found.moves)
+  has_begun = series.last.bench.has_begun()
   if has_begun == (found.step is :prepare | :first_reading) { none } else { found }
 }

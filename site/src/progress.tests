@@ -26,6 +26,17 @@ test "damaged progress gives a fresh bench" {
   expect tab.texts(css("h2")) == ["Prepare the glassware"]
 }
 
+test "earlier titrations that never began, or don't match their table, aren't trusted" {
+  begun = `"earlier":[["fill","pipette_acid","begin"]]`
+  table = `"entries":{"earlier":[{"first":2,"final":3,"is_chosen":false}]}`
+  text: Text = each("{begun},{table}", begun, table, `"earlier":[["fill"]],` + table)
+  tab = open_sample(102)
+  tab.store(:session, "progress", `{"sample":{"number":102},` + text + `}`)
+  tab.reload()
+  expect tab.is_visible("Your results") == (text == "{begun},{table}")
+  expect tab.texts(css("h2")) == ["Prepare the glassware"]
+}
+
 const warning = "This browser can't save your run, so a reload would lose it."
 
 test "a run that can't be saved says so" {

@@ -4,11 +4,24 @@ import extra/data_table
 import ./rules/report { Row }
 import ./rules/units { Milliliters }
 
-pub data Line { position: Int, name: Text, first: Milliliters, final: Milliliters, titer: Milliliters }
+pub data Line {
+  position: Int,
+  name: Text,
+  first: Milliliters,
+  final: Milliliters,
+  titer: Milliliters,
+}
+
 pub Line is fields.Fields
 
 fn line(row: Row, position: Int) -> Line {
-  Line { position, name: titration_name(position), first: row.first, final: row.final, titer: row.titer() }
+  Line {
+    position,
+    name: titration_name(position),
+    first: row.first,
+    final: row.final,
+    titer: row.titer(),
+  }
 }
 
 pub fn titration_name(position: Int) -> Text { "Titration {position + 1}" }

@@ -7,6 +7,7 @@ import ./progress { Progress }
 import ./rules/attempt { Attempt }
 import ./rules/entries { Entries, Problem }
 import ./rules/move { Move }
+import ./rules/report { Row }
 import ./rules/sample { Sample }
 import ./rules/series { Series }
 import ./rules/sight { EyeHeight }
@@ -16,8 +17,8 @@ const drops_per_eye_step = 100
 
 var on_arrival = progress.load() else Progress { sample: random_sample() }
 
-pub var series =
-  Series.played(@on_arrival.sample, [], @on_arrival.moves) else panic("loading checks the moves")
+pub var series = Series.played(@on_arrival.sample, @on_arrival.earlier, @on_arrival.moves)
+  else panic("loading checks the moves")
 
 pub live run = @series.last
 pub var step = @on_arrival.step
@@ -29,17 +30,26 @@ pub var flow = Flow.closed
 // Only a titration that has begun can be handed in, and the level can't move while it's being read.
 tested claim @series.last.bench.has_begun() == (@step is :titrate | :final_reading | :calculate)
 tested claim @flow == :closed or @step is :prepare | :titrate
+tested claim @entries.earlier.size == @series.earlier.size
 
-pub live has_unfinished_work = not @run.moves.is_empty()
+pub live is_repeat = not @series.earlier.is_empty()
+pub live has_unfinished_work = @is_repeat or not @run.moves.is_empty()
+
+// This is the row of the titration in hand, once it's over and both its readings are valid.
+live last_row: Row? = if @step is :final_reading | :calculate { @entries.valid_row() } else { none }
+
+pub live results = if @last_row is some(row) { @entries.earlier + [row] } else { @entries.earlier }
+pub live can_repeat = @last_row is not none and @series.can_repeat()
 
 // At any other step, a drop would make a reading wrong after it had been rightly taken.
 pub live can_use_tap = @step is :prepare | :titrate
 
 task keep_progress {
-  restart on @run, @step, @eye, @entries
+  restart on @series, @step, @eye, @entries
 
   progress.save(Progress {
     sample: @run.sample(),
+    earlier: @series.earlier_moves(),
     moves: @run.moves,
     step: @step,
     eye: @eye,
@@ -82,6 +92,13 @@ pub fn begin_calculation() {
   go_to(:calculate)
 }
 
+pub fn titrate_again() {
+  row = @entries.row() catch found { return point_out(found) }
+  @series.repeat()
+  @entries = Entries { earlier: @entries.earlier + [row], is_chosen: false }
+  go_to(:prepare)
+}
+
 pub fn hand_in() {
   report = @entries.report() catch found { return point_out(found) }
   logbook.record(Attempt(@series, report))
@@ -97,6 +114,11 @@ pub fn write_final(text: Str) { (@entries.final, @problem) = (text, none) }
 
 pub fn write_answer(text: Str) { (@entries.answer, @problem) = (text, none) }
 
+pub fn choose_titer(at: Int, is_chosen: Bool) {
+  @entries.choose(at, is_chosen)
+  @problem = none
+}
+
 pub fn move_eye(height: EyeHeight) { @eye = height }
 
 pub fn random_sample() -> Sample { Sample { number: 100 + Random.below(900) } }
@@ -111,7 +133,8 @@ pub fn perform(move: Move) -> ignorable Bool {
 
   // Someone who went back and moved the meniscus has to take that reading again.
   if @run.bench.level() != level_before {
-    @entries = if @run.bench.has_begun() { Entries { first: @entries.first } } else { Entries {} }
+    first: Text = if @run.bench.has_begun() { @entries.first } else { "" }
+    @entries = Entries { ..@entries, first, final: "", is_chosen: false, answer: "" }
   }
 
   // The falling meniscus leaves the eye above it.

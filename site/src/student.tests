@@ -1,12 +1,15 @@
 // What a student does on the page, for the page tests to share.
 import json
 import test_tabs { BrowserTab, css, open_tab, wait }
+import ./progress { Progress }
 import ./rules/attempt { Attempt }
+import ./rules/entries { Entries }
 import ./rules/logged { Logged }
 import ./rules/report { Answer, Report }
 import ./rules/run { Run }
 import ./rules/runs { attempt_of, sloppy_run, true_report }
 import ./rules/series { Series }
+import ./step { Step }
 
 pub fn open_sample(number: Int) -> BrowserTab {
   tab = open_tab("/")
@@ -66,6 +69,26 @@ pub fn drip_until_pink(tab: BrowserTab) {
 // The rows of the results table, at the bench or in the debrief.
 pub fn results(tab: BrowserTab) -> List<Text> {
   tab.texts(css(".results tbody td:not(:first-child)")).chunks(3).map(row => row.join(" "))
+}
+
+// Comes back to the bench at this step of the last titration. Every reading so far is right.
+pub fn resume(series: Series, step: Step) -> BrowserTab {
+  report = true_report(series, [series.runs().size], 0.0)
+  final = if step == :calculate { report.final.text() } else { "" }
+  entries = Entries { earlier: report.earlier, first: report.first.text(), final }
+  unfinished = Progress {
+    sample: series.sample,
+    earlier: series.earlier_moves(),
+    moves: series.last.moves,
+    step,
+    entries,
+  }
+
+  tab = open_tab("/")
+  tab.set_frame_rate(10)
+  tab.store(:session, "progress", json.encode(unfinished))
+  tab.reload()
+  tab
 }
 
 pub fn open_debrief(run: Run, report: Report) -> BrowserTab {

@@ -1,5 +1,6 @@
 import ../session
 import ./reading { Entry, ProblemNotice }
+import ./results { TiterChoice, TitrateAgain }
 
 pub view Calculate() {
   live acid = session.run.sample().acid()
@@ -23,6 +24,7 @@ pub view Calculate() {
         on.write={session.write_final(value)}
       />
     </div>
+    if session.is_repeat { <TiterChoice/> }
     <Entry
       label="Concentration of the acid"
       unit="mol/L"
@@ -32,6 +34,7 @@ pub view Calculate() {
     <ProblemNotice/>
     <footer>
       <button type="button" class="ghost" on.click={session.look_at_final_level()}>"Back"</button>
+      <TitrateAgain/>
       <button class="primary">"Hand it in"</button>
     </footer>
   </form>

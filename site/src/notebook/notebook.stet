@@ -5,6 +5,7 @@ import ./calculate { Calculate }
 import ./demonstrator { Demonstrator }
 import ./prepare { Prepare }
 import ./reading { FinalReading, FirstReading }
+import ./results { Results }
 import ./titrate { Titrate }
 
 pub view Notebook() {
@@ -31,5 +32,6 @@ pub view Notebook() {
     :final_reading => <FinalReading/>
     :calculate => <Calculate/>
   }
+  if session.is_repeat and session.step != :calculate { <Results/> }
   <Demonstrator/>
 }

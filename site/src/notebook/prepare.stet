@@ -1,6 +1,7 @@
 // The first step. It offers good and bad moves alike, and says what was done but not if it was
 // wise.
 import ../rules/bench { Bench }
+import ../rules/mean { most_titrations }
 import ../rules/move { Glass }
 import ../rules/sample { indicator_per_drop }
 import ../session { perform }
@@ -9,7 +10,11 @@ import ./tap { TapControls }
 pub view Prepare() {
   <div class="step">
     <p>
-      "Find the concentration of this {session.run.sample().acid().title}, then see what each slip cost you. The glassware is still wet from the wash."
+      if session.is_repeat {
+        "This is titration {session.series.earlier.size + 1}, of {most_titrations} at most. The flask has been poured away, and the rest is as you left it."
+      } else {
+        "Find the concentration of this {session.run.sample().acid().title}, then see what each slip cost you. The glassware is still wet from the wash."
+      }
     </p>
     <Station glass={:burette}>
       <button on.click={perform(:fill)}>"Fill with alkali"</button>
@@ -57,10 +62,12 @@ fn state_of(glass: Glass, bench: Bench) -> Text {
     :burette if bench.is_filled() => "Filled with alkali"
     :burette if held.drops > glass.film => "Running low"
     :flask if bench.has_aliquot => "25.00 mL of acid"
+    :flask if bench.has_leftover_film => "Wet with a {if bench.shade() == :colorless { "colorless" } else { "pink" }} film from the last titration"
     _ if held.acid + held.alkali > 0 => "Wet with {glass.solution.name}"
     else => "Wet with water"
   }
 
-  if held.indicator == 0 { return contents }
+  // A leftover film holds far less than a drop of indicator.
+  if held.indicator < indicator_per_drop { return contents }
   "{contents}, {held.indicator / indicator_per_drop} drops of indicator"
 }

@@ -1,5 +1,6 @@
 import ../rules/sight { EyeHeight }
 import ../session
+import ./results { TitrateAgain }
 
 table describe_eye(eye: EyeHeight) -> Str {
   0     => "Level with the meniscus"
@@ -38,6 +39,7 @@ pub view FinalReading() {
       <button type="button" class="ghost" on.click={session.return_to_titrating()}>
         "Back to the tap"
       </button>
+      <TitrateAgain/>
       <button class="primary">"Work it out"</button>
     </footer>
   </form>

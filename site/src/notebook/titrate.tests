@@ -1,7 +1,8 @@
 import test_tabs { BrowserTab, css, wait }
+import ../rules/runs { careful_series }
 import ../student {
   click_each, drip_until_pink, number_at, observation, open_sample, prepare_carefully, read_lens,
-  run_tap, take_reading,
+  resume, run_tap, take_reading,
 }
 
 with test_tabs
@@ -132,4 +133,13 @@ test "on a phone, nothing that happens in a titration pushes its controls or wor
 
   click_each(tab, ["Read the burette", "Back to the tap"])
   expect is_all_in_sight(tab)
+}
+
+test "nor does the table of five earlier titrations" {
+  set_time_limit(120s)
+  tab = resume(careful_series([490, 476, 477, 478, 479, 400]), :titrate)
+  tab.resize(390, 800)
+  tab.set_storage_full(true)
+  tab.click("One drop")
+  expect is_all_in_sight(tab) and tab.count(css(".results tbody tr")) == 5
 }

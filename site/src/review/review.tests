@@ -164,7 +164,8 @@ test "counting out the right drops with no indicator costs nothing, but loses th
   expect tab.texts(css(".slip h3")) == ["End point"]
   expect tab.has_text(css(".waterfall > small"), "no indicator")
   tab.click("Logbook")
-  expect tab.texts(css("tbody td")).join(" | ") == "Run 1 | 345 | 23.80 | 1 of 1 | Can't be checked | +0.21% | 9 | End point"
+  expect tab.texts(css("tbody td")).join(" | ")
+    == "Run 1 | 345 | 23.80 | 1 of 1 | Can't be checked | +0.21% | 9 | End point"
 }
 
 test "an overshoot with no indicator loses the end point's mark just once" {
