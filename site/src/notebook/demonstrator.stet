@@ -1,19 +1,46 @@
 import storage
-import ../rules/advice { advise }
+import ../rules/advice { Advice, advise, roughly }
+import ../rules/units { Milliliters, volume_of }
 import ../session
 
 live is_listening = storage.slot("demonstrator", false)
 
+// A rough titer that's further out than this would mislead.
+const roughest_guide: Milliliters = 3.00
+
 fn next_words() -> Text {
-  next = advise(session.run.bench)
+  careful = advise(session.run.bench)
+  next = if session.is_repeat { careful } else { roughly(careful) }
   match session.step {
     :prepare if session.flow != :closed and session.run.bench.bubble() == 0 =>
       "The tip is full, so close the tap."
     :first_reading if next != :read => "Go back a step first. {next.words}"
-    :final_reading if next is not :stop | :overshot =>
+    :titrate if next is :stream | :trickle => by_the_rough_titer(next)
+    :final_reading if careful is not :stop | :overshot =>
       "The whole flask isn't pink yet. Go back to the tap."
-    :calculate => "Subtract your readings to get the titer. Multiply by 0.1000, divide by the number of NaOH in the equation, and divide by 25.00."
+    :calculate => "{how_to_get_the_titer()} Multiply by 0.1000, divide by the number of NaOH in the equation, and divide by 25.00."
     else => next.words
+  }
+}
+
+fn by_the_rough_titer(next: Advice) -> Text {
+  (rough, bench) = (session.results[0].titer(), session.run.bench)
+  if (rough - volume_of(bench.titer() + bench.drops_to_neutral())).abs() > roughest_guide {
+    "Your rough titer is too far out to go by. {next.words}"
+  } else if next == :stream {
+    "Your rough titer was {rough} mL. Let it stream, and slow down a few mL short of that."
+  } else {
+    "You're nearing your rough titer of {rough} mL. Go on at a trickle, and keep swirling."
+  }
+}
+
+fn how_to_get_the_titer() -> Text {
+  if not session.is_repeat {
+    "One titer can't be checked, so titrate again. To use just this one, subtract your readings."
+  } else if session.series.can_repeat() {
+    "Titrate again until two careful titers agree within 0.10 mL. Tick those, and take their mean."
+  } else {
+    "Tick the careful titers that agree best, and take their mean."
   }
 }
 

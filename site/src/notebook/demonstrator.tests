@@ -1,5 +1,6 @@
 import test_tabs { css, wait }
-import ../student { click_each, open_sample, prepare_carefully, take_reading }
+import ../rules/runs { careful_series }
+import ../student { click_each, open_sample, prepare_carefully, resume, run_tap, take_reading }
 
 test "the demonstrator is silent until asked, and then follows the bench" with test_tabs {
   tab = open_sample(102)
@@ -20,6 +21,41 @@ test "the demonstrator is silent until asked, and then follows the bench" with t
   take_reading(tab, "First reading")
   tab.click("Read the burette")
   expect tab.has_text(advice_line, "isn't pink yet")
+}
+
+test "the first titration is a quick rough one, and the next slows down near its titer"
+    with test_tabs {
+  tab = resume(careful_series([470]), :titrate)
+  advice_line = css(".advice")
+  tab.click("Talk me through it")
+  expect tab.has_text(advice_line, "quick rough titration. Let it stream")
+  run_tap(tab, "Stream", 500ms)
+  expect tab.has_text(advice_line, "near enough for a rough titer")
+  take_reading(tab, "Final reading")
+  expect tab.has_text(advice_line, "so titrate again")
+
+  click_each(tab, ["Titrate again", "Fill with alkali", "Take out the funnel"])
+  expect tab.has_text(advice_line, "the last titration's film")
+  click_each(tab, ["Rinse with water: flask", "Pipette in the acid", "Add indicator"])
+  take_reading(tab, "First reading")
+  expect tab.has_text(advice_line, "Your rough titer was 24.50 mL. Let it stream")
+  run_tap(tab, "Stream", 10s)
+  tab.click("Wash down")
+  expect tab.has_text(advice_line, "nearing your rough titer of 24.50 mL")
+  run_tap(tab, "Trickle", 7500ms)
+  expect tab.has_text(advice_line, "One drop at a time")
+  tab.click("One drop")
+  expect tab.has_text(advice_line, "That's the end point")
+  take_reading(tab, "Final reading")
+  expect tab.has_text(advice_line, "until two careful titers agree")
+}
+
+test "nobody is told to go by a wild rough titer, or to do a seventh titration" with test_tabs {
+  tab = resume(careful_series([900, 1, 1, 1, 1, 1]), :titrate)
+  tab.click("Talk me through it")
+  expect tab.has_text(css(".advice"), "too far out to go by")
+  take_reading(tab, "Final reading")
+  expect tab.has_text(css(".advice"), "Tick the careful titers that agree best")
 }
 
 test "on a laptop, Tab brings the way onward out from under the advice" with test_tabs {

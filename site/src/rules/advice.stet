@@ -6,11 +6,14 @@ pub table Advice | words: Str {
   fill           | "Now fill the burette with alkali."
   remove_funnel  | "Take out the funnel, before it drips."
   clear_bubble   | "See the bubble under the tap? A short stream into the waste will clear it."
+  rinse_film     | "Rinse the flask with water, to get rid of the last titration's film."
   rinse_flask    | "The flask has the wrong amount of acid in it. Rinse it out with water."
   rinse_pipette  | "Rinse the pipette with acid, so that no water dilutes what it measures."
   pipette_acid   | "Pipette in the acid. A little water in the flask does no harm."
   add_indicator  | "Add indicator, or there will be nothing to see."
   read           | "All set. Read the burette, with your eye level with the meniscus."
+  rough_stream   | "Start with a quick rough titration. Let it stream, and close the tap when the whole flask is pink."
+  rough_stop     | "That's near enough for a rough titer. Close the tap, read the burette, then titrate again with care."
   stream         | "There's a long way to go, so let it stream."
   wash_down      | "Close the tap, and wash those splashes down."
   trickle        | "You're getting nearer. Go on at a trickle, and keep swirling."
@@ -24,6 +27,13 @@ pub fn advise(bench: Bench) -> Advice {
   if bench.has_begun() { while_titrating(bench) } else { while_preparing(bench) }
 }
 
+// A rough titration is prepared as carefully as any, but never slows down.
+pub table roughly(careful: Advice) -> Advice {
+  :stream or :wash_down or :trickle or :drip or :one_drop => :rough_stream
+  :stop or :overshot => :rough_stop
+  else               => careful
+}
+
 fn while_preparing(bench: Bench) -> Advice {
   measured_acid = if bench.has_aliquot { aliquot * bench.glass.sample.acid_per_drop() } else { 0 }
 
@@ -31,6 +41,7 @@ fn while_preparing(bench: Bench) -> Advice {
   if not bench.is_filled() { return :fill }
   if bench.has_funnel { return :remove_funnel }
   if bench.bubble() > 0 { return :clear_bubble }
+  if bench.has_leftover_film { return :rinse_film }
   if bench.glass.at(:flask).acid != measured_acid { return :rinse_flask }
   if not bench.has_aliquot {
     return if bench.is_diluted(:pipette) { :rinse_pipette } else { :pipette_acid }

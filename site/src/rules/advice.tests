@@ -1,22 +1,22 @@
 import ./move { Move }
 import ./report { Report }
 import ./run { Run }
-import ./runs { attempt_of, careful_preparation, drips, sample_102, wild_run }
+import ./runs { Bursts, attempt_of, careful_preparation, drips, sample_102, wild_run }
 import ./sample { Sample }
 import ./titration { Findings }
 
 table obey(advice: Advice) -> Move {
-  :rinse_burette           => :rinse(:burette, :solution)
-  :fill                    => :fill
-  :remove_funnel           => :remove_funnel
-  :clear_bubble or :stream => :stream
-  :rinse_flask             => :rinse(:flask, :water)
-  :rinse_pipette           => :rinse(:pipette, :solution)
-  :pipette_acid            => :pipette_acid
-  :add_indicator           => :add_indicator
-  :read                    => :begin
-  :wash_down               => :wash_down
-  else                     => :drip
+  :rinse_burette              => :rinse(:burette, :solution)
+  :fill                       => :fill
+  :remove_funnel              => :remove_funnel
+  :clear_bubble or :stream    => :stream
+  :rinse_film or :rinse_flask => :rinse(:flask, :water)
+  :rinse_pipette              => :rinse(:pipette, :solution)
+  :pipette_acid               => :pipette_acid
+  :add_indicator              => :add_indicator
+  :read                       => :begin
+  :wash_down                  => :wash_down
+  else                        => :drip
 }
 
 test "from any muddle in preparing, the advice leads to a run with no slips" (
@@ -25,6 +25,23 @@ test "from any muddle in preparing, the advice leads to a run with no slips" (
 ) {
   set_time_limit(120s)
   var run = Run(sample, muddle.filter(move => move != :begin))
+  while advise(run.bench) != :stop {
+    refusal = run.attempt(obey(advise(run.bench)))
+    expect refusal is none
+  }
+
+  expect Findings(run).replayed_titers.all(titer => titer == run.bench.titer())
+}
+
+test "so it does on whatever bench an earlier titration left" (
+  sample: Sample,
+  before: Bursts,
+  after: Bursts,
+  muddle: List<Move>,
+) {
+  set_time_limit(120s)
+  left = wild_run(sample, before, after).bench.poured_away()
+  var run = Run.starting_on(left, muddle.filter(move => move != :begin))
   while advise(run.bench) != :stop {
     refusal = run.attempt(obey(advise(run.bench)))
     expect refusal is none
