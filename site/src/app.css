@@ -45,4 +45,7 @@ main > :global([role="tabpanel"]) { margin: 0; padding: 0 }
 
   /* The phone's keyboard takes the room that the notebook had. */
   .laboratory:has(:global(input[inputmode]:focus)) .scene { position: static }
+
+  /* Ticking titers needs the whole table in sight, and not the bench. */
+  .laboratory:has(:global(.results input)) .scene { position: static }
 }

@@ -109,3 +109,13 @@ test "a repeat begins on the bench that was left, with its low burette and its p
   take_reading(tab, "First reading")
   expect observation(tab) == "The flask is colorless." and read_lens(tab) == "1.05"
 }
+
+test "on a small phone, the refusal of no ticks is in sight with all six titers" {
+  tab = resume(careful_series([490, 476, 477, 478, 479, 480]), :calculate)
+  tab.resize(360, 640)
+  tab.click("Hand it in")
+  scene = tab.bounding_box(css(".scene"))
+  boxes = tab.bounding_boxes(css(".results label, .step > label, .step .alert"))
+  expect boxes.size == 8 and not tab.overflows_horizontally(css("html"))
+  expect boxes.all(box => box.y >= 0.0 and box.y + box.height <= 640.0 and not box.overlaps(scene))
+}
