@@ -43,6 +43,7 @@ view AttemptReview(title: Str, attempt: Attempt) {
   // This is the position of a titration that's being looked at by itself.
   var opened: Int? = none
   live at = @opened else @summary.worst_titration(@shown)
+  live row = @summary.titration(@at).row
 
   fn open(position: Int?) {
     @opened = position
@@ -108,14 +109,8 @@ view AttemptReview(title: Str, attempt: Attempt) {
       </h3>
       <p>{lesson(@shown)}</p>
       match @shown {
-        :first_reading => <ReadingReview
-          bench={@benches[@at][0]}
-          written={attempt.report.row(@at).first}
-        />
-        :final_reading => <ReadingReview
-          bench={@runs[@at].bench}
-          written={attempt.report.row(@at).final}
-        />
+        :first_reading => <ReadingReview bench={@benches[@at][0]} written={@row.first}/>
+        :final_reading => <ReadingReview bench={@runs[@at].bench} written={@row.final}/>
         :arithmetic => <Working debrief={@summary}/>
         else => <Player key="{@shown.name} {@at}" run={@runs[@at]} slip={@shown}/>
       }

@@ -10,13 +10,13 @@ import ./figures { signed_volume }
 import ./words { finding }
 
 pub view TitrationList(report: Report, opened: Int?, on.open: Int) {
-  <ResultsTable rows={report.positions().map(at => report.row(at))}>
+  <ResultsTable rows={report.rows()}>
     view name(at) {
       <button class="link" aria-pressed={opened == at} on.click={on.open(at)}>
         {titration_name(at)}
       </button>
       <small class="muted use">
-        if report.row(at).is_chosen { "chosen" } else { "left out" }
+        if report.rows()[at].is_chosen { "chosen" } else { "left out" }
       </small>
     }
   </ResultsTable>
@@ -50,7 +50,9 @@ pub view Shifts(
       <button on.click={on.close()}>"Back to the whole run"</button>
     </header>
     <p class="muted">
-      if not debrief.report.row(at).is_chosen { "You left it out, so it isn't costed or marked. " }
+      if not debrief.titration(at).row.is_chosen {
+        "You left it out, so it isn't costed or marked. "
+      }
       "Choose a slip to look closer."
     </p>
     <data_table.Table table={@table} label="Slips in titration {at + 1}" cards={false}>

@@ -29,7 +29,7 @@ pub fn finding(slip: Slip, debrief: Debrief, at: Int, benches: [Bench]) -> Text 
 // Says what happened in the chosen titrations, with a line for each different thing.
 pub fn findings_of_run(slip: Slip, debrief: Debrief, benches: [List<Bench>]) -> List<Text> {
   var numbers_by_line = Map<Text, List<Text>>()
-  for at in debrief.report.chosen() {
+  for at in debrief.chosen_positions() {
     numbers_by_line.get_or_insert(finding(slip, debrief, at, benches[at]), []).push("{at + 1}")
   }
 

@@ -44,15 +44,15 @@ pub view Working(debrief: Debrief) {
   acid_found = (alkali / F64(acid.protons)).to_fixed(places + acid.protons - 1)
 
   <dl class="working">
-    for at in chosen {
-      row = report.row(at)
+    for at in debrief.chosen_positions() {
+      row = debrief.titration(at).row
       <dt>
         if report.row_count() == 1 { "Titer" } else { "Titer {at + 1}" }
       </dt>
       <dd>"{row.final} − {row.first} = {row.titer()} mL"</dd>
     }
     if chosen.size > 1 {
-      titers = chosen.map(at => report.row(at).titer().text()).join(" + ")
+      titers = chosen.map(row => row.titer().text()).join(" + ")
       <dt>"Mean titer"</dt>
       <dd>"({titers}) ÷ {chosen.size} = {mean_volume(mean)} mL"</dd>
     }

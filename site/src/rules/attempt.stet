@@ -30,17 +30,28 @@ pub fn Attempt.new(series: Series, report: Report) -> Attempt {
   }
 }
 
-pub fn Attempt.series(self) -> Series { Series.played(@sample, @earlier, @moves) else never }
+pub fn Attempt.series(self) -> Series {
+  claim result.sample == @sample and result.runs().size == @report.row_count()
+  claim every run in result.runs() { run.bench.has_begun() }
+
+  Series.played(@sample, @earlier, @moves) else never
+}
 
 pub fn Attempt.debrief(self) -> Debrief {
   claim result.sample == @sample and result.report == @report
-  claim every at, run in @series().runs() {
-    run.bench.has_begun() and result.findings[at] == Findings(run)
-  }
+  claim every at, run in @series().runs() { result.findings[at].are_of(run) }
 
   // Every run that can be handed in has a debrief.
   claim never panics except [count_up]
   claim terminates
 
-  Debrief { sample: @sample, findings: @series().runs().map(run => Findings(run)), report: @report }
+  runs = @series().runs()
+  var findings = List<Findings>()
+  for done, run in runs {
+    invariant findings.size == done and every at in 0..done { findings[at].are_of(runs[at]) }
+
+    findings.push(Findings(run))
+  }
+
+  Debrief { sample: @sample, findings, report: @report }
 }

@@ -125,6 +125,9 @@ pub fn Bench.poured_away(self) -> Bench {
   var glass = @glass
   glass.drain(:wall)
   glass.drain(:flask, film: Glass.flask.film)
+  proof ten_drops_keep_their_share(flask.acid, flask.drops, @glass.sample.acid_per_drop())
+  proof ten_drops_keep_their_share(flask.alkali, flask.drops, alkali_per_drop)
+  proof ten_drops_keep_their_share(flask.indicator, flask.drops, indicator_per_drop)
   Bench {
     glass,
     has_funnel: @has_funnel,
@@ -136,6 +139,14 @@ pub fn Bench.poured_away(self) -> Bench {
 // Whether this is what ten of so many drops hold, rounded up.
 spec fn is_share_of_ten(share: Int, amount: Int, drops: Int) -> Bool {
   (share - 1) * drops < amount * 10 <= share * drops
+}
+
+proof fn ten_drops_keep_their_share(amount: Int, drops: Int, most_per_drop: Int) {
+  spec left = amount - amount * (drops - 10) / max(drops, 1)
+
+  require drops >= 10 and 0 <= amount <= drops * most_per_drop
+
+  claim is_share_of_ten(left, amount, drops) and left <= 10 * most_per_drop
 }
 
 // No hand can do this. It's for a replay, which needs the burette at the same level with no water.
@@ -389,6 +400,7 @@ fn Bench.landing_place(self, drop_number: Int, is_fast: Bool) -> Place {
 }
 
 fn Bench.wash_down(edit self) {
+  proved require @refusal(:wash_down) is none
   claim never panics except [count_up]
   claim @tally() == (old @tally()).moved(:wash_down)
   claim keeps_flask(old @glass, @glass)
@@ -396,6 +408,7 @@ fn Bench.wash_down(edit self) {
   proof stays_sound(@tally(), :wash_down)
   @glass.draw(:water, :wall, wash_dose)
   @unswirled += add_to_flask(edit @glass, :wall, @glass.drops(:wall))
+  prove @tally() == (old @tally()).moved(:wash_down)
 }
 
 // Returns the alkali that was in those drops.

@@ -2,7 +2,7 @@
 // their own run, without looking at any replay.
 import ./attempt { Attempt }
 import ./bench { Bench }
-import ./debrief { cost_and_mark_follow_the_shifts }
+import ./debrief { Debrief, arithmetic_is_marked_by_the_readings, cost_and_mark_follow_the_shifts }
 import ./move { Move }
 import ./replay
 import ./report { Row }
@@ -15,42 +15,61 @@ import ./what_if { ending_without, put_right, rinsed_right, streamed, titrated }
 
 part blame/funnel
 part blame/indicator
+part blame/means
 part blame/preparing
 part blame/titrating
 
 // Nobody is blamed for something that they didn't do, whatever else they did. Leaving out the
 // indicator costs nothing either, but loses the end point's mark.
 pub proof fn a_slip_not_made_costs_nothing(attempt: Attempt, slip: Slip) {
-  spec (runs, report) = (attempt.series().runs(), attempt.report)
+  spec (runs, rows) = (attempt.series().runs(), attempt.report.rows())
 
-  require every at in report.chosen() { not was_made(runs[at], report.row(at), slip) }
-  require slip != :arithmetic or report.answer == report.own_result(attempt.sample.acid())
+  require every at, row in rows {
+    if row.is_chosen { not was_made(runs[at], row, slip) }
+  }
+
+  require slip != :arithmetic
+    or attempt.report.answer == attempt.report.own_result(attempt.sample.acid())
 
   claim attempt.debrief().cost(slip) == 0.0
   claim attempt.debrief().earns_mark(slip)
-    == (slip != :end_point or every at in report.chosen() { runs[at].bench.has_indicator() })
+    == (slip != :end_point or every at, row in rows {
+      if row.is_chosen { runs[at].bench.has_indicator() }
+    })
 
-  debrief = attempt.debrief()
-  prove every at in report.chosen() { debrief.titration(at).titer_shift(slip) == 0.0 } by {
-    a_slip_not_made_moves_no_titer(runs[at], report.row(at), slip)
+  each_titration_is_debriefed(attempt)
+  chosen_titrations_are_unmoved(attempt.debrief(), runs, slip)
+  if slip == :arithmetic {
+    arithmetic_is_marked_by_the_readings(attempt.debrief())
+  } else {
+    cost_and_mark_follow_the_shifts(attempt.debrief(), slip)
   }
-
-  if slip != :arithmetic { cost_and_mark_follow_the_shifts(debrief, slip) }
 }
 
-pub proof fn a_slip_not_made_moves_no_titer(run: Run, row: Row, slip: Slip) {
-  require run.bench.has_begun() and not was_made(run, row, slip)
-  claim Titration(run, row).titer_shift(slip) == 0.0
+// So what's proved below of any titration is true of each one in a debrief.
+pub proof fn each_titration_is_debriefed(attempt: Attempt) {
+  claim is_debrief_of(attempt.debrief(), attempt.series().runs())
+}
 
-  weak_alkali_lengthens_the_titer(run, row)
-  weak_acid_shortens_the_titer(run, row)
-  a_film_moves_the_titer_by_what_it_holds(run, row)
-  a_bubble_adds_its_own_size(run, row)
-  a_dripping_funnel_shortens_the_titer(run, row)
-  splashes_cost_the_drops_that_replaced_them(run, row)
-  the_end_point_costs_the_drops_past_it(run, row)
+spec fn is_debrief_of(debrief: Debrief, runs: [Run]) -> Bool {
+  runs.size == debrief.findings.size and every at, run in runs {
+    run.sample() == debrief.sample and debrief.findings[at].are_of(run)
+  }
+}
+
+pub proof fn a_slip_not_made_moves_no_titer(run: Run, titration: Titration, slip: Slip) {
+  require titration.findings.are_of(run) and not was_made(run, titration.row, slip)
+  claim titration.titer_shift(slip) == 0.0
+
+  weak_alkali_lengthens_the_titer(run, titration)
+  weak_acid_shortens_the_titer(run, titration)
+  a_film_moves_the_titer_by_what_it_holds(run, titration)
+  a_bubble_adds_its_own_size(run, titration)
+  a_dripping_funnel_shortens_the_titer(run, titration)
+  splashes_cost_the_drops_that_replaced_them(run, titration)
+  the_end_point_costs_the_drops_past_it(run, titration)
   splits_at_its_beginning(run)
-  handling_moves_whole_drops(Titration(run, row), slip)
+  handling_moves_whole_drops(titration, slip)
 }
 
 spec fn was_made(run: Run, row: Row, slip: Slip) -> Bool {
@@ -71,8 +90,8 @@ spec fn was_made(run: Run, row: Row, slip: Slip) -> Bool {
 }
 
 // How many drops the debrief says that a slip added to the titer.
-spec fn drops_added(run: Run, row: Row, slip: Slip) -> Int {
-  Titration(run, row).titer_shift(slip).units / 5
+spec fn drops_added(titration: Titration, slip: Slip) -> Int {
+  titration.titer_shift(slip).units / 5
 }
 
 spec fn beginning(run: Run) -> Tally { run.prepared().moved(:begin) }
@@ -108,12 +127,12 @@ spec fn drops_from_funnel(tally: Tally, moves: [Move]) -> Int {
 
 spec fn rest(moves: [Move]) -> [Move] { moves[min(1, moves.size)..] }
 
-pub proof fn the_end_point_costs_the_drops_past_it(run: Run, row: Row) {
-  require run.bench.has_begun()
+pub proof fn the_end_point_costs_the_drops_past_it(run: Run, titration: Titration) {
+  require titration.findings.are_of(run)
   claim if run.bench.tally().is_past_neutral() {
-    drops_added(run, row, :end_point) == drops_overshot(beginning(run), run.titration())
+    drops_added(titration, :end_point) == drops_overshot(beginning(run), run.titration())
   } else {
-    drops_added(run, row, :end_point) < 0
+    drops_added(titration, :end_point) < 0
   }
 
   splits_at_its_beginning(run)
@@ -122,38 +141,43 @@ pub proof fn the_end_point_costs_the_drops_past_it(run: Run, row: Row) {
 
 // Nobody gets the end point's mark for a flask that couldn't turn pink. With indicator in it,
 // however late, the mark goes by the titer.
-pub proof fn the_end_point_needs_indicator(run: Run, row: Row) {
-  require run.bench.has_begun()
+pub proof fn the_end_point_needs_indicator(run: Run, titration: Titration) {
+  require titration.findings.are_of(run)
 
   spec flask = run.bench.glass.at(:flask)
-  claim Titration(run, row).earns_mark(:end_point)
-    == (flask.indicator > 0 and -1 <= drops_added(run, row, :end_point) <= 1)
+  claim titration.earns_mark(:end_point)
+    == (flask.indicator > 0 and -1 <= drops_added(titration, :end_point) <= 1)
 }
 
 // Two students differ only in when they add indicator, if at all. Each slip moves the titer as far
 // for both, and every mark is the same but the end point's.
-pub proof fn indicator_changes_nothing_else(one: Run, other: Run, row: Row, slip: Slip) {
-  require one.bench.has_begun() and other.bench.has_begun() and one.start == other.start
-  require without_indicator(one.preparation()) == without_indicator(other.preparation())
-  require without_indicator(one.titration()) == without_indicator(other.titration())
+pub proof fn indicator_changes_nothing_else(
+  run: Run,
+  one: Titration,
+  other_run: Run,
+  other: Titration,
+  slip: Slip,
+) {
+  require one.findings.are_of(run) and other.findings.are_of(other_run)
+  require run.start == other_run.start and one.row == other.row
+  require without_indicator(run.preparation()) == without_indicator(other_run.preparation())
+  require without_indicator(run.titration()) == without_indicator(other_run.titration())
 
-  claim Titration(one, row).titer_without(slip) == Titration(other, row).titer_without(slip)
-  claim Titration(one, row).titer_shift(slip) == Titration(other, row).titer_shift(slip)
-  claim slip == :end_point
-    or Titration(one, row).earns_mark(slip) == Titration(other, row).earns_mark(slip)
+  claim one.titer_without(slip) == other.titer_without(slip)
+  claim slip == :end_point or one.earns_mark(slip) == other.earns_mark(slip)
 
-  findings_ignore_indicator(one)
-  findings_ignore_indicator(other)
+  findings_ignore_indicator(run, one.findings)
+  findings_ignore_indicator(other_run, other.findings)
 }
 
 spec fn without_indicator(moves: [Move]) -> [Move] { moves.filter(move => move != :add_indicator) }
 
-pub proof fn splashes_cost_the_drops_that_replaced_them(run: Run, row: Row) {
-  require run.bench.has_begun()
-  claim drops_added(run, row, :splashes) == drops_for_splashes(beginning(run), run.titration())
+pub proof fn splashes_cost_the_drops_that_replaced_them(run: Run, titration: Titration) {
+  require titration.findings.are_of(run)
+  claim drops_added(titration, :splashes) == drops_for_splashes(beginning(run), run.titration())
 
   // Someone who never used a stream is never blamed for a splash.
-  claim if not run.titration().has(:stream) { drops_added(run, row, :splashes) == 0 }
+  claim if not run.titration().has(:stream) { drops_added(titration, :splashes) == 0 }
 
   splits_at_its_beginning(run)
   washing_saves_the_needless_drops(beginning(run), run.titration())
@@ -161,13 +185,13 @@ pub proof fn splashes_cost_the_drops_that_replaced_them(run: Run, row: Row) {
 }
 
 // Water in the burette never shortens the titer. Every 1% of it adds at least three drops.
-pub proof fn weak_alkali_lengthens_the_titer(run: Run, row: Row) {
-  require run.bench.has_begun()
+pub proof fn weak_alkali_lengthens_the_titer(run: Run, titration: Titration) {
+  require titration.findings.are_of(run)
 
   spec prepared = run.prepared()
   spec missing = 5000 * prepared.burette - prepared.burette_alkali
-  claim drops_added(run, row, :burette_rinse) >= missing / max(prepared.burette, 1) / 15
-  claim if missing == 0 { drops_added(run, row, :burette_rinse) == 0 }
+  claim drops_added(titration, :burette_rinse) >= missing / max(prepared.burette, 1) / 15
+  claim if missing == 0 { drops_added(titration, :burette_rinse) == 0 }
 
   splits_at_its_beginning(run)
   shift_of_burette_rinse(prepared, run.titration())
@@ -175,13 +199,13 @@ pub proof fn weak_alkali_lengthens_the_titer(run: Run, row: Row) {
 
 // Water in the pipette shortens the titer by at least the whole drops that the lost acid would
 // take.
-pub proof fn weak_acid_shortens_the_titer(run: Run, row: Row) {
-  require run.bench.has_begun()
+pub proof fn weak_acid_shortens_the_titer(run: Run, titration: Titration) {
+  require titration.findings.are_of(run)
 
   spec prepared = run.prepared()
   spec missing = prepared.full_measure() - prepared.measured_acid()
-  claim missing >= 0 and drops_added(run, row, :pipette_rinse) <= -(missing / 5000)
-  claim if missing == 0 { drops_added(run, row, :pipette_rinse) == 0 }
+  claim missing >= 0 and drops_added(titration, :pipette_rinse) <= -(missing / 5000)
+  claim if missing == 0 { drops_added(titration, :pipette_rinse) == 0 }
 
   splits_at_its_beginning(run)
   shifts_of_acid_rinses(prepared, run.titration())
@@ -189,12 +213,12 @@ pub proof fn weak_acid_shortens_the_titer(run: Run, row: Row) {
 
 // Acid to spare in the flask's film lengthens the titer by the drops that it takes, and alkali to
 // spare shortens it.
-pub proof fn a_film_moves_the_titer_by_what_it_holds(run: Run, row: Row) {
-  require run.bench.has_begun()
+pub proof fn a_film_moves_the_titer_by_what_it_holds(run: Run, titration: Titration) {
+  require titration.findings.are_of(run)
 
   spec prepared = run.prepared()
   spec spare_acid = prepared.unmeasured_acid - prepared.flask_alkali
-  spec added = drops_added(run, row, :flask_rinse)
+  spec added = drops_added(titration, :flask_rinse)
   claim if spare_acid >= 0 {
     spare_acid / 5000 <= added <= spare_acid.ceil_div(4899)
   } else {
@@ -213,11 +237,11 @@ pub proof fn a_film_moves_the_titer_by_what_it_holds(run: Run, row: Row) {
 }
 
 // The one drop more is because diluted drops can differ from each other by a nanomole.
-pub proof fn a_bubble_adds_its_own_size(run: Run, row: Row) {
-  require run.bench.has_begun()
+pub proof fn a_bubble_adds_its_own_size(run: Run, titration: Titration) {
+  require titration.findings.are_of(run)
 
   spec prepared = run.prepared()
-  spec added = drops_added(run, row, :bubble)
+  spec added = drops_added(titration, :bubble)
   claim if prepared.bubble > 0 {
     prepared.bubble <= added <= prepared.bubble + 1
   } else {
@@ -229,11 +253,11 @@ pub proof fn a_bubble_adds_its_own_size(run: Run, row: Row) {
 }
 
 // Its drops lift the level. They're also at full strength, which can save more if the rest is weak.
-pub proof fn a_dripping_funnel_shortens_the_titer(run: Run, row: Row) {
-  require run.bench.has_begun()
+pub proof fn a_dripping_funnel_shortens_the_titer(run: Run, titration: Titration) {
+  require titration.findings.are_of(run)
 
   spec (dripped, added) =
-    (drops_from_funnel(beginning(run), run.titration()), drops_added(run, row, :funnel))
+    (drops_from_funnel(beginning(run), run.titration()), drops_added(titration, :funnel))
   claim if dripped > 0 { added <= -dripped } else { added == 0 }
 
   splits_at_its_beginning(run)
@@ -245,19 +269,13 @@ pub proof fn a_dripping_funnel_shortens_the_titer(run: Run, row: Row) {
 pub proof fn the_last_drop_costs_at_most_a_drop(attempt: Attempt) {
   claim 0 < attempt.debrief().last_drop().units * attempt.sample.acid().protons <= 20
 
-  (runs, debrief) = (attempt.series().runs(), attempt.debrief())
-  perfect = 5 * (attempt.sample.acid_per_drop() / 10 + 1)
-  prove every at in attempt.report.chosen() {
-    debrief.titration(at).titer_without(:burette_rinse).units == perfect
-  } by {
-    splits_at_its_beginning(runs[at])
-    titer_with_a_full_tip(runs[at].prepared(), runs[at].titration(), :burette_rinse, 5000)
-  }
+  each_titration_is_debriefed(attempt)
+  perfect_titers_pass_neutral_by_a_drop(attempt.debrief(), attempt.series().runs())
 }
 
 // The two runs that the debrief plays side by side are the ones that the slip's cost comes from.
-pub proof fn the_replays_show_the_cost(run: Run, row: Row, slip: Slip) {
-  require run.bench.has_begun() and slip.is_handling()
-  claim Titration(run, row).titer_with(slip).units == 5 * replay.keeping(run, slip).bench.titer()
-  claim Titration(run, row).titer_without(slip).units == 5 * replay.without(run, slip).bench.titer()
+pub proof fn the_replays_show_the_cost(run: Run, titration: Titration, slip: Slip) {
+  require titration.findings.are_of(run) and slip.is_handling()
+  claim titration.titer_with(slip).units == 5 * replay.keeping(run, slip).bench.titer()
+  claim titration.titer_without(slip).units == 5 * replay.without(run, slip).bench.titer()
 }

@@ -10,7 +10,35 @@ pub data Debrief { sample: Sample, findings: List<Findings>, report: Report }
   where findings.size == report.row_count()
 
 pub fn Debrief.titration(self, at: Int) -> Titration {
-  Titration { findings: @findings[at], row: @report.row(at) }
+  Titration { findings: @findings[at], row: @report.rows()[at] }
+}
+
+pub fn Debrief.titrations(self) -> List<Titration> {
+  claim never panics
+  claim result.size == @findings.size
+    and every at, titration in result { titration == @titration(at) }
+  claim result.map(titration => titration.row) == @report.rows()
+
+  List.filled_by(@findings.size, at => @titration(at))
+}
+
+pub fn Debrief.chosen(self) -> List<Titration> {
+  claim never panics
+  claim result.map(titration => titration.row) == @report.chosen()
+
+  proof choosing_keeps_the_rows(@titrations())
+  @titrations().filter(titration => titration.row.is_chosen)
+}
+
+proof fn choosing_keeps_the_rows(all: [Titration]) {
+  claim all.filter(titration => titration.row.is_chosen).map(titration => titration.row)
+    == all.map(titration => titration.row).filter(row => row.is_chosen)
+
+  if all.size > 0 { choosing_keeps_the_rows(all[..all.size - 1]) }
+}
+
+pub fn Debrief.chosen_positions(self) -> List<Int> {
+  List.filled_by(@findings.size, at => at).filter(at => @titration(at).row.is_chosen)
 }
 
 pub fn Debrief.truth(self) -> Molarity { @sample.concentration() }
@@ -21,12 +49,25 @@ pub fn Debrief.error(self) -> Molarity {
   @report.answer - @truth()
 }
 
-// The result of the chosen titers' mean, once this slip and all the later ones have been taken out.
+// The mean of the chosen titers, once this slip and all the later ones have been taken out.
+fn Debrief.mean_without(self, slip: Slip) -> Mean {
+  claim never panics
+  claim result.count == @chosen().size and result.total.units == total_without(@chosen(), slip)
+  claim result.total.units.abs() <= 30_000
+
+  chosen = @chosen()
+  proof sum_bounds(chosen, titration => titration.titer_without(slip).units, -5000, 5000)
+  total = Milliliters.units(chosen.sum(titration => titration.titer_without(slip).units))
+  Mean { total, count: chosen.size }
+}
+
+spec fn total_without(titrations: [Titration], slip: Slip) -> Int {
+  titrations.sum(titration => titration.titer_without(slip).units)
+}
+
 // It's these that are rounded, and not the costs between them, so the costs still add up.
 pub fn Debrief.result_without(self, slip: Slip) -> Molarity {
-  chosen = @report.chosen()
-  total = Milliliters.units(chosen.sum(at => @titration(at).titer_without(slip).units))
-  Mean { total, count: chosen.size }.concentration(@sample.acid())
+  @mean_without(slip).concentration(@sample.acid())
 }
 
 pub fn Debrief.result_with(self, slip: Slip) -> Molarity {
@@ -47,7 +88,7 @@ pub fn Debrief.opening_slip(self) -> Slip {
 
 // The position of the chosen titration that best shows this slip.
 pub fn Debrief.worst_titration(self, slip: Slip) -> Int {
-  @report.chosen()
+  @chosen_positions()
     .sorted_by(
       at => (@titration(at).earns_mark(slip), -@titration(at).titer_shift(slip).units.abs())
     )[0]
@@ -65,7 +106,7 @@ pub fn Debrief.earns_mark(self, slip: Slip) -> Bool {
   claim never panics
 
   if slip == :arithmetic { return @report.is_arithmetic_right(@sample.acid()) }
-  @report.chosen().all(at => @titration(at).earns_mark(slip))
+  @chosen().all(titration => titration.earns_mark(slip))
 }
 
 pub fn Debrief.marks(self) -> Int { Slip.all.count(slip => @earns_mark(slip)) }
@@ -91,27 +132,38 @@ pub proof fn marks_add_up(debrief: Debrief, slip: Slip) {
 // A slip costs the mean of what its shifts work out to, within 0.00001 mol/L, and exactly so if
 // there's one. It loses its mark if it would in any chosen titration.
 pub proof fn cost_and_mark_follow_the_shifts(debrief: Debrief, slip: Slip) {
-  spec chosen = debrief.report.chosen()
-  spec shifts = chosen.sum(at => debrief.titration(at).titer_shift(slip).units)
-  spec costs = shifts * 10_000 / (debrief.sample.acid().protons * 2500)
+  spec chosen = debrief.titrations().filter(titration => titration.row.is_chosen)
+  spec shifts = chosen.sum(titration => titration.titer_shift(slip).units)
+  spec costs = if debrief.sample.acid().protons == 2 { shifts * 2 } else { shifts * 4 }
 
   require slip != :arithmetic
 
   claim (debrief.cost(slip).units * chosen.size - costs).abs() < chosen.size
-  claim if every at in chosen { debrief.titration(at).titer_shift(slip) == 0.0 } {
+  claim if every titration in chosen { titration.titer_shift(slip) == 0.0 } {
     debrief.cost(slip) == 0.0
   }
 
-  claim debrief.earns_mark(slip) == every at in chosen { debrief.titration(at).earns_mark(slip) }
+  claim debrief.earns_mark(slip) == every titration in chosen { titration.earns_mark(slip) }
+
+  shifts_add_up(chosen, slip)
+}
+
+proof fn shifts_add_up(titrations: [Titration], slip: Slip) {
+  claim titrations.sum(titration => titration.titer_shift(slip).units)
+    == total_without(titrations, slip.next() else slip) - total_without(titrations, slip)
+
+  if titrations.size > 0 { shifts_add_up(titrations[1..], slip) }
 }
 
 // Whatever was done or written in a titration that's left out, only the chosen ones count.
 pub proof fn what_is_left_out_changes_nothing(one: Debrief, other: Debrief, slip: Slip) {
   require one.sample == other.sample and one.report.answer == other.report.answer
-  require one.report.chosen().map(at => one.titration(at))
-    == other.report.chosen().map(at => other.titration(at))
+  require one.chosen() == other.chosen()
   claim one.cost(slip) == other.cost(slip) and one.last_drop() == other.last_drop()
   claim one.earns_mark(slip) == other.earns_mark(slip)
+
+  prove one.report.mean_titer() == other.report.mean_titer()
+  prove every step: Slip { one.mean_without(step) == other.mean_without(step) }
 }
 
 // Arithmetic costs just what the answer adds to the result of the readings, so nothing if it's
@@ -121,6 +173,16 @@ pub proof fn arithmetic_is_marked_by_the_readings(debrief: Debrief) {
   claim debrief.cost(:arithmetic).units
     == debrief.report.answer.units - debrief.report.own_result(acid).units
   claim debrief.earns_mark(:arithmetic) == debrief.report.is_arithmetic_right(acid)
+
+  written_titers_add_up(debrief.chosen())
+  prove debrief.mean_without(:arithmetic) == debrief.report.mean_titer()
+}
+
+proof fn written_titers_add_up(titrations: [Titration]) {
+  claim total_without(titrations, :arithmetic)
+    == titrations.map(titration => titration.row).sum(row => row.titer().units)
+
+  if titrations.size > 0 { written_titers_add_up(titrations[1..]) }
 }
 
 // The quote is only for show, so a run that was saved without one has the same costs and marks.
@@ -134,35 +196,92 @@ pub proof fn the_quote_is_never_marked(debrief: Debrief, slip: Slip) {
 // their own readings, rounding or not. If just their first readings differ, or just their final
 // ones, then so does just that reading's mark.
 pub proof fn a_misreading_is_penalized_once(one: Debrief, other: Debrief, misread: Slip) {
-  spec chosen = one.report.chosen()
-  spec read_alike = if misread == :first_reading { Slip.final_reading } else { Slip.first_reading }
-
-  require one.sample == other.sample
-    and one.findings == other.findings
-    and other.report.chosen() == chosen
-  require misread is :first_reading | :final_reading
-  require every at in chosen {
-    if misread == :first_reading {
-      one.report.row(at).final == other.report.row(at).final
-    } else {
-      one.report.row(at).first == other.report.row(at).first
-    }
-  }
-
+  require one.sample == other.sample and differ_only_in(misread, one.chosen(), other.chosen())
   require one.report.is_rightly_worked(one.sample.acid())
   require other.report.is_rightly_worked(other.sample.acid())
-
   claim every slip: Slip {
     slip == misread or one.earns_mark(slip) == other.earns_mark(slip)
   }
 
   claim other.earns_mark(:arithmetic) and other.marks() >= one.marks() - 1
 
-  // No other cost differs, apart from the answer's rounding, and a mean's in its last decimal.
+  prove every slip: Slip {
+    slip == misread or one.earns_mark(slip) == other.earns_mark(slip)
+  } by {
+    misreading_moves_no_other_mark(misread, one.chosen(), other.chosen(), slip)
+  }
+}
+
+// Nor does another slip's cost, apart from the answer's rounding. With three titers or more, the
+// other reading's mean may be rounded the other way.
+pub proof fn a_misreading_is_costed_once(one: Debrief, other: Debrief, misread: Slip, slip: Slip) {
+  require one.sample == other.sample and differ_only_in(misread, one.chosen(), other.chosen())
+  require slip != misread and slip != :arithmetic
+  claim (one.cost(slip).units - other.cost(slip).units).abs() <= 1
+  claim if slip != :final_reading or one.chosen().size <= 2 { one.cost(slip) == other.cost(slip) }
+
+  misreading_shifts_nothing_else(misread, one.chosen(), other.chosen())
+  if slip == :final_reading {
+    cost_and_mark_follow_the_shifts(one, slip)
+    cost_and_mark_follow_the_shifts(other, slip)
+    shifts = one.chosen().sum(titration => titration.titer_shift(slip).units)
+    prove shifts == other.chosen().sum(titration => titration.titer_shift(slip).units)
+    costs = if one.sample.acid().protons == 2 { shifts * 2 } else { shifts * 4 }
+    roundings_are_neighbors(one.cost(slip).units, other.cost(slip).units, costs, one.chosen().size)
+  } else {
+    next = slip.next() else slip
+    prove one.mean_without(slip) == other.mean_without(slip)
+    prove one.mean_without(next) == other.mean_without(next)
+  }
+}
+
+proof fn roundings_are_neighbors(one: Int, other: Int, total: Int, count: Int) {
+  require (one * count - total).abs() < count and (other * count - total).abs() < count
+  claim (one - other).abs() <= 1
+  claim if count <= 2 and total % 2 == 0 { one == other }
+}
+
+spec fn differ_only_in(misread: Slip, these: [Titration], those: [Titration]) -> Bool {
+  misread is :first_reading | :final_reading
+    and these.size == those.size
+    and every at, this in these {
+      this.findings == those[at].findings
+        and (misread == :first_reading or this.row.first == those[at].row.first)
+        and (misread == :final_reading or this.row.final == those[at].row.final)
+    }
+}
+
+proof fn misreading_shifts_nothing_else(misread: Slip, these: [Titration], those: [Titration]) {
+  spec read_alike = if misread == :first_reading { Slip.final_reading } else { Slip.first_reading }
+
+  require differ_only_in(misread, these, those)
+
   claim every slip: Slip {
-    if slip.is_handling() { one.cost(slip) == other.cost(slip) }
+    if Int(slip) <= Int(Slip.first_reading) {
+      total_without(these, slip) == total_without(those, slip)
+    }
   }
 
-  claim (one.cost(read_alike).units - other.cost(read_alike).units).abs()
-    <= if chosen.size <= 2 { 0 } else { 1 }
+  claim these.sum(titration => titration.titer_shift(read_alike).units)
+    == those.sum(titration => titration.titer_shift(read_alike).units)
+
+  if these.size > 0 {
+    misreading_shifts_nothing_else(misread, these[1..], those[1..])
+  }
+}
+
+proof fn misreading_moves_no_other_mark(
+  misread: Slip,
+  these: [Titration],
+  those: [Titration],
+  slip: Slip,
+) {
+  require differ_only_in(misread, these, those)
+  claim slip == misread
+    or these.all(titration => titration.earns_mark(slip))
+      == those.all(titration => titration.earns_mark(slip))
+
+  prove every at in 0..these.size {
+    slip == misread or these[at].earns_mark(slip) == those[at].earns_mark(slip)
+  }
 }

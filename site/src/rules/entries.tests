@@ -17,7 +17,7 @@ test "what isn't a reading or a concentration is refused" {
 }
 
 test "readings have to be on the scale, and in order" {
-  expect Entries { ..filled, first: "0", final: "50" }.report().row(0).titer() == 50.00
+  expect Entries { ..filled, first: "0", final: "50" }.report().rows()[0].titer() == 50.00
   expect Entries { ..filled, final: "50.05" }.report() fails Problem.final_reading
   expect Entries { ..filled, final: "1.20" }.report() fails Problem.out_of_order
 }

@@ -1,4 +1,4 @@
-// The mean of some titers, and the concentration that it gives.
+// The mean of some titers, the concentration that it gives, and which answers pass for that.
 import ./sample { Acid }
 import ./units { Milliliters, Molarity }
 
@@ -32,9 +32,85 @@ pub fn Mean.volume(self) -> MeanMilliliters {
 
 // A student may work from the exact mean, or round it to 0.01 mL with a tie going either way.
 pub fn Mean.usable_forms(self) -> [Mean; 3] {
+  claim result[0] == self and result[1].count == 1 and result[2].count == 1
+  claim @rounds_to(result[1].total.units) and @rounds_to(result[2].total.units)
+  claim every titer: Int {
+    if @rounds_to(titer) {
+      titer == result[1].total.units or titer == result[2].total.units
+    }
+  }
+
   (tie_up, tie_down) =
     (divide_half_up(@total.units, @count), -divide_half_up(-@total.units, @count))
   [self, Mean { total: Milliliters.units(tie_up) }, Mean { total: Milliliters.units(tie_down) }]
 }
 
 fn divide_half_up(total: Int, count: Count) -> Int { (2 * total + count).floor_div(2 * count) }
+
+pub fn Mean.accepts(self, answer: Molarity, acid: Acid) -> Bool {
+  spec exact = @concentration(acid).units
+  proved require @count <= @total.units <= 5000 * @count
+  claim if @works_out_to(answer.units, acid) or answer.units == exact { result }
+  claim if result { @works_out_near(answer.units, acid) }
+  claim if result and @count == 1 { (answer.units - exact).abs() * 200 <= exact }
+
+  @usable_forms().any(mean => follows_from(answer, mean, acid))
+}
+
+// Whether the answer is as near as rounding to three significant figures would leave it.
+fn follows_from(answer: Molarity, mean: Mean, acid: Acid) -> Bool {
+  proved require 0 < mean.total.units <= 5000 * mean.count
+  claim result
+    == is_as_near_as_a_rounding(answer.units, result_of(mean.total.units, acid), mean.count)
+
+  total = concentration_from(mean.total, acid).units
+  (answer.units * mean.count - total).abs() * 2 <= third_figure_of(total / mean.count) * mean.count
+}
+
+// An answer is read to a whole unit, so no finer place than that can be asked for.
+table third_figure_of(units: Int) -> Int {
+  1000..=9999       => 10
+  10_000..=99_999   => 100
+  100_000..=999_999 => 1000
+  else              => 1
+}
+
+// Whether the answer is what the page asks for: the result of the mean, exact or rounded.
+pub spec fn Mean.works_out_to(self, answer: Int, acid: Acid) -> Bool {
+  is_rounding_of(answer, result_of(@total.units, acid), @count) or any titer: Int {
+    @rounds_to(titer) and is_rounding_of(answer, result_of(titer, acid), 1)
+  }
+}
+
+pub spec fn Mean.works_out_near(self, answer: Int, acid: Acid) -> Bool {
+  is_as_near_as_a_rounding(answer, result_of(@total.units, acid), @count) or any titer: Int {
+    @rounds_to(titer) and is_as_near_as_a_rounding(answer, result_of(titer, acid), 1)
+  }
+}
+
+// Whether this is the mean to the nearest 0.01 mL, with a tie going either way.
+spec fn Mean.rounds_to(self, titer: Int) -> Bool {
+  (titer * @count - @total.units).abs() * 2 <= @count
+}
+
+spec fn result_of(titer: Int, acid: Acid) -> Int {
+  if acid.protons == 2 { titer * 2 } else { titer * 4 }
+}
+
+// Whether the answer is `total / count` to five decimals, or to three or more significant figures.
+// A tie may be rounded either way.
+spec fn is_rounding_of(answer: Int, total: Int, count: Int) -> Bool {
+  any place in [1, 10, 100, 1000] {
+    answer % place == 0 and is_good_to(place, answer, total, count)
+  }
+}
+
+spec fn is_as_near_as_a_rounding(answer: Int, total: Int, count: Int) -> Bool {
+  any place in [1, 10, 100, 1000] { is_good_to(place, answer, total, count) }
+}
+
+// Whether `place` is one that may be rounded to, and the answer is within half of it.
+spec fn is_good_to(place: Int, answer: Int, total: Int, count: Int) -> Bool {
+  (place == 1 or total >= 100 * place * count)
+    and (answer * count - total).abs() * 2 <= place * count
+}

@@ -14,7 +14,11 @@ pub type Answer = Molarity where 0.0 <= it <= 1000.0
 pub data Row { first: Reading, final: Reading, is_chosen: Bool } where first < final
 Row is Json
 
-pub fn Row.titer(self) -> Milliliters { @final - @first }
+pub fn Row.titer(self) -> Milliliters {
+  claim result.units == @final.units - @first.units
+
+  @final - @first
+}
 
 pub type EarlierRows = List<Row> where it.size < most_titrations
 
@@ -34,38 +38,31 @@ Report is Json
 
 pub fn Report.row_count(self) -> Count { @earlier.size + 1 }
 
-pub fn Report.row(self, at: Int) -> Row {
-  if at == @earlier.size {
-    Row { first: @first, final: @final, is_chosen: @is_chosen }
-  } else {
-    @earlier[at]
-  }
+pub fn Report.rows(self) -> List<Row> {
+  @earlier + [Row { first: @first, final: @final, is_chosen: @is_chosen }]
 }
 
-pub fn Report.positions(self) -> List<Int> { List.filled_by(@row_count(), at => at) }
-
-// The positions of the titrations whose titers are used.
-pub fn Report.chosen(self) -> List<Int> {
+pub fn Report.chosen(self) -> List<Row> {
   claim 1 <= result.size <= @row_count()
-  claim every at: Int {
-    result.has(at) == (0 <= at < @row_count() and @row(at).is_chosen)
-  }
 
-  @positions().filter(at => @row(at).is_chosen)
+  @rows().filter(row => row.is_chosen)
 }
 
-fn Report.mean_titer_of(self, positions: [Int]) -> Mean {
-  Mean {
-    total: Milliliters.units(positions.sum(at => @row(at).titer().units)),
-    count: positions.size,
-  }
+fn mean_titer_of(rows: [Row]) -> Mean {
+  proved require 1 <= rows.size <= most_titrations
+  claim never panics
+  claim result.count == rows.size and result.total.units == rows.sum(row => row.titer().units)
+  claim result.count <= result.total.units <= 5000 * result.count
+
+  proof sum_bounds(rows, row => row.titer().units, 1, 5000)
+  Mean { total: Milliliters.units(rows.sum(row => row.titer().units)), count: rows.size }
 }
 
-pub fn Report.mean_titer(self) -> Mean { @mean_titer_of(@chosen()) }
+pub fn Report.mean_titer(self) -> Mean { mean_titer_of(@chosen()) }
 
 // How far apart the chosen titers are as written, or none if there's just one.
 pub fn Report.spread(self) -> Milliliters? {
-  titers = @chosen().map(at => @row(at).titer().units)
+  titers = @chosen().map(row => row.titer().units)
   if titers.size < 2 { return none }
   Milliliters.units((try titers.max()) - (try titers.min()))
 }
@@ -75,91 +72,30 @@ pub const widest_agreement: Milliliters = 0.10
 pub fn Report.titers_agree(self) -> Bool {
   claim result
     == (@chosen().size >= 2 and every one in @chosen() {
-      every other in @chosen() { @row(one).titer().units - @row(other).titer().units <= 10 }
+      every other in @chosen() { one.titer().units - other.titer().units <= 10 }
     })
 
   @spread() is some(spread) and spread <= widest_agreement
 }
 
 // What the student's own readings work out to.
-pub fn Report.own_result(self, acid: Acid) -> Molarity {
-  spec count = @chosen().size
-  claim (result.units * count - @total_result(acid)).abs() * 2 <= count
+pub fn Report.own_result(self, acid: Acid) -> Molarity { @mean_titer().concentration(acid) }
 
-  @mean_titer().concentration(acid)
-}
-
-// The chosen titers as written, added up, in hundredths of a milliliter.
-spec fn Report.total_titer(self) -> Int {
-  @chosen().sum(at => @row(at).final.units - @row(at).first.units)
-}
-
-spec fn Report.total_result(self, acid: Acid) -> Int { result_of(@total_titer(), acid) }
-
-spec fn result_of(titer: Int, acid: Acid) -> Int {
-  titer * if acid.protons == 2 { 2 } else { 4 }
-}
-
-// Whether this is the mean titer to the nearest 0.01 mL, with a tie going either way.
-spec fn Report.rounds_to(self, titer: Int) -> Bool {
-  (titer * @chosen().size - @total_titer()).abs() * 2 <= @chosen().size
-}
-
-// Whether the answer is what the page asks for: the result of the mean titer, exact or rounded.
 pub spec fn Report.is_rightly_worked(self, acid: Acid) -> Bool {
-  is_rounding_of(@answer.units, @total_result(acid), @chosen().size) or any titer: Int {
-    @rounds_to(titer) and is_rounding_of(@answer.units, result_of(titer, acid), 1)
-  }
-}
-
-// Whether the answer is `total / count` to five decimals, or to three or more significant figures.
-// A tie may be rounded either way.
-spec fn is_rounding_of(answer: Int, total: Int, count: Int) -> Bool {
-  any place in [1, 10, 100, 1000] {
-    answer % place == 0 and is_good_to(place, answer, total, count)
-  }
-}
-
-spec fn is_as_near_as_a_rounding(answer: Int, total: Int, count: Int) -> Bool {
-  any place in [1, 10, 100, 1000] { is_good_to(place, answer, total, count) }
-}
-
-// Whether `place` is one that may be rounded to, and the answer is within half of it.
-spec fn is_good_to(place: Int, answer: Int, total: Int, count: Int) -> Bool {
-  (place == 1 or total >= 100 * place * count)
-    and (answer * count - total).abs() * 2 <= place * count
+  @mean_titer().works_out_to(@answer.units, acid)
 }
 
 pub fn Report.is_arithmetic_right(self, acid: Acid) -> Bool {
-  claim if @is_rightly_worked(acid) { result }
+  spec exact = @own_result(acid).units
+  claim if @is_rightly_worked(acid) or @answer.units == exact { result }
 
-  // An answer that's further out than such a rounding could leave it never passes.
-  claim if result {
-    is_as_near_as_a_rounding(@answer.units, @total_result(acid), @chosen().size) or any titer: Int {
-      @rounds_to(titer) and is_as_near_as_a_rounding(@answer.units, result_of(titer, acid), 1)
-    }
-  }
+  // An answer that's further out than a rounding could leave it never passes.
+  claim if result { @mean_titer().works_out_near(@answer.units, acid) }
 
   // With one titer, nor does one that's out by more than half a percent.
-  claim if result and @chosen().size == 1 {
-    (@answer.units - @total_result(acid)).abs() * 200 <= @total_result(acid)
-  }
+  claim if result and @chosen().size == 1 { (@answer.units - exact).abs() * 200 <= exact }
 
-  @mean_titer().usable_forms().any(mean => follows_from(@answer, mean, acid))
-}
-
-// Whether the answer is as near as rounding to three significant figures would leave it.
-fn follows_from(answer: Answer, mean: Mean, acid: Acid) -> Bool {
-  total = concentration_from(mean.total, acid).units
-  (answer.units * mean.count - total).abs() * 2 <= third_figure_of(total / mean.count) * mean.count
-}
-
-// An answer is read to a whole unit, so no finer place than that can be asked for.
-table third_figure_of(units: Int) -> Int {
-  1000..=9999       => 10
-  10_000..=99_999   => 100
-  100_000..=999_999 => 1000
-  else              => 1
+  @mean_titer().accepts(@answer, acid)
 }
 
 pub table Blunder | hint: Str {
@@ -200,9 +136,9 @@ fn Report.answers_after(self, blunder: Blunder, acid: Acid) -> List<F64> {
   used = match blunder {
     // If every titer was chosen, this is the right mean, and no blunder.
     :every_titer if @chosen().size == @row_count() => return []
-    :every_titer => @mean_titer_of(@positions())
+    :every_titer => mean_titer_of(@rows())
     :no_subtraction => Mean {
-      total: Milliliters.units(@chosen().sum(at => @row(at).final.units)),
+      total: Milliliters.units(@chosen().sum(row => row.final.units)),
       count: @chosen().size,
     }
     else => @mean_titer()

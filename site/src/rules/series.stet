@@ -22,6 +22,10 @@ pub type Series {
   claim @last.start == bench_left_by(@sample, @earlier)
 
 fn bench_left_by(sample: Sample, runs: [Run]) -> Bench {
+  claim never panics except [count_up]
+  claim not result.has_aliquot
+  claim if every run in runs { run.sample() == sample } { result.glass.sample == sample }
+
   if runs.last() is some(run) { run.bench.poured_away() } else { Bench(sample) }
 }
 
@@ -61,12 +65,25 @@ pub fn Series.played(sample: Sample, earlier_moves: EarlierMoves, moves: [Move])
   }
 
   last = Run.starting_on(bench_left_by(sample, earlier), moves)
+  prove every saved: Series {
+    if saved.sample == sample and saved.earlier_moves() == earlier_moves {
+      saved.earlier == earlier and saved.last.start == last.start
+    }
+  }
+
   Series { sample, earlier, last }
 }
 
 pub fn Series.earlier_moves(self) -> EarlierMoves { @earlier.map(run => run.moves) }
 
-pub fn Series.runs(self) -> List<Run> { @earlier + [@last] }
+pub fn Series.runs(self) -> List<Run> {
+  claim every run in result { run.sample() == @sample }
+  claim if @last.bench.has_begun() {
+    every run in result { run.bench.has_begun() }
+  }
+
+  @earlier + [@last]
+}
 
 // Makes the move, or else returns why it can't be made.
 pub fn Series.attempt(edit self, move: Move) -> ignorable Refusal? {

@@ -20,21 +20,26 @@ pub data Findings {
   has_indicator: Bool,
 }
 
+pub spec fn Findings.are_of(self, run: Run) -> Bool {
+  run.bench.first_level == @first_level
+    and run.bench.level() == @final_level
+    and run.bench.has_indicator() == @has_indicator
+    and every slip: Slip {
+      if slip.is_handling() {
+        @replayed_titers[Int(slip)] == ending_without(run.prepared(), run.titration(), slip).titer()
+      }
+    }
+}
+
 pub fn Findings.new(run: Run) -> Findings {
   require run.bench.has_begun()
   claim never panics except [count_up]
   claim terminates
-  claim result.has_indicator == run.bench.has_indicator()
+  claim result.are_of(run)
 
   // The levels are where the student's own moves left the meniscus, before the titration and after.
   claim bench_after(run.start, run.preparation())?.level() == result.first_level
   claim bench_after(run.start, run.moves)?.level() == result.final_level
-  claim every slip: Slip {
-    if slip.is_handling() {
-      result.replayed_titers[Int(slip)]
-        == ending_without(run.prepared(), run.titration(), slip).titer()
-    }
-  }
 
   var replayed_titers: [OnScale; 7] = [0; 7]
   for slip in Slip.all {
@@ -53,12 +58,6 @@ pub fn Findings.new(run: Run) -> Findings {
 }
 
 pub data Titration { findings: Findings, row: Row }
-
-pub fn Titration.new(run: Run, row: Row) -> Titration {
-  require run.bench.has_begun()
-
-  Titration { findings: Findings(run), row }
-}
 
 // The titer once this slip and all the later ones have been taken out.
 pub fn Titration.titer_without(self, slip: Slip) -> Milliliters {

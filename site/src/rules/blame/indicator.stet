@@ -1,17 +1,17 @@
 // Lemmas that adding indicator moves no level, in a run or in its replays.
 part of blame
 
-proof fn findings_ignore_indicator(run: Run) {
+proof fn findings_ignore_indicator(run: Run, findings: Findings) {
   spec prepared = run.start.tally().played(without_indicator(run.preparation()))
   spec titration = without_indicator(run.titration())
 
-  require run.bench.has_begun()
+  require findings.are_of(run)
 
-  claim Findings(run).first_level == prepared.level()
-  claim Findings(run).final_level == prepared.moved(:begin).played(titration).level()
+  claim findings.first_level == prepared.level()
+  claim findings.final_level == prepared.moved(:begin).played(titration).level()
   claim every slip: Slip {
     if slip.is_handling() {
-      Findings(run).replayed_titers[Int(slip)] == ending_without(prepared, titration, slip).titer()
+      findings.replayed_titers[Int(slip)] == ending_without(prepared, titration, slip).titer()
     }
   }
 
