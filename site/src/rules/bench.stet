@@ -365,7 +365,6 @@ fn Bench.pipette_acid(edit self) {
   claim never panics except [count_up]
   claim @tally() == (old @tally()).moved(:pipette_acid)
 
-  proof stays_sound(@tally(), :pipette_acid)
   @glass.draw(:acid, :pipette, aliquot)
   @glass.transfer(:pipette, :flask, aliquot)
   @has_aliquot = true
@@ -408,7 +407,6 @@ fn Bench.wash_down(edit self) {
   proof stays_sound(@tally(), :wash_down)
   @glass.draw(:water, :wall, wash_dose)
   @unswirled += add_to_flask(edit @glass, :wall, @glass.drops(:wall))
-  prove @tally() == (old @tally()).moved(:wash_down)
 }
 
 // Returns the alkali that was in those drops.

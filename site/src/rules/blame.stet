@@ -269,7 +269,6 @@ pub proof fn a_dripping_funnel_shortens_the_titer(run: Run, titration: Titration
 pub proof fn the_last_drop_costs_at_most_a_drop(attempt: Attempt) {
   claim 0 < attempt.debrief().last_drop().units * attempt.sample.acid().protons <= 20
 
-  each_titration_is_debriefed(attempt)
   perfect_titers_pass_neutral_by_a_drop(attempt.debrief(), attempt.series().runs())
 }
 

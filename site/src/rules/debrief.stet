@@ -56,7 +56,6 @@ fn Debrief.mean_without(self, slip: Slip) -> Mean {
   claim result.total.units.abs() <= 30_000
 
   chosen = @chosen()
-  proof sum_bounds(chosen, titration => titration.titer_without(slip).units, -5000, 5000)
   total = Milliliters.units(chosen.sum(titration => titration.titer_without(slip).units))
   Mean { total, count: chosen.size }
 }
@@ -161,9 +160,6 @@ pub proof fn what_is_left_out_changes_nothing(one: Debrief, other: Debrief, slip
   require one.chosen() == other.chosen()
   claim one.cost(slip) == other.cost(slip) and one.last_drop() == other.last_drop()
   claim one.earns_mark(slip) == other.earns_mark(slip)
-
-  prove one.report.mean_titer() == other.report.mean_titer()
-  prove every step: Slip { one.mean_without(step) == other.mean_without(step) }
 }
 
 // Arithmetic costs just what the answer adds to the result of the readings, so nothing if it's
@@ -175,7 +171,6 @@ pub proof fn arithmetic_is_marked_by_the_readings(debrief: Debrief) {
   claim debrief.earns_mark(:arithmetic) == debrief.report.is_arithmetic_right(acid)
 
   written_titers_add_up(debrief.chosen())
-  prove debrief.mean_without(:arithmetic) == debrief.report.mean_titer()
 }
 
 proof fn written_titers_add_up(titrations: [Titration]) {
@@ -280,8 +275,4 @@ proof fn misreading_moves_no_other_mark(
   claim slip == misread
     or these.all(titration => titration.earns_mark(slip))
       == those.all(titration => titration.earns_mark(slip))
-
-  prove every at in 0..these.size {
-    slip == misread or these[at].earns_mark(slip) == those[at].earns_mark(slip)
-  }
 }

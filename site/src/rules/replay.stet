@@ -117,7 +117,6 @@ fn titrate(edit replay: Run, moves: [Move], removed: [Slip]) {
   }
 
   while replay.bench.shade() == :colorless {
-    invariant replay.bench.has_begun() and replay.bench.has_indicator()
     invariant titrated(replay.bench.tally(), [], is_washing) == ending
     decreases replay.bench.tally().above_tap()
 

@@ -54,7 +54,6 @@ fn mean_titer_of(rows: [Row]) -> Mean {
   claim result.count == rows.size and result.total.units == rows.sum(row => row.titer().units)
   claim result.count <= result.total.units <= 5000 * result.count
 
-  proof sum_bounds(rows, row => row.titer().units, 1, 5000)
   Mean { total: Milliliters.units(rows.sum(row => row.titer().units)), count: rows.size }
 }
 

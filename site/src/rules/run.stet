@@ -58,8 +58,6 @@ pub fn Run.starting_on(start: Bench, moves: [Move] = []) -> Run {
 
   var run = Run { start, moves: [], bench: start }
   for done, move in moves {
-    invariant run.start == start
-    invariant run.bench.tally() == start.tally().played(moves[..done])
     invariant if bench_after(start, moves[..done]) is not none { run.moves == moves[..done] }
 
     run.attempt(move)

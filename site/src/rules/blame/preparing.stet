@@ -225,7 +225,6 @@ proof fn shift_of_bubble(prepared: Tally, moves: [Move]) {
 
   dry = Tally { ..prepared, funnel: 0 }
   prove ending_without(prepared, moves, :funnel) == titrated(dry.moved(:begin), moves, true)
-  has_its_strength(prepared)
   titer_with_a_full_tip(prepared, moves, :bubble, strength_of(prepared))
   stays_sound(dry, :begin)
   counts_to_the_end_point(dry.moved(:begin), moves, strength_of(prepared))

@@ -38,7 +38,6 @@ proof fn takes_a_step(tally: Tally, move: Move) {
   }
 
   stays_sound(tally, move)
-  stays_sound(next, :wash_down)
 }
 
 proof fn needs_another_drop(tally: Tally) {
@@ -69,7 +68,6 @@ proof fn ends_before_the_overshoot(tally: Tally, moves: [Move]) {
   if moves.first() is some(move) {
     takes_a_step(tally, move)
     plays_in_parts(tally, [move], moves[1..])
-    prove [move] + moves[1..] == moves
     ends_before_the_overshoot(tally.moved(move), moves[1..])
   } else {
     if not tally.is_past_neutral() { needs_another_drop(tally) }
