@@ -88,3 +88,23 @@ test "the digits are called right only if they're right as quoted" {
   // This rounds to nothing, but its digits are those of 0.0040 mol/L.
   expect blunder_in("0.000004", final: "3.00") == :power_of_ten
 }
+
+test "any mean's result passes, typed to three figures or more" (
+  report: Report,
+  acid: Acid,
+  figures: u8,
+  rounds_first: Bool,
+) {
+  titers = report.rows().filter(row => row.is_chosen).map(row => row.final.units - row.first.units)
+  mean = F64(titers.sum()) / F64(titers.size)
+  shown = (if rounds_first { mean.round() } else { mean }) / 100.0 * 0.1 / F64(acid.protons) / 25.0
+  entries = Entries {
+    earlier: report.earlier,
+    first: report.first.text(),
+    final: report.final.text(),
+    is_chosen: report.is_chosen,
+    answer: shown.to_fixed(Int(figures) % 7 + 2 - shown.log10().floor().to_int_clamped()),
+  }
+
+  expect entries.report().is_arithmetic_right(acid)
+}
