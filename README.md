@@ -12,7 +12,7 @@ A web page where chemistry students rehearse a titration. Find an unknown acid's
 1. **Prepare.** Rinse and fill the glassware. Bad moves are offered beside good ones, so switch on "Talk me through it" if you're new to this.
 2. **Read** the meniscus through the lens, with your eye level.
 3. **Titrate** until the first faint pink that stays. Keys 1 to 4 work the tap, S swirls and W washes down the walls.
-4. **Read again,** work out the concentration, and hand it in.
+4. **Read again,** and titrate again until your titers agree. Then work out the concentration, and hand it in.
 5. **The debrief** shows what each of ten slips cost. Choose one to watch your run with it and without it. Until you have a run of your own, it shows an example.
 
 A sample's number always gives the same acid, so a class can share one. After you hand in, the bench is reset with the same sample for another try. An unfinished run outlasts a reload, and the logbook keeps the last 25 finished ones in the browser. The page says so if either can't be saved. Going back a step keeps what you've written, until you move the meniscus.
@@ -39,6 +39,7 @@ The rules are in site/src/rules, which has no state or views. A proof covers eve
 - Proved: the drops in the glassware and the waste always add up to those taken from the bottles, and so do the acid, alkali and indicator in them. The tap lets out exactly one drop at a time, and during the titration each is in the tip, in the flask or on its wall. A refused move changes nothing.
 - Proved: during the titration, the flask loses no drops, acid, alkali or indicator, and nothing goes to waste unless the funnel is taken out. Washing down puts all that was on the wall in the flask.
 - Proved: each move changes the burette's level, and the acid and alkali on their way to the flask, just as the plain model in tally.stet says.
+- Proved: titrating again leaves the wall bare and ten drops of the flask's own mixture, and touches nothing else but the waste. Each titration starts on just what the one before it left, so the accounts cover the whole run. There are never more than six.
 - Only tested: how much water, indicator and rinse are drawn, and the reason that's given for a refusal.
 
 **The flask's color follows from what is really in it.**
@@ -49,29 +50,32 @@ The rules are in site/src/rules, which has no state or views. A proof covers eve
 
 **Arithmetic is marked against the student's own readings.**
 
-- Proved: the result of the readings that were written always passes, whether it's exact or rounded to three or more significant figures. An answer that's out by more than half of its third figure never does. That's the answer as it was read, which is rounded to five decimals.
-- Proved: if one reading changes and the answer follows it, rounded or not, no other mark changes. Nor does any other cost, apart from the rounding's.
-- Proved: a reading earns its mark exactly when it's within a drop of where the student's own moves left the meniscus. A run's bench is always the one that its moves lead to, and what's handed in plays back as the same run.
+- Proved: the result of the chosen titers' mean always passes, whether it's exact or rounded to three or more significant figures. So does that of the mean rounded to 0.01 mL. An answer never passes if it's further from each of those than half of its third figure, or of the fifth decimal where that's more. That's the answer as it was read, which is rounded to five decimals.
+- Proved: if one reading changes and the answer follows it, rounded or not, no other mark changes. Nor does any other cost, apart from the rounding's. With three or more titers chosen, a first reading can also tip the final readings' cost by 0.00001 mol/L.
+- Proved: in each titration, a reading earns its mark exactly when it's within a drop of where the student's own moves left the meniscus. A run's bench is always the one that its moves lead to, and what's handed in plays back as the same run.
 - Proved: how the answer is quoted changes no cost and no mark.
-- Only tested: the quote itself, each acid's mole ratio, reading the typed numbers, which is tried at three figures for every titer, the hints about common blunders, and saving a run in the browser.
+- Proved: titers agree exactly when at least two are chosen, and no two of those differ by more than 0.10 mL as written.
+- Only tested: the spread and the mean that are shown, the quote itself, each acid's mole ratio, reading the typed numbers, which is tried at three figures for every titer, the hints about common blunders, and saving a run in the browser.
 
 **The debrief accounts for the whole error, and blames the right slips.**
 
 - Proved: the ten costs and the last drop's add up to exactly the answer minus the truth, and the last drop's is never more than a drop is worth. The whole error is that same figure, and the total of marks is ten less those that were lost.
-- Proved: in every run, a slip that the student didn't make costs nothing and keeps its mark, though the end point's also needs indicator. One in handling that they did make moves the titer as this table says, and the two runs that are replayed for it end on the titers that it was costed from.
+- Proved: each cost but the arithmetic's is within 0.00001 mol/L of its mean over the chosen titrations. It's exact if just one is chosen, and 0 if it's 0 in each. Its mark is kept exactly when it would be in all of them.
+- Proved: two runs with the same sample and answer, whose chosen titrations were written down and replay alike, have the same costs and marks, whatever was left out. A titration's replayed titers go by its own moves and the glassware that it started on.
+- Proved: a slip that the student made in none of the chosen titrations costs nothing and keeps its mark, though the end point's also needs indicator. In any titration, one in handling that they did make moves the titer as this table says, and the two runs that are replayed for it end on the titers that it was costed from.
 
 | Slip | It was made if | The titer is |
 |-|-|-|
 | Burette rinse | the burette held any water as the titration began | never shorter, and at least 3 drops longer for each whole 1% of water |
 | Pipette rinse | the measure in the flask was short of acid | shorter by at least the whole drops that the missing acid would take |
-| Flask rinse | the flask held acid besides the measure | 7 to 13 drops longer |
+| Flask rinse | the flask's film had acid or alkali to spare | longer for acid and shorter for alkali, by at least the whole drops that it's worth. In a first titration, that's 7 to 13 drops longer |
 | Air in the tip | there was any as the titration began | longer by the bubble's size, or one drop more |
 | Funnel | it dripped in during the titration | shorter by at least those drips |
 | Splashes | drops were let out when washing down would have passed neutral | longer by exactly those drops |
 | End point | drops were let out past neutral, or it was never passed | longer by exactly those drops, or else shorter |
 
 - For the funnel and the splashes, a run that stopped short counts as if it had dripped on to the end point. So it's still charged for a funnel that was left in, since leaving it in was the slip.
-- Proved: a run that's handed in with no indicator in the flask loses the end point's mark, wherever it stopped. With indicator, however late it went in, that mark goes by the titer. Leaving it out or adding it late changes no cost, and no other mark.
+- Proved: a chosen titration with no indicator in the flask loses the end point's mark, wherever it stopped. With indicator, however late it went in, that mark goes by the titer. Leaving it out or adding it late moves none of that titration's titers, and changes none of its other marks. Its drops do dilute the film that's left for the next.
 - Only tested: which moves lead to each slip, which is tried for all 128 mixes of them, the exact shift where the table gives a bound, and the sentence that describes each slip.
 
 **Every run that can be handed in has a debrief.**
@@ -83,14 +87,16 @@ The rules are in site/src/rules, which has no state or views. A proof covers eve
 **A damaged entry in the logbook never takes a readable one with it.** The logbook lists the readable runs, and says how many others there are, until the next hand-in drops those. If its text isn't a JSON list at all, it says that it's damaged, and the next hand-in starts a new one.
 
 - Proved: a hand-in keeps the runs that were read, in their order, apart from the oldest when there would be more than 25. It takes the number after the highest of them. If damage has left that at the largest integer, the two share it, which is only tested.
-- Only tested: finding the readable entries, counting the others, and opening a run that an earlier version saved.
+- Only tested: finding the readable entries, counting the others, and opening a run that an earlier version saved, with the costs and marks that it had.
 
-Everything that the page draws, and all its controls, are only tested. That includes the demonstrator's advice, and keeping the tap shut while a reading is taken or worked from. It also includes titrating on a phone: at 390 by 800, with the demonstrator off, the flask, the tap's controls, Swirl and the words on the flask's color are all in sight without scrolling.
+Everything that the page draws, and all its controls, are only tested. That includes the results table and its ticks, the demonstrator's advice, and keeping the tap shut while a reading is taken or worked from. It also includes titrating on a phone: at 390 by 800, with the demonstrator off, the flask, the tap's controls, Swirl and the words on the flask's color are all in sight without scrolling.
 
 ## Limits
 
 - **The marks are for practice, and never count.** A retry and the example may give away a sample's truth.
 - **Closing the tab loses an unfinished run.**
+- **"Titrate again" can't be taken back.** The run can be handed in once that titration has its readings too, and it can be left out.
+- **A logbook of 25 runs, each of six whole burettes, takes about two seconds to open.**
 - **Two tabs that hand in within milliseconds may lose one run.**
 
 ## Where the brief was silent
@@ -98,19 +104,22 @@ Everything that the page draws, and all its controls, are only tested. That incl
 - **Slips are removed one after another, from the last to the first.** Slips affect each other a little, so removing each alone would give costs that don't add up. This way, neighboring replays differ by one slip.
 - **A replay stops by the color.** It follows the student's moves to the first lasting pink, and goes on drop by drop if they stopped short. Whatever comes of leaving out the indicator is put down to the end point.
 - **Each slip has one mark,** which is kept if it moved the titer by no more than a drop. Slips that happen to cancel still lose their marks. The end point's also needs indicator. Marks aren't saved, so every run in the logbook is marked by today's rules.
-- **The debrief opens on the costliest slip.** If no slip cost anything and there was no indicator, it opens on the end point.
+- **The debrief opens on the costliest slip.** If no slip cost anything, it opens on the first lost mark. Until a titration is opened, a slip is shown in the chosen one where it did most harm.
+- **The means between slips are rounded to five decimals,** and the costs are their differences, so the figures that are shown add up. A mean titer is shown to 0.001 mL.
+- **Ticks stay when you titrate again.** Moving the meniscus rubs out just that titration's tick, with its reading.
+- **The demonstrator takes the first titration as the rough one,** and won't go by its titer if that's more than 3 mL out.
 - **The answer is quoted as it was typed,** and rounded to six significant figures only if it had more. Below 0.000000001, it's written with a power of ten. The error, costs, marks and hints go by the answer rounded to five decimals, which is also what an older run shows if it was saved with no quote. The one exception is "The digits are right", which goes by the quote where there is one.
 - **The chemistry is simplified.** Every acid is fully strong, a rinse is thorough, and the pink never fades. The funnel drips and a stream splashes by the count of drops, and not by chance, so that a run can be replayed exactly.
 
 ## The code
 
-In site/src, session.stet has the run in progress, scene/ draws the bench, notebook/ has its controls, and review/ is the debrief.
+In site/src, session.stet has the run in progress, scene/ draws the bench, notebook/ has its controls, and review/ is the debrief. In rules/, a `Run` is one titration's moves, a `Series` is all of a sample's titrations, and an `Attempt` is a series that has been handed in.
 
 Three modules in rules/ are only for proofs, and never run. tally.stet is a model of the bench, what_if.stet says what a replay is meant to be, and blame.stet has the claims about each slip, with their lemmas in blame/. The model has its own copy of the bench's figures, so a change to one has to be made in both.
 
 The page uses Stet's look, icons, tabs, dialog, toasts, shortcuts and data_table. These parts were left out:
 
-- **data_table, for the list of costs.** That's one chart, whose rows are buttons in a fixed order. The logbook and the ledger of drops do use it.
+- **data_table, for the list of costs.** That's one chart, whose rows are buttons in a fixed order. Every other table does use it. The ticks in the results are plain checkboxes and not its selection, since they're saved with the run.
 - **zoomable.** The lens has to follow the meniscus and show parallax, which enlarging a picture doesn't do.
 - **panes.** The bench scales to the room that it has, so there's nothing to resize.
 - **tooltips.** Every control is labeled in words, which a finger can use too.
