@@ -78,7 +78,15 @@ pub fn Report.titers_agree(self) -> Bool {
 }
 
 // What the student's own readings work out to.
-pub fn Report.own_result(self, acid: Acid) -> Molarity { @mean_titer().concentration(acid) }
+pub fn Report.own_result(self, acid: Acid) -> Molarity {
+  spec ticked = @rows().filter(row => row.is_chosen)
+  spec total = ticked.sum(row => row.titer().units) * if acid.protons == 2 { 2 } else { 4 }
+
+  // This is the result of the ticked titers' mean, to the nearest five decimals.
+  claim (result.units * ticked.size - total).abs() * 2 <= ticked.size
+
+  @mean_titer().concentration(acid)
+}
 
 pub spec fn Report.is_rightly_worked(self, acid: Acid) -> Bool {
   @mean_titer().works_out_to(@answer.units, acid)
