@@ -13,7 +13,7 @@ A web page where chemistry students rehearse a titration. Find an unknown acid's
 2. **Read** the meniscus through the lens, with your eye level.
 3. **Titrate** until the first faint pink that stays. Keys 1 to 4 work the tap, S swirls and W washes down the walls.
 4. **Read again,** and titrate again until your titers agree. Then work out the concentration, and hand it in.
-5. **The debrief** shows what each of ten slips cost. Choose one to watch your run with it and without it. Until you have a run of your own, it shows an example.
+5. **The debrief** shows what each of ten slips cost, and your marks out of 11. Choose a slip to watch your run with it and without it. Until you have a run of your own, it shows an example.
 
 A sample's number always gives the same acid, so a class can share one. After you hand in, the bench is reset with the same sample for another try. An unfinished run outlasts a reload, and the logbook keeps the last 25 finished ones in the browser. The page says so if either can't be saved. Going back a step keeps what you've written, until you move the meniscus.
 
@@ -28,7 +28,15 @@ A run has up to six titrations of one sample. "Titrate again" is offered once bo
 - **Each titration is replayed from the bench that it began on.** Water still in the burette counts as the burette rinse, and a leftover film as the flask rinse. Any titration can be looked at, even one that was left out.
 - **A slip costs its mean** over the chosen titrations, and keeps its mark only if it would in each of them.
 - **Arithmetic goes by the mean** of the chosen titers as written, either exact or rounded to 0.01 mL. The first hint that's tried spots a mean of every titer, when some weren't chosen.
-- **Titers agree** if there are at least two, and they span no more than 0.10 mL as written. The debrief and the logbook say so, and it carries no mark.
+- **Titers agree** if there are at least two, and they span no more than 0.10 mL as written. The debrief and the logbook say so.
+
+## The mark for agreement
+
+Each slip has a mark, and the eleventh is "Agreement". A run earns it when its chosen titers agree, whether or not they're right, so one titer never does. The calculating step says that there's such a mark, and a run can be handed in without it.
+
+- **It isn't a slip.** It has no cost, bar or replay, and the debrief never opens on it. The debrief says in words whether it was kept or lost, and the logbook lists it after any slips.
+- **A misreading that has lost its own mark doesn't lose this one too,** since the brief says that one misreading is never penalized twice. So a run that has lost a reading's mark also earns Agreement if its titers really agreed, or if they agree once its misread first readings, its misread final readings or both are put right. The debrief says why. The spread that it gives, and the logbook's "Titers agree", are still as written.
+- **A reading that's within a drop keeps its own mark,** so it counts as written, and can win or lose this one.
 
 ## The rules that it keeps
 
