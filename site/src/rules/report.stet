@@ -60,13 +60,19 @@ fn mean_titer_of(rows: [Row]) -> Mean {
 pub fn Report.mean_titer(self) -> Mean { mean_titer_of(@chosen()) }
 
 // How far apart the chosen titers are as written, or none if there's just one.
-pub fn Report.spread(self) -> Milliliters? {
-  titers = @chosen().map(row => row.titer().units)
+pub fn Report.spread(self) -> Milliliters? { spread_of(@chosen().map(row => row.titer())) }
+
+fn spread_of(titers: [Milliliters]) -> Milliliters? {
   if titers.size < 2 { return none }
-  Milliliters.units((try titers.max()) - (try titers.min()))
+  units = titers.map(titer => titer.units)
+  Milliliters.units((try units.max()) - (try units.min()))
 }
 
 pub const widest_agreement: Milliliters = 0.10
+
+pub fn agree(titers: [Milliliters]) -> Bool {
+  spread_of(titers) is some(spread) and spread <= widest_agreement
+}
 
 pub fn Report.titers_agree(self) -> Bool {
   claim result
@@ -74,7 +80,7 @@ pub fn Report.titers_agree(self) -> Bool {
       every other in @chosen() { one.titer().units - other.titer().units <= 10 }
     })
 
-  @spread() is some(spread) and spread <= widest_agreement
+  agree(@chosen().map(row => row.titer()))
 }
 
 // What the student's own readings work out to.
