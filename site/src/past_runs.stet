@@ -24,7 +24,7 @@ pub Summary is fields.Fields
 fn summarize(logged: Logged, position: Int) -> Summary {
   debrief = logged.attempt.debrief()
   report = debrief.report
-  lost = debrief.lost_marks().map(slip => Text(slip.title))
+  lost = debrief.lost_marks()
   Summary {
     position,
     run: logged.number,

@@ -29,8 +29,8 @@ test "runs are listed newest first, outlast a reload, and open their own debrief
   tab.reload()
   tab.click("Logbook")
   expect tab.texts(css("tbody td")).chunks(8).map(row => row.join(" | ")) == [
-    "Run 2 | 102 | 4.00 | 1 of 1 | Can't be checked | 0.00% | 8 | End point, Arithmetic",
-    "Run 1 | 102 | 4.00 | 1 of 1 | Can't be checked | −82.59% | 9 | End point",
+    "Run 2 | 102 | 4.00 | 1 of 1 | Can't be checked | 0.00% | 8 | End point, Arithmetic, Agreement",
+    "Run 1 | 102 | 4.00 | 1 of 1 | Can't be checked | −82.59% | 9 | End point, Agreement",
   ]
   tab.click("Run 1")
   expect tab.texts(css("h2")) == ["Your answer was 82.59% too low"]
@@ -40,12 +40,12 @@ test "a run of several titrations is one entry, with its mean, its choice and it
   tab = open_series(careful_series([490, 476, 477]), [2, 3], 0.0953)
   tab.click("Logbook")
   expect tab.texts(css("tbody td")).join(" | ")
-    == "Run 1 | 345 | 23.825 | 2 of 3 | Yes | +0.32% | 10 | Nothing"
+    == "Run 1 | 345 | 23.825 | 2 of 3 | Yes | +0.32% | 11 | Nothing"
 
   other = open_series(careful_series([490, 476, 477]), [1, 2, 3], 0.0962)
   other.click("Logbook")
   expect other.texts(css("tbody td")).join(" | ")
-    == "Run 1 | 345 | 24.05 | 3 of 3 | No | +1.26% | 9 | End point"
+    == "Run 1 | 345 | 24.05 | 3 of 3 | No | +1.26% | 9 | End point, Agreement"
 }
 
 test "an empty logbook says how to fill it" {
@@ -112,7 +112,7 @@ test "a full logbook lets go of its oldest run" {
   expect tab.texts(css("tbody button")) == List.filled_by(25, i => "Run {26 - i}")
 }
 
-test "a logbook that the first version saved is still read, and marked as it was" {
+test "a logbook that the first version saved is still read, and its slips are marked as they were" {
   tab = open_sample(102)
   moves = `{"rinse":["burette","solution"]},"fill","remove_funnel","pipette_acid","add_indicator","begin","stream","drip","swirl","wash_down"`
   report = `{"first":2.00,"final":2.10,"answer":0.00040}`
@@ -127,11 +127,11 @@ test "a logbook that the first version saved is still read, and marked as it was
   )
   tab.click("Logbook")
   expect tab.texts(css("tbody td")).join(" | ")
-    == "Run 1 | 102 | 0.10 | 1 of 1 | Can't be checked | −99.56% | 7 | Pipette rinse, Air in the tip, End point"
+    == "Run 1 | 102 | 0.10 | 1 of 1 | Can't be checked | −99.56% | 7 | Pipette rinse, Air in the tip, End point, Agreement"
 
   // It has only the answer as it was read, so that's what is quoted.
   tab.click("Run 1")
-  expect tab.texts(css(".figures dd")) == ["0.0004 mol/L", "0.0919 mol/L", "7 of 10"]
+  expect tab.texts(css(".figures dd")) == ["0.0004 mol/L", "0.0919 mol/L", "7 of 11"]
   expect tab.texts(css(".cost small")).join(" ").replace(" mol/L", "")
     == "+0.0001 0.0000 −0.0010 0.0000 +0.0016 0.0000 0.0000 −0.0922 0.0000 0.0000 0.0000 −0.0915"
 }

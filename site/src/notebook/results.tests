@@ -46,7 +46,7 @@ test "a rough titration and two repeats are handed in as one run, and reloads lo
   tab.reload()
   expect ticks(tab) == [false, true, true]
   tab.click("Hand it in")
-  expect tab.texts(css(".figures dd"))[2] == "10 of 10"
+  expect tab.texts(css(".figures dd"))[2] == "11 of 11"
   expect tab.texts(css(".use")) == ["left out", "chosen", "chosen"]
 
   tab.click("Back to the bench")

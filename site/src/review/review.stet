@@ -2,7 +2,7 @@
 import ../logbook
 import ../navigation
 import ../rules/attempt { Attempt }
-import ../rules/debrief { Debrief }
+import ../rules/debrief { Debrief, full_marks }
 import ../rules/example { example_attempt }
 import ../rules/report { widest_agreement }
 import ../rules/slip { Slip }
@@ -71,7 +71,7 @@ view AttemptReview(title: Str, attempt: Attempt) {
         <dt>"Your answer"</dt><dd>"{quoted_answer(attempt.report)} " <small>"mol/L"</small></dd>
       </div>
       <div><dt>"The truth"</dt><dd>"{molarity(@summary.truth())} " <small>"mol/L"</small></dd></div>
-      <div><dt>"Marks"</dt><dd>"{@summary.marks()} " <small>"of {Slip.all.size}"</small></dd></div>
+      <div><dt>"Marks"</dt><dd>"{@summary.marks()} " <small>"of {full_marks}"</small></dd></div>
     </dl>
     <button class="primary" on.click={navigation.show(:bench)}>"Back to the bench"</button>
   </header>
@@ -81,8 +81,17 @@ view AttemptReview(title: Str, attempt: Attempt) {
     }
     <p>
       <strong class="agreement">{agreement(attempt.report)}</strong>
+      " "
+      if @summary.earns_agreement() {
+        <span class="badge success">"Agreement mark kept"</span>
+      } else {
+        <span class="badge primary">"Agreement mark lost"</span>
+      }
       <span class="muted">
-        " Titers agree if they span no more than {widest_agreement} mL, and that carries no mark."
+        if @summary.earns_agreement() and not attempt.report.titers_agree() {
+          " They would have agreed but for misreading the burette, which is never penalized twice."
+        }
+        " Titers agree if at least two are chosen, and they span no more than {widest_agreement} mL."
         if @runs.size > 1 { " Open any titration to see what moved its titer." }
       </span>
     </p>

@@ -11,7 +11,7 @@ import ../student {
 
 with test_tabs
 
-test "a careful titration of sulfuric acid gets full marks" {
+test "a careful titration of sulfuric acid keeps every slip's mark" {
   // Sample 101 is 0.0446 mol/L, which is neutral at 446 drops and pink at 447, or 22.35 mL.
   tab = open_sample(101)
   prepare_carefully(tab)
@@ -25,7 +25,7 @@ test "a careful titration of sulfuric acid gets full marks" {
 
   expect tab.texts(css(".subject")) == ["Run 1 · Sample 101, sulfuric acid"]
   expect tab.texts(css("h2")) == ["Your answer was 0.22% too high"] and tab.is_focused(css("h2"))
-  expect tab.texts(css(".figures dd")) == ["0.0447 mol/L", "0.0446 mol/L", "10 of 10"]
+  expect tab.texts(css(".figures dd")) == ["0.0447 mol/L", "0.0446 mol/L", "10 of 11"]
   expect tab.texts(css(".finding"))[..6] == [
     "The alkali was at full strength.",
     "The acid was at full strength.",
@@ -53,7 +53,7 @@ test "a misreading that's worked through and rounded loses just its own mark" {
   tab.type("Concentration of the acid", "0.0433")
   tab.click("Hand it in")
 
-  expect tab.texts(css(".figures dd"))[2] == "9 of 10"
+  expect tab.texts(css(".figures dd"))[2] == "9 of 11"
   expect tab.texts(css(".lost + span strong")) == ["First reading"]
   expect tab.texts(css(".finding"))[7..] == [
     "You wrote 3.37 mL, and it was 2.65 mL.",
@@ -64,7 +64,7 @@ test "a misreading that's worked through and rounded loses just its own mark" {
 
 test "each slip's cost is shown, between the last drop's and the total" {
   tab = open_sloppy_debrief()
-  expect tab.texts(css(".figures dd")) == ["0.1074 mol/L", "0.0919 mol/L", "0 of 10"]
+  expect tab.texts(css(".figures dd")) == ["0.1074 mol/L", "0.0919 mol/L", "0 of 11"]
   expect tab.count(css(".mark.lost")) == 10
   expect tab.texts(css(".cost small")).join(" ").replace(" mol/L", "")
     == "+0.0001 +0.0014 −0.0008 +0.0018 +0.0016 −0.0010 +0.0012 +0.0028 +0.0006 +0.0004 +0.0074 +0.0155"
@@ -100,7 +100,8 @@ test "an example stands in until there's a run, and looking at it leaves the ben
   tab = open_sample(102)
   click_each(tab, ["Fill with alkali", "Drip", "Debrief"])
   expect tab.texts(css(".subject")) == ["Example · Sample 417, hydrochloric acid"]
-  expect tab.texts(css(".figures dd")) == ["0.1016 mol/L", "0.0986 mol/L", "5 of 10"]
+  expect tab.is_visible("Agreement mark lost")
+  expect tab.texts(css(".figures dd")) == ["0.1016 mol/L", "0.0986 mol/L", "5 of 11"]
   expect tab.texts(css(".lost + span strong"))
     == ["Burette rinse", "Air in the tip", "Funnel", "End point", "First reading"]
   tab.click("Bench")
@@ -160,24 +161,24 @@ test "the costliest slip is explained first, and then whichever is chosen" {
 test "counting out the right drops with no indicator costs nothing, but loses the end point" {
   tab = open_debrief(run_of_345(drips(476)), Report { first: 2.00, final: 25.80, answer: 0.0952 })
   expect tab.texts(css("[data-slip] .cost small")) == List.filled(10, "0.0000 mol/L")
-  expect tab.texts(css(".figures dd"))[2] == "9 of 10"
+  expect tab.texts(css(".figures dd"))[2] == "9 of 11"
   expect tab.texts(css(".slip h3")) == ["End point"]
   expect tab.has_text(css(".waterfall > small"), "no indicator")
   tab.click("Logbook")
   expect tab.texts(css("tbody td")).join(" | ")
-    == "Run 1 | 345 | 23.80 | 1 of 1 | Can't be checked | +0.21% | 9 | End point"
+    == "Run 1 | 345 | 23.80 | 1 of 1 | Can't be checked | +0.21% | 9 | End point, Agreement"
 }
 
 test "an overshoot with no indicator loses the end point's mark just once" {
   tab = open_debrief(run_of_345(drips(478)), Report { first: 2.00, final: 25.90, answer: 0.0956 })
   expect tab.texts(css("[data-slip=end_point] .cost small")) == ["+0.0004 mol/L"]
-  expect tab.texts(css(".figures dd"))[2] == "9 of 10"
+  expect tab.texts(css(".figures dd"))[2] == "9 of 11"
 }
 
 test "a run whose indicator went in late is marked by its titer" {
   blind_drops = each(400, 476)
   run = run_of_345(drips(blind_drops) + [:add_indicator] + drips(476 - blind_drops))
   tab = open_debrief(run, Report { first: 2.00, final: 25.80, answer: 0.0952 })
-  expect tab.texts(css(".figures dd"))[2] == "10 of 10"
+  expect tab.texts(css(".figures dd"))[2] == "10 of 11"
   expect tab.texts(css(".slip h3")) == ["Burette rinse"]
 }

@@ -24,7 +24,7 @@ test "each reading is drawn against the meniscus as it was then" {
 test "a wild misreading is pointed to, and costs one mark" {
   tab = open_debrief(careful_run(), Report { first: 12.40, final: 25.40, answer: 0.0520 })
   expect tab.texts(css(".written text")) == ["↓", "You wrote 12.40"]
-  expect tab.texts(css(".figures dd"))[2] == "9 of 10"
+  expect tab.texts(css(".figures dd"))[2] == "9 of 11"
   expect tab.texts(css("h2")) == ["Your answer was 43.42% too low"]
 }
 

@@ -1,4 +1,5 @@
 // Splits a student's error among their slips, and gives the marks.
+import ./agreement
 import ./mean { Mean }
 import ./report { Report }
 import ./sample { Sample }
@@ -79,10 +80,10 @@ pub fn Debrief.cost(self, slip: Slip) -> Molarity {
   @result_with(slip) - @result_without(slip)
 }
 
-// The debrief opens on the costliest slip, or on the first lost mark if no slip cost anything.
+// The debrief opens on the costliest slip, or on the first to lose its mark if none cost anything.
 pub fn Debrief.opening_slip(self) -> Slip {
   costliest = Slip.all.sorted_by(slip => -@cost(slip).units.abs())[0]
-  if @cost(costliest) == 0.0 { @lost_marks().first() else costliest } else { costliest }
+  if @cost(costliest) == 0.0 { @lost_slips().first() else costliest } else { costliest }
 }
 
 // The position of the chosen titration that best shows this slip.
@@ -108,9 +109,26 @@ pub fn Debrief.earns_mark(self, slip: Slip) -> Bool {
   @chosen().all(titration => titration.earns_mark(slip))
 }
 
-pub fn Debrief.marks(self) -> Int { Slip.all.count(slip => @earns_mark(slip)) }
+pub fn Debrief.earns_agreement(self) -> Bool {
+  claim never panics
 
-pub fn Debrief.lost_marks(self) -> List<Slip> { Slip.all.filter(slip => not @earns_mark(slip)) }
+  agreement.earns_mark(@chosen())
+}
+
+pub const full_marks = Slip.all.size + 1
+
+pub fn Debrief.marks(self) -> Int {
+  Slip.all.count(slip => @earns_mark(slip)) + if @earns_agreement() { 1 } else { 0 }
+}
+
+fn Debrief.lost_slips(self) -> List<Slip> { Slip.all.filter(slip => not @earns_mark(slip)) }
+
+// The titles of the marks that were lost.
+pub fn Debrief.lost_marks(self) -> List<Text> {
+  var titles = @lost_slips().map(slip => Text(slip.title))
+  if not @earns_agreement() { titles.push("Agreement") }
+  titles
+}
 
 // None of the error is left unexplained, and none of it is counted twice.
 pub proof fn costs_add_up(debrief: Debrief) {
@@ -122,10 +140,15 @@ pub proof fn costs_add_up(debrief: Debrief) {
   claim debrief.truth().units + debrief.error().units == debrief.report.answer.units
 }
 
-// The total is ten, less one for each slip that lost its mark, and those are the ones listed.
+// The total is 11, less the marks that are listed as lost. Those are the slips that lost theirs,
+// and then Agreement.
 pub proof fn marks_add_up(debrief: Debrief, slip: Slip) {
-  claim debrief.marks() == 10 - Slip.all.count(other => not debrief.earns_mark(other))
-  claim debrief.lost_marks().has(slip) == not debrief.earns_mark(slip)
+  spec slips = debrief.lost_slips().map(lost => Text(lost.title))
+  claim full_marks == 11 and debrief.marks() == 11 - debrief.lost_marks().size
+  claim slips.size == Slip.all.count(other => not debrief.earns_mark(other))
+  claim debrief.lost_slips().has(slip) == not debrief.earns_mark(slip)
+  claim debrief.lost_marks()
+    == if debrief.earns_agreement() { slips } else { slips + [Text("Agreement")] }
 }
 
 // A slip costs the mean of what its shifts work out to, within 0.00001 mol/L, and exactly so if

@@ -10,7 +10,7 @@ import ./series { Series }
 
 fn debrief_of(run: Run, report: Report) -> Debrief { attempt_of(run, report).debrief() }
 
-test "a careful run gets full marks, and is out by half a drop" {
+test "one careful titration keeps every slip's mark, and is out by half a drop" {
   debrief = debrief_of(careful_run(), Report { first: 2.40, final: 25.40, answer: 0.0920 })
   expect debrief.marks() == 10 and Slip.all.all(slip => debrief.cost(slip) == 0.0)
   expect debrief.error() == 0.0001 and debrief.last_drop() == 0.0001
@@ -25,12 +25,12 @@ test "each of ten slips has its own cost" {
 
 test "a misreading that's carried through correctly loses one mark" {
   debrief = debrief_of(careful_run(), Report { first: 3.60, final: 25.40, answer: 0.0872 })
-  expect debrief.lost_marks() == [:first_reading]
+  expect debrief.lost_marks() == ["First reading", "Agreement"]
 }
 
 test "the true concentration is marked wrong if it doesn't follow from the readings" {
   debrief = debrief_of(careful_run(), Report { first: 3.60, final: 25.40, answer: 0.0919 })
-  expect debrief.lost_marks() == [:first_reading, :arithmetic]
+  expect debrief.lost_marks() == ["First reading", "Arithmetic", "Agreement"]
 }
 
 test "one drop either side of the end point is forgiven, and two aren't" {
@@ -45,13 +45,14 @@ test "indicator that was rinsed away doesn't count" {
   blind = run_of_345(drips(476))
   run = Run(blind.sample(), rinsed_away + blind.moves)
   expect debrief_of(run, Report { first: 2.00, final: 25.80, answer: 0.0952 }).lost_marks()
-    == [:end_point]
+    == ["End point", "Agreement"]
 }
 
 test "with no indicator, a slip that cost anything at all is still explained first" {
   debrief =
     debrief_of(run_of_345(drips(476)), Report { first: 2.00, final: 25.80, answer: 0.09521 })
-  expect debrief.lost_marks() == [:end_point] and debrief.opening_slip() == :arithmetic
+  expect debrief.lost_marks() == ["End point", "Agreement"]
+    and debrief.opening_slip() == :arithmetic
 }
 
 test "a run that stops short is still charged for a funnel that was left in" {
@@ -74,29 +75,30 @@ fn costs(debrief: Debrief) -> Text {
 
 test "a rough titration that's left out costs nothing, however it was read" {
   debrief = choosing(careful_series([490, 476, 477]), [2, 3], 0.0953)
-  expect costs(debrief) == "0.00020, end_point 0.00010" and debrief.marks() == 10
+  expect costs(debrief) == "0.00020, end_point 0.00010" and debrief.marks() == 11
   expect debrief.titration(0).titer_shift(:end_point) == 0.70
 
   var misread = copy debrief
   misread.report.earlier[0].final = 30.00
-  expect costs(misread) == costs(debrief) and misread.marks() == 10
+  expect costs(misread) == costs(debrief) and misread.marks() == 11
 }
 
 test "a rough titer in the mean is the end point's fault if it's chosen, and else the arithmetic's" {
   series = careful_series([490, 476, 477])
   (all, two) = (choosing(series, [1, 2, 3], 0.0962), choosing(series, [2, 3], 0.0962))
-  expect costs(all) == "0.00020, end_point 0.00100" and all.lost_marks() == [:end_point]
+  expect costs(all) == "0.00020, end_point 0.00100"
+    and all.lost_marks() == ["End point", "Agreement"]
   expect costs(two) == "0.00020, end_point 0.00010, arithmetic 0.00090"
-  expect two.lost_marks() == [:arithmetic]
+  expect two.lost_marks() == ["Arithmetic"]
 }
 
 test "a misreading that's carried through a mean loses one mark" {
   read_right = choosing(careful_series([490, 476, 477]), [2, 3], 0.0973)
   debrief = Debrief { ..read_right, report: Report { ..read_right.report, final: 25.90 } }
   expect costs(debrief) == "0.00020, end_point 0.00010, final_reading 0.00200"
-  expect debrief.lost_marks() == [:final_reading] and not debrief.report.titers_agree()
+  expect debrief.lost_marks() == ["Final reading"] and not debrief.report.titers_agree()
 
-  for (units, marks) in [(9520, 9), (9530, 10), (9540, 10), (9550, 9)] {
+  for (units, marks) in [(9520, 10), (9530, 11), (9540, 11), (9550, 10)] {
     report = Report { ..debrief.report, final: 24.92, answer: Molarity.units(units) }
     expect Debrief { ..debrief, report }.marks() == marks
   }
@@ -110,25 +112,25 @@ test "the burette's water lingers through the repeats, while the pipette's and t
   expect [0, 1, 2].map(
     at => Slip.all.map(slip => "{debrief.titration(at).titer_shift(slip).units}").join(" ")
   ) == ["35 -25 0 40 0 0 0 0 0 0", "15 0 0 0 0 0 0 0 0 0", "10 0 0 0 0 0 0 0 0 0"]
-  expect costs(debrief) == "0.00020, burette_rinse 0.00050" and debrief.marks() == 9
+  expect costs(debrief) == "0.00020, burette_rinse 0.00050" and debrief.marks() == 10
   expect debrief.report.titers_agree()
 }
 
 test "a leftover film loses the flask rinse's mark, and its indicator is enough" {
   debrief = choosing(unrinsed_series(), [2], 0.0944)
   expect costs(debrief) == "0.00020, flask_rinse -0.00080"
-    and debrief.lost_marks() == [:flask_rinse]
+    and debrief.lost_marks() == ["Flask rinse", "Agreement"]
 }
 
 test "end points that cancel still lose their mark, and are explained first" {
   debrief = choosing(careful_series([480, 472]), [1, 2], 0.0952)
-  expect costs(debrief) == "0.00020" and debrief.lost_marks() == [:end_point]
+  expect costs(debrief) == "0.00020" and debrief.lost_marks() == ["End point", "Agreement"]
   expect debrief.opening_slip() == :end_point and not debrief.report.titers_agree()
 }
 
 test "costs that are thirds still add up" {
   debrief = choosing(careful_series([476, 476, 478]), [1, 2, 3], 0.0953)
   expect costs(debrief) == "0.00020, end_point 0.00013, arithmetic -0.00003"
-  expect debrief.error() == 0.0003 and debrief.lost_marks() == [:end_point]
+  expect debrief.error() == 0.0003 and debrief.lost_marks() == ["End point"]
   expect debrief.report.titers_agree()
 }

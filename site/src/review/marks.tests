@@ -1,0 +1,95 @@
+import test_tabs { BrowserTab, css, open_tab }
+import ../rules/attempt { Attempt }
+import ../rules/report { Report }
+import ../rules/runs { careful_series, true_report }
+import ../rules/units { Molarity }
+import ../student { open_attempt, open_series }
+
+with test_tabs
+
+// Reads the open debrief's total and lost marks, and expects the logbook to give the same.
+fn marks(tab: BrowserTab) -> Text {
+  total = tab.texts(css(".figures dd"))[2]
+  var lost = tab.texts(css(".lost + span strong"))
+  if tab.is_visible("Agreement mark lost") { lost.push("Agreement") }
+  expect tab.is_visible("Agreement mark kept") == not lost.has("Agreement")
+  expect total == "{11 - lost.size} of 11" and not tab.screen().contains("no mark")
+
+  tab.click("Logbook")
+  row = tab.texts(css("tbody td"))
+  expect "{row[6]} of 11" == total
+  expect row[7] == if lost.is_empty() { "Nothing" } else { lost.join(", ") }
+  "{total}, lost on {row[7]}"
+}
+
+test "two careful titers after a rough one get full marks, if they're worked out right" {
+  (answer, expected) = each(
+    (Molarity(0.0953), "11 of 11, lost on Nothing"),
+    (Molarity(0.0962), "10 of 11, lost on Arithmetic"),
+  )
+  expect marks(open_series(careful_series([490, 476, 477]), [2, 3], answer)) == expected
+}
+
+test "choosing the rough titer too loses Agreement, after the end point that it opens on" {
+  tab = open_series(careful_series([490, 476, 477]), [1, 2, 3], 0.0962)
+  expect tab.has_text(css(".agreement"), "0.70 mL")
+  expect tab.texts(css("[data-slip=end_point] .cost small")) == ["+0.0010 mol/L"]
+  expect tab.texts(css(".slip h3")) == ["End point, titration 1"]
+  expect marks(tab) == "9 of 11, lost on End point, Agreement"
+}
+
+test "a single ticked titer loses Agreement, which has no bar and isn't opened on" {
+  tab = open_series(careful_series([490, 476, 477]), [2], 0.0952)
+  expect tab.count(css(".cost")) == 12
+    and tab.texts(css(".slip h3")) == ["Burette rinse, titration 2"]
+  expect marks(tab) == "10 of 11, lost on Agreement"
+}
+
+test "one careful titration that was saved when there were ten marks loses just Agreement" {
+  moves = `{"rinse":["burette","solution"]},"fill","remove_funnel",`
+    + `"stream",`.repeat(19)
+    + `{"rinse":["pipette","solution"]},"pipette_acid","add_indicator","begin"`
+    + `,"drip"`.repeat(476)
+  tab = open_tab("/")
+  tab.store(
+    :local,
+    "logbook",
+    `[{"number":1,"attempt":{"sample":{"number":345},"earlier":[],"moves":[`
+      + moves
+      + `],"report":{"earlier":[],"first":2.00,"final":25.80,"is_chosen":true,`
+      + `"answer":0.09520,"quote":"0.0952"}}}]`,
+  )
+  tab.click("Debrief")
+  expect tab.texts(css("[data-slip] .cost small")) == List.filled(10, "0.0000 mol/L")
+  expect marks(tab) == "10 of 11, lost on Agreement"
+}
+
+test "titers that overshoot alike keep Agreement" {
+  tab = open_series(careful_series([490, 490]), [1, 2], 0.0980)
+  expect tab.texts(css("[data-slip=end_point] .cost small")) == ["+0.0028 mol/L"]
+  expect not tab.has_text(css(".titrations"), "misreading")
+  expect marks(tab) == "10 of 11, lost on End point"
+}
+
+test "a spread of 0.10 mL keeps Agreement, and one of 0.15 mL loses it" {
+  (drops, answer, spread, expected) = each(
+    (478, Molarity(0.0954), "0.10 mL", "10 of 11, lost on End point"),
+    (479, Molarity(0.0955), "0.15 mL", "9 of 11, lost on End point, Agreement"),
+  )
+  tab = open_series(careful_series([476, drops]), [1, 2], answer)
+  expect tab.has_text(css(".agreement"), spread)
+  expect marks(tab) == expected
+}
+
+test "a misreading that parts two titers loses just its own mark, and the debrief says why" {
+  series = careful_series([490, 476, 477])
+  tab = open_attempt(Attempt(series, Report {
+    ..true_report(series, [2, 3], 0.0973),
+    final: 25.90,
+  }))
+
+  expect tab.texts(css(".agreement"))
+    == ["Your chosen titers don't agree, with a spread of 1.05 mL."]
+  expect tab.has_text(css(".titrations"), "They would have agreed but for misreading the burette")
+  expect marks(tab) == "10 of 11, lost on Final reading"
+}
