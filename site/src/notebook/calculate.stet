@@ -1,3 +1,4 @@
+import ../rules/report { widest_agreement }
 import ../session
 import ./reading { Entry, ProblemNotice }
 import ./results { TiterChoice, TitrateAgain }
@@ -9,6 +10,7 @@ pub view Calculate() {
     <p>
       "You titrated 25.00 mL of {@acid.title} with 0.1000 mol/L sodium hydroxide. Give its concentration to at least three significant figures."
     </p>
+    <p>"There's a mark for using two or more titers that agree to within {widest_agreement} mL."</p>
     <p class="equation">{@acid.equation}</p>
     <div class="moves">
       <Entry

@@ -1,5 +1,8 @@
 import test_tabs { BrowserTab, css }
-import ../student { click_each, open_sample, prepare_carefully, read_lens, run_tap, take_reading }
+import ../rules/runs { careful_series }
+import ../student {
+  click_each, open_sample, prepare_carefully, read_lens, resume, run_tap, take_reading,
+}
 
 with test_tabs
 
@@ -17,6 +20,19 @@ test "the calculation starts from the readings that were written down" {
   tab = at_calculation()
   expect tab.value("First reading") == "3.00" and tab.value("Final reading") == "7.00"
   expect tab.is_visible("HCl + NaOH → NaCl + H₂O")
+}
+
+test "the mark for agreement is mentioned, and a run can be handed in without it" {
+  is_repeat = each(false, true)
+  tab = resume(careful_series(if is_repeat { [490, 476] } else { [476] }), :calculate)
+  expect tab.is_visible("There's a mark for using two or more titers that agree to within 0.10 mL.")
+  if is_repeat { tab.click("Titration 2") }
+  tab.type("Concentration of the acid", "0.0952")
+  tab.click("Hand it in")
+  expect tab.texts(css("[data-slip] .cost small")) == List.filled(10, "0.0000 mol/L")
+  expect tab.texts(css(".figures dd"))[2] == "10 of 11" and tab.is_visible("Agreement mark lost")
+  tab.click("Logbook")
+  expect tab.texts(css("tbody td"))[6..].join(" | ") == "10 | Agreement"
 }
 
 test "a report that's unfinished or upside down isn't handed in" {
