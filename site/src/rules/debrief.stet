@@ -1,10 +1,10 @@
 // Splits a student's error among their slips, and gives the marks.
-import ./agreement
+import ./agreement { agree_if, would_have_agreed }
 import ./mean { Mean }
 import ./report { Report }
 import ./sample { Sample }
 import ./slip { Slip }
-import ./titration { Findings, Titration }
+import ./titration { Findings, Titration, differ_only_in }
 import ./units { Milliliters, Molarity }
 
 pub data Debrief { sample: Sample, findings: List<Findings>, report: Report }
@@ -151,6 +151,19 @@ pub proof fn marks_add_up(debrief: Debrief, slip: Slip) {
     == if debrief.earns_agreement() { slips } else { slips + [Text("Agreement")] }
 }
 
+// Titers that agree as written earn the mark. No others do, unless a misreading came between them.
+pub proof fn agreement_is_marked_by_the_titers(debrief: Debrief) {
+  spec has_misread =
+    not debrief.earns_mark(:first_reading) or not debrief.earns_mark(:final_reading)
+  claim debrief.earns_agreement()
+    == (debrief.report.titers_agree() or (has_misread and would_have_agreed(debrief.chosen())))
+
+  // However it was read, a titer that was never checked can't get full marks.
+  claim if debrief.report.chosen().size == 1 {
+    not debrief.earns_agreement() and debrief.marks() <= 10
+  }
+}
+
 // A slip costs the mean of what its shifts work out to, within 0.00001 mol/L, and exactly so if
 // there's one. It loses its mark if it would in any chosen titration.
 pub proof fn cost_and_mark_follow_the_shifts(debrief: Debrief, slip: Slip) {
@@ -183,6 +196,7 @@ pub proof fn what_is_left_out_changes_nothing(one: Debrief, other: Debrief, slip
   require one.chosen() == other.chosen()
   claim one.cost(slip) == other.cost(slip) and one.last_drop() == other.last_drop()
   claim one.earns_mark(slip) == other.earns_mark(slip)
+  claim one.earns_agreement() == other.earns_agreement()
 }
 
 // Arithmetic costs just what the answer adds to the result of the readings, so nothing if it's
@@ -208,11 +222,12 @@ pub proof fn the_quote_is_never_marked(debrief: Debrief, slip: Slip) {
   spec unquoted = Debrief { ..debrief, report: Report { ..debrief.report, quote: none } }
   claim unquoted.cost(slip) == debrief.cost(slip)
   claim unquoted.earns_mark(slip) == debrief.earns_mark(slip)
+  claim unquoted.earns_agreement() == debrief.earns_agreement()
 }
 
 // Two students do the same at the bench, choose the same titers, and each works correctly from
 // their own readings, rounding or not. If just their first readings differ, or just their final
-// ones, then so does just that reading's mark.
+// ones, then no other slip's mark differs.
 pub proof fn a_misreading_is_penalized_once(one: Debrief, other: Debrief, misread: Slip) {
   require one.sample == other.sample and differ_only_in(misread, one.chosen(), other.chosen())
   require one.report.is_rightly_worked(one.sample.acid())
@@ -221,17 +236,84 @@ pub proof fn a_misreading_is_penalized_once(one: Debrief, other: Debrief, misrea
     slip == misread or one.earns_mark(slip) == other.earns_mark(slip)
   }
 
-  claim other.earns_mark(:arithmetic) and other.marks() >= one.marks() - 1
+  claim other.earns_mark(:arithmetic) and other.lost_slips().size <= one.lost_slips().size + 1
+
+  // Nor is Agreement lost as well, unless the first student owed it to their own error in reading.
+  claim if not one.earns_agreement() or agree_if(one.chosen(), :real, :real) {
+    other.marks() >= one.marks() - 1
+  }
 
   prove every slip: Slip {
     slip == misread or one.earns_mark(slip) == other.earns_mark(slip)
   } by {
     misreading_moves_no_other_mark(misread, one.chosen(), other.chosen(), slip)
   }
+
+  marks_differ_by_the_misreading(one, other, misread)
+  if agree_if(one.chosen(), :real, :real) and not other.earns_mark(misread) {
+    agreement.outlasts_misreadings_if_real(misread, one.chosen(), other.chosen())
+  }
 }
 
-// Nor does another slip's cost, apart from the answer's rounding. With three titers or more, the
-// other reading's mean may be rounded the other way.
+// Whatever else was done or written, getting one reading wrong instead of right loses at most one
+// of the 11 marks.
+pub proof fn one_misreading_never_loses_two_marks(
+  right: Debrief,
+  wrong: Debrief,
+  misread: Slip,
+  at: Int,
+) {
+  require right.sample == wrong.sample and differ_only_in(misread, right.chosen(), wrong.chosen())
+  require right.report.is_rightly_worked(right.sample.acid())
+  require wrong.report.is_rightly_worked(wrong.sample.acid())
+  require every position, titration in right.chosen() {
+    if position == at {
+      titration.titer_shift(misread) == 0.0
+    } else {
+      titration == wrong.chosen()[position]
+    }
+  }
+
+  claim wrong.marks() >= right.marks() - 1
+
+  a_misreading_is_penalized_once(right, wrong, misread)
+  marks_differ_by_the_misreading(right, wrong, misread)
+  if right.earns_agreement() and right.earns_mark(misread) and not wrong.earns_mark(misread) {
+    agreement.outlasts_one_misreading(misread, right.chosen(), wrong.chosen(), at)
+  }
+}
+
+proof fn marks_differ_by_the_misreading(one: Debrief, other: Debrief, misread: Slip) {
+  require every slip: Slip {
+    slip == misread or one.earns_mark(slip) == other.earns_mark(slip)
+  }
+
+  claim other.lost_slips().size <= one.lost_slips().size + 1
+  claim other.marks() >= one.marks() - 1
+    or (one.earns_mark(misread)
+      and one.earns_agreement()
+      and not other.earns_mark(misread)
+      and not other.earns_agreement())
+
+  counts_differ_by_one_slip(
+    Slip.all.map(slip => one.earns_mark(slip)),
+    Slip.all.map(slip => other.earns_mark(slip)),
+    Int(misread),
+  )
+}
+
+proof fn counts_differ_by_one_slip(these: [Bool], those: [Bool], at: Int) {
+  require these.size == those.size
+    and every position, this in these { position == at or this == those[position] }
+  claim those.count(kept => kept)
+    >= these.count(kept => kept)
+      - if 0 <= at < these.size and these[at] and not those[at] { 1 } else { 0 }
+
+  if these.size > 0 { counts_differ_by_one_slip(these[1..], those[1..], at - 1) }
+}
+
+// A misreading moves no other slip's cost, apart from the answer's rounding. With three titers or
+// more, the other reading's mean may be rounded the other way.
 pub proof fn a_misreading_is_costed_once(one: Debrief, other: Debrief, misread: Slip, slip: Slip) {
   require one.sample == other.sample and differ_only_in(misread, one.chosen(), other.chosen())
   require slip != misread and slip != :arithmetic
@@ -257,16 +339,6 @@ proof fn roundings_are_neighbors(one: Int, other: Int, total: Int, count: Int) {
   require (one * count - total).abs() < count and (other * count - total).abs() < count
   claim (one - other).abs() <= 1
   claim if count <= 2 and total % 2 == 0 { one == other }
-}
-
-spec fn differ_only_in(misread: Slip, these: [Titration], those: [Titration]) -> Bool {
-  misread is :first_reading | :final_reading
-    and these.size == those.size
-    and every at, this in these {
-      this.findings == those[at].findings
-        and (misread == :first_reading or this.row.first == those[at].row.first)
-        and (misread == :final_reading or this.row.final == those[at].row.final)
-    }
 }
 
 proof fn misreading_shifts_nothing_else(misread: Slip, these: [Titration], those: [Titration]) {

@@ -63,6 +63,9 @@ pub fn Report.mean_titer(self) -> Mean { mean_titer_of(@chosen()) }
 pub fn Report.spread(self) -> Milliliters? { spread_of(@chosen().map(row => row.titer())) }
 
 fn spread_of(titers: [Milliliters]) -> Milliliters? {
+  proved require every titer in titers { -5000 <= titer.units <= 5000 }
+  claim never panics
+
   if titers.size < 2 { return none }
   units = titers.map(titer => titer.units)
   Milliliters.units((try units.max()) - (try units.min()))
@@ -71,6 +74,12 @@ fn spread_of(titers: [Milliliters]) -> Milliliters? {
 pub const widest_agreement: Milliliters = 0.10
 
 pub fn agree(titers: [Milliliters]) -> Bool {
+  proved require every titer in titers { -5000 <= titer.units <= 5000 }
+  claim result
+    == (titers.size >= 2 and every one in titers {
+      every other in titers { one.units - other.units <= 10 }
+    })
+
   spread_of(titers) is some(spread) and spread <= widest_agreement
 }
 
