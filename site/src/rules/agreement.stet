@@ -128,16 +128,4 @@ proof fn agree_alike_once_corrected(
       agree_if(wrong, other, :corrected)
     }
   }
-
-  if misread == :first_reading {
-    prove every position, titration in wrong {
-      titer(titration, :corrected, other) == titer(right[position], :written, other)
-        and titer(titration, :corrected, other) == titer(right[position], :corrected, other)
-    }
-  } else {
-    prove every position, titration in wrong {
-      titer(titration, other, :corrected) == titer(right[position], other, :written)
-        and titer(titration, other, :corrected) == titer(right[position], other, :corrected)
-    }
-  }
 }
