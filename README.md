@@ -59,15 +59,17 @@ The rules are in site/src/rules, which has no state or views. A proof covers eve
 **Arithmetic is marked against the student's own readings.**
 
 - Proved: the result of the chosen titers' mean always passes, whether it's exact or rounded to three or more significant figures. So does that of the mean rounded to 0.01 mL. An answer never passes if it's further from each of those than half of its third figure, or of the fifth decimal where that's more. That's the answer as it was read, which is rounded to five decimals.
-- Proved: if one reading changes and the answer follows it, rounded or not, no other mark changes. Nor does any other cost, apart from the rounding's. With three or more titers chosen, a first reading can also tip the final readings' cost by 0.00001 mol/L.
+- Proved: if one reading changes and the answer follows it, rounded or not, no other slip's mark changes. Nor does any other cost, apart from the rounding's. With three or more titers chosen, a first reading can also tip the final readings' cost by 0.00001 mol/L.
+- Proved: getting one reading wrong instead of right loses at most one of the 11 marks, if the answer follows it. If the chosen titers really agreed, the same goes for any change to the first readings, or any to the final ones.
 - Proved: in each titration, a reading earns its mark exactly when it's within a drop of where the student's own moves left the meniscus. A run's bench is always the one that its moves lead to, and what's handed in plays back as the same run.
 - Proved: how the answer is quoted changes no cost and no mark.
 - Proved: titers agree exactly when at least two are chosen, and no two of those differ by more than 0.10 mL as written.
+- Proved: Agreement is earned exactly when they do, or when a reading's mark was lost and they'd have agreed without the misreading, as set out above. A run with one chosen titer never earns it.
 - Only tested: the spread and the mean that are shown, the quote itself, each acid's mole ratio, reading the typed numbers, which is tried at three figures for every titer, the hints about common blunders, and saving a run in the browser.
 
 **The debrief accounts for the whole error, and blames the right slips.**
 
-- Proved: the ten costs and the last drop's add up to exactly the answer minus the truth, and the last drop's is never more than a drop is worth. The whole error is that same figure, and the total of marks is ten less those that were lost.
+- Proved: the ten costs and the last drop's add up to exactly the answer minus the truth, and the last drop's is never more than a drop is worth. The whole error is that same figure, and the total of marks is 11 less those that are listed as lost, which are the slips that lost theirs and then Agreement.
 - Proved: each cost but the arithmetic's is within 0.00001 mol/L of its mean over the chosen titrations. It's exact if just one is chosen, and 0 if it's 0 in each. Its mark is kept exactly when it would be in all of them.
 - Proved: two runs with the same sample and answer, whose chosen titrations were written down and replay alike, have the same costs and marks, whatever was left out. A titration's replayed titers go by its own moves and the glassware that it started on.
 - Proved: a slip that the student made in none of the chosen titrations costs nothing and keeps its mark, though the end point's also needs indicator. In any titration, one in handling that they did make moves the titer as this table says, and the two runs that are replayed for it end on the titers that it was costed from.
@@ -95,9 +97,9 @@ The rules are in site/src/rules, which has no state or views. A proof covers eve
 **A damaged entry in the logbook never takes a readable one with it.** The logbook lists the readable runs, and says how many others there are, until the next hand-in drops those. If its text isn't a JSON list at all, it says that it's damaged, and the next hand-in starts a new one.
 
 - Proved: a hand-in keeps the runs that were read, in their order, apart from the oldest when there would be more than 25. It takes the number after the highest of them. If damage has left that at the largest integer, the two share it, which is only tested.
-- Only tested: finding the readable entries, counting the others, and opening a run that an earlier version saved, with the costs and marks that it had.
+- Only tested: finding the readable entries, counting the others, and opening a run that an earlier version saved, with the costs and slips' marks that it had.
 
-Everything that the page draws, and all its controls, are only tested. That includes the results table and its ticks, the demonstrator's advice, and keeping the tap shut while a reading is taken or worked from. It also includes titrating on a phone: at 390 by 800, with the demonstrator off, the flask, the tap's controls, Swirl and the words on the flask's color are all in sight without scrolling.
+Everything that the page draws, and all its controls, are only tested. That includes the marks that the debrief and the logbook show, the results table and its ticks, the demonstrator's advice, and keeping the tap shut while a reading is taken or worked from. It also includes titrating on a phone: at 390 by 800, with the demonstrator off, the flask, the tap's controls, Swirl and the words on the flask's color are all in sight without scrolling.
 
 ## Limits
 
@@ -112,7 +114,7 @@ Everything that the page draws, and all its controls, are only tested. That incl
 - **Slips are removed one after another, from the last to the first.** Slips affect each other a little, so removing each alone would give costs that don't add up. This way, neighboring replays differ by one slip.
 - **A replay stops by the color.** It follows the student's moves to the first lasting pink, and goes on drop by drop if they stopped short. Whatever comes of leaving out the indicator is put down to the end point.
 - **Each slip has one mark,** which is kept if it moved the titer by no more than a drop. Slips that happen to cancel still lose their marks. The end point's also needs indicator. Marks aren't saved, so every run in the logbook is marked by today's rules.
-- **The debrief opens on the costliest slip.** If no slip cost anything, it opens on the first lost mark. Until a titration is opened, a slip is shown in the chosen one where it did most harm.
+- **The debrief opens on the costliest slip.** If no slip cost anything, it opens on the first slip that lost its mark. Until a titration is opened, a slip is shown in the chosen one where it did most harm.
 - **The means between slips are rounded to five decimals,** and the costs are their differences, so the figures that are shown add up. A mean titer is shown to 0.001 mL.
 - **Ticks stay when you titrate again.** Moving the meniscus rubs out just that titration's tick, with its reading.
 - **The demonstrator takes the first titration as the rough one,** and won't go by its titer if that's more than 3 mL out.
