@@ -52,27 +52,33 @@ The rules are in site/src/rules, which has no state or views. A proof covers eve
 
 **The flask's color follows from what is really in it.**
 
-- Proved: the whole flask is pink exactly when it holds indicator and more alkali than acid. So adding water never changes whether it's pink, and once a titration is pink, it stays so.
+- Proved: the whole flask is pink exactly when it holds indicator and more alkali than acid. So adding water never changes whether it's pink, and once a titration is pink, it stays so. Any trace of indicator counts, here and for the marks, even what's left in an unrinsed flask.
 - Proved: a cloud of unswirled alkali reaches its full size only when the flask is exactly neutral.
 - Only tested: the depth of the pink, the cloud's size before then, that a swirl clears it, and the pH.
 
 **Arithmetic is marked against the student's own readings.**
 
-- Proved: the result of the chosen titers' mean always passes, whether it's exact or rounded to three or more significant figures. So does that of the mean rounded to 0.01 mL. An answer never passes if it's further from each of those than half of its third figure, or of the fifth decimal where that's more. That's the answer as it was read, which is rounded to five decimals.
-- Proved: if one reading changes and the answer follows it, rounded or not, no other slip's mark changes. Nor does any other cost, apart from the rounding's. With three or more titers chosen, a first reading can also tip the final readings' cost by 0.00001 mol/L.
-- Proved: getting one reading wrong instead of right loses at most one of the 11 marks, if the answer follows it. If the chosen titers really agreed, the same goes for any change to the first readings, or any to the final ones.
+The answer is rounded to five decimals before it's marked or costed. The rules on misreading take it that the student ticks the same titers, and works correctly from what they wrote.
+
+- Proved: the concentration that the chosen titers' mean gives always passes, whether it's exact or rounded to three or more significant figures. The mean may be rounded to 0.01 mL first.
+- Proved: an answer fails if it's further out than such a rounding could leave it. That still lets through some that aren't roundings, such as 0.0999 and 0.1009 for 0.1004.
+- Proved: changing one reading changes no other slip's mark. Nor does it change another slip's cost, apart from the rounding of the answer. With three or more titers chosen, a first reading can also tip the final readings' cost by 0.00001 mol/L.
+- Proved: getting one reading wrong instead of exactly right loses at most one of the 11 marks. If the chosen titers really agreed, the same goes for getting any number of first readings wrong, or any number of final ones.
 - Proved: in each titration, a reading earns its mark exactly when it's within a drop of where the student's own moves left the meniscus. A run's bench is always the one that its moves lead to, and what's handed in plays back as the same run.
 - Proved: how the answer is quoted changes no cost and no mark.
 - Proved: titers agree exactly when at least two are chosen, and no two of those differ by more than 0.10 mL as written.
-- Proved: Agreement is earned exactly when they do, or when a reading's mark was lost and they'd have agreed without the misreading, as set out above. A run with one chosen titer never earns it.
+- Proved: titers that agree earn Agreement, and one chosen titer never does. Titers that don't agree earn it just when a misreading excuses them, as "The mark for agreement" sets out. That rule can also excuse titers that would have disagreed with every reading right, though the debrief then says that they would have agreed. See bug 1 in REVIEWS.md.
 - Only tested: the spread and the mean that are shown, the quote itself, each acid's mole ratio, reading the typed numbers, which is tried at three figures for every titer, the hints about common blunders, and saving a run in the browser.
 
 **The debrief accounts for the whole error, and blames the right slips.**
 
-- Proved: the ten costs and the last drop's add up to exactly the answer minus the truth, and the last drop's is never more than a drop is worth. The whole error is that same figure, and the total of marks is 11 less those that are listed as lost, which are the slips that lost theirs and then Agreement.
+- Proved: the whole error is the answer minus the truth. The ten slips' costs add up to exactly that, along with the cost of the last drop, which passes neutral even in a perfect run. That one is never more than a drop is worth.
+- Proved: the total of marks is 11 less those that are listed as lost. The list has each slip that lost its mark, and then Agreement if that was lost.
 - Proved: each cost but the arithmetic's is within 0.00001 mol/L of its mean over the chosen titrations. It's exact if just one is chosen, and 0 if it's 0 in each. Its mark is kept exactly when it would be in all of them.
-- Proved: two runs with the same sample and answer, whose chosen titrations were written down and replay alike, have the same costs and marks, whatever was left out. A titration's replayed titers go by its own moves and the glassware that it started on.
-- Proved: a slip that the student made in none of the chosen titrations costs nothing and keeps its mark, though the end point's also needs indicator. In any titration, one in handling that they did make moves the titer as this table says, and the two runs that are replayed for it end on the titers that it was costed from.
+- Proved: a titration that's left out changes no cost or mark, except by what it leaves in the glassware for the next.
+- Proved: a slip that the student made in none of the chosen titrations costs nothing and keeps its mark, though the end point's also needs indicator. Rounding the answer keeps the arithmetic's mark, but counts toward its cost.
+- Proved: the two replays that are shown for a slip end on the titers that it was costed from.
+- Proved: in any titration, a slip in handling moves the titer as this table says.
 
 | Slip | It was made if | The titer is |
 |-|-|-|
@@ -85,7 +91,7 @@ The rules are in site/src/rules, which has no state or views. A proof covers eve
 | End point | drops were let out past neutral, or it was never passed | longer by exactly those drops, or else shorter |
 
 - For the funnel and the splashes, a run that stopped short counts as if it had dripped on to the end point. So it's still charged for a funnel that was left in, since leaving it in was the slip.
-- Proved: a chosen titration with no indicator in the flask loses the end point's mark, wherever it stopped. With indicator, however late it went in, that mark goes by the titer. Leaving it out or adding it late moves none of that titration's titers, and changes none of its other marks. Its drops do dilute the film that's left for the next.
+- Proved: a chosen titration with no indicator in the flask loses the end point's mark, wherever it stopped. With indicator, however late it went in, that mark goes by the titer. Forgetting the indicator or adding it late moves none of that titration's titers, and changes none of its other marks. Its drops do dilute the film that's left for the next.
 - Only tested: which moves lead to each slip, which is tried for all 128 mixes of them, the exact shift where the table gives a bound, and the sentence that describes each slip.
 
 **Every run that can be handed in has a debrief.**
@@ -94,7 +100,7 @@ The rules are in site/src/rules, which has no state or views. A proof covers eve
 - Checked at run time: that a run which is handed in, or read from the logbook, has begun its titration.
 - Only tested: that the page never offers to hand in one that hasn't, and that it can draw each debrief.
 
-**A damaged entry in the logbook never takes a readable one with it.** The logbook lists the readable runs, and says how many others there are, until the next hand-in drops those. If its text isn't a JSON list at all, it says that it's damaged, and the next hand-in starts a new one.
+**A damaged entry in the logbook never takes a readable one with it.** The logbook lists the readable runs, and says how many others there are, until the next hand-in drops those. That holds only while its text is still a JSON list. If it's cut short or loses a bracket, no run can be read: the logbook says that it's damaged, and the next hand-in starts a new one.
 
 - Proved: a hand-in keeps the runs that were read, in their order, apart from the oldest when there would be more than 25. It takes the number after the highest of them. If damage has left that at the largest integer, the two share it, which is only tested.
 - Only tested: finding the readable entries, counting the others, and opening a run that an earlier version saved, with the costs and slips' marks that it had.
