@@ -32,3 +32,25 @@ These all do what README.md says.
 4. **An answer can be called "right for your own readings, to three figures" when it isn't.** A titer of 25.10 mL gives 0.1004. Both 0.0999 and 0.1009 pass, though 0.101 fails.
 5. **A logbook that has lost its last two characters loses every run.** Only the logbook's screen warns of it, and the next hand-in writes over the text, though the earlier entries in it were whole.
 6. **With storage full, a run that's handed in is gone after a reload.** The page says that it couldn't be saved, but resets the bench, and there's no way to save it again.
+
+## 2027-01-08, a second look
+
+No new bug was found. Bug 1 above is still there, and its first input still gets 8 of 11. This review used the released site in Chromium, and looked where the first didn't.
+
+### What was tried
+
+- **The debrief's words and replays:** 130 random runs, with 405 titrations of random samples, against a separate model of the bench. The sentences on the burette's rinse, the leftover film, the bubble, the funnel, clean walls and the end point matched what had happened, and so did "Where every drop went". Each pair of replays ended as far apart as its slip's row says.
+- **The demonstrator:** six samples, each from a bench spoiled by random moves, doing just what it says for three titrations. Choosing the last two always got 11 of 11.
+- **Saving:** storage that the browser blocks, leaving the page and coming back after another tab's hand-in, two tabs handing in at once, a 26th run, and 15 odd answers with a reload before and after handing in.
+- **The tap:** a stream in a hidden tab, through a reload, beside the fullest logbook, and on a processor slowed six times. The keys work it from the switch, the tabs and the drawing.
+- **Screens and input:** every step at nine sizes from 320 by 568 up, the debrief in dark mode, four other locales, ticking by keyboard, and odd sample numbers. Nothing ran off the side. At 568 by 320, the bench or the demonstrator's advice can cover a control that has just been scrolled to.
+
+### For the owner to decide
+
+These all do what README.md says. They use sample 345, prepared with care and dripped, unless they say otherwise.
+
+7. **Closing the tab loses an unfinished run, and the page doesn't ask first.** Six titrations that were ready to hand in were gone when the page was opened again.
+8. **A run that never opens the tap can get 10 of 11.** Begin two titrations, add nothing, and write 2.00 to 2.05 and 1.05 to 1.10, which are within a drop. Choose both, and answer 0.0002. It's 99.79% too low, and loses only "End point", as overshooting by two drops does.
+9. **The page doesn't say how far the working may be rounded.** Titers of 23.80 and 23.85 mL give 0.0953. Rounding their mean to 0.05 mL, as the burette is read, gives 0.0952 or 0.0954, and both lose "Arithmetic" with no hint. So does 0.0956, from rounding a mean of 23.85 mL to 2.39 mmol.
+10. **A run that stops short is charged for splashes that added nothing to its titer.** Stream 476 drops, which is the right titer, and stop without washing down. It loses both "Splashes", at +0.0010, and "End point", at −0.0010. One wash, with no more alkali, keeps both.
+11. **Two tabs that hand in within a millisecond lose one run, and neither says so.** At 20 ms apart, both were kept, so a student is unlikely to meet this.
