@@ -1,6 +1,6 @@
 import test_tabs { BrowserTab, css, open_tab }
 import ../rules/attempt { Attempt }
-import ../rules/report { Report }
+import ../rules/report { Answer, Reading, Report, Row }
 import ../rules/runs { careful_series, true_report }
 import ../rules/units { Molarity }
 import ../student { open_attempt, open_series }
@@ -92,4 +92,46 @@ test "a misreading that parts two titers loses just its own mark, and the debrie
     == ["Your chosen titers don't agree, with a spread of 1.05 mL."]
   expect tab.has_text(css(".titrations"), "They would have agreed but for misreading the burette")
   expect marks(tab) == "10 of 11, lost on Final reading"
+}
+
+// Opens two careful titrations, both chosen, with these four readings written down for them.
+fn open_as_written(drops: [Size], readings: [Reading; 4], answer: Answer) -> BrowserTab {
+  earlier: List<Row> = [Row { first: readings[0], final: readings[1], is_chosen: true }]
+  report = Report { earlier, first: readings[2], final: readings[3], answer }
+  open_attempt(Attempt(careful_series(drops), report))
+}
+
+fn is_excused(tab: BrowserTab) -> Bool { tab.screen().contains("would have agreed") }
+
+test "titers that never agreed lose Agreement, and aren't said to have nearly kept it" {
+  tab = if each(true, false) {
+    open_as_written([483, 476], [2.20, 26.15, 1.00, 24.70], 0.0953)
+  } else {
+    open_as_written([476, 479], [2.00, 25.80, 1.20, 25.15], 0.0955)
+  }
+
+  expect not is_excused(tab)
+  expect marks(tab) == "7 of 11, lost on End point, First reading, Final reading, Agreement"
+}
+
+test "titers that really agreed are excused a misreading" {
+  tab = open_as_written([476, 476], [2.00, 25.80, 1.05, 25.85], 0.0972)
+  expect is_excused(tab)
+  expect marks(tab) == "10 of 11, lost on Final reading"
+}
+
+test "so are titers that agree once it's put right, with a reading that's a drop out left alone" {
+  tab = open_as_written([476, 479], [2.00, 25.85, 1.05, 26.00], 0.0976)
+  expect is_excused(tab)
+  expect marks(tab) == "9 of 11, lost on End point, Final reading"
+}
+
+test "Agreement that was won only by one misreading is lost by another" {
+  won = open_as_written([476, 490], [1.30, 25.80, 1.05, 25.55], 0.0980)
+  expect not is_excused(won)
+  expect marks(won) == "9 of 11, lost on End point, First reading"
+
+  lost = open_as_written([476, 490], [1.30, 25.80, 1.05, 26.55], 0.100)
+  expect not is_excused(lost)
+  expect marks(lost) == "7 of 11, lost on End point, First reading, Final reading, Agreement"
 }
