@@ -66,10 +66,24 @@ pub spec fn agree_if(chosen: [Titration], first: Taken, final: Taken) -> Bool {
 }
 
 pub spec fn would_have_agreed(chosen: [Titration]) -> Bool {
-  agree_if(chosen, :real, :real)
-    or agree_if(chosen, :corrected, :written)
-    or agree_if(chosen, :written, :corrected)
-    or agree_if(chosen, :corrected, :corrected)
+  agree_if(chosen, :real, :real) or agree_if(chosen, :corrected, :corrected)
+}
+
+// Misreading only excuses titers that it really parted, however the rule above is worded.
+pub proof fn excuses_only_what_misreading_parted(chosen: [Titration]) {
+  require earns_mark(chosen) and not agree_if(chosen, :written, :written)
+
+  // Some titer was written down wrong, and not just read too high or too low at both ends.
+  claim any titration in chosen {
+    titer(titration, :written, :written) != titer(titration, :real, :real)
+  }
+
+  // They were really no further apart than 0.10 mL, and the drop that each reading is forgiven.
+  claim every one in chosen {
+    every other in chosen {
+      titer(one, :real, :real) - titer(other, :real, :real) <= 10 + 4 * 5
+    }
+  }
 }
 
 pub proof fn outlasts_misreadings_if_real(misread: Slip, these: [Titration], those: [Titration]) {
