@@ -35,7 +35,7 @@ A run has up to six titrations of one sample. "Titrate again" is offered once bo
 Each slip has a mark, and the eleventh is "Agreement". A run earns it when its chosen titers agree, whether or not they're right, so one titer never does. The calculating step says that there's such a mark, and a run can be handed in without it.
 
 - **It isn't a slip.** It has no cost, bar or replay, and the debrief never opens on it. The debrief says in words whether it was kept or lost, and the logbook lists it after any slips.
-- **A misreading that has lost its own mark doesn't lose this one too,** since the brief says that one misreading is never penalized twice. So a run that has lost a reading's mark also earns Agreement if its titers really agreed, or if they agree once its misread first readings, its misread final readings or both are put right. The debrief says why. The spread that it gives, and the logbook's "Titers agree", are still as written.
+- **A misreading that has lost its own mark doesn't lose this one too,** since the brief says that one misreading is never penalized twice. So a run that has lost a reading's mark also earns Agreement if its titers really agreed, or if they agree with every reading that's over a drop out put right. Putting right only some of those doesn't count, so a mark that was won only by one misreading can be lost by another. The debrief says when it was kept this way. The spread that it gives, and the logbook's "Titers agree", are still as written.
 - **A reading that's within a drop keeps its own mark,** so it counts as written, and can win or lose this one.
 
 ## The rules that it keeps
@@ -63,11 +63,11 @@ The answer is rounded to five decimals before it's marked or costed. The rules o
 - Proved: the concentration that the chosen titers' mean gives always passes, whether it's exact or rounded to three or more significant figures. The mean may be rounded to 0.01 mL first.
 - Proved: an answer fails if it's further out than such a rounding could leave it. That still lets through some that aren't roundings, such as 0.0999 and 0.1009 for 0.1004.
 - Proved: changing one reading changes no other slip's mark. Nor does it change another slip's cost, apart from the rounding of the answer. With three or more titers chosen, a first reading can also tip the final readings' cost by 0.00001 mol/L.
-- Proved: getting one reading wrong instead of exactly right loses at most one of the 11 marks. If the chosen titers really agreed, the same goes for getting any number of first readings wrong, or any number of final ones.
+- Proved: getting one reading wrong instead of exactly right loses at most one of the 11 marks, unless the titers agreed only through other misreadings, when it may lose two. If the chosen titers really agreed, at most one is lost for getting any number of first readings wrong, or any number of final ones.
 - Proved: in each titration, a reading earns its mark exactly when it's within a drop of where the student's own moves left the meniscus. A run's bench is always the one that its moves lead to, and what's handed in plays back as the same run.
 - Proved: how the answer is quoted changes no cost and no mark.
 - Proved: titers agree exactly when at least two are chosen, and no two of those differ by more than 0.10 mL as written.
-- Proved: titers that agree earn Agreement, and one chosen titer never does. Titers that don't agree earn it just when a misreading excuses them, as "The mark for agreement" sets out. That rule can also excuse titers that would have disagreed with every reading right, though the debrief then says that they would have agreed. See bug 1 in REVIEWS.md.
+- Proved: titers that agree earn Agreement, and one chosen titer never does. Titers that don't agree earn it just when a misreading excuses them, as "The mark for agreement" sets out. Excused titers were really within 0.30 mL, which allows a drop for each reading, and at least one of them was written down wrong. That the debrief says "They would have agreed" of just those runs is only tested.
 - Only tested: the spread and the mean that are shown, the quote itself, each acid's mole ratio, reading the typed numbers, which is tried at three figures for every titer, the hints about common blunders, and saving a run in the browser.
 
 **The debrief accounts for the whole error, and blames the right slips.**

@@ -42,9 +42,13 @@ test "titers that really agreed keep it through a misreading, whatever else is a
   expect earns_mark([titrated(476, final: -0.05), titrated(478, final: 1.00)])
 }
 
-test "a misreading doesn't take it from titers that agreed only as written" {
+test "a misreading doesn't take it from titers that agree once every misreading is put right" {
   expect earns_mark([titrated(476, final: 0.05), titrated(479, final: 1.00)])
   expect earns_mark([titrated(476, final: 0.05), titrated(479, first: 0.50, final: 1.00)])
-  expect earns_mark([titrated(476, first: -0.70), titrated(490, final: 1.00)])
-  expect earns_mark([titrated(476, final: 0.70), titrated(490, first: -1.00)])
+}
+
+test "putting right only some of the misreadings doesn't count" {
+  expect not earns_mark([titrated(476, first: -0.70), titrated(490, final: 1.00)])
+  expect not earns_mark([titrated(476, final: 0.70), titrated(490, first: -1.00)])
+  expect not earns_mark([titrated(476), titrated(496, first: 1.00, final: 1.00)])
 }

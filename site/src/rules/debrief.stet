@@ -1,5 +1,5 @@
 // Splits a student's error among their slips, and gives the marks.
-import ./agreement { agree_if, would_have_agreed }
+import ./agreement { agree_if, agree_only_through_misreadings, would_have_agreed }
 import ./mean { Mean }
 import ./report { Report }
 import ./sample { Sample }
@@ -239,7 +239,7 @@ pub proof fn a_misreading_is_penalized_once(one: Debrief, other: Debrief, misrea
   claim other.earns_mark(:arithmetic) and other.lost_slips().size <= one.lost_slips().size + 1
 
   // Nor is Agreement lost as well, unless the first student owed it to their own error in reading.
-  claim if not one.earns_agreement() or agree_if(one.chosen(), :real, :real) {
+  claim if not one.earns_agreement() or agree_if(one.chosen(), :real) {
     other.marks() >= one.marks() - 1
   }
 
@@ -250,19 +250,14 @@ pub proof fn a_misreading_is_penalized_once(one: Debrief, other: Debrief, misrea
   }
 
   marks_differ_by_the_misreading(one, other, misread)
-  if agree_if(one.chosen(), :real, :real) and not other.earns_mark(misread) {
+  if agree_if(one.chosen(), :real) and not other.earns_mark(misread) {
     agreement.outlasts_misreadings_if_real(misread, one.chosen(), other.chosen())
   }
 }
 
-// Whatever else was done or written, getting one reading wrong instead of right loses at most one
-// of the 11 marks.
-pub proof fn one_misreading_never_loses_two_marks(
-  right: Debrief,
-  wrong: Debrief,
-  misread: Slip,
-  at: Int,
-) {
+// Getting one reading wrong instead of right loses at most one of the 11 marks, unless the titers
+// agreed only through other misreadings. Then it may lose Agreement as well as its own.
+pub proof fn one_misreading_loses_one_mark(right: Debrief, wrong: Debrief, misread: Slip, at: Int) {
   require right.sample == wrong.sample and differ_only_in(misread, right.chosen(), wrong.chosen())
   require right.report.is_rightly_worked(right.sample.acid())
   require wrong.report.is_rightly_worked(wrong.sample.acid())
@@ -274,11 +269,15 @@ pub proof fn one_misreading_never_loses_two_marks(
     }
   }
 
-  claim wrong.marks() >= right.marks() - 1
+  spec is_owed_to_others = agree_only_through_misreadings(right.chosen())
+  claim wrong.marks() >= right.marks() - if is_owed_to_others { 2 } else { 1 }
 
   a_misreading_is_penalized_once(right, wrong, misread)
   marks_differ_by_the_misreading(right, wrong, misread)
-  if right.earns_agreement() and right.earns_mark(misread) and not wrong.earns_mark(misread) {
+  if right.earns_agreement()
+      and not is_owed_to_others
+      and right.earns_mark(misread)
+      and not wrong.earns_mark(misread) {
     agreement.outlasts_one_misreading(misread, right.chosen(), wrong.chosen(), at)
   }
 }
