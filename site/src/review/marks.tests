@@ -1,9 +1,9 @@
-import test_tabs { BrowserTab, css, open_tab }
+import test_tabs { BrowserTab, css, open_tab, wait }
 import ../rules/attempt { Attempt }
 import ../rules/report { Answer, Reading, Report, Row }
 import ../rules/runs { careful_series, true_report }
 import ../rules/units { Molarity }
-import ../student { open_attempt, open_series }
+import ../student { click_each, observation, open_attempt, open_series, resume, take_reading }
 
 with test_tabs
 
@@ -134,4 +134,59 @@ test "Agreement that was won only by one misreading is lost by another" {
   lost = open_as_written([476, 490], [1.30, 25.80, 1.05, 26.55], 0.100)
   expect not is_excused(lost)
   expect marks(lost) == "7 of 11, lost on End point, First reading, Final reading, Agreement"
+}
+
+fn cost(tab: BrowserTab, slip: Str) -> Text { tab.texts(css("[data-slip={slip}] .cost small"))[0] }
+
+test "an unrinsed flask stays colorless, and loses the end point, until it gets indicator of its own" {
+  set_time_limit(120s)
+  tab = resume(careful_series([476]), :calculate)
+  click_each(tab, ["Talk me through it", "Titrate again", "Fill with alkali"])
+  click_each(tab, ["Take out the funnel", "Pipette in the acid"])
+  take_reading(tab, "First reading")
+  tab.click("Trickle")
+  wait(47s)
+  expect observation(tab) == "The flask is colorless."
+  for _ in 470..476 {
+    tab.click("One drop")
+    expect observation(tab) == "The flask is colorless."
+    expect tab.texts(css(".advice")) == ["Add indicator, or there will be nothing to see."]
+  }
+
+  adds_indicator = each(false, true)
+  if adds_indicator {
+    tab.click("Add indicator")
+    expect observation(tab).starts_with("The whole flask is")
+  }
+
+  expect take_reading(tab, "Final reading") == "24.85"
+  tab.type("Concentration of the acid", "0.0952")
+  click_each(tab, ["Titration 1", "Titration 2", "Hand it in"])
+  expect cost(tab, "flask_rinse") == "−0.0001 mol/L" and cost(tab, "end_point") == "+0.0001 mol/L"
+  expect tab.is_visible("Titration 2: With no indicator, it could never turn pink.")
+    != adds_indicator
+  expect marks(tab)
+    == if adds_indicator { "11 of 11, lost on Nothing" } else { "10 of 11, lost on End point" }
+}
+
+test "a run that was saved when a film could turn pink keeps its costs, and loses the end point" {
+  first = `{"rinse":["burette","solution"]},"fill","remove_funnel",`
+    + `"stream",`.repeat(19)
+    + `{"rinse":["pipette","solution"]},"pipette_acid","add_indicator","begin"`
+    + `,"drip"`.repeat(900)
+  second = `"fill","remove_funnel","pipette_acid","begin"` + `,"drip"`.repeat(472)
+  tab = open_tab("/")
+  tab.store(
+    :local,
+    "logbook",
+    `[{"number":1,"attempt":{"sample":{"number":345},"earlier":[[`
+      + first
+      + `]],"moves":[`
+      + second
+      + `],"report":{"earlier":[{"first":2.00,"final":47.00,"is_chosen":false}],`
+      + `"first":1.05,"final":24.65,"is_chosen":true,"answer":0.09440,"quote":"0.0944"}}}]`,
+  )
+  tab.click("Debrief")
+  expect cost(tab, "flask_rinse") == "−0.0008 mol/L" and cost(tab, "end_point") == "0.0000 mol/L"
+  expect marks(tab) == "8 of 11, lost on Flask rinse, End point, Agreement"
 }
