@@ -118,6 +118,10 @@ pub fn Bench.poured_away(self) -> Bench {
   claim is_share_of_ten(film.acid, flask.acid, flask.drops)
     and is_share_of_ten(film.alkali, flask.alkali, flask.drops)
     and is_share_of_ten(film.indicator, flask.indicator, flask.drops)
+
+  // A titration's film never holds as much as a drop of indicator.
+  claim if @has_begun() { film.indicator < indicator_per_drop }
+
   claim result.has_funnel == @has_funnel and every place: Place {
     place is :flask | :wall | :waste or result.glass.at(place) == @glass.at(place)
   }
@@ -189,7 +193,8 @@ pub fn Bench.has_full_measure(self) -> Bool {
 
 pub fn Bench.shade(self) -> Shade {
   spec flask = @glass.at(:flask)
-  claim (result != :colorless) == (flask.indicator > 0 and flask.alkali > flask.acid)
+  claim (result != :colorless)
+    == (flask.indicator >= indicator_per_drop and flask.alkali > flask.acid)
 
   color.shade(@glass.at(:flask))
 }
@@ -280,6 +285,9 @@ pub fn Bench.apply(edit self, move: Move) {
 
   // So no move can take back an end point.
   claim if old @has_begun() and old @shade() != :colorless { @shade() != :colorless }
+
+  // Indicator only gets into the flask by being added.
+  claim move == :add_indicator or @glass.at(:flask).indicator <= old @glass.at(:flask).indicator
 
   // Washing down puts all that was on the wall in the flask, adds only water, and touches nothing
   // else.

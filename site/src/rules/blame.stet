@@ -7,7 +7,7 @@ import ./move { Move }
 import ./replay
 import ./report { Row }
 import ./run { Run }
-import ./sample { Sample }
+import ./sample { Sample, indicator_per_drop }
 import ./slip { Slip }
 import ./tally { Tally, fresh_tally, stays_sound }
 import ./titration { Findings, Titration, handling_moves_whole_drops }
@@ -139,14 +139,14 @@ pub proof fn the_end_point_costs_the_drops_past_it(run: Run, titration: Titratio
   ends_before_the_overshoot(beginning(run), run.titration())
 }
 
-// Nobody gets the end point's mark for a flask that couldn't turn pink. With indicator in it,
-// however late, the mark goes by the titer.
+// Nobody gets the end point's mark for a flask that couldn't turn pink. With a drop of indicator in
+// it, however late, the mark goes by the titer.
 pub proof fn the_end_point_needs_indicator(run: Run, titration: Titration) {
   require titration.findings.are_of(run)
 
   spec flask = run.bench.glass.at(:flask)
   claim titration.earns_mark(:end_point)
-    == (flask.indicator > 0 and -1 <= drops_added(titration, :end_point) <= 1)
+    == (flask.indicator >= indicator_per_drop and -1 <= drops_added(titration, :end_point) <= 1)
 }
 
 // Two students differ only in when they add indicator, if at all. Each slip moves the titer as far

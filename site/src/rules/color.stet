@@ -1,5 +1,6 @@
 // What phenolphthalein shows. Nothing here knows more than what the liquid holds.
 import ./liquid { Liquid }
+import ./sample { indicator_per_drop }
 
 pub table Shade | label: Str {
   colorless     | "colorless"
@@ -11,7 +12,7 @@ pub table Shade | label: Str {
 // How deep the pink is, from 0 for none to 100.
 pub fn pinkness(liquid: Liquid) -> Int {
   claim 0 <= result <= 100
-  claim (result > 0) == (liquid.indicator > 0 and liquid.alkali > liquid.acid)
+  claim (result > 0) == (liquid.indicator >= indicator_per_drop and liquid.alkali > liquid.acid)
 
   if liquid.indicator == 0 or liquid.spare_alkali() <= 0 { return 0 }
 
@@ -20,7 +21,8 @@ pub fn pinkness(liquid: Liquid) -> Int {
 }
 
 pub fn shade(liquid: Liquid) -> Shade {
-  claim (result != :colorless) == (liquid.indicator > 0 and liquid.alkali > liquid.acid)
+  claim (result != :colorless)
+    == (liquid.indicator >= indicator_per_drop and liquid.alkali > liquid.acid)
 
   match pinkness(liquid) {
     0 => :colorless
@@ -34,11 +36,12 @@ pub fn shade(liquid: Liquid) -> Shade {
 // in percent, which is the fresh alkali's share of the acid that it found there.
 pub fn cloud_size(liquid: Liquid, unswirled: Int) -> Int {
   claim 0 <= result <= 100
-  claim if result > 0 { liquid.indicator > 0 and unswirled > 0 }
+  claim if result > 0 { liquid.indicator >= indicator_per_drop and unswirled > 0 }
 
   // A cloud fills the flask only when there's no acid left, so it can't pass for an end point
   // sooner.
-  claim (result == 100) == (liquid.indicator > 0 and unswirled > 0 and liquid.alkali == liquid.acid)
+  claim (result == 100)
+    == (liquid.indicator >= indicator_per_drop and unswirled > 0 and liquid.alkali == liquid.acid)
 
   if liquid.indicator == 0 or unswirled <= 0 or liquid.spare_alkali() > 0 { return 0 }
   unswirled * 100 / (unswirled - liquid.spare_alkali())

@@ -125,3 +125,12 @@ pub fn Run.drop_by_drop(self) -> List<Bench> {
   benches.push(played.bench)
   benches
 }
+
+pub proof fn gains_no_indicator(start: Bench, moves: [Move]) {
+  require not moves.has(:add_indicator)
+  claim if bench_after(start, moves) is some(bench) {
+    bench.glass.at(:flask).indicator <= start.glass.at(:flask).indicator
+  }
+
+  if moves.size > 0 { gains_no_indicator(start, moves[..moves.size - 1]) }
+}

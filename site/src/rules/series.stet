@@ -3,7 +3,7 @@ import ./bench { Bench }
 import ./liquid { count_up }
 import ./mean { most_titrations }
 import ./move { Move, Refusal }
-import ./run { Run }
+import ./run { Run, gains_no_indicator }
 import ./sample { Sample }
 
 // The moves of each titration before the last.
@@ -104,4 +104,16 @@ pub fn Series.repeat(edit self) {
 
   next = Run.starting_on(@last.bench.poured_away())
   @earlier.push(replace(edit @last, next))
+}
+
+// Whatever was done in the titrations before it, one that gets no indicator shows no pink at all.
+pub proof fn each_titration_needs_its_own_indicator(series: Series, at: Int) {
+  spec run = series.runs()[at]
+
+  require 0 <= at < series.runs().size and not run.moves.has(:add_indicator)
+
+  claim not run.bench.has_indicator()
+  claim run.bench.shade() == :colorless and run.bench.cloud_size() == 0
+
+  gains_no_indicator(run.start, run.moves)
 }
