@@ -50,10 +50,11 @@ The rules are in site/src/rules, which has no state or views. A proof covers eve
 - Proved: titrating again leaves the wall bare and ten drops of the flask's own mixture, and touches nothing else but the waste. Each titration starts on just what the one before it left, so the accounts cover the whole run. There are never more than six.
 - Only tested: how much water, indicator and rinse are drawn, and the reason that's given for a refusal.
 
-**The flask's color follows from what is really in it.**
+**The flask's color follows from what is really in it.** Less than a drop of indicator counts as none: for the color, the cloud, the demonstrator, the debrief and the end point's mark. The trace is still accounted for.
 
-- Proved: the whole flask is pink exactly when it holds indicator and more alkali than acid. So adding water never changes whether it's pink, and once a titration is pink, it stays so. Any trace of indicator counts, here and for the marks, even what's left in an unrinsed flask.
-- Proved: a cloud of unswirled alkali reaches its full size only when the flask is exactly neutral.
+- Proved: the whole flask is pink exactly when it holds at least a drop of indicator, and more alkali than acid. So adding water never changes whether it's pink, and once a titration is pink, it stays so.
+- Proved: a leftover film never holds a drop of indicator. So a titration that gets none of its own shows no pink and no cloud, whatever came before it.
+- Proved: a cloud of unswirled alkali needs a drop of indicator too, and reaches its full size only when the flask is exactly neutral.
 - Only tested: the depth of the pink, the cloud's size before then, that a swirl clears it, and the pH.
 
 **Arithmetic is marked against the student's own readings.**
@@ -91,7 +92,7 @@ The answer is rounded to five decimals before it's marked or costed. The rules o
 | End point | drops were let out past neutral, or it was never passed | longer by exactly those drops, or else shorter |
 
 - For the funnel and the splashes, a run that stopped short counts as if it had dripped on to the end point. So it's still charged for a funnel that was left in, since leaving it in was the slip.
-- Proved: a chosen titration with no indicator in the flask loses the end point's mark, wherever it stopped. With indicator, however late it went in, that mark goes by the titer. Forgetting the indicator or adding it late moves none of that titration's titers, and changes none of its other marks. Its drops do dilute the film that's left for the next.
+- Proved: a chosen titration with less than a drop of indicator in the flask loses the end point's mark, wherever it stopped. With indicator, however late it went in, that mark goes by the titer. Forgetting the indicator or adding it late moves none of that titration's titers, and changes none of its other marks. Its drops do dilute the film that's left for the next.
 - Only tested: which moves lead to each slip, which is tried for all 128 mixes of them, the exact shift where the table gives a bound, and the sentence that describes each slip.
 
 **Every run that can be handed in has a debrief.**

@@ -1,6 +1,7 @@
 // The first step. It offers good and bad moves alike, and says what was done but not if it was
 // wise.
 import ../rules/bench { Bench }
+import ../rules/color { has_indicator }
 import ../rules/mean { most_titrations }
 import ../rules/move { Glass }
 import ../rules/sample { indicator_per_drop }
@@ -67,7 +68,6 @@ fn state_of(glass: Glass, bench: Bench) -> Text {
     else => "Wet with water"
   }
 
-  // A leftover film holds far less than a drop of indicator.
-  if held.indicator < indicator_per_drop { return contents }
+  if not has_indicator(held) { return contents }
   "{contents}, {held.indicator / indicator_per_drop} drops of indicator"
 }

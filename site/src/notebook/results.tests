@@ -94,12 +94,12 @@ test "the table is at every step, with what was written and not what was true" {
   expect tab.value("Concentration of the acid") == ""
 }
 
-test "a repeat begins on the bench that was left, with its low burette and its pink film" {
+test "a repeat begins on the bench that was left, with its low burette and its film" {
   tab = resume(careful_series([900]), :calculate)
   tab.click("Titrate again")
   tab.reload()
   expect tab.texts(css(".state"))
-    == ["Running low", "Wet with acid", "Wet with a pink film from the last titration"]
+    == ["Running low", "Wet with acid", "Wet with a colorless film from the last titration"]
   tab.click("New sample")
   expect tab.is_visible("This pours away the run that you're in the middle of.")
   click_each(tab, ["Cancel", "Read the burette"])
@@ -118,4 +118,11 @@ test "on a small phone, the refusal of no ticks is in sight with all six titers"
   boxes = tab.bounding_boxes(css(".results label, .step > label, .step .alert"))
   expect boxes.size == 8 and not tab.overflows_horizontally(css("html"))
   expect boxes.all(box => box.y >= 0.0 and box.y + box.height <= 640.0 and not box.overlaps(scene))
+}
+
+test "a film with alkali to spare turns pink once it has indicator" {
+  tab = resume(careful_series([900]), :calculate)
+  click_each(tab, ["Titrate again", "Add indicator"])
+  expect tab.texts(css(".state"))[2]
+    == "Wet with a pink film from the last titration, 2 drops of indicator"
 }

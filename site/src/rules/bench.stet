@@ -177,7 +177,7 @@ pub fn Bench.titer(self) -> Int { @level() - (@first_level else @level()) }
 // The air in the tip, in drops.
 pub fn Bench.bubble(self) -> Int { tip_capacity - @glass.drops(:tip) }
 
-pub fn Bench.has_indicator(self) -> Bool { @glass.at(:flask).indicator > 0 }
+pub fn Bench.has_indicator(self) -> Bool { color.has_indicator(@glass.at(:flask)) }
 
 pub fn Bench.is_diluted(self, piece: Glass) -> Bool {
   held = @glass.at(piece.place)

@@ -9,12 +9,15 @@ pub table Shade | label: Str {
   magenta       | "deep magenta"
 }
 
+// Less than a drop is too little to show, so it counts as none.
+pub fn has_indicator(liquid: Liquid) -> Bool { liquid.indicator >= indicator_per_drop }
+
 // How deep the pink is, from 0 for none to 100.
 pub fn pinkness(liquid: Liquid) -> Int {
   claim 0 <= result <= 100
   claim (result > 0) == (liquid.indicator >= indicator_per_drop and liquid.alkali > liquid.acid)
 
-  if liquid.indicator == 0 or liquid.spare_alkali() <= 0 { return 0 }
+  if not has_indicator(liquid) or liquid.spare_alkali() <= 0 { return 0 }
 
   // The first trace of spare alkali has to be plain to see, since it's the signal to stop.
   20 + min(80, liquid.spare_alkali() / max(liquid.drops, 1))
@@ -43,7 +46,7 @@ pub fn cloud_size(liquid: Liquid, unswirled: Int) -> Int {
   claim (result == 100)
     == (liquid.indicator >= indicator_per_drop and unswirled > 0 and liquid.alkali == liquid.acid)
 
-  if liquid.indicator == 0 or unswirled <= 0 or liquid.spare_alkali() > 0 { return 0 }
+  if not has_indicator(liquid) or unswirled <= 0 or liquid.spare_alkali() > 0 { return 0 }
   unswirled * 100 / (unswirled - liquid.spare_alkali())
 }
 

@@ -16,6 +16,13 @@ test "there is no color without indicator, or in an empty flask" {
   expect shade(Liquid {}) == :colorless
 }
 
+test "it takes a whole drop of indicator, which is 800 nanomoles, to show a color or a cloud" {
+  expect shade(flask_with(5000, indicator: 799)) == :colorless
+  expect shade(flask_with(5000, indicator: 800)) == :faint
+  expect cloud_size(flask_with(0, indicator: 799), 5000) == 0
+  expect cloud_size(flask_with(0, indicator: 800), 5000) == 100
+}
+
 test "one drop's cloud grows as the end point nears" {
   expect cloud_size(flask_with(-495_000), 5000) == 1
   expect cloud_size(flask_with(-15_000), 5000) == 25

@@ -116,10 +116,10 @@ test "the burette's water lingers through the repeats, while the pipette's and t
   expect debrief.report.titers_agree()
 }
 
-test "a leftover film loses the flask rinse's mark, and its indicator is enough" {
+test "a leftover film loses the flask rinse's mark, and its indicator isn't enough" {
   debrief = choosing(unrinsed_series(), [2], 0.0944)
   expect costs(debrief) == "0.00020, flask_rinse -0.00080"
-    and debrief.lost_marks() == ["Flask rinse", "Agreement"]
+    and debrief.lost_marks() == ["Flask rinse", "End point", "Agreement"]
 }
 
 test "end points that cancel still lose their mark, and are explained first" {

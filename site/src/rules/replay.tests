@@ -80,10 +80,12 @@ test "a leftover film counts like any other liquid, and is put down to the flask
   overshot = run_of_345([Move.add_indicator] + drips(900)).bench
   left = overshot.poured_away()
   expect left.glass.drops(:waste) - overshot.glass.drops(:waste) == 1402
-  expect left.glass.drops(:flask) == 10 and left.shade() != :colorless
+  expect left.glass.drops(:flask) == 10 and left.shade() == :colorless
+  expect left.glass.at(:flask).indicator == 12 and left.glass.at(:flask).spare_alkali() > 0
   expect left.level() == 940 and left.refusal(:begin) == :burette_low
 
   var run = Run.starting_on(left, [Move.fill, :remove_funnel, :pipette_acid, :begin] + drips(471))
+  run.attempt(:add_indicator)
   expect run.bench.shade() == :colorless
   run.attempt(:drip)
   expect run.bench.shade() != :colorless

@@ -3,7 +3,7 @@ import ./bench { Bench }
 import ./liquid { count_up }
 import ./mean { most_titrations }
 import ./move { Move, Refusal }
-import ./run { Run, gains_no_indicator }
+import ./run { Run, bench_after, gains_no_indicator }
 import ./sample { Sample }
 
 // The moves of each titration before the last.
@@ -24,6 +24,7 @@ pub type Series {
 fn bench_left_by(sample: Sample, runs: [Run]) -> Bench {
   claim never panics except [count_up]
   claim not result.has_aliquot
+  claim if every run in runs { run.bench.has_begun() } { not result.has_indicator() }
   claim if every run in runs { run.sample() == sample } { result.glass.sample == sample }
 
   if runs.last() is some(run) { run.bench.poured_away() } else { Bench(sample) }
@@ -107,13 +108,15 @@ pub fn Series.repeat(edit self) {
 }
 
 // Whatever was done in the titrations before it, one that gets no indicator shows no pink at all.
-pub proof fn each_titration_needs_its_own_indicator(series: Series, at: Int) {
-  spec run = series.runs()[at]
+pub proof fn each_titration_needs_its_own_indicator(sample: Sample, earlier: [Run], moves: [Move]) {
+  spec start = bench_left_by(sample, earlier)
 
-  require 0 <= at < series.runs().size and not run.moves.has(:add_indicator)
+  require every run in earlier { run.bench.has_begun() }
+  require not moves.has(:add_indicator)
 
-  claim not run.bench.has_indicator()
-  claim run.bench.shade() == :colorless and run.bench.cloud_size() == 0
+  claim if bench_after(start, moves) is some(bench) {
+    not bench.has_indicator() and bench.shade() == :colorless and bench.cloud_size() == 0
+  }
 
-  gains_no_indicator(run.start, run.moves)
+  gains_no_indicator(start, moves)
 }
