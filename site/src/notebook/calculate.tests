@@ -35,6 +35,14 @@ test "the mark for agreement is mentioned, and a run can be handed in without it
   expect tab.texts(css("tbody td"))[6..].join(" | ") == "10 | Agreement"
 }
 
+test "the step says how far the working may be rounded" {
+  tab = resume(careful_series(if each(true, false) { [476, 477] } else { [476] }), :calculate)
+  expect tab.has_text(
+    css(".step"),
+    "Keep a mean titer to at least two decimals, and round nothing else until the answer.",
+  )
+}
+
 test "a report that's unfinished or upside down isn't handed in" {
   tab = at_calculation()
   tab.click("Hand it in")

@@ -190,3 +190,29 @@ test "a run that was saved when a film could turn pink keeps its costs, and lose
   expect cost(tab, "flask_rinse") == "−0.0008 mol/L" and cost(tab, "end_point") == "0.0000 mol/L"
   expect marks(tab) == "8 of 11, lost on Flask rinse, End point, Agreement"
 }
+
+fn hints(tab: BrowserTab) -> List<Text> {
+  tab.click(css("[data-slip=arithmetic]"))
+  tab.texts(css(".slip .alert"))
+}
+
+const rounding_hint = "That's close. You may have rounded too early, or too far."
+
+test "an answer that's wrong by no more than 1% loses Arithmetic, with a hint about rounding" {
+  (answer, has_hint, expected) = each(
+    (Molarity(0.0953), false, "11 of 11, lost on Nothing"),
+    (Molarity(0.0952), true, "10 of 11, lost on Arithmetic"),
+    (Molarity(0.0954), true, "10 of 11, lost on Arithmetic"),
+    (Molarity(0.0962), true, "10 of 11, lost on Arithmetic"),
+    (Molarity(0.0963), false, "10 of 11, lost on Arithmetic"),
+  )
+  tab = open_series(careful_series([476, 477]), [1, 2], answer)
+  expect hints(tab) == if has_hint { [rounding_hint] } else { [] }
+  expect marks(tab) == expected
+}
+
+test "a close answer that another hint fits gets just that one" {
+  tab = open_series(careful_series([490, 476, 477]), [2, 3], 0.0962)
+  expect hints(tab)
+    == ["It looks as if you averaged every titer. Use just the ones that you ticked."]
+}
