@@ -1,5 +1,6 @@
 import ./report { Blunder }
 import ./sample { Acid }
+import ./units { volume_of }
 
 const filled = Entries { first: " 1,2 ", final: "24.65", answer: "0.0938123" }
 
@@ -89,7 +90,7 @@ test "the digits are called right only if they're right as quoted" {
   expect blunder_in("0.000004", final: "3.00") == :power_of_ten
 }
 
-test "any mean's result passes, typed to three figures or more" (
+test "any mean's result passes, from two decimals or more, typed to three figures or more" (
   report: Report,
   acid: Acid,
   figures: u8,
@@ -97,7 +98,9 @@ test "any mean's result passes, typed to three figures or more" (
 ) {
   titers = report.rows().filter(row => row.is_chosen).map(row => row.final.units - row.first.units)
   mean = F64(titers.sum()) / F64(titers.size)
-  shown = (if rounds_first { mean.round() } else { mean }) / 100.0 * 0.1 / F64(acid.protons) / 25.0
+  kept = F64(10.pow(each(0, 1, 2)))
+  shown = (if rounds_first { (mean * kept).round() / kept } else { mean }) / 100.0 * 0.1
+    / F64(acid.protons) / 25.0
   entries = Entries {
     earlier: report.earlier,
     first: report.first.text(),
@@ -107,4 +110,39 @@ test "any mean's result passes, typed to three figures or more" (
   }
 
   expect entries.report().is_arithmetic_right(acid)
+}
+
+fn to_three_figures(value: F64) -> F64 {
+  place = F64(10).pow(value.log10().floor() - 2.0)
+  (value / place).round() * place
+}
+
+type EarlyRounding = mean_to_a_drop | mean_to_a_tenth | alkali_moles | acid_moles
+
+fn worked_after(rounding: EarlyRounding, mean: F64, ratio: F64) -> F64 {
+  acid_moles = match rounding {
+    :mean_to_a_drop => (mean * 20.0).round() / 20.0 * 0.1 / ratio
+    :mean_to_a_tenth => (mean * 10.0).round() / 10.0 * 0.1 / ratio
+    :alkali_moles => to_three_figures(mean * 0.1) / ratio
+    :acid_moles => to_three_figures(mean * 0.1 / ratio)
+  }
+
+  acid_moles / 25.0
+}
+
+test "rounding early never loses the mark without a hint, at any likely pair of titers" {
+  (acid, rounding) = (each(Acid.nitric, Acid.sulfuric), each(EarlyRounding.all))
+  for drops in 340..700 {
+    (one, other) = (volume_of(drops), volume_of(drops + 1))
+    shown = worked_after(rounding, (F64(drops) + 0.5) / 20.0, F64(acid.protons))
+    report = Entries {
+      earlier: [Row { first: 0.00, final: one, is_chosen: true }],
+      first: "0",
+      final: other.text(),
+      is_chosen: true,
+      answer: to_three_figures(shown).to_fixed(5),
+    }.report()
+
+    expect report.is_arithmetic_right(acid) == (report.likely_blunder(acid) is none)
+  }
 }

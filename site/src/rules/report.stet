@@ -130,7 +130,12 @@ pub table Blunder | hint: Str {
 
 // The common mistake that would give this wrong answer, if there is one.
 pub fn Report.likely_blunder(self, acid: Acid) -> Blunder? {
+  spec exact = @own_result(acid).units
+  spec is_close = (@answer.units - exact).abs() * 100 <= exact
   claim never panics
+
+  // An answer that passes gets no hint, and one that fails within 1% is never left without one.
+  claim if @is_arithmetic_right(acid) { result is none } else if is_close { result is not none }
 
   if @is_arithmetic_right(acid) { return none }
   Blunder.all.first_where(
