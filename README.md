@@ -27,7 +27,7 @@ A run has up to six titrations of one sample. "Titrate again" is offered once bo
 - **Handing in** several titrations takes a tick on at least one titer. None starts ticked, and poor choices are allowed.
 - **Each titration is replayed from the bench that it began on.** Water still in the burette counts as the burette rinse, and a leftover film as the flask rinse. Any titration can be looked at, even one that was left out.
 - **A slip costs its mean** over the chosen titrations, and keeps its mark only if it would in each of them.
-- **Arithmetic goes by the mean** of the chosen titers as written, either exact or rounded to 0.01 mL. The first hint that's tried spots a mean of every titer, when some weren't chosen.
+- **Arithmetic goes by the mean** of the chosen titers as written, either exact or rounded to 0.01 mL. The calculating step says to keep it to at least two decimals, and to round nothing else until the answer. The first hint that's tried spots a mean of every titer, when some weren't chosen. The last says that an answer within 1% is close, and may have been rounded too early or too far.
 - **Titers agree** if there are at least two, and they span no more than 0.10 mL as written. The debrief and the logbook say so.
 
 ## The mark for agreement
@@ -63,13 +63,14 @@ The answer is rounded to five decimals before it's marked or costed. The rules o
 
 - Proved: the concentration that the chosen titers' mean gives always passes, whether it's exact or rounded to three or more significant figures. The mean may be rounded to 0.01 mL first.
 - Proved: an answer fails if it's further out than such a rounding could leave it. That still lets through some that aren't roundings, such as 0.0999 and 0.1009 for 0.1004.
+- Proved: an answer that passes gets no hint. One that fails always gets one if it's within 1% of what the student's readings give, to five decimals, and no other is called close.
 - Proved: changing one reading changes no other slip's mark. Nor does it change another slip's cost, apart from the rounding of the answer. With three or more titers chosen, a first reading can also tip the final readings' cost by 0.00001 mol/L.
 - Proved: getting one reading wrong instead of exactly right loses at most one of the 11 marks, unless the titers agreed only through other misreadings, when it may lose two. If the chosen titers really agreed, at most one is lost for getting any number of first readings wrong, or any number of final ones.
 - Proved: in each titration, a reading earns its mark exactly when it's within a drop of where the student's own moves left the meniscus. A run's bench is always the one that its moves lead to, and what's handed in plays back as the same run.
 - Proved: how the answer is quoted changes no cost and no mark.
 - Proved: titers agree exactly when at least two are chosen, and no two of those differ by more than 0.10 mL as written.
 - Proved: titers that agree earn Agreement, and one chosen titer never does. Titers that don't agree earn it just when a misreading excuses them, as "The mark for agreement" sets out. Excused titers were really within 0.30 mL, which allows a drop for each reading, and at least one of them was written down wrong. That the debrief says "They would have agreed" of just those runs is only tested.
-- Only tested: the spread and the mean that are shown, the quote itself, each acid's mole ratio, reading the typed numbers, which is tried at three figures for every titer, the hints about common blunders, and saving a run in the browser.
+- Only tested: the spread and the mean that are shown, the quote itself, each acid's mole ratio, reading the typed numbers, which is tried at three figures for every titer, a mean that's kept to three or four decimals, which hint is given, and saving a run in the browser.
 
 **The debrief accounts for the whole error, and blames the right slips.**
 

@@ -8,7 +8,7 @@ pub view Calculate() {
 
   <form class="step" on.submit={session.hand_in()}>
     <p>
-      "You titrated 25.00 mL of {@acid.title} with 0.1000 mol/L sodium hydroxide. Give its concentration to at least three significant figures."
+      "You titrated 25.00 mL of {@acid.title} with 0.1000 mol/L sodium hydroxide. Give its concentration to at least three significant figures. Keep a mean titer to at least two decimals, and round nothing else until the answer."
     </p>
     <p>"There's a mark for using two or more titers that agree to within {widest_agreement} mL."</p>
     <p class="equation">{@acid.equation}</p>

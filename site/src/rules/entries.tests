@@ -48,6 +48,8 @@ fn worked_with(blunder: Blunder, first: F64, final: F64, ratio: F64) -> List<F64
   match blunder {
     // This takes several titers, so it's tried in report.tests.
     :every_titer => []
+    // This has a test of its own, below.
+    :rounding => []
     :no_subtraction => [final * 0.1 / ratio / 25.0]
     :wrong_ratio =>
       [0.5, 1.0, 2.0].filter(used => used != ratio).map(used => titer * 0.1 / used / 25.0)

@@ -120,12 +120,14 @@ pub fn Report.is_arithmetic_right(self, acid: Acid) -> Bool {
   @mean_titer().accepts(@answer, acid)
 }
 
+// Where several fit an answer, the first is named.
 pub table Blunder | hint: Str {
   every_titer     | "It looks as if you averaged every titer. Use just the ones that you ticked."
   no_subtraction  | "It looks as if you used the final reading without taking away the first."
   wrong_ratio     | "It looks as if you used the wrong mole ratio. Check the equation."
   swapped_volumes | "It looks as if you swapped the two volumes."
   power_of_ten    | "The digits are right, but the decimal point isn't. Check your mL and L."
+  rounding        | "That's close. You may have rounded too early, or too far."
 }
 
 // The common mistake that would give this wrong answer, if there is one.
@@ -137,10 +139,19 @@ pub fn Report.likely_blunder(self, acid: Acid) -> Blunder? {
   // An answer that passes gets no hint, and one that fails within 1% is never left without one.
   claim if @is_arithmetic_right(acid) { result is none } else if is_close { result is not none }
 
+  // No answer that's further out is called close.
+  claim if result == :rounding { is_close }
+
   if @is_arithmetic_right(acid) { return none }
-  Blunder.all.first_where(
-    blunder => @answers_after(blunder, acid).any(units => @could_be_rounded_from(units, blunder))
-  )
+  Blunder.all.first_where(blunder => @could_come_from(blunder, acid))
+}
+
+fn Report.could_come_from(self, blunder: Blunder, acid: Acid) -> Bool {
+  if blunder == :rounding {
+    return (@answer - @own_result(acid)).abs() * 100 <= @own_result(acid)
+  }
+
+  @answers_after(blunder, acid).any(units => @could_be_rounded_from(units, blunder))
 }
 
 // A blunder's result can be of any size, and needn't be a whole number of units. The student may
@@ -181,5 +192,7 @@ fn answers_from(mean: Mean, blunder: Blunder, acid: Acid) -> List<F64> {
     :wrong_ratio => [right * 2.0, if acid.protons == 2 { right * 4.0 } else { right / 2.0 }]
     :swapped_volumes => [10_000.0 * 2500.0 * F64(mean.count) / F64(mean.total.units * acid.protons)]
     :power_of_ten => [0.001, 0.01, 0.1, 10.0, 100.0, 1000.0].map(power => right * power)
+    // This leads to no answer in particular.
+    :rounding => []
   }
 }

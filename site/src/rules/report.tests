@@ -80,6 +80,12 @@ test "the other hints go by the mean of the chosen titers" {
   expect report_of([19.00, 23.00], answer, left_out: [30.00]).likely_blunder(:nitric) == blunder
 }
 
+test "an answer is called close up to exactly 1% either side" {
+  // The titer gives 0.0800 mol/L.
+  expect report_of([20.00], each(0.0792, 0.0808)).likely_blunder(:nitric) == :rounding
+  expect report_of([20.00], each(0.07919, 0.08081)).likely_blunder(:nitric) is none
+}
+
 test "titers agree if at least two are chosen, and they span no more than 0.10 mL" {
   close = report_of([23.80, 23.90, 23.80], 0.1, left_out: [24.50])
   expect close.titers_agree() and close.spread() == 0.10
