@@ -216,3 +216,16 @@ test "a close answer that another hint fits gets just that one" {
   expect hints(tab)
     == ["It looks as if you averaged every titer. Use just the ones that you ticked."]
 }
+
+test "an answer keeps Arithmetic if it comes to the same three figures as 0.1004" {
+  tab = open_series(careful_series([502, 502]), [1, 2], each(0.100, 0.1003, 0.1004))
+  expect tab.has_text(css("[data-slip=arithmetic]"), "It's right for your own readings")
+  expect hints(tab).is_empty() and marks(tab) == "10 of 11, lost on End point"
+}
+
+test "one that's as near, but comes to other figures, isn't called right" {
+  tab = open_series(careful_series([502, 502]), [1, 2], each(0.0999, 0.1009, 0.101))
+  expect tab.texts(css("[data-slip=arithmetic] .finding"))
+    == ["Your own readings give 0.1004 mol/L."]
+  expect hints(tab) == [rounding_hint] and marks(tab) == "9 of 11, lost on End point, Arithmetic"
+}
