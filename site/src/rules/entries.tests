@@ -98,6 +98,36 @@ test "nor are digits called right that are near, but come to other figures" {
   expect blunder_in(each("99.9", "100.9"), final: "27.10") is none
 }
 
+// What a whole number comes to in three figures, going by its digits. A tie gives both ways.
+fn three_figures_of(number: Int) -> List<Int> {
+  place = 10.pow(max("{number}".size - 3, 0))
+  (below, rest) = (number / place * place, number % place)
+  if rest * 2 < place {
+    [below]
+  } else if rest * 2 > place {
+    [below + place]
+  } else {
+    [below, below + place]
+  }
+}
+
+test "the mark and the hint only call an answer right if it has the result's three figures" {
+  set_time_limit(120s)
+
+  // These titers' results are either side of 0.01 and of 0.1 mol/L.
+  from = each(240, 2490)
+  for hundredths in from..from + 30 {
+    (exact, final) = (hundredths * 4, Milliliters.units(hundredths + 200).text())
+    for typed in exact - 60..=exact + 60 {
+      is_right = (typed - exact).abs() * 2 <= 10.pow("{exact}".size - 3)
+        and three_figures_of(typed).any(figures => three_figures_of(exact).has(figures))
+      report = Entries { first: "2.00", final, answer: "{typed}e-5" }.report()
+      expect report.is_arithmetic_right(:nitric) == is_right
+      expect (blunder_in("{typed}e-2", final: final) == :power_of_ten) == is_right
+    }
+  }
+}
+
 test "any mean's result passes, from two decimals or more, typed to three figures or more" (
   report: Report,
   acid: Acid,

@@ -51,7 +51,7 @@ pub fn Mean.accepts(self, answer: Molarity, acid: Acid) -> Bool {
   spec exact = @concentration(acid).units
   proved require @count <= @total.units <= 5000 * @count
   claim if @works_out_to(answer.units, acid) or answer.units == exact { result }
-  claim if result { @works_out_near(answer.units, acid) }
+  claim result == @works_out_near(answer.units, acid)
   claim if result and @count == 1 { (answer.units - exact).abs() * 200 <= exact }
 
   @usable_forms().any(mean => follows_from(answer, mean, acid))
@@ -61,7 +61,7 @@ pub fn Mean.accepts(self, answer: Molarity, acid: Acid) -> Bool {
 fn follows_from(answer: Molarity, mean: Mean, acid: Acid) -> Bool {
   proved require 0 < mean.total.units <= 5000 * mean.count
   claim result
-    == is_as_near_as_a_rounding(answer.units, result_of(mean.total.units, acid), mean.count)
+    == is_right_to_three_figures(answer.units, result_of(mean.total.units, acid), mean.count)
 
   total = concentration_from(mean.total, acid).units
   (answer.units * mean.count - total).abs() * 2 <= third_figure_of(total / mean.count) * mean.count
@@ -82,9 +82,10 @@ pub spec fn Mean.works_out_to(self, answer: Int, acid: Acid) -> Bool {
   }
 }
 
+// Whether the answer is right to three figures for the mean, exact or rounded.
 pub spec fn Mean.works_out_near(self, answer: Int, acid: Acid) -> Bool {
-  is_as_near_as_a_rounding(answer, result_of(@total.units, acid), @count) or any titer: Int {
-    @rounds_to(titer) and is_as_near_as_a_rounding(answer, result_of(titer, acid), 1)
+  is_right_to_three_figures(answer, result_of(@total.units, acid), @count) or any titer: Int {
+    @rounds_to(titer) and is_right_to_three_figures(answer, result_of(titer, acid), 1)
   }
 }
 
@@ -102,6 +103,21 @@ spec fn result_of(titer: Int, acid: Acid) -> Int {
 spec fn is_rounding_of(answer: Int, total: Int, count: Int) -> Bool {
   any place in [1, 10, 100, 1000] {
     answer % place == 0 and is_good_to(place, answer, total, count)
+  }
+}
+
+// Being near isn't enough, since 0.0999 is as near to 0.1004 as a rounding might be.
+spec fn is_right_to_three_figures(answer: Int, total: Int, count: Int) -> Bool {
+  is_as_near_as_a_rounding(answer, total, count) and any figures: Int {
+    is_to_three_figures(figures, answer, 1) and is_to_three_figures(figures, total, count)
+  }
+}
+
+// Whether `figures` is `total / count` to three significant figures, or to five decimals if that's
+// fewer. A tie may be rounded either way.
+spec fn is_to_three_figures(figures: Int, total: Int, count: Int) -> Bool {
+  any place in [1, 10, 100, 1000] {
+    figures % place == 0 and is_good_to(place, figures, total, count) and total < 1000 * place * count
   }
 }
 

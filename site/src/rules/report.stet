@@ -111,10 +111,10 @@ pub fn Report.is_arithmetic_right(self, acid: Acid) -> Bool {
   spec exact = @own_result(acid).units
   claim if @is_rightly_worked(acid) or @answer.units == exact { result }
 
-  // An answer that's further out than a rounding could leave it never passes.
-  claim if result { @mean_titer().works_out_near(@answer.units, acid) }
+  // It passes just if it's as near as a rounding could leave it, and has the same three figures.
+  claim result == @mean_titer().works_out_near(@answer.units, acid)
 
-  // With one titer, nor does one that's out by more than half a percent.
+  // With one titer, none passes that's out by more than half a percent.
   claim if result and @chosen().size == 1 { (@answer.units - exact).abs() * 200 <= exact }
 
   @mean_titer().accepts(@answer, acid)
