@@ -62,7 +62,7 @@ The rules are in site/src/rules, which has no state or views. A proof covers eve
 The answer is rounded to five decimals before it's marked or costed. The rules on misreading take it that the student ticks the same titers, and works correctly from what they wrote.
 
 - Proved: the concentration that the chosen titers' mean gives always passes, whether it's exact or rounded to three or more significant figures. The mean may be rounded to 0.01 mL first.
-- Proved: an answer fails if it's further out than such a rounding could leave it. That still lets through some that aren't roundings, such as 0.0999 and 0.1009 for 0.1004.
+- Proved: an answer passes exactly when it's as near to one of those results as a rounding could leave it, and comes to the same three significant figures. A tie may go either way, in the result or the answer. So for 0.1004, anything from 0.09995 to 0.1005 passes, and 0.0999 and 0.1009 don't.
 - Proved: an answer that passes gets no hint. One that fails always gets one if it's within 1% of what the student's readings give, to five decimals, and no other is called close.
 - Proved: changing one reading changes no other slip's mark. Nor does it change another slip's cost, apart from the rounding of the answer. With three or more titers chosen, a first reading can also tip the final readings' cost by 0.00001 mol/L.
 - Proved: getting one reading wrong instead of exactly right loses at most one of the 11 marks, unless the titers agreed only through other misreadings, when it may lose two. If the chosen titers really agreed, at most one is lost for getting any number of first readings wrong, or any number of final ones.
@@ -126,7 +126,7 @@ Everything that the page draws, and all its controls, are only tested. That incl
 - **The means between slips are rounded to five decimals,** and the costs are their differences, so the figures that are shown add up. A mean titer is shown to 0.001 mL.
 - **Ticks stay when you titrate again.** Moving the meniscus rubs out just that titration's tick, with its reading.
 - **The demonstrator takes the first titration as the rough one,** and won't go by its titer if that's more than 3 mL out.
-- **The answer is quoted as it was typed,** and rounded to six significant figures only if it had more. Below 0.000000001, it's written with a power of ten. The error, costs, marks and hints go by the answer rounded to five decimals, which is also what an older run shows if it was saved with no quote. The one exception is "The digits are right", which goes by the quote where there is one.
+- **The answer is quoted as it was typed,** and rounded to six significant figures only if it had more. Below 0.000000001, it's written with a power of ten. The error, costs, marks and hints go by the answer rounded to five decimals, which is also what an older run shows if it was saved with no quote. The one exception is "The digits are right", which goes by the quote where there is one, and then needs the same three figures too.
 - **The chemistry is simplified.** Every acid is fully strong, a rinse is thorough, and the pink never fades. The funnel drips and a stream splashes by the count of drops, and not by chance, so that a run can be replayed exactly.
 
 ## The code

@@ -45,7 +45,7 @@ pub fn Mean.usable_forms(self) -> [Mean; 3] {
   [self, Mean { total: Milliliters.units(tie_up) }, Mean { total: Milliliters.units(tie_down) }]
 }
 
-fn divide_half_up(total: Int, count: Count) -> Int { (2 * total + count).floor_div(2 * count) }
+fn divide_half_up(total: Int, count: Int) -> Int { (2 * total + count).floor_div(2 * count) }
 
 pub fn Mean.accepts(self, answer: Molarity, acid: Acid) -> Bool {
   spec exact = @concentration(acid).units
@@ -57,14 +57,36 @@ pub fn Mean.accepts(self, answer: Molarity, acid: Acid) -> Bool {
   @usable_forms().any(mean => follows_from(answer, mean, acid))
 }
 
-// Whether the answer is as near as rounding to three significant figures would leave it.
+// Whether the answer is as near as rounding to three significant figures would leave it, and comes
+// to the same three figures as the result. A tie may go either way, in the one or the other.
 fn follows_from(answer: Molarity, mean: Mean, acid: Acid) -> Bool {
   proved require 0 < mean.total.units <= 5000 * mean.count
   claim result
     == is_right_to_three_figures(answer.units, result_of(mean.total.units, acid), mean.count)
+  claim if is_rounding_of(answer.units, result_of(mean.total.units, acid), mean.count) { result }
 
-  total = concentration_from(mean.total, acid).units
-  (answer.units * mean.count - total).abs() * 2 <= third_figure_of(total / mean.count) * mean.count
+  (total, count) = (concentration_from(mean.total, acid).units, mean.count)
+  if (answer.units * count - total).abs() * 2 > third_figure_of(total / count) * count {
+    return false
+  }
+
+  (right, given) = (to_three_figures(total, count), to_three_figures(answer.units, 1))
+  proof rounding_keeps_the_figures(answer.units, total, count, right[0])
+  right.has(given[0]) or right.has(given[1])
+}
+
+// Rounds `total / count` with a tie going up, and with a tie going down.
+fn to_three_figures(total: Int, count: Count) -> [Int; 2] {
+  proved require 0 <= total < 100_000 * count
+  claim never panics
+  claim is_to_three_figures(result[0], total, count)
+    and is_to_three_figures(result[1], total, count)
+  claim every figures: Int {
+    if is_to_three_figures(figures, total, count) { figures == result[0] or figures == result[1] }
+  }
+
+  place = third_figure_of(total / count)
+  [divide_half_up(total, place * count) * place, -divide_half_up(-total, place * count) * place]
 }
 
 // An answer is read to a whole unit, so no finer place than that can be asked for.
@@ -117,7 +139,9 @@ spec fn is_right_to_three_figures(answer: Int, total: Int, count: Int) -> Bool {
 // fewer. A tie may be rounded either way.
 spec fn is_to_three_figures(figures: Int, total: Int, count: Int) -> Bool {
   any place in [1, 10, 100, 1000] {
-    figures % place == 0 and is_good_to(place, figures, total, count) and total < 1000 * place * count
+    figures % place == 0
+      and is_good_to(place, figures, total, count)
+      and total < 1000 * place * count
   }
 }
 
@@ -129,4 +153,13 @@ spec fn is_as_near_as_a_rounding(answer: Int, total: Int, count: Int) -> Bool {
 spec fn is_good_to(place: Int, answer: Int, total: Int, count: Int) -> Bool {
   (place == 1 or total >= 100 * place * count)
     and (answer * count - total).abs() * 2 <= place * count
+}
+
+// A rounding to three figures is its own, and one to more stays between the same two ties.
+proof fn rounding_keeps_the_figures(answer: Int, total: Int, count: Count, figures: Int) {
+  require 0 <= total < 100_000 * count and is_to_three_figures(figures, total, count)
+  claim if is_rounding_of(answer, total, count) {
+    (is_to_three_figures(answer, total, count) and is_to_three_figures(answer, answer, 1))
+      or is_to_three_figures(figures, answer, 1)
+  }
 }

@@ -157,18 +157,32 @@ fn Report.could_come_from(self, blunder: Blunder, acid: Acid) -> Bool {
 // A blunder's result can be of any size, and needn't be a whole number of units. The student may
 // round it to three figures.
 fn Report.could_be_rounded_from(self, units: F64, blunder: Blunder) -> Bool {
-  third_figure = F64(10).pow(units.log10().floor() - 2.0)
   if blunder == :power_of_ten and @quote is some(quote) {
     // Only a quote that's negative, or far smaller than any blunder's result, isn't a plain number.
     quoted = quote.to_float() else return false
-
-    // The hair over a half keeps a float's own error from deciding a tie.
-    return (quoted * 100_000.0).is_near(units, third_figure * 0.500_000_001)
+    return has_figures_of(quoted * 100_000.0, units)
   }
 
   // Reading what they typed has rounded it again, to a unit.
-  @answer != 0.0 and F64(@answer.units).is_near(units, third_figure / 2.0 + 0.5)
+  @answer != 0.0 and F64(@answer.units).is_near(units, third_figure(units) / 2.0 + 0.5)
 }
+
+// This is the arithmetic's own rule, for numbers that five decimals can't hold.
+fn has_figures_of(quoted: F64, exact: F64) -> Bool {
+  place = third_figure(exact)
+  below = (exact / place).floor() * place
+  is_within_a_rounding(quoted, exact)
+    and [below, below + place].any(
+      figures => is_within_a_rounding(figures, exact) and is_within_a_rounding(figures, quoted)
+    )
+}
+
+// The hair over a half keeps a float's own error from deciding a tie.
+fn is_within_a_rounding(value: F64, exact: F64) -> Bool {
+  value.is_near(exact, third_figure(exact) * 0.500_000_001)
+}
+
+fn third_figure(value: F64) -> F64 { F64(10).pow(value.log10().floor() - 2.0) }
 
 fn Report.answers_after(self, blunder: Blunder, acid: Acid) -> List<F64> {
   used = match blunder {
