@@ -15,7 +15,7 @@ A web page where chemistry students rehearse a titration. Find an unknown acid's
 4. **Read again,** and titrate again until your titers agree. Then work out the concentration, and hand it in.
 5. **The debrief** shows what each of ten slips cost, and your marks out of 11. Choose a slip to watch your run with it and without it. Until you have a run of your own, it shows an example.
 
-A sample's number always gives the same acid, so a class can share one. After you hand in, the bench is reset with the same sample for another try. An unfinished run outlasts a reload, and the logbook keeps the last 25 finished ones in the browser. The page says so if either can't be saved. Going back a step keeps what you've written, until you move the meniscus.
+A sample's number always gives the same acid, so a class can share one. After you hand in, the bench is reset with the same sample for another try. An unfinished run outlasts a reload, and the logbook keeps the last 25 finished ones in the browser. The page says so if either can't be saved. From when a run's first titration begins until it's handed in or a new sample is started, the browser asks before the page is closed, left or reloaded. Going back a step keeps what you've written, until you move the meniscus.
 
 ## Repeating a titration
 
@@ -107,12 +107,12 @@ The answer is rounded to five decimals before it's marked or costed. The rules o
 - Proved: a hand-in keeps the runs that were read, in their order, apart from the oldest when there would be more than 25. It takes the number after the highest of them. If damage has left that at the largest integer, the two share it, which is only tested.
 - Only tested: finding the readable entries, counting the others, and opening a run that an earlier version saved, with the costs and slips' marks that it had.
 
-Everything that the page draws, and all its controls, are only tested. That includes the marks that the debrief and the logbook show, the results table and its ticks, the demonstrator's advice, and keeping the tap shut while a reading is taken or worked from. It also includes titrating on a phone: at 390 by 800, with the demonstrator off, the flask, the tap's controls, Swirl and the words on the flask's color are all in sight without scrolling.
+Everything that the page draws, and all its controls, are only tested. That includes the marks that the debrief and the logbook show, the results table and its ticks, the demonstrator's advice, asking before the page is left, and keeping the tap shut while a reading is taken or worked from. It also includes titrating on a phone: at 390 by 800, with the demonstrator off, the flask, the tap's controls, Swirl and the words on the flask's color are all in sight without scrolling.
 
 ## Limits
 
 - **The marks are for practice, and never count.** A retry and the example may give away a sample's truth.
-- **Closing the tab loses an unfinished run.**
+- **Closing the tab loses an unfinished run,** if you leave when the browser asks. A browser may not ask if the page hasn't been touched since it loaded, or when a phone closes it.
 - **"Titrate again" can't be taken back.** The run can be handed in once that titration has its readings too, and it can be left out.
 - **A logbook of 25 runs, each of six whole burettes, takes about two seconds to open.**
 - **Two tabs that hand in within milliseconds may lose one run.**

@@ -1,4 +1,5 @@
 // The run in progress.
+import router
 import widgets/toasts
 import ./flow { Flow }
 import ./logbook
@@ -55,6 +56,13 @@ task keep_progress {
     eye: @eye,
     entries: @entries,
   })
+}
+
+// A run outlasts a reload but not its tab. Preparing the first titration is quick to do again.
+task ask_before_leaving {
+  run while @is_repeat or @run.bench.has_begun()
+
+  await router.ask_before_leaving("Leave, and lose the run that you're in the middle of?")
 }
 
 pub fn start(sample: Sample) {
