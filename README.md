@@ -59,7 +59,7 @@ The rules are in site/src/rules, which has no state or views. A proof covers eve
 
 **Arithmetic is marked against the student's own readings.**
 
-The answer is rounded to five decimals before it's marked or costed. The rules on misreading take it that the student ticks the same titers, and works correctly from what they wrote.
+The answer is rounded to five decimals before it's marked or costed, so 0.099946 is marked as 0.09995, and one below 0.001 is held to fewer than three figures. The rules on misreading take it that the student ticks the same titers, and works correctly from what they wrote.
 
 - Proved: the concentration that the chosen titers' mean gives always passes, whether it's exact or rounded to three or more significant figures. The mean may be rounded to 0.01 mL first.
 - Proved: an answer passes exactly when it's as near to one of those results as a rounding could leave it, and comes to the same three significant figures. A tie may go either way, in the result or the answer. So for 0.1004, anything from 0.09995 to 0.1005 passes, and 0.0999 and 0.1009 don't.
