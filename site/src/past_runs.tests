@@ -5,6 +5,7 @@ import ./rules/entries { Entries }
 import ./rules/example { example_attempt }
 import ./rules/runs { careful_series }
 import ./rules/sample { Sample }
+import ./shown { logbook_column, logbook_rows }
 import ./student { click_each, open_sample, open_series, prepare_carefully, run_tap, take_reading }
 
 with test_tabs
@@ -28,7 +29,7 @@ test "runs are listed newest first, outlast a reload, and open their own debrief
 
   tab.reload()
   tab.click("Logbook")
-  expect tab.texts(css("tbody td")).chunks(8).map(row => row.join(" | ")) == [
+  expect logbook_rows(tab) == [
     "Run 2 | 102 | 4.00 | 1 of 1 | Can't be checked | 0.00% | 8 | End point, Arithmetic, Agreement",
     "Run 1 | 102 | 4.00 | 1 of 1 | Can't be checked | −82.59% | 9 | End point, Agreement",
   ]
@@ -39,13 +40,12 @@ test "runs are listed newest first, outlast a reload, and open their own debrief
 test "a run of several titrations is one entry, with its mean, its choice and its agreement" {
   tab = open_series(careful_series([490, 476, 477]), [2, 3], 0.0953)
   tab.click("Logbook")
-  expect tab.texts(css("tbody td")).join(" | ")
-    == "Run 1 | 345 | 23.825 | 2 of 3 | Yes | +0.32% | 11 | Nothing"
+  expect logbook_rows(tab) == ["Run 1 | 345 | 23.825 | 2 of 3 | Yes | +0.32% | 11 | Nothing"]
 
   other = open_series(careful_series([490, 476, 477]), [1, 2, 3], 0.0962)
   other.click("Logbook")
-  expect other.texts(css("tbody td")).join(" | ")
-    == "Run 1 | 345 | 24.05 | 3 of 3 | No | +1.26% | 9 | End point, Agreement"
+  expect logbook_rows(other)
+    == ["Run 1 | 345 | 24.05 | 3 of 3 | No | +1.26% | 9 | End point, Agreement"]
 }
 
 test "an empty logbook says how to fill it" {
@@ -126,8 +126,9 @@ test "a logbook that the first version saved is still read, and its slips are ma
       + `}}]`,
   )
   tab.click("Logbook")
-  expect tab.texts(css("tbody td")).join(" | ")
-    == "Run 1 | 102 | 0.10 | 1 of 1 | Can't be checked | −99.56% | 7 | Pipette rinse, Air in the tip, End point, Agreement"
+  expect logbook_rows(tab) == [
+    "Run 1 | 102 | 0.10 | 1 of 1 | Can't be checked | −99.56% | 7 | Pipette rinse, Air in the tip, End point, Agreement",
+  ]
 
   // It has only the answer as it was read, so that's what is quoted.
   tab.click("Run 1")
@@ -228,7 +229,8 @@ fn open_logbook_of(entries: [Stored]) -> BrowserTab {
 
 fn runs_and_samples(tab: BrowserTab) -> List<Text> {
   if listed(tab).is_empty() { return [] }
-  tab.texts(css("tbody td")).chunks(8).map(row => "{row[0]} · Sample {row[1]}")
+  (runs, samples) = (logbook_column(tab, "Run"), logbook_column(tab, "Sample"))
+  List.filled_by(runs.size, at => "{runs[at]} · Sample {samples[at]}")
 }
 
 test "whatever is damaged or misnumbered, each readable run is listed, opens and is kept" (
@@ -278,5 +280,5 @@ test "a number that nothing can follow doesn't stop the next run being saved" {
   click_each(tab, ["Bench", "Hand it in"])
   tab.reload()
   tab.click("Logbook")
-  expect tab.texts(css("tbody td:nth-child(2)")) == ["999", "417", "417"]
+  expect logbook_column(tab, "Sample") == ["999", "417", "417"]
 }

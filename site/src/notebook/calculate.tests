@@ -1,5 +1,6 @@
 import test_tabs { BrowserTab, css }
 import ../rules/runs { careful_series }
+import ../shown { marks, no_slip_has_a_cost }
 import ../student {
   click_each, open_sample, prepare_carefully, read_lens, resume, run_tap, take_reading,
 }
@@ -29,10 +30,8 @@ test "the mark for agreement is mentioned, and a run can be handed in without it
   if is_repeat { tab.click("Titration 2") }
   tab.type("Concentration of the acid", "0.0952")
   tab.click("Hand it in")
-  expect tab.texts(css("[data-slip] .cost small")) == List.filled(10, "0.0000 mol/L")
-  expect tab.texts(css(".figures dd"))[2] == "10 of 11" and tab.is_visible("Agreement mark lost")
-  tab.click("Logbook")
-  expect tab.texts(css("tbody td"))[6..].join(" | ") == "10 | Agreement"
+  expect no_slip_has_a_cost(tab)
+  expect marks(tab) == "10 of 11, lost on Agreement"
 }
 
 test "the step says how far the working may be rounded" {

@@ -1,5 +1,6 @@
 import test_tabs { BrowserTab, css }
 import ../rules/runs { careful_series }
+import ../shown { figure }
 import ../student { click_each, observation, read_lens, results, resume, run_tap, take_reading }
 
 with test_tabs
@@ -46,7 +47,7 @@ test "a rough titration and two repeats are handed in as one run, and reloads lo
   tab.reload()
   expect ticks(tab) == [false, true, true]
   tab.click("Hand it in")
-  expect tab.texts(css(".figures dd"))[2] == "11 of 11"
+  expect figure(tab, "Marks") == "11 of 11"
   expect tab.texts(css(".use")) == ["left out", "chosen", "chosen"]
 
   tab.click("Back to the bench")

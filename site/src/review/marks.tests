@@ -3,24 +3,10 @@ import ../rules/attempt { Attempt }
 import ../rules/report { Answer, Reading, Report, Row }
 import ../rules/runs { careful_series, true_report }
 import ../rules/units { Molarity }
+import ../shown { cost, hints, marks, no_slip_has_a_cost }
 import ../student { click_each, observation, open_attempt, open_series, resume, take_reading }
 
 with test_tabs
-
-// Reads the open debrief's total and lost marks, and expects the logbook to give the same.
-fn marks(tab: BrowserTab) -> Text {
-  total = tab.texts(css(".figures dd"))[2]
-  var lost = tab.texts(css(".lost + span strong"))
-  if tab.is_visible("Agreement mark lost") { lost.push("Agreement") }
-  expect tab.is_visible("Agreement mark kept") == not lost.has("Agreement")
-  expect total == "{11 - lost.size} of 11" and not tab.screen().contains("no mark")
-
-  tab.click("Logbook")
-  row = tab.texts(css("tbody td"))
-  expect "{row[6]} of 11" == total
-  expect row[7] == if lost.is_empty() { "Nothing" } else { lost.join(", ") }
-  "{total}, lost on {row[7]}"
-}
 
 test "two careful titers after a rough one get full marks, if they're worked out right" {
   (answer, expected) = each(
@@ -33,7 +19,7 @@ test "two careful titers after a rough one get full marks, if they're worked out
 test "choosing the rough titer too loses Agreement, after the end point that it opens on" {
   tab = open_series(careful_series([490, 476, 477]), [1, 2, 3], 0.0962)
   expect tab.has_text(css(".agreement"), "0.70 mL")
-  expect tab.texts(css("[data-slip=end_point] .cost small")) == ["+0.0010 mol/L"]
+  expect cost(tab, :end_point) == "+0.0010 mol/L"
   expect tab.texts(css(".slip h3")) == ["End point, titration 1"]
   expect marks(tab) == "9 of 11, lost on End point, Agreement"
 }
@@ -60,13 +46,13 @@ test "one careful titration that was saved when there were ten marks loses just 
       + `"answer":0.09520,"quote":"0.0952"}}}]`,
   )
   tab.click("Debrief")
-  expect tab.texts(css("[data-slip] .cost small")) == List.filled(10, "0.0000 mol/L")
+  expect no_slip_has_a_cost(tab)
   expect marks(tab) == "10 of 11, lost on Agreement"
 }
 
 test "titers that overshoot alike keep Agreement" {
   tab = open_series(careful_series([490, 490]), [1, 2], 0.0980)
-  expect tab.texts(css("[data-slip=end_point] .cost small")) == ["+0.0028 mol/L"]
+  expect cost(tab, :end_point) == "+0.0028 mol/L"
   expect not tab.has_text(css(".titrations"), "misreading")
   expect marks(tab) == "10 of 11, lost on End point"
 }
@@ -136,8 +122,6 @@ test "Agreement that was won only by one misreading is lost by another" {
   expect marks(lost) == "7 of 11, lost on End point, First reading, Final reading, Agreement"
 }
 
-fn cost(tab: BrowserTab, slip: Str) -> Text { tab.texts(css("[data-slip={slip}] .cost small"))[0] }
-
 test "an unrinsed flask stays colorless, and loses the end point, until it gets indicator of its own" {
   set_time_limit(120s)
   tab = resume(careful_series([476]), :calculate)
@@ -162,7 +146,7 @@ test "an unrinsed flask stays colorless, and loses the end point, until it gets 
   expect take_reading(tab, "Final reading") == "24.85"
   tab.type("Concentration of the acid", "0.0952")
   click_each(tab, ["Titration 1", "Titration 2", "Hand it in"])
-  expect cost(tab, "flask_rinse") == "−0.0001 mol/L" and cost(tab, "end_point") == "+0.0001 mol/L"
+  expect cost(tab, :flask_rinse) == "−0.0001 mol/L" and cost(tab, :end_point) == "+0.0001 mol/L"
   expect tab.is_visible("Titration 2: With no indicator, it could never turn pink.")
     != adds_indicator
   expect marks(tab)
@@ -187,13 +171,8 @@ test "a run that was saved when a film could turn pink keeps its costs, and lose
       + `"first":1.05,"final":24.65,"is_chosen":true,"answer":0.09440,"quote":"0.0944"}}}]`,
   )
   tab.click("Debrief")
-  expect cost(tab, "flask_rinse") == "−0.0008 mol/L" and cost(tab, "end_point") == "0.0000 mol/L"
+  expect cost(tab, :flask_rinse) == "−0.0008 mol/L" and cost(tab, :end_point) == "0.0000 mol/L"
   expect marks(tab) == "8 of 11, lost on Flask rinse, End point, Agreement"
-}
-
-fn hints(tab: BrowserTab) -> List<Text> {
-  tab.click(css("[data-slip=arithmetic]"))
-  tab.texts(css(".slip .alert"))
 }
 
 const rounding_hint = "That's close. You may have rounded too early, or too far."

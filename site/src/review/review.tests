@@ -4,6 +4,7 @@ import ../rules/move { Move }
 import ../rules/report { Report }
 import ../rules/runs { Bursts, drips, run_of_345, sloppy_run, wild_run, wild_series }
 import ../rules/sample { Sample }
+import ../shown { cost, figure, logbook_rows, lost_slips, no_slip_has_a_cost }
 import ../student {
   click_each, drip_until_pink, number_at, open_attempt, open_debrief, open_sample,
   open_sloppy_debrief, prepare_carefully, run_tap, take_reading,
@@ -53,8 +54,8 @@ test "a misreading that's worked through and rounded loses just its own mark" {
   tab.type("Concentration of the acid", "0.0433")
   tab.click("Hand it in")
 
-  expect tab.texts(css(".figures dd"))[2] == "9 of 11"
-  expect tab.texts(css(".lost + span strong")) == ["First reading"]
+  expect figure(tab, "Marks") == "9 of 11"
+  expect lost_slips(tab) == ["First reading"]
   expect tab.texts(css(".finding"))[7..] == [
     "You wrote 3.37 mL, and it was 2.65 mL.",
     "You wrote 25.00 mL, and it was 25.00 mL.",
@@ -102,7 +103,7 @@ test "an example stands in until there's a run, and looking at it leaves the ben
   expect tab.texts(css(".subject")) == ["Example · Sample 417, hydrochloric acid"]
   expect tab.is_visible("Agreement mark lost")
   expect tab.texts(css(".figures dd")) == ["0.1016 mol/L", "0.0986 mol/L", "5 of 11"]
-  expect tab.texts(css(".lost + span strong"))
+  expect lost_slips(tab)
     == ["Burette rinse", "Air in the tip", "Funnel", "End point", "First reading"]
   tab.click("Bench")
   expect tab.is_visible("Filled with alkali") and not tab.is_visible("Close tap")
@@ -160,25 +161,25 @@ test "the costliest slip is explained first, and then whichever is chosen" {
 
 test "counting out the right drops with no indicator costs nothing, but loses the end point" {
   tab = open_debrief(run_of_345(drips(476)), Report { first: 2.00, final: 25.80, answer: 0.0952 })
-  expect tab.texts(css("[data-slip] .cost small")) == List.filled(10, "0.0000 mol/L")
-  expect tab.texts(css(".figures dd"))[2] == "9 of 11"
+  expect no_slip_has_a_cost(tab)
+  expect figure(tab, "Marks") == "9 of 11"
   expect tab.texts(css(".slip h3")) == ["End point"]
   expect tab.has_text(css(".waterfall > small"), "no indicator")
   tab.click("Logbook")
-  expect tab.texts(css("tbody td")).join(" | ")
-    == "Run 1 | 345 | 23.80 | 1 of 1 | Can't be checked | +0.21% | 9 | End point, Agreement"
+  expect logbook_rows(tab)
+    == ["Run 1 | 345 | 23.80 | 1 of 1 | Can't be checked | +0.21% | 9 | End point, Agreement"]
 }
 
 test "an overshoot with no indicator loses the end point's mark just once" {
   tab = open_debrief(run_of_345(drips(478)), Report { first: 2.00, final: 25.90, answer: 0.0956 })
-  expect tab.texts(css("[data-slip=end_point] .cost small")) == ["+0.0004 mol/L"]
-  expect tab.texts(css(".figures dd"))[2] == "9 of 11"
+  expect cost(tab, :end_point) == "+0.0004 mol/L"
+  expect figure(tab, "Marks") == "9 of 11"
 }
 
 test "a run whose indicator went in late is marked by its titer" {
   blind_drops = each(400, 476)
   run = run_of_345(drips(blind_drops) + [:add_indicator] + drips(476 - blind_drops))
   tab = open_debrief(run, Report { first: 2.00, final: 25.80, answer: 0.0952 })
-  expect tab.texts(css(".figures dd"))[2] == "10 of 11"
+  expect figure(tab, "Marks") == "10 of 11"
   expect tab.texts(css(".slip h3")) == ["Burette rinse"]
 }

@@ -1,5 +1,6 @@
 import test_tabs { css, wait }
 import ../rules/runs { careful_series, unrinsed_series }
+import ../shown { figure }
 import ../student { open_series, open_sloppy_debrief, read_lens, results }
 
 with test_tabs
@@ -9,7 +10,7 @@ test "every titration is listed, and just the chosen ones are costed and compare
   expect results(tab) == ["2.00 26.50 24.50", "1.05 24.85 23.80", "1.05 24.90 23.85"]
   expect tab.texts(css(".use")) == ["left out", "chosen", "chosen"]
   expect tab.texts(css(".agreement")) == ["Your chosen titers agree, with a spread of 0.05 mL."]
-  expect tab.texts(css(".figures dd"))[2] == "11 of 11"
+  expect figure(tab, "Marks") == "11 of 11"
   expect tab.texts(css("[data-slip=end_point] small")) == [
     "Titration 2: You stopped on the first lasting pink.",
     "Titration 3: You stopped 1 drop past the first lasting pink.",

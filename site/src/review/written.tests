@@ -6,6 +6,7 @@ import ../rules/report { Report }
 import ../rules/run { Run }
 import ../rules/runs { careful_preparation, careful_run, drips, run_of_345 }
 import ../rules/sample { Sample }
+import ../shown { cost, figure }
 import ../student { click_each, number_at, open_debrief, open_sloppy_debrief, read_lens }
 
 with test_tabs
@@ -24,7 +25,7 @@ test "each reading is drawn against the meniscus as it was then" {
 test "a wild misreading is pointed to, and costs one mark" {
   tab = open_debrief(careful_run(), Report { first: 12.40, final: 25.40, answer: 0.0520 })
   expect tab.texts(css(".written text")) == ["↓", "You wrote 12.40"]
-  expect tab.texts(css(".figures dd"))[2] == "9 of 11"
+  expect figure(tab, "Marks") == "9 of 11"
   expect tab.texts(css("h2")) == ["Your answer was 43.42% too low"]
 }
 
@@ -74,7 +75,7 @@ test "a long answer is quoted to six figures, and costed to five decimals" {
   tab = hand_in("0.097812345")
   expect quotes(tab) == ["0.0978123 mol/L", "0.0978123 mol/L"]
   expect tab.attribute(css("[data-slip=arithmetic] .mark"), "aria-label") == "Mark earned"
-  expect tab.texts(css("[data-slip=arithmetic] .cost small")) == ["+0.00001 mol/L"]
+  expect cost(tab, :arithmetic) == "+0.00001 mol/L"
 }
 
 test "the longest quotes fit a phone" {
