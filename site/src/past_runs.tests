@@ -1,12 +1,14 @@
 import json
-import test_tabs { BrowserTab, css, open_tab }
-import ./progress { Progress }
+import test_tabs { BrowserTab, css }
 import ./rules/entries { Entries }
 import ./rules/example { example_attempt }
-import ./rules/runs { careful_series }
+import ./rules/move { Move }
+import ./rules/runs { careful_series, series_of }
 import ./rules/sample { Sample }
 import ./shown { logbook_column, logbook_rows }
-import ./student { click_each, open_sample, open_series, prepare_carefully, run_tap, take_reading }
+import ./student {
+  click_each, open_sample, open_series, prepare_carefully, resume_with, run_tap, take_reading,
+}
 
 with test_tabs
 
@@ -212,16 +214,9 @@ fn entry_text(stored: Stored, sample: Int) -> Text {
 // Each entry's sample is 100 plus its position. A run of sample 999 is ready to be handed in.
 fn open_logbook_of(entries: [Stored]) -> BrowserTab {
   texts = List.filled_by(entries.size, at => entry_text(entries[at], 100 + at))
-  ready = Progress {
-    sample: Sample { number: 999 },
-    moves: [:fill, :pipette_acid, :begin],
-    step: :calculate,
-    entries: Entries { first: "2", final: "3", answer: "4" },
-  }
-
-  tab = open_tab("/")
+  ready = series_of(Sample { number: 999 }, [[Move.fill, :pipette_acid, :begin]])
+  tab = resume_with(ready, :calculate, Entries { first: "2", final: "3", answer: "4" })
   tab.store(:local, "logbook", "[{texts.join(",")}]")
-  tab.store(:session, "progress", json.encode(ready))
   tab.reload()
   tab.click("Logbook")
   tab

@@ -75,7 +75,10 @@ pub fn results(tab: BrowserTab) -> List<Text> {
 pub fn resume(series: Series, step: Step) -> BrowserTab {
   report = true_report(series, [series.runs().size], 0.0)
   final = if step == :calculate { report.final.text() } else { "" }
-  entries = Entries { earlier: report.earlier, first: report.first.text(), final }
+  resume_with(series, step, Entries { earlier: report.earlier, first: report.first.text(), final })
+}
+
+pub fn resume_with(series: Series, step: Step, entries: Entries) -> BrowserTab {
   unfinished = Progress {
     sample: series.sample,
     earlier: series.earlier_moves(),

@@ -1,13 +1,12 @@
-import json
-import test_tabs { BrowserTab, css, open_tab }
-import ../progress { Progress }
+import test_tabs { BrowserTab, css }
 import ../rules/entries { Entries }
 import ../rules/report { Report }
-import ../rules/run { Run }
-import ../rules/runs { careful_preparation, careful_run, drips, run_of_345 }
+import ../rules/runs { careful_run, careful_series, drips, sample_102 }
 import ../rules/sample { Sample }
 import ../shown { cost, figure }
-import ../student { click_each, number_at, open_debrief, open_sloppy_debrief, read_lens }
+import ../student {
+  click_each, number_at, open_debrief, open_sloppy_debrief, read_lens, resume_with,
+}
 
 with test_tabs
 
@@ -23,14 +22,15 @@ test "each reading is drawn against the meniscus as it was then" {
 }
 
 test "a wild misreading is pointed to, and costs one mark" {
-  tab = open_debrief(careful_run(), Report { first: 12.40, final: 25.40, answer: 0.0520 })
+  run = careful_run(sample_102, drips(460))
+  tab = open_debrief(run, Report { first: 12.40, final: 25.40, answer: 0.0520 })
   expect tab.texts(css(".written text")) == ["↓", "You wrote 12.40"]
   expect figure(tab, "Marks") == "9 of 11"
   expect tab.texts(css("h2")) == ["Your answer was 43.42% too low"]
 }
 
 test "the working starts from the student's readings, and names their blunder" {
-  run = Run(Sample { number: 101 }, careful_preparation() + drips(447))
+  run = careful_run(Sample { number: 101 }, drips(447))
   tab = open_debrief(run, Report { first: 2.00, final: 24.45, answer: 0.0898 })
   expect tab.texts(css(".working dd")) == [
     "24.45 − 2.00 = 22.45 mL",
@@ -44,11 +44,7 @@ test "the working starts from the student's readings, and names their blunder" {
 
 // The readings are 1.20 and 25.65 mL, which give 0.0978 mol/L.
 fn hand_in(answer: Str) -> BrowserTab {
-  (run, entries) = (run_of_345([]), Entries { first: "1.20", final: "25.65" })
-  unfinished = Progress { sample: run.sample(), moves: run.moves, step: :calculate, entries }
-  tab = open_tab("/")
-  tab.store(:session, "progress", json.encode(unfinished))
-  tab.reload()
+  tab = resume_with(careful_series([0]), :calculate, Entries { first: "1.20", final: "25.65" })
   tab.type("Concentration of the acid", answer)
   tab.click("Hand it in")
   tab

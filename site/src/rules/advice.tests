@@ -1,7 +1,7 @@
 import ./move { Move }
 import ./report { Report }
 import ./run { Run }
-import ./runs { Bursts, attempt_of, careful_preparation, drips, sample_102, wild_run }
+import ./runs { Bursts, attempt_of, careful_run, drips, sample_102, wild_run }
 import ./sample { Sample }
 import ./titration { Findings }
 
@@ -19,39 +19,41 @@ table obey(advice: Advice) -> Move {
   else                        => :drip
 }
 
-test "from any muddle in preparing, the advice leads to a run with no slips" (
-  sample: Sample,
-  muddle: List<Move>,
-) {
-  set_time_limit(120s)
-  var run = Run(sample, muddle.filter(move => move != :begin))
+// Muddles the preparation, and then does just what the demonstrator says until they say to stop.
+fn advised_on(start: Bench, muddle: [Move]) -> Run {
+  var run = Run.starting_on(start, muddle.filter(move => move != :begin))
   while advise(run.bench) != :stop {
     refusal = run.attempt(obey(advise(run.bench)))
     expect refusal is none
   }
 
-  expect Findings(run).replayed_titers.all(titer => titer == run.bench.titer())
+  run
 }
 
-test "so it does on whatever bench an earlier titration left" (
+fn has_no_slip(run: Run) -> Bool {
+  Findings(run).replayed_titers.all(titer => titer == run.bench.titer())
+}
+
+test "from any muddle on a fresh bench, the advice leads to a titration with no slips" (
+  sample: Sample,
+  muddle: List<Move>,
+) {
+  set_time_limit(120s)
+  expect has_no_slip(advised_on(Bench(sample), muddle))
+}
+
+test "from any muddle on a used bench, the advice leads to a titration with no slips" (
   sample: Sample,
   before: Bursts,
   after: Bursts,
   muddle: List<Move>,
 ) {
   set_time_limit(120s)
-  left = wild_run(sample, before, after).bench.poured_away()
-  var run = Run.starting_on(left, muddle.filter(move => move != :begin))
-  while advise(run.bench) != :stop {
-    refusal = run.attempt(obey(advise(run.bench)))
-    expect refusal is none
-  }
-
-  expect Findings(run).replayed_titers.all(titer => titer == run.bench.titer())
+  expect has_no_slip(advised_on(wild_run(sample, before, after).bench.poured_away(), muddle))
 }
 
 test "three drops over is past the end point, though a well washed flask is still faint" {
-  run = Run(sample_102, careful_preparation() + List.filled(25, Move.wash_down) + drips(463))
+  run = careful_run(sample_102, List.filled(25, Move.wash_down) + drips(463))
   expect run.bench.shade() == :faint
   expect advise(run.bench) == :overshot
 }

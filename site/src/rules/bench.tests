@@ -1,11 +1,10 @@
-// Sample 102 is 0.0919 mol/L hydrochloric acid, and its burette is filled to 2.00 mL.
+import ./runs { drips, sample_102, streams }
+
 fn after(moves: [Move]) -> Bench {
-  var bench = Bench(Sample { number: 102 })
+  var bench = Bench(sample_102)
   for move in moves { bench.apply(move) }
   bench
 }
-
-fn streams(drops: Size) -> List<Move> { List.filled(drops, Move.stream) }
 
 const hasty: List<Move> = [:fill, :pipette_acid, :begin]
 
@@ -30,7 +29,7 @@ test "of 100 streamed drops, 8 fill the bubble, 1 splashes, and the funnel puts 
 }
 
 test "slow drops never splash, and only wear the bubble away" {
-  bench = after(hasty + List.filled(100, Move.drip))
+  bench = after(hasty + drips(100))
   expect bench.bubble() == 4 and bench.glass.drops(:wall) == 0
 }
 
@@ -74,7 +73,7 @@ test "pouring away sends the wall's splashes to the waste, and leaves the burett
 }
 
 test "the fullest flask can be poured away" {
-  var bench = Bench(Sample { number: 102 })
+  var bench = Bench(sample_102)
   washed_drops = List.filled(1000, [Move.stream, :wash_down]).flat_map(pair => pair)
   for move in List.filled(60, Move.wash_down) + hasty + washed_drops {
     if bench.refusal(move) is none { bench.apply(move) }

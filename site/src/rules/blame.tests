@@ -50,7 +50,7 @@ test "any mix of slips in handling loses just their marks, and each errs its own
 
 test "slips that are put right in time cost nothing" {
   muddle: List<Move> = [:fill, :rinse(:flask, :solution), :pipette_acid, :rinse(:flask, :water)]
-  funnel_left_in = careful_preparation().filter(move => move != :remove_funnel)
+  funnel_left_in = careful_preparation(sample_102, forgetting: :remove_funnel)
   titration = drips(59) + [:remove_funnel] + streams(380) + [:wash_down]
   run = until_pink(Run(sample_102, muddle + funnel_left_in + titration), :drip)
   expect shifts(run) == [0, 0, 0, 0, 0, 0, 0]
@@ -67,7 +67,7 @@ test "slips that are half put right cost what's left of them" {
 }
 
 test "a second measure from a wet pipette is nearly right, since the first has rinsed it" {
-  unrinsed = careful_preparation().filter(move => move != :rinse(:pipette, :solution))
+  unrinsed = careful_preparation(sample_102, forgetting: :rinse(:pipette, :solution))
   first_measure: List<Move> = [:pipette_acid, :rinse(:flask, :water)]
   expect shifts(until_pink(Run(sample_102, unrinsed), :drip)) == [0, -5, 0, 0, 0, 0, 0]
   expect shifts(until_pink(Run(sample_102, first_measure + unrinsed), :drip))
@@ -75,6 +75,6 @@ test "a second measure from a wet pipette is nearly right, since the first has r
 }
 
 test "with no indicator, the whole overshoot is put down to the end point" {
-  blind = careful_preparation().filter(move => move != :add_indicator)
+  blind = careful_preparation(sample_102, forgetting: :add_indicator)
   expect shifts(Run(sample_102, blind + drips(2000))) == [0, 0, 0, 0, 0, 0, 1000 - 48 - 460]
 }

@@ -3,15 +3,16 @@ import ./move { Move }
 import ./report { Answer }
 import ./run { Run }
 import ./runs {
-  attempt_of, careful_preparation, careful_repeat, careful_run, careful_series, drips, run_of_345,
-  sample_102, series_of_345, sloppy_run, true_report, unrinsed_series,
+  attempt_of, careful_preparation, careful_repeat, careful_run, careful_series, drips, sample_102,
+  sample_345, series_of, sloppy_run, true_report, unrinsed_series,
 }
 import ./series { Series }
 
 fn debrief_of(run: Run, report: Report) -> Debrief { attempt_of(run, report).debrief() }
 
 test "one careful titration keeps every slip's mark, and is out by half a drop" {
-  debrief = debrief_of(careful_run(), Report { first: 2.40, final: 25.40, answer: 0.0920 })
+  run = careful_run(sample_102, drips(460))
+  debrief = debrief_of(run, Report { first: 2.40, final: 25.40, answer: 0.0920 })
   expect debrief.marks() == 10 and Slip.all.all(slip => debrief.cost(slip) == 0.0)
   expect debrief.error() == 0.0001 and debrief.last_drop() == 0.0001
 }
@@ -24,40 +25,41 @@ test "each of ten slips has its own cost" {
 }
 
 test "a misreading that's carried through correctly loses one mark" {
-  debrief = debrief_of(careful_run(), Report { first: 3.60, final: 25.40, answer: 0.0872 })
+  run = careful_run(sample_102, drips(460))
+  debrief = debrief_of(run, Report { first: 3.60, final: 25.40, answer: 0.0872 })
   expect debrief.lost_marks() == ["First reading", "Agreement"]
 }
 
 test "the true concentration is marked wrong if it doesn't follow from the readings" {
-  debrief = debrief_of(careful_run(), Report { first: 3.60, final: 25.40, answer: 0.0919 })
+  run = careful_run(sample_102, drips(460))
+  debrief = debrief_of(run, Report { first: 3.60, final: 25.40, answer: 0.0919 })
   expect debrief.lost_marks() == ["First reading", "Arithmetic", "Agreement"]
 }
 
 test "one drop either side of the end point is forgiven, and two aren't" {
   drops = each(458..=462)
-  run = Run(sample_102, careful_preparation() + drips(drops))
+  run = careful_run(sample_102, drips(drops))
   debrief = debrief_of(run, Report { first: 2.40, final: 25.40, answer: 0.0920 })
   expect debrief.earns_mark(:end_point) == (459 <= drops <= 461)
 }
 
 test "indicator that was rinsed away doesn't count" {
   rinsed_away: List<Move> = [:add_indicator, :rinse(:flask, :water)]
-  blind = run_of_345(drips(476))
-  run = Run(blind.sample(), rinsed_away + blind.moves)
+  blind = careful_preparation(sample_345, forgetting: :add_indicator)
+  run = Run(sample_345, rinsed_away + blind + drips(476))
   expect debrief_of(run, Report { first: 2.00, final: 25.80, answer: 0.0952 }).lost_marks()
     == ["End point", "Agreement"]
 }
 
 test "with no indicator, a slip that cost anything at all is still explained first" {
-  debrief =
-    debrief_of(run_of_345(drips(476)), Report { first: 2.00, final: 25.80, answer: 0.09521 })
+  blind = careful_run(sample_345, drips(476), forgetting: :add_indicator)
+  debrief = debrief_of(blind, Report { first: 2.00, final: 25.80, answer: 0.09521 })
   expect debrief.lost_marks() == ["End point", "Agreement"]
     and debrief.opening_slip() == :arithmetic
 }
 
 test "a run that stops short is still charged for a funnel that was left in" {
-  careful = run_of_345([Move.add_indicator] + drips(40))
-  run = Run(careful.sample(), careful.moves.filter(move => move != :remove_funnel))
+  run = careful_run(sample_345, drips(40), forgetting: :remove_funnel)
   debrief = debrief_of(run, Report { first: 2.00, final: 4.00, answer: 0.008 })
   expect debrief.cost(:funnel) == -0.0010 and debrief.cost(:end_point) == -0.0862
   expect debrief.marks() == 8
@@ -106,8 +108,11 @@ test "a misreading that's carried through a mean loses one mark" {
 
 test "the burette's water lingers through the repeats, while the pipette's and the air are gone" {
   unrinsed: List<Move> = [:fill, :remove_funnel, :pipette_acid, :add_indicator, :begin]
-  series =
-    series_of_345([unrinsed + drips(486), careful_repeat + drips(479), careful_repeat + drips(478)])
+  series = series_of(sample_345, [
+    unrinsed + drips(486),
+    careful_repeat + drips(479),
+    careful_repeat + drips(478),
+  ])
   debrief = choosing(series, [2, 3], 0.0957)
   expect [0, 1, 2].map(
     at => Slip.all.map(slip => "{debrief.titration(at).titer_shift(slip).units}").join(" ")

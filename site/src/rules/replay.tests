@@ -1,6 +1,4 @@
-import ./runs {
-  careful_preparation, careful_run, drips, run_of_345, sample_102, sloppy_run, streams, wild_run,
-}
+import ./runs { careful_run, drips, sample_102, sample_345, sloppy_run, streams, wild_run }
 import ./sample { Sample }
 
 // The titer in drops as each slip is taken out, from the end point back to the burette's rinse.
@@ -11,21 +9,20 @@ fn titers(run: Run) -> List<Int> {
     .map(slip => without(run, slip).bench.titer())
 }
 
-fn forgetting(forgotten: Move) -> Run {
-  Run(sample_102, careful_preparation().filter(move => move != forgotten) + drips(460))
-}
-
 test "a careful run is the same in every replay" {
-  expect titers(careful_run()) == [460, 460, 460, 460, 460, 460, 460]
+  expect titers(careful_run(sample_102, drips(460))) == [460, 460, 460, 460, 460, 460, 460]
 }
 
 test "a lone slip changes the titer just when it's taken out" {
   // 459.5 / 0.984 is 466.97, and 459.5 * 500 / 505 is 454.95.
-  expect titers(forgetting(:rinse(:burette, :solution))) == [467, 467, 467, 467, 467, 467, 460]
-  expect titers(forgetting(:rinse(:pipette, :solution))) == [455, 455, 455, 455, 455, 460, 460]
-  expect titers(forgetting(:stream)) == [468, 468, 468, 460, 460, 460, 460]
-  expect titers(forgetting(:remove_funnel)) == [455, 455, 460, 460, 460, 460, 460]
-  expect titers(forgetting(:add_indicator)) == [460, 460, 460, 460, 460, 460, 460]
+  (forgotten, expected) = each(
+    (Move.rinse(:burette, :solution), [467, 467, 467, 467, 467, 467, 460]),
+    (Move.rinse(:pipette, :solution), [455, 455, 455, 455, 455, 460, 460]),
+    (Move.stream, [468, 468, 468, 460, 460, 460, 460]),
+    (Move.remove_funnel, [455, 455, 460, 460, 460, 460, 460]),
+    (Move.add_indicator, [460, 460, 460, 460, 460, 460, 460]),
+  )
+  expect titers(careful_run(sample_102, drips(460), forgetting: forgotten)) == expected
 }
 
 test "every slip at once" {
@@ -36,14 +33,14 @@ test "every slip at once" {
 }
 
 test "splashes cost nothing if they're washed down before the end point" {
-  early = Run(sample_102, careful_preparation() + streams(440) + [:wash_down] + drips(20))
+  early = careful_run(sample_102, streams(440) + [:wash_down] + drips(20))
   expect titers(early)[..2] == [460, 460]
-  late = Run(sample_102, careful_preparation() + streams(440) + drips(25) + [:wash_down])
+  late = careful_run(sample_102, streams(440) + drips(25) + [:wash_down])
   expect titers(late)[..2] == [465, 460]
 }
 
 test "a run that stopped short is carried on to the end point" {
-  expect titers(Run(sample_102, careful_preparation()))[0] == 460
+  expect titers(careful_run(sample_102, []))[0] == 460
 }
 
 test "the bubble can be cleared from a burette that only just had enough to begin" {
@@ -77,7 +74,7 @@ test "a run's moves lead to the same bench again" (
 }
 
 test "a leftover film counts like any other liquid, and is put down to the flask's rinse" {
-  overshot = run_of_345([Move.add_indicator] + drips(900)).bench
+  overshot = careful_run(sample_345, drips(900)).bench
   left = overshot.poured_away()
   expect left.glass.drops(:waste) - overshot.glass.drops(:waste) == 1402
   expect left.glass.drops(:flask) == 10 and left.shade() == :colorless

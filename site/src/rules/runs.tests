@@ -12,24 +12,23 @@ import ./units { volume_of }
 // 460th turns it pink. Its burette is filled to 2.00 mL.
 pub const sample_102 = Sample { number: 102 }
 
+// This is 0.0950 mol/L hydrochloric acid, which the 476th drop takes past neutral.
+pub const sample_345 = Sample { number: 345 }
+
 pub fn streams(drops: Size) -> List<Move> { List.filled(drops, Move.stream) }
 
 pub fn drips(drops: Size) -> List<Move> { List.filled(drops, Move.drip) }
 
-// This leaves the meniscus at 2.40 mL.
-pub fn careful_preparation() -> List<Move> {
+// Prepares fresh glassware, with no slip but the move that's forgotten. The stream that clears the
+// bubble leaves sample 102's meniscus at 2.40 mL, and sample 345's at 2.00 mL.
+pub fn careful_preparation(sample: Sample, forgetting: Move? = none) -> List<Move> {
   rinses: List<Move> = [:rinse(:burette, :solution), :rinse(:pipette, :solution)]
-  rinses + [:fill, :remove_funnel] + streams(8) + [:pipette_acid, :add_indicator, :begin]
+  burette = [Move.fill, :remove_funnel] + streams(if sample == sample_345 { 19 } else { 8 })
+  (rinses + burette + [:pipette_acid, :add_indicator, :begin]).filter(move => move != forgetting)
 }
 
-pub fn careful_run() -> Run { Run(sample_102, careful_preparation() + drips(460)) }
-
-// Sample 345 is 0.0950 mol/L hydrochloric acid, which the 476th drop takes past neutral. This
-// prepares it with care but no indicator, and begins from 2.00 mL.
-pub fn run_of_345(titration: [Move]) -> Run {
-  burette: List<Move> = [:rinse(:burette, :solution), :fill, :remove_funnel]
-  flask: List<Move> = [:rinse(:pipette, :solution), :pipette_acid, :begin]
-  Run(Sample { number: 345 }, burette + streams(19) + flask + titration)
+pub fn careful_run(sample: Sample, titrating: [Move], forgetting: Move? = none) -> Run {
+  Run(sample, careful_preparation(sample, forgetting: forgetting) + titrating)
 }
 
 // This makes every slip in handling, and runs from 2.00 mL to 26.75 mL.
@@ -43,8 +42,8 @@ pub fn attempt_of(run: Run, report: Report) -> Attempt {
   Attempt { sample: run.sample(), moves: run.moves, report }
 }
 
-pub fn series_of_345(titrations: [List<Move>]) -> Series {
-  var series = Series(Sample { number: 345 })
+pub fn series_of(sample: Sample, titrations: [List<Move>]) -> Series {
+  var series = Series(sample)
   for at, moves in titrations {
     if at > 0 { series.repeat() }
     for move in moves { series.attempt(move) }
@@ -60,19 +59,14 @@ pub const careful_repeat: List<Move> = [
 
 // Titrates sample 345 with each number of drops, and prepares with care each time.
 pub fn careful_series(drops: [Size]) -> Series {
-  first = run_of_345([Move.add_indicator]).moves
-  series_of_345(
-    List.filled_by(
-      drops.size,
-      at => (if at == 0 { first } else { careful_repeat }) + drips(drops[at]),
-    )
-  )
+  first = careful_preparation(sample_345) + drips(drops[0])
+  series_of(sample_345, [first] + drops[1..].map(count => careful_repeat + drips(count)))
 }
 
 // The second titration has no rinse and no indicator, after a first that went far past the end.
 pub fn unrinsed_series() -> Series {
-  series_of_345([
-    careful_series([900]).last.moves,
+  series_of(sample_345, [
+    careful_preparation(sample_345) + drips(900),
     [Move.fill, :remove_funnel, :pipette_acid, :begin] + drips(472),
   ])
 }
