@@ -39,7 +39,7 @@ fn go_on(tab: BrowserTab, step: Int) -> Bool {
   2 <= step <= 10
 }
 
-test "it asks from the first titration's beginning until the hand-in, on whichever screen" {
+test "leaving asks first from when a titration begins until the hand-in, on any screen" {
   set_time_limit(120s)
   tab = open_sample(345)
   var has_run_to_lose = false
@@ -48,13 +48,13 @@ test "it asks from the first titration's beginning until the hand-in, on whichev
   expect asks_on_closing(tab) == has_run_to_lose
 }
 
-test "it stops asking once a new sample is started, but not if that's canceled" {
+test "leaving stops asking once a new sample is started, but not if that's canceled" {
   (tab, button) = (resume(careful_series([476, 477]), :titrate), each("Start", "Cancel"))
   click_each(tab, ["New sample", button])
   expect asks_on_closing(tab) == (button == "Cancel")
 }
 
-test "it asks again in the next run" {
+test "leaving asks first in the run after a hand-in" {
   tab = resume(careful_series([476]), :calculate)
   tab.type("Concentration of the acid", "0.0952")
   click_each(tab, ["Hand it in", "Back to the bench", "Fill with alkali", "Pipette in the acid"])
@@ -62,7 +62,7 @@ test "it asks again in the next run" {
   expect asks_on_closing(tab)
 }
 
-test "a reload asks too, and loses nothing" {
+test "a reload in the middle of a run asks first, and loses nothing" {
   tab = resume(careful_series([476, 477]), :calculate)
   tab.reload()
   expect tab.browser_messages() == ["Leave site?"]

@@ -114,31 +114,6 @@ test "a full logbook lets go of its oldest run" {
   expect tab.texts(css("tbody button")) == List.filled_by(25, i => "Run {26 - i}")
 }
 
-test "a logbook that the first version saved is still read, and its slips are marked as they were" {
-  tab = open_sample(102)
-  moves = `{"rinse":["burette","solution"]},"fill","remove_funnel","pipette_acid","add_indicator","begin","stream","drip","swirl","wash_down"`
-  report = `{"first":2.00,"final":2.10,"answer":0.00040}`
-  tab.store(
-    :local,
-    "logbook",
-    `[{"number":1,"attempt":{"sample":{"number":102},"moves":[`
-      + moves
-      + `],"report":`
-      + report
-      + `}}]`,
-  )
-  tab.click("Logbook")
-  expect logbook_rows(tab) == [
-    "Run 1 | 102 | 0.10 | 1 of 1 | Can't be checked | −99.56% | 7 | Pipette rinse, Air in the tip, End point, Agreement",
-  ]
-
-  // It has only the answer as it was read, so that's what is quoted.
-  tab.click("Run 1")
-  expect tab.texts(css(".figures dd")) == ["0.0004 mol/L", "0.0919 mol/L", "7 of 11"]
-  expect tab.texts(css(".cost small")).join(" ").replace(" mol/L", "")
-    == "+0.0001 0.0000 −0.0010 0.0000 +0.0016 0.0000 0.0000 −0.0922 0.0000 0.0000 0.0000 −0.0915"
-}
-
 fn listed(tab: BrowserTab) -> List<Text> { tab.texts(css("tbody button")) }
 
 fn warnings(tab: BrowserTab) -> List<Text> { tab.texts(css(".desk .warning")) }

@@ -33,7 +33,7 @@ test "the first reading is rubbed out by whatever moves the meniscus, and by not
   expect tab.value("First reading") == if has_moved { "" } else { "2.05" }
 }
 
-test "so are the final reading and the answer, while the first reading stays" {
+test "moving the meniscus rubs out the final reading and the answer, but not the first reading" {
   set_time_limit(120s)
   tab = open_sample(102)
   click_each(tab, ["Fill with alkali", "Pipette in the acid"])

@@ -34,7 +34,7 @@ test "the mark for agreement is mentioned, and a run can be handed in without it
   expect marks(tab) == "10 of 11, lost on Agreement"
 }
 
-test "the step says how far the working may be rounded" {
+test "the calculating step says how far the working may be rounded" {
   tab = resume(careful_series(if each(true, false) { [476, 477] } else { [476] }), :calculate)
   expect tab.has_text(
     css(".step"),

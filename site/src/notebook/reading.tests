@@ -40,7 +40,7 @@ test "the titration doesn't begin without a reading, though a wrong one will do"
   expect tab.is_visible("Add alkali until it turns pink")
 }
 
-test "going back for another drop rubs out the reading" {
+test "going back for another drop rubs out the first reading" {
   tab = at_first_reading()
   tab.type("First reading", "2.05")
   click_each(tab, ["Back", "One drop", "Read the burette"])

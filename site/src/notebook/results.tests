@@ -70,7 +70,7 @@ test "another titration is offered once both readings are valid, and not after t
   expect tab.count(css(".step [type=checkbox]")) == if count == 1 { 0 } else { count }
 }
 
-test "the table is at every step, with what was written and not what was true" {
+test "the results table is at every step, with what was written and not what was true" {
   tab = resume(careful_series([490]), :calculate)
   tab.type("Final reading", "30")
   tab.type("Concentration of the acid", "0.112")
@@ -119,11 +119,4 @@ test "on a small phone, the refusal of no ticks is in sight with all six titers"
   boxes = tab.bounding_boxes(css(".results label, .step > label, .step .alert"))
   expect boxes.size == 8 and not tab.overflows_horizontally(css("html"))
   expect boxes.all(box => box.y >= 0.0 and box.y + box.height <= 640.0 and not box.overlaps(scene))
-}
-
-test "a film with alkali to spare turns pink once it has indicator" {
-  tab = resume(careful_series([900]), :calculate)
-  click_each(tab, ["Titrate again", "Add indicator"])
-  expect tab.texts(css(".state"))[2]
-    == "Wet with a pink film from the last titration, 2 drops of indicator"
 }

@@ -53,7 +53,7 @@ test "the titration's first drop is seen to fall after a look at the logbook" {
   expect tab.count(css(".drop")) == 1
 }
 
-test "after coming back, just the new drops are drawn, however their count starts again" {
+test "back at the bench, just the new drops are drawn, however their count starts again" {
   set_time_limit(120s)
   tab = open_sample(102)
   click_each(tab, ["Fill with alkali", "Pipette in the acid"])

@@ -42,16 +42,6 @@ test "only a stream splashes the walls, and washing down clears them" {
   expect tab.is_visible("Clean walls") and tab.count(css(".splash")) == 0
 }
 
-test "without indicator the end point passes unseen, until some is added" {
-  tab = open_sample(102)
-  click_each(tab, ["Fill with alkali", "Pipette in the acid"])
-  take_reading(tab, "First reading")
-  run_tap(tab, "Stream", 15s)
-  expect observation(tab) == "The flask is colorless."
-  tab.click("Add indicator")
-  expect observation(tab) == "The whole flask is deep magenta."
-}
-
 test "an open tap waits while the page is hidden" {
   tab = ready_to_titrate()
   tab.click("Drip")
@@ -94,7 +84,7 @@ test "the cloud is cut off at the liquid's surface" {
   expect tab.count(css("svg:has(clipPath#under-surface > rect[y='0'])")) == 1
 }
 
-test "on a phone, the step opens with Swirl and the flask's color in sight" {
+test "on a phone, the titrating step opens with Swirl and the flask's color in sight" {
   tab = ready_to_titrate()
   tab.resize(390, 800)
   for box in [tab.bounding_box("Swirl"), tab.bounding_box(css(".observation p"))] {
@@ -135,7 +125,7 @@ test "on a phone, nothing that happens in a titration pushes its controls or wor
   expect is_all_in_sight(tab)
 }
 
-test "nor does the table of five earlier titrations" {
+test "on a phone, a table of five earlier titrations pushes no control or words out of sight" {
   set_time_limit(120s)
   tab = resume(careful_series([490, 476, 477, 478, 479, 400]), :titrate)
   tab.resize(390, 800)

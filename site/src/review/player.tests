@@ -22,7 +22,7 @@ test "each slip's replays end on the titers that its cost comes from" {
   }
 }
 
-test "the slip is drawn on one side only" {
+test "a slip is drawn in just one of its two replays" {
   tab = open_sloppy_debrief()
   tab.click(css("[data-slip=bubble]"))
   expect tab.count(css(".kept .bubble")) == 1 and tab.count(css(".removed .bubble")) == 0

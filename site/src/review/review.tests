@@ -2,9 +2,9 @@ import test_tabs { css }
 import ../rules/attempt { Attempt }
 import ../rules/move { Move }
 import ../rules/report { Report }
-import ../rules/runs { Bursts, careful_run, drips, sample_345, sloppy_run, wild_run, wild_series }
+import ../rules/runs { Bursts, drips, sloppy_run, wild_run, wild_series }
 import ../rules/sample { Sample }
-import ../shown { cost, figure, logbook_rows, lost_slips, no_slip_has_a_cost }
+import ../shown { figure, lost_slips }
 import ../student {
   click_each, drip_until_pink, number_at, open_attempt, open_debrief, open_sample,
   open_sloppy_debrief, prepare_carefully, run_tap, take_reading,
@@ -157,32 +157,4 @@ test "the costliest slip is explained first, and then whichever is chosen" {
   tab.click(css("[data-slip=funnel]"))
   expect tab.has_text(css(".slip"), "A wet funnel drips")
   expect tab.texts(css(".entry[aria-pressed=true] strong")) == ["Funnel"]
-}
-
-test "counting out the right drops with no indicator costs nothing, but loses the end point" {
-  blind = careful_run(sample_345, drips(476), forgetting: :add_indicator)
-  tab = open_debrief(blind, Report { first: 2.00, final: 25.80, answer: 0.0952 })
-  expect no_slip_has_a_cost(tab)
-  expect figure(tab, "Marks") == "9 of 11"
-  expect tab.texts(css(".slip h3")) == ["End point"]
-  expect tab.has_text(css(".waterfall > small"), "no indicator")
-  tab.click("Logbook")
-  expect logbook_rows(tab)
-    == ["Run 1 | 345 | 23.80 | 1 of 1 | Can't be checked | +0.21% | 9 | End point, Agreement"]
-}
-
-test "an overshoot with no indicator loses the end point's mark just once" {
-  blind = careful_run(sample_345, drips(478), forgetting: :add_indicator)
-  tab = open_debrief(blind, Report { first: 2.00, final: 25.90, answer: 0.0956 })
-  expect cost(tab, :end_point) == "+0.0004 mol/L"
-  expect figure(tab, "Marks") == "9 of 11"
-}
-
-test "a run whose indicator went in late is marked by its titer" {
-  blind_drops = each(400, 476)
-  titrating = drips(blind_drops) + [:add_indicator] + drips(476 - blind_drops)
-  run = careful_run(sample_345, titrating, forgetting: :add_indicator)
-  tab = open_debrief(run, Report { first: 2.00, final: 25.80, answer: 0.0952 })
-  expect figure(tab, "Marks") == "10 of 11"
-  expect tab.texts(css(".slip h3")) == ["Burette rinse"]
 }

@@ -15,19 +15,19 @@ fn titrated(drops: Int, first: Milliliters = 0.0, final: Milliliters = 0.0) -> T
   }
 }
 
-test "it takes two titers or more, all within 0.10 mL, whether or not they're right" {
+test "Agreement takes two titers or more, all within 0.10 mL, whether or not they're right" {
   expect earns_mark([titrated(476), titrated(478)]) and earns_mark([titrated(490), titrated(490)])
   expect not earns_mark([titrated(476), titrated(479)])
   expect not earns_mark([titrated(478), titrated(480), titrated(476)])
   expect not earns_mark([titrated(476, final: each(0.0, 1.00))])
 }
 
-test "titers that agree as written earn it, however they were read" {
+test "titers that agree as written earn Agreement, however they were read" {
   expect earns_mark([titrated(476), titrated(479, final: -0.05)])
   expect earns_mark([titrated(476), titrated(490, final: -0.70)])
 }
 
-test "a reading that keeps its own mark can lose this one, and one that loses its own can't" {
+test "a reading that keeps its own mark can lose Agreement, and one that loses its own can't" {
   expect not earns_mark([titrated(476), titrated(478, final: each(0.01, 0.05))])
   expect earns_mark([titrated(476), titrated(478, final: each(0.06, 1.00))])
   expect earns_mark([titrated(476, first: 0.06), titrated(478)])
@@ -38,16 +38,16 @@ test "a misreading doesn't excuse titers that would have disagreed anyway" {
   expect not earns_mark([titrated(476, final: 0.20), titrated(479, final: 0.20)])
 }
 
-test "titers that really agreed keep it through a misreading, whatever else is a little out" {
+test "titers that really agreed keep Agreement through a misreading, whatever else is a little out" {
   expect earns_mark([titrated(476, final: -0.05), titrated(478, final: 1.00)])
 }
 
-test "a misreading doesn't take it from titers that agree once every misreading is put right" {
+test "titers that agree once every misreading is put right keep Agreement" {
   expect earns_mark([titrated(476, final: 0.05), titrated(479, final: 1.00)])
   expect earns_mark([titrated(476, final: 0.05), titrated(479, first: 0.50, final: 1.00)])
 }
 
-test "putting right only some of the misreadings doesn't count" {
+test "titers that agree with only some misreadings put right lose Agreement" {
   expect not earns_mark([titrated(476, first: -0.70), titrated(490, final: 1.00)])
   expect not earns_mark([titrated(476, final: 0.70), titrated(490, first: -1.00)])
   expect not earns_mark([titrated(476), titrated(496, first: 1.00, final: 1.00)])

@@ -92,7 +92,7 @@ test "the digits are called right only if they're right as quoted" {
   expect blunder_in("0.000004", final: "3.00") == :power_of_ten
 }
 
-test "nor are digits called right that are near, but come to other figures" {
+test "digits that are near, but come to other figures, aren't called right" {
   // A titer of 25.10 mL gives 0.1004 mol/L.
   expect blunder_in(each("100", "100.3", "100.5", "99.95"), final: "27.10") == :power_of_ten
   expect blunder_in(each("99.9", "100.9"), final: "27.10") is none

@@ -3,13 +3,13 @@ test "up to six figures are quoted just as they were typed" {
   expect quote_number(typed) == typed
 }
 
-test "other ways to type a number are quoted plainly" {
+test "a number that's typed with a sign, spare zeros or an exponent is quoted plainly" {
   expect quote_number("+.0978") == "0.0978" and quote_number("007.") == "7"
   expect quote_number("9.780E-5") == "0.00009780" and quote_number("1.e+3") == "1000"
   expect quote_number("-0.0") == "0" and quote_number("0e99999999999999999999") == "0"
 }
 
-test "more figures are rounded just once, with a half going up" {
+test "a quote of over six figures is rounded just once, with a half going up" {
   expect quote_number("0.09781235") == "0.0978124"
   expect quote_number("0.09781234999999999999999999") == "0.0978123"
   expect quote_number("0.09999995") == "0.100000" and quote_number("999.9999") == "1000.00"

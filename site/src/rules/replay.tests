@@ -25,7 +25,7 @@ test "a lone slip changes the titer just when it's taken out" {
   expect titers(careful_run(sample_102, drips(460), forgetting: forgotten)) == expected
 }
 
-test "every slip at once" {
+test "a titration with every slip in handling has the replays that were worked out by hand" {
   // The flask needs (454.95 + 9.19) / 0.984 = 471.7 drops. Add 8 for the bubble and 6 splashes, and
   // take off the funnel's 5.
   expect sloppy_run().bench.titer() == 495

@@ -69,7 +69,7 @@ test "a mean of every titer is spotted first, but only if some were left out" {
   expect report_of([23.00], 0.0960, left_out: [25.00]).likely_blunder(:nitric) == :every_titer
 }
 
-test "the other hints go by the mean of the chosen titers" {
+test "the hints for blunders in the working go by the mean of the chosen titers" {
   // The mean is 21.00 mL, which gives 0.0840 mol/L.
   (answer, blunder) = each(
     (Molarity.units(8800), Blunder.no_subtraction),
