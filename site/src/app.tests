@@ -1,5 +1,5 @@
 import test_tabs { css, open_tab }
-import ./student { open_sample, open_sloppy_debrief, prepare_carefully, take_reading }
+import ./student { click_each, open_sample, open_sloppy_debrief, prepare_carefully, take_reading }
 
 with test_tabs
 
@@ -48,6 +48,21 @@ test "a new sample warns of unfinished work, and Cancel keeps it" {
   expect tab.texts(css(".state"))[0] == "Wet with water"
   tab.click("New sample")
   expect not tab.is_visible(warning)
+}
+
+test "a sample number that's out of range starts nothing" {
+  tab = open_sample(345)
+  click_each(tab, ["Fill with alkali", "New sample"])
+  for number in ["99", "1000"] {
+    tab.type(css("dialog input"), number)
+    tab.click("Start")
+    expect tab.is_visible(css("dialog"))
+  }
+
+  tab.click("Cancel")
+  expect not tab.is_visible(css("dialog"))
+  expect tab.texts(css(".sample")) == ["Sample 345: how strong is this hydrochloric acid?"]
+  expect tab.texts(css(".state"))[0] == "Filled with alkali"
 }
 
 test "every screen fits a phone" {

@@ -34,3 +34,17 @@ test "no key moves the tap during a reading, or from another screen" {
   tab.type("Height of your eye", "0")
   expect read_lens(tab) == "3.00"
 }
+
+test "2 starts and stops a drip, and 3 a trickle" {
+  tab = open_sample(102)
+  prepare_carefully(tab)
+  expect take_reading(tab, "First reading") == "3.00"
+  for (key, level) in [("2", "3.50"), ("3", "5.50")] {
+    tab.press(key)
+    wait(4s)
+    tab.press(key)
+    expect read_lens(tab) == level
+    wait(4s)
+    expect read_lens(tab) == level
+  }
+}

@@ -1,13 +1,14 @@
 import json
-import test_tabs { BrowserTab, css }
+import test_tabs { BrowserTab, css, open_tab }
 import ./rules/entries { Entries }
 import ./rules/example { example_attempt }
 import ./rules/move { Move }
-import ./rules/runs { careful_series, series_of }
+import ./rules/runs { careful_series, rightly_read, series_of }
 import ./rules/sample { Sample }
-import ./shown { logbook_column, logbook_rows }
+import ./shown { figure, logbook_column, logbook_rows }
 import ./student {
-  click_each, open_sample, open_series, prepare_carefully, resume_with, run_tap, take_reading,
+  click_each, hand_in, open_sample, open_series, prepare_carefully, resume_with, run_tap,
+  take_reading,
 }
 
 with test_tabs
@@ -18,8 +19,7 @@ fn hand_in_short_run(tab: BrowserTab, answer: Str) {
   take_reading(tab, "First reading")
   run_tap(tab, "Trickle", 8s)
   take_reading(tab, "Final reading")
-  tab.type("Concentration of the acid", answer)
-  tab.click("Hand it in")
+  hand_in(tab, answer)
 }
 
 test "runs are listed newest first, outlast a reload, and open their own debriefs" {
@@ -48,6 +48,21 @@ test "a run of several titrations is one entry, with its mean, its choice and it
   other.click("Logbook")
   expect logbook_rows(other)
     == ["Run 1 | 345 | 24.05 | 3 of 3 | No | +1.26% | 9 | End point, Agreement"]
+}
+
+test "a sorted logbook's rows open their own debriefs" {
+  tab = open_tab("/")
+  runs: List<Logged> = [
+    Logged { number: 3, attempt: rightly_read(careful_series([476]), [1], 0.0952) },
+    Logged { number: 2, attempt: rightly_read(careful_series([476, 477]), [1, 2], 0.0953) },
+    Logged { number: 1, attempt: rightly_read(careful_series([476, 479]), [1, 2], 0.0955) },
+  ]
+
+  tab.store(:local, "logbook", json.encode(runs))
+  click_each(tab, ["Logbook", "Marks"])
+  expect listed(tab) == ["Run 1", "Run 3", "Run 2"]
+  tab.click(css("tbody tr:first-child button"))
+  expect tab.has_text(css(".subject"), "Run 1") and figure(tab, "Marks") == "9 of 11"
 }
 
 test "an empty logbook says how to fill it" {

@@ -7,7 +7,7 @@ import ./rules/entries { Entries }
 import ./rules/logged { Logged }
 import ./rules/report { Answer, Report }
 import ./rules/run { Run }
-import ./rules/runs { attempt_of, sloppy_run, true_report }
+import ./rules/runs { attempt_of, rightly_read, sloppy_run, true_report }
 import ./rules/series { Series }
 import ./step { Step }
 
@@ -60,6 +60,11 @@ pub fn take_reading(tab: BrowserTab, field: Str) -> ignorable Text {
   reading
 }
 
+pub fn hand_in(tab: BrowserTab, answer: Str) {
+  tab.type("Concentration of the acid", answer)
+  tab.click("Hand it in")
+}
+
 pub fn observation(tab: BrowserTab) -> Text { tab.texts(css(".observation p"))[0] }
 
 pub fn drip_until_pink(tab: BrowserTab) {
@@ -69,6 +74,10 @@ pub fn drip_until_pink(tab: BrowserTab) {
 // The rows of the results table, at the bench or in the debrief.
 pub fn results(tab: BrowserTab) -> List<Text> {
   tab.texts(css(".results tbody td:not(:first-child)")).chunks(3).map(row => row.join(" "))
+}
+
+pub fn ticks(tab: BrowserTab) -> List<Bool> {
+  List.filled_by(results(tab).size, at => tab.is_checked("Titration {at + 1}"))
 }
 
 // Comes back to the bench at this step of the last titration. Every reading so far is right.
@@ -99,7 +108,7 @@ pub fn open_debrief(run: Run, report: Report) -> BrowserTab {
 }
 
 pub fn open_series(series: Series, chosen: [Int], answer: Answer) -> BrowserTab {
-  open_attempt(Attempt(series, true_report(series, chosen, answer)))
+  open_attempt(rightly_read(series, chosen, answer))
 }
 
 pub fn open_attempt(attempt: Attempt) -> BrowserTab {

@@ -2,7 +2,7 @@ import test_tabs { BrowserTab, css }
 import ../rules/runs { careful_series }
 import ../shown { marks, no_slip_has_a_cost }
 import ../student {
-  click_each, open_sample, prepare_carefully, read_lens, resume, run_tap, take_reading,
+  click_each, hand_in, open_sample, prepare_carefully, read_lens, resume, run_tap, take_reading,
 }
 
 with test_tabs
@@ -28,8 +28,7 @@ test "the mark for agreement is mentioned, and a run can be handed in without it
   tab = resume(careful_series(if is_repeat { [490, 476] } else { [476] }), :calculate)
   expect tab.is_visible("There's a mark for using two or more titers that agree to within 0.10 mL.")
   if is_repeat { tab.click("Titration 2") }
-  tab.type("Concentration of the acid", "0.0952")
-  tab.click("Hand it in")
+  hand_in(tab, "0.0952")
   expect no_slip_has_a_cost(tab)
   expect marks(tab) == "10 of 11, lost on Agreement"
 }

@@ -1,7 +1,9 @@
 import test_tabs { BrowserTab, css }
 import ../rules/runs { careful_series }
 import ../shown { figure }
-import ../student { click_each, observation, read_lens, results, resume, run_tap, take_reading }
+import ../student {
+  click_each, hand_in, observation, read_lens, results, resume, run_tap, take_reading, ticks,
+}
 
 with test_tabs
 
@@ -15,10 +17,6 @@ fn titrate_quickly(tab: BrowserTab) {
   run_tap(tab, "Stream", 11s)
   tab.click("Wash down")
   run_tap(tab, "Stream", 900ms)
-}
-
-fn ticks(tab: BrowserTab) -> List<Bool> {
-  [1, 2, 3].map(number => tab.is_checked("Titration {number}"))
 }
 
 test "a rough titration and two repeats are handed in as one run, and reloads lose nothing" {
@@ -38,8 +36,7 @@ test "a rough titration and two repeats are handed in as one run, and reloads lo
   expect results(tab) == ["2.00 26.50 24.50", "1.05 24.85 23.80", "1.05 24.90 23.85"]
   expect ticks(tab) == [false, false, false]
 
-  tab.type("Concentration of the acid", "0.0953")
-  tab.click("Hand it in")
+  hand_in(tab, "0.0953")
   expect tab.texts(css(".step .alert")) == ["Tick at least one titer to use."]
   expect tab.stored(:local, "logbook") is none
 
@@ -119,4 +116,40 @@ test "on a small phone, the refusal of no ticks is in sight with all six titers"
   boxes = tab.bounding_boxes(css(".results label, .step > label, .step .alert"))
   expect boxes.size == 8 and not tab.overflows_horizontally(css("html"))
   expect boxes.all(box => box.y >= 0.0 and box.y + box.height <= 640.0 and not box.overlaps(scene))
+}
+
+test "ticks stay on titrating again, and another drop rubs out just its own titration's" {
+  set_time_limit(120s)
+  tab = resume(careful_series([476, 477]), :calculate)
+  click_each(tab, ["Titration 1", "Titration 2"])
+  prepare_again(tab)
+  take_reading(tab, "First reading")
+  run_tap(tab, "Trickle", 47600ms)
+  expect take_reading(tab, "Final reading") == "24.85"
+  expect ticks(tab) == [true, true, false]
+
+  tab.click("Titration 3")
+  expect ticks(tab) == [true, true, true]
+  click_each(tab, ["Back", "Back to the tap", "One drop"])
+  expect take_reading(tab, "Final reading") == "24.90"
+  expect ticks(tab) == [true, true, false]
+
+  hand_in(tab, "0.0953")
+  expect figure(tab, "Marks") == "11 of 11"
+  expect tab.texts(css(".use")) == ["chosen", "chosen", "left out"]
+}
+
+test "a row leaves the table while its readings are out of order, and comes back with its tick" {
+  tab = resume(careful_series([476, 477]), :calculate)
+  click_each(tab, ["Titration 1", "Titration 2"])
+  tab.type("Concentration of the acid", "0.0953")
+  tab.type("Final reading", "1")
+  expect results(tab) == ["2.00 25.80 23.80"] and not tab.is_visible("Titrate again")
+  tab.click("Hand it in")
+  expect tab.has_text(css(".step .alert"), "The final reading has to be larger than the first.")
+
+  tab.type("Final reading", "24.90")
+  expect ticks(tab) == [true, true] and tab.is_visible("Titrate again")
+  tab.click("Hand it in")
+  expect figure(tab, "Marks") == "11 of 11"
 }

@@ -1,9 +1,9 @@
 // The mark for arithmetic, and the hint that comes with losing it.
-import test_tabs { css }
+import test_tabs { BrowserTab, css }
 import ../rules/runs { careful_series }
 import ../rules/units { Molarity }
 import ../shown { hints, marks }
-import ../student { open_series }
+import ../student { hand_in, open_series, resume }
 
 with test_tabs
 
@@ -39,4 +39,27 @@ test "an answer that's near 0.1004, but comes to other figures, isn't called rig
   expect tab.texts(css("[data-slip=arithmetic] .finding"))
     == ["Your own readings give 0.1004 mol/L."]
   expect hints(tab) == [rounding_hint] and marks(tab) == "9 of 11, lost on End point, Arithmetic"
+}
+
+// That one titration gives 0.1004 mol/L.
+fn answer_for_502_drops(answer: Str) -> BrowserTab {
+  tab = resume(careful_series([502]), :calculate)
+  hand_in(tab, answer)
+  tab
+}
+
+test "an answer is rounded to five decimals before it's marked" {
+  tab = answer_for_502_drops("0.099946")
+  expect hints(tab).is_empty() and marks(tab) == "9 of 11, lost on End point, Agreement"
+}
+
+test "an answer that five decimals round to just short of a tie loses Arithmetic, with a hint" {
+  tab = answer_for_502_drops("0.099944")
+  expect hints(tab) == [rounding_hint]
+  expect marks(tab) == "8 of 11, lost on End point, Arithmetic, Agreement"
+}
+
+test "99.9 isn't said to have the digits of 0.1004" {
+  tab = answer_for_502_drops("99.9")
+  expect hints(tab).is_empty() and marks(tab) == "8 of 11, lost on End point, Arithmetic, Agreement"
 }

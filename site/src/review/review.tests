@@ -6,7 +6,7 @@ import ../rules/runs { Bursts, drips, sloppy_run, wild_run, wild_series }
 import ../rules/sample { Sample }
 import ../shown { figure, lost_slips }
 import ../student {
-  click_each, drip_until_pink, number_at, open_attempt, open_debrief, open_sample,
+  click_each, drip_until_pink, hand_in, number_at, open_attempt, open_debrief, open_sample,
   open_sloppy_debrief, prepare_carefully, run_tap, take_reading,
 }
 
@@ -21,8 +21,7 @@ test "a careful titration of sulfuric acid keeps every slip's mark" {
   tab.click("Wash down")
   drip_until_pink(tab)
   expect take_reading(tab, "Final reading") == "25.00"
-  tab.type("Concentration of the acid", "0.0447")
-  tab.click("Hand it in")
+  hand_in(tab, "0.0447")
 
   expect tab.texts(css(".subject")) == ["Run 1 · Sample 101, sulfuric acid"]
   expect tab.texts(css("h2")) == ["Your answer was 0.22% too high"] and tab.is_focused(css("h2"))
@@ -51,8 +50,7 @@ test "a misreading that's worked through and rounded loses just its own mark" {
   drip_until_pink(tab)
   take_reading(tab, "Final reading")
   tab.type("First reading", "3.37")
-  tab.type("Concentration of the acid", "0.0433")
-  tab.click("Hand it in")
+  hand_in(tab, "0.0433")
 
   expect figure(tab, "Marks") == "9 of 11"
   expect lost_slips(tab) == ["First reading"]

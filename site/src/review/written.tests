@@ -5,7 +5,7 @@ import ../rules/runs { careful_run, careful_series, drips, sample_102 }
 import ../rules/sample { Sample }
 import ../shown { cost, figure }
 import ../student {
-  click_each, number_at, open_debrief, open_sloppy_debrief, read_lens, resume_with,
+  click_each, hand_in, number_at, open_debrief, open_sloppy_debrief, read_lens, resume_with,
 }
 
 with test_tabs
@@ -43,10 +43,9 @@ test "the working starts from the student's readings, and names their blunder" {
 }
 
 // The readings are 1.20 and 25.65 mL, which give 0.0978 mol/L.
-fn hand_in(answer: Str) -> BrowserTab {
+fn open_answered(answer: Str) -> BrowserTab {
   tab = resume_with(careful_series([0]), :calculate, Entries { first: "1.20", final: "25.65" })
-  tab.type("Concentration of the acid", answer)
-  tab.click("Hand it in")
+  hand_in(tab, answer)
   tab
 }
 
@@ -57,7 +56,7 @@ fn quotes(tab: BrowserTab) -> List<Text> {
 }
 
 test "a small answer is quoted with the digits that its hint is about" {
-  tab = hand_in("0.0000978")
+  tab = open_answered("0.0000978")
   expect quotes(tab) == ["0.0000978 mol/L", "0.0000978 mol/L"]
   expect tab.count(css("[data-slip=arithmetic] .lost")) == 1
   expect tab.is_visible("The digits are right, but the decimal point isn't. Check your mL and L.")
@@ -68,14 +67,14 @@ test "a small answer is quoted with the digits that its hint is about" {
 }
 
 test "a long answer is quoted to six figures, and costed to five decimals" {
-  tab = hand_in("0.097812345")
+  tab = open_answered("0.097812345")
   expect quotes(tab) == ["0.0978123 mol/L", "0.0978123 mol/L"]
   expect tab.attribute(css("[data-slip=arithmetic] .mark"), "aria-label") == "Mark earned"
   expect cost(tab, :arithmetic) == "+0.00001 mol/L"
 }
 
 test "the longest quotes fit a phone" {
-  tab = hand_in(each("0.00000000123456789", "1e-{"9".repeat(60)}"))
+  tab = open_answered(each("0.00000000123456789", "1e-{"9".repeat(60)}"))
   tab.resize(360, 740)
   expect quotes(tab).size == 2 and not tab.overflows_horizontally(css("html"))
 }
@@ -100,7 +99,9 @@ test "an answer of any size is quoted to six figures, before a reload and after"
 ) {
   set_time_limit(120s)
   places = "{digits}".size + zeros - if has_exponent { 3 } else { 0 }
-  tab = hand_in(if has_exponent { "{digits}e{-places}" } else { "0.{digits.zero_pad(places)}" })
+  tab = open_answered(
+    if has_exponent { "{digits}e{-places}" } else { "0.{digits.zero_pad(places)}" }
+  )
 
   sixth_figure = 10.pow(max("{digits}".size - 6, 0))
   rounded = F64.from_decimal((digits + sixth_figure / 2) / sixth_figure * sixth_figure, -places)

@@ -1,10 +1,9 @@
-import ./attempt { Attempt }
 import ./move { Move }
 import ./report { Answer }
 import ./run { Run }
 import ./runs {
-  attempt_of, careful_preparation, careful_repeat, careful_run, careful_series, drips, sample_102,
-  sample_345, series_of, sloppy_run, true_report, unrinsed_series,
+  attempt_of, careful_preparation, careful_repeat, careful_run, careful_series, drips, rightly_read,
+  sample_102, sample_345, series_of, sloppy_run, unrinsed_series,
 }
 import ./series { Series }
 
@@ -66,7 +65,7 @@ test "a run that stops short is still charged for a funnel that was left in" {
 }
 
 fn choosing(series: Series, chosen: [Int], answer: Answer) -> Debrief {
-  Attempt(series, true_report(series, chosen, answer)).debrief()
+  rightly_read(series, chosen, answer).debrief()
 }
 
 // The costs that aren't zero, beginning with the last drop's.

@@ -87,6 +87,10 @@ pub fn true_report(series: Series, chosen: [Int], answer: Answer) -> Report {
   Report { earlier, first: last.first, final: last.final, is_chosen: last.is_chosen, answer }
 }
 
+pub fn rightly_read(series: Series, chosen: [Int], answer: Answer) -> Attempt {
+  Attempt(series, true_report(series, chosen, answer))
+}
+
 // Any moves at all, each repeated, with just enough added to get the titration under way.
 pub fn wild_run(sample: Sample, before: [(Move, u8)], after: [(Move, u8)]) -> Run {
   wild_run_on(Bench(sample), before, after)
