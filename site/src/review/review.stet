@@ -43,7 +43,7 @@ view AttemptReview(title: Str, attempt: Attempt) {
   // This is the position of a titration that's being looked at by itself.
   var opened: Int? = none
   live at = @opened else @summary.worst_titration(@shown)
-  live row = @summary.titration(@at).row
+  live row = @summary.outcome(@at).row
 
   fn open(position: Int?) {
     @opened = position

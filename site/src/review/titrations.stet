@@ -39,7 +39,7 @@ pub view Shifts(
   ]
   live shifts = Slip.all.filter(slip => slip != :arithmetic).map(slip => Shift {
     slip,
-    volume: "{signed_volume(debrief.titration(at).titer_shift(slip))} mL",
+    volume: "{signed_volume(debrief.outcome(at).titer_shift(slip))} mL",
   })
 
   live table = data_table.table(@shifts, shift => shift.slip.name, @columns)
@@ -50,9 +50,7 @@ pub view Shifts(
       <button on.click={on.close()}>"Back to the whole run"</button>
     </header>
     <p class="muted">
-      if not debrief.titration(at).row.is_chosen {
-        "You left it out, so it isn't costed or marked. "
-      }
+      if not debrief.outcome(at).row.is_chosen { "You left it out, so it isn't costed or marked. " }
       "Choose a slip to look closer."
     </p>
     <data_table.Table table={@table} label="Slips in titration {at + 1}" cards={false}>

@@ -1,9 +1,9 @@
 // What the debrief says about each slip.
 import ../rules/bench { Bench }
 import ../rules/debrief { Debrief }
+import ../rules/outcome { Outcome }
 import ../rules/report { Report }
 import ../rules/slip { Slip }
-import ../rules/titration { Titration }
 import ../rules/units { volume_of }
 import ./figures { molarity }
 
@@ -11,14 +11,14 @@ const harmless_trace = "A trace of water got in, but cost nothing."
 
 // Says in a line what happened in the titration at this position. `benches` has it drop by drop.
 pub fn finding(slip: Slip, debrief: Debrief, at: Int, benches: [Bench]) -> Text {
-  titration = debrief.titration(at)
-  (row, findings) = (titration.row, titration.findings)
-  had_a_cost = titration.titer_shift(slip) != 0.0
+  outcome = debrief.outcome(at)
+  (row, findings) = (outcome.row, outcome.findings)
+  had_a_cost = outcome.titer_shift(slip) != 0.0
   match slip {
     :burette_rinse if not had_a_cost and benches[0].is_diluted(:burette) => harmless_trace
     :pipette_rinse if not had_a_cost and not benches[0].has_full_measure() => harmless_trace
     :flask_rinse if benches[0].has_leftover_film => "The last titration's film wasn't rinsed out."
-    :end_point => end_point_finding(titration, benches)
+    :end_point => end_point_finding(outcome, benches)
     :first_reading => "You wrote {row.first} mL, and it was {volume_of(findings.first_level)} mL."
     :final_reading => "You wrote {row.final} mL, and it was {volume_of(findings.final_level)} mL."
     :arithmetic => arithmetic_finding(debrief)
@@ -66,10 +66,10 @@ table handling_finding(slip: Slip, had_a_cost: Bool) -> Str {
   _              | false => "The walls were clean at the end point."
 }
 
-fn end_point_finding(titration: Titration, benches: [Bench]) -> Text {
+fn end_point_finding(outcome: Outcome, benches: [Bench]) -> Text {
   last = benches[benches.size - 1]
   if not last.has_indicator() { return "With no indicator, it could never turn pink." }
-  shift = titration.titer_shift(:end_point).units / volume_of(1).units
+  shift = outcome.titer_shift(:end_point).units / volume_of(1).units
   if shift == 0 { return "You stopped on the first lasting pink." }
   if shift < 0 {
     // What's still on the funnel would have gone through the tap without showing on the scale.

@@ -96,7 +96,7 @@ test "what's said of any run is what happened at its bench" (
     run = Run(sample, run.moves.sorted_by(move => move == :add_indicator))
   }
 
-  prepared = Run(sample, run.preparation()).bench
+  prepared = Run(sample, run.preparing_moves()).bench
   (burette, flask) = (prepared.glass.at(:burette), prepared.glass.at(:flask))
   last_rinse = run.moves.last_where(move => move is :rinse(:flask, _))
   extra_acid = if last_rinse == :rinse(:flask, :solution) { 10 } else { 0 }

@@ -45,7 +45,7 @@ pub view Working(debrief: Debrief) {
 
   <dl class="working">
     for at in debrief.chosen_positions() {
-      row = debrief.titration(at).row
+      row = debrief.outcome(at).row
       <dt>
         if report.row_count() == 1 { "Titer" } else { "Titer {at + 1}" }
       </dt>

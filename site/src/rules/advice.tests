@@ -1,9 +1,9 @@
 import ./move { Move }
+import ./outcome { Findings }
 import ./report { Report }
 import ./run { Run }
 import ./runs { Bursts, attempt_of, careful_run, drips, sample_102, wild_run }
 import ./sample { Sample }
-import ./titration { Findings }
 
 table obey(advice: Advice) -> Move {
   :rinse_burette              => :rinse(:burette, :solution)

@@ -1,35 +1,35 @@
 // The mark for titers that agree.
+import ./outcome { Outcome, differ_only_in }
 import ./report { agree }
 import ./slip { Slip }
-import ./titration { Titration, differ_only_in }
 import ./units { Milliliters }
 
 // The mark goes by the titers as written. But a misreading has lost a mark of its own, and is never
 // penalized twice, so it's enough that they'd have agreed with no misreading at all.
-pub fn earns_mark(chosen: [Titration]) -> Bool {
+pub fn earns_mark(chosen: [Outcome]) -> Bool {
   claim result
     == (agree_if(chosen, :written) or (not chosen.all(is_well_read) and would_have_agreed(chosen)))
 
-  if agree(chosen.map(titration => titration.row.titer())) { return true }
+  if agree(chosen.map(outcome => outcome.row.titer())) { return true }
   if chosen.all(is_well_read) { return false }
 
-  agree(chosen.map(titration => titration.titer_without(:first_reading)))
+  agree(chosen.map(outcome => outcome.titer_without(:first_reading)))
     or agree(chosen.map(corrected_titer))
 }
 
-fn is_well_read(titration: Titration) -> Bool {
-  titration.earns_mark(:first_reading) and titration.earns_mark(:final_reading)
+fn is_well_read(outcome: Outcome) -> Bool {
+  outcome.earns_mark(:first_reading) and outcome.earns_mark(:final_reading)
 }
 
-fn corrected_titer(titration: Titration) -> Milliliters {
-  titration.row.titer()
-    - penalized_shift(titration, :first_reading)
-    - penalized_shift(titration, :final_reading)
+fn corrected_titer(outcome: Outcome) -> Milliliters {
+  outcome.row.titer()
+    - penalized_shift(outcome, :first_reading)
+    - penalized_shift(outcome, :final_reading)
 }
 
 // A reading that's near enough to keep its mark stands as it was written.
-fn penalized_shift(titration: Titration, reading: Slip) -> Milliliters {
-  if titration.earns_mark(reading) { 0.0 } else { titration.titer_shift(reading) }
+fn penalized_shift(outcome: Outcome, reading: Slip) -> Milliliters {
+  if outcome.earns_mark(reading) { 0.0 } else { outcome.titer_shift(reading) }
 }
 
 // The readings may be taken as written, each put right if it's over a drop out, or as they really
@@ -41,31 +41,31 @@ spec fn reading(written: Milliliters, level: Int, taken: Taken) -> Int {
   if taken == :real or (taken == :corrected and is_misread) { level * 5 } else { written.units }
 }
 
-spec fn titer(titration: Titration, taken: Taken) -> Int {
-  reading(titration.row.final, titration.findings.final_level, taken)
-    - reading(titration.row.first, titration.findings.first_level, taken)
+spec fn titer(outcome: Outcome, taken: Taken) -> Int {
+  reading(outcome.row.final, outcome.findings.final_level, taken)
+    - reading(outcome.row.first, outcome.findings.first_level, taken)
 }
 
-pub spec fn agree_if(chosen: [Titration], taken: Taken) -> Bool {
+pub spec fn agree_if(chosen: [Outcome], taken: Taken) -> Bool {
   chosen.size >= 2 and every one in chosen {
     every other in chosen { titer(one, taken) - titer(other, taken) <= 10 }
   }
 }
 
-pub spec fn would_have_agreed(chosen: [Titration]) -> Bool {
+pub spec fn would_have_agreed(chosen: [Outcome]) -> Bool {
   agree_if(chosen, :real) or agree_if(chosen, :corrected)
 }
 
-pub spec fn agree_only_through_misreadings(chosen: [Titration]) -> Bool {
+pub spec fn agree_only_through_misreadings(chosen: [Outcome]) -> Bool {
   agree_if(chosen, :written) and not chosen.all(is_well_read) and not would_have_agreed(chosen)
 }
 
 // Misreading only excuses titers that it really parted, however the rule above is worded.
-pub proof fn excuses_only_what_misreading_parted(chosen: [Titration]) {
+pub proof fn excuses_only_what_misreading_parted(chosen: [Outcome]) {
   require earns_mark(chosen) and not agree_if(chosen, :written)
 
   // Some titer was written down wrong, and not just read too high or too low at both ends.
-  claim any titration in chosen { titer(titration, :written) != titer(titration, :real) }
+  claim any outcome in chosen { titer(outcome, :written) != titer(outcome, :real) }
 
   // They were really no further apart than 0.10 mL, and the drop that each reading is forgiven.
   claim every one in chosen {
@@ -73,30 +73,21 @@ pub proof fn excuses_only_what_misreading_parted(chosen: [Titration]) {
   }
 }
 
-pub proof fn outlasts_misreadings_if_real(misread: Slip, these: [Titration], those: [Titration]) {
+pub proof fn outlasts_misreadings_if_real(misread: Slip, these: [Outcome], those: [Outcome]) {
   require differ_only_in(misread, these, those) and agree_if(these, :real)
-  require not those.all(titration => titration.earns_mark(misread))
+  require not those.all(outcome => outcome.earns_mark(misread))
   claim earns_mark(those)
 }
 
-pub proof fn outlasts_one_misreading(
-  misread: Slip,
-  right: [Titration],
-  wrong: [Titration],
-  at: Int,
-) {
+pub proof fn outlasts_one_misreading(misread: Slip, right: [Outcome], wrong: [Outcome], at: Int) {
   require differ_only_in(misread, right, wrong)
   require earns_mark(right) and not agree_only_through_misreadings(right)
-  require every position, titration in right {
-    if position == at {
-      titration.titer_shift(misread) == 0.0
-    } else {
-      titration == wrong[position]
-    }
+  require every position, outcome in right {
+    if position == at { outcome.titer_shift(misread) == 0.0 } else { outcome == wrong[position] }
   }
 
-  require right.all(titration => titration.earns_mark(misread))
-  require not wrong.all(titration => titration.earns_mark(misread))
+  require right.all(outcome => outcome.earns_mark(misread))
+  require not wrong.all(outcome => outcome.earns_mark(misread))
   claim earns_mark(wrong)
 
   prove not wrong[at].earns_mark(misread)

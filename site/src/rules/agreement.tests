@@ -1,10 +1,10 @@
+import ./outcome { Findings }
 import ./report { Row }
-import ./titration { Findings }
 import ./units { volume_of }
 
 // The meniscus falls from 2.00 mL by this many drops, and each reading is out by so much.
-fn titrated(drops: Int, first: Milliliters = 0.0, final: Milliliters = 0.0) -> Titration {
-  Titration {
+fn titrated(drops: Int, first: Milliliters = 0.0, final: Milliliters = 0.0) -> Outcome {
+  Outcome {
     findings: Findings {
       first_level: 40,
       final_level: 40 + drops,

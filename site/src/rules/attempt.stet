@@ -2,10 +2,10 @@ import json { Json }
 import ./debrief { Debrief }
 import ./liquid { count_up }
 import ./move { Move }
+import ./outcome { Findings }
 import ./report { Report }
 import ./sample { Sample }
 import ./series { EarlierMoves, Series }
-import ./titration { Findings }
 
 // A run that has been handed in. Everything in its debrief is worked out again from this. `moves`
 // are those of its last titration.

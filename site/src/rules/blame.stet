@@ -4,13 +4,13 @@ import ./attempt { Attempt }
 import ./bench { Bench }
 import ./debrief { Debrief, arithmetic_is_marked_by_the_readings, cost_and_mark_follow_the_shifts }
 import ./move { Move }
+import ./outcome { Findings, Outcome, handling_moves_whole_drops }
 import ./replay
 import ./report { Row }
 import ./run { Run }
 import ./sample { Sample, indicator_per_drop }
 import ./slip { Slip }
 import ./tally { Tally, fresh_tally, stays_sound }
-import ./titration { Findings, Titration, handling_moves_whole_drops }
 import ./what_if { ending_without, put_right, rinsed_right, streamed, titrated }
 
 part blame/funnel
@@ -38,7 +38,7 @@ pub proof fn a_slip_not_made_costs_nothing(attempt: Attempt, slip: Slip) {
     })
 
   each_titration_is_debriefed(attempt)
-  chosen_titrations_are_unmoved(attempt.debrief(), runs, slip)
+  chosen_outcomes_are_unmoved(attempt.debrief(), runs, slip)
   if slip == :arithmetic {
     arithmetic_is_marked_by_the_readings(attempt.debrief())
   } else {
@@ -57,31 +57,31 @@ spec fn is_debrief_of(debrief: Debrief, runs: [Run]) -> Bool {
   }
 }
 
-pub proof fn a_slip_not_made_moves_no_titer(run: Run, titration: Titration, slip: Slip) {
-  require titration.findings.are_of(run) and not was_made(run, titration.row, slip)
-  claim titration.titer_shift(slip) == 0.0
+pub proof fn a_slip_not_made_moves_no_titer(run: Run, outcome: Outcome, slip: Slip) {
+  require outcome.findings.are_of(run) and not was_made(run, outcome.row, slip)
+  claim outcome.titer_shift(slip) == 0.0
 
-  weak_alkali_lengthens_the_titer(run, titration)
-  weak_acid_shortens_the_titer(run, titration)
-  a_film_moves_the_titer_by_what_it_holds(run, titration)
-  a_bubble_adds_its_own_size(run, titration)
-  a_dripping_funnel_shortens_the_titer(run, titration)
-  splashes_cost_the_drops_that_replaced_them(run, titration)
-  the_end_point_costs_the_drops_past_it(run, titration)
+  weak_alkali_lengthens_the_titer(run, outcome)
+  weak_acid_shortens_the_titer(run, outcome)
+  a_film_moves_the_titer_by_what_it_holds(run, outcome)
+  a_bubble_adds_its_own_size(run, outcome)
+  a_dripping_funnel_shortens_the_titer(run, outcome)
+  splashes_cost_the_drops_that_replaced_them(run, outcome)
+  the_end_point_costs_the_drops_past_it(run, outcome)
   splits_at_its_beginning(run)
-  handling_moves_whole_drops(titration, slip)
+  handling_moves_whole_drops(outcome, slip)
 }
 
 spec fn was_made(run: Run, row: Row, slip: Slip) -> Bool {
-  (prepared, ended, titration) = (run.prepared(), run.bench.tally(), run.titration())
+  (prepared, ended, titrating) = (run.prepared(), run.bench.tally(), run.titrating_moves())
   match slip {
     :burette_rinse => prepared.burette_alkali < 5000 * prepared.burette
     :pipette_rinse => prepared.measured_acid() < prepared.full_measure()
     :flask_rinse => prepared.unmeasured_acid != prepared.flask_alkali
     :bubble => prepared.bubble > 0
-    :funnel => drops_from_funnel(beginning(run), titration) > 0
-    :splashes => drops_for_splashes(beginning(run), titration) > 0
-    :end_point => not ended.is_past_neutral() or drops_overshot(beginning(run), titration) > 0
+    :funnel => drops_from_funnel(beginning(run), titrating) > 0
+    :splashes => drops_for_splashes(beginning(run), titrating) > 0
+    :end_point => not ended.is_past_neutral() or drops_overshot(beginning(run), titrating) > 0
     :first_reading => row.first.units != 5 * prepared.level()
     :final_reading => row.final.units != 5 * ended.level()
     // This belongs to the whole run, and not to any one titration.
@@ -90,9 +90,7 @@ spec fn was_made(run: Run, row: Row, slip: Slip) -> Bool {
 }
 
 // How many drops the debrief says that a slip added to the titer.
-spec fn drops_added(titration: Titration, slip: Slip) -> Int {
-  titration.titer_shift(slip).units / 5
-}
+spec fn drops_added(outcome: Outcome, slip: Slip) -> Int { outcome.titer_shift(slip).units / 5 }
 
 spec fn beginning(run: Run) -> Tally { run.prepared().moved(:begin) }
 
@@ -127,41 +125,41 @@ spec fn drops_from_funnel(tally: Tally, moves: [Move]) -> Int {
 
 spec fn rest(moves: [Move]) -> [Move] { moves[min(1, moves.size)..] }
 
-pub proof fn the_end_point_costs_the_drops_past_it(run: Run, titration: Titration) {
-  require titration.findings.are_of(run)
+pub proof fn the_end_point_costs_the_drops_past_it(run: Run, outcome: Outcome) {
+  require outcome.findings.are_of(run)
   claim if run.bench.tally().is_past_neutral() {
-    drops_added(titration, :end_point) == drops_overshot(beginning(run), run.titration())
+    drops_added(outcome, :end_point) == drops_overshot(beginning(run), run.titrating_moves())
   } else {
-    drops_added(titration, :end_point) < 0
+    drops_added(outcome, :end_point) < 0
   }
 
   splits_at_its_beginning(run)
-  ends_before_the_overshoot(beginning(run), run.titration())
+  ends_before_the_overshoot(beginning(run), run.titrating_moves())
 }
 
 // Nobody gets the end point's mark for a flask that couldn't turn pink. With a drop of indicator in
 // it, however late, the mark goes by the titer.
-pub proof fn the_end_point_needs_indicator(run: Run, titration: Titration) {
-  require titration.findings.are_of(run)
+pub proof fn the_end_point_needs_indicator(run: Run, outcome: Outcome) {
+  require outcome.findings.are_of(run)
 
   spec flask = run.bench.glass.at(:flask)
-  claim titration.earns_mark(:end_point)
-    == (flask.indicator >= indicator_per_drop and -1 <= drops_added(titration, :end_point) <= 1)
+  claim outcome.earns_mark(:end_point)
+    == (flask.indicator >= indicator_per_drop and -1 <= drops_added(outcome, :end_point) <= 1)
 }
 
 // Two students differ only in when they add indicator, if at all. Each slip moves the titer as far
 // for both, and every mark is the same but the end point's.
 pub proof fn indicator_changes_nothing_else(
   run: Run,
-  one: Titration,
+  one: Outcome,
   other_run: Run,
-  other: Titration,
+  other: Outcome,
   slip: Slip,
 ) {
   require one.findings.are_of(run) and other.findings.are_of(other_run)
   require run.start == other_run.start and one.row == other.row
-  require without_indicator(run.preparation()) == without_indicator(other_run.preparation())
-  require without_indicator(run.titration()) == without_indicator(other_run.titration())
+  require without_indicator(run.preparing_moves()) == without_indicator(other_run.preparing_moves())
+  require without_indicator(run.titrating_moves()) == without_indicator(other_run.titrating_moves())
 
   claim one.titer_without(slip) == other.titer_without(slip)
   claim slip == :end_point or one.earns_mark(slip) == other.earns_mark(slip)
@@ -172,53 +170,55 @@ pub proof fn indicator_changes_nothing_else(
 
 spec fn without_indicator(moves: [Move]) -> [Move] { moves.filter(move => move != :add_indicator) }
 
-pub proof fn splashes_cost_the_drops_that_replaced_them(run: Run, titration: Titration) {
-  require titration.findings.are_of(run)
-  claim drops_added(titration, :splashes) == drops_for_splashes(beginning(run), run.titration())
+pub proof fn splashes_cost_the_drops_that_replaced_them(run: Run, outcome: Outcome) {
+  require outcome.findings.are_of(run)
+  claim drops_added(outcome, :splashes) == drops_for_splashes(beginning(run), run.titrating_moves())
 
   // Someone who never used a stream is never blamed for a splash.
-  claim if not run.titration().has(:stream) { drops_added(titration, :splashes) == 0 }
+  claim if not run.titrating_moves().has(:stream) { drops_added(outcome, :splashes) == 0 }
 
   splits_at_its_beginning(run)
-  washing_saves_the_needless_drops(beginning(run), run.titration())
-  if not run.titration().has(:stream) { drips_never_splash(beginning(run), run.titration()) }
+  washing_saves_the_needless_drops(beginning(run), run.titrating_moves())
+  if not run.titrating_moves().has(:stream) {
+    drips_never_splash(beginning(run), run.titrating_moves())
+  }
 }
 
 // Water in the burette never shortens the titer. Every 1% of it adds at least three drops.
-pub proof fn weak_alkali_lengthens_the_titer(run: Run, titration: Titration) {
-  require titration.findings.are_of(run)
+pub proof fn weak_alkali_lengthens_the_titer(run: Run, outcome: Outcome) {
+  require outcome.findings.are_of(run)
 
   spec prepared = run.prepared()
   spec missing = 5000 * prepared.burette - prepared.burette_alkali
-  claim drops_added(titration, :burette_rinse) >= missing / max(prepared.burette, 1) / 15
-  claim if missing == 0 { drops_added(titration, :burette_rinse) == 0 }
+  claim drops_added(outcome, :burette_rinse) >= missing / max(prepared.burette, 1) / 15
+  claim if missing == 0 { drops_added(outcome, :burette_rinse) == 0 }
 
   splits_at_its_beginning(run)
-  shift_of_burette_rinse(prepared, run.titration())
+  shift_of_burette_rinse(prepared, run.titrating_moves())
 }
 
 // Water in the pipette shortens the titer by at least the whole drops that the lost acid would
 // take.
-pub proof fn weak_acid_shortens_the_titer(run: Run, titration: Titration) {
-  require titration.findings.are_of(run)
+pub proof fn weak_acid_shortens_the_titer(run: Run, outcome: Outcome) {
+  require outcome.findings.are_of(run)
 
   spec prepared = run.prepared()
   spec missing = prepared.full_measure() - prepared.measured_acid()
-  claim missing >= 0 and drops_added(titration, :pipette_rinse) <= -(missing / 5000)
-  claim if missing == 0 { drops_added(titration, :pipette_rinse) == 0 }
+  claim missing >= 0 and drops_added(outcome, :pipette_rinse) <= -(missing / 5000)
+  claim if missing == 0 { drops_added(outcome, :pipette_rinse) == 0 }
 
   splits_at_its_beginning(run)
-  shifts_of_acid_rinses(prepared, run.titration())
+  shifts_of_acid_rinses(prepared, run.titrating_moves())
 }
 
 // Acid to spare in the flask's film lengthens the titer by the drops that it takes, and alkali to
 // spare shortens it.
-pub proof fn a_film_moves_the_titer_by_what_it_holds(run: Run, titration: Titration) {
-  require titration.findings.are_of(run)
+pub proof fn a_film_moves_the_titer_by_what_it_holds(run: Run, outcome: Outcome) {
+  require outcome.findings.are_of(run)
 
   spec prepared = run.prepared()
   spec spare_acid = prepared.unmeasured_acid - prepared.flask_alkali
-  spec added = drops_added(titration, :flask_rinse)
+  spec added = drops_added(outcome, :flask_rinse)
   claim if spare_acid >= 0 {
     spare_acid / 5000 <= added <= spare_acid.ceil_div(4899)
   } else {
@@ -229,19 +229,19 @@ pub proof fn a_film_moves_the_titer_by_what_it_holds(run: Run, titration: Titrat
   claim if run.start == Bench(run.sample()) and spare_acid != 0 { 7 <= added <= 13 }
 
   if run.start == Bench(run.sample()) {
-    a_fresh_film_is_water_or_acid(run.sample(), run.preparation())
+    a_fresh_film_is_water_or_acid(run.sample(), run.preparing_moves())
   }
 
   splits_at_its_beginning(run)
-  shifts_of_acid_rinses(prepared, run.titration())
+  shifts_of_acid_rinses(prepared, run.titrating_moves())
 }
 
 // The one drop more is because diluted drops can differ from each other by a nanomole.
-pub proof fn a_bubble_adds_its_own_size(run: Run, titration: Titration) {
-  require titration.findings.are_of(run)
+pub proof fn a_bubble_adds_its_own_size(run: Run, outcome: Outcome) {
+  require outcome.findings.are_of(run)
 
   spec prepared = run.prepared()
-  spec added = drops_added(titration, :bubble)
+  spec added = drops_added(outcome, :bubble)
   claim if prepared.bubble > 0 {
     prepared.bubble <= added <= prepared.bubble + 1
   } else {
@@ -249,19 +249,19 @@ pub proof fn a_bubble_adds_its_own_size(run: Run, titration: Titration) {
   }
 
   splits_at_its_beginning(run)
-  shift_of_bubble(prepared, run.titration())
+  shift_of_bubble(prepared, run.titrating_moves())
 }
 
 // Its drops lift the level. They're also at full strength, which can save more if the rest is weak.
-pub proof fn a_dripping_funnel_shortens_the_titer(run: Run, titration: Titration) {
-  require titration.findings.are_of(run)
+pub proof fn a_dripping_funnel_shortens_the_titer(run: Run, outcome: Outcome) {
+  require outcome.findings.are_of(run)
 
   spec (dripped, added) =
-    (drops_from_funnel(beginning(run), run.titration()), drops_added(titration, :funnel))
+    (drops_from_funnel(beginning(run), run.titrating_moves()), drops_added(outcome, :funnel))
   claim if dripped > 0 { added <= -dripped } else { added == 0 }
 
   splits_at_its_beginning(run)
-  shift_of_funnel(run.prepared(), run.titration())
+  shift_of_funnel(run.prepared(), run.titrating_moves())
 }
 
 // No error can hide in the part that's nobody's slip. A drop is worth 0.0002 mol/L of hydrogen
@@ -273,8 +273,8 @@ pub proof fn the_last_drop_costs_at_most_a_drop(attempt: Attempt) {
 }
 
 // The two runs that the debrief plays side by side are the ones that the slip's cost comes from.
-pub proof fn the_replays_show_the_cost(run: Run, titration: Titration, slip: Slip) {
-  require titration.findings.are_of(run) and slip.is_handling()
-  claim titration.titer_with(slip).units == 5 * replay.keeping(run, slip).bench.titer()
-  claim titration.titer_without(slip).units == 5 * replay.without(run, slip).bench.titer()
+pub proof fn the_replays_show_the_cost(run: Run, outcome: Outcome, slip: Slip) {
+  require outcome.findings.are_of(run) and slip.is_handling()
+  claim outcome.titer_with(slip).units == 5 * replay.keeping(run, slip).bench.titer()
+  claim outcome.titer_without(slip).units == 5 * replay.without(run, slip).bench.titer()
 }

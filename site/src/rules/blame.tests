@@ -10,7 +10,7 @@ fn debrief_of(run: Run) -> Debrief {
 // The drops that each slip in handling added, from the burette's rinse to the end point.
 fn shifts(run: Run) -> List<Int> {
   debrief = debrief_of(run)
-  Slip.all[..7].map(slip => debrief.titration(0).titer_shift(slip).units / 5)
+  Slip.all[..7].map(slip => debrief.outcome(0).titer_shift(slip).units / 5)
 }
 
 fn until_pink(take run: Run, tap: Move) -> Run {
@@ -51,8 +51,8 @@ test "any mix of slips in handling loses just their marks, and each errs its own
 test "slips that are put right in time cost nothing" {
   muddle: List<Move> = [:fill, :rinse(:flask, :solution), :pipette_acid, :rinse(:flask, :water)]
   funnel_left_in = careful_preparation(sample_102, forgetting: :remove_funnel)
-  titration = drips(59) + [:remove_funnel] + streams(380) + [:wash_down]
-  run = until_pink(Run(sample_102, muddle + funnel_left_in + titration), :drip)
+  titrating = drips(59) + [:remove_funnel] + streams(380) + [:wash_down]
+  run = until_pink(Run(sample_102, muddle + funnel_left_in + titrating), :drip)
   expect shifts(run) == [0, 0, 0, 0, 0, 0, 0]
 }
 
@@ -60,9 +60,9 @@ test "slips that are half put right cost what's left of them" {
   // Three drops of the bubble are left, the funnel drips twice, and only the 400th drop's splash
   // comes after the wash.
   rinses: List<Move> = [:rinse(:burette, :solution), :rinse(:pipette, :solution)]
-  preparation = rinses + [:fill] + streams(5) + [:pipette_acid, :add_indicator, :begin]
-  titration = streams(120) + [:remove_funnel] + streams(200) + [:wash_down] + streams(80)
-  run = until_pink(Run(sample_102, preparation + titration), :drip)
+  preparing = rinses + [:fill] + streams(5) + [:pipette_acid, :add_indicator, :begin]
+  titrating = streams(120) + [:remove_funnel] + streams(200) + [:wash_down] + streams(80)
+  run = until_pink(Run(sample_102, preparing + titrating), :drip)
   expect shifts(run) == [0, 0, 0, 3, -2, 1, 0]
 }
 

@@ -1,45 +1,44 @@
 // Splits a student's error among their slips, and gives the marks.
 import ./agreement { agree_if, agree_only_through_misreadings, would_have_agreed }
 import ./mean { Mean }
+import ./outcome { Findings, Outcome, differ_only_in }
 import ./report { Report }
 import ./sample { Sample }
 import ./slip { Slip }
-import ./titration { Findings, Titration, differ_only_in }
 import ./units { Milliliters, Molarity }
 
 pub data Debrief { sample: Sample, findings: List<Findings>, report: Report }
   where findings.size == report.row_count()
 
-pub fn Debrief.titration(self, at: Int) -> Titration {
-  Titration { findings: @findings[at], row: @report.rows()[at] }
+pub fn Debrief.outcome(self, at: Int) -> Outcome {
+  Outcome { findings: @findings[at], row: @report.rows()[at] }
 }
 
-pub fn Debrief.titrations(self) -> List<Titration> {
+pub fn Debrief.outcomes(self) -> List<Outcome> {
   claim never panics
-  claim result.size == @findings.size
-    and every at, titration in result { titration == @titration(at) }
-  claim result.map(titration => titration.row) == @report.rows()
+  claim result.size == @findings.size and every at, outcome in result { outcome == @outcome(at) }
+  claim result.map(outcome => outcome.row) == @report.rows()
 
-  List.filled_by(@findings.size, at => @titration(at))
+  List.filled_by(@findings.size, at => @outcome(at))
 }
 
-pub fn Debrief.chosen(self) -> List<Titration> {
+pub fn Debrief.chosen(self) -> List<Outcome> {
   claim never panics
-  claim result.map(titration => titration.row) == @report.chosen()
+  claim result.map(outcome => outcome.row) == @report.chosen()
 
-  proof choosing_keeps_the_rows(@titrations())
-  @titrations().filter(titration => titration.row.is_chosen)
+  proof choosing_keeps_the_rows(@outcomes())
+  @outcomes().filter(outcome => outcome.row.is_chosen)
 }
 
-proof fn choosing_keeps_the_rows(all: [Titration]) {
-  claim all.filter(titration => titration.row.is_chosen).map(titration => titration.row)
-    == all.map(titration => titration.row).filter(row => row.is_chosen)
+proof fn choosing_keeps_the_rows(all: [Outcome]) {
+  claim all.filter(outcome => outcome.row.is_chosen).map(outcome => outcome.row)
+    == all.map(outcome => outcome.row).filter(row => row.is_chosen)
 
   if all.size > 0 { choosing_keeps_the_rows(all[..all.size - 1]) }
 }
 
 pub fn Debrief.chosen_positions(self) -> List<Int> {
-  List.filled_by(@findings.size, at => at).filter(at => @titration(at).row.is_chosen)
+  List.filled_by(@findings.size, at => at).filter(at => @outcome(at).row.is_chosen)
 }
 
 pub fn Debrief.truth(self) -> Molarity { @sample.concentration() }
@@ -57,12 +56,12 @@ fn Debrief.mean_without(self, slip: Slip) -> Mean {
   claim result.total.units.abs() <= 30_000
 
   chosen = @chosen()
-  total = Milliliters.units(chosen.sum(titration => titration.titer_without(slip).units))
+  total = Milliliters.units(chosen.sum(outcome => outcome.titer_without(slip).units))
   Mean { total, count: chosen.size }
 }
 
-spec fn total_without(titrations: [Titration], slip: Slip) -> Int {
-  titrations.sum(titration => titration.titer_without(slip).units)
+spec fn total_without(outcomes: [Outcome], slip: Slip) -> Int {
+  outcomes.sum(outcome => outcome.titer_without(slip).units)
 }
 
 // It's these that are rounded, and not the costs between them, so the costs still add up.
@@ -90,7 +89,7 @@ pub fn Debrief.opening_slip(self) -> Slip {
 pub fn Debrief.worst_titration(self, slip: Slip) -> Int {
   @chosen_positions()
     .sorted_by(
-      at => (@titration(at).earns_mark(slip), -@titration(at).titer_shift(slip).units.abs())
+      at => (@outcome(at).earns_mark(slip), -@outcome(at).titer_shift(slip).units.abs())
     )[0]
 }
 
@@ -106,7 +105,7 @@ pub fn Debrief.earns_mark(self, slip: Slip) -> Bool {
   claim never panics
 
   if slip == :arithmetic { return @report.is_arithmetic_right(@sample.acid()) }
-  @chosen().all(titration => titration.earns_mark(slip))
+  @chosen().all(outcome => outcome.earns_mark(slip))
 }
 
 pub fn Debrief.earns_agreement(self) -> Bool {
@@ -167,27 +166,27 @@ pub proof fn agreement_is_marked_by_the_titers(debrief: Debrief) {
 // A slip costs the mean of what its shifts work out to, within 0.00001 mol/L, and exactly so if
 // there's one. It loses its mark if it would in any chosen titration.
 pub proof fn cost_and_mark_follow_the_shifts(debrief: Debrief, slip: Slip) {
-  spec chosen = debrief.titrations().filter(titration => titration.row.is_chosen)
-  spec shifts = chosen.sum(titration => titration.titer_shift(slip).units)
+  spec chosen = debrief.outcomes().filter(outcome => outcome.row.is_chosen)
+  spec shifts = chosen.sum(outcome => outcome.titer_shift(slip).units)
   spec costs = if debrief.sample.acid().protons == 2 { shifts * 2 } else { shifts * 4 }
 
   require slip != :arithmetic
 
   claim (debrief.cost(slip).units * chosen.size - costs).abs() < chosen.size
-  claim if every titration in chosen { titration.titer_shift(slip) == 0.0 } {
+  claim if every outcome in chosen { outcome.titer_shift(slip) == 0.0 } {
     debrief.cost(slip) == 0.0
   }
 
-  claim debrief.earns_mark(slip) == every titration in chosen { titration.earns_mark(slip) }
+  claim debrief.earns_mark(slip) == every outcome in chosen { outcome.earns_mark(slip) }
 
   shifts_add_up(chosen, slip)
 }
 
-proof fn shifts_add_up(titrations: [Titration], slip: Slip) {
-  claim titrations.sum(titration => titration.titer_shift(slip).units)
-    == total_without(titrations, slip.next() else slip) - total_without(titrations, slip)
+proof fn shifts_add_up(outcomes: [Outcome], slip: Slip) {
+  claim outcomes.sum(outcome => outcome.titer_shift(slip).units)
+    == total_without(outcomes, slip.next() else slip) - total_without(outcomes, slip)
 
-  if titrations.size > 0 { shifts_add_up(titrations[1..], slip) }
+  if outcomes.size > 0 { shifts_add_up(outcomes[1..], slip) }
 }
 
 // Whatever was done or written in a titration that's left out, only the chosen ones count.
@@ -210,11 +209,11 @@ pub proof fn arithmetic_is_marked_by_the_readings(debrief: Debrief) {
   written_titers_add_up(debrief.chosen())
 }
 
-proof fn written_titers_add_up(titrations: [Titration]) {
-  claim total_without(titrations, :arithmetic)
-    == titrations.map(titration => titration.row).sum(row => row.titer().units)
+proof fn written_titers_add_up(outcomes: [Outcome]) {
+  claim total_without(outcomes, :arithmetic)
+    == outcomes.map(outcome => outcome.row).sum(row => row.titer().units)
 
-  if titrations.size > 0 { written_titers_add_up(titrations[1..]) }
+  if outcomes.size > 0 { written_titers_add_up(outcomes[1..]) }
 }
 
 // The quote is only for show, so a run that was saved without one has the same costs and marks.
@@ -261,11 +260,11 @@ pub proof fn one_misreading_loses_one_mark(right: Debrief, wrong: Debrief, misre
   require right.sample == wrong.sample and differ_only_in(misread, right.chosen(), wrong.chosen())
   require right.report.is_rightly_worked(right.sample.acid())
   require wrong.report.is_rightly_worked(wrong.sample.acid())
-  require every position, titration in right.chosen() {
+  require every position, outcome in right.chosen() {
     if position == at {
-      titration.titer_shift(misread) == 0.0
+      outcome.titer_shift(misread) == 0.0
     } else {
-      titration == wrong.chosen()[position]
+      outcome == wrong.chosen()[position]
     }
   }
 
@@ -323,8 +322,8 @@ pub proof fn a_misreading_is_costed_once(one: Debrief, other: Debrief, misread: 
   if slip == :final_reading {
     cost_and_mark_follow_the_shifts(one, slip)
     cost_and_mark_follow_the_shifts(other, slip)
-    shifts = one.chosen().sum(titration => titration.titer_shift(slip).units)
-    prove shifts == other.chosen().sum(titration => titration.titer_shift(slip).units)
+    shifts = one.chosen().sum(outcome => outcome.titer_shift(slip).units)
+    prove shifts == other.chosen().sum(outcome => outcome.titer_shift(slip).units)
     costs = if one.sample.acid().protons == 2 { shifts * 2 } else { shifts * 4 }
     roundings_are_neighbors(one.cost(slip).units, other.cost(slip).units, costs, one.chosen().size)
   } else {
@@ -340,7 +339,7 @@ proof fn roundings_are_neighbors(one: Int, other: Int, total: Int, count: Int) {
   claim if count <= 2 and total % 2 == 0 { one == other }
 }
 
-proof fn misreading_shifts_nothing_else(misread: Slip, these: [Titration], those: [Titration]) {
+proof fn misreading_shifts_nothing_else(misread: Slip, these: [Outcome], those: [Outcome]) {
   spec read_alike = if misread == :first_reading { Slip.final_reading } else { Slip.first_reading }
 
   require differ_only_in(misread, these, those)
@@ -351,8 +350,8 @@ proof fn misreading_shifts_nothing_else(misread: Slip, these: [Titration], those
     }
   }
 
-  claim these.sum(titration => titration.titer_shift(read_alike).units)
-    == those.sum(titration => titration.titer_shift(read_alike).units)
+  claim these.sum(outcome => outcome.titer_shift(read_alike).units)
+    == those.sum(outcome => outcome.titer_shift(read_alike).units)
 
   if these.size > 0 {
     misreading_shifts_nothing_else(misread, these[1..], those[1..])
@@ -361,12 +360,12 @@ proof fn misreading_shifts_nothing_else(misread: Slip, these: [Titration], those
 
 proof fn misreading_moves_no_other_mark(
   misread: Slip,
-  these: [Titration],
-  those: [Titration],
+  these: [Outcome],
+  those: [Outcome],
   slip: Slip,
 ) {
   require differ_only_in(misread, these, those)
   claim slip == misread
-    or these.all(titration => titration.earns_mark(slip))
-      == those.all(titration => titration.earns_mark(slip))
+    or these.all(outcome => outcome.earns_mark(slip))
+      == those.all(outcome => outcome.earns_mark(slip))
 }

@@ -77,7 +77,7 @@ fn costs(debrief: Debrief) -> Text {
 test "a rough titration that's left out costs nothing, however it was read" {
   debrief = choosing(careful_series([490, 476, 477]), [2, 3], 0.0953)
   expect costs(debrief) == "0.00020, end_point 0.00010" and debrief.marks() == 11
-  expect debrief.titration(0).titer_shift(:end_point) == 0.70
+  expect debrief.outcome(0).titer_shift(:end_point) == 0.70
 
   var misread = copy debrief
   misread.report.earlier[0].final = 30.00
@@ -114,7 +114,7 @@ test "the burette's water lingers through the repeats, while the pipette's and t
   ])
   debrief = choosing(series, [2, 3], 0.0957)
   expect [0, 1, 2].map(
-    at => Slip.all.map(slip => "{debrief.titration(at).titer_shift(slip).units}").join(" ")
+    at => Slip.all.map(slip => "{debrief.outcome(at).titer_shift(slip).units}").join(" ")
   ) == ["35 -25 0 40 0 0 0 0 0 0", "15 0 0 0 0 0 0 0 0 0", "10 0 0 0 0 0 0 0 0 0"]
   expect costs(debrief) == "0.00020, burette_rinse 0.00050" and debrief.marks() == 10
   expect debrief.report.titers_agree()

@@ -5,11 +5,11 @@ import ./sample { Sample }
 
 // A typical first try, for the debrief to show until there's a real one.
 pub fn example_attempt() -> Attempt {
-  preparation: List<Move> = [:fill, :rinse(:pipette, :solution), :pipette_acid, :add_indicator]
-  titration = List.filled(480, Move.stream) + [:wash_down, :swirl] + List.filled(36, Move.drip)
+  preparing: List<Move> = [:fill, :rinse(:pipette, :solution), :pipette_acid, :add_indicator]
+  titrating = List.filled(480, Move.stream) + [:wash_down, :swirl] + List.filled(36, Move.drip)
   Attempt {
     sample: Sample { number: 417 },
-    moves: preparation + [:begin] + titration,
+    moves: preparing + [:begin] + titrating,
     report: Report { first: 2.40, final: 27.80, answer: 0.1016 },
   }
 }

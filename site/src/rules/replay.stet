@@ -4,7 +4,7 @@ import ./liquid { count_up }
 import ./move { Move }
 import ./run { Run }
 import ./slip { Slip }
-import ./tally { Tally, stays_sound, alkali_lasts }
+import ./tally { Tally, alkali_lasts, stays_sound }
 import ./what_if { ending_without, put_right, rinsed_right, streamed, titrated }
 
 // The run as it would have gone without `slip`, or any slip that comes after it. Taking them out
@@ -14,11 +14,11 @@ pub fn without(run: Run, slip: Slip) -> Run {
   claim never panics except [count_up]
   claim terminates
   claim result.bench.has_begun() and result.bench.shade() != :colorless
-  claim result.bench.tally() == ending_without(run.prepared(), run.titration(), slip)
+  claim result.bench.tally() == ending_without(run.prepared(), run.titrating_moves(), slip)
 
   removed = Slip.all[Int(slip)..]
-  var replay = prepare(run.start, run.preparation(), removed)
-  titrate(edit replay, run.titration(), removed)
+  var replay = prepare(run.start, run.preparing_moves(), removed)
+  titrate(edit replay, run.titrating_moves(), removed)
   replay
 }
 

@@ -69,7 +69,7 @@ test "a run's moves lead to the same bench again" (
   set_time_limit(120s)
   run = wild_run(sample, before, after)
   expect Run(sample, run.moves) == run
-  expect run.preparation() + [Move.begin] + run.titration() == run.moves
+  expect run.preparing_moves() + [Move.begin] + run.titrating_moves() == run.moves
   expect 0 <= run.bench.level() <= 1000
 }
 

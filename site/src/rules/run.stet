@@ -85,20 +85,22 @@ pub fn Run.attempt(edit self, move: Move) -> ignorable Refusal? {
 
 pub fn Run.sample(self) -> Sample { @bench.glass.sample }
 
-pub fn Run.preparation(self) -> [Move] {
+// The moves before the flask went under the tap.
+pub fn Run.preparing_moves(self) -> [Move] {
   claim not result.has(:begin)
 
   @moves[..(@moves.find(:begin) else @moves.size)]
 }
 
-pub fn Run.titration(self) -> [Move] {
-  claim if @bench.has_begun() { @moves == @preparation() + [Move.begin] + result }
+// The moves after the flask went under the tap.
+pub fn Run.titrating_moves(self) -> [Move] {
+  claim if @bench.has_begun() { @moves == @preparing_moves() + [Move.begin] + result }
 
-  @moves[min(@preparation().size + 1, @moves.size)..]
+  @moves[min(@preparing_moves().size + 1, @moves.size)..]
 }
 
 // The model of the bench as the student had it just before they began.
-pub spec fn Run.prepared(self) -> Tally { @start.tally().played(@preparation()) }
+pub spec fn Run.prepared(self) -> Tally { @start.tally().played(@preparing_moves()) }
 
 // The bench as the titration began, and then after each drop through the tap.
 pub fn Run.drop_by_drop(self) -> List<Bench> {
@@ -108,10 +110,10 @@ pub fn Run.drop_by_drop(self) -> List<Bench> {
     result[0].level() == @bench.first_level and result[result.size - 1].tally() == @bench.tally()
   }
 
-  var played = Run.starting_on(@start, @preparation() + [Move.begin])
+  var played = Run.starting_on(@start, @preparing_moves() + [Move.begin])
   var benches = List<Bench>()
-  spec moves_to_begin = @preparation().size + 1
-  for done, move in @titration() {
+  spec moves_to_begin = @preparing_moves().size + 1
+  for done, move in @titrating_moves() {
     invariant if @bench.has_begun() {
       played.bench.has_begun()
         and played.bench.tally() == @start.tally().played(@moves[..moves_to_begin + done])

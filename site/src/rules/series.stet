@@ -50,7 +50,7 @@ pub fn Series.played(sample: Sample, earlier_moves: EarlierMoves, moves: [Move])
   }
 
   var earlier = List<Run>()
-  for done, titration in earlier_moves {
+  for done, its_moves in earlier_moves {
     invariant earlier.size == done
     invariant every run in earlier { run.sample() == sample and run.bench.has_begun() }
     invariant every at, run in earlier { run.start == bench_left_by(sample, earlier[..at]) }
@@ -60,7 +60,7 @@ pub fn Series.played(sample: Sample, earlier_moves: EarlierMoves, moves: [Move])
       }
     }
 
-    next = Run.starting_on(bench_left_by(sample, earlier), titration)
+    next = Run.starting_on(bench_left_by(sample, earlier), its_moves)
     if not next.bench.has_begun() { return none }
     earlier.push(next)
   }

@@ -6,9 +6,9 @@ import ./tally { Tally }
 
 // How the titration would have ended without `slip`, or any later one. `prepared` is the bench as
 // the student had it just before they began.
-pub spec fn ending_without(prepared: Tally, titration: [Move], slip: Slip) -> Tally {
+pub spec fn ending_without(prepared: Tally, titrating: [Move], slip: Slip) -> Tally {
   removed = Slip.all[Int(slip)..]
-  titrated(put_right(prepared, removed).moved(:begin), titration, removed.has(:splashes))
+  titrated(put_right(prepared, removed).moved(:begin), titrating, removed.has(:splashes))
 }
 
 pub spec fn put_right(prepared: Tally, removed: [Slip]) -> Tally {

@@ -2,31 +2,32 @@
 part of blame
 
 proof fn findings_ignore_indicator(run: Run, findings: Findings) {
-  spec prepared = run.start.tally().played(without_indicator(run.preparation()))
-  spec titration = without_indicator(run.titration())
+  spec prepared = run.start.tally().played(without_indicator(run.preparing_moves()))
+  spec titrating = without_indicator(run.titrating_moves())
 
   require findings.are_of(run)
 
   claim findings.first_level == prepared.level()
-  claim findings.final_level == prepared.moved(:begin).played(titration).level()
+  claim findings.final_level == prepared.moved(:begin).played(titrating).level()
   claim every slip: Slip {
     if slip.is_handling() {
-      findings.replayed_titers[Int(slip)] == ending_without(prepared, titration, slip).titer()
+      findings.replayed_titers[Int(slip)] == ending_without(prepared, titrating, slip).titer()
     }
   }
 
   splits_at_its_beginning(run)
-  playing_ignores_indicator(run.start.tally(), run.preparation())
+  playing_ignores_indicator(run.start.tally(), run.preparing_moves())
 
   // That settles the first level, and this settles the final one.
-  playing_ignores_indicator(beginning(run), run.titration())
+  playing_ignores_indicator(beginning(run), run.titrating_moves())
   prove every slip: Slip {
-    ending_without(prepared, run.titration(), slip) == ending_without(prepared, titration, slip)
+    ending_without(prepared, run.titrating_moves(), slip)
+      == ending_without(prepared, titrating, slip)
   } by {
     spec removed = Slip.all[Int(slip)..]
     replaying_ignores_indicator(
       put_right(prepared, removed).moved(:begin),
-      run.titration(),
+      run.titrating_moves(),
       removed.has(:splashes),
     )
   }

@@ -1,22 +1,22 @@
 // Lemmas that carry what's known of each titration over to the mean of the chosen ones.
 part of blame
 
-proof fn chosen_titrations_are_unmoved(debrief: Debrief, runs: [Run], slip: Slip) {
-  spec (all, rows) = (debrief.titrations(), debrief.report.rows())
+proof fn chosen_outcomes_are_unmoved(debrief: Debrief, runs: [Run], slip: Slip) {
+  spec (all, rows) = (debrief.outcomes(), debrief.report.rows())
 
   require is_debrief_of(debrief, runs)
   require every at, row in rows {
     if row.is_chosen { not was_made(runs[at], row, slip) }
   }
 
-  claim every titration in debrief.chosen() { titration.titer_shift(slip) == 0.0 }
-  claim (every titration in debrief.chosen() { titration.findings.has_indicator })
+  claim every outcome in debrief.chosen() { outcome.titer_shift(slip) == 0.0 }
+  claim (every outcome in debrief.chosen() { outcome.findings.has_indicator })
     == every at, row in rows {
       if row.is_chosen { runs[at].bench.has_indicator() }
     }
 
   prove every at in 0..runs.size {
-    all[at] == Titration { findings: debrief.findings[at], row: rows[at] }
+    all[at] == Outcome { findings: debrief.findings[at], row: rows[at] }
   }
 
   prove every at in 0..runs.size {
@@ -37,7 +37,7 @@ proof fn has_a_perfect_replay(run: Run, findings: Findings) {
   claim findings.replayed_titers[0] == perfect_titer(run.sample())
 
   splits_at_its_beginning(run)
-  titer_with_a_full_tip(run.prepared(), run.titration(), :burette_rinse, 5000)
+  titer_with_a_full_tip(run.prepared(), run.titrating_moves(), :burette_rinse, 5000)
 }
 
 proof fn perfect_titers_pass_neutral_by_a_drop(debrief: Debrief, runs: [Run]) {
@@ -49,10 +49,10 @@ proof fn perfect_titers_pass_neutral_by_a_drop(debrief: Debrief, runs: [Run]) {
     has_a_perfect_replay(runs[at], debrief.findings[at])
   }
 
-  prove every titration in debrief.titrations() { titration.findings.replayed_titers[0] == drops }
+  prove every outcome in debrief.outcomes() { outcome.findings.replayed_titers[0] == drops }
   sum_bounds(
     debrief.chosen(),
-    titration => titration.titer_without(:burette_rinse).units,
+    outcome => outcome.titer_without(:burette_rinse).units,
     5 * drops,
     5 * drops,
   )

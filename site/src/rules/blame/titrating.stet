@@ -12,11 +12,11 @@ proof fn plays_in_parts(tally: Tally, first: [Move], second: [Move]) {
 proof fn splits_at_its_beginning(run: Run) {
   require run.bench.has_begun()
   claim run.prepared().is_sound() and run.prepared().can_begin() and is_under_way(beginning(run))
-  claim run.bench.tally() == beginning(run).played(run.titration())
+  claim run.bench.tally() == beginning(run).played(run.titrating_moves())
   claim run.bench.first_level == run.prepared().level()
 
   stays_sound(run.prepared(), :begin)
-  plays_in_parts(run.start.tally(), run.preparation() + [Move.begin], run.titration())
+  plays_in_parts(run.start.tally(), run.preparing_moves() + [Move.begin], run.titrating_moves())
 }
 
 // What any one move does during a titration.

@@ -26,7 +26,8 @@ pub spec fn Findings.are_of(self, run: Run) -> Bool {
     and run.bench.has_indicator() == @has_indicator
     and every slip: Slip {
       if slip.is_handling() {
-        @replayed_titers[Int(slip)] == ending_without(run.prepared(), run.titration(), slip).titer()
+        @replayed_titers[Int(slip)]
+          == ending_without(run.prepared(), run.titrating_moves(), slip).titer()
       }
     }
 }
@@ -38,7 +39,7 @@ pub fn Findings.new(run: Run) -> Findings {
   claim result.are_of(run)
 
   // The levels are where the student's own moves left the meniscus, before the titration and after.
-  claim bench_after(run.start, run.preparation())?.level() == result.first_level
+  claim bench_after(run.start, run.preparing_moves())?.level() == result.first_level
   claim bench_after(run.start, run.moves)?.level() == result.final_level
 
   var replayed_titers: [OnScale; 7] = [0; 7]
@@ -57,10 +58,11 @@ pub fn Findings.new(run: Run) -> Findings {
   }
 }
 
-pub data Titration { findings: Findings, row: Row }
+// How one titration came out, both at the bench and as it was written down.
+pub data Outcome { findings: Findings, row: Row }
 
 // The titer once this slip and all the later ones have been taken out.
-pub fn Titration.titer_without(self, slip: Slip) -> Milliliters {
+pub fn Outcome.titer_without(self, slip: Slip) -> Milliliters {
   match slip {
     :arithmetic => @row.titer()
     :final_reading => volume_of(@findings.final_level) - @row.first
@@ -70,17 +72,15 @@ pub fn Titration.titer_without(self, slip: Slip) -> Milliliters {
 }
 
 // The titer once only the later slips have been taken out.
-pub fn Titration.titer_with(self, slip: Slip) -> Milliliters {
-  @titer_without(slip.next() else slip)
-}
+pub fn Outcome.titer_with(self, slip: Slip) -> Milliliters { @titer_without(slip.next() else slip) }
 
-pub fn Titration.titer_shift(self, slip: Slip) -> Milliliters {
+pub fn Outcome.titer_shift(self, slip: Slip) -> Milliliters {
   @titer_with(slip) - @titer_without(slip)
 }
 
 // A slip keeps its mark if it moved the titer by no more than a drop. The end point's also needs
 // indicator, since without it the right titer can only have been counted or guessed.
-pub fn Titration.earns_mark(self, slip: Slip) -> Bool {
+pub fn Outcome.earns_mark(self, slip: Slip) -> Bool {
   claim never panics
   claim result
     == (-5 <= @titer_shift(slip).units <= 5 and (slip != :end_point or @findings.has_indicator))
@@ -89,19 +89,19 @@ pub fn Titration.earns_mark(self, slip: Slip) -> Bool {
   @titer_shift(slip).abs() <= volume_of(1)
 }
 
-pub proof fn handling_moves_whole_drops(titration: Titration, slip: Slip) {
-  claim if slip.is_handling() { titration.titer_shift(slip).units % 5 == 0 }
+pub proof fn handling_moves_whole_drops(outcome: Outcome, slip: Slip) {
+  claim if slip.is_handling() { outcome.titer_shift(slip).units % 5 == 0 }
 }
 
 // A reading's mark depends only on how near it is to where the meniscus was.
-pub proof fn readings_are_marked_by_the_meniscus(titration: Titration) {
-  claim titration.earns_mark(:first_reading)
-    == ((titration.row.first.units - titration.findings.first_level * 5).abs() <= 5)
-  claim titration.earns_mark(:final_reading)
-    == ((titration.row.final.units - titration.findings.final_level * 5).abs() <= 5)
+pub proof fn readings_are_marked_by_the_meniscus(outcome: Outcome) {
+  claim outcome.earns_mark(:first_reading)
+    == ((outcome.row.first.units - outcome.findings.first_level * 5).abs() <= 5)
+  claim outcome.earns_mark(:final_reading)
+    == ((outcome.row.final.units - outcome.findings.final_level * 5).abs() <= 5)
 }
 
-pub spec fn differ_only_in(misread: Slip, these: [Titration], those: [Titration]) -> Bool {
+pub spec fn differ_only_in(misread: Slip, these: [Outcome], those: [Outcome]) -> Bool {
   misread is :first_reading | :final_reading
     and these.size == those.size
     and every at, this in these {
