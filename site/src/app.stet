@@ -17,7 +17,7 @@ fn switch_to(screen: Screen) {
 }
 
 view Page() {
-  live sample = session.run.sample()
+  live sample = session.titration.sample()
   var is_choosing_sample = false
 
   fn choose_sample() {

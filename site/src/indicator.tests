@@ -1,7 +1,7 @@
 // What forgetting the indicator does, at the bench and in the debrief.
 import test_tabs { css, wait }
+import ./rules/fixtures { careful_run, careful_titration, drips, sample_345 }
 import ./rules/report { Report }
-import ./rules/runs { careful_run, careful_series, drips, sample_345 }
 import ./shown { cost, figure, logbook_rows, marks, no_slip_has_a_cost }
 import ./student {
   click_each, observation, open_debrief, open_sample, resume, run_tap, take_reading,
@@ -20,7 +20,7 @@ test "without indicator the end point passes unseen, until some is added" {
 }
 
 test "a film with alkali to spare turns pink once it has indicator" {
-  tab = resume(careful_series([900]), :calculate)
+  tab = resume(careful_run([900]), :calculate)
   click_each(tab, ["Titrate again", "Add indicator"])
   expect tab.texts(css(".state"))[2]
     == "Wet with a pink film from the last titration, 2 drops of indicator"
@@ -28,7 +28,7 @@ test "a film with alkali to spare turns pink once it has indicator" {
 
 test "an unrinsed flask stays colorless, and loses the end point, until it gets indicator of its own" {
   set_time_limit(120s)
-  tab = resume(careful_series([476]), :calculate)
+  tab = resume(careful_run([476]), :calculate)
   click_each(tab, ["Talk me through it", "Titrate again", "Fill with alkali"])
   click_each(tab, ["Take out the funnel", "Pipette in the acid"])
   take_reading(tab, "First reading")
@@ -58,7 +58,7 @@ test "an unrinsed flask stays colorless, and loses the end point, until it gets 
 }
 
 test "counting out the right drops with no indicator costs nothing, but loses the end point" {
-  blind = careful_run(sample_345, drips(476), forgetting: :add_indicator)
+  blind = careful_titration(sample_345, drips(476), forgetting: :add_indicator)
   tab = open_debrief(blind, Report { first: 2.00, final: 25.80, answer: 0.0952 })
   expect no_slip_has_a_cost(tab)
   expect figure(tab, "Marks") == "9 of 11"
@@ -70,17 +70,17 @@ test "counting out the right drops with no indicator costs nothing, but loses th
 }
 
 test "an overshoot with no indicator loses the end point's mark just once" {
-  blind = careful_run(sample_345, drips(478), forgetting: :add_indicator)
+  blind = careful_titration(sample_345, drips(478), forgetting: :add_indicator)
   tab = open_debrief(blind, Report { first: 2.00, final: 25.90, answer: 0.0956 })
   expect cost(tab, :end_point) == "+0.0004 mol/L"
   expect figure(tab, "Marks") == "9 of 11"
 }
 
-test "a run whose indicator went in late is marked by its titer" {
+test "a titration whose indicator went in late is marked by its titer" {
   blind_drops = each(400, 476)
   titrating = drips(blind_drops) + [:add_indicator] + drips(476 - blind_drops)
-  run = careful_run(sample_345, titrating, forgetting: :add_indicator)
-  tab = open_debrief(run, Report { first: 2.00, final: 25.80, answer: 0.0952 })
+  titration = careful_titration(sample_345, titrating, forgetting: :add_indicator)
+  tab = open_debrief(titration, Report { first: 2.00, final: 25.80, answer: 0.0952 })
   expect figure(tab, "Marks") == "10 of 11"
   expect tab.texts(css(".slip h3")) == ["Burette rinse"]
 }

@@ -1,5 +1,5 @@
 import test_tabs { BrowserTab, open_blank_tab }
-import ./rules/runs { careful_series }
+import ./rules/fixtures { careful_run }
 import ./student { click_each, open_sample, results, resume, take_reading }
 
 with test_tabs
@@ -12,7 +12,7 @@ fn asks_on_closing(tab: BrowserTab) -> Bool {
 }
 
 test "closing the tab with two titrations finished asks first" {
-  expect asks_on_closing(resume(careful_series([476, 477]), :calculate))
+  expect asks_on_closing(resume(careful_run([476, 477]), :calculate))
 }
 
 // Takes a run of two titrations a step further, and returns whether there's then one to lose.
@@ -49,13 +49,13 @@ test "leaving asks first from when a titration begins until the hand-in, on any 
 }
 
 test "leaving stops asking once a new sample is started, but not if that's canceled" {
-  (tab, button) = (resume(careful_series([476, 477]), :titrate), each("Start", "Cancel"))
+  (tab, button) = (resume(careful_run([476, 477]), :titrate), each("Start", "Cancel"))
   click_each(tab, ["New sample", button])
   expect asks_on_closing(tab) == (button == "Cancel")
 }
 
 test "leaving asks first in the run after a hand-in" {
-  tab = resume(careful_series([476]), :calculate)
+  tab = resume(careful_run([476]), :calculate)
   tab.type("Concentration of the acid", "0.0952")
   click_each(tab, ["Hand it in", "Back to the bench", "Fill with alkali", "Pipette in the acid"])
   take_reading(tab, "First reading")
@@ -63,7 +63,7 @@ test "leaving asks first in the run after a hand-in" {
 }
 
 test "a reload in the middle of a run asks first, and loses nothing" {
-  tab = resume(careful_series([476, 477]), :calculate)
+  tab = resume(careful_run([476, 477]), :calculate)
   tab.reload()
   expect tab.browser_messages() == ["Leave site?"]
   expect results(tab) == ["2.00 25.80 23.80", "1.05 24.90 23.85"]

@@ -1,6 +1,6 @@
 // The runs that have been handed in, which are kept in the browser.
 import storage
-import ./rules/attempt { Attempt }
+import ./rules/finished_run { FinishedRun }
 import ./rules/logged { Logged, add_run, count_damaged, readable_runs }
 
 live saved = storage.slot("logbook", List<Logged>(), from_text: readable_runs)
@@ -19,7 +19,9 @@ var opened: Logged? = none
 
 pub live under_review: Logged? = if @opened is none { @runs.first() } else { @opened }
 
-pub fn record(attempt: Attempt) { @opened = @saved.change(runs => add_run(edit runs, attempt)) }
+pub fn record(finished: FinishedRun) {
+  @opened = @saved.change(runs => add_run(edit runs, finished))
+}
 
 // This goes by the position in `runs`, since damage can leave two of them with the same number.
 pub fn open(position: Int) { @opened = @runs.get(position) }

@@ -22,13 +22,13 @@ pub data Summary {
 pub Summary is fields.Fields
 
 fn summarize(logged: Logged, position: Int) -> Summary {
-  debrief = logged.attempt.debrief()
+  debrief = logged.finished.debrief()
   report = debrief.report
   lost = debrief.lost_marks()
   Summary {
     position,
     run: logged.number,
-    sample: logged.attempt.sample.number,
+    sample: logged.finished.sample.number,
     titer: report.mean_titer().volume(),
     chosen: "{report.chosen().size} of {report.row_count()}",
     agreement: if report.spread() is none {

@@ -1,13 +1,13 @@
 import json
 import test_tabs { BrowserTab, css, open_tab }
 import ./rules/entries { Entries }
-import ./rules/example { example_attempt }
+import ./rules/example { example_run }
+import ./rules/fixtures { careful_run, rightly_read, run_of }
 import ./rules/move { Move }
-import ./rules/runs { careful_series, rightly_read, series_of }
 import ./rules/sample { Sample }
 import ./shown { figure, logbook_column, logbook_rows }
 import ./student {
-  click_each, hand_in, open_sample, open_series, prepare_carefully, resume_with, run_tap,
+  click_each, hand_in, open_rightly_read, open_sample, prepare_carefully, resume_with, run_tap,
   take_reading,
 }
 
@@ -40,11 +40,11 @@ test "runs are listed newest first, outlast a reload, and open their own debrief
 }
 
 test "a run of several titrations is one entry, with its mean, its choice and its agreement" {
-  tab = open_series(careful_series([490, 476, 477]), [2, 3], 0.0953)
+  tab = open_rightly_read(careful_run([490, 476, 477]), [2, 3], 0.0953)
   tab.click("Logbook")
   expect logbook_rows(tab) == ["Run 1 | 345 | 23.825 | 2 of 3 | Yes | +0.32% | 11 | Nothing"]
 
-  other = open_series(careful_series([490, 476, 477]), [1, 2, 3], 0.0962)
+  other = open_rightly_read(careful_run([490, 476, 477]), [1, 2, 3], 0.0962)
   other.click("Logbook")
   expect logbook_rows(other)
     == ["Run 1 | 345 | 24.05 | 3 of 3 | No | +1.26% | 9 | End point, Agreement"]
@@ -53,9 +53,9 @@ test "a run of several titrations is one entry, with its mean, its choice and it
 test "a sorted logbook's rows open their own debriefs" {
   tab = open_tab("/")
   runs: List<Logged> = [
-    Logged { number: 3, attempt: rightly_read(careful_series([476]), [1], 0.0952) },
-    Logged { number: 2, attempt: rightly_read(careful_series([476, 477]), [1, 2], 0.0953) },
-    Logged { number: 1, attempt: rightly_read(careful_series([476, 479]), [1, 2], 0.0955) },
+    Logged { number: 3, finished: rightly_read(careful_run([476]), [1], 0.0952) },
+    Logged { number: 2, finished: rightly_read(careful_run([476, 477]), [1, 2], 0.0953) },
+    Logged { number: 1, finished: rightly_read(careful_run([476, 479]), [1, 2], 0.0955) },
   ]
 
   tab.store(:local, "logbook", json.encode(runs))
@@ -91,7 +91,7 @@ test "a debrief that's opened after a reload stays open when another tab hands i
 }
 
 fn store_runs(tab: BrowserTab, numbers: [Int]) {
-  runs = numbers.map(number => Logged { number, attempt: example_attempt() })
+  runs = numbers.map(number => Logged { number, finished: example_run() })
   tab.store(:local, "logbook", json.encode(runs))
 }
 
@@ -122,7 +122,7 @@ test "a run that can't be saved still gets its debrief" {
 test "a full logbook lets go of its oldest run" {
   set_time_limit(120s)
   tab = open_sample(102)
-  full = List.filled_by(25, i => Logged { number: 25 - i, attempt: example_attempt() })
+  full = List.filled_by(25, i => Logged { number: 25 - i, finished: example_run() })
   tab.store(:local, "logbook", json.encode(full))
   hand_in_short_run(tab, "0.0160")
   tab.click("Logbook")
@@ -204,7 +204,7 @@ fn entry_text(stored: Stored, sample: Int) -> Text {
 // Each entry's sample is 100 plus its position. A run of sample 999 is ready to be handed in.
 fn open_logbook_of(entries: [Stored]) -> BrowserTab {
   texts = List.filled_by(entries.size, at => entry_text(entries[at], 100 + at))
-  ready = series_of(Sample { number: 999 }, [[Move.fill, :pipette_acid, :begin]])
+  ready = run_of(Sample { number: 999 }, [[Move.fill, :pipette_acid, :begin]])
   tab = resume_with(ready, :calculate, Entries { first: "2", final: "3", answer: "4" })
   tab.store(:local, "logbook", "[{texts.join(",")}]")
   tab.reload()

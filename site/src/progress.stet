@@ -3,8 +3,8 @@ import json { Json }
 import storage
 import ./rules/entries { Entries }
 import ./rules/move { Move }
+import ./rules/run { EarlierMoves, Run }
 import ./rules/sample { Sample }
-import ./rules/series { EarlierMoves, Series }
 import ./rules/sight { EyeHeight }
 import ./step { Step }
 
@@ -32,7 +32,7 @@ pub fn save(take progress: Progress) { @saved.set(progress) }
 pub fn load() -> Progress? {
   found = try @saved.value
   if found.earlier.size != found.entries.earlier.size { return none }
-  series = try Series.played(found.sample, found.earlier, found.moves)
-  has_begun = series.last.bench.has_begun()
+  run = try Run.played(found.sample, found.earlier, found.moves)
+  has_begun = run.last.bench.has_begun()
   if has_begun == (found.step is :prepare | :first_reading) { none } else { found }
 }

@@ -5,12 +5,12 @@ import ./flow { Flow }
 import ./logbook
 import ./navigation
 import ./progress { Progress }
-import ./rules/attempt { Attempt }
 import ./rules/entries { Entries, Problem }
+import ./rules/finished_run { FinishedRun }
 import ./rules/move { Move }
 import ./rules/report { Row }
+import ./rules/run { Run }
 import ./rules/sample { Sample }
-import ./rules/series { Series }
 import ./rules/sight { EyeHeight }
 import ./step { Step }
 
@@ -18,10 +18,10 @@ const drops_per_eye_step = 100
 
 var on_arrival = progress.load() else Progress { sample: random_sample() }
 
-pub var series = Series.played(@on_arrival.sample, @on_arrival.earlier, @on_arrival.moves)
+pub var run = Run.played(@on_arrival.sample, @on_arrival.earlier, @on_arrival.moves)
   else panic("loading checks the moves")
 
-pub live run = @series.last
+pub live titration = @run.last
 pub var step = @on_arrival.step
 pub var eye: EyeHeight = @on_arrival.eye
 pub var entries = @on_arrival.entries
@@ -29,29 +29,29 @@ pub var problem: Problem? = none
 pub var flow = Flow.closed
 
 // Only a titration that has begun can be handed in, and the level can't move while it's being read.
-tested claim @series.last.bench.has_begun() == (@step is :titrate | :final_reading | :calculate)
+tested claim @run.last.bench.has_begun() == (@step is :titrate | :final_reading | :calculate)
 tested claim @flow == :closed or @step is :prepare | :titrate
-tested claim @entries.earlier.size == @series.earlier.size
+tested claim @entries.earlier.size == @run.earlier.size
 
-pub live is_repeat = not @series.earlier.is_empty()
-pub live has_unfinished_work = @is_repeat or not @run.moves.is_empty()
+pub live is_repeat = not @run.earlier.is_empty()
+pub live has_unfinished_work = @is_repeat or not @titration.moves.is_empty()
 
 // This is the row of the titration in hand, once it's over and both its readings are valid.
 live last_row: Row? = if @step is :final_reading | :calculate { @entries.valid_row() } else { none }
 
 pub live results = if @last_row is some(row) { @entries.earlier + [row] } else { @entries.earlier }
-pub live can_repeat = @last_row is not none and @series.can_repeat()
+pub live can_repeat = @last_row is not none and @run.can_repeat()
 
 // At any other step, a drop would make a reading wrong after it had been rightly taken.
 pub live can_use_tap = @step is :prepare | :titrate
 
 task keep_progress {
-  restart on @series, @step, @eye, @entries
+  restart on @run, @step, @eye, @entries
 
   progress.save(Progress {
-    sample: @run.sample(),
-    earlier: @series.earlier_moves(),
-    moves: @run.moves,
+    sample: @titration.sample(),
+    earlier: @run.earlier_moves(),
+    moves: @titration.moves,
     step: @step,
     eye: @eye,
     entries: @entries,
@@ -60,7 +60,7 @@ task keep_progress {
 
 // A run outlasts a reload but not its tab. Preparing the first titration is quick to do again.
 task ask_before_leaving {
-  run while @is_repeat or @run.bench.has_begun()
+  run while @is_repeat or @titration.bench.has_begun()
 
   await router.ask_before_leaving("Leave, and lose the run that you're in the middle of?")
 }
@@ -68,7 +68,7 @@ task ask_before_leaving {
 pub fn start(sample: Sample) {
   close_tap()
   fresh = Progress { sample }
-  (@series, @step, @eye, @entries) = (Series(sample), fresh.step, fresh.eye, fresh.entries)
+  (@run, @step, @eye, @entries) = (Run(sample), fresh.step, fresh.eye, fresh.entries)
   @problem = none
 }
 
@@ -80,7 +80,7 @@ fn go_to(next: Step) {
 }
 
 pub fn finish_preparing() {
-  refusal = @run.bench.refusal(:begin) else return go_to(:first_reading)
+  refusal = @titration.bench.refusal(:begin) else return go_to(:first_reading)
   toasts.show(refusal.message)
 }
 
@@ -102,15 +102,15 @@ pub fn begin_calculation() {
 
 pub fn titrate_again() {
   row = @entries.row() catch found { return point_out(found) }
-  @series.repeat()
+  @run.repeat()
   @entries = Entries { earlier: @entries.earlier + [row], is_chosen: false }
   go_to(:prepare)
 }
 
 pub fn hand_in() {
   report = @entries.report() catch found { return point_out(found) }
-  logbook.record(Attempt(@series, report))
-  start(@run.sample())
+  logbook.record(FinishedRun(@run, report))
+  start(@titration.sample())
   navigation.show_debrief()
 }
 
@@ -133,20 +133,20 @@ pub fn random_sample() -> Sample { Sample { number: 100 + Random.below(900) } }
 
 // Makes a move, or tells the student why it can't be made and returns false.
 pub fn perform(move: Move) -> ignorable Bool {
-  (level_before, titer_before) = (@run.bench.level(), @run.bench.titer())
-  if @series.attempt(move) is some(refusal) {
+  (level_before, titer_before) = (@titration.bench.level(), @titration.bench.titer())
+  if @run.try_move(move) is some(refusal) {
     toasts.show(refusal.message)
     return false
   }
 
   // Someone who went back and moved the meniscus has to take that reading again.
-  if @run.bench.level() != level_before {
-    first: Text = if @run.bench.has_begun() { @entries.first } else { "" }
+  if @titration.bench.level() != level_before {
+    first: Text = if @titration.bench.has_begun() { @entries.first } else { "" }
     @entries = Entries { ..@entries, first, final: "", is_chosen: false, answer: "" }
   }
 
   // The falling meniscus leaves the eye above it.
-  if @run.bench.titer() / drops_per_eye_step > titer_before / drops_per_eye_step {
+  if @titration.bench.titer() / drops_per_eye_step > titer_before / drops_per_eye_step {
     @eye = min(@eye + 1, 3)
   }
 

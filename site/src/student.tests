@@ -2,13 +2,13 @@
 import json
 import test_tabs { BrowserTab, css, open_tab, wait }
 import ./progress { Progress }
-import ./rules/attempt { Attempt }
 import ./rules/entries { Entries }
+import ./rules/finished_run { FinishedRun }
+import ./rules/fixtures { finished_alone, rightly_read, sloppy_titration, true_report }
 import ./rules/logged { Logged }
 import ./rules/report { Answer, Report }
 import ./rules/run { Run }
-import ./rules/runs { attempt_of, rightly_read, sloppy_run, true_report }
-import ./rules/series { Series }
+import ./rules/titration { Titration }
 import ./step { Step }
 
 pub fn open_sample(number: Int) -> BrowserTab {
@@ -81,17 +81,17 @@ pub fn ticks(tab: BrowserTab) -> List<Bool> {
 }
 
 // Comes back to the bench at this step of the last titration. Every reading so far is right.
-pub fn resume(series: Series, step: Step) -> BrowserTab {
-  report = true_report(series, [series.runs().size], 0.0)
+pub fn resume(run: Run, step: Step) -> BrowserTab {
+  report = true_report(run, [run.titrations().size], 0.0)
   final = if step == :calculate { report.final.text() } else { "" }
-  resume_with(series, step, Entries { earlier: report.earlier, first: report.first.text(), final })
+  resume_with(run, step, Entries { earlier: report.earlier, first: report.first.text(), final })
 }
 
-pub fn resume_with(series: Series, step: Step, entries: Entries) -> BrowserTab {
+pub fn resume_with(run: Run, step: Step, entries: Entries) -> BrowserTab {
   unfinished = Progress {
-    sample: series.sample,
-    earlier: series.earlier_moves(),
-    moves: series.last.moves,
+    sample: run.sample,
+    earlier: run.earlier_moves(),
+    moves: run.last.moves,
     step,
     entries,
   }
@@ -103,16 +103,16 @@ pub fn resume_with(series: Series, step: Step, entries: Entries) -> BrowserTab {
   tab
 }
 
-pub fn open_debrief(run: Run, report: Report) -> BrowserTab {
-  open_attempt(attempt_of(run, report))
+pub fn open_debrief(titration: Titration, report: Report) -> BrowserTab {
+  open_finished(finished_alone(titration, report))
 }
 
-pub fn open_series(series: Series, chosen: [Int], answer: Answer) -> BrowserTab {
-  open_attempt(rightly_read(series, chosen, answer))
+pub fn open_rightly_read(run: Run, chosen: [Int], answer: Answer) -> BrowserTab {
+  open_finished(rightly_read(run, chosen, answer))
 }
 
-pub fn open_attempt(attempt: Attempt) -> BrowserTab {
-  logged: List<Logged> = [Logged { number: 1, attempt }]
+pub fn open_finished(finished: FinishedRun) -> BrowserTab {
+  logged: List<Logged> = [Logged { number: 1, finished }]
   tab = open_tab("/")
   tab.set_frame_rate(10)
   tab.store(:local, "logbook", json.encode(logged))
@@ -122,5 +122,5 @@ pub fn open_attempt(attempt: Attempt) -> BrowserTab {
 
 // This has all ten slips. rules/replay.tests works out its titers by hand.
 pub fn open_sloppy_debrief() -> BrowserTab {
-  open_debrief(sloppy_run(), Report { first: 1.85, final: 26.85, answer: 0.1074 })
+  open_debrief(sloppy_titration(), Report { first: 1.85, final: 26.85, answer: 0.1074 })
 }

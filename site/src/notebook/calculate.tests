@@ -1,5 +1,5 @@
 import test_tabs { BrowserTab, css }
-import ../rules/runs { careful_series }
+import ../rules/fixtures { careful_run }
 import ../shown { marks, no_slip_has_a_cost }
 import ../student {
   click_each, hand_in, open_sample, prepare_carefully, read_lens, resume, run_tap, take_reading,
@@ -25,7 +25,7 @@ test "the calculation starts from the readings that were written down" {
 
 test "the mark for agreement is mentioned, and a run can be handed in without it" {
   is_repeat = each(false, true)
-  tab = resume(careful_series(if is_repeat { [490, 476] } else { [476] }), :calculate)
+  tab = resume(careful_run(if is_repeat { [490, 476] } else { [476] }), :calculate)
   expect tab.is_visible("There's a mark for using two or more titers that agree to within 0.10 mL.")
   if is_repeat { tab.click("Titration 2") }
   hand_in(tab, "0.0952")
@@ -34,7 +34,7 @@ test "the mark for agreement is mentioned, and a run can be handed in without it
 }
 
 test "the calculating step says how far the working may be rounded" {
-  tab = resume(careful_series(if each(true, false) { [476, 477] } else { [476] }), :calculate)
+  tab = resume(careful_run(if each(true, false) { [476, 477] } else { [476] }), :calculate)
   expect tab.has_text(
     css(".step"),
     "Keep a mean titer to at least two decimals, and round nothing else until the answer.",

@@ -9,10 +9,10 @@ live is_listening = storage.slot("demonstrator", false)
 const roughest_guide: Milliliters = 3.00
 
 fn next_words() -> Text {
-  careful = advise(session.run.bench)
+  careful = advise(session.titration.bench)
   next = if session.is_repeat { careful } else { roughly(careful) }
   match session.step {
-    :prepare if session.flow != :closed and session.run.bench.bubble() == 0 =>
+    :prepare if session.flow != :closed and session.titration.bench.bubble() == 0 =>
       "The tip is full, so close the tap."
     :first_reading if next != :read => "Go back a step first. {next.words}"
     :titrate if next is :stream | :trickle => by_the_rough_titer(next)
@@ -24,7 +24,7 @@ fn next_words() -> Text {
 }
 
 fn by_the_rough_titer(next: Advice) -> Text {
-  (rough, bench) = (session.results[0].titer(), session.run.bench)
+  (rough, bench) = (session.results[0].titer(), session.titration.bench)
   if (rough - volume_of(bench.titer() + bench.drops_to_neutral())).abs() > roughest_guide {
     "Your rough titer is too far out to go by. {next.words}"
   } else if next == :stream {
@@ -37,7 +37,7 @@ fn by_the_rough_titer(next: Advice) -> Text {
 fn how_to_get_the_titer() -> Text {
   if not session.is_repeat {
     "One titer can't be checked, so titrate again. To use just this one, subtract your readings."
-  } else if session.series.can_repeat() {
+  } else if session.run.can_repeat() {
     "Titrate again until two careful titers agree within 0.10 mL. Tick those, and take their mean."
   } else {
     "Tick the careful titers that agree best, and take their mean."

@@ -1,5 +1,5 @@
 import test_tabs { css, wait }
-import ../rules/runs { careful_series }
+import ../rules/fixtures { careful_run }
 import ../student { click_each, open_sample, prepare_carefully, resume, run_tap, take_reading }
 
 test "the demonstrator is silent until asked, and then follows the bench" with test_tabs {
@@ -25,7 +25,7 @@ test "the demonstrator is silent until asked, and then follows the bench" with t
 
 test "the first titration is a quick rough one, and the next slows down near its titer"
     with test_tabs {
-  tab = resume(careful_series([470]), :titrate)
+  tab = resume(careful_run([470]), :titrate)
   advice_line = css(".advice")
   tab.click("Talk me through it")
   expect tab.has_text(advice_line, "quick rough titration. Let it stream")
@@ -51,7 +51,7 @@ test "the first titration is a quick rough one, and the next slows down near its
 }
 
 test "nobody is told to go by a wild rough titer, or to do a seventh titration" with test_tabs {
-  tab = resume(careful_series([900, 1, 1, 1, 1, 1]), :titrate)
+  tab = resume(careful_run([900, 1, 1, 1, 1, 1]), :titrate)
   tab.click("Talk me through it")
   expect tab.has_text(css(".advice"), "too far out to go by")
   take_reading(tab, "Final reading")

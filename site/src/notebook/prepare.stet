@@ -12,14 +12,14 @@ pub view Prepare() {
   <div class="step">
     <p>
       if session.is_repeat {
-        "This is titration {session.series.earlier.size + 1}, of {most_titrations} at most. The flask has been poured away, and the rest is as you left it."
+        "This is titration {session.run.earlier.size + 1}, of {most_titrations} at most. The flask has been poured away, and the rest is as you left it."
       } else {
-        "Find the concentration of this {session.run.sample().acid().title}, then see what each slip cost you. The glassware is still wet from the wash."
+        "Find the concentration of this {session.titration.sample().acid().title}, then see what each slip cost you. The glassware is still wet from the wash."
       }
     </p>
     <Station glass={:burette}>
       <button on.click={perform(:fill)}>"Fill with alkali"</button>
-      <button disabled={not session.run.bench.has_funnel} on.click={perform(:remove_funnel)}>
+      <button disabled={not session.titration.bench.has_funnel} on.click={perform(:remove_funnel)}>
         "Take out the funnel"
       </button>
       <small class="muted">"Run the tap into the waste:"</small>
@@ -40,7 +40,7 @@ view Station(glass: Glass, children: view() = view() {}) {
   <section class="station">
     <header>
       <h3>{glass.place.title}</h3>
-      <p class="muted state" role="status">{state_of(glass, session.run.bench)}</p>
+      <p class="muted state" role="status">{state_of(glass, session.titration.bench)}</p>
     </header>
     <div class="moves">
       <button aria-label="Rinse with water: {glass.name}" on.click={perform(:rinse(glass, :water))}>

@@ -1,5 +1,5 @@
 import test_tabs { BrowserTab, css }
-import ../rules/runs { careful_series }
+import ../rules/fixtures { careful_run }
 import ../shown { figure }
 import ../student {
   click_each, hand_in, observation, read_lens, results, resume, run_tap, take_reading, ticks,
@@ -21,7 +21,7 @@ fn titrate_quickly(tab: BrowserTab) {
 
 test "a rough titration and two repeats are handed in as one run, and reloads lose nothing" {
   set_time_limit(120s)
-  tab = resume(careful_series([490]), :calculate)
+  tab = resume(careful_run([490]), :calculate)
   prepare_again(tab)
   take_reading(tab, "First reading")
   titrate_quickly(tab)
@@ -54,7 +54,7 @@ test "a rough titration and two repeats are handed in as one run, and reloads lo
 test "another titration is offered once both readings are valid, and not after the sixth" {
   set_time_limit(120s)
   count = each(1, 5, 6)
-  tab = resume(careful_series(List.filled(count, 20)), :final_reading)
+  tab = resume(careful_run(List.filled(count, 20)), :final_reading)
   for final in ["", "pink", "1.05"] {
     tab.type("Final reading", final)
     expect not tab.is_visible("Titrate again")
@@ -68,7 +68,7 @@ test "another titration is offered once both readings are valid, and not after t
 }
 
 test "the results table is at every step, with what was written and not what was true" {
-  tab = resume(careful_series([490]), :calculate)
+  tab = resume(careful_run([490]), :calculate)
   tab.type("Final reading", "30")
   tab.type("Concentration of the acid", "0.112")
   prepare_again(tab)
@@ -93,7 +93,7 @@ test "the results table is at every step, with what was written and not what was
 }
 
 test "a repeat begins on the bench that was left, with its low burette and its film" {
-  tab = resume(careful_series([900]), :calculate)
+  tab = resume(careful_run([900]), :calculate)
   tab.click("Titrate again")
   tab.reload()
   expect tab.texts(css(".state"))
@@ -109,7 +109,7 @@ test "a repeat begins on the bench that was left, with its low burette and its f
 }
 
 test "on a small phone, the refusal of no ticks is in sight with all six titers" {
-  tab = resume(careful_series([490, 476, 477, 478, 479, 480]), :calculate)
+  tab = resume(careful_run([490, 476, 477, 478, 479, 480]), :calculate)
   tab.resize(360, 640)
   tab.click("Hand it in")
   scene = tab.bounding_box(css(".scene"))
@@ -120,7 +120,7 @@ test "on a small phone, the refusal of no ticks is in sight with all six titers"
 
 test "ticks stay on titrating again, and another drop rubs out just its own titration's" {
   set_time_limit(120s)
-  tab = resume(careful_series([476, 477]), :calculate)
+  tab = resume(careful_run([476, 477]), :calculate)
   click_each(tab, ["Titration 1", "Titration 2"])
   prepare_again(tab)
   take_reading(tab, "First reading")
@@ -140,7 +140,7 @@ test "ticks stay on titrating again, and another drop rubs out just its own titr
 }
 
 test "a row leaves the table while its readings are out of order, and comes back with its tick" {
-  tab = resume(careful_series([476, 477]), :calculate)
+  tab = resume(careful_run([476, 477]), :calculate)
   click_each(tab, ["Titration 1", "Titration 2"])
   tab.type("Concentration of the acid", "0.0953")
   tab.type("Final reading", "1")

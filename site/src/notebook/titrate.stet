@@ -6,7 +6,7 @@ import ../session
 import ./tap { TapControls }
 
 pub view Titrate() {
-  live splashes = session.run.bench.glass.drops(:wall)
+  live splashes = session.titration.bench.glass.drops(:wall)
 
   <div class="step">
     <p>
@@ -36,11 +36,11 @@ pub view Titrate() {
       </div>
     </section>
     <div class="observation">
-      <Swatch bench={session.run.bench}/>
-      <p role="status">{describe_flask(session.run.bench)}</p>
+      <Swatch bench={session.titration.bench}/>
+      <p role="status">{describe_flask(session.titration.bench)}</p>
     </div>
     <footer>
-      if session.run.bench.has_funnel {
+      if session.titration.bench.has_funnel {
         <button class="ghost" on.click={session.perform(:remove_funnel)}>
           "Take out the funnel"
         </button>

@@ -1,5 +1,5 @@
 import test_tabs { BrowserTab, css, wait }
-import ../rules/runs { careful_series }
+import ../rules/fixtures { careful_run }
 import ../student {
   click_each, drip_until_pink, number_at, observation, open_sample, prepare_carefully, read_lens,
   resume, run_tap, take_reading,
@@ -127,7 +127,7 @@ test "on a phone, nothing that happens in a titration pushes its controls or wor
 
 test "on a phone, a table of five earlier titrations pushes no control or words out of sight" {
   set_time_limit(120s)
-  tab = resume(careful_series([490, 476, 477, 478, 479, 400]), :titrate)
+  tab = resume(careful_run([490, 476, 477, 478, 479, 400]), :titrate)
   tab.resize(390, 800)
   tab.set_storage_full(true)
   tab.click("One drop")

@@ -1,11 +1,11 @@
 // The total of marks, and the mark for agreement.
 import test_tabs { BrowserTab, css }
-import ../rules/attempt { Attempt }
+import ../rules/finished_run { FinishedRun }
+import ../rules/fixtures { careful_run, true_report }
 import ../rules/report { Answer, Reading, Report, Row }
-import ../rules/runs { careful_series, true_report }
 import ../rules/units { Molarity }
 import ../shown { cost, marks }
-import ../student { open_attempt, open_series }
+import ../student { open_finished, open_rightly_read }
 
 with test_tabs
 
@@ -14,11 +14,11 @@ test "two careful titers after a rough one get full marks, if they're worked out
     (Molarity(0.0953), "11 of 11, lost on Nothing"),
     (Molarity(0.0962), "10 of 11, lost on Arithmetic"),
   )
-  expect marks(open_series(careful_series([490, 476, 477]), [2, 3], answer)) == expected
+  expect marks(open_rightly_read(careful_run([490, 476, 477]), [2, 3], answer)) == expected
 }
 
 test "choosing the rough titer too loses Agreement, after the end point that it opens on" {
-  tab = open_series(careful_series([490, 476, 477]), [1, 2, 3], 0.0962)
+  tab = open_rightly_read(careful_run([490, 476, 477]), [1, 2, 3], 0.0962)
   expect tab.has_text(css(".agreement"), "0.70 mL")
   expect cost(tab, :end_point) == "+0.0010 mol/L"
   expect tab.texts(css(".slip h3")) == ["End point, titration 1"]
@@ -26,14 +26,14 @@ test "choosing the rough titer too loses Agreement, after the end point that it 
 }
 
 test "a single ticked titer loses Agreement, which has no bar and isn't opened on" {
-  tab = open_series(careful_series([490, 476, 477]), [2], 0.0952)
+  tab = open_rightly_read(careful_run([490, 476, 477]), [2], 0.0952)
   expect tab.count(css(".cost")) == 12
     and tab.texts(css(".slip h3")) == ["Burette rinse, titration 2"]
   expect marks(tab) == "10 of 11, lost on Agreement"
 }
 
 test "titers that overshoot alike keep Agreement" {
-  tab = open_series(careful_series([490, 490]), [1, 2], 0.0980)
+  tab = open_rightly_read(careful_run([490, 490]), [1, 2], 0.0980)
   expect cost(tab, :end_point) == "+0.0028 mol/L"
   expect not tab.has_text(css(".titrations"), "misreading")
   expect marks(tab) == "10 of 11, lost on End point"
@@ -44,17 +44,14 @@ test "a spread of 0.10 mL keeps Agreement, and one of 0.15 mL loses it" {
     (478, Molarity(0.0954), "0.10 mL", "10 of 11, lost on End point"),
     (479, Molarity(0.0955), "0.15 mL", "9 of 11, lost on End point, Agreement"),
   )
-  tab = open_series(careful_series([476, drops]), [1, 2], answer)
+  tab = open_rightly_read(careful_run([476, drops]), [1, 2], answer)
   expect tab.has_text(css(".agreement"), spread)
   expect marks(tab) == expected
 }
 
 test "a misreading that parts two titers loses just its own mark, and the debrief says why" {
-  series = careful_series([490, 476, 477])
-  tab = open_attempt(Attempt(series, Report {
-    ..true_report(series, [2, 3], 0.0973),
-    final: 25.90,
-  }))
+  run = careful_run([490, 476, 477])
+  tab = open_finished(FinishedRun(run, Report { ..true_report(run, [2, 3], 0.0973), final: 25.90 }))
 
   expect tab.texts(css(".agreement"))
     == ["Your chosen titers don't agree, with a spread of 1.05 mL."]
@@ -66,7 +63,7 @@ test "a misreading that parts two titers loses just its own mark, and the debrie
 fn open_as_written(drops: [Size], readings: [Reading; 4], answer: Answer) -> BrowserTab {
   earlier: List<Row> = [Row { first: readings[0], final: readings[1], is_chosen: true }]
   report = Report { earlier, first: readings[2], final: readings[3], answer }
-  open_attempt(Attempt(careful_series(drops), report))
+  open_finished(FinishedRun(careful_run(drops), report))
 }
 
 fn is_excused(tab: BrowserTab) -> Bool { tab.screen().contains("would have agreed") }

@@ -1,11 +1,11 @@
-// Plays a run with one slip and without it, side by side.
+// Plays a titration with one slip and without it, side by side.
 import icons { Icon }
 import ../flow { Flow }
 import ../rules/bench { Bench }
 import ../rules/mean { concentration_from }
 import ../rules/replay
-import ../rules/run { Run }
 import ../rules/slip { Slip }
+import ../rules/titration { Titration }
 import ../rules/units { volume_of }
 import ../scene/burette { Burette }
 import ../scene/flask { Flask }
@@ -13,9 +13,9 @@ import ../scene/lens { Lens }
 import ./curves { Curves }
 import ./figures { molarity }
 
-pub view Player(run: Run, slip: Slip) {
-  live kept = replay.keeping(run, slip).drop_by_drop()
-  live removed = replay.without(run, slip).drop_by_drop()
+pub view Player(titration: Titration, slip: Slip) {
+  live kept = replay.keeping(titration, slip).drop_by_drop()
+  live removed = replay.without(titration, slip).drop_by_drop()
   live last_drop = max(@kept.size, @removed.size) - 1
   var drop = 0
 

@@ -1,9 +1,9 @@
 // The debrief's screen.
 import ../logbook
 import ../navigation
-import ../rules/attempt { Attempt }
 import ../rules/debrief { Debrief, full_marks }
-import ../rules/example { example_attempt }
+import ../rules/example { example_run }
+import ../rules/finished_run { FinishedRun }
 import ../rules/report { widest_agreement }
 import ../rules/slip { Slip }
 import ./figures { molarity, percent, quoted_answer }
@@ -19,12 +19,12 @@ pub view Review() {
   var opened = logbook.under_review
 
   if @opened is some(logged) {
-    <AttemptReview title="Run {logged.number}" attempt={logged.attempt}/>
+    <RunReview title="Run {logged.number}" finished={logged.finished}/>
   } else {
     <p class="alert">
       "This is an example. Hand in a run at the bench, and your own debrief will be here."
     </p>
-    <AttemptReview title="Example" attempt={example_attempt()}/>
+    <RunReview title="Example" finished={example_run()}/>
   }
 }
 
@@ -33,12 +33,12 @@ fn verdict(debrief: Debrief) -> Text {
   "Your answer was {percent(debrief.error(), debrief.truth())} too {if debrief.error() > 0.0 { "high" } else { "low" }}"
 }
 
-view AttemptReview(title: Str, attempt: Attempt) {
-  live runs = attempt.series().runs()
-  live benches = @runs.map(run => run.drop_by_drop())
-  live summary = attempt.debrief()
-  var chosen: Slip? = none
-  live shown = @chosen else @summary.opening_slip()
+view RunReview(title: Str, finished: FinishedRun) {
+  live titrations = finished.run().titrations()
+  live benches = @titrations.map(titration => titration.drop_by_drop())
+  live summary = finished.debrief()
+  var picked: Slip? = none
+  live shown = @picked else @summary.opening_slip()
 
   // This is the position of a titration that's being looked at by itself.
   var opened: Int? = none
@@ -49,38 +49,38 @@ view AttemptReview(title: Str, attempt: Attempt) {
     @opened = position
 
     // The arithmetic belongs to no one titration.
-    if position is not none and @shown == :arithmetic { @chosen = :end_point }
+    if position is not none and @shown == :arithmetic { @picked = :end_point }
     Window.focus("breakdown-heading")
     Window.scroll_into_view("breakdown")
   }
 
-  fn choose(slip: Slip) {
-    @chosen = slip
+  fn show(slip: Slip) {
+    @picked = slip
     Window.scroll_into_view("slip")
   }
 
   <header>
     <div>
       <p class="muted subject">
-        "{title} · Sample {attempt.sample.number}, {attempt.sample.acid().title}"
+        "{title} · Sample {finished.sample.number}, {finished.sample.acid().title}"
       </p>
       <h2 id="verdict" tabindex="-1">{verdict(@summary)}</h2>
     </div>
     <dl class="figures">
       <div>
-        <dt>"Your answer"</dt><dd>"{quoted_answer(attempt.report)} " <small>"mol/L"</small></dd>
+        <dt>"Your answer"</dt><dd>"{quoted_answer(finished.report)} " <small>"mol/L"</small></dd>
       </div>
       <div><dt>"The truth"</dt><dd>"{molarity(@summary.truth())} " <small>"mol/L"</small></dd></div>
       <div><dt>"Marks"</dt><dd>"{@summary.marks()} " <small>"of {full_marks}"</small></dd></div>
     </dl>
     <button class="primary" on.click={navigation.show(:bench)}>"Back to the bench"</button>
   </header>
-  <section class="titrations" class.several={@runs.size > 1}>
-    if @runs.size > 1 {
-      <TitrationList report={attempt.report} opened={@opened} on.open={open(value)}/>
+  <section class="titrations" class.several={@titrations.size > 1}>
+    if @titrations.size > 1 {
+      <TitrationList report={finished.report} opened={@opened} on.open={open(value)}/>
     }
     <p>
-      <strong class="agreement">{agreement(attempt.report)}</strong>
+      <strong class="agreement">{agreement(finished.report)}</strong>
       " "
       if @summary.earns_agreement() {
         <span class="badge success">"Agreement mark kept"</span>
@@ -88,25 +88,25 @@ view AttemptReview(title: Str, attempt: Attempt) {
         <span class="badge primary">"Agreement mark lost"</span>
       }
       <span class="muted">
-        if @summary.earns_agreement() and not attempt.report.titers_agree() {
+        if @summary.earns_agreement() and not finished.report.titers_agree() {
           " They would have agreed but for misreading the burette, which is never penalized twice."
         }
         " Titers agree if at least two are chosen, and they span no more than {widest_agreement} mL."
-        if @runs.size > 1 { " Open any titration to see what moved its titer." }
+        if @titrations.size > 1 { " Open any titration to see what moved its titer." }
       </span>
     </p>
   </section>
   <div class="halves">
     <div id="breakdown">
       if @opened is none {
-        <Waterfall debrief={@summary} benches={@benches} chosen={@shown} on.choose={choose(value)}/>
+        <Waterfall debrief={@summary} benches={@benches} shown={@shown} on.show={show(value)}/>
       } else {
         <Shifts
           debrief={@summary}
           at={@at}
           benches={@benches[@at]}
-          chosen={@shown}
-          on.choose={choose(value)}
+          shown={@shown}
+          on.show={show(value)}
           on.close={open(none)}
         />
       }
@@ -114,16 +114,16 @@ view AttemptReview(title: Str, attempt: Attempt) {
     <section id="slip" class="slip">
       <h3>
         {@shown.title}
-        if @runs.size > 1 and @shown != :arithmetic { ", titration {@at + 1}" }
+        if @titrations.size > 1 and @shown != :arithmetic { ", titration {@at + 1}" }
       </h3>
       <p>{lesson(@shown)}</p>
       match @shown {
         :first_reading => <ReadingReview bench={@benches[@at][0]} written={@row.first}/>
-        :final_reading => <ReadingReview bench={@runs[@at].bench} written={@row.final}/>
+        :final_reading => <ReadingReview bench={@titrations[@at].bench} written={@row.final}/>
         :arithmetic => <Working debrief={@summary}/>
-        else => <Player key="{@shown.name} {@at}" run={@runs[@at]} slip={@shown}/>
+        else => <Player key="{@shown.name} {@at}" titration={@titrations[@at]} slip={@shown}/>
       }
     </section>
   </div>
-  <Ledger glass={@runs[@runs.size - 1].bench.glass}/>
+  <Ledger glass={@titrations[@titrations.size - 1].bench.glass}/>
 }

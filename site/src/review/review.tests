@@ -1,12 +1,12 @@
 import test_tabs { css }
-import ../rules/attempt { Attempt }
+import ../rules/finished_run { FinishedRun }
+import ../rules/fixtures { Bursts, drips, sloppy_titration, wild_run, wild_titration }
 import ../rules/move { Move }
 import ../rules/report { Report }
-import ../rules/runs { Bursts, drips, sloppy_run, wild_run, wild_series }
 import ../rules/sample { Sample }
 import ../shown { figure, lost_slips }
 import ../student {
-  click_each, drip_until_pink, hand_in, number_at, open_attempt, open_debrief, open_sample,
+  click_each, drip_until_pink, hand_in, number_at, open_debrief, open_finished, open_sample,
   open_sloppy_debrief, prepare_carefully, run_tap, take_reading,
 }
 
@@ -109,7 +109,7 @@ test "an example stands in until there's a run, and looking at it leaves the ben
 
 test "a wild answer runs off the chart, and leaves room for the other bars" {
   // The slips span 81 ten-thousandths, and the answer gets as much again.
-  tab = open_debrief(sloppy_run(), Report { first: 1.85, final: 26.85, answer: 100.0 })
+  tab = open_debrief(sloppy_titration(), Report { first: 1.85, final: 26.85, answer: 100.0 })
   expect tab.texts(css("h2")) == ["Your answer was 108,714% too high"]
   expect number_at(tab, "[data-slip=burette_rinse] rect", "width").is_near(14.0 / 1.62, 0.01)
   expect number_at(tab, "[data-slip=arithmetic] .off-right", "width") == 50.0
@@ -122,7 +122,7 @@ test "a run with no drops, or with the whole burette, has a debrief for any repo
     Report { first: 0.00, final: 50.00, answer: 0.0 },
     Report { first: 49.99, final: 50.00, answer: 1000.0 },
   )
-  tab = open_debrief(wild_run(Sample { number: 104 }, [], bursts), report)
+  tab = open_debrief(wild_titration(Sample { number: 104 }, [], bursts), report)
   for slip in Slip.all {
     tab.click(css("[data-slip={slip.name}]"))
     expect tab.texts(css(".slip h3")) == [Text(slip.title)]
@@ -138,7 +138,7 @@ test "the page draws any part of any run's debrief" (
   pick: u8,
 ) {
   set_time_limit(120s)
-  tab = open_attempt(Attempt(wild_series(sample, plans, report.row_count()), report))
+  tab = open_finished(FinishedRun(wild_run(sample, plans, report.row_count()), report))
   tab.click(css("[data-slip={slip.name}]"))
   expect tab.count(css(".cost")) == 12 and tab.count(css(".curves, .reading, .working")) == 1
   expect tab.count(css(".slip figure")) == if slip.is_handling() { 2 } else { 0 }

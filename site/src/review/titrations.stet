@@ -25,14 +25,7 @@ pub view TitrationList(report: Report, opened: Int?, on.open: Int) {
 pub data Shift { slip: Slip, volume: Text }
 pub Shift is fields.Fields
 
-pub view Shifts(
-  debrief: Debrief,
-  at: Int,
-  benches: [Bench],
-  chosen: Slip,
-  on.choose: Slip,
-  on.close,
-) {
+pub view Shifts(debrief: Debrief, at: Int, benches: [Bench], shown: Slip, on.show: Slip, on.close) {
   live columns = [
     data_table.column("slip", "Slip", sortable: false),
     data_table.column("volume", "Titer moved", sortable: false, numeric: true),
@@ -59,8 +52,8 @@ pub view Shifts(
           <button
             class="link"
             data-slip={shift.slip.name}
-            aria-pressed={shift.slip == chosen}
-            on.click={on.choose(shift.slip)}
+            aria-pressed={shift.slip == shown}
+            on.click={on.show(shift.slip)}
           >
             {shift.slip.title}
           </button>

@@ -1,12 +1,12 @@
 import test_tabs { css, wait }
-import ../rules/runs { careful_series, unrinsed_series }
+import ../rules/fixtures { careful_run, unrinsed_run }
 import ../shown { figure }
-import ../student { open_series, open_sloppy_debrief, read_lens, results }
+import ../student { open_rightly_read, open_sloppy_debrief, read_lens, results }
 
 with test_tabs
 
 test "every titration is listed, and just the chosen ones are costed and compared" {
-  tab = open_series(careful_series([490, 476, 477]), [2, 3], 0.0953)
+  tab = open_rightly_read(careful_run([490, 476, 477]), [2, 3], 0.0953)
   expect results(tab) == ["2.00 26.50 24.50", "1.05 24.85 23.80", "1.05 24.90 23.85"]
   expect tab.texts(css(".use")) == ["left out", "chosen", "chosen"]
   expect tab.texts(css(".agreement")) == ["Your chosen titers agree, with a spread of 0.05 mL."]
@@ -21,7 +21,7 @@ test "every titration is listed, and just the chosen ones are costed and compare
 }
 
 test "a titration that was left out has its own shifts, replays and readings" {
-  tab = open_series(careful_series([490, 476, 477]), [2, 3], 0.0962)
+  tab = open_rightly_read(careful_run([490, 476, 477]), [2, 3], 0.0962)
   tab.click("Titration 1")
   expect tab.texts(css(".shifts td:last-child")).join(" ").replace(" mL", "")
     == "0.00 0.00 0.00 0.00 0.00 0.00 +0.70 0.00 0.00"
@@ -43,7 +43,7 @@ test "a titration that was left out has its own shifts, replays and readings" {
 }
 
 test "the working shows the mean, and spots one of every titer" {
-  tab = open_series(careful_series([490, 476, 477]), [2, 3], 0.0962)
+  tab = open_rightly_read(careful_run([490, 476, 477]), [2, 3], 0.0962)
   expect tab.texts(css(".working dd")) == [
     "24.85 − 1.05 = 23.80 mL",
     "24.90 − 1.05 = 23.85 mL",
@@ -57,20 +57,20 @@ test "the working shows the mean, and spots one of every titer" {
 }
 
 test "titers that are far apart don't agree, and one alone can't be checked" {
-  apart = open_series(careful_series([490, 476, 477]), [1, 2, 3], 0.0962)
+  apart = open_rightly_read(careful_run([490, 476, 477]), [1, 2, 3], 0.0962)
   expect apart.texts(css(".agreement"))
     == ["Your chosen titers don't agree, with a spread of 0.70 mL."]
   lone = if each(true, false) {
     open_sloppy_debrief()
   } else {
-    open_series(unrinsed_series(), [2], 0.0944)
+    open_rightly_read(unrinsed_run(), [2], 0.0944)
   }
 
   expect lone.has_text(css(".agreement"), "One titer can't be checked")
 }
 
 test "a leftover film is named, and the ledger covers both titrations" {
-  tab = open_series(unrinsed_series(), [2], 0.0944)
+  tab = open_rightly_read(unrinsed_run(), [2], 0.0944)
   expect tab.texts(css("[data-slip=flask_rinse] small"))
     == ["The last titration's film wasn't rinsed out.", "−0.0008 mol/L"]
 
@@ -82,7 +82,7 @@ test "a leftover film is named, and the ledger covers both titrations" {
 }
 
 test "the debrief of six titrations fits a phone" {
-  tab = open_series(careful_series([490, 476, 477, 400, 900, 478]), [2, 3, 4, 5, 6], 0.1)
+  tab = open_rightly_read(careful_run([490, 476, 477, 400, 900, 478]), [2, 3, 4, 5, 6], 0.1)
   tab.resize(360, 740)
   for button in [css("[data-slip=arithmetic]"), css("button", text: "Titration 1")] {
     tab.click(button)

@@ -7,7 +7,7 @@ import ../rules/units { Molarity }
 import ./figures { signed_molarity, signed_percent }
 import ./words { findings_of_run }
 
-pub view Waterfall(debrief: Debrief, benches: [List<Bench>], chosen: Slip, on.choose: Slip) {
+pub view Waterfall(debrief: Debrief, benches: [List<Bench>], shown: Slip, on.show: Slip) {
   <section class="waterfall">
     <h3 id="breakdown-heading" tabindex="-1">"Where the error came from"</h3>
     <p class="muted">
@@ -25,8 +25,8 @@ pub view Waterfall(debrief: Debrief, benches: [List<Bench>], chosen: Slip, on.ch
       <button
         class="plain entry"
         data-slip={slip.name}
-        aria-pressed={slip == chosen}
-        on.click={on.choose(slip)}
+        aria-pressed={slip == shown}
+        on.click={on.show(slip)}
       >
         <span
           class="mark"

@@ -1,16 +1,18 @@
+import ../rules/fixtures {
+  careful_preparation, drips, finished_alone, sample_102, streams, wild_titration,
+}
 import ../rules/move { Move }
 import ../rules/report { Answer, Report }
-import ../rules/run { Run }
-import ../rules/runs { attempt_of, careful_preparation, drips, sample_102, streams, wild_run }
 import ../rules/sample { Sample }
+import ../rules/titration { Titration }
 
 fn said_of(slip: Slip, moves: [Move], answer: Answer = 0.0920) -> Text {
-  said_of_run(slip, Run(sample_102, moves), answer)
+  said_of_titration(slip, Titration(sample_102, moves), answer)
 }
 
-fn said_of_run(slip: Slip, run: Run, answer: Answer = 0.0920) -> Text {
+fn said_of_titration(slip: Slip, titration: Titration, answer: Answer = 0.0920) -> Text {
   report = Report { first: 2.40, final: 25.40, answer }
-  finding(slip, attempt_of(run, report).debrief(), 0, run.drop_by_drop())
+  finding(slip, finished_alone(titration, report).debrief(), 0, titration.drop_by_drop())
 }
 
 test "the end point is described by how far off it was, and which way" {
@@ -55,15 +57,15 @@ test "a wet funnel doesn't change how many drops were still to go" {
 }
 
 // What someone who stood by and counted the drops would say. They know nothing of replays or costs.
-fn end_point_as_watched(run: Run) -> Text {
-  var watched = Run(run.sample()), over = 0, short = 0, was_blind = false
-  for move in run.moves {
+fn end_point_as_watched(titration: Titration) -> Text {
+  var watched = Titration(titration.sample()), over = 0, short = 0, was_blind = false
+  for move in titration.moves {
     if move is :drip | :stream and watched.bench.glass.at(:flask).spare_alkali() > 0 {
       over += 1
       if watched.bench.shade() == :colorless { was_blind = true }
     }
 
-    watched.attempt(move)
+    watched.try_move(move)
   }
 
   if not watched.bench.has_indicator() { return "With no indicator, it could never turn pink." }
@@ -76,7 +78,7 @@ fn end_point_as_watched(run: Run) -> Text {
   }
 
   while watched.bench.shade() == :colorless {
-    watched.attempt(:drip)
+    watched.try_move(:drip)
     short += 1
   }
 
@@ -84,28 +86,28 @@ fn end_point_as_watched(run: Run) -> Text {
   "You stopped {short.with_noun("drop", "drops")} short of the first lasting pink."
 }
 
-test "what's said of any run is what happened at its bench" (
+test "what's said of any titration is what happened at its bench" (
   sample: Sample,
   before: List<(Move, u8)>,
   after: List<(Move, u8)>,
   indicator_comes_last: Bool,
 ) {
   set_time_limit(120s)
-  var run = wild_run(sample, before, after)
+  var titration = wild_titration(sample, before, after)
   if indicator_comes_last {
-    run = Run(sample, run.moves.sorted_by(move => move == :add_indicator))
+    titration = Titration(sample, titration.moves.sorted_by(move => move == :add_indicator))
   }
 
-  prepared = Run(sample, run.preparing_moves()).bench
+  prepared = Titration(sample, titration.preparing_moves()).bench
   (burette, flask) = (prepared.glass.at(:burette), prepared.glass.at(:flask))
-  last_rinse = run.moves.last_where(move => move is :rinse(:flask, _))
+  last_rinse = titration.moves.last_where(move => move is :rinse(:flask, _))
   extra_acid = if last_rinse == :rinse(:flask, :solution) { 10 } else { 0 }
 
-  expect said_of_run(:burette_rinse, run).contains("full strength")
+  expect said_of_titration(:burette_rinse, titration).contains("full strength")
     == (burette.alkali == 5000 * burette.drops)
-  expect said_of_run(:pipette_rinse, run).contains("full strength")
+  expect said_of_titration(:pipette_rinse, titration).contains("full strength")
     == (flask.acid == (500 + extra_acid) * sample.acid_per_drop())
-  expect said_of_run(:flask_rinse, run).contains("just the acid") == (extra_acid == 0)
-  expect said_of_run(:bubble, run).contains("tip was full") == (prepared.bubble() == 0)
-  expect said_of_run(:end_point, run) == end_point_as_watched(run)
+  expect said_of_titration(:flask_rinse, titration).contains("just the acid") == (extra_acid == 0)
+  expect said_of_titration(:bubble, titration).contains("tip was full") == (prepared.bubble() == 0)
+  expect said_of_titration(:end_point, titration) == end_point_as_watched(titration)
 }

@@ -1,7 +1,7 @@
 import test_tabs { BrowserTab, css }
 import ../rules/entries { Entries }
+import ../rules/fixtures { careful_run, careful_titration, drips, sample_102 }
 import ../rules/report { Report }
-import ../rules/runs { careful_run, careful_series, drips, sample_102 }
 import ../rules/sample { Sample }
 import ../shown { cost, figure }
 import ../student {
@@ -22,16 +22,16 @@ test "each reading is drawn against the meniscus as it was then" {
 }
 
 test "a wild misreading is pointed to, and costs one mark" {
-  run = careful_run(sample_102, drips(460))
-  tab = open_debrief(run, Report { first: 12.40, final: 25.40, answer: 0.0520 })
+  titration = careful_titration(sample_102, drips(460))
+  tab = open_debrief(titration, Report { first: 12.40, final: 25.40, answer: 0.0520 })
   expect tab.texts(css(".written text")) == ["↓", "You wrote 12.40"]
   expect figure(tab, "Marks") == "9 of 11"
   expect tab.texts(css("h2")) == ["Your answer was 43.42% too low"]
 }
 
 test "the working starts from the student's readings, and names their blunder" {
-  run = careful_run(Sample { number: 101 }, drips(447))
-  tab = open_debrief(run, Report { first: 2.00, final: 24.45, answer: 0.0898 })
+  titration = careful_titration(Sample { number: 101 }, drips(447))
+  tab = open_debrief(titration, Report { first: 2.00, final: 24.45, answer: 0.0898 })
   expect tab.texts(css(".working dd")) == [
     "24.45 − 2.00 = 22.45 mL",
     "22.45 mL × 0.1000 mol/L = 2.245 mmol",
@@ -44,7 +44,7 @@ test "the working starts from the student's readings, and names their blunder" {
 
 // The readings are 1.20 and 25.65 mL, which give 0.0978 mol/L.
 fn open_answered(answer: Str) -> BrowserTab {
-  tab = resume_with(careful_series([0]), :calculate, Entries { first: "1.20", final: "25.65" })
+  tab = resume_with(careful_run([0]), :calculate, Entries { first: "1.20", final: "25.65" })
   hand_in(tab, answer)
   tab
 }

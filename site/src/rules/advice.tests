@@ -1,9 +1,9 @@
+import ./fixtures { Bursts, careful_titration, drips, finished_alone, sample_102, wild_titration }
 import ./move { Move }
 import ./outcome { Findings }
 import ./report { Report }
-import ./run { Run }
-import ./runs { Bursts, attempt_of, careful_run, drips, sample_102, wild_run }
 import ./sample { Sample }
+import ./titration { Titration }
 
 table obey(advice: Advice) -> Move {
   :rinse_burette              => :rinse(:burette, :solution)
@@ -20,18 +20,18 @@ table obey(advice: Advice) -> Move {
 }
 
 // Muddles the preparation, and then does just what the demonstrator says until they say to stop.
-fn advised_on(start: Bench, muddle: [Move]) -> Run {
-  var run = Run.starting_on(start, muddle.filter(move => move != :begin))
-  while advise(run.bench) != :stop {
-    refusal = run.attempt(obey(advise(run.bench)))
+fn advised_on(start: Bench, muddle: [Move]) -> Titration {
+  var titration = Titration.starting_on(start, muddle.filter(move => move != :begin))
+  while advise(titration.bench) != :stop {
+    refusal = titration.try_move(obey(advise(titration.bench)))
     expect refusal is none
   }
 
-  run
+  titration
 }
 
-fn has_no_slip(run: Run) -> Bool {
-  Findings(run).replayed_titers.all(titer => titer == run.bench.titer())
+fn has_no_slip(titration: Titration) -> Bool {
+  Findings(titration).replayed_titers.all(titer => titer == titration.bench.titer())
 }
 
 test "from any muddle on a fresh bench, the advice leads to a titration with no slips" (
@@ -49,35 +49,35 @@ test "from any muddle on a used bench, the advice leads to a titration with no s
   muddle: List<Move>,
 ) {
   set_time_limit(120s)
-  expect has_no_slip(advised_on(wild_run(sample, before, after).bench.poured_away(), muddle))
+  expect has_no_slip(advised_on(wild_titration(sample, before, after).bench.poured_away(), muddle))
 }
 
 test "three drops over is past the end point, though a well washed flask is still faint" {
-  run = careful_run(sample_102, List.filled(25, Move.wash_down) + drips(463))
-  expect run.bench.shade() == :faint
-  expect advise(run.bench) == :overshot
+  titration = careful_titration(sample_102, List.filled(25, Move.wash_down) + drips(463))
+  expect titration.bench.shade() == :faint
+  expect advise(titration.bench) == :overshot
 }
 
-test "in any run, the first pink is called the end point, and no drop that would lose its mark is" (
+test "the first pink is always called the end point, and no drop that would lose its mark is" (
   sample: Sample,
   before: List<(Move, u8)>,
   after: List<(Move, u8)>,
   washes: u8,
 ) {
   set_time_limit(120s)
-  var run = wild_run(sample, before, after)
-  run.attempt(:add_indicator)
-  for _ in 0..washes { run.attempt(:wash_down) }
-  while run.bench.shade() == :colorless {
-    run.attempt(:drip)
-    expect (advise(run.bench) == :stop) == (run.bench.shade() != :colorless)
+  var titration = wild_titration(sample, before, after)
+  titration.try_move(:add_indicator)
+  for _ in 0..washes { titration.try_move(:wash_down) }
+  while titration.bench.shade() == :colorless {
+    titration.try_move(:drip)
+    expect (advise(titration.bench) == :stop) == (titration.bench.shade() != :colorless)
   }
 
-  while advise(run.bench) == :stop {
+  while advise(titration.bench) == :stop {
     report = Report { first: 0.00, final: 25.00, answer: 0.1 }
-    expect attempt_of(run, report).debrief().earns_mark(:end_point)
-    run.attempt(:drip)
+    expect finished_alone(titration, report).debrief().earns_mark(:end_point)
+    titration.try_move(:drip)
   }
 
-  expect advise(run.bench) == :overshot
+  expect advise(titration.bench) == :overshot
 }

@@ -1,4 +1,4 @@
-import ./runs { drips, sample_102, streams }
+import ./fixtures { drips, sample_102, streams }
 
 fn after(moves: [Move]) -> Bench {
   var bench = Bench(sample_102)

@@ -93,7 +93,7 @@ pub fn Debrief.worst_titration(self, slip: Slip) -> Int {
     )[0]
 }
 
-// Even a perfect run passes neutral by some part of its last drop. That's nobody's slip.
+// Even a perfect titration passes neutral by some part of its last drop. That's nobody's slip.
 pub fn Debrief.last_drop(self) -> Molarity {
   claim never panics
 

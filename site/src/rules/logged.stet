@@ -1,11 +1,11 @@
 // The logbook's entries, of which the newest comes first.
 import json { Json }
-import ./attempt { Attempt }
+import ./finished_run { FinishedRun }
 
 pub const runs_kept = 25
 
-pub data Logged { number: Int, attempt: Attempt }
-Logged is Json
+pub data Logged { number: Int, finished: FinishedRun }
+Logged is Json { finished as "attempt" }
 
 // Reads each entry by itself, so that damage to one can't spread. A damaged entry is none, and so
 // is the whole result if the text isn't a list.
@@ -22,8 +22,8 @@ pub fn readable_runs(text: Str) -> List<Logged>? {
 
 pub fn count_damaged(text: Str) -> Int? { read_entries(text)?.count(entry => entry is none) }
 
-pub fn add_run(edit runs: List<Logged>, attempt: Attempt) -> Logged {
-  claim result.attempt == attempt and runs.first() == result
+pub fn add_run(edit runs: List<Logged>, finished: FinishedRun) -> Logged {
+  claim result.finished == finished and runs.first() == result
 
   // The others stay, in their order, and only a full logbook loses its oldest.
   claim runs[1..] == (old runs)[..min(old runs.size, 24)]
@@ -39,7 +39,7 @@ pub fn add_run(edit runs: List<Logged>, attempt: Attempt) -> Logged {
   highest = runs.map(logged => logged.number).max() else 0
 
   // Damage can leave a number that nothing follows. Sharing it is better than losing a run.
-  logged = Logged { number: highest.checked_add(1) else highest, attempt }
+  logged = Logged { number: highest.checked_add(1) else highest, finished }
   runs.insert(0, logged)
   runs.truncate(runs_kept)
   logged

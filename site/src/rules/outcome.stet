@@ -3,8 +3,8 @@ import ./bench { scale_length }
 import ./liquid { count_up }
 import ./replay
 import ./report { Row }
-import ./run { Run, bench_after }
 import ./slip { Slip }
+import ./titration { Titration, bench_after }
 import ./units { Milliliters, volume_of }
 import ./what_if { ending_without }
 
@@ -20,41 +20,41 @@ pub data Findings {
   has_indicator: Bool,
 }
 
-pub spec fn Findings.are_of(self, run: Run) -> Bool {
-  run.bench.first_level == @first_level
-    and run.bench.level() == @final_level
-    and run.bench.has_indicator() == @has_indicator
+pub spec fn Findings.are_of(self, titration: Titration) -> Bool {
+  titration.bench.first_level == @first_level
+    and titration.bench.level() == @final_level
+    and titration.bench.has_indicator() == @has_indicator
     and every slip: Slip {
       if slip.is_handling() {
         @replayed_titers[Int(slip)]
-          == ending_without(run.prepared(), run.titrating_moves(), slip).titer()
+          == ending_without(titration.prepared(), titration.titrating_moves(), slip).titer()
       }
     }
 }
 
-pub fn Findings.new(run: Run) -> Findings {
-  require run.bench.has_begun()
+pub fn Findings.new(titration: Titration) -> Findings {
+  require titration.bench.has_begun()
   claim never panics except [count_up]
   claim terminates
-  claim result.are_of(run)
+  claim result.are_of(titration)
 
   // The levels are where the student's own moves left the meniscus, before the titration and after.
-  claim bench_after(run.start, run.preparing_moves())?.level() == result.first_level
-  claim bench_after(run.start, run.moves)?.level() == result.final_level
+  claim bench_after(titration.start, titration.preparing_moves())?.level() == result.first_level
+  claim bench_after(titration.start, titration.moves)?.level() == result.final_level
 
   var replayed_titers: [OnScale; 7] = [0; 7]
   for slip in Slip.all {
     if slip.is_handling() {
-      replayed_titers[Int(slip)] = replay.without(run, slip).bench.titer()
+      replayed_titers[Int(slip)] = replay.without(titration, slip).bench.titer()
     }
   }
 
-  first_level = run.bench.first_level else never
+  first_level = titration.bench.first_level else never
   Findings {
     first_level,
-    final_level: run.bench.level(),
+    final_level: titration.bench.level(),
     replayed_titers,
-    has_indicator: run.bench.has_indicator(),
+    has_indicator: titration.bench.has_indicator(),
   }
 }
 

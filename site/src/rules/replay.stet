@@ -2,48 +2,54 @@
 import ./bench { Bench }
 import ./liquid { count_up }
 import ./move { Move }
-import ./run { Run }
 import ./slip { Slip }
 import ./tally { Tally, alkali_lasts, stays_sound }
+import ./titration { Titration }
 import ./what_if { ending_without, put_right, rinsed_right, streamed, titrated }
 
-// The run as it would have gone without `slip`, or any slip that comes after it. Taking them out
-// from the last to the first makes each replay differ from the one before by a single slip.
-pub fn without(run: Run, slip: Slip) -> Run {
-  require run.bench.has_begun() and slip.is_handling()
+// The titration as it would have gone without `slip`, or any slip that comes after it. Taking them
+// out from the last to the first makes each replay differ from the one before by a single slip.
+pub fn without(titration: Titration, slip: Slip) -> Titration {
+  require titration.bench.has_begun() and slip.is_handling()
   claim never panics except [count_up]
   claim terminates
   claim result.bench.has_begun() and result.bench.shade() != :colorless
-  claim result.bench.tally() == ending_without(run.prepared(), run.titrating_moves(), slip)
+  claim result.bench.tally()
+    == ending_without(titration.prepared(), titration.titrating_moves(), slip)
 
   removed = Slip.all[Int(slip)..]
-  var replay = prepare(run.start, run.preparing_moves(), removed)
-  titrate(edit replay, run.titrating_moves(), removed)
+  var replay = prepare(titration.start, titration.preparing_moves(), removed)
+  titrate(edit replay, titration.titrating_moves(), removed)
   replay
 }
 
-// The run with `slip` left in, and just the later ones taken out.
-pub fn keeping(run: Run, slip: Slip) -> Run {
-  require run.bench.has_begun()
+// The titration with `slip` left in, and just the later ones taken out.
+pub fn keeping(titration: Titration, slip: Slip) -> Titration {
+  require titration.bench.has_begun()
   claim never panics except [count_up]
 
-  if slip.next() is some(next) and next.is_handling() { without(run, next) } else { run }
+  if slip.next() is some(next) and next.is_handling() {
+    without(titration, next)
+  } else {
+    titration
+  }
 }
 
 // Gets rid of what the wash or the last titration left in the glassware.
-fn clean_start(start: Bench, removed: [Slip]) -> Run {
+fn clean_start(start: Bench, removed: [Slip]) -> Titration {
   proved require not start.has_aliquot
   claim never panics except [count_up]
   claim result.bench.tally() == rinsed_right(start.tally(), removed)
 
-  var replay =
-    Run.starting_on(if removed.has(:burette_rinse) { start.with_pure_alkali() } else { start })
-  if removed.has(:pipette_rinse) { replay.attempt(:rinse(:pipette, :solution)) }
-  if removed.has(:flask_rinse) { replay.attempt(:rinse(:flask, :water)) }
+  var replay = Titration.starting_on(
+    if removed.has(:burette_rinse) { start.with_pure_alkali() } else { start }
+  )
+  if removed.has(:pipette_rinse) { replay.try_move(:rinse(:pipette, :solution)) }
+  if removed.has(:flask_rinse) { replay.try_move(:rinse(:flask, :water)) }
   replay
 }
 
-fn prepare(start: Bench, moves: [Move], removed: [Slip]) -> Run {
+fn prepare(start: Bench, moves: [Move], removed: [Slip]) -> Titration {
   proved require not start.has_aliquot
   proved require not moves.has(:begin) and start.tally().played(moves).can_begin()
   claim never panics except [count_up]
@@ -60,22 +66,22 @@ fn prepare(start: Bench, moves: [Move], removed: [Slip]) -> Run {
 
     proof stays_sound(actual, move)
     proof correcting_a_move_corrects_the_bench(actual, move, removed)
-    replay.attempt(corrected(move, removed))
+    replay.try_move(corrected(move, removed))
   }
 
-  if removed.has(:funnel) { replay.attempt(:remove_funnel) }
+  if removed.has(:funnel) { replay.try_move(:remove_funnel) }
   if removed.has(:bubble) {
     spec dry = replay.bench.tally()
     for drops in 0..replay.bench.bubble() {
       invariant replay.bench.tally() == streamed(dry, drops) and replay.bench.tally().can_begin()
       invariant replay.bench.bubble() == dry.bubble - drops
 
-      replay.attempt(:stream)
+      replay.try_move(:stream)
     }
   }
 
-  if not replay.bench.has_indicator() { replay.attempt(:add_indicator) }
-  replay.attempt(:begin)
+  if not replay.bench.has_indicator() { replay.try_move(:add_indicator) }
+  replay.try_move(:begin)
   replay
 }
 
@@ -96,7 +102,7 @@ proof fn correcting_a_move_corrects_the_bench(actual: Tally, move: Move, removed
 
 // A student stops by the color and not by a count, so the replay does too. It follows their moves
 // until the first pink, and goes on a drop at a time if they stopped before that.
-fn titrate(edit replay: Run, moves: [Move], removed: [Slip]) {
+fn titrate(edit replay: Titration, moves: [Move], removed: [Slip]) {
   spec is_washing = removed.has(:splashes)
   spec ending = titrated(old replay.bench.tally(), moves, is_washing)
   proved require replay.bench.has_begun() and replay.bench.has_indicator()
@@ -112,8 +118,10 @@ fn titrate(edit replay: Run, moves: [Move], removed: [Slip]) {
 
     proof if replay.bench.shade() == :colorless { alkali_lasts(replay.bench.tally()) }
     if replay.bench.shade() != :colorless { return }
-    replay.attempt(move)
-    if removed.has(:splashes) and replay.bench.glass.drops(:wall) > 0 { replay.attempt(:wash_down) }
+    replay.try_move(move)
+    if removed.has(:splashes) and replay.bench.glass.drops(:wall) > 0 {
+      replay.try_move(:wash_down)
+    }
   }
 
   while replay.bench.shade() == :colorless {
@@ -121,6 +129,6 @@ fn titrate(edit replay: Run, moves: [Move], removed: [Slip]) {
     decreases replay.bench.tally().above_tap()
 
     proof alkali_lasts(replay.bench.tally())
-    if replay.attempt(:drip) is not none { panic("a filled burette holds enough for any sample") }
+    if replay.try_move(:drip) is not none { panic("a filled burette holds enough for any sample") }
   }
 }

@@ -1,138 +1,140 @@
-// One titration, from its preparation on. It has the bench that it started from, the moves since
-// then and the bench that they led to, so that it can be played again.
+// All the titrations of one sample, of which the last may still be under way.
 import ./bench { Bench }
 import ./liquid { count_up }
+import ./mean { most_titrations }
 import ./move { Move, Refusal }
 import ./sample { Sample }
-import ./tally { Tally }
+import ./titration { Titration, bench_after, gains_no_indicator }
+
+// The moves of each titration before the last.
+pub type EarlierMoves = List<List<Move>> where it.size < most_titrations
 
 pub type Run {
-  pub readonly start: Bench,
-  pub readonly moves: List<Move>,
-  pub readonly bench: Bench,
+  pub readonly sample: Sample,
+  pub readonly earlier: List<Titration>,
+  pub readonly last: Titration,
 }
-  claim not @start.has_aliquot and @start.glass.sample == @bench.glass.sample
-  // The bench is the one that the moves lead to, and none of them was refused on the way.
-  claim bench_after(@start, @moves) == some(@bench)
-  // The model agrees, both now and as the titration began.
-  claim @bench.tally() == @start.tally().played(@moves)
-  claim every at, move in @moves {
-    if move == :begin {
-      prepared = @start.tally().played(@moves[..at])
-      prepared.is_sound() and prepared.can_begin() and @bench.first_level == prepared.level()
-    }
+  claim @earlier.size + 1 <= 6
+  claim @last.sample() == @sample and every titration in @earlier {
+    titration.sample() == @sample and titration.bench.has_begun()
   }
-  // The first level is that of the bench that the moves before `begin` lead to.
-  claim @bench.has_begun() == @moves.has(:begin)
-  claim every at, move in @moves {
-    if move == :begin {
-      bench_after(@start, @moves[..at]) is some(prepared) and @bench.first_level == prepared.level()
-    }
+  // Each starts on just what the one before it left, so the last one's bench accounts for them all.
+  claim every at, titration in @earlier {
+    titration.start == bench_left_by(@sample, @earlier[..at])
   }
+  claim @last.start == bench_left_by(@sample, @earlier)
 
-// What these moves make of a bench, or none if it refuses one of them.
-pub spec fn bench_after(start: Bench, moves: [Move]) -> Bench? {
-  move = moves.last() else return start
-  moved(try bench_after(start, moves[..moves.size - 1]), move)
-}
-
-fn moved(bench: Bench, move: Move) -> Bench? {
-  var next = copy bench
-  next.apply(move) catch _ { return none }
-  next
-}
-
-pub fn Run.new(sample: Sample, moves: [Move] = []) -> Run { Run.starting_on(Bench(sample), moves) }
-
-// Any move that the bench refuses is left out, as it would have been at the time.
-pub fn Run.starting_on(start: Bench, moves: [Move] = []) -> Run {
-  proved require not start.has_aliquot
+fn bench_left_by(sample: Sample, titrations: [Titration]) -> Bench {
   claim never panics except [count_up]
-  claim result.start == start
-  claim result.bench.tally() == start.tally().played(moves)
+  claim not result.has_aliquot
+  claim if every titration in titrations { titration.bench.has_begun() } {
+    not result.has_indicator()
+  }
+
+  claim if every titration in titrations { titration.sample() == sample } {
+    result.glass.sample == sample
+  }
+
+  if titrations.last() is some(titration) { titration.bench.poured_away() } else { Bench(sample) }
+}
+
+pub fn Run.new(sample: Sample) -> Run { Run { sample, earlier: [], last: Titration(sample) } }
+
+// Plays saved moves again. It's none if a titration before the last never began.
+pub fn Run.played(sample: Sample, earlier_moves: EarlierMoves, moves: [Move]) -> Run? {
+  claim never panics except [count_up]
+  claim terminates
+  claim if result is some(run) {
+    run.sample == sample and run.earlier.size == earlier_moves.size
+  }
 
   // So a run that's saved as its sample and its moves comes back just as it was.
-  claim if bench_after(start, moves) is some(bench) {
-    result.moves == moves and result.bench == bench
+  claim every saved: Run {
+    if saved.sample == sample
+        and saved.earlier_moves() == earlier_moves
+        and saved.last.moves == moves {
+      result == saved
+    }
   }
 
-  var run = Run { start, moves: [], bench: start }
-  for done, move in moves {
-    invariant if bench_after(start, moves[..done]) is not none { run.moves == moves[..done] }
+  var earlier = List<Titration>()
+  for done, its_moves in earlier_moves {
+    invariant earlier.size == done
+    invariant every titration in earlier {
+      titration.sample() == sample and titration.bench.has_begun()
+    }
 
-    run.attempt(move)
+    invariant every at, titration in earlier {
+      titration.start == bench_left_by(sample, earlier[..at])
+    }
+
+    invariant every saved: Run {
+      if saved.sample == sample and saved.earlier_moves() == earlier_moves {
+        earlier == saved.earlier[..done]
+      }
+    }
+
+    next = Titration.starting_on(bench_left_by(sample, earlier), its_moves)
+    if not next.bench.has_begun() { return none }
+    earlier.push(next)
   }
 
-  run
+  last = Titration.starting_on(bench_left_by(sample, earlier), moves)
+  prove every saved: Run {
+    if saved.sample == sample and saved.earlier_moves() == earlier_moves {
+      saved.earlier == earlier and saved.last.start == last.start
+    }
+  }
+
+  Run { sample, earlier, last }
+}
+
+pub fn Run.earlier_moves(self) -> EarlierMoves { @earlier.map(titration => titration.moves) }
+
+pub fn Run.titrations(self) -> List<Titration> {
+  claim every titration in result { titration.sample() == @sample }
+  claim if @last.bench.has_begun() {
+    every titration in result { titration.bench.has_begun() }
+  }
+
+  @earlier + [@last]
 }
 
 // Makes the move, or else returns why it can't be made.
-pub fn Run.attempt(edit self, move: Move) -> ignorable Refusal? {
-  claim never panics except [count_up]
-  claim result == old @bench.refusal(move)
-  claim if result is none { @moves == old @moves + [move] } else { identical(self, old self) }
-  claim @start == old @start and @sample() == old @sample()
-  claim @bench.tally() == (old @bench.tally()).moved(move)
-  claim if move == :add_indicator
-      or (old @bench.has_indicator() and (move == :begin or old @bench.has_begun())) {
-    @bench.has_indicator()
-  }
+pub fn Run.try_move(edit self, move: Move) -> ignorable Refusal? {
+  claim @earlier == old @earlier
 
-  @bench.apply(move) catch refusal { return refusal }
-  @moves.push(move)
-  none
+  @last.try_move(move)
 }
 
-pub fn Run.sample(self) -> Sample { @bench.glass.sample }
+pub fn Run.can_repeat(self) -> Bool {
+  claim result == (@last.bench.has_begun() and @titrations().size < 6)
 
-// The moves before the flask went under the tap.
-pub fn Run.preparing_moves(self) -> [Move] {
-  claim not result.has(:begin)
-
-  @moves[..(@moves.find(:begin) else @moves.size)]
+  @last.bench.has_begun() and @earlier.size + 1 < most_titrations
 }
 
-// The moves after the flask went under the tap.
-pub fn Run.titrating_moves(self) -> [Move] {
-  claim if @bench.has_begun() { @moves == @preparing_moves() + [Move.begin] + result }
+pub fn Run.repeat(edit self) {
+  require @can_repeat()
+  claim @earlier == (old self).titrations() and @last.moves.is_empty()
 
-  @moves[min(@preparing_moves().size + 1, @moves.size)..]
+  next = Titration.starting_on(@last.bench.poured_away())
+  @earlier.push(replace(edit @last, next))
 }
 
-// The model of the bench as the student had it just before they began.
-pub spec fn Run.prepared(self) -> Tally { @start.tally().played(@preparing_moves()) }
+// Whatever was done in the titrations before it, one that gets no indicator shows no pink at all.
+pub proof fn each_titration_needs_its_own_indicator(
+  sample: Sample,
+  earlier: [Titration],
+  moves: [Move],
+) {
+  spec start = bench_left_by(sample, earlier)
 
-// The bench as the titration began, and then after each drop through the tap.
-pub fn Run.drop_by_drop(self) -> List<Bench> {
-  claim never panics except [count_up]
-  claim not result.is_empty()
-  claim if @bench.has_begun() {
-    result[0].level() == @bench.first_level and result[result.size - 1].tally() == @bench.tally()
-  }
-
-  var played = Run.starting_on(@start, @preparing_moves() + [Move.begin])
-  var benches = List<Bench>()
-  spec moves_to_begin = @preparing_moves().size + 1
-  for done, move in @titrating_moves() {
-    invariant if @bench.has_begun() {
-      played.bench.has_begun()
-        and played.bench.tally() == @start.tally().played(@moves[..moves_to_begin + done])
-        and (benches.first() else played.bench).level() == @bench.first_level
-    }
-
-    if move is :drip | :stream { benches.push(played.bench) }
-    played.attempt(move)
-  }
-
-  benches.push(played.bench)
-  benches
-}
-
-pub proof fn gains_no_indicator(start: Bench, moves: [Move]) {
+  require every titration in earlier { titration.bench.has_begun() }
   require not moves.has(:add_indicator)
+
   claim if bench_after(start, moves) is some(bench) {
-    bench.glass.at(:flask).indicator <= start.glass.at(:flask).indicator
+    not bench.has_indicator() and bench.shade() == :colorless and bench.cloud_size() == 0
   }
 
-  if moves.size > 0 { gains_no_indicator(start, moves[..moves.size - 1]) }
+  gains_no_indicator(start, moves)
 }

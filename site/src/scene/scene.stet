@@ -16,8 +16,8 @@ fn turn_tap() {
 }
 
 pub view Scene() {
-  live bench = session.run.bench
-  live last_move = session.run.moves.last()
+  live bench = session.titration.bench
+  live last_move = session.titration.moves.last()
 
   <svg viewBox="0 0 700 750" role="group" aria-label="The bench">
     <Room/>
@@ -64,7 +64,7 @@ pub view Scene() {
 
 // The lens hangs beside the burette, and comes forward while a reading is being taken.
 view Magnifier() {
-  bench = session.run.bench
+  bench = session.titration.bench
   is_reading = session.step is :first_reading | :final_reading
   meniscus_y =
     tip_y + level_y(if bench.level() <= scale_length { bench.level() } else { 14 }, scale_height)

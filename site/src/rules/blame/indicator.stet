@@ -1,11 +1,11 @@
-// Lemmas that adding indicator moves no level, in a run or in its replays.
+// Lemmas that adding indicator moves no level, in a titration or in its replays.
 part of blame
 
-proof fn findings_ignore_indicator(run: Run, findings: Findings) {
-  spec prepared = run.start.tally().played(without_indicator(run.preparing_moves()))
-  spec titrating = without_indicator(run.titrating_moves())
+proof fn findings_ignore_indicator(titration: Titration, findings: Findings) {
+  spec prepared = titration.start.tally().played(without_indicator(titration.preparing_moves()))
+  spec titrating = without_indicator(titration.titrating_moves())
 
-  require findings.are_of(run)
+  require findings.are_of(titration)
 
   claim findings.first_level == prepared.level()
   claim findings.final_level == prepared.moved(:begin).played(titrating).level()
@@ -15,19 +15,19 @@ proof fn findings_ignore_indicator(run: Run, findings: Findings) {
     }
   }
 
-  splits_at_its_beginning(run)
-  playing_ignores_indicator(run.start.tally(), run.preparing_moves())
+  splits_at_its_beginning(titration)
+  playing_ignores_indicator(titration.start.tally(), titration.preparing_moves())
 
   // That settles the first level, and this settles the final one.
-  playing_ignores_indicator(beginning(run), run.titrating_moves())
+  playing_ignores_indicator(beginning(titration), titration.titrating_moves())
   prove every slip: Slip {
-    ending_without(prepared, run.titrating_moves(), slip)
+    ending_without(prepared, titration.titrating_moves(), slip)
       == ending_without(prepared, titrating, slip)
   } by {
     spec removed = Slip.all[Int(slip)..]
     replaying_ignores_indicator(
       put_right(prepared, removed).moved(:begin),
-      run.titrating_moves(),
+      titration.titrating_moves(),
       removed.has(:splashes),
     )
   }

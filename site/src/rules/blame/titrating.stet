@@ -9,14 +9,20 @@ proof fn plays_in_parts(tally: Tally, first: [Move], second: [Move]) {
   if second.size > 0 { plays_in_parts(tally, first, second[..second.size - 1]) }
 }
 
-proof fn splits_at_its_beginning(run: Run) {
-  require run.bench.has_begun()
-  claim run.prepared().is_sound() and run.prepared().can_begin() and is_under_way(beginning(run))
-  claim run.bench.tally() == beginning(run).played(run.titrating_moves())
-  claim run.bench.first_level == run.prepared().level()
+proof fn splits_at_its_beginning(titration: Titration) {
+  require titration.bench.has_begun()
+  claim titration.prepared().is_sound()
+    and titration.prepared().can_begin()
+    and is_under_way(beginning(titration))
+  claim titration.bench.tally() == beginning(titration).played(titration.titrating_moves())
+  claim titration.bench.first_level == titration.prepared().level()
 
-  stays_sound(run.prepared(), :begin)
-  plays_in_parts(run.start.tally(), run.preparing_moves() + [Move.begin], run.titrating_moves())
+  stays_sound(titration.prepared(), :begin)
+  plays_in_parts(
+    titration.start.tally(),
+    titration.preparing_moves() + [Move.begin],
+    titration.titrating_moves(),
+  )
 }
 
 // What any one move does during a titration.

@@ -1,11 +1,11 @@
-// Runs for the tests to share.
-import ./attempt { Attempt }
+// Titrations and runs for the tests to share.
 import ./bench { Bench }
+import ./finished_run { FinishedRun }
 import ./move { Move }
 import ./report { Answer, Report, Row }
 import ./run { Run }
 import ./sample { Sample }
-import ./series { Series }
+import ./titration { Titration }
 import ./units { volume_of }
 
 // This is 0.0919 mol/L hydrochloric acid. Its 500 drops neutralize 459.5 drops of alkali, so the
@@ -27,29 +27,29 @@ pub fn careful_preparation(sample: Sample, forgetting: Move? = none) -> List<Mov
   (rinses + burette + [:pipette_acid, :add_indicator, :begin]).filter(move => move != forgetting)
 }
 
-pub fn careful_run(sample: Sample, titrating: [Move], forgetting: Move? = none) -> Run {
-  Run(sample, careful_preparation(sample, forgetting: forgetting) + titrating)
+pub fn careful_titration(sample: Sample, titrating: [Move], forgetting: Move? = none) -> Titration {
+  Titration(sample, careful_preparation(sample, forgetting: forgetting) + titrating)
 }
 
-// This makes every slip in handling, and runs from 2.00 mL to 26.75 mL.
-pub fn sloppy_run() -> Run {
+// This makes every slip in handling, and goes from 2.00 mL to 26.75 mL.
+pub fn sloppy_titration() -> Titration {
   preparation: List<Move> = [:rinse(:flask, :solution), :fill, :pipette_acid, :add_indicator]
-  Run(sample_102, preparation + [:begin] + streams(500))
+  Titration(sample_102, preparation + [:begin] + streams(500))
 }
 
 // Hands in a run of one titration.
-pub fn attempt_of(run: Run, report: Report) -> Attempt {
-  Attempt { sample: run.sample(), moves: run.moves, report }
+pub fn finished_alone(titration: Titration, report: Report) -> FinishedRun {
+  FinishedRun { sample: titration.sample(), moves: titration.moves, report }
 }
 
-pub fn series_of(sample: Sample, titrations: [List<Move>]) -> Series {
-  var series = Series(sample)
+pub fn run_of(sample: Sample, titrations: [List<Move>]) -> Run {
+  var run = Run(sample)
   for at, moves in titrations {
-    if at > 0 { series.repeat() }
-    for move in moves { series.attempt(move) }
+    if at > 0 { run.repeat() }
+    for move in moves { run.try_move(move) }
   }
 
-  series
+  run
 }
 
 // With sample 345, this begins from 1.05 mL.
@@ -58,26 +58,26 @@ pub const careful_repeat: List<Move> = [
 ]
 
 // Titrates sample 345 with each number of drops, and prepares with care each time.
-pub fn careful_series(drops: [Size]) -> Series {
+pub fn careful_run(drops: [Size]) -> Run {
   first = careful_preparation(sample_345) + drips(drops[0])
-  series_of(sample_345, [first] + drops[1..].map(count => careful_repeat + drips(count)))
+  run_of(sample_345, [first] + drops[1..].map(count => careful_repeat + drips(count)))
 }
 
 // The second titration has no rinse and no indicator, after a first that went far past the end.
-pub fn unrinsed_series() -> Series {
-  series_of(sample_345, [
+pub fn unrinsed_run() -> Run {
+  run_of(sample_345, [
     careful_preparation(sample_345) + drips(900),
     [Move.fill, :remove_funnel, :pipette_acid, :begin] + drips(472),
   ])
 }
 
 // Every reading is right. The titrations are numbered from 1, as on the page.
-pub fn true_report(series: Series, chosen: [Int], answer: Answer) -> Report {
+pub fn true_report(run: Run, chosen: [Int], answer: Answer) -> Report {
   var earlier = List<Row>()
-  for at, run in series.runs() {
-    final = volume_of(run.bench.level())
+  for at, titration in run.titrations() {
+    final = volume_of(titration.bench.level())
     earlier.push(Row {
-      first: final - volume_of(run.bench.titer()),
+      first: final - volume_of(titration.bench.titer()),
       final,
       is_chosen: chosen.has(at + 1),
     })
@@ -87,35 +87,35 @@ pub fn true_report(series: Series, chosen: [Int], answer: Answer) -> Report {
   Report { earlier, first: last.first, final: last.final, is_chosen: last.is_chosen, answer }
 }
 
-pub fn rightly_read(series: Series, chosen: [Int], answer: Answer) -> Attempt {
-  Attempt(series, true_report(series, chosen, answer))
+pub fn rightly_read(run: Run, chosen: [Int], answer: Answer) -> FinishedRun {
+  FinishedRun(run, true_report(run, chosen, answer))
 }
 
 // Any moves at all, each repeated, with just enough added to get the titration under way.
-pub fn wild_run(sample: Sample, before: [(Move, u8)], after: [(Move, u8)]) -> Run {
-  wild_run_on(Bench(sample), before, after)
+pub fn wild_titration(sample: Sample, before: [(Move, u8)], after: [(Move, u8)]) -> Titration {
+  wild_titration_on(Bench(sample), before, after)
 }
 
 pub type Bursts = List<(Move, u8)> where it.size <= 12
 
 // The plans are used in turn, until there are this many titrations.
-pub fn wild_series(sample: Sample, plans: [(Bursts, Bursts); 3], count: Int) -> Series {
-  var series = Series(sample)
+pub fn wild_run(sample: Sample, plans: [(Bursts, Bursts); 3], count: Int) -> Run {
+  var run = Run(sample)
   for at in 0..count {
-    if at > 0 { series.repeat() }
+    if at > 0 { run.repeat() }
     (before, after) = plans[at % 3]
-    wild = wild_run_on(series.last.start, before, after)
-    for move in wild.moves { series.attempt(move) }
+    wild = wild_titration_on(run.last.start, before, after)
+    for move in wild.moves { run.try_move(move) }
   }
 
-  series
+  run
 }
 
-fn wild_run_on(start: Bench, before: [(Move, u8)], after: [(Move, u8)]) -> Run {
-  var run = Run.starting_on(start, repeated(before))
-  if not run.bench.is_filled() { run.attempt(:fill) }
-  for move in [Move.pipette_acid, :begin] + repeated(after) { run.attempt(move) }
-  run
+fn wild_titration_on(start: Bench, before: [(Move, u8)], after: [(Move, u8)]) -> Titration {
+  var titration = Titration.starting_on(start, repeated(before))
+  if not titration.bench.is_filled() { titration.try_move(:fill) }
+  for move in [Move.pipette_acid, :begin] + repeated(after) { titration.try_move(move) }
+  titration
 }
 
 fn repeated(bursts: [(Move, u8)]) -> List<Move> {
