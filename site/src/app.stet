@@ -17,7 +17,7 @@ fn switch_to(screen: Screen) {
 }
 
 view Page() {
-  live sample = session.titration.sample()
+  live sample = session.run.sample
   var is_choosing_sample = false
 
   fn choose_sample() {

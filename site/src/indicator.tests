@@ -1,7 +1,6 @@
 // What forgetting the indicator does, at the bench and in the debrief.
 import test_tabs { css, wait }
-import ./rules/fixtures { careful_run, careful_titration, drips, sample_345 }
-import ./rules/report { Report }
+import ./rules/fixtures { careful_run, careful_titration, drips, one_row, sample_345 }
 import ./shown { cost, figure, logbook_rows, marks, no_slip_has_a_cost }
 import ./student {
   click_each, observation, open_debrief, open_sample, resume, run_tap, take_reading,
@@ -59,7 +58,7 @@ test "an unrinsed flask stays colorless, and loses the end point, until it gets 
 
 test "counting out the right drops with no indicator costs nothing, but loses the end point" {
   blind = careful_titration(sample_345, drips(476), forgetting: :add_indicator)
-  tab = open_debrief(blind, Report { first: 2.00, final: 25.80, answer: 0.0952 })
+  tab = open_debrief(blind, one_row(2.00, 25.80, 0.0952))
   expect no_slip_has_a_cost(tab)
   expect figure(tab, "Marks") == "9 of 11"
   expect tab.texts(css(".slip h3")) == ["End point"]
@@ -71,7 +70,7 @@ test "counting out the right drops with no indicator costs nothing, but loses th
 
 test "an overshoot with no indicator loses the end point's mark just once" {
   blind = careful_titration(sample_345, drips(478), forgetting: :add_indicator)
-  tab = open_debrief(blind, Report { first: 2.00, final: 25.90, answer: 0.0956 })
+  tab = open_debrief(blind, one_row(2.00, 25.90, 0.0956))
   expect cost(tab, :end_point) == "+0.0004 mol/L"
   expect figure(tab, "Marks") == "9 of 11"
 }
@@ -80,7 +79,7 @@ test "a titration whose indicator went in late is marked by its titer" {
   blind_drops = each(400, 476)
   titrating = drips(blind_drops) + [:add_indicator] + drips(476 - blind_drops)
   titration = careful_titration(sample_345, titrating, forgetting: :add_indicator)
-  tab = open_debrief(titration, Report { first: 2.00, final: 25.80, answer: 0.0952 })
+  tab = open_debrief(titration, one_row(2.00, 25.80, 0.0952))
   expect figure(tab, "Marks") == "10 of 11"
   expect tab.texts(css(".slip h3")) == ["Burette rinse"]
 }

@@ -28,9 +28,9 @@ fn summarize(logged: Logged, position: Int) -> Summary {
   Summary {
     position,
     run: logged.number,
-    sample: logged.finished.sample.number,
+    sample: logged.finished.run.sample.number,
     titer: report.mean_titer().volume(),
-    chosen: "{report.chosen().size} of {report.row_count()}",
+    chosen: "{report.chosen().size} of {report.rows.size}",
     agreement: if report.spread() is none {
       "Can't be checked"
     } else if report.titers_agree() {

@@ -4,7 +4,7 @@ import widgets/toasts
 import ./flow { Flow }
 import ./logbook
 import ./navigation
-import ./progress { Progress }
+import ./progress
 import ./rules/entries { Entries, Problem }
 import ./rules/finished_run { FinishedRun }
 import ./rules/move { Move }
@@ -12,16 +12,15 @@ import ./rules/report { Row }
 import ./rules/run { Run }
 import ./rules/sample { Sample }
 import ./rules/sight { EyeHeight }
-import ./step { Step }
+import ./rules/step { Step }
+import ./rules/unfinished_run { UnfinishedRun }
 
 const drops_per_eye_step = 100
 
-var on_arrival = progress.load() else Progress { sample: random_sample() }
+var on_arrival = progress.load() else UnfinishedRun { run: Run(random_sample()) }
 
-pub var run = Run.played(@on_arrival.sample, @on_arrival.earlier, @on_arrival.moves)
-  else panic("loading checks the moves")
-
-pub live titration = @run.last
+pub var run = @on_arrival.run
+pub live titration = @run.current()
 pub var step = @on_arrival.step
 pub var eye: EyeHeight = @on_arrival.eye
 pub var entries = @on_arrival.entries
@@ -29,11 +28,11 @@ pub var problem: Problem? = none
 pub var flow = Flow.closed
 
 // Only a titration that has begun can be handed in, and the level can't move while it's being read.
-tested claim @run.last.bench.has_begun() == (@step is :titrate | :final_reading | :calculate)
+tested claim @run.current().bench.has_begun() == (@step is :titrate | :final_reading | :calculate)
 tested claim @flow == :closed or @step is :prepare | :titrate
-tested claim @entries.earlier.size == @run.earlier.size
+tested claim @entries.earlier.size == @run.titrations.size - 1
 
-pub live is_repeat = not @run.earlier.is_empty()
+pub live is_repeat = @run.titrations.size > 1
 pub live has_unfinished_work = @is_repeat or not @titration.moves.is_empty()
 
 // This is the row of the titration in hand, once it's over and both its readings are valid.
@@ -48,14 +47,7 @@ pub live can_use_tap = @step is :prepare | :titrate
 task keep_progress {
   restart on @run, @step, @eye, @entries
 
-  progress.save(Progress {
-    sample: @titration.sample(),
-    earlier: @run.earlier_moves(),
-    moves: @titration.moves,
-    step: @step,
-    eye: @eye,
-    entries: @entries,
-  })
+  progress.save(UnfinishedRun { run: @run, step: @step, eye: @eye, entries: @entries })
 }
 
 // A run outlasts a reload but not its tab. Preparing the first titration is quick to do again.
@@ -67,8 +59,8 @@ task ask_before_leaving {
 
 pub fn start(sample: Sample) {
   close_tap()
-  fresh = Progress { sample }
-  (@run, @step, @eye, @entries) = (Run(sample), fresh.step, fresh.eye, fresh.entries)
+  fresh = UnfinishedRun { run: Run(sample) }
+  (@run, @step, @eye, @entries) = (fresh.run, fresh.step, fresh.eye, fresh.entries)
   @problem = none
 }
 
@@ -109,8 +101,8 @@ pub fn titrate_again() {
 
 pub fn hand_in() {
   report = @entries.report() catch found { return point_out(found) }
-  logbook.record(FinishedRun(@run, report))
-  start(@titration.sample())
+  logbook.record(FinishedRun { run: @run, report })
+  start(@run.sample)
   navigation.show_debrief()
 }
 

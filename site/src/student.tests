@@ -1,15 +1,16 @@
 // What a student does on the page, for the page tests to share.
 import json
 import test_tabs { BrowserTab, css, open_tab, wait }
-import ./progress { Progress }
 import ./rules/entries { Entries }
 import ./rules/finished_run { FinishedRun }
-import ./rules/fixtures { finished_alone, rightly_read, sloppy_titration, true_report }
+import ./rules/fixtures { finished_alone, one_row, rightly_read, sloppy_titration, true_rows }
 import ./rules/logged { Logged }
 import ./rules/report { Answer, Report }
 import ./rules/run { Run }
+import ./rules/saved { SavedUnfinishedRun }
+import ./rules/step { Step }
 import ./rules/titration { Titration }
-import ./step { Step }
+import ./rules/unfinished_run { UnfinishedRun }
 
 pub fn open_sample(number: Int) -> BrowserTab {
   tab = open_tab("/")
@@ -82,20 +83,13 @@ pub fn ticks(tab: BrowserTab) -> List<Bool> {
 
 // Comes back to the bench at this step of the last titration. Every reading so far is right.
 pub fn resume(run: Run, step: Step) -> BrowserTab {
-  report = true_report(run, [run.titrations().size], 0.0)
-  final = if step == :calculate { report.final.text() } else { "" }
-  resume_with(run, step, Entries { earlier: report.earlier, first: report.first.text(), final })
+  (rows, at) = (true_rows(run, []), run.titrations.size - 1)
+  final = if step == :calculate { rows[at].final.text() } else { "" }
+  resume_with(run, step, Entries { earlier: rows[..at], first: rows[at].first.text(), final })
 }
 
 pub fn resume_with(run: Run, step: Step, entries: Entries) -> BrowserTab {
-  unfinished = Progress {
-    sample: run.sample,
-    earlier: run.earlier_moves(),
-    moves: run.last.moves,
-    step,
-    entries,
-  }
-
+  unfinished = SavedUnfinishedRun(UnfinishedRun { run, step, entries })
   tab = open_tab("/")
   tab.set_frame_rate(10)
   tab.store(:session, "progress", json.encode(unfinished))
@@ -122,5 +116,5 @@ pub fn open_finished(finished: FinishedRun) -> BrowserTab {
 
 // This has all ten slips. rules/replay.tests works out its titers by hand.
 pub fn open_sloppy_debrief() -> BrowserTab {
-  open_debrief(sloppy_titration(), Report { first: 1.85, final: 26.85, answer: 0.1074 })
+  open_debrief(sloppy_titration(), one_row(1.85, 26.85, 0.1074))
 }

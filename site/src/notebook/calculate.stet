@@ -4,7 +4,7 @@ import ./reading { Entry, ProblemNotice }
 import ./results { TiterChoice, TitrateAgain }
 
 pub view Calculate() {
-  live acid = session.titration.sample().acid()
+  live acid = session.run.sample.acid()
 
   <form class="step" on.submit={session.hand_in()}>
     <p>

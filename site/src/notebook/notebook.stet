@@ -1,6 +1,6 @@
 import ../progress
+import ../rules/step { Step }
 import ../session
-import ../step { Step }
 import ./calculate { Calculate }
 import ./demonstrator { Demonstrator }
 import ./prepare { Prepare }

@@ -12,9 +12,9 @@ pub view Prepare() {
   <div class="step">
     <p>
       if session.is_repeat {
-        "This is titration {session.run.earlier.size + 1}, of {most_titrations} at most. The flask has been poured away, and the rest is as you left it."
+        "This is titration {session.run.titrations.size}, of {most_titrations} at most. The flask has been poured away, and the rest is as you left it."
       } else {
-        "Find the concentration of this {session.titration.sample().acid().title}, then see what each slip cost you. The glassware is still wet from the wash."
+        "Find the concentration of this {session.run.sample.acid().title}, then see what each slip cost you. The glassware is still wet from the wash."
       }
     </p>
     <Station glass={:burette}>

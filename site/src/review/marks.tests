@@ -1,7 +1,7 @@
 // The total of marks, and the mark for agreement.
 import test_tabs { BrowserTab, css }
 import ../rules/finished_run { FinishedRun }
-import ../rules/fixtures { careful_run, true_report }
+import ../rules/fixtures { careful_run, rightly_read }
 import ../rules/report { Answer, Reading, Report, Row }
 import ../rules/units { Molarity }
 import ../shown { cost, marks }
@@ -50,8 +50,9 @@ test "a spread of 0.10 mL keeps Agreement, and one of 0.15 mL loses it" {
 }
 
 test "a misreading that parts two titers loses just its own mark, and the debrief says why" {
-  run = careful_run([490, 476, 477])
-  tab = open_finished(FinishedRun(run, Report { ..true_report(run, [2, 3], 0.0973), final: 25.90 }))
+  var finished = rightly_read(careful_run([490, 476, 477]), [2, 3], 0.0973)
+  finished.report.rows[2].final = 25.90
+  tab = open_finished(finished)
 
   expect tab.texts(css(".agreement"))
     == ["Your chosen titers don't agree, with a spread of 1.05 mL."]
@@ -61,9 +62,8 @@ test "a misreading that parts two titers loses just its own mark, and the debrie
 
 // Opens two careful titrations, both chosen, with these four readings written down for them.
 fn open_as_written(drops: [Size], readings: [Reading; 4], answer: Answer) -> BrowserTab {
-  earlier: List<Row> = [Row { first: readings[0], final: readings[1], is_chosen: true }]
-  report = Report { earlier, first: readings[2], final: readings[3], answer }
-  open_finished(FinishedRun(careful_run(drops), report))
+  rows = readings.chunks(2).map(pair => Row { first: pair[0], final: pair[1], is_chosen: true })
+  open_finished(FinishedRun { run: careful_run(drops), report: Report { rows, answer } })
 }
 
 fn is_excused(tab: BrowserTab) -> Bool { tab.screen().contains("would have agreed") }

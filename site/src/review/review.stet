@@ -34,7 +34,7 @@ fn verdict(debrief: Debrief) -> Text {
 }
 
 view RunReview(title: Str, finished: FinishedRun) {
-  live titrations = finished.run().titrations()
+  live titrations = finished.run.titrations
   live benches = @titrations.map(titration => titration.drop_by_drop())
   live summary = finished.debrief()
   var picked: Slip? = none
@@ -62,7 +62,7 @@ view RunReview(title: Str, finished: FinishedRun) {
   <header>
     <div>
       <p class="muted subject">
-        "{title} · Sample {finished.sample.number}, {finished.sample.acid().title}"
+        "{title} · Sample {finished.run.sample.number}, {finished.run.sample.acid().title}"
       </p>
       <h2 id="verdict" tabindex="-1">{verdict(@summary)}</h2>
     </div>
@@ -125,5 +125,5 @@ view RunReview(title: Str, finished: FinishedRun) {
       }
     </section>
   </div>
-  <Ledger glass={@titrations[@titrations.size - 1].bench.glass}/>
+  <Ledger glass={finished.run.current().bench.glass}/>
 }

@@ -1,6 +1,6 @@
 import test_tabs { css }
 import ../rules/finished_run { FinishedRun }
-import ../rules/fixtures { Bursts, drips, sloppy_titration, wild_run, wild_titration }
+import ../rules/fixtures { Bursts, drips, one_row, sloppy_titration, wild_run, wild_titration }
 import ../rules/move { Move }
 import ../rules/report { Report }
 import ../rules/sample { Sample }
@@ -109,7 +109,7 @@ test "an example stands in until there's a run, and looking at it leaves the ben
 
 test "a wild answer runs off the chart, and leaves room for the other bars" {
   // The slips span 81 ten-thousandths, and the answer gets as much again.
-  tab = open_debrief(sloppy_titration(), Report { first: 1.85, final: 26.85, answer: 100.0 })
+  tab = open_debrief(sloppy_titration(), one_row(1.85, 26.85, 100.0))
   expect tab.texts(css("h2")) == ["Your answer was 108,714% too high"]
   expect number_at(tab, "[data-slip=burette_rinse] rect", "width").is_near(14.0 / 1.62, 0.01)
   expect number_at(tab, "[data-slip=arithmetic] .off-right", "width") == 50.0
@@ -118,10 +118,7 @@ test "a wild answer runs off the chart, and leaves room for the other bars" {
 test "a run with no drops, or with the whole burette, has a debrief for any report" {
   set_time_limit(120s)
   bursts = List.filled(each(0, 4), (Move.stream, u8(255)))
-  report = each(
-    Report { first: 0.00, final: 50.00, answer: 0.0 },
-    Report { first: 49.99, final: 50.00, answer: 1000.0 },
-  )
+  report = each(one_row(0.00, 50.00, 0.0), one_row(49.99, 50.00, 1000.0))
   tab = open_debrief(wild_titration(Sample { number: 104 }, [], bursts), report)
   for slip in Slip.all {
     tab.click(css("[data-slip={slip.name}]"))
@@ -138,13 +135,13 @@ test "the page draws any part of any run's debrief" (
   pick: u8,
 ) {
   set_time_limit(120s)
-  tab = open_finished(FinishedRun(wild_run(sample, plans, report.row_count()), report))
+  tab = open_finished(FinishedRun { run: wild_run(sample, plans, report.rows.size), report })
   tab.click(css("[data-slip={slip.name}]"))
   expect tab.count(css(".cost")) == 12 and tab.count(css(".curves, .reading, .working")) == 1
   expect tab.count(css(".slip figure")) == if slip.is_handling() { 2 } else { 0 }
 
-  if report.row_count() > 1 {
-    tab.click("Titration {Int(pick) % report.row_count() + 1}")
+  if report.rows.size > 1 {
+    tab.click("Titration {Int(pick) % report.rows.size + 1}")
     expect tab.count(css(".shifts .finding")) == 9 and tab.count(css(".curves, .reading")) == 1
   }
 }

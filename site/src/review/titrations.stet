@@ -10,13 +10,13 @@ import ./figures { signed_volume }
 import ./words { finding }
 
 pub view TitrationList(report: Report, opened: Int?, on.open: Int) {
-  <ResultsTable rows={report.rows()}>
+  <ResultsTable rows={report.rows}>
     view name(at) {
       <button class="link" aria-pressed={opened == at} on.click={on.open(at)}>
         {titration_name(at)}
       </button>
       <small class="muted use">
-        if report.rows()[at].is_chosen { "chosen" } else { "left out" }
+        if report.rows[at].is_chosen { "chosen" } else { "left out" }
       </small>
     }
   </ResultsTable>

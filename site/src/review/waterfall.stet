@@ -57,7 +57,7 @@ pub view Waterfall(debrief: Debrief, benches: [List<Bench>], shown: Slip, on.sho
     </div>
     <small>
       "A step keeps its mark if it moved the titer by no more than one drop, which is 0.05 mL. A run with no indicator in the flask always loses the end point's mark. Arithmetic has to be right to three significant figures."
-      if debrief.report.row_count() > 1 {
+      if debrief.report.rows.size > 1 {
         " Each cost is the mean over the titrations that you chose, and a mark has to be kept in all of them."
       }
     </small>

@@ -1,8 +1,8 @@
 import ../rules/fixtures {
-  careful_preparation, drips, finished_alone, sample_102, streams, wild_titration,
+  careful_preparation, drips, finished_alone, one_row, sample_102, streams, wild_titration,
 }
 import ../rules/move { Move }
-import ../rules/report { Answer, Report }
+import ../rules/report { Answer }
 import ../rules/sample { Sample }
 import ../rules/titration { Titration }
 
@@ -11,7 +11,7 @@ fn said_of(slip: Slip, moves: [Move], answer: Answer = 0.0920) -> Text {
 }
 
 fn said_of_titration(slip: Slip, titration: Titration, answer: Answer = 0.0920) -> Text {
-  report = Report { first: 2.40, final: 25.40, answer }
+  report = one_row(2.40, 25.40, answer)
   finding(slip, finished_alone(titration, report).debrief(), 0, titration.drop_by_drop())
 }
 

@@ -47,7 +47,7 @@ pub view Working(debrief: Debrief) {
     for at in debrief.chosen_positions() {
       row = debrief.outcome(at).row
       <dt>
-        if report.row_count() == 1 { "Titer" } else { "Titer {at + 1}" }
+        if report.rows.size == 1 { "Titer" } else { "Titer {at + 1}" }
       </dt>
       <dd>"{row.final} − {row.first} = {row.titer()} mL"</dd>
     }

@@ -1,7 +1,6 @@
 import test_tabs { BrowserTab, css }
 import ../rules/entries { Entries }
-import ../rules/fixtures { careful_run, careful_titration, drips, sample_102 }
-import ../rules/report { Report }
+import ../rules/fixtures { careful_run, careful_titration, drips, one_row, sample_102 }
 import ../rules/sample { Sample }
 import ../shown { cost, figure }
 import ../student {
@@ -23,7 +22,7 @@ test "each reading is drawn against the meniscus as it was then" {
 
 test "a wild misreading is pointed to, and costs one mark" {
   titration = careful_titration(sample_102, drips(460))
-  tab = open_debrief(titration, Report { first: 12.40, final: 25.40, answer: 0.0520 })
+  tab = open_debrief(titration, one_row(12.40, 25.40, 0.0520))
   expect tab.texts(css(".written text")) == ["↓", "You wrote 12.40"]
   expect figure(tab, "Marks") == "9 of 11"
   expect tab.texts(css("h2")) == ["Your answer was 43.42% too low"]
@@ -31,7 +30,7 @@ test "a wild misreading is pointed to, and costs one mark" {
 
 test "the working starts from the student's readings, and names their blunder" {
   titration = careful_titration(Sample { number: 101 }, drips(447))
-  tab = open_debrief(titration, Report { first: 2.00, final: 24.45, answer: 0.0898 })
+  tab = open_debrief(titration, one_row(2.00, 24.45, 0.0898))
   expect tab.texts(css(".working dd")) == [
     "24.45 − 2.00 = 22.45 mL",
     "22.45 mL × 0.1000 mol/L = 2.245 mmol",

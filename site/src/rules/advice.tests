@@ -1,7 +1,8 @@
-import ./fixtures { Bursts, careful_titration, drips, finished_alone, sample_102, wild_titration }
+import ./fixtures {
+  Bursts, careful_titration, drips, finished_alone, one_row, sample_102, wild_titration,
+}
 import ./move { Move }
 import ./outcome { Findings }
-import ./report { Report }
 import ./sample { Sample }
 import ./titration { Titration }
 
@@ -74,7 +75,7 @@ test "the first pink is always called the end point, and no drop that would lose
   }
 
   while advise(titration.bench) == :stop {
-    report = Report { first: 0.00, final: 25.00, answer: 0.1 }
+    report = one_row(0.00, 25.00, 0.1)
     expect finished_alone(titration, report).debrief().earns_mark(:end_point)
     titration.try_move(:drip)
   }

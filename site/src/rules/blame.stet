@@ -22,14 +22,14 @@ part blame/titrating
 // Nobody is blamed for something that they didn't do, whatever else they did. Leaving out the
 // indicator costs nothing either, but loses the end point's mark.
 pub proof fn a_slip_not_made_costs_nothing(finished: FinishedRun, slip: Slip) {
-  spec (titrations, rows) = (finished.run().titrations(), finished.report.rows())
+  spec (titrations, rows) = (finished.run.titrations, finished.report.rows)
 
   require every at, row in rows {
     if row.is_chosen { not was_made(titrations[at], row, slip) }
   }
 
   require slip != :arithmetic
-    or finished.report.answer == finished.report.own_result(finished.sample.acid())
+    or finished.report.answer == finished.report.own_result(finished.run.sample.acid())
 
   claim finished.debrief().cost(slip) == 0.0
   claim finished.debrief().earns_mark(slip)
@@ -48,7 +48,7 @@ pub proof fn a_slip_not_made_costs_nothing(finished: FinishedRun, slip: Slip) {
 
 // So what's proved below of any titration is true of each one in a debrief.
 pub proof fn each_titration_is_debriefed(finished: FinishedRun) {
-  claim is_debrief_of(finished.debrief(), finished.run().titrations())
+  claim is_debrief_of(finished.debrief(), finished.run.titrations)
 }
 
 spec fn is_debrief_of(debrief: Debrief, titrations: [Titration]) -> Bool {
@@ -274,9 +274,9 @@ pub proof fn a_dripping_funnel_shortens_the_titer(titration: Titration, outcome:
 // No error can hide in the part that's nobody's slip. A drop is worth 0.0002 mol/L of hydrogen
 // ions.
 pub proof fn the_last_drop_costs_at_most_a_drop(finished: FinishedRun) {
-  claim 0 < finished.debrief().last_drop().units * finished.sample.acid().protons <= 20
+  claim 0 < finished.debrief().last_drop().units * finished.run.sample.acid().protons <= 20
 
-  perfect_titers_pass_neutral_by_a_drop(finished.debrief(), finished.run().titrations())
+  perfect_titers_pass_neutral_by_a_drop(finished.debrief(), finished.run.titrations)
 }
 
 // The two replays that the debrief shows side by side are those that the slip's cost comes from.

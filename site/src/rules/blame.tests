@@ -1,10 +1,9 @@
 // The proofs tell a slip by the state of the bench. These tell it by the moves that make it.
 import ./debrief { Debrief }
-import ./fixtures { careful_preparation, drips, finished_alone, sample_102, streams }
-import ./report { Report }
+import ./fixtures { careful_preparation, drips, finished_alone, one_row, sample_102, streams }
 
 fn debrief_of(titration: Titration) -> Debrief {
-  finished_alone(titration, Report { first: 0.00, final: 25.00, answer: 0.1 }).debrief()
+  finished_alone(titration, one_row(0.00, 25.00, 0.1)).debrief()
 }
 
 // The drops that each slip in handling added, from the burette's rinse to the end point.

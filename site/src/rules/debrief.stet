@@ -8,16 +8,16 @@ import ./slip { Slip }
 import ./units { Milliliters, Molarity }
 
 pub data Debrief { sample: Sample, findings: List<Findings>, report: Report }
-  where findings.size == report.row_count()
+  where findings.size == report.rows.size
 
 pub fn Debrief.outcome(self, at: Int) -> Outcome {
-  Outcome { findings: @findings[at], row: @report.rows()[at] }
+  Outcome { findings: @findings[at], row: @report.rows[at] }
 }
 
 pub fn Debrief.outcomes(self) -> List<Outcome> {
   claim never panics
   claim result.size == @findings.size and every at, outcome in result { outcome == @outcome(at) }
-  claim result.map(outcome => outcome.row) == @report.rows()
+  claim result.map(outcome => outcome.row) == @report.rows
 
   List.filled_by(@findings.size, at => @outcome(at))
 }

@@ -1,6 +1,6 @@
 import ./fixtures {
   careful_preparation, careful_repeat, careful_run, careful_titration, drips, finished_alone,
-  rightly_read, run_of, sample_102, sample_345, sloppy_titration, unrinsed_run,
+  one_row, rightly_read, run_of, sample_102, sample_345, sloppy_titration, unrinsed_run,
 }
 import ./move { Move }
 import ./report { Answer }
@@ -13,13 +13,13 @@ fn debrief_of(titration: Titration, report: Report) -> Debrief {
 
 test "one careful titration keeps every slip's mark, and is out by half a drop" {
   titration = careful_titration(sample_102, drips(460))
-  debrief = debrief_of(titration, Report { first: 2.40, final: 25.40, answer: 0.0920 })
+  debrief = debrief_of(titration, one_row(2.40, 25.40, 0.0920))
   expect debrief.marks() == 10 and Slip.all.all(slip => debrief.cost(slip) == 0.0)
   expect debrief.error() == 0.0001 and debrief.last_drop() == 0.0001
 }
 
 test "each of ten slips has its own cost" {
-  debrief = debrief_of(sloppy_titration(), Report { first: 1.85, final: 26.85, answer: 0.1074 })
+  debrief = debrief_of(sloppy_titration(), one_row(1.85, 26.85, 0.1074))
   expect Slip.all.map(slip => debrief.cost(slip).units)
     == [140, -80, 180, 160, -100, 120, 280, 60, 40, 740]
   expect debrief.marks() == 0 and debrief.error() == 0.0155
@@ -27,20 +27,20 @@ test "each of ten slips has its own cost" {
 
 test "a misreading that's carried through correctly loses one mark" {
   titration = careful_titration(sample_102, drips(460))
-  debrief = debrief_of(titration, Report { first: 3.60, final: 25.40, answer: 0.0872 })
+  debrief = debrief_of(titration, one_row(3.60, 25.40, 0.0872))
   expect debrief.lost_marks() == ["First reading", "Agreement"]
 }
 
 test "the true concentration is marked wrong if it doesn't follow from the readings" {
   titration = careful_titration(sample_102, drips(460))
-  debrief = debrief_of(titration, Report { first: 3.60, final: 25.40, answer: 0.0919 })
+  debrief = debrief_of(titration, one_row(3.60, 25.40, 0.0919))
   expect debrief.lost_marks() == ["First reading", "Arithmetic", "Agreement"]
 }
 
 test "one drop either side of the end point is forgiven, and two aren't" {
   drops = each(458..=462)
   titration = careful_titration(sample_102, drips(drops))
-  debrief = debrief_of(titration, Report { first: 2.40, final: 25.40, answer: 0.0920 })
+  debrief = debrief_of(titration, one_row(2.40, 25.40, 0.0920))
   expect debrief.earns_mark(:end_point) == (459 <= drops <= 461)
 }
 
@@ -48,20 +48,20 @@ test "indicator that was rinsed away doesn't count" {
   rinsed_away: List<Move> = [:add_indicator, :rinse(:flask, :water)]
   blind = careful_preparation(sample_345, forgetting: :add_indicator)
   titration = Titration(sample_345, rinsed_away + blind + drips(476))
-  expect debrief_of(titration, Report { first: 2.00, final: 25.80, answer: 0.0952 }).lost_marks()
+  expect debrief_of(titration, one_row(2.00, 25.80, 0.0952)).lost_marks()
     == ["End point", "Agreement"]
 }
 
 test "with no indicator, a slip that cost anything at all is still explained first" {
   blind = careful_titration(sample_345, drips(476), forgetting: :add_indicator)
-  debrief = debrief_of(blind, Report { first: 2.00, final: 25.80, answer: 0.09521 })
+  debrief = debrief_of(blind, one_row(2.00, 25.80, 0.09521))
   expect debrief.lost_marks() == ["End point", "Agreement"]
     and debrief.opening_slip() == :arithmetic
 }
 
 test "a titration that stops short is still charged for a funnel that was left in" {
   titration = careful_titration(sample_345, drips(40), forgetting: :remove_funnel)
-  debrief = debrief_of(titration, Report { first: 2.00, final: 4.00, answer: 0.008 })
+  debrief = debrief_of(titration, one_row(2.00, 4.00, 0.008))
   expect debrief.cost(:funnel) == -0.0010 and debrief.cost(:end_point) == -0.0862
   expect debrief.marks() == 8
 }
@@ -82,7 +82,7 @@ test "a rough titration that's left out costs nothing, however it was read" {
   expect debrief.outcome(0).titer_shift(:end_point) == 0.70
 
   var misread = copy debrief
-  misread.report.earlier[0].final = 30.00
+  misread.report.rows[0].final = 30.00
   expect costs(misread) == costs(debrief) and misread.marks() == 11
 }
 
@@ -96,14 +96,15 @@ test "a rough titer in the mean is the end point's fault if it's chosen, and els
 }
 
 test "a misreading that's carried through a mean loses one mark" {
-  read_right = choosing(careful_run([490, 476, 477]), [2, 3], 0.0973)
-  debrief = Debrief { ..read_right, report: Report { ..read_right.report, final: 25.90 } }
+  var debrief = choosing(careful_run([490, 476, 477]), [2, 3], 0.0973)
+  debrief.report.rows[2].final = 25.90
   expect costs(debrief) == "0.00020, end_point 0.00010, final_reading 0.00200"
   expect debrief.lost_marks() == ["Final reading"] and not debrief.report.titers_agree()
 
+  debrief.report.rows[2].final = 24.92
   for (units, marks) in [(9520, 10), (9530, 11), (9540, 11), (9550, 10)] {
-    report = Report { ..debrief.report, final: 24.92, answer: Molarity.units(units) }
-    expect Debrief { ..debrief, report }.marks() == marks
+    debrief.report.answer = Molarity.units(units)
+    expect debrief.marks() == marks
   }
 }
 

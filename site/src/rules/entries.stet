@@ -1,8 +1,11 @@
 // What the student has written in the notebook so far, just as it was typed.
 import json { Json }
+import ./mean { most_titrations }
 import ./quote { quote_number }
-import ./report { Answer, EarlierRows, Reading, Report, Row }
+import ./report { Answer, Reading, Report, Row }
 import ./units { Milliliters, Molarity }
+
+pub type EarlierRows = List<Row> where it.size < most_titrations
 
 pub data Entries {
   // These readings are final, and only their ticks can change.
@@ -49,21 +52,16 @@ pub fn Entries.report(self) -> Report {
   // A run of one titration needs no tick.
   spec has_several = not @earlier.is_empty()
   claim if succeeds {
-    result.earlier == @earlier and result.is_chosen == (@is_chosen or not has_several)
+    result.rows.size == @earlier.size + 1
+      and result.rows[..@earlier.size] == @earlier
+      and result.rows[@earlier.size].is_chosen == (@is_chosen or not has_several)
   }
 
-  last = @row()
-  is_chosen = last.is_chosen or @earlier.is_empty()
-  if not is_chosen and not @earlier.any(row => row.is_chosen) { fail Problem.none_chosen }
+  var rows = @earlier + [@row()]
+  if rows.size == 1 { rows[0].is_chosen = true }
+  if not rows.any(row => row.is_chosen) { fail Problem.none_chosen }
   answer = parse_answer(@answer) else fail Problem.answer
-  Report {
-    earlier: @earlier,
-    first: last.first,
-    final: last.final,
-    is_chosen,
-    answer,
-    quote: quote_number(tidied(@answer)),
-  }
+  Report { rows, answer, quote: quote_number(tidied(@answer)) }
 }
 
 fn parse_reading(text: Str) -> Reading? { Reading.of(try Milliliters.read(tidied(text))) }

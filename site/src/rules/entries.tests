@@ -1,3 +1,4 @@
+import ./fixtures { one_row }
 import ./report { Blunder }
 import ./sample { Acid }
 import ./units { volume_of }
@@ -5,8 +6,7 @@ import ./units { volume_of }
 const filled = Entries { first: " 1,2 ", final: "24.65", answer: "0.0938123" }
 
 test "numbers are read as people write them" {
-  expect filled.report()
-    == Report { first: 1.20, final: 24.65, answer: 0.09381, quote: "0.0938123" }
+  expect filled.report() == Report { ..one_row(1.20, 24.65, 0.09381), quote: "0.0938123" }
   expect Entries { ..filled, answer: "9.38e-2" }.report().answer == 0.0938
 }
 
@@ -18,7 +18,7 @@ test "what isn't a reading or a concentration is refused" {
 }
 
 test "readings have to be on the scale, and in order" {
-  expect Entries { ..filled, first: "0", final: "50" }.report().rows()[0].titer() == 50.00
+  expect Entries { ..filled, first: "0", final: "50" }.report().rows[0].titer() == 50.00
   expect Entries { ..filled, final: "50.05" }.report() fails Problem.final_reading
   expect Entries { ..filled, final: "1.20" }.report() fails Problem.out_of_order
 }
@@ -134,16 +134,17 @@ test "any mean's result passes, from two decimals or more, typed to three figure
   figures: u8,
   rounds_first: Bool,
 ) {
-  titers = report.rows().filter(row => row.is_chosen).map(row => row.final.units - row.first.units)
+  titers = report.rows.filter(row => row.is_chosen).map(row => row.final.units - row.first.units)
   mean = F64(titers.sum()) / F64(titers.size)
   kept = F64(10.pow(each(0, 1, 2)))
   shown = (if rounds_first { (mean * kept).round() / kept } else { mean }) / 100.0 * 0.1
     / F64(acid.protons) / 25.0
+  at = report.rows.size - 1
   entries = Entries {
-    earlier: report.earlier,
-    first: report.first.text(),
-    final: report.final.text(),
-    is_chosen: report.is_chosen,
+    earlier: report.rows[..at],
+    first: report.rows[at].first.text(),
+    final: report.rows[at].final.text(),
+    is_chosen: report.rows[at].is_chosen,
     answer: shown.to_fixed(Int(figures) % 7 + 2 - shown.log10().floor().to_int_clamped()),
   }
 

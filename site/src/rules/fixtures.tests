@@ -2,7 +2,7 @@
 import ./bench { Bench }
 import ./finished_run { FinishedRun }
 import ./move { Move }
-import ./report { Answer, Report, Row }
+import ./report { Answer, Reading, Report, Row }
 import ./run { Run }
 import ./sample { Sample }
 import ./titration { Titration }
@@ -39,7 +39,7 @@ pub fn sloppy_titration() -> Titration {
 
 // Hands in a run of one titration.
 pub fn finished_alone(titration: Titration, report: Report) -> FinishedRun {
-  FinishedRun { sample: titration.sample(), moves: titration.moves, report }
+  FinishedRun { run: run_of(titration.sample(), [titration.moves]), report }
 }
 
 pub fn run_of(sample: Sample, titrations: [List<Move>]) -> Run {
@@ -71,24 +71,22 @@ pub fn unrinsed_run() -> Run {
   ])
 }
 
-// Every reading is right. The titrations are numbered from 1, as on the page.
-pub fn true_report(run: Run, chosen: [Int], answer: Answer) -> Report {
-  var earlier = List<Row>()
-  for at, titration in run.titrations() {
-    final = volume_of(titration.bench.level())
-    earlier.push(Row {
-      first: final - volume_of(titration.bench.titer()),
-      final,
-      is_chosen: chosen.has(at + 1),
-    })
-  }
+// The report of a run that had one titration.
+pub fn one_row(first: Reading, final: Reading, answer: Answer) -> Report {
+  Report { rows: [Row { first, final, is_chosen: true }], answer }
+}
 
-  last = earlier.pop() else panic("a series has a titration")
-  Report { earlier, first: last.first, final: last.final, is_chosen: last.is_chosen, answer }
+// Every reading is right. The titrations are numbered from 1, as on the page.
+pub fn true_rows(run: Run, chosen: [Int]) -> List<Row> {
+  List.filled_by(run.titrations.size, at => {
+    bench = run.titrations[at].bench
+    final = volume_of(bench.level())
+    Row { first: final - volume_of(bench.titer()), final, is_chosen: chosen.has(at + 1) }
+  })
 }
 
 pub fn rightly_read(run: Run, chosen: [Int], answer: Answer) -> FinishedRun {
-  FinishedRun(run, true_report(run, chosen, answer))
+  FinishedRun { run, report: Report { rows: true_rows(run, chosen), answer } }
 }
 
 // Any moves at all, each repeated, with just enough added to get the titration under way.
@@ -104,7 +102,7 @@ pub fn wild_run(sample: Sample, plans: [(Bursts, Bursts); 3], count: Int) -> Run
   for at in 0..count {
     if at > 0 { run.repeat() }
     (before, after) = plans[at % 3]
-    wild = wild_titration_on(run.last.start, before, after)
+    wild = wild_titration_on(run.current().start, before, after)
     for move in wild.moves { run.try_move(move) }
   }
 

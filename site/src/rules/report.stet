@@ -1,7 +1,7 @@
 // What a student hands in, and the marking of its arithmetic. Nothing here can see the bench, so
 // the arithmetic can only be marked against the student's own readings.
 import json { Json }
-import ./mean { Count, Mean, concentration_from, most_titrations }
+import ./mean { Mean, concentration_from, most_titrations }
 import ./sample { Acid }
 import ./units { Milliliters, Molarity }
 
@@ -20,32 +20,20 @@ pub fn Row.titer(self) -> Milliliters {
   @final - @first
 }
 
-pub type EarlierRows = List<Row> where it.size < most_titrations
+pub type Rows = List<Row> where 1 <= it.size <= most_titrations
 
 pub data Report {
-  // The last titration's row is spelled out, as it was saved when a run had just the one.
-  earlier: EarlierRows = [],
-  first: Reading,
-  final: Reading,
-  is_chosen: Bool = true,
+  rows: Rows,
   // Costs and marks go by this, which is the answer rounded to five decimals.
   answer: Answer,
   // This is the answer with the student's own figures. Older runs were saved without it.
   quote: Text? = none,
-} where first < final and (is_chosen or earlier.any(row => row.is_chosen))
-
-Report is Json
-
-pub fn Report.row_count(self) -> Count { @earlier.size + 1 }
-
-pub fn Report.rows(self) -> List<Row> {
-  @earlier + [Row { first: @first, final: @final, is_chosen: @is_chosen }]
-}
+} where rows.any(row => row.is_chosen)
 
 pub fn Report.chosen(self) -> List<Row> {
-  claim 1 <= result.size <= @row_count()
+  claim 1 <= result.size <= @rows.size
 
-  @rows().filter(row => row.is_chosen)
+  @rows.filter(row => row.is_chosen)
 }
 
 fn mean_titer_of(rows: [Row]) -> Mean {
@@ -94,7 +82,7 @@ pub fn Report.titers_agree(self) -> Bool {
 
 // What the student's own readings work out to.
 pub fn Report.own_result(self, acid: Acid) -> Molarity {
-  spec ticked = @rows().filter(row => row.is_chosen)
+  spec ticked = @rows.filter(row => row.is_chosen)
   spec total = ticked.sum(row => row.titer().units) * if acid.protons == 2 { 2 } else { 4 }
 
   // This is the result of the ticked titers' mean, to the nearest five decimals.
@@ -187,8 +175,8 @@ fn third_figure(value: F64) -> F64 { F64(10).pow(value.log10().floor() - 2.0) }
 fn Report.answers_after(self, blunder: Blunder, acid: Acid) -> List<F64> {
   used = match blunder {
     // If every titer was chosen, this is the right mean, and no blunder.
-    :every_titer if @chosen().size == @row_count() => return []
-    :every_titer => mean_titer_of(@rows())
+    :every_titer if @chosen().size == @rows.size => return []
+    :every_titer => mean_titer_of(@rows)
     :no_subtraction => Mean {
       total: Milliliters.units(@chosen().sum(row => row.final.units)),
       count: @chosen().size,

@@ -1,5 +1,7 @@
+import ./fixtures { one_row }
+
 // The titer is 23.45 mL, which gives 0.0938 mol/L of a monoprotic acid.
-fn answering(answer: Molarity) -> Report { Report { first: 1.20, final: 24.65, answer } }
+fn answering(answer: Molarity) -> Report { one_row(1.20, 24.65, answer) }
 
 test "sulfuric acid is half as concentrated for the same titer" {
   expect concentration_from(23.45, :hydrochloric) == 0.0938
@@ -11,8 +13,8 @@ test "an answer has to be right to three significant figures" {
   expect answering(0.0938).is_arithmetic_right(:nitric)
   expect not answering(0.0939).is_arithmetic_right(:nitric)
   expect not answering(0.094).is_arithmetic_right(:nitric)
-  expect Report { first: 0.00, final: 25.65, answer: 0.103 }.is_arithmetic_right(:nitric)
-  expect not Report { first: 0.00, final: 25.65, answer: 0.102 }.is_arithmetic_right(:nitric)
+  expect one_row(0.00, 25.65, 0.103).is_arithmetic_right(:nitric)
+  expect not one_row(0.00, 25.65, 0.102).is_arithmetic_right(:nitric)
 }
 
 test "common blunders are recognized" {
@@ -26,20 +28,18 @@ test "common blunders are recognized" {
 
 test "a slipped decimal point is recognized after rounding, but not in an answer of nothing" {
   // These readings give 0.1026 mol/L.
-  expect Report { first: 0.00, final: 25.65, answer: 103.0 }.likely_blunder(:nitric)
-    == :power_of_ten
+  expect one_row(0.00, 25.65, 103.0).likely_blunder(:nitric) == :power_of_ten
 
   // This is how 0.000938 is read.
   expect answering(0.00094).likely_blunder(:nitric) == :power_of_ten
-  expect Report { first: 0.00, final: 2.00, answer: 0.0 }.likely_blunder(:nitric) is none
+  expect one_row(0.00, 2.00, 0.0).likely_blunder(:nitric) is none
 }
 
 // Each titer runs from 1.00 mL. Those that are left out come first.
 fn report_of(chosen: [Milliliters], answer: Molarity, left_out: [Milliliters] = []) -> Report {
-  var earlier = left_out.map(titer => Row { first: 1.00, final: titer + 1.00, is_chosen: false })
+  rows = left_out.map(titer => Row { first: 1.00, final: titer + 1.00, is_chosen: false })
     + chosen.map(titer => Row { first: 1.00, final: titer + 1.00, is_chosen: true })
-  last = earlier.pop() else panic("a report has a titer")
-  Report { earlier, first: last.first, final: last.final, answer }
+  Report { rows, answer }
 }
 
 fn passes(chosen: [Milliliters], answer: Molarity) -> Bool {

@@ -6,23 +6,15 @@ import ./move { Move, Refusal }
 import ./sample { Sample }
 import ./titration { Titration, bench_after, gains_no_indicator }
 
-// The moves of each titration before the last.
-pub type EarlierMoves = List<List<Move>> where it.size < most_titrations
-
-pub type Run {
-  pub readonly sample: Sample,
-  pub readonly earlier: List<Titration>,
-  pub readonly last: Titration,
-}
-  claim @earlier.size + 1 <= 6
-  claim @last.sample() == @sample and every titration in @earlier {
-    titration.sample() == @sample and titration.bench.has_begun()
+pub type Run { pub readonly sample: Sample, pub readonly titrations: List<Titration> }
+  claim 1 <= @titrations.size <= 6
+  claim every at, titration in @titrations {
+    titration.sample() == @sample and (titration.bench.has_begun() or at == @titrations.size - 1)
   }
   // Each starts on just what the one before it left, so the last one's bench accounts for them all.
-  claim every at, titration in @earlier {
-    titration.start == bench_left_by(@sample, @earlier[..at])
+  claim every at, titration in @titrations {
+    titration.start == bench_left_by(@sample, @titrations[..at])
   }
-  claim @last.start == bench_left_by(@sample, @earlier)
 
 fn bench_left_by(sample: Sample, titrations: [Titration]) -> Bench {
   claim never panics except [count_up]
@@ -38,87 +30,69 @@ fn bench_left_by(sample: Sample, titrations: [Titration]) -> Bench {
   if titrations.last() is some(titration) { titration.bench.poured_away() } else { Bench(sample) }
 }
 
-pub fn Run.new(sample: Sample) -> Run { Run { sample, earlier: [], last: Titration(sample) } }
+pub fn Run.new(sample: Sample) -> Run { Run { sample, titrations: [Titration(sample)] } }
 
-// Plays saved moves again. It's none if a titration before the last never began.
-pub fn Run.played(sample: Sample, earlier_moves: EarlierMoves, moves: [Move]) -> Run? {
+// Plays each titration's moves again. It's none if a titration before the last never began.
+pub fn Run.played(sample: Sample, moves: [List<Move>]) -> Run? {
+  proved require 1 <= moves.size <= most_titrations
   claim never panics except [count_up]
   claim terminates
-  claim if result is some(run) {
-    run.sample == sample and run.earlier.size == earlier_moves.size
-  }
+  claim if result is some(run) { run.sample == sample and run.titrations.size == moves.size }
 
   // So a run that's saved as its sample and its moves comes back just as it was.
   claim every saved: Run {
-    if saved.sample == sample
-        and saved.earlier_moves() == earlier_moves
-        and saved.last.moves == moves {
-      result == saved
-    }
+    if saved.sample == sample and saved.moves() == moves { result == saved }
   }
 
-  var earlier = List<Titration>()
-  for done, its_moves in earlier_moves {
-    invariant earlier.size == done
-    invariant every titration in earlier {
-      titration.sample() == sample and titration.bench.has_begun()
+  var titrations = List<Titration>()
+  for done, its_moves in moves {
+    invariant titrations.size == done
+    invariant every at, titration in titrations {
+      titration.sample() == sample and (titration.bench.has_begun() or at == moves.size - 1)
     }
 
-    invariant every at, titration in earlier {
-      titration.start == bench_left_by(sample, earlier[..at])
+    invariant every at, titration in titrations {
+      titration.start == bench_left_by(sample, titrations[..at])
     }
 
     invariant every saved: Run {
-      if saved.sample == sample and saved.earlier_moves() == earlier_moves {
-        earlier == saved.earlier[..done]
+      if saved.sample == sample and saved.moves() == moves {
+        titrations == saved.titrations[..done]
       }
     }
 
-    next = Titration.starting_on(bench_left_by(sample, earlier), its_moves)
-    if not next.bench.has_begun() { return none }
-    earlier.push(next)
+    next = Titration.starting_on(bench_left_by(sample, titrations), its_moves)
+    if not next.bench.has_begun() and done < moves.size - 1 { return none }
+    titrations.push(next)
   }
 
-  last = Titration.starting_on(bench_left_by(sample, earlier), moves)
-  prove every saved: Run {
-    if saved.sample == sample and saved.earlier_moves() == earlier_moves {
-      saved.earlier == earlier and saved.last.start == last.start
-    }
-  }
-
-  Run { sample, earlier, last }
+  Run { sample, titrations }
 }
 
-pub fn Run.earlier_moves(self) -> EarlierMoves { @earlier.map(titration => titration.moves) }
+pub fn Run.moves(self) -> List<List<Move>> { @titrations.map(titration => titration.moves) }
 
-pub fn Run.titrations(self) -> List<Titration> {
-  claim every titration in result { titration.sample() == @sample }
-  claim if @last.bench.has_begun() {
-    every titration in result { titration.bench.has_begun() }
-  }
-
-  @earlier + [@last]
-}
+// The titration that's on the bench.
+pub fn Run.current(self) -> read Titration { @titrations[@titrations.size - 1] }
 
 // Makes the move, or else returns why it can't be made.
 pub fn Run.try_move(edit self, move: Move) -> ignorable Refusal? {
-  claim @earlier == old @earlier
+  spec last = old @titrations.size - 1
+  claim @titrations.size == last + 1 and @titrations[..last] == (old @titrations)[..last]
 
-  @last.try_move(move)
+  @titrations[@titrations.size - 1].try_move(move)
 }
 
 pub fn Run.can_repeat(self) -> Bool {
-  claim result == (@last.bench.has_begun() and @titrations().size < 6)
+  claim result == (@current().bench.has_begun() and @titrations.size < 6)
 
-  @last.bench.has_begun() and @earlier.size + 1 < most_titrations
+  @current().bench.has_begun() and @titrations.size < most_titrations
 }
 
 pub fn Run.repeat(edit self) {
   require @can_repeat()
-  claim @earlier == (old self).titrations() and @last.moves.is_empty()
+  claim @titrations == old @titrations + [@current()] and @current().moves.is_empty()
 
-  next = Titration.starting_on(@last.bench.poured_away())
-  @earlier.push(replace(edit @last, next))
+  @titrations.push(Titration.starting_on(@current().bench.poured_away()))
 }
 
 // Whatever was done in the titrations before it, one that gets no indicator shows no pink at all.

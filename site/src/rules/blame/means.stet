@@ -2,7 +2,7 @@
 part of blame
 
 proof fn chosen_outcomes_are_unmoved(debrief: Debrief, titrations: [Titration], slip: Slip) {
-  spec (all, rows) = (debrief.outcomes(), debrief.report.rows())
+  spec (all, rows) = (debrief.outcomes(), debrief.report.rows)
 
   require is_debrief_of(debrief, titrations)
   require every at, row in rows {
