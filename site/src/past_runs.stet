@@ -4,6 +4,7 @@ import extra/data_table
 import ./logbook
 import ./navigation
 import ./review/figures { mean_volume, signed_percent }
+import ./rules/agreement { titers_agree, widest_agreement, written_spread }
 import ./rules/logged { Logged, runs_kept }
 import ./rules/mean { MeanMilliliters }
 
@@ -31,9 +32,9 @@ fn summarize(logged: Logged, position: Int) -> Summary {
     sample: logged.finished.run.sample.number,
     titer: report.mean_titer().volume(),
     chosen: "{report.chosen().size} of {report.rows.size}",
-    agreement: if report.spread() is none {
+    agreement: if written_spread(report) is none {
       "Can't be checked"
-    } else if report.titers_agree() {
+    } else if titers_agree(report) {
       "Yes"
     } else {
       "No"
@@ -66,7 +67,7 @@ pub view PastRuns() {
   <hgroup>
     <h2>"Your logbook"</h2>
     <p>
-      "This browser keeps your last {runs_kept} runs. Repeat a titration until two titers agree to within 0.10 mL."
+      "This browser keeps your last {runs_kept} runs. Repeat a titration until two titers agree to within {widest_agreement} mL."
     </p>
   </hgroup>
   if logbook.is_unreadable {

@@ -69,6 +69,7 @@ test "an empty logbook says how to fill it" {
   tab = open_sample(102)
   tab.click("Logbook")
   expect tab.is_visible("Hand in a run at the bench, and it will be here.")
+  expect tab.has_text(css("hgroup"), "until two titers agree to within 0.10 mL.")
 }
 
 test "two tabs share the logbook, and each keeps its own debrief open" {

@@ -1,4 +1,4 @@
-import ../rules/report { widest_agreement }
+import ../rules/agreement { widest_agreement }
 import ../session
 import ./reading { Entry, ProblemNotice }
 import ./results { TiterChoice, TitrateAgain }

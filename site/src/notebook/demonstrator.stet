@@ -1,5 +1,6 @@
 import storage
 import ../rules/advice { Advice, advise, roughly }
+import ../rules/agreement { widest_agreement }
 import ../rules/units { Milliliters, volume_of }
 import ../session
 
@@ -38,7 +39,7 @@ fn how_to_get_the_titer() -> Text {
   if not session.is_repeat {
     "One titer can't be checked, so titrate again. To use just this one, subtract your readings."
   } else if session.run.can_repeat() {
-    "Titrate again until two careful titers agree within 0.10 mL. Tick those, and take their mean."
+    "Titrate again until two careful titers agree within {widest_agreement} mL. Tick those, and take their mean."
   } else {
     "Tick the careful titers that agree best, and take their mean."
   }

@@ -47,7 +47,7 @@ test "the first titration is a quick rough one, and the next slows down near its
   tab.click("One drop")
   expect tab.has_text(advice_line, "That's the end point")
   take_reading(tab, "Final reading")
-  expect tab.has_text(advice_line, "until two careful titers agree")
+  expect tab.has_text(advice_line, "until two careful titers agree within 0.10 mL.")
 }
 
 test "nobody is told to go by a wild rough titer, or to do a seventh titration" with test_tabs {

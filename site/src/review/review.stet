@@ -1,17 +1,17 @@
 // The debrief's screen.
 import ../logbook
 import ../navigation
+import ../rules/agreement { titers_agree, widest_agreement }
 import ../rules/debrief { Debrief, full_marks }
 import ../rules/example { example_run }
 import ../rules/finished_run { FinishedRun }
-import ../rules/report { widest_agreement }
 import ../rules/slip { Slip }
 import ./figures { molarity, percent, quoted_answer }
 import ./ledger { Ledger }
 import ./player { Player }
 import ./titrations { Shifts, TitrationList }
 import ./waterfall { Waterfall }
-import ./words { agreement, lesson }
+import ./words { agreement_finding, lesson }
 import ./written { ReadingReview, Working }
 
 pub view Review() {
@@ -80,7 +80,7 @@ view RunReview(title: Str, finished: FinishedRun) {
       <TitrationList report={finished.report} opened={@opened} on.open={open(value)}/>
     }
     <p>
-      <strong class="agreement">{agreement(finished.report)}</strong>
+      <strong class="agreement">{agreement_finding(finished.report)}</strong>
       " "
       if @summary.earns_agreement() {
         <span class="badge success">"Agreement mark kept"</span>
@@ -88,7 +88,7 @@ view RunReview(title: Str, finished: FinishedRun) {
         <span class="badge primary">"Agreement mark lost"</span>
       }
       <span class="muted">
-        if @summary.earns_agreement() and not finished.report.titers_agree() {
+        if @summary.earns_agreement() and not titers_agree(finished.report) {
           " They would have agreed but for misreading the burette, which is never penalized twice."
         }
         " Titers agree if at least two are chosen, and they span no more than {widest_agreement} mL."

@@ -1,4 +1,5 @@
 // What the debrief says about each slip.
+import ../rules/agreement { titers_agree, written_spread }
 import ../rules/bench { Bench }
 import ../rules/debrief { Debrief }
 import ../rules/outcome { Outcome }
@@ -42,9 +43,10 @@ pub fn findings_of_run(slip: Slip, debrief: Debrief, benches: [List<Bench>]) -> 
   )
 }
 
-pub fn agreement(report: Report) -> Text {
-  spread = report.spread() else return "One titer can't be checked, since it takes two to agree."
-  if report.titers_agree() {
+pub fn agreement_finding(report: Report) -> Text {
+  spread =
+    written_spread(report) else return "One titer can't be checked, since it takes two to agree."
+  if titers_agree(report) {
     "Your chosen titers agree, with a spread of {spread} mL."
   } else {
     "Your chosen titers don't agree, with a spread of {spread} mL."

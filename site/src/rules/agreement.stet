@@ -1,8 +1,45 @@
-// The mark for titers that agree.
+// Whether titers agree, and the mark for that.
 import ./outcome { Outcome, differ_only_in }
-import ./report { agree }
+import ./report { Report }
 import ./slip { Slip }
 import ./units { Milliliters }
+
+pub const widest_agreement: Milliliters = 0.10
+
+// Whether the chosen titers agree as they were written.
+pub fn titers_agree(report: Report) -> Bool {
+  spec chosen = report.chosen()
+  claim result
+    == (chosen.size >= 2 and every one in chosen {
+      every other in chosen { one.titer().units - other.titer().units <= 10 }
+    })
+
+  agree(report.chosen().map(row => row.titer()))
+}
+
+// How far apart the chosen titers are as written, or none if there's just one.
+pub fn written_spread(report: Report) -> Milliliters? {
+  spread_of(report.chosen().map(row => row.titer()))
+}
+
+fn agree(titers: [Milliliters]) -> Bool {
+  proved require every titer in titers { -5000 <= titer.units <= 5000 }
+  claim result
+    == (titers.size >= 2 and every one in titers {
+      every other in titers { one.units - other.units <= 10 }
+    })
+
+  spread_of(titers) is some(spread) and spread <= widest_agreement
+}
+
+fn spread_of(titers: [Milliliters]) -> Milliliters? {
+  proved require every titer in titers { -5000 <= titer.units <= 5000 }
+  claim never panics
+
+  if titers.size < 2 { return none }
+  units = titers.map(titer => titer.units)
+  Milliliters.units((try units.max()) - (try units.min()))
+}
 
 // The mark goes by the titers as written. But a misreading has lost a mark of its own, and is never
 // penalized twice, so it's enough that they'd have agreed with no misreading at all.

@@ -1,6 +1,16 @@
+import ./fixtures { report_of }
 import ./outcome { Findings }
 import ./report { Row }
 import ./units { volume_of }
+
+test "titers agree if at least two are chosen, and they span no more than 0.10 mL" {
+  close = report_of([23.80, 23.90, 23.80], 0.1, left_out: [24.50])
+  expect titers_agree(close) and written_spread(close) == 0.10
+  chain = report_of([23.80, 23.90, 24.00], 0.1)
+  expect not titers_agree(chain) and written_spread(chain) == 0.20
+  lone = report_of([23.80], 0.1, left_out: [23.80])
+  expect not titers_agree(lone) and written_spread(lone) is none
+}
 
 // The meniscus falls from 2.00 mL by this many drops, and each reading is out by so much.
 fn titrated(drops: Int, first: Milliliters = 0.0, final: Milliliters = 0.0) -> Outcome {

@@ -1,5 +1,5 @@
 // Splits a student's error among their slips, and gives the marks.
-import ./agreement { agree_if, agree_only_through_misreadings, would_have_agreed }
+import ./agreement { agree_if, agree_only_through_misreadings, titers_agree, would_have_agreed }
 import ./mean { Mean }
 import ./outcome { Findings, Outcome, differ_only_in }
 import ./report { Report }
@@ -155,7 +155,7 @@ pub proof fn agreement_is_marked_by_the_titers(debrief: Debrief) {
   spec has_misread =
     not debrief.earns_mark(:first_reading) or not debrief.earns_mark(:final_reading)
   claim debrief.earns_agreement()
-    == (debrief.report.titers_agree() or (has_misread and would_have_agreed(debrief.chosen())))
+    == (titers_agree(debrief.report) or (has_misread and would_have_agreed(debrief.chosen())))
 
   // However it was read, a titer that was never checked can't get full marks.
   claim if debrief.report.chosen().size == 1 {

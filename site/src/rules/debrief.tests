@@ -1,3 +1,4 @@
+import ./agreement { titers_agree }
 import ./fixtures {
   careful_preparation, careful_repeat, careful_run, careful_titration, drips, finished_alone,
   one_row, rightly_read, run_of, sample_102, sample_345, sloppy_titration, unrinsed_run,
@@ -99,7 +100,7 @@ test "a misreading that's carried through a mean loses one mark" {
   var debrief = choosing(careful_run([490, 476, 477]), [2, 3], 0.0973)
   debrief.report.rows[2].final = 25.90
   expect costs(debrief) == "0.00020, end_point 0.00010, final_reading 0.00200"
-  expect debrief.lost_marks() == ["Final reading"] and not debrief.report.titers_agree()
+  expect debrief.lost_marks() == ["Final reading"] and not titers_agree(debrief.report)
 
   debrief.report.rows[2].final = 24.92
   for (units, marks) in [(9520, 10), (9530, 11), (9540, 11), (9550, 10)] {
@@ -120,7 +121,7 @@ test "the burette's water lingers through the repeats, while the pipette's and t
     at => Slip.all.map(slip => "{debrief.outcome(at).titer_shift(slip).units}").join(" ")
   ) == ["35 -25 0 40 0 0 0 0 0 0", "15 0 0 0 0 0 0 0 0 0", "10 0 0 0 0 0 0 0 0 0"]
   expect costs(debrief) == "0.00020, burette_rinse 0.00050" and debrief.marks() == 10
-  expect debrief.report.titers_agree()
+  expect titers_agree(debrief.report)
 }
 
 test "a leftover film loses the flask rinse's mark, and its indicator isn't enough" {
@@ -132,12 +133,12 @@ test "a leftover film loses the flask rinse's mark, and its indicator isn't enou
 test "end points that cancel still lose their mark, and are explained first" {
   debrief = choosing(careful_run([480, 472]), [1, 2], 0.0952)
   expect costs(debrief) == "0.00020" and debrief.lost_marks() == ["End point", "Agreement"]
-  expect debrief.opening_slip() == :end_point and not debrief.report.titers_agree()
+  expect debrief.opening_slip() == :end_point and not titers_agree(debrief.report)
 }
 
 test "costs that are thirds still add up" {
   debrief = choosing(careful_run([476, 476, 478]), [1, 2, 3], 0.0953)
   expect costs(debrief) == "0.00020, end_point 0.00013, arithmetic -0.00003"
   expect debrief.error() == 0.0003 and debrief.lost_marks() == ["End point"]
-  expect debrief.report.titers_agree()
+  expect titers_agree(debrief.report)
 }

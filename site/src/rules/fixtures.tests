@@ -6,7 +6,7 @@ import ./report { Answer, Reading, Report, Row }
 import ./run { Run }
 import ./sample { Sample }
 import ./titration { Titration }
-import ./units { volume_of }
+import ./units { Milliliters, volume_of }
 
 // This is 0.0919 mol/L hydrochloric acid. Its 500 drops neutralize 459.5 drops of alkali, so the
 // 460th turns it pink. Its burette is filled to 2.00 mL.
@@ -74,6 +74,13 @@ pub fn unrinsed_run() -> Run {
 // The report of a run that had one titration.
 pub fn one_row(first: Reading, final: Reading, answer: Answer) -> Report {
   Report { rows: [Row { first, final, is_chosen: true }], answer }
+}
+
+// Each titer is read from 1.00 mL. Those that are left out come first.
+pub fn report_of(chosen: [Milliliters], answer: Answer, left_out: [Milliliters] = []) -> Report {
+  rows = left_out.map(titer => Row { first: 1.00, final: titer + 1.00, is_chosen: false })
+    + chosen.map(titer => Row { first: 1.00, final: titer + 1.00, is_chosen: true })
+  Report { rows, answer }
 }
 
 // Every reading is right. The titrations are numbered from 1, as on the page.

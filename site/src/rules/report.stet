@@ -47,39 +47,6 @@ fn mean_titer_of(rows: [Row]) -> Mean {
 
 pub fn Report.mean_titer(self) -> Mean { mean_titer_of(@chosen()) }
 
-// How far apart the chosen titers are as written, or none if there's just one.
-pub fn Report.spread(self) -> Milliliters? { spread_of(@chosen().map(row => row.titer())) }
-
-fn spread_of(titers: [Milliliters]) -> Milliliters? {
-  proved require every titer in titers { -5000 <= titer.units <= 5000 }
-  claim never panics
-
-  if titers.size < 2 { return none }
-  units = titers.map(titer => titer.units)
-  Milliliters.units((try units.max()) - (try units.min()))
-}
-
-pub const widest_agreement: Milliliters = 0.10
-
-pub fn agree(titers: [Milliliters]) -> Bool {
-  proved require every titer in titers { -5000 <= titer.units <= 5000 }
-  claim result
-    == (titers.size >= 2 and every one in titers {
-      every other in titers { one.units - other.units <= 10 }
-    })
-
-  spread_of(titers) is some(spread) and spread <= widest_agreement
-}
-
-pub fn Report.titers_agree(self) -> Bool {
-  claim result
-    == (@chosen().size >= 2 and every one in @chosen() {
-      every other in @chosen() { one.titer().units - other.titer().units <= 10 }
-    })
-
-  agree(@chosen().map(row => row.titer()))
-}
-
 // What the student's own readings work out to.
 pub fn Report.own_result(self, acid: Acid) -> Molarity {
   spec ticked = @rows.filter(row => row.is_chosen)

@@ -1,4 +1,4 @@
-import ./fixtures { one_row }
+import ./fixtures { one_row, report_of }
 
 // The titer is 23.45 mL, which gives 0.0938 mol/L of a monoprotic acid.
 fn answering(answer: Molarity) -> Report { one_row(1.20, 24.65, answer) }
@@ -33,13 +33,6 @@ test "a slipped decimal point is recognized after rounding, but not in an answer
   // This is how 0.000938 is read.
   expect answering(0.00094).likely_blunder(:nitric) == :power_of_ten
   expect one_row(0.00, 2.00, 0.0).likely_blunder(:nitric) is none
-}
-
-// Each titer runs from 1.00 mL. Those that are left out come first.
-fn report_of(chosen: [Milliliters], answer: Molarity, left_out: [Milliliters] = []) -> Report {
-  rows = left_out.map(titer => Row { first: 1.00, final: titer + 1.00, is_chosen: false })
-    + chosen.map(titer => Row { first: 1.00, final: titer + 1.00, is_chosen: true })
-  Report { rows, answer }
 }
 
 fn passes(chosen: [Milliliters], answer: Molarity) -> Bool {
@@ -84,13 +77,4 @@ test "an answer is called close up to exactly 1% either side" {
   // The titer gives 0.0800 mol/L.
   expect report_of([20.00], each(0.0792, 0.0808)).likely_blunder(:nitric) == :rounding
   expect report_of([20.00], each(0.07919, 0.08081)).likely_blunder(:nitric) is none
-}
-
-test "titers agree if at least two are chosen, and they span no more than 0.10 mL" {
-  close = report_of([23.80, 23.90, 23.80], 0.1, left_out: [24.50])
-  expect close.titers_agree() and close.spread() == 0.10
-  chain = report_of([23.80, 23.90, 24.00], 0.1)
-  expect not chain.titers_agree() and chain.spread() == 0.20
-  lone = report_of([23.80], 0.1, left_out: [23.80])
-  expect not lone.titers_agree() and lone.spread() is none
 }
