@@ -1,5 +1,6 @@
 // Splits a student's error among their slips, and gives the marks.
 import ./agreement { agree_if, agree_only_through_misreadings, titers_agree, would_have_agreed }
+import ./arithmetic { is_flawless }
 import ./mean { Mean }
 import ./outcome { Findings, Outcome, differ_only_in }
 import ./report { Report }
@@ -104,7 +105,7 @@ pub fn Debrief.last_drop(self) -> Molarity {
 pub fn Debrief.earns_mark(self, slip: Slip) -> Bool {
   claim never panics
 
-  if slip == :arithmetic { return @report.is_arithmetic_right(@sample.acid()) }
+  if slip == :arithmetic { return arithmetic.earns_mark(@report, @sample.acid()) }
   @chosen().all(outcome => outcome.earns_mark(slip))
 }
 
@@ -204,7 +205,7 @@ pub proof fn arithmetic_is_marked_by_the_readings(debrief: Debrief) {
   spec acid = debrief.sample.acid()
   claim debrief.cost(:arithmetic).units
     == debrief.report.answer.units - debrief.report.own_result(acid).units
-  claim debrief.earns_mark(:arithmetic) == debrief.report.is_arithmetic_right(acid)
+  claim debrief.earns_mark(:arithmetic) == arithmetic.earns_mark(debrief.report, acid)
 
   written_titers_add_up(debrief.chosen())
 }
@@ -229,8 +230,8 @@ pub proof fn the_quote_is_never_marked(debrief: Debrief, slip: Slip) {
 // ones, then no other slip's mark differs.
 pub proof fn a_misreading_is_penalized_once(one: Debrief, other: Debrief, misread: Slip) {
   require one.sample == other.sample and differ_only_in(misread, one.chosen(), other.chosen())
-  require one.report.is_rightly_worked(one.sample.acid())
-  require other.report.is_rightly_worked(other.sample.acid())
+  require is_flawless(one.report, one.sample.acid())
+  require is_flawless(other.report, other.sample.acid())
   claim every slip: Slip {
     slip == misread or one.earns_mark(slip) == other.earns_mark(slip)
   }
@@ -258,8 +259,8 @@ pub proof fn a_misreading_is_penalized_once(one: Debrief, other: Debrief, misrea
 // agreed only through other misreadings. Then it may lose Agreement as well as its own.
 pub proof fn one_misreading_loses_one_mark(right: Debrief, wrong: Debrief, misread: Slip, at: Int) {
   require right.sample == wrong.sample and differ_only_in(misread, right.chosen(), wrong.chosen())
-  require right.report.is_rightly_worked(right.sample.acid())
-  require wrong.report.is_rightly_worked(wrong.sample.acid())
+  require is_flawless(right.report, right.sample.acid())
+  require is_flawless(wrong.report, wrong.sample.acid())
   require every position, outcome in right.chosen() {
     if position == at {
       outcome.titer_shift(misread) == 0.0

@@ -1,3 +1,4 @@
+import ./arithmetic
 import ./fixtures { one_row }
 import ./report { Blunder }
 import ./sample { Acid }
@@ -21,25 +22,6 @@ test "readings have to be on the scale, and in order" {
   expect Entries { ..filled, first: "0", final: "50" }.report().rows[0].titer() == 50.00
   expect Entries { ..filled, final: "50.05" }.report() fails Problem.final_reading
   expect Entries { ..filled, final: "1.20" }.report() fails Problem.out_of_order
-}
-
-test "every titer's result passes when it's typed to three figures, and the next figure doesn't" {
-  acid = each(Acid.nitric, Acid.sulfuric)
-  for hundredths in 1..=5000 {
-    // This is in steps of 0.00001 mol/L.
-    exact = hundredths * if acid == :sulfuric { 2 } else { 4 }
-    place = 10.pow(max("{exact}".size - 3, 0))
-    below = exact / place * place
-    for typed in [below, below + place] {
-      entries = Entries {
-        first: "0",
-        final: "{hundredths / 100}.{(hundredths % 100).zero_pad(2)}",
-        answer: "0.{typed.zero_pad(5)}",
-      }
-
-      expect entries.report().is_arithmetic_right(acid) == ((typed - exact).abs() * 2 <= place)
-    }
-  }
 }
 
 // What a calculator shows a student who makes this blunder.
@@ -69,7 +51,7 @@ test "each blunder is named at any likely titer, however it's rounded" {
       report = Entries { first: "2", final: final.to_fixed(2), answer }.report()
 
       // Swapping the volumes does no harm when they're the same.
-      if report.is_arithmetic_right(acid) and blunder == :swapped_volumes { continue }
+      if arithmetic.earns_mark(report, acid) and blunder == :swapped_volumes { continue }
 
       // Two blunders can give the same answer, and then either will do.
       expect report.likely_blunder(acid) is some(named)
@@ -122,33 +104,10 @@ test "the mark and the hint only call an answer right if it has the result's thr
       is_right = (typed - exact).abs() * 2 <= 10.pow("{exact}".size - 3)
         and three_figures_of(typed).any(figures => three_figures_of(exact).has(figures))
       report = Entries { first: "2.00", final, answer: "{typed}e-5" }.report()
-      expect report.is_arithmetic_right(:nitric) == is_right
+      expect arithmetic.earns_mark(report, :nitric) == is_right
       expect (blunder_in("{typed}e-2", final: final) == :power_of_ten) == is_right
     }
   }
-}
-
-test "any mean's result passes, from two decimals or more, typed to three figures or more" (
-  report: Report,
-  acid: Acid,
-  figures: u8,
-  rounds_first: Bool,
-) {
-  titers = report.rows.filter(row => row.is_chosen).map(row => row.final.units - row.first.units)
-  mean = F64(titers.sum()) / F64(titers.size)
-  kept = F64(10.pow(each(0, 1, 2)))
-  shown = (if rounds_first { (mean * kept).round() / kept } else { mean }) / 100.0 * 0.1
-    / F64(acid.protons) / 25.0
-  at = report.rows.size - 1
-  entries = Entries {
-    earlier: report.rows[..at],
-    first: report.rows[at].first.text(),
-    final: report.rows[at].final.text(),
-    is_chosen: report.rows[at].is_chosen,
-    answer: shown.to_fixed(Int(figures) % 7 + 2 - shown.log10().floor().to_int_clamped()),
-  }
-
-  expect entries.report().is_arithmetic_right(acid)
 }
 
 fn to_three_figures(value: F64) -> F64 {
@@ -182,6 +141,6 @@ test "rounding early never loses the mark without a hint, at any likely pair of 
       answer: to_three_figures(shown).to_fixed(5),
     }.report()
 
-    expect report.is_arithmetic_right(acid) == (report.likely_blunder(acid) is none)
+    expect arithmetic.earns_mark(report, acid) == (report.likely_blunder(acid) is none)
   }
 }

@@ -1,6 +1,7 @@
 // What a student hands in, and the marking of its arithmetic. Nothing here can see the bench, so
 // the arithmetic can only be marked against the student's own readings.
 import json { Json }
+import ./arithmetic
 import ./mean { Mean, concentration_from, most_titrations }
 import ./sample { Acid }
 import ./units { Milliliters, Molarity }
@@ -58,23 +59,6 @@ pub fn Report.own_result(self, acid: Acid) -> Molarity {
   @mean_titer().concentration(acid)
 }
 
-pub spec fn Report.is_rightly_worked(self, acid: Acid) -> Bool {
-  @mean_titer().works_out_to(@answer.units, acid)
-}
-
-pub fn Report.is_arithmetic_right(self, acid: Acid) -> Bool {
-  spec exact = @own_result(acid).units
-  claim if @is_rightly_worked(acid) or @answer.units == exact { result }
-
-  // It passes just if it's as near as a rounding could leave it, and has the same three figures.
-  claim result == @mean_titer().works_out_near(@answer.units, acid)
-
-  // With one titer, none passes that's out by more than half a percent.
-  claim if result and @chosen().size == 1 { (@answer.units - exact).abs() * 200 <= exact }
-
-  @mean_titer().accepts(@answer, acid)
-}
-
 // Where several fit an answer, the first is named.
 pub table Blunder | hint: Str {
   every_titer     | "It looks as if you averaged every titer. Use just the ones that you ticked."
@@ -92,12 +76,16 @@ pub fn Report.likely_blunder(self, acid: Acid) -> Blunder? {
   claim never panics
 
   // An answer that passes gets no hint, and one that fails within 1% is never left without one.
-  claim if @is_arithmetic_right(acid) { result is none } else if is_close { result is not none }
+  claim if arithmetic.earns_mark(self, acid) {
+    result is none
+  } else if is_close {
+    result is not none
+  }
 
   // No answer that's further out is called close.
   claim if result == :rounding { is_close }
 
-  if @is_arithmetic_right(acid) { return none }
+  if arithmetic.earns_mark(self, acid) { return none }
   Blunder.all.first_where(blunder => @could_come_from(blunder, acid))
 }
 

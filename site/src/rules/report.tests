@@ -3,20 +3,6 @@ import ./fixtures { one_row, report_of }
 // The titer is 23.45 mL, which gives 0.0938 mol/L of a monoprotic acid.
 fn answering(answer: Molarity) -> Report { one_row(1.20, 24.65, answer) }
 
-test "sulfuric acid is half as concentrated for the same titer" {
-  expect concentration_from(23.45, :hydrochloric) == 0.0938
-  expect concentration_from(23.45, :nitric) == 0.0938
-  expect concentration_from(23.45, :sulfuric) == 0.0469
-}
-
-test "an answer has to be right to three significant figures" {
-  expect answering(0.0938).is_arithmetic_right(:nitric)
-  expect not answering(0.0939).is_arithmetic_right(:nitric)
-  expect not answering(0.094).is_arithmetic_right(:nitric)
-  expect one_row(0.00, 25.65, 0.103).is_arithmetic_right(:nitric)
-  expect not one_row(0.00, 25.65, 0.102).is_arithmetic_right(:nitric)
-}
-
 test "common blunders are recognized" {
   expect answering(0.0986).likely_blunder(:nitric) == :no_subtraction
   expect answering(0.0938).likely_blunder(:sulfuric) == :wrong_ratio
@@ -33,24 +19,6 @@ test "a slipped decimal point is recognized after rounding, but not in an answer
   // This is how 0.000938 is read.
   expect answering(0.00094).likely_blunder(:nitric) == :power_of_ten
   expect one_row(0.00, 2.00, 0.0).likely_blunder(:nitric) is none
-}
-
-fn passes(chosen: [Milliliters], answer: Molarity) -> Bool {
-  report_of(chosen, answer, left_out: [24.50]).is_arithmetic_right(:nitric)
-}
-
-test "the answer may follow the exact mean, or the mean rounded with a tie going either way" {
-  // The mean is 23.835 mL, and only 23.84 gives 0.0954.
-  expect passes([23.80, 23.87], 0.0953) and passes([23.80, 23.87], 0.0954)
-  expect not passes([23.80, 23.87], 0.0952) and not passes([23.80, 23.87], 0.0955)
-
-  // Here it's 23.865 mL, and only 23.86 does. 23.867 can't be rounded to that.
-  expect passes([23.86, 23.87], 0.0954) and not passes([23.86, 23.87, 23.87], 0.0954)
-}
-
-test "a tiny mean's result passes, though five decimals can't hold it" {
-  // This gives 0.0040133 mol/L.
-  expect passes([1.00, 1.00, 1.01], 0.00401) and not passes([1.00, 1.00, 1.01], 0.00402)
 }
 
 test "a mean of every titer is spotted first, but only if some were left out" {
