@@ -1,6 +1,7 @@
 // A closer look at what was written down: the readings, and the arithmetic.
 import ../rules/bench { Bench }
 import ../rules/debrief { Debrief }
+import ../rules/hint { hint_for }
 import ../rules/units { Milliliters, volume_of }
 import ../scene/lens { Lens, drop_height }
 import ./figures { mean_volume, molarity, quoted_answer }
@@ -65,5 +66,5 @@ pub view Working(debrief: Debrief) {
     <dt>"You wrote"</dt>
     <dd>"{quoted_answer(report)} mol/L"</dd>
   </dl>
-  if report.likely_blunder(acid) is some(blunder) { <p class="alert warning">{blunder.hint}</p> }
+  if hint_for(report, acid) is some(hint) { <p class="alert warning">{hint.words()}</p> }
 }
