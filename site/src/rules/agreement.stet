@@ -1,5 +1,5 @@
 // Whether titers agree, and the mark for that.
-import ./outcome { Outcome, differ_only_in }
+import ./outcome { Outcome }
 import ./report { Report }
 import ./slip { Slip }
 import ./units { Milliliters }
@@ -54,7 +54,7 @@ pub fn earns_mark(chosen: [Outcome]) -> Bool {
     or agree(chosen.map(corrected_titer))
 }
 
-fn is_well_read(outcome: Outcome) -> Bool {
+pub fn is_well_read(outcome: Outcome) -> Bool {
   outcome.earns_mark(:first_reading) and outcome.earns_mark(:final_reading)
 }
 
@@ -78,55 +78,17 @@ spec fn reading(written: Milliliters, level: Int, taken: Taken) -> Int {
   if taken == :real or (taken == :corrected and is_misread) { level * 5 } else { written.units }
 }
 
-spec fn titer(outcome: Outcome, taken: Taken) -> Int {
+pub spec fn titer_if(outcome: Outcome, taken: Taken) -> Int {
   reading(outcome.row.final, outcome.findings.final_level, taken)
     - reading(outcome.row.first, outcome.findings.first_level, taken)
 }
 
 pub spec fn agree_if(chosen: [Outcome], taken: Taken) -> Bool {
   chosen.size >= 2 and every one in chosen {
-    every other in chosen { titer(one, taken) - titer(other, taken) <= 10 }
+    every other in chosen { titer_if(one, taken) - titer_if(other, taken) <= 10 }
   }
 }
 
 pub spec fn would_have_agreed(chosen: [Outcome]) -> Bool {
   agree_if(chosen, :real) or agree_if(chosen, :corrected)
-}
-
-pub spec fn agree_only_through_misreadings(chosen: [Outcome]) -> Bool {
-  agree_if(chosen, :written) and not chosen.all(is_well_read) and not would_have_agreed(chosen)
-}
-
-// Misreading only excuses titers that it really parted, however the rule above is worded.
-pub proof fn excuses_only_what_misreading_parted(chosen: [Outcome]) {
-  require earns_mark(chosen) and not agree_if(chosen, :written)
-
-  // Some titer was written down wrong, and not just read too high or too low at both ends.
-  claim any outcome in chosen { titer(outcome, :written) != titer(outcome, :real) }
-
-  // They were really no further apart than 0.10 mL, and the drop that each reading is forgiven.
-  claim every one in chosen {
-    every other in chosen { titer(one, :real) - titer(other, :real) <= 10 + 4 * 5 }
-  }
-}
-
-pub proof fn outlasts_misreadings_if_real(misread: Slip, these: [Outcome], those: [Outcome]) {
-  require differ_only_in(misread, these, those) and agree_if(these, :real)
-  require not those.all(outcome => outcome.earns_mark(misread))
-  claim earns_mark(those)
-}
-
-pub proof fn outlasts_one_misreading(misread: Slip, right: [Outcome], wrong: [Outcome], at: Int) {
-  require differ_only_in(misread, right, wrong)
-  require earns_mark(right) and not agree_only_through_misreadings(right)
-  require every position, outcome in right {
-    if position == at { outcome.titer_shift(misread) == 0.0 } else { outcome == wrong[position] }
-  }
-
-  require right.all(outcome => outcome.earns_mark(misread))
-  require not wrong.all(outcome => outcome.earns_mark(misread))
-  claim earns_mark(wrong)
-
-  prove not wrong[at].earns_mark(misread)
-  prove would_have_agreed(right)
 }

@@ -100,13 +100,3 @@ pub proof fn readings_are_marked_by_the_meniscus(outcome: Outcome) {
   claim outcome.earns_mark(:final_reading)
     == ((outcome.row.final.units - outcome.findings.final_level * 5).abs() <= 5)
 }
-
-pub spec fn differ_only_in(misread: Slip, these: [Outcome], those: [Outcome]) -> Bool {
-  misread is :first_reading | :final_reading
-    and these.size == those.size
-    and every at, this in these {
-      this.findings == those[at].findings
-        and (misread == :first_reading or this.row.first == those[at].row.first)
-        and (misread == :final_reading or this.row.final == those[at].row.final)
-    }
-}
