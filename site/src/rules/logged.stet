@@ -5,6 +5,8 @@ import ./finished_run { FinishedRun }
 pub const runs_kept = 25
 
 pub data Logged { number: Int, finished: FinishedRun }
+
+// The field is still saved under its first name.
 Logged is Json { finished as "attempt" }
 
 // Reads each entry by itself, so that damage to one can't spread. A damaged entry is none, and so
