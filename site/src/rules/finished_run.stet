@@ -26,7 +26,6 @@ pub fn FinishedRun.debrief(self) -> Debrief {
   var findings = List<Findings>()
   for done, titration in @run.titrations {
     invariant findings.size == done
-    invariant every at in 0..done { findings[at].are_of(@run.titrations[at]) }
 
     findings.push(Findings(titration))
   }

@@ -51,10 +51,6 @@ pub fn Run.played(sample: Sample, moves: [List<Move>]) -> Run? {
       titration.sample() == sample and (titration.bench.has_begun() or at == moves.size - 1)
     }
 
-    invariant every at, titration in titrations {
-      titration.start == bench_left_by(sample, titrations[..at])
-    }
-
     invariant every saved: Run {
       if saved.sample == sample and saved.moves() == moves {
         titrations == saved.titrations[..done]

@@ -97,6 +97,7 @@ pub proof fn a_misreading_changes_no_other_slips_cost(
   if slip == :final_reading {
     final_readings_cost_alike(one, other)
   } else {
+    // Any other cost is the difference of two means, and the misreading is in neither.
     misreading_shifts_nothing_else(misread, one.chosen(), other.chosen())
     next = slip.next() else slip
     prove one.mean_without(slip) == other.mean_without(slip)
