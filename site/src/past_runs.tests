@@ -260,6 +260,13 @@ test "a damaged entry doesn't use up one of a full logbook's places" {
   expect listed(tab).size == 25 and listed(tab).last() == "Run 1"
 }
 
+test "a hand-in that can't be saved leaves the count of damaged entries as it was" {
+  tab = open_logbook_of([Stored.null, :readable(1)])
+  tab.set_storage_full(true)
+  click_each(tab, ["Bench", "Hand it in", "Logbook"])
+  expect listed(tab) == ["Run 2", "Run 1"] and warnings(tab) == ["1 saved run couldn't be read."]
+}
+
 test "a number that nothing can follow doesn't stop the next run being saved" {
   tab = open_logbook_of([])
   store_runs(tab, [Int.max_value(), 1])
